@@ -1,0 +1,81 @@
+// What a planner says about each generator and flexible load, and what makes that valid.
+
+// One participant's power. The limit is a terawatt, so that two of them fit in a 32-bit lane.
+pub type Kw = Int where 0 <= it <= 1_000_000_000
+
+// A price, in a unit of the caller's choice, such as cents per MWh. The limits let the difference
+// of any two fit in a 32-bit lane.
+pub type Price = Int where -1_000_000_000 <= it <= 1_000_000_000
+
+// A stretch of a cost curve, over which the price rises evenly. Its kth kilowatt costs
+// `from + (to - from) * k / kw`, rounded up.
+pub data Segment { kw: Kw, from: Price, to: Price }
+
+pub fn Segment.flat(kw: Kw, price: Price) -> Segment { Segment { kw, from: price, to: price } }
+
+pub fn Segment.rising(kw: Kw, from: Price, to: Price) -> Segment { Segment { kw, from, to } }
+
+pub data Generator {
+  name: Text,
+
+  // The price of each kilowatt from 0 to at least max_kw. It may jump up, but never falls.
+  curve: List<Segment>,
+
+  // It gives at least this much at any price. Leave it at 0 for a plant that may stop.
+  min_kw: Kw = 0,
+  max_kw: Kw,
+}
+
+// A part of the demand that would rather switch off than pay more than its price.
+pub data Load { name: Text, kw: Kw, price: Price }
+
+pub table Flaw  | words: Str {
+  repeated_name | "is the name of two participants"
+  min_above_max | "has a minimum above its maximum"
+  curve_falls   | "has a cost curve that falls"
+  curve_short   | "has a cost curve that ends below its maximum"
+}
+
+pub data BadParticipant { name: Text, flaw: Flaw }
+
+BadParticipant is Shown {
+  fn text(self) -> Text { "{@name} {@flaw.words}" }
+}
+
+// Fails with the first flaw that it finds.
+pub fn validate(generators: [Generator], loads: [Load]) fails BadParticipant {
+  for generator in generators {
+    if flaw_of(generator) is some(flaw) { fail BadParticipant { name: generator.name, flaw } }
+  }
+
+  // Names settle the last kilowatt of a tie, which would otherwise depend on the lists' order.
+  var seen = Set<Str>()
+  for name in names(generators, loads) {
+    if seen.has(name) { fail BadParticipant { name, flaw: :repeated_name } }
+    seen.add(name)
+  }
+}
+
+// The generators' names, and then the loads'.
+pub fn names(generators: [Generator], loads: [Load]) -> List<Str> {
+  var all = List<Str>()
+  for generator in generators { all.push(generator.name) }
+  for load in loads { all.push(load.name) }
+  all
+}
+
+fn flaw_of(generator: Generator) -> Flaw? {
+  if generator.min_kw > generator.max_kw { return :min_above_max }
+  if not never_falls(generator.curve) { return :curve_falls }
+  if generator.curve.sum(segment => segment.kw) < generator.max_kw { return :curve_short }
+  none
+}
+
+fn never_falls(curve: [Segment]) -> Bool {
+  for at, segment in curve {
+    if segment.to < segment.from { return false }
+    if at > 0 and segment.from < curve[at - 1].to { return false }
+  }
+
+  true
+}
