@@ -15,6 +15,8 @@ pub fn Segment.flat(kw: Kw, price: Price) -> Segment { Segment { kw, from: price
 
 pub fn Segment.rising(kw: Kw, from: Price, to: Price) -> Segment { Segment { kw, from, to } }
 
+pub fn Segment.is_flat(self) -> Bool { @from == @to }
+
 pub data Generator {
   name: Text,
 

@@ -1,0 +1,86 @@
+// Cost curves laid out for vector instructions, and the loop that finds their responses to a price.
+//
+// Each participant has a lane of its own, and `lanes` of them make a block. A curve's response is
+// the sum of its segments' responses, so a block keeps its flat segments apart from its rising
+// ones, which take more work. A lane that runs out of segments is padded with empty ones.
+
+import ./participants { Price, Segment }
+
+pub const lanes = 16
+
+// Kilowatts, one number for each participant of a block.
+pub type Row = [u32; lanes]
+
+// One flat segment for each lane.
+type Steps { price: [i32; lanes] = [0; lanes], kw: Row = [0; lanes] }
+
+// One rising segment for each lane. There's no vector instruction for integer division, so the
+// kilowatts for each unit of price are worked out ahead, as `whole + fraction / 2^32`.
+type Slopes {
+  from: [i32; lanes] = [0; lanes],
+  span: [i32; lanes] = [1; lanes],
+  kw: Row = [0; lanes],
+  whole: Row = [0; lanes],
+  fraction: Row = [0; lanes],
+}
+
+pub type Block { steps: List<Steps> = [], slopes: List<Slopes> = [] }
+
+// Gives the nth curve the nth lane. Each curve's kilowatts have to add up to less than 2^32.
+pub fn pack(curves: [List<Segment>]) -> List<Block> {
+  var blocks = List.filled(curves.size.ceil_div(lanes), Block {})
+  for at, curve in curves { blocks[at / lanes].put(at % lanes, curve) }
+  blocks
+}
+
+fn Block.put(edit self, lane: Size, curve: [Segment]) {
+  require lane < lanes
+
+  for at, segment in curve.filter(segment => segment.is_flat()) {
+    @steps.grow_to(at + 1, Steps {})
+    @steps[at].price[lane] = i32(segment.from)
+    @steps[at].kw[lane] = u32(segment.kw)
+  }
+
+  for at, segment in curve.filter(segment => not segment.is_flat()) {
+    span = segment.to - segment.from
+    @slopes.grow_to(at + 1, Slopes {})
+    edit slopes = @slopes[at]
+    slopes.from[lane] = i32(segment.from)
+    slopes.span[lane] = i32(span)
+    slopes.kw[lane] = u32(segment.kw)
+    slopes.whole[lane] = u32(segment.kw / span)
+    slopes.fraction[lane] = u32(((segment.kw % span) << 32) / span)
+  }
+}
+
+// For each lane, the kilowatts on its curve that cost no more than `price`. This only becomes
+// vector code when it's inlined in a `simd fn`. Nothing wraps here, but a guard would slow it.
+pub inline fn Block.response(self, price: Price) -> Row {
+  trial = i32(price)
+  var total: Row = [0; lanes]
+  for steps in @steps {
+    for k in 0..lanes {
+      total[k] = total[k] +% if steps.price[k] <= trial { steps.kw[k] } else { 0 }
+    }
+  }
+
+  for slopes in @slopes {
+    for k in 0..lanes {
+      rise = u32.wrap(min(max(trial -% slopes.from[k], 0), slopes.span[k]))
+      span = u32.wrap(slopes.span[k])
+      total[k] = total[k] +% part(slopes.kw[k], rise, span, slopes.whole[k], slopes.fraction[k])
+    }
+  }
+
+  total
+}
+
+// Returns exactly `kw * rise / span`, rounded down, for `rise <= span < 2^31`. The estimate is
+// right or one too low, so what it leaves over is under two spans, and the low 32 bits are enough
+// to tell.
+inline fn part(kw: u32, rise: u32, span: u32, whole: u32, fraction: u32) -> u32 {
+  estimate = whole *% rise +% u32((u64(fraction) * u64(rise)) >> 32)
+  left_over = kw *% rise -% estimate *% span
+  estimate +% if left_over >= span { 1 } else { 0 }
+}

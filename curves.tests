@@ -1,0 +1,48 @@
+import ./participants { Kw }
+
+fn response_of(curve: [Segment], price: Price) -> Int { pack([copy curve])[0].response(price)[0] }
+
+test "a flat segment gives all at its price, and nothing below it" {
+  curve = [Segment.flat(70, -5)]
+  expect [-6, -5, 900].map(price => response_of(curve, price)) == [0, 70, 70]
+}
+
+test "a rising segment gives the whole kilowatts that the price pays for" {
+  curve = [Segment.rising(10, 20, 23)]
+  expect [19, 20, 21, 22, 23, 24].map(price => response_of(curve, price)) == [0, 0, 3, 6, 10, 10]
+}
+
+test "curves of different shapes keep to their own lanes, across blocks" {
+  blocks = pack(List.filled_by(lanes + 3, at => {
+    List.filled(at % 4, Segment.flat(at, 1)) + List.filled(at % 3, Segment.rising(100, 0, 10))
+  }))
+
+  expect blocks.size == 2
+  for at in 0..2 * lanes {
+    expected = if at < lanes + 3 { at % 4 * at + at % 3 * 50 } else { 0 }
+    expect blocks[at / lanes].response(5)[at % lanes] == expected
+  }
+}
+
+fn expect_exact(kw: Kw, from: Price, to: Price, price: Price) {
+  expected = kw * (price.clamp(from, to) - from) / (to - from)
+  expect response_of([Segment.rising(kw, from, to)], price) == expected
+}
+
+test "a rising segment is exact at the ends of the ranges" {
+  prices = [-1_000_000_000, -999_999_999, -1, 0, 3, 999_999_999, 1_000_000_000]
+  from = each(prices)
+  to = each(prices)
+  if from >= to { return }
+
+  for kw in [0, 1, 3, 999_999_999, 1_000_000_000] {
+    for price in prices { expect_exact(kw, from, to, price) }
+  }
+}
+
+test "a rising segment is exact anywhere" (kw: Kw, a: Price, b: Price, price: Price) {
+  if a == b { return }
+
+  expect_exact(kw, min(a, b), max(a, b), price)
+  expect_exact(kw, min(a, b), max(a, b), (a + b) / 2)
+}
