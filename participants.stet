@@ -3,9 +3,11 @@
 // One participant's power. The limit is a terawatt, so that two of them fit in a 32-bit lane.
 pub type Kw = Int where 0 <= it <= 1_000_000_000
 
-// A price, in a unit of the caller's choice, such as cents per MWh. The limits let the difference
-// of any two fit in a 32-bit lane.
-pub type Price = Int where -1_000_000_000 <= it <= 1_000_000_000
+// The difference of any two prices has to fit in a 32-bit lane too.
+pub const max_price = 1_000_000_000
+
+// A price, in a unit of the caller's choice, such as cents per MWh.
+pub type Price = Int where -max_price <= it <= max_price
 
 // A stretch of a cost curve, over which the price rises evenly. Its kth kilowatt costs
 // `from + (to - from) * k / kw`, rounded up.

@@ -1,0 +1,149 @@
+// The search for the price at which the participants' responses add up to a target.
+
+import ./curves { Block, Row, lanes }
+import ./participants { Price, Segment, max_price }
+import ./sharing { Offer }
+
+// The participants' curves, one to a lane. Every kilowatt costs from `cheapest` to `dearest`.
+pub type Market { blocks: List<Block>, ranks: List<Int>, cheapest: Price, dearest: Price }
+
+// A number of kilowatts for each lane.
+pub type Levels { rows: List<Row> }
+
+// The price is that of the dearest kilowatt above the lows, if any was needed.
+pub data Balance { levels: Levels, price: Price? }
+
+// The ranks settle ties, as sharing.share says.
+pub fn Market.new(cost_curves: [List<Segment>], take ranks: List<Int>) -> Market {
+  require ranks.size == cost_curves.size
+
+  var cheapest = max_price, dearest = -max_price
+  for curve in cost_curves {
+    for segment in curve {
+      cheapest = min(cheapest, segment.from)
+      dearest = max(dearest, segment.to)
+    }
+  }
+
+  Market { blocks: curves.pack(cost_curves), ranks, cheapest, dearest }
+}
+
+pub fn Market.zeros(self) -> Levels { Levels { rows: List.filled(@blocks.size, [0; lanes]) } }
+
+pub fn Levels.get(self, lane: Size) -> Int { @rows[lane / lanes][lane % lanes] }
+
+pub fn Levels.set(edit self, lane: Size, kw: Int) { @rows[lane / lanes][lane % lanes] = u32(kw) }
+
+pub simd fn Levels.total(self) -> Int {
+  var total = 0
+  for row in @rows { total += sum_of(row) }
+  total
+}
+
+inline fn sum_of(row: Row) -> Int {
+  var total = 0
+  for k in 0..lanes { total += row[k] }
+  total
+}
+
+// Finds the cheapest levels from `low` to `high` that add up to `target`. No lane's high may be
+// below its low, or past the end of its curve.
+pub fn Market.balance(self, take low: Levels, take high: Levels, target: Int) -> Balance {
+  var bracket = Bracket {
+    below: Side { price: @cheapest - 1, total: low.total(), rows: take low.rows },
+    above: Side { price: @dearest, total: high.total(), rows: take high.rows },
+    unsettled: List.filled_by(@blocks.size, block => block),
+  }
+
+  if not (bracket.below.total <= target <= bracket.above.total) { panic("the target is in reach") }
+  if target == bracket.below.total {
+    return Balance { levels: Levels { rows: take bracket.below.rows }, price: none }
+  }
+
+  var responses = @zeros().rows
+  while bracket.above.price - bracket.below.price > 1 {
+    price = bracket.below.price + (bracket.above.price - bracket.below.price) / 2
+    bracket.try_price(@blocks, price, target, edit responses)
+  }
+
+  price = bracket.above.price
+  Balance { levels: @share_the_rest(bracket, target), price }
+}
+
+// Every lane's response to a price, and their total.
+type Side { price: Int, total: Int, rows: List<Row> }
+
+// The responses fall short of the target at one price, and reach it at the other. Responses never
+// fall as the price rises, so a block whose two sides agree is settled, and is never read again.
+type Bracket { below: Side, above: Side, unsettled: List<Size> }
+
+// Moves one side of the bracket to `price`. `responses` is scratch space, with a row for each
+// block.
+simd fn Bracket.try_price(
+  edit self,
+  blocks: [Block],
+  price: Price,
+  target: Int,
+  edit responses: [Row],
+) {
+  var total = @below.total
+  for at, block in @unsettled {
+    (low, high) = (@below.rows[block], @above.rows[block])
+    var response = blocks[block].response(price), gain: Row = [0; lanes]
+    for k in 0..lanes {
+      response[k] = min(max(response[k], low[k]), high[k])
+      gain[k] = response[k] -% low[k]
+    }
+
+    responses[at] = response
+    total += sum_of(gain)
+  }
+
+  if total < target {
+    @below.move_to(price, total, responses, @above, edit @unsettled)
+  } else {
+    @above.move_to(price, total, responses, @below, edit @unsettled)
+  }
+}
+
+// Takes the responses of the unsettled blocks, and drops those that now agree with the other side.
+inline fn Side.move_to(
+  edit self,
+  price: Price,
+  total: Int,
+  responses: [Row],
+  other: Side,
+  edit unsettled: List<Size>,
+) {
+  var kept = 0
+  for at in 0..unsettled.size {
+    block = unsettled[at]
+    (response, opposite) = (responses[at], other.rows[block])
+    var difference: u32 = 0
+    for k in 0..lanes { difference |= response[k] ^ opposite[k] }
+    @rows[block] = response
+    unsettled[kept] = block
+    kept += Int(difference != 0)
+  }
+
+  unsettled.truncate(kept)
+  (@price, @total) = (price, total)
+}
+
+// The bracket's prices are one apart, so all the kilowatts between its sides cost the same.
+fn Market.share_the_rest(self, take bracket: Bracket, target: Int) -> Levels {
+  var offers = List<Offer>(), offering_lanes = List<Size>()
+  for block in bracket.unsettled {
+    for k in 0..lanes {
+      kw = bracket.above.rows[block][k] - bracket.below.rows[block][k]
+      if kw == 0 { continue }
+      offers.push(Offer { kw, rank: @ranks[block * lanes + k] })
+      offering_lanes.push(block * lanes + k)
+    }
+  }
+
+  shares = sharing.share(target - bracket.below.total, offers)
+  var levels = Levels { rows: take bracket.below.rows }
+  for at, lane in offering_lanes { levels.set(lane, levels.get(lane) + shares[at]) }
+  levels
+}
