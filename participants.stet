@@ -30,6 +30,18 @@ pub data Generator {
   max_kw: Kw,
 }
 
+// The segments that begin below the maximum. They add up to less than two terawatts.
+pub fn Generator.usable_curve(self) -> List<Segment> {
+  var usable = List<Segment>(), start = 0
+  for segment in @curve {
+    if start >= @max_kw { break }
+    usable.push(segment)
+    start += segment.kw
+  }
+
+  usable
+}
+
 // A part of the demand that would rather switch off than pay more than its price.
 pub data Load { name: Text, kw: Kw, price: Price }
 
@@ -60,8 +72,15 @@ pub fn validate(generators: [Generator], loads: [Load]) fails BadParticipant {
   }
 }
 
-// The generators' names, and then the loads'.
-pub fn names(generators: [Generator], loads: [Load]) -> List<Str> {
+// Each generator's place among all the names in byte order, and then each load's.
+pub fn name_ranks(generators: [Generator], loads: [Load]) -> List<Int> {
+  all = names(generators, loads)
+  var ranks = List.filled(all.size, 0)
+  for rank, at in all.sorted_indexes((a, b) => a < b) { ranks[at] = rank }
+  ranks
+}
+
+fn names(generators: [Generator], loads: [Load]) -> List<Str> {
   var all = List<Str>()
   for generator in generators { all.push(generator.name) }
   for load in loads { all.push(load.name) }

@@ -1,0 +1,65 @@
+fn plant(name: Str, max_kw: Kw, price: Price) -> Generator {
+  Generator { name, curve: [Segment.flat(max_kw, price)], max_kw }
+}
+
+// Coal must give 20 of its 100 kW. The mill switches off after coal is used up, and before gas
+// runs.
+fn town() -> Fleet {
+  Fleet(
+    [plant("gas", 50, 90), Generator { ..plant("coal", 100, 40), min_kw: 20 }],
+    [Load { name: "mill", kw: 10, price: 70 }],
+  )
+}
+
+// The outputs, what's switched off, the price, the shortage and the surplus.
+fn town_at(demand_kw: Int) -> (List<Kw>, List<Kw>, Price?, Int, Int) {
+  schedule = town().dispatch(Hour { demand_kw })
+  (
+    schedule.outputs_kw,
+    schedule.switched_off_kw,
+    schedule.price,
+    schedule.shortage_kw,
+    schedule.surplus_kw,
+  )
+}
+
+test town_at {
+  15  => ([0, 20], [0], none, 0, 5)
+  20  => ([0, 20], [0], none, 0, 0)
+  21  => ([0, 21], [0], 40, 0, 0)
+  100 => ([0, 100], [0], 40, 0, 0)
+  104 => ([0, 100], [4], 70, 0, 0)
+  111 => ([1, 100], [10], 90, 0, 0)
+  160 => ([50, 100], [10], 90, 0, 0)
+  161 => ([50, 100], [10], 90, 1, 0)
+}
+
+test "an empty fleet is short of the whole demand, however large" {
+  schedule = Fleet([], []).dispatch(Hour { demand_kw: Int.max_value() })
+  expect schedule.shortage_kw == Int.max_value() and schedule.price is none
+}
+
+test "a demand that leaves out the flexible loads is refused" {
+  expect town().dispatch(Hour { demand_kw: 9 }) fails :demand_below_loads(10)
+  expect town().dispatch(Hour { demand_kw: 10 }) succeeds
+  expect Fleet([], []).dispatch(Hour { demand_kw: -1 }) fails :demand_below_loads(0)
+}
+
+test "a flawed participant is refused" {
+  expect Fleet([plant("gas", 5, 1), plant("gas", 6, 2)], []) fails BadParticipant {
+    name: "gas",
+    flaw: :repeated_name,
+  }
+}
+
+test "generators and loads at one price share alike, and the first name gets the odd kilowatt" {
+  fleet = Fleet([plant("c", 10, 5), plant("b", 10, 5)], [Load { name: "a", kw: 10, price: 5 }])
+  schedule = fleet.dispatch(Hour { demand_kw: 14 })
+  expect schedule.outputs_kw == [4, 5] and schedule.switched_off_kw == [5]
+}
+
+test "a curve may run far past the maximum" {
+  curve = List.filled(5, Segment.flat(858_993_460, 7))  // These add up to 2^32 + 4.
+  fleet = Fleet([Generator { name: "dam", curve, max_kw: 100 }, plant("gas", 100, 7)], [])
+  expect fleet.dispatch(Hour { demand_kw: 50 }).outputs_kw == [25, 25]
+}

@@ -1,0 +1,44 @@
+// Compares the package with the plain version, and with itself in another order.
+
+import dispatch { Fleet }
+import random
+import ./plain
+import ./random_grid { Scale }
+
+// From tiny and full of ties, to the largest numbers that the types allow.
+const scales: List<Scale> = [
+  Scale { count: 4, kw: 6, price: 2 },
+  Scale { count: 60, kw: 9, price: 3 },
+  Scale { count: 60, kw: 300_000, price: 20_000 },
+  Scale { count: 40, kw: 1_000_000_000, price: 1 },
+  Scale { count: 40, kw: 1_000_000_000, price: 1_000_000_000 },
+]
+
+test "the schedule is the plain version's" (seed: u64) {
+  var rng = random.new(seed)
+  for scale in scales {
+    grid = random_grid.grid(edit rng, scale)
+    expect Fleet(grid.generators, grid.loads).dispatch(grid.hour)
+      == plain.schedule(grid.generators, grid.loads, grid.hour)
+  }
+}
+
+test "the order of the lists changes nobody's share" (seed: u64) {
+  var rng = random.new(seed)
+  for scale in scales {
+    grid = random_grid.grid(edit rng, scale)
+    var plant_order = List.filled_by(grid.generators.size, at => at)
+    var load_order = List.filled_by(grid.loads.size, at => at)
+    rng.shuffle(edit plant_order)
+    rng.shuffle(edit load_order)
+
+    var expected = Fleet(grid.generators, grid.loads).dispatch(grid.hour)
+    expected.outputs_kw = in_order(expected.outputs_kw, plant_order)
+    expected.switched_off_kw = in_order(expected.switched_off_kw, load_order)
+
+    shuffled = Fleet(in_order(grid.generators, plant_order), in_order(grid.loads, load_order))
+    expect shuffled.dispatch(grid.hour) == expected
+  }
+}
+
+fn in_order<T: Copy>(items: [T], order: [Int]) -> List<T> { order.map(at => items[at]) }

@@ -1,0 +1,82 @@
+// The plain version, which the package has to match. It follows README.md's rules one participant
+// at a time, and takes nothing from the package but its types.
+
+import dispatch { Generator, Hour, Load, Price, Schedule, Segment }
+
+// A participant that gives from `low` to `high` kilowatts.
+data Bidder { name: Str, curve: List<Segment>, low: Int, high: Int }
+
+pub fn schedule(generators: [Generator], loads: [Load], hour: Hour) -> Schedule {
+  var bidders = List<Bidder>()
+  for generator in generators {
+    bidders.push(Bidder {
+      name: generator.name,
+      curve: generator.curve,
+      low: generator.min_kw,
+      high: generator.max_kw,
+    })
+  }
+
+  for load in loads {
+    curve: List<Segment> = [Segment { kw: load.kw, from: load.price, to: load.price }]
+    bidders.push(Bidder { name: load.name, curve, low: 0, high: load.kw })
+  }
+
+  shortage_kw = max(hour.demand_kw - bidders.sum(bidder => bidder.high), 0)
+  surplus_kw = max(bidders.sum(bidder => bidder.low) - hour.demand_kw, 0)
+  (levels, price) = divide(bidders, hour.demand_kw - shortage_kw + surplus_kw)
+  Schedule {
+    outputs_kw: levels[..generators.size].map(kw => kw),
+    switched_off_kw: levels[generators.size..].map(kw => kw),
+    price,
+    shortage_kw,
+    surplus_kw,
+  }
+}
+
+fn Bidder.response(self, price: Int) -> Int {
+  var kw = 0
+  for segment in @curve {
+    if price >= segment.to {
+      kw += segment.kw
+    } else if price > segment.from {
+      kw += segment.kw * (price - segment.from) / (segment.to - segment.from)
+    }
+  }
+
+  kw.clamp(@low, @high)
+}
+
+// Returns the bidders' levels that add up to `supply`, and the price.
+fn divide(bidders: [Bidder], supply: Int) -> (List<Int>, Price?) {
+  if supply == bidders.sum(bidder => bidder.low) {
+    return (bidders.map(bidder => bidder.low), none)
+  }
+
+  price = lowest_price(bidders, supply)
+  var levels = bidders.map(bidder => bidder.response(price - 1))
+  offers = bidders.map(bidder => bidder.response(price) - bidder.response(price - 1))
+  (wanted, offered) = (i128(supply - levels.sum()), offers.sum())
+  for at, offer in offers { levels[at] += Int(wanted * offer / offered) }
+
+  queue = List
+    .filled_by(bidders.size, at => at)
+    .sorted_by(at => (-Int(wanted * offers[at] % offered), bidders[at].name))
+
+  for at in queue[..supply - levels.sum()] { levels[at] += 1 }
+  (levels, price)
+}
+
+fn lowest_price(bidders: [Bidder], supply: Int) -> Price {
+  var too_low = -1_000_000_001, enough = 1_000_000_000
+  while enough - too_low > 1 {
+    price = (too_low + enough) / 2
+    if bidders.sum(bidder => bidder.response(price)) >= supply {
+      enough = price
+    } else {
+      too_low = price
+    }
+  }
+
+  enough
+}

@@ -1,0 +1,52 @@
+// Valid random inputs, at any scale.
+
+import dispatch { Generator, Hour, Load, Segment }
+import random { Rng }
+
+// The most participants of each kind, the most kilowatts in a segment, and the highest price.
+pub data Scale { count: Int, kw: Int, price: Int }
+
+pub data Grid { generators: List<Generator>, loads: List<Load>, hour: Hour }
+
+pub fn grid(edit rng: Rng, scale: Scale) -> Grid {
+  var generators = List<Generator>(), loads = List<Load>()
+  for at in 0..up_to(edit rng, scale.count) {
+    generators.push(generator(edit rng, scale, "{rng.below(100)} plant {at}"))
+  }
+
+  for at in 0..up_to(edit rng, scale.count / 2) {
+    name = "{rng.below(100)} load {at}"
+    loads.push(Load { name, kw: up_to(edit rng, scale.kw), price: price(edit rng, scale) })
+  }
+
+  capacity = generators.sum(each => each.max_kw)
+  demand_kw = loads.sum(load => load.kw) + rng.below(capacity + capacity / 8 + 2)
+  Grid { generators, loads, hour: Hour { demand_kw } }
+}
+
+fn generator(edit rng: Rng, scale: Scale, name: Str) -> Generator {
+  var prices = List.filled_by(2 * up_to(edit rng, 4), _ => price(edit rng, scale))
+  prices.sort()
+
+  var curve = List<Segment>()
+  for at in 0..prices.size by 2 {
+    to = if rng.chance(0.5) { prices[at] } else { prices[at + 1] }
+    curve.push(Segment { kw: up_to(edit rng, scale.kw), from: prices[at], to })
+  }
+
+  length = min(curve.sum(segment => segment.kw), 1_000_000_000)
+  max_kw = if rng.chance(0.5) { length } else { up_to(edit rng, length) }
+  min_kw = if rng.chance(0.6) { 0 } else { up_to(edit rng, max_kw) }
+  Generator { name, curve, min_kw, max_kw }
+}
+
+fn price(edit rng: Rng, scale: Scale) -> Int { up_to(edit rng, 2 * scale.price) - scale.price }
+
+// A number from 0 to `most`, which is often one of those two.
+fn up_to(edit rng: Rng, most: Int) -> Int {
+  match rng.below(12) {
+    0 => 0
+    1 | 2 => most
+    else => rng.below(most + 1)
+  }
+}
