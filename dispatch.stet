@@ -19,7 +19,13 @@ pub type BadParticipant = participants.BadParticipant
 pub data Hour {
   // All that customers would draw, including the flexible loads.
   demand_kw: Int,
+
+  // Each generator's output last hour, as in Schedule.outputs_kw. Without it, ramps don't apply.
+  previous_kw: List<Kw>? = none,
 }
+
+// The output last hour of the generator at `at`, if that's known.
+fn Hour.previous_of(self, at: Size) -> Kw? { (try @previous_kw)[at] }
 
 pub data Schedule {
   // What each generator gives and each load switches off, in the order that they were listed.
@@ -36,13 +42,20 @@ pub data Schedule {
 
 pub fn Schedule.supply_kw(self) -> Int { @outputs_kw.sum() + @switched_off_kw.sum() }
 
-// The flexible loads are part of the demand, or they could switch off power that nobody draws.
-pub type BadHour = demand_below_loads(Int)
+pub type BadHour =
+  // The flexible loads are part of the demand, or they could switch off power that nobody draws.
+  | demand_below_loads(Int)
+  // There has to be one previous output for each of this many generators.
+  | wrong_previous_count(Int)
+  // Any output would break either this generator's ramp or its operating limits.
+  | out_of_reach(Text)
 
 BadHour is Shown {
   fn text(self) -> Text {
     match self {
       :demand_below_loads(kw) => "the demand has to include the {kw} kW of flexible loads"
+      :wrong_previous_count(count) => "there have to be {count} previous outputs"
+      :out_of_reach(name) => "{name} can't ramp from its previous output to within its limits"
     }
   }
 }
@@ -71,12 +84,17 @@ pub fn Fleet.new(take generators: List<Generator>, take loads: List<Load>) -> Fl
 // Returns the cheapest schedule for one hour.
 pub fn Fleet.dispatch(self, hour: Hour) -> Schedule fails BadHour {
   if hour.demand_kw < @flexible_kw { fail :demand_below_loads(@flexible_kw) }
+  if hour.previous_kw is some(previous) and previous.size != @generators.size {
+    fail :wrong_previous_count(@generators.size)
+  }
 
   first_load = @generators.size
   var low = @market.zeros(), high = @market.zeros()
   for at, generator in @generators {
-    low.set(at, generator.min_kw)
-    high.set(at, generator.max_kw)
+    (lowest, highest) = generator.window(hour.previous_of(at))
+    if lowest > highest { fail :out_of_reach(generator.name) }
+    low.set(at, lowest)
+    high.set(at, highest)
   }
 
   for at, load in @loads { high.set(first_load + at, load.kw) }

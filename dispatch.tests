@@ -63,3 +63,40 @@ test "a curve may run far past the maximum" {
   fleet = Fleet([Generator { name: "dam", curve, max_kw: 100 }, plant("gas", 100, 7)], [])
   expect fleet.dispatch(Hour { demand_kw: 50 }).outputs_kw == [25, 25]
 }
+
+// Coal is cheap and slow, and gas is dear and quick.
+fn slow_coal() -> Fleet {
+  coal = Generator { ..plant("coal", 100, 40), min_kw: 20, ramp_up_kw: 10, ramp_down_kw: 30 }
+  Fleet([coal, plant("gas", 50, 90)], [])
+}
+
+test "a slow plant takes hours to follow a jump in demand" {
+  var outputs: List<Kw> = [20, 0], seen = List<List<Kw>>()
+  for _ in 0..4 {
+    outputs = slow_coal().dispatch(Hour { demand_kw: 55, previous_kw: outputs }).outputs_kw
+    seen.push(outputs)
+  }
+
+  expect seen == [[30, 25], [40, 15], [50, 5], [55, 0]]
+}
+
+test "ramps alone can cause a shortage or a surplus" {
+  rising = slow_coal().dispatch(Hour { demand_kw: 100, previous_kw: [20, 0] })
+  expect rising.outputs_kw == [30, 50] and rising.shortage_kw == 20
+
+  falling = slow_coal().dispatch(Hour { demand_kw: 50, previous_kw: [100, 50] })
+  expect falling.outputs_kw == [70, 0] and falling.surplus_kw == 20
+}
+
+test "a plant that can't ramp to within its limits is named" {
+  fleet = slow_coal()
+  expect fleet.dispatch(Hour { demand_kw: 50, previous_kw: [9, 0] }) fails :out_of_reach("coal")
+  expect fleet.dispatch(Hour { demand_kw: 50, previous_kw: [10, 0] }).outputs_kw == [20, 30]
+  expect fleet.dispatch(Hour { demand_kw: 50, previous_kw: [130, 0] }).outputs_kw == [100, 0]
+  expect fleet.dispatch(Hour { demand_kw: 50, previous_kw: [131, 0] }) fails :out_of_reach("coal")
+}
+
+test "there's one previous output for each generator" {
+  hour = Hour { demand_kw: 50, previous_kw: List.filled(each(0, 1, 3), 20) }
+  expect slow_coal().dispatch(hour) fails :wrong_previous_count(2)
+}

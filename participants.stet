@@ -1,7 +1,10 @@
 // What a planner says about each generator and flexible load, and what makes that valid.
 
-// One participant's power. The limit is a terawatt, so that two of them fit in a 32-bit lane.
-pub type Kw = Int where 0 <= it <= 1_000_000_000
+// Two of these have to fit in a 32-bit lane.
+const terawatt = 1_000_000_000
+
+// One participant's power.
+pub type Kw = Int where 0 <= it <= terawatt
 
 // The difference of any two prices has to fit in a 32-bit lane too.
 pub const max_price = 1_000_000_000
@@ -28,6 +31,27 @@ pub data Generator {
   // It gives at least this much at any price. Leave it at 0 for a plant that may stop.
   min_kw: Kw = 0,
   max_kw: Kw,
+
+  // The most that its output may rise or fall from one hour to the next. The defaults never bind.
+  ramp_up_kw: Kw = terawatt,
+  ramp_down_kw: Kw = terawatt,
+}
+
+// Whether an output keeps all of the generator's limits, given its output last hour.
+pub spec fn Generator.allows(self, output: Int, previous: Kw?) -> Bool {
+  @min_kw <= output <= @max_kw
+    and if previous is some(kw) { kw - @ramp_down_kw <= output <= kw + @ramp_up_kw } else { true }
+}
+
+// The lowest and highest outputs that the generator may give this hour. If it can't reach any
+// output within its limits, the first is above the second.
+pub fn Generator.window(self, previous: Kw?) -> (Kw, Kw) {
+  claim every output: Int {
+    (result.0 <= output <= result.1) == @allows(output, previous)
+  }
+
+  kw = previous else return (@min_kw, @max_kw)
+  (max(@min_kw, kw - @ramp_down_kw), min(@max_kw, kw + @ramp_up_kw))
 }
 
 // The segments that begin below the maximum. They add up to less than two terawatts.

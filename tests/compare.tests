@@ -1,6 +1,6 @@
 // Compares the package with the plain version, and with itself in another order.
 
-import dispatch { Fleet }
+import dispatch { Fleet, Hour }
 import random
 import ./plain
 import ./random_grid { Scale }
@@ -37,7 +37,8 @@ test "the order of the lists changes nobody's share" (seed: u64) {
     expected.switched_off_kw = in_order(expected.switched_off_kw, load_order)
 
     shuffled = Fleet(in_order(grid.generators, plant_order), in_order(grid.loads, load_order))
-    expect shuffled.dispatch(grid.hour) == expected
+    previous_kw = grid.hour.previous_kw.map(outputs => in_order(outputs, plant_order))
+    expect shuffled.dispatch(Hour { ..grid.hour, previous_kw }) == expected
   }
 }
 

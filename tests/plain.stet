@@ -6,15 +6,17 @@ import dispatch { Generator, Hour, Load, Price, Schedule, Segment }
 // A participant that gives from `low` to `high` kilowatts.
 data Bidder { name: Str, curve: List<Segment>, low: Int, high: Int }
 
+// The hour has to be one that the package accepts.
 pub fn schedule(generators: [Generator], loads: [Load], hour: Hour) -> Schedule {
   var bidders = List<Bidder>()
-  for generator in generators {
-    bidders.push(Bidder {
-      name: generator.name,
-      curve: generator.curve,
-      low: generator.min_kw,
-      high: generator.max_kw,
-    })
+  for at, generator in generators {
+    var low: Int = generator.min_kw, high: Int = generator.max_kw
+    if hour.previous_kw is some(previous) {
+      low = max(low, previous[at] - generator.ramp_down_kw)
+      high = min(high, previous[at] + generator.ramp_up_kw)
+    }
+
+    bidders.push(Bidder { name: generator.name, curve: generator.curve, low, high })
   }
 
   for load in loads {

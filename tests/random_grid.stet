@@ -1,6 +1,6 @@
 // Valid random inputs, at any scale.
 
-import dispatch { Generator, Hour, Load, Segment }
+import dispatch { Generator, Hour, Kw, Load, Segment }
 import random { Rng }
 
 // The most participants of each kind, the most kilowatts in a segment, and the highest price.
@@ -21,7 +21,19 @@ pub fn grid(edit rng: Rng, scale: Scale) -> Grid {
 
   capacity = generators.sum(each => each.max_kw)
   demand_kw = loads.sum(load => load.kw) + rng.below(capacity + capacity / 8 + 2)
-  Grid { generators, loads, hour: Hour { demand_kw } }
+  var hour = Hour { demand_kw }
+  if rng.chance(0.7) {
+    hour.previous_kw = generators.map(each => previous_output(edit rng, each))
+  }
+
+  Grid { generators, loads, hour }
+}
+
+// This may be outside the generator's limits, but is never more than a ramp away from them.
+fn previous_output(edit rng: Rng, plant: Generator) -> Kw {
+  lowest = max(plant.min_kw - plant.ramp_up_kw, 0)
+  highest = min(plant.max_kw + min(plant.ramp_down_kw, plant.max_kw + 1), 1_000_000_000)
+  lowest + up_to(edit rng, highest - lowest)
 }
 
 fn generator(edit rng: Rng, scale: Scale, name: Str) -> Generator {
@@ -37,7 +49,10 @@ fn generator(edit rng: Rng, scale: Scale, name: Str) -> Generator {
   length = min(curve.sum(segment => segment.kw), 1_000_000_000)
   max_kw = if rng.chance(0.5) { length } else { up_to(edit rng, length) }
   min_kw = if rng.chance(0.6) { 0 } else { up_to(edit rng, max_kw) }
-  Generator { name, curve, min_kw, max_kw }
+  var plant = Generator { name, curve, min_kw, max_kw }
+  if rng.chance(0.6) { plant.ramp_up_kw = up_to(edit rng, max_kw) }
+  if rng.chance(0.6) { plant.ramp_down_kw = up_to(edit rng, max_kw) }
+  plant
 }
 
 fn price(edit rng: Rng, scale: Scale) -> Int { up_to(edit rng, 2 * scale.price) - scale.price }
