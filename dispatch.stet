@@ -7,6 +7,7 @@ pub module
 
 import ./market { Market }
 import ./participants
+import ./reserve { Windows }
 
 pub type Kw = participants.Kw
 pub type Price = participants.Price
@@ -19,6 +20,9 @@ pub type BadParticipant = participants.BadParticipant
 pub data Hour {
   // All that customers would draw, including the flexible loads.
   demand_kw: Int,
+
+  // The room for emergencies that the generators should keep between them.
+  reserve_kw: Int = 0,
 
   // Each generator's output last hour, as in Schedule.outputs_kw. Without it, ramps don't apply.
   previous_kw: List<Kw>? = none,
@@ -38,6 +42,10 @@ pub data Schedule {
   // Demand that can't be met, and supply that can't be turned down.
   shortage_kw: Int,
   surplus_kw: Int,
+
+  // The room that the generators have for emergencies, and how far that is below what was asked.
+  reserve_kw: Int,
+  missing_reserve_kw: Int,
 }
 
 pub fn Schedule.supply_kw(self) -> Int { @outputs_kw.sum() + @switched_off_kw.sum() }
@@ -45,6 +53,7 @@ pub fn Schedule.supply_kw(self) -> Int { @outputs_kw.sum() + @switched_off_kw.su
 pub type BadHour =
   // The flexible loads are part of the demand, or they could switch off power that nobody draws.
   | demand_below_loads(Int)
+  | negative_reserve
   // There has to be one previous output for each of this many generators.
   | wrong_previous_count(Int)
   // Any output would break either this generator's ramp or its operating limits.
@@ -54,6 +63,7 @@ BadHour is Shown {
   fn text(self) -> Text {
     match self {
       :demand_below_loads(kw) => "the demand has to include the {kw} kW of flexible loads"
+      :negative_reserve => "the reserve can't be negative"
       :wrong_previous_count(count) => "there have to be {count} previous outputs"
       :out_of_reach(name) => "{name} can't ramp from its previous output to within its limits"
     }
@@ -81,31 +91,39 @@ pub fn Fleet.new(take generators: List<Generator>, take loads: List<Load>) -> Fl
   Fleet { flexible_kw: loads.sum(load => load.kw), generators, loads, market }
 }
 
-// Returns the cheapest schedule for one hour.
+// Returns the cheapest schedule for one hour that keeps the reserve. If demand and reserve can't
+// both be met, the reserve gives way first.
 pub fn Fleet.dispatch(self, hour: Hour) -> Schedule fails BadHour {
   if hour.demand_kw < @flexible_kw { fail :demand_below_loads(@flexible_kw) }
+  if hour.reserve_kw < 0 { fail :negative_reserve }
   if hour.previous_kw is some(previous) and previous.size != @generators.size {
     fail :wrong_previous_count(@generators.size)
   }
 
-  first_load = @generators.size
-  var low = @market.zeros(), high = @market.zeros()
-  for at, generator in @generators {
-    (lowest, highest) = generator.window(hour.previous_of(at))
-    if lowest > highest { fail :out_of_reach(generator.name) }
-    low.set(at, lowest)
-    high.set(at, highest)
-  }
-
-  for at, load in @loads { high.set(first_load + at, load.kw) }
-
-  supply = hour.demand_kw.clamp(low.total(), high.total())
-  balance = @market.balance(low, high, supply)
+  windows = @windows(hour)
+  supply = hour.demand_kw.clamp(windows.low.total(), windows.high.total())
+  balance = reserve.balance(@market, windows, supply, hour.reserve_kw)
+  room = windows.room(balance.levels)
   Schedule {
     outputs_kw: List.filled_by(@generators.size, at => balance.levels.get(at)),
-    switched_off_kw: List.filled_by(@loads.size, at => balance.levels.get(first_load + at)),
+    switched_off_kw: List.filled_by(@loads.size, at => balance.levels.get(@generators.size + at)),
     price: balance.price,
     shortage_kw: max(hour.demand_kw - supply, 0),
     surplus_kw: max(supply - hour.demand_kw, 0),
+    reserve_kw: room,
+    missing_reserve_kw: max(hour.reserve_kw - room, 0),
   }
+}
+
+fn Fleet.windows(self, hour: Hour) -> Windows fails BadHour {
+  var windows = Windows { low: @market.zeros(), line: @market.zeros(), high: @market.zeros() }
+  for at, generator in @generators {
+    (low, high) = generator.window(hour.previous_of(at))
+    if low > high { fail :out_of_reach(generator.name) }
+    windows.set(at, low, max(low, high - generator.max_reserve_kw), high)
+  }
+
+  // A load that's still on doesn't count as reserve.
+  for at, load in @loads { windows.set(@generators.size + at, 0, load.kw, load.kw) }
+  windows
 }

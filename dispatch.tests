@@ -100,3 +100,41 @@ test "there's one previous output for each generator" {
   hour = Hour { demand_kw: 50, previous_kw: List.filled(each(0, 1, 3), 20) }
   expect slow_coal().dispatch(hour) fails :wrong_previous_count(2)
 }
+
+// Only the dam can answer an emergency, with up to 30 of its 100 kW.
+fn valley() -> Fleet {
+  dam = Generator { ..plant("dam", 100, 10), max_reserve_kw: 30 }
+  gas = Generator { ..plant("gas", 50, 90), max_reserve_kw: 0 }
+  Fleet([dam, gas], [Load { name: "mill", kw: 10, price: 200 }])
+}
+
+// The levels of the dam, gas and the mill, the price, the reserve, what it's missing and the
+// shortage.
+fn valley_at(demand_kw: Int, reserve_kw: Int) -> (List<Kw>, Price?, Int, Int, Int) {
+  schedule = valley().dispatch(Hour { demand_kw, reserve_kw })
+  levels = schedule.outputs_kw + schedule.switched_off_kw
+  (levels, schedule.price, schedule.reserve_kw, schedule.missing_reserve_kw, schedule.shortage_kw)
+}
+
+// As demand grows, gas runs, the mill stops and the reserve goes, all before anyone is cut off.
+test valley_at {
+  50, 20  => ([50, 0, 0], 10, 30, 0, 0)
+  50, 31  => ([50, 0, 0], 10, 30, 1, 0)
+  80, 20  => ([80, 0, 0], 10, 20, 0, 0)
+  81, 20  => ([80, 1, 0], 90, 20, 0, 0)
+  81, 99  => ([70, 11, 0], 90, 30, 69, 0)
+  135, 20 => ([80, 50, 5], 200, 20, 0, 0)
+  145, 20 => ([85, 50, 10], 200, 15, 5, 0)
+  165, 20 => ([100, 50, 10], 200, 0, 20, 5)
+}
+
+test "room that a plant can't ramp up to isn't reserve" {
+  schedule = slow_coal().dispatch(Hour { demand_kw: 25, reserve_kw: 60, previous_kw: [20, 0] })
+  expect schedule.outputs_kw == [25, 0]
+  expect schedule.reserve_kw == 55 and schedule.missing_reserve_kw == 5
+}
+
+test "a reserve may be huge, but not negative" {
+  expect valley_at(50, Int.max_value()) == ([50, 0, 0], 10, 30, Int.max_value() - 30, 0)
+  expect valley_at(50, -1) fails :negative_reserve
+}

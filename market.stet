@@ -40,6 +40,30 @@ pub simd fn Levels.total(self) -> Int {
   total
 }
 
+// The larger of the two, in each lane.
+pub simd fn Levels.at_least(take self, floor: Levels) -> Levels {
+  for at in 0..@rows.size {
+    (row, other) = (@rows[at], floor.rows[at])
+    var larger: Row = [0; lanes]
+    for k in 0..lanes { larger[k] = max(row[k], other[k]) }
+    @rows[at] = larger
+  }
+
+  self
+}
+
+// Adds to each lane the amount by which `levels` exceeds `line`.
+pub simd fn Levels.plus_excess(take self, levels: Levels, line: Levels) -> Levels {
+  for at in 0..@rows.size {
+    (row, top, bottom) = (@rows[at], levels.rows[at], line.rows[at])
+    var sum: Row = [0; lanes]
+    for k in 0..lanes { sum[k] = row[k] + (top[k] - bottom[k]) }
+    @rows[at] = sum
+  }
+
+  self
+}
+
 inline fn sum_of(row: Row) -> Int {
   var total = 0
   for k in 0..lanes { total += row[k] }

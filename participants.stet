@@ -35,6 +35,9 @@ pub data Generator {
   // The most that its output may rise or fall from one hour to the next. The defaults never bind.
   ramp_up_kw: Kw = terawatt,
   ramp_down_kw: Kw = terawatt,
+
+  // The most that it can add in an emergency. By default, all of its unused room counts as reserve.
+  max_reserve_kw: Kw = terawatt,
 }
 
 // Whether an output keeps all of the generator's limits, given its output last hour.

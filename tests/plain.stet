@@ -3,8 +3,8 @@
 
 import dispatch { Generator, Hour, Load, Price, Schedule, Segment }
 
-// A participant that gives from `low` to `high` kilowatts.
-data Bidder { name: Str, curve: List<Segment>, low: Int, high: Int }
+// A participant that gives from `low` to `high` kilowatts, and can hold `max_reserve` of them back.
+data Bidder { name: Str, curve: List<Segment>, low: Int, high: Int, max_reserve: Int }
 
 // The hour has to be one that the package accepts.
 pub fn schedule(generators: [Generator], loads: [Load], hour: Hour) -> Schedule {
@@ -16,24 +16,58 @@ pub fn schedule(generators: [Generator], loads: [Load], hour: Hour) -> Schedule 
       high = min(high, previous[at] + generator.ramp_up_kw)
     }
 
-    bidders.push(Bidder { name: generator.name, curve: generator.curve, low, high })
+    bidders.push(Bidder {
+      name: generator.name,
+      curve: generator.curve,
+      low,
+      high,
+      max_reserve: generator.max_reserve_kw,
+    })
   }
 
   for load in loads {
     curve: List<Segment> = [Segment { kw: load.kw, from: load.price, to: load.price }]
-    bidders.push(Bidder { name: load.name, curve, low: 0, high: load.kw })
+    bidders.push(Bidder { name: load.name, curve, low: 0, high: load.kw, max_reserve: 0 })
   }
 
   shortage_kw = max(hour.demand_kw - bidders.sum(bidder => bidder.high), 0)
   surplus_kw = max(bidders.sum(bidder => bidder.low) - hour.demand_kw, 0)
-  (levels, price) = divide(bidders, hour.demand_kw - shortage_kw + surplus_kw)
+  (levels, price) =
+    divide_with_reserve(bidders, hour.demand_kw - shortage_kw + surplus_kw, hour.reserve_kw)
+  reserve_kw = reserve_at(bidders, levels)
   Schedule {
     outputs_kw: levels[..generators.size].map(kw => kw),
     switched_off_kw: levels[generators.size..].map(kw => kw),
     price,
     shortage_kw,
     surplus_kw,
+    reserve_kw,
+    missing_reserve_kw: max(hour.reserve_kw - reserve_kw, 0),
   }
+}
+
+fn reserve_at(bidders: [Bidder], levels: [Int]) -> Int {
+  var kw = 0
+  for at, bidder in bidders { kw += min(bidder.high - levels[at], bidder.max_reserve) }
+  kw
+}
+
+// The highest output that takes nothing from the bidder's reserve.
+fn Bidder.line(self) -> Int { max(@low, @high - @max_reserve) }
+
+fn divide_with_reserve(bidders: [Bidder], supply: Int, wanted: Int) -> (List<Int>, Price?) {
+  most_reserve = bidders.sum(bidder => bidder.high - bidder.line())
+  unavoidable = max(supply - bidders.sum(bidder => bidder.line()), 0)
+  may_use = max(most_reserve - wanted, unavoidable)
+
+  cheapest = divide(bidders, supply)
+  if most_reserve - reserve_at(bidders, cheapest.0) <= may_use { return cheapest }
+
+  below = bidders.map(bidder => Bidder { ..bidder, high: bidder.line() })
+  above = bidders.map(bidder => Bidder { ..bidder, low: bidder.line() })
+  (lower, price) = divide(below, supply - may_use)
+  (upper, _) = divide(above, above.sum(bidder => bidder.low) + may_use)
+  (List.filled_by(bidders.size, at => lower[at] + upper[at] - bidders[at].line()), price)
 }
 
 fn Bidder.response(self, price: Int) -> Int {

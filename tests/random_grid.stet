@@ -21,7 +21,7 @@ pub fn grid(edit rng: Rng, scale: Scale) -> Grid {
 
   capacity = generators.sum(each => each.max_kw)
   demand_kw = loads.sum(load => load.kw) + rng.below(capacity + capacity / 8 + 2)
-  var hour = Hour { demand_kw }
+  var hour = Hour { demand_kw, reserve_kw: up_to(edit rng, capacity / 3 + 1) }
   if rng.chance(0.7) {
     hour.previous_kw = generators.map(each => previous_output(edit rng, each))
   }
@@ -52,6 +52,7 @@ fn generator(edit rng: Rng, scale: Scale, name: Str) -> Generator {
   var plant = Generator { name, curve, min_kw, max_kw }
   if rng.chance(0.6) { plant.ramp_up_kw = up_to(edit rng, max_kw) }
   if rng.chance(0.6) { plant.ramp_down_kw = up_to(edit rng, max_kw) }
+  if rng.chance(0.7) { plant.max_reserve_kw = up_to(edit rng, max_kw) }
   plant
 }
 
