@@ -26,6 +26,13 @@ type Slopes {
 
 pub type Block { steps: List<Steps> = [], slopes: List<Slopes> = [] }
 
+// Curves that are sorted by this fill their blocks with little padding. Neighbors are also close in
+// price, so whole blocks settle early in a search.
+pub fn packing_key(curve: [Segment]) -> (Int, Int, Int) {
+  steps = curve.count(segment => segment.is_flat())
+  (curve.size - steps, steps, curve.first()?.from else 0)
+}
+
 // Gives the nth curve the nth lane. Each curve's kilowatts have to add up to less than 2^32.
 pub fn pack(curves: [List<Segment>]) -> List<Block> {
   var blocks = List.filled(curves.size.ceil_div(lanes), Block {})

@@ -105,8 +105,8 @@ pub fn Fleet.dispatch(self, hour: Hour) -> Schedule fails BadHour {
   balance = reserve.balance(@market, windows, supply, hour.reserve_kw)
   room = windows.room(balance.levels)
   Schedule {
-    outputs_kw: List.filled_by(@generators.size, at => balance.levels.get(at)),
-    switched_off_kw: List.filled_by(@loads.size, at => balance.levels.get(@generators.size + at)),
+    outputs_kw: List.filled_by(@generators.size, at => balance.levels.get(@market.lane_of(at))),
+    switched_off_kw: List.filled_by(@loads.size, at => balance.levels.get(@load_lane(at))),
     price: balance.price,
     shortage_kw: max(hour.demand_kw - supply, 0),
     surplus_kw: max(supply - hour.demand_kw, 0),
@@ -115,15 +115,17 @@ pub fn Fleet.dispatch(self, hour: Hour) -> Schedule fails BadHour {
   }
 }
 
+fn Fleet.load_lane(self, at: Size) -> Size { @market.lane_of(@generators.size + at) }
+
 fn Fleet.windows(self, hour: Hour) -> Windows fails BadHour {
   var windows = Windows { low: @market.zeros(), line: @market.zeros(), high: @market.zeros() }
   for at, generator in @generators {
     (low, high) = generator.window(hour.previous_of(at))
     if low > high { fail :out_of_reach(generator.name) }
-    windows.set(at, low, max(low, high - generator.max_reserve_kw), high)
+    windows.set(@market.lane_of(at), low, max(low, high - generator.max_reserve_kw), high)
   }
 
   // A load that's still on doesn't count as reserve.
-  for at, load in @loads { windows.set(@generators.size + at, 0, load.kw, load.kw) }
+  for at, load in @loads { windows.set(@load_lane(at), 0, load.kw, load.kw) }
   windows
 }

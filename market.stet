@@ -5,7 +5,13 @@ import ./participants { Price, Segment, max_price }
 import ./sharing { Offer }
 
 // The participants' curves, one to a lane. Every kilowatt costs from `cheapest` to `dearest`.
-pub type Market { blocks: List<Block>, ranks: List<Int>, cheapest: Price, dearest: Price }
+pub type Market {
+  blocks: List<Block>,
+  lane_by_participant: List<Size>,
+  rank_by_lane: List<Int>,
+  cheapest: Price,
+  dearest: Price,
+}
 
 // A number of kilowatts for each lane.
 pub type Levels { rows: List<Row> }
@@ -14,7 +20,7 @@ pub type Levels { rows: List<Row> }
 pub data Balance { levels: Levels, price: Price? }
 
 // The ranks settle ties, as sharing.share says.
-pub fn Market.new(cost_curves: [List<Segment>], take ranks: List<Int>) -> Market {
+pub fn Market.new(cost_curves: [List<Segment>], ranks: [Int]) -> Market {
   require ranks.size == cost_curves.size
 
   var cheapest = max_price, dearest = -max_price
@@ -25,8 +31,21 @@ pub fn Market.new(cost_curves: [List<Segment>], take ranks: List<Int>) -> Market
     }
   }
 
-  Market { blocks: curves.pack(cost_curves), ranks, cheapest, dearest }
+  order = cost_curves.map(curves.packing_key).sorted_indexes((a, b) => a < b)
+  var lane_by_participant = List<Size>.filled(order.size, 0)
+  for lane, participant in order { lane_by_participant[participant] = lane }
+
+  Market {
+    blocks: curves.pack(order.map(participant => cost_curves[participant])),
+    lane_by_participant,
+    rank_by_lane: order.map(participant => ranks[participant]),
+    cheapest,
+    dearest,
+  }
 }
+
+// The lane of the curve that was at this position when the market was made.
+pub fn Market.lane_of(self, participant: Size) -> Size { @lane_by_participant[participant] }
 
 pub fn Market.zeros(self) -> Levels { Levels { rows: List.filled(@blocks.size, [0; lanes]) } }
 
@@ -161,7 +180,7 @@ fn Market.share_the_rest(self, take bracket: Bracket, target: Int) -> Levels {
     for k in 0..lanes {
       kw = bracket.above.rows[block][k] - bracket.below.rows[block][k]
       if kw == 0 { continue }
-      offers.push(Offer { kw, rank: @ranks[block * lanes + k] })
+      offers.push(Offer { kw, rank: @rank_by_lane[block * lanes + k] })
       offering_lanes.push(block * lanes + k)
     }
   }

@@ -8,7 +8,7 @@ fn balanced(offered: [List<Segment>], low: Int, high: Int, target: Int) -> (List
   }
 
   balance = market.balance(lows, highs, target)
-  (List.filled_by(offered.size, lane => balance.levels.get(lane)), balance.price)
+  (List.filled_by(offered.size, at => balance.levels.get(market.lane_of(at))), balance.price)
 }
 
 fn flat_curves(prices: [Price]) -> List<List<Segment>> {
