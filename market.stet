@@ -1,16 +1,17 @@
 // The search for the price at which the participants' responses add up to a target.
 
 import ./curves { Block, Row, lanes }
-import ./participants { Price, Segment, max_price }
+import ./participants { Price, Segment }
 import ./sharing { Offer }
 
-// The participants' curves, one to a lane. Every kilowatt costs from `cheapest` to `dearest`.
+// The participants' curves, one to a lane.
 pub type Market {
   blocks: List<Block>,
   lane_by_participant: List<Size>,
   rank_by_lane: List<Int>,
-  cheapest: Price,
-  dearest: Price,
+
+  // The prices at which segments begin and end, in order. There are none if there are no segments.
+  corners: List<Price>,
 }
 
 // A number of kilowatts for each lane.
@@ -23,13 +24,12 @@ pub data Balance { levels: Levels, price: Price? }
 pub fn Market.new(cost_curves: [List<Segment>], ranks: [Int]) -> Market {
   require ranks.size == cost_curves.size
 
-  var cheapest = max_price, dearest = -max_price
+  var corners = List<Price>()
   for curve in cost_curves {
-    for segment in curve {
-      cheapest = min(cheapest, segment.from)
-      dearest = max(dearest, segment.to)
-    }
+    for segment in curve { corners.extend([segment.from, segment.to]) }
   }
+
+  corners.sort_by_int(price => price)
 
   order = cost_curves.map(curves.packing_key).sorted_indexes((a, b) => a < b)
   var lane_by_participant = List<Size>.filled(order.size, 0)
@@ -39,8 +39,7 @@ pub fn Market.new(cost_curves: [List<Segment>], ranks: [Int]) -> Market {
     blocks: curves.pack(order.map(participant => cost_curves[participant])),
     lane_by_participant,
     rank_by_lane: order.map(participant => ranks[participant]),
-    cheapest,
-    dearest,
+    corners,
   }
 }
 
@@ -92,25 +91,32 @@ inline fn sum_of(row: Row) -> Int {
 // Finds the cheapest levels from `low` to `high` that add up to `target`. No lane's high may be
 // below its low, or past the end of its curve.
 pub fn Market.balance(self, take low: Levels, take high: Levels, target: Int) -> Balance {
-  var bracket = Bracket {
-    below: Side { price: @cheapest - 1, total: low.total(), rows: take low.rows },
-    above: Side { price: @dearest, total: high.total(), rows: take high.rows },
-    unsettled: List.filled_by(@blocks.size, block => block),
-  }
+  (low_total, high_total) = (low.total(), high.total())
+  if not (low_total <= target <= high_total) { panic("the target is in reach") }
+  if target == low_total { return Balance { levels: low, price: none } }
 
-  if not (bracket.below.total <= target <= bracket.above.total) { panic("the target is in reach") }
-  if target == bracket.below.total {
-    return Balance { levels: Levels { rows: take bracket.below.rows }, price: none }
+  var bracket = Bracket {
+    below: Side { price: @corners[0] - 1, total: low_total, rows: take low.rows },
+    above: Side { price: @corners[@corners.size - 1], total: high_total, rows: take high.rows },
+    unsettled: List.filled_by(@blocks.size, block => block),
   }
 
   var responses = @zeros().rows
   while bracket.above.price - bracket.below.price > 1 {
-    price = bracket.below.price + (bracket.above.price - bracket.below.price) / 2
+    price = @next_trial(bracket.below.price, bracket.above.price)
     bracket.try_price(@blocks, price, target, edit responses)
   }
 
   price = bracket.above.price
   Balance { levels: @share_the_rest(bracket, target), price }
+}
+
+// Most offers lie in a small part of the range of prices, far below the dearest load's. So a trial
+// halves the corners that are left, and only halves the range itself once there are none.
+fn Market.next_trial(self, below: Int, above: Int) -> Int {
+  first = @corners.partition_point(price => price <= below)
+  end = @corners.partition_point(price => price < above)
+  if first < end { @corners[(first + end) / 2] } else { below + (above - below) / 2 }
 }
 
 // Every lane's response to a price, and their total.
