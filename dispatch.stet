@@ -5,7 +5,7 @@
 
 pub module
 
-import ./market { Market }
+import ./market { Levels, Market }
 import ./participants
 import ./reserve { Windows }
 
@@ -78,9 +78,14 @@ pub type Fleet {
   // The generators come first in the market, and then the loads.
   market: Market,
 }
+  claim @flexible_kw == @loads.sum(load => load.kw)
 
 pub fn Fleet.new(take generators: List<Generator>, take loads: List<Load>) -> Fleet
     fails BadParticipant {
+  claim if succeeds {
+    result.generators == old generators and result.loads == old loads
+  }
+
   participants.validate(generators, loads)
 
   // To the market, a load that switches off is one more source of power.
@@ -94,6 +99,30 @@ pub fn Fleet.new(take generators: List<Generator>, take loads: List<Load>) -> Fl
 // Returns the cheapest schedule for one hour that keeps the reserve. If demand and reserve can't
 // both be met, the reserve gives way first.
 pub fn Fleet.dispatch(self, hour: Hour) -> Schedule fails BadHour {
+  claim succeeds == @accepts(hour)
+  claim if succeeds {
+    result.outputs_kw.size == @generators.size and result.switched_off_kw.size == @loads.size
+  }
+
+  // Every kilowatt is accounted for.
+  claim if succeeds {
+    result.outputs_kw.sum() + result.switched_off_kw.sum() + result.shortage_kw - result.surplus_kw
+      == hour.demand_kw
+  }
+
+  claim if succeeds { min(result.shortage_kw, result.surplus_kw) == 0 }
+
+  // Nobody is scheduled outside their limits.
+  claim if succeeds {
+    every at, generator in @generators {
+      generator.allows(result.outputs_kw[at], hour.previous_of(at))
+    }
+  }
+
+  claim if succeeds {
+    every at, load in @loads { result.switched_off_kw[at] <= load.kw }
+  }
+
   if hour.demand_kw < @flexible_kw { fail :demand_below_loads(@flexible_kw) }
   if hour.reserve_kw < 0 { fail :negative_reserve }
   if hour.previous_kw is some(previous) and previous.size != @generators.size {
@@ -104,15 +133,43 @@ pub fn Fleet.dispatch(self, hour: Hour) -> Schedule fails BadHour {
   supply = hour.demand_kw.clamp(windows.low.total(), windows.high.total())
   balance = reserve.balance(@market, windows, supply, hour.reserve_kw)
   room = windows.room(balance.levels)
-  Schedule {
-    outputs_kw: List.filled_by(@generators.size, at => balance.levels.get(@market.lane_of(at))),
-    switched_off_kw: List.filled_by(@loads.size, at => balance.levels.get(@load_lane(at))),
+  schedule = Schedule {
+    outputs_kw: @checked_outputs(balance.levels, hour),
+    switched_off_kw: @checked_switch_offs(balance.levels),
     price: balance.price,
     shortage_kw: max(hour.demand_kw - supply, 0),
     surplus_kw: max(supply - hour.demand_kw, 0),
     reserve_kw: room,
     missing_reserve_kw: max(hour.reserve_kw - room, 0),
   }
+
+  // The search isn't proved, so its answer is checked before anyone can act on it.
+  if schedule.supply_kw() != supply { panic("the schedule adds up to the supply") }
+  schedule
+}
+
+spec fn Fleet.accepts(self, hour: Hour) -> Bool {
+  hour.demand_kw >= @loads.sum(load => load.kw)
+    and hour.reserve_kw >= 0
+    and ((hour.previous_kw?.size else @generators.size) == @generators.size)
+    and every at, generator in @generators { generator.can_run(hour.previous_of(at)) }
+}
+
+fn Fleet.checked_outputs(self, levels: Levels, hour: Hour) -> List<Kw> {
+  List.filled_by(@generators.size, at => {
+    output = levels.get(@market.lane_of(at))
+    (low, high) = @generators[at].window(hour.previous_of(at))
+    if not (low <= output <= high) { panic("each output is within its limits") }
+    output
+  })
+}
+
+fn Fleet.checked_switch_offs(self, levels: Levels) -> List<Kw> {
+  List.filled_by(@loads.size, at => {
+    kw = levels.get(@load_lane(at))
+    if kw > @loads[at].kw { panic("no load switches off more than it draws") }
+    kw
+  })
 }
 
 fn Fleet.load_lane(self, at: Size) -> Size { @market.lane_of(@generators.size + at) }

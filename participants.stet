@@ -57,6 +57,11 @@ pub fn Generator.window(self, previous: Kw?) -> (Kw, Kw) {
   (max(@min_kw, kw - @ramp_down_kw), min(@max_kw, kw + @ramp_up_kw))
 }
 
+// Whether any output keeps all of its limits.
+pub spec fn Generator.can_run(self, previous: Kw?) -> Bool {
+  @window(previous).0 <= @window(previous).1
+}
+
 // The segments that begin below the maximum. They add up to less than two terawatts.
 pub fn Generator.usable_curve(self) -> List<Segment> {
   var usable = List<Segment>(), start = 0
