@@ -83,11 +83,42 @@ pub inline fn Block.response(self, price: Price) -> Row {
   total
 }
 
-// Returns exactly `kw * rise / span`, rounded down, for `rise <= span < 2^31`. The estimate is
-// right or one too low, so what it leaves over is under two spans, and the low 32 bits are enough
-// to tell.
+// Whether `whole + fraction / 2^32` is `kw / span`, rounded down.
+spec fn is_rate(kw: Int, span: Int, whole: Int, fraction: Int) -> Bool {
+  0 < span < 1 << 31 and whole == kw / span and fraction == (kw % span) * (1 << 32) / span
+}
+
+// Returns exactly `kw * rise / span`, rounded down. What the estimate leaves over is under two
+// spans, so its low 32 bits are enough to tell whether the estimate is one too low.
 inline fn part(kw: u32, rise: u32, span: u32, whole: u32, fraction: u32) -> u32 {
+  spec is_valid = is_rate(kw, span, whole, fraction) and rise <= span
+  claim if is_valid { result == kw * rise / span }
+
   estimate = whole *% rise +% u32((u64(fraction) * u64(rise)) >> 32)
   left_over = kw *% rise -% estimate *% span
+  spec exact = whole * rise + fraction * rise / (1 << 32)
+  prove if is_valid {
+    0 <= kw * rise - exact * span < 2 * span and 0 <= exact <= kw
+  } by {
+    estimate_is_close(kw, rise, span, whole, fraction)
+  }
+
+  prove if is_valid { estimate == exact }
+  prove if is_valid { left_over == kw * rise - estimate * span }
   estimate +% if left_over >= span { 1 } else { 0 }
+}
+
+proof fn estimate_is_close(kw: u32, rise: u32, span: u32, whole: u32, fraction: u32) {
+  require is_rate(kw, span, whole, fraction), rise <= span
+
+  spec estimate = whole * rise + fraction * rise / (1 << 32)
+  claim 0 <= kw * rise - estimate * span < 2 * span
+  claim 0 <= estimate <= kw
+
+  spec rest = kw % span
+  spec carried = fraction * rise / (1 << 32)
+  prove 0 <= rest * (1 << 32) - fraction * span < span
+  prove 0 <= (rest * (1 << 32) - fraction * span) * rise <= span * span
+  prove 0 <= (fraction * rise - carried * (1 << 32)) * span < span * (1 << 32)
+  prove 0 <= rest * rise - carried * span < 2 * span
 }
