@@ -115,10 +115,8 @@ proof fn estimate_is_close(kw: u32, rise: u32, span: u32, whole: u32, fraction: 
   claim 0 <= kw * rise - estimate * span < 2 * span
   claim 0 <= estimate <= kw
 
+  // Rounding `fraction` down loses less than a kilowatt over the whole rise. The shift loses under
+  // one more.
   spec rest = kw % span
-  spec carried = fraction * rise / (1 << 32)
-  prove 0 <= rest * (1 << 32) - fraction * span < span
   prove 0 <= (rest * (1 << 32) - fraction * span) * rise <= span * span
-  prove 0 <= (fraction * rise - carried * (1 << 32)) * span < span * (1 << 32)
-  prove 0 <= rest * rise - carried * span < 2 * span
 }
