@@ -1,5 +1,5 @@
-// Compares the built package with the plain version. Unlike the other tests, this runs the real
-// vector instructions, and on fleets of full size.
+// Compares the package with the plain version on fleets of full size. The other tests run vector
+// code a lane at a time, so test/full_size.sh builds this one to run the real instructions.
 
 import dispatch { Fleet, Hour }
 import random
