@@ -138,3 +138,12 @@ test "a reserve may be huge, but not negative" {
   expect valley_at(50, Int.max_value()) == ([50, 0, 0], 10, 30, Int.max_value() - 30, 0)
   expect valley_at(50, -1) fails :negative_reserve
 }
+
+test "a refusal says what to change" {
+  expect "{BadHour.demand_below_loads(10)}"
+    == "the demand has to include the 10 kW of flexible loads"
+  expect "{BadHour.negative_reserve}" == "the reserve can't be negative"
+  expect "{BadHour.wrong_previous_count(2)}" == "there have to be 2 previous outputs"
+  expect "{BadHour.out_of_reach("coal")}"
+    == "coal can't ramp from its previous output to within its limits"
+}
