@@ -61,6 +61,7 @@ The search tries each price on 16 participants at a time, and drops each block o
 **Proved**
 - The range of outputs that's worked out for a generator is exactly what its limits and ramps allow.
 - No schedule is returned for an hour with one of the four faults above, and no other hour is refused with a `BadHour`.
+- The search for a price always ends.
 - The multiplication that the vector loop uses in place of division is exact, given a segment's correct rate. Working out the rates, and the loop around it, are only tested.
 
 **Checked on every call.** It's proved that no schedule is returned that breaks these. That the check never panics is only tested.

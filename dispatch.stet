@@ -31,6 +31,11 @@ pub data Hour {
 // The output last hour of the generator at `at`, if that's known.
 fn Hour.previous_of(self, at: Size) -> Kw? { (try @previous_kw)[at] }
 
+// The same for claims, which wouldn't notice a slip in a function that they shared with the code.
+spec fn Hour.stated_previous(self, at: Int) -> Kw? {
+  if @previous_kw is some(outputs) and 0 <= at < outputs.size { outputs[at] } else { none }
+}
+
 pub data Schedule {
   // What each generator gives and each load switches off, in the order that they were listed.
   outputs_kw: List<Kw>,
@@ -115,7 +120,7 @@ pub fn Fleet.dispatch(self, hour: Hour) -> Schedule fails BadHour {
   // Nobody is scheduled outside their limits.
   claim if succeeds {
     every at, generator in @generators {
-      generator.allows(result.outputs_kw[at], hour.previous_of(at))
+      generator.allows(result.outputs_kw[at], hour.stated_previous(at))
     }
   }
 
@@ -152,7 +157,7 @@ spec fn Fleet.accepts(self, hour: Hour) -> Bool {
   hour.demand_kw >= @loads.sum(load => load.kw)
     and hour.reserve_kw >= 0
     and ((hour.previous_kw?.size else @generators.size) == @generators.size)
-    and every at, generator in @generators { generator.can_run(hour.previous_of(at)) }
+    and every at, generator in @generators { generator.can_run(hour.stated_previous(at)) }
 }
 
 fn Fleet.checked_outputs(self, levels: Levels, hour: Hour) -> List<Kw> {

@@ -13,6 +13,7 @@ pub type Market {
   // The prices at which segments begin and end, in order. There are none if there are no segments.
   corners: List<Price>,
 }
+  claim @corners.is_sorted()
 
 // A number of kilowatts for each lane.
 pub type Levels { rows: List<Row> }
@@ -91,6 +92,8 @@ inline fn sum_of(row: Row) -> Int {
 // Finds the cheapest levels from `low` to `high` that add up to `target`. No lane's high may be
 // below its low, or past the end of its curve.
 pub fn Market.balance(self, take low: Levels, take high: Levels, target: Int) -> Balance {
+  claim terminates
+
   (low_total, high_total) = (low.total(), high.total())
   if not (low_total <= target <= high_total) { panic("the target is in reach") }
   if target == low_total { return Balance { levels: low, price: none } }
@@ -103,6 +106,8 @@ pub fn Market.balance(self, take low: Levels, take high: Levels, target: Int) ->
 
   var responses = @zeros().rows
   while bracket.above.price - bracket.below.price > 1 {
+    decreases bracket.above.price - bracket.below.price
+
     price = @next_trial(bracket.below.price, bracket.above.price)
     bracket.try_price(@blocks, price, target, edit responses)
   }
@@ -114,6 +119,8 @@ pub fn Market.balance(self, take low: Levels, take high: Levels, target: Int) ->
 // Most offers lie in a small part of the range of prices, far below the dearest load's. So a trial
 // halves the corners that are left, and only halves the range itself once there are none.
 fn Market.next_trial(self, below: Int, above: Int) -> Int {
+  claim if above - below > 1 { below < result < above }
+
   first = @corners.partition_point(price => price <= below)
   end = @corners.partition_point(price => price < above)
   if first < end { @corners[(first + end) / 2] } else { below + (above - below) / 2 }
@@ -135,6 +142,9 @@ simd fn Bracket.try_price(
   target: Int,
   edit responses: [Row],
 ) {
+  claim (@below.price == price and @above.price == old @above.price)
+    or (@above.price == price and @below.price == old @below.price)
+
   var total = @below.total
   for at, block in @unsettled {
     (low, high) = (@below.rows[block], @above.rows[block])
@@ -191,6 +201,7 @@ fn Market.share_the_rest(self, take bracket: Bracket, target: Int) -> Levels {
     }
   }
 
+  // allow(slow-guard): Its check adds up the offers once, which is less work than sharing them.
   shares = sharing.share(target - bracket.below.total, offers)
   var levels = Levels { rows: take bracket.below.rows }
   for at, lane in offering_lanes { levels.set(lane, levels.get(lane) + shares[at]) }
