@@ -17,3 +17,10 @@ SPEC.md leaves these open. Each has the answer that the package gives today.
 5. **I never pay more than I have to.** No cheaper schedule keeps the rules above, and the price is that of the dearest kilowatt that was called on.
 6. **My place in the list doesn't matter.** Equally priced participants share by the rule in README.md.
 7. **The fast version gives the plain version's answer,** to the kilowatt.
+
+## Other rules
+- Each hour is scheduled by itself, so a slow plant isn't started early for a peak that's coming.
+- Loads have no ramps, and one that's still on doesn't count as reserve.
+- A previous output may be outside a generator's present limits, as long as its ramp reaches them.
+- Names are compared byte by byte, so "Dam" and "dam" are different participants.
+- The part of a curve past `max_kw` is never used, but it still may not fall.
