@@ -1,6 +1,6 @@
 // A made-up but lifelike grid, with prices in cents per MWh.
 
-import dispatch { Fleet, Generator, Hour, Load, Segment }
+import dispatch { Fleet, Generator, Hour, Kw, Load, Segment }
 import random { Rng }
 
 // Demand through a day, in percent of the fleet's capacity. The reserve binds around the peak.
@@ -23,13 +23,55 @@ pub fn fleet(generator_count: Size) -> Fleet {
 pub fn day(grid: Fleet) -> List<Hour> {
   capacity = grid.generators.sum(plant => plant.max_kw)
   var hours = List<Hour>(), hour = Hour { demand_kw: 0, reserve_kw: capacity / 25 }
-  for percent in daily_demand {
-    hour.demand_kw = capacity * percent / 100
+  for time in 0..24 {
+    hour.demand_kw = demand_kw(capacity, time)
     hours.push(hour)
     hour.previous_kw = grid.dispatch(hour).outputs_kw
   }
 
   hours
+}
+
+// The demand at a time that's counted in hours from a midnight. No two days in a month are alike.
+pub fn demand_kw(capacity: Int, time: Size) -> Int {
+  capacity * daily_demand[time % 24] / 100 * (1000 - 3 * (time / 24 % 31)) / 1000
+}
+
+// A wind or solar farm: its place among the generators, its size, and the weather that it gets.
+pub data Farm { at: Size, kw: Kw, region: Size }
+
+const regions = 64
+const cycle_hours = 17 * 24
+
+// What each region's farms can give in each hour of a cycle, in 1024ths of their size.
+pub type Weather { pub readonly farms: List<Farm>, hours: List<[u16; regions]> }
+
+pub fn Weather.new(generators: [Generator]) -> Weather {
+  var rng = random.new(2), farms = List<Farm>()
+  for at, plant in generators {
+    if plant.max_reserve_kw > 0 { continue }
+    farms.push(Farm { at, kw: plant.max_kw, region: rng.below(regions) })
+  }
+
+  // One region in four has solar farms, which give nothing at night.
+  var hours = List<[u16; regions]>(), wind = 800
+  for time in 0..cycle_hours {
+    wind = (wind + rng.between(-60, 60)).clamp(500, 1024)
+    sun = max(1024 - 150 * (time % 24 - 13).abs(), 0)
+    var shares = [u16(0); regions]
+    for region in 0..regions {
+      strength = if region % 4 == 0 { sun } else { wind }
+      shares[region] = u16(strength * rng.between(80, 100) / 100)
+    }
+
+    hours.push(shares)
+  }
+
+  Weather { farms, hours }
+}
+
+pub fn Weather.max_kw(self, farm: Farm, time: Size) -> Kw {
+  farm.kw * @hours[time % cycle_hours][farm.region] / 1024
 }
 
 fn generator(edit rng: Rng, name: Str) -> Generator {
