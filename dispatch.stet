@@ -97,7 +97,7 @@ pub fn Fleet.new(take generators: List<Generator>, take loads: List<Load>) -> Fl
   var curves = generators.map(generator => generator.usable_curve())
   for load in loads { curves.push([Segment.flat(load.kw, load.price)]) }
 
-  market = Market.new(curves, participants.name_ranks(generators, loads))
+  market = Market.new(curves)
   Fleet { flexible_kw: loads.sum(load => load.kw), generators, loads, market }
 }
 
@@ -136,7 +136,8 @@ pub fn Fleet.dispatch(self, hour: Hour) -> Schedule fails BadHour {
 
   windows = @windows(hour)
   supply = hour.demand_kw.clamp(windows.low.total(), windows.high.total())
-  balance = reserve.balance(@market, windows, supply, hour.reserve_kw)
+  balance =
+    reserve.balance(@market, windows, supply, hour.reserve_kw, (a, b) => @name_of(a) < @name_of(b))
   room = windows.room(balance.levels)
   schedule = Schedule {
     outputs_kw: @checked_outputs(balance.levels, hour),
@@ -175,6 +176,11 @@ fn Fleet.checked_switch_offs(self, levels: Levels) -> List<Kw> {
     if kw > @loads[at].kw { panic("no load switches off more than it draws") }
     kw
   })
+}
+
+fn Fleet.name_of(self, participant: Size) -> Str {
+  if participant < @generators.size { return @generators[participant].name }
+  @loads[participant - @generators.size].name
 }
 
 fn Fleet.load_lane(self, at: Size) -> Size { @market.lane_of(@generators.size + at) }

@@ -8,7 +8,7 @@ import ./sharing { Offer }
 pub type Market {
   blocks: List<Block>,
   lane_by_participant: List<Size>,
-  rank_by_lane: List<Int>,
+  participant_by_lane: List<Size>,
 
   // The prices at which segments begin and end, in order. There are none if there are no segments.
   corners: List<Price>,
@@ -21,10 +21,7 @@ pub type Levels { rows: List<Row> }
 // The price is that of the dearest kilowatt above the lows, if any was needed.
 pub data Balance { levels: Levels, price: Price? }
 
-// The ranks settle ties, as sharing.share says.
-pub fn Market.new(cost_curves: [List<Segment>], ranks: [Int]) -> Market {
-  require ranks.size == cost_curves.size
-
+pub fn Market.new(cost_curves: [List<Segment>]) -> Market {
   var corners = List<Price>()
   for curve in cost_curves {
     for segment in curve { corners.extend([segment.from, segment.to]) }
@@ -39,7 +36,7 @@ pub fn Market.new(cost_curves: [List<Segment>], ranks: [Int]) -> Market {
   Market {
     blocks: curves.pack(order.map(participant => cost_curves[participant])),
     lane_by_participant,
-    rank_by_lane: order.map(participant => ranks[participant]),
+    participant_by_lane: order.map(participant => participant),
     corners,
   }
 }
@@ -90,8 +87,14 @@ inline fn sum_of(row: Row) -> Int {
 }
 
 // Finds the cheapest levels from `low` to `high` that add up to `target`. No lane's high may be
-// below its low, or past the end of its curve.
-pub fn Market.balance(self, take low: Levels, take high: Levels, target: Int) -> Balance {
+// below its low, or past the end of its curve. `is_before` settles ties, as sharing.share says.
+pub fn Market.balance(
+  self,
+  take low: Levels,
+  take high: Levels,
+  target: Int,
+  is_before: fn(Size, Size) -> Bool,
+) -> Balance {
   claim terminates
 
   (low_total, high_total) = (low.total(), high.total())
@@ -113,7 +116,7 @@ pub fn Market.balance(self, take low: Levels, take high: Levels, target: Int) ->
   }
 
   price = bracket.above.price
-  Balance { levels: @share_the_rest(bracket, target), price }
+  Balance { levels: @share_the_rest(bracket, target, is_before), price }
 }
 
 // Most offers lie in a small part of the range of prices, far below the dearest load's. So a trial
@@ -190,19 +193,24 @@ inline fn Side.move_to(
 }
 
 // The bracket's prices are one apart, so all the kilowatts between its sides cost the same.
-fn Market.share_the_rest(self, take bracket: Bracket, target: Int) -> Levels {
+fn Market.share_the_rest(
+  self,
+  take bracket: Bracket,
+  target: Int,
+  is_before: fn(Size, Size) -> Bool,
+) -> Levels {
   var offers = List<Offer>(), offering_lanes = List<Size>()
   for block in bracket.unsettled {
     for k in 0..lanes {
       kw = bracket.above.rows[block][k] - bracket.below.rows[block][k]
       if kw == 0 { continue }
-      offers.push(Offer { kw, rank: @rank_by_lane[block * lanes + k] })
+      offers.push(Offer { kw, participant: @participant_by_lane[block * lanes + k] })
       offering_lanes.push(block * lanes + k)
     }
   }
 
   // allow(slow-guard): Its check adds up the offers once, which is less work than sharing them.
-  shares = sharing.share(target - bracket.below.total, offers)
+  shares = sharing.share(target - bracket.below.total, offers, is_before)
   var levels = Levels { rows: take bracket.below.rows }
   for at, lane in offering_lanes { levels.set(lane, levels.get(lane) + shares[at]) }
   levels

@@ -1,13 +1,13 @@
 // Balances curves that may each give from `low` to `high`, and returns their levels and the price.
 fn balanced(offered: [List<Segment>], low: Int, high: Int, target: Int) -> (List<Int>, Price?) {
-  market = Market.new(offered, List.filled_by(offered.size, rank => rank))
+  market = Market.new(offered)
   var lows = market.zeros(), highs = market.zeros()
   for lane in 0..offered.size {
     lows.set(lane, low)
     highs.set(lane, high)
   }
 
-  balance = market.balance(lows, highs, target)
+  balance = market.balance(lows, highs, target, (a, b) => a < b)
   (List.filled_by(offered.size, at => balance.levels.get(market.lane_of(at))), balance.price)
 }
 

@@ -1,5 +1,7 @@
 // What a planner says about each generator and flexible load, and what makes that valid.
 
+import ./names
+
 // Two of these have to fit in a 32-bit lane.
 const terawatt = 1_000_000_000
 
@@ -97,26 +99,13 @@ pub fn validate(generators: [Generator], loads: [Load]) fails BadParticipant {
   }
 
   // Names settle the last kilowatt of a tie, which would otherwise depend on the lists' order.
-  var seen = Set<Str>()
-  for name in names(generators, loads) {
-    if seen.has(name) { fail BadParticipant { name, flaw: :repeated_name } }
-    seen.add(name)
-  }
-}
-
-// Each generator's place among all the names in byte order, and then each load's.
-pub fn name_ranks(generators: [Generator], loads: [Load]) -> List<Int> {
-  all = names(generators, loads)
-  var ranks = List.filled(all.size, 0)
-  for rank, at in all.sorted_indexes((a, b) => a < b) { ranks[at] = rank }
-  ranks
-}
-
-fn names(generators: [Generator], loads: [Load]) -> List<Str> {
   var all = List<Str>()
+  all.reserve_exact(generators.size + loads.size)
   for generator in generators { all.push(generator.name) }
   for load in loads { all.push(load.name) }
-  all
+  if names.first_repeat(all) is some(at) {
+    fail BadParticipant { name: all[at], flaw: :repeated_name }
+  }
 }
 
 fn flaw_of(generator: Generator) -> Flaw? {

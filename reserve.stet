@@ -17,8 +17,14 @@ pub fn Windows.room(self, levels: Levels) -> Int { @high.total() - levels.at_lea
 
 // Finds the cheapest levels that add up to `supply` and leave `wanted` kilowatts of reserve, or as
 // much of it as any levels could.
-pub fn balance(market: Market, windows: Windows, supply: Int, wanted: Int) -> Balance {
-  cheapest = market.balance(windows.low, windows.high, supply)
+pub fn balance(
+  market: Market,
+  windows: Windows,
+  supply: Int,
+  wanted: Int,
+  is_before: fn(Size, Size) -> Bool,
+) -> Balance {
+  cheapest = market.balance(windows.low, windows.high, supply, is_before)
   (line_total, high_total) = (windows.line.total(), windows.high.total())
   room = min(wanted, high_total - max(supply, line_total))
   if windows.room(cheapest.levels) >= room { return cheapest }
@@ -26,7 +32,7 @@ pub fn balance(market: Market, windows: Windows, supply: Int, wanted: Int) -> Ba
   // The kilowatts above the lines are rationed, so they get a market and a price of their own. That
   // price is never the higher of the two, so nobody skips a cheaper kilowatt to give a dearer one.
   ration = high_total - line_total - room
-  lower = market.balance(windows.low, windows.line, supply - ration)
-  upper = market.balance(windows.line, windows.high, line_total + ration)
+  lower = market.balance(windows.low, windows.line, supply - ration, is_before)
+  upper = market.balance(windows.line, windows.high, line_total + ration, is_before)
   Balance { levels: lower.levels.plus_excess(upper.levels, windows.line), price: lower.price }
 }

@@ -1,26 +1,34 @@
 fn in_rank_order(sizes: [Kw]) -> List<Offer> {
-  List.filled_by(sizes.size, rank => Offer { kw: sizes[rank], rank })
+  List.filled_by(sizes.size, at => Offer { kw: sizes[at], participant: at })
+}
+
+fn share_by_rank(amount: Int, offers: [Offer]) -> List<Int> {
+  share(amount, offers, (a, b) => a < b)
 }
 
 test "shares are in proportion to the offers" {
-  expect share(60, in_rank_order([100, 200, 0, 300])) == [10, 20, 0, 30]
-  expect share(7, in_rank_order([3, 4])) == [3, 4]
+  expect share_by_rank(60, in_rank_order([100, 200, 0, 300])) == [10, 20, 0, 30]
+  expect share_by_rank(7, in_rank_order([3, 4])) == [3, 4]
 }
 
 test "a leftover kilowatt goes to the largest lost fraction" {
   // The exact shares are 2.4, 0.9 and 2.7.
-  expect share(6, in_rank_order([8, 3, 9])) == [2, 1, 3]
+  expect share_by_rank(6, in_rank_order([8, 3, 9])) == [2, 1, 3]
 }
 
 test "equal fractions go by rank, and not by place in the list" {
-  offers = [Offer { kw: 5, rank: 2 }, Offer { kw: 5, rank: 0 }, Offer { kw: 5, rank: 1 }]
-  expect share(4, offers) == [1, 2, 1]
-  expect share(5, offers) == [1, 2, 2]
+  offers = [
+    Offer { kw: 5, participant: 2 },
+    Offer { kw: 5, participant: 0 },
+    Offer { kw: 5, participant: 1 },
+  ]
+  expect share_by_rank(4, offers) == [1, 2, 1]
+  expect share_by_rank(5, offers) == [1, 2, 2]
 }
 
 test "products past 64 bits are exact" {
   offers = in_rank_order(List.filled(20, 1_000_000_000))
-  expect share(19_999_999_999, offers) == List.filled(19, 1_000_000_000) + [999_999_999]
+  expect share_by_rank(19_999_999_999, offers) == List.filled(19, 1_000_000_000) + [999_999_999]
 }
 
 test "each share is within a kilowatt of exact, in either order" (sizes: List<Kw>, pick: u64) {
@@ -29,9 +37,9 @@ test "each share is within a kilowatt of exact, in either order" (sizes: List<Kw
 
   amount = 1 + Int(pick % u64(total))
   offers = in_rank_order(sizes)
-  shares = share(amount, offers)
+  shares = share_by_rank(amount, offers)
   expect shares.sum() == amount
-  expect share(amount, offers.reversed()) == shares.reversed()
+  expect share_by_rank(amount, offers.reversed()) == shares.reversed()
   for at, kw in sizes {
     expect (i128(shares[at]) * total - i128(kw) * amount).abs() < total
   }
