@@ -4,80 +4,139 @@
 // the sum of its segments' responses, so a block keeps its flat segments apart from its rising
 // ones, which take more work. A lane that runs out of segments is padded with empty ones.
 
-import ./participants { Price, Segment }
+import ./participants { Price, Segment, max_price, terawatt }
 
 pub const lanes = 16
 
 // Kilowatts, one number for each participant of a block.
 pub type Row = [u32; lanes]
 
-// One flat segment for each lane.
-type Steps { price: [i32; lanes] = [0; lanes], kw: Row = [0; lanes] }
+// A price, or the nearest number that's outside their range.
+pub type Mark = i32 where -max_price - 1 <= it <= max_price + 1
 
-// One rising segment for each lane. There's no vector instruction for integer division, so the
-// kilowatts for each unit of price are worked out ahead, as `whole + fraction / 2^32`.
+// One flat segment for each lane. It ends at the total of the lane's flat segments so far.
+type Steps { price: [Mark; lanes] = [max_price + 1; lanes], end: Row = [0; lanes] }
+
+// One rising segment for each lane. It ends at the total of the lane's rising segments so far.
+// There's no vector instruction for integer division, so the kilowatts for each unit of price are
+// worked out ahead, as `whole + fraction / 2^32`.
 type Slopes {
-  from: [i32; lanes] = [0; lanes],
-  span: [i32; lanes] = [1; lanes],
-  kw: Row = [0; lanes],
+  from: [Mark; lanes] = [max_price + 1; lanes],
+  span: [u32; lanes] = [1; lanes],
+  end: Row = [0; lanes],
   whole: Row = [0; lanes],
   fraction: Row = [0; lanes],
 }
 
-pub type Block { steps: List<Steps> = [], slopes: List<Slopes> = [] }
+// Where a block's segments are, and the range of their prices.
+pub type Block {
+  first_step: Size,
+  step_count: Size = 0,
+  first_slope: Size,
+  slope_count: Size = 0,
+  pub readonly cheapest: Mark = max_price + 1,
+  pub readonly dearest: Mark = -max_price - 1,
+}
+
+pub type Curves {
+  pub readonly blocks: List<Block> = [],
+  count: Size = 0,
+  steps: List<Steps> = [],
+  slopes: List<Slopes> = [],
+}
+
+pub fn Curves.new() -> Curves { Curves {} }
 
 // Curves that are sorted by this fill their blocks with little padding. Neighbors are also close in
-// price, so whole blocks settle early in a search.
-pub fn packing_key(curve: [Segment]) -> (Int, Int, Int) {
-  steps = curve.count(segment => segment.is_flat())
-  (curve.size - steps, steps, curve.first()?.from else 0)
+// price, so most blocks are wholly above or below a trial price. No answer depends on the order.
+pub fn packing_key(curve: [Segment]) -> Int {
+  first = curve.first() else return 0
+  shape =
+    4 * min(curve.size, 1 << 20) + 2 * Int(first.is_flat()) + Int(curve[curve.size - 1].is_flat())
+  (shape << 31) + (first.from + max_price)
 }
 
-// Gives the nth curve the nth lane. Each curve's kilowatts have to add up to less than 2^32.
-pub fn pack(curves: [List<Segment>]) -> List<Block> {
-  var blocks = List.filled(curves.size.ceil_div(lanes), Block {})
-  for at, curve in curves { blocks[at / lanes].put(at % lanes, curve) }
-  blocks
-}
-
-fn Block.put(edit self, lane: Size, curve: [Segment]) {
-  require lane < lanes
-
-  for at, segment in curve.filter(segment => segment.is_flat()) {
-    @steps.grow_to(at + 1, Steps {})
-    @steps[at].price[lane] = i32(segment.from)
-    @steps[at].kw[lane] = u32(segment.kw)
+// Gives the next lane to a curve that never falls.
+pub fn Curves.add(edit self, curve: [Segment]) {
+  lane = @count % lanes
+  @count += 1
+  if lane == 0 {
+    @blocks.push(Block { first_step: @steps.size, first_slope: @slopes.size })
   }
 
-  for at, segment in curve.filter(segment => not segment.is_flat()) {
-    span = segment.to - segment.from
-    @slopes.grow_to(at + 1, Slopes {})
-    edit slopes = @slopes[at]
-    slopes.from[lane] = i32(segment.from)
-    slopes.span[lane] = i32(span)
-    slopes.kw[lane] = u32(segment.kw)
-    slopes.whole[lane] = u32(segment.kw / span)
-    slopes.fraction[lane] = u32(((segment.kw % span) << 32) / span)
+  edit block = @blocks[@blocks.size - 1]
+  var step = block.first_step, slope = block.first_slope, flat_kw = 0, rising_kw = 0
+  for segment in curve {
+    // No generator gets this far along its curve. So the ends add up to less than two terawatts.
+    if flat_kw + rising_kw >= terawatt { break }
+
+    block.cheapest = min(block.cheapest, i32(segment.from))
+    block.dearest = max(block.dearest, i32(segment.to))
+    if segment.is_flat() {
+      flat_kw += segment.kw
+      if step == @steps.size { @steps.push(Steps {}) }
+      @steps[step].put(lane, segment, flat_kw)
+      step += 1
+    } else {
+      rising_kw += segment.kw
+      if slope == @slopes.size { @slopes.push(Slopes {}) }
+      @slopes[slope].put(lane, segment, rising_kw)
+      slope += 1
+    }
   }
+
+  block.step_count = @steps.size - block.first_step
+  block.slope_count = @slopes.size - block.first_slope
 }
 
-// For each lane, the kilowatts on its curve that cost no more than `price`. This only becomes
-// vector code when it's inlined in a `simd fn`. Nothing wraps here, but a guard would slow it.
-pub inline fn Block.response(self, price: Price) -> Row {
+inline fn Steps.put(edit self, lane: Size, segment: Segment, end: Int) {
+  @price[lane] = i32(segment.from)
+  @end[lane] = u32(end)
+}
+
+inline fn Slopes.put(edit self, lane: Size, segment: Segment, end: Int) {
+  span = segment.to - segment.from
+  rate = (segment.kw << 32) / span
+  @from[lane] = i32(segment.from)
+  @span[lane] = u32(span)
+  @end[lane] = u32(end)
+  @whole[lane] = u32(rate >> 32)
+  @fraction[lane] = u32(rate & 0xffff_ffff)
+}
+
+// For each lane of a block, the kilowatts on its curve that cost no more than `price`. This only
+// becomes vector code when it's inlined in a `simd fn`.
+pub inline fn Curves.response(self, at: Size, price: Price) -> Row {
+  block = @blocks[at]
   trial = i32(price)
   var total: Row = [0; lanes]
-  for steps in @steps {
+  for steps in @steps[block.first_step..][..block.step_count] {
     for k in 0..lanes {
-      total[k] = total[k] +% if steps.price[k] <= trial { steps.kw[k] } else { 0 }
+      total[k] = if steps.price[k] <= trial { steps.end[k] } else { total[k] }
     }
   }
 
-  for slopes in @slopes {
+  if block.slope_count == 0 { return total }
+
+  // A curve never falls, so only the last slope that the price has reached can be partly used.
+  var last = Slopes { from: [trial; lanes] }, start: Row = [0; lanes]
+  for slopes in @slopes[block.first_slope..][..block.slope_count] {
     for k in 0..lanes {
-      rise = u32.wrap(min(max(trial -% slopes.from[k], 0), slopes.span[k]))
-      span = u32.wrap(slopes.span[k])
-      total[k] = total[k] +% part(slopes.kw[k], rise, span, slopes.whole[k], slopes.fraction[k])
+      is_reached = slopes.from[k] < trial
+      start[k] = if is_reached { last.end[k] } else { start[k] }
+      last.from[k] = if is_reached { slopes.from[k] } else { last.from[k] }
+      last.span[k] = if is_reached { slopes.span[k] } else { last.span[k] }
+      last.end[k] = if is_reached { slopes.end[k] } else { last.end[k] }
+      last.whole[k] = if is_reached { slopes.whole[k] } else { last.whole[k] }
+      last.fraction[k] = if is_reached { slopes.fraction[k] } else { last.fraction[k] }
     }
+  }
+
+  // Nothing wraps here, since a lane's segments add up to less than two terawatts.
+  for k in 0..lanes {
+    rise = min(u32.wrap(trial - last.from[k]), last.span[k])
+    used = part(last.end[k] -% start[k], rise, last.span[k], last.whole[k], last.fraction[k])
+    total[k] = total[k] +% start[k] +% used
   }
 
   total

@@ -1,6 +1,12 @@
 import ./participants { Kw }
 
-fn response_of(curve: [Segment], price: Price) -> Int { pack([copy curve])[0].response(price)[0] }
+fn pack(all: [List<Segment>]) -> Curves {
+  var curves = Curves()
+  for curve in all { curves.add(curve) }
+  curves
+}
+
+fn response_of(curve: [Segment], price: Price) -> Int { pack([copy curve]).response(0, price)[0] }
 
 test "a flat segment gives all at its price, and nothing below it" {
   curve = [Segment.flat(70, -5)]
@@ -13,14 +19,15 @@ test "a rising segment gives the whole kilowatts that the price pays for" {
 }
 
 test "curves of different shapes keep to their own lanes, across blocks" {
-  blocks = pack(List.filled_by(lanes + 3, at => {
-    List.filled(at % 4, Segment.flat(at, 1)) + List.filled(at % 3, Segment.rising(100, 0, 10))
+  curves = pack(List.filled_by(lanes + 3, at => {
+    slopes = List.filled_by(at % 3, k => Segment.rising(50, 2 * k + 1, 2 * k + 3))
+    List.filled(at % 4, Segment.flat(at, 1)) + slopes + [Segment.rising(100, 5, 10)]
   }))
 
-  expect blocks.size == 2
+  expect curves.blocks.size == 2
   for at in 0..2 * lanes {
-    expected = if at < lanes + 3 { at % 4 * at + at % 3 * 50 } else { 0 }
-    expect blocks[at / lanes].response(5)[at % lanes] == expected
+    expected = if at < lanes + 3 { at % 4 * at + at % 3 * 50 + 20 } else { 0 }
+    expect curves.response(at / lanes, 6)[at % lanes] == expected
   }
 }
 

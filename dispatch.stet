@@ -93,11 +93,7 @@ pub fn Fleet.new(take generators: List<Generator>, take loads: List<Load>) -> Fl
 
   participants.validate(generators, loads)
 
-  // To the market, a load that switches off is one more source of power.
-  var curves = generators.map(generator => generator.usable_curve())
-  for load in loads { curves.push([Segment.flat(load.kw, load.price)]) }
-
-  market = Market.new(curves)
+  market = Market(generators, loads)
   Fleet { flexible_kw: loads.sum(load => load.kw), generators, loads, market }
 }
 

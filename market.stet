@@ -1,16 +1,17 @@
 // The search for the price at which the participants' responses add up to a target.
 
-import ./curves { Block, Row, lanes }
-import ./participants { Price, Segment }
+import ./curves { Curves, Row, lanes, packing_key }
+import ./participants { Generator, Load, Price }
 import ./sharing { Offer }
 
 // The participants' curves, one to a lane.
 pub type Market {
-  blocks: List<Block>,
+  curves: Curves,
   lane_by_participant: List<Size>,
   participant_by_lane: List<Size>,
 
-  // The prices at which segments begin and end, in order. There are none if there are no segments.
+  // The prices at which the blocks begin and end, in order. There are none if there are no
+  // segments.
   corners: List<Price>,
 }
   claim @corners.is_sorted()
@@ -21,30 +22,40 @@ pub type Levels { rows: List<Row> }
 // The price is that of the dearest kilowatt above the lows, if any was needed.
 pub data Balance { levels: Levels, price: Price? }
 
-pub fn Market.new(cost_curves: [List<Segment>]) -> Market {
+// The generators are the first participants, and the loads follow them.
+pub fn Market.new(generators: [Generator], loads: [Load]) -> Market {
+  var order = List<(Int, Size)>()
+  order.reserve_exact(generators.size + loads.size)
+  for generator in generators { order.push((packing_key(generator.curve), order.size)) }
+  for load in loads { order.push((packing_key([load.offer()]), order.size)) }
+  order.sort_by_int(((key, _)) => key)
+  participant_by_lane: List<Size> = order.map(((_, participant)) => participant)
+
+  var curves = Curves(), lane_by_participant = List<Size>.filled(order.size, 0)
+  for lane, participant in participant_by_lane {
+    lane_by_participant[participant] = lane
+    if participant < generators.size {
+      curves.add(generators[participant].curve)
+    } else {
+      curves.add([loads[participant - generators.size].offer()])
+    }
+  }
+
   var corners = List<Price>()
-  for curve in cost_curves {
-    for segment in curve { corners.extend([segment.from, segment.to]) }
+  for block in curves.blocks {
+    if block.cheapest <= block.dearest { corners.extend([block.cheapest, block.dearest]) }
   }
 
   corners.sort_by_int(price => price)
-
-  order = cost_curves.map(curves.packing_key).sorted_indexes((a, b) => a < b)
-  var lane_by_participant = List<Size>.filled(order.size, 0)
-  for lane, participant in order { lane_by_participant[participant] = lane }
-
-  Market {
-    blocks: curves.pack(order.map(participant => cost_curves[participant])),
-    lane_by_participant,
-    participant_by_lane: order.map(participant => participant),
-    corners,
-  }
+  Market { curves, lane_by_participant, participant_by_lane, corners }
 }
 
 // The lane of the curve that was at this position when the market was made.
 pub fn Market.lane_of(self, participant: Size) -> Size { @lane_by_participant[participant] }
 
-pub fn Market.zeros(self) -> Levels { Levels { rows: List.filled(@blocks.size, [0; lanes]) } }
+pub fn Market.zeros(self) -> Levels {
+  Levels { rows: List.filled(@curves.blocks.size, [0; lanes]) }
+}
 
 pub fn Levels.get(self, lane: Size) -> Int { @rows[lane / lanes][lane % lanes] }
 
@@ -104,7 +115,7 @@ pub fn Market.balance(
   var bracket = Bracket {
     below: Side { price: @corners[0] - 1, total: low_total, rows: take low.rows },
     above: Side { price: @corners[@corners.size - 1], total: high_total, rows: take high.rows },
-    unsettled: List.filled_by(@blocks.size, block => block),
+    unsettled: List.filled_by(@curves.blocks.size, block => block),
   }
 
   var responses = @zeros().rows
@@ -112,7 +123,7 @@ pub fn Market.balance(
     decreases bracket.above.price - bracket.below.price
 
     price = @next_trial(bracket.below.price, bracket.above.price)
-    bracket.try_price(@blocks, price, target, edit responses)
+    bracket.try_price(@curves, price, target, edit responses)
   }
 
   price = bracket.above.price
@@ -140,7 +151,7 @@ type Bracket { below: Side, above: Side, unsettled: List<Size> }
 // block.
 simd fn Bracket.try_price(
   edit self,
-  blocks: [Block],
+  curves: Curves,
   price: Price,
   target: Int,
   edit responses: [Row],
@@ -151,7 +162,7 @@ simd fn Bracket.try_price(
   var total = @below.total
   for at, block in @unsettled {
     (low, high) = (@below.rows[block], @above.rows[block])
-    var response = blocks[block].response(price), gain: Row = [0; lanes]
+    var response = curves.response(block, price), gain: Row = [0; lanes]
     for k in 0..lanes {
       response[k] = min(max(response[k], low[k]), high[k])
       gain[k] = response[k] -% low[k]

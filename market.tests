@@ -1,6 +1,8 @@
+import ./participants { Segment }
+
 // Balances curves that may each give from `low` to `high`, and returns their levels and the price.
 fn balanced(offered: [List<Segment>], low: Int, high: Int, target: Int) -> (List<Int>, Price?) {
-  market = Market.new(offered)
+  market = Market(offered.map(curve => Generator { name: "", curve, max_kw: high }), [])
   var lows = market.zeros(), highs = market.zeros()
   for lane in 0..offered.size {
     lows.set(lane, low)

@@ -3,7 +3,7 @@
 import ./names
 
 // Two of these have to fit in a 32-bit lane.
-const terawatt = 1_000_000_000
+pub const terawatt = 1_000_000_000
 
 // One participant's power.
 pub type Kw = Int where 0 <= it <= terawatt
@@ -64,20 +64,11 @@ pub spec fn Generator.can_run(self, previous: Kw?) -> Bool {
   @window(previous).0 <= @window(previous).1
 }
 
-// The segments that begin below the maximum. They add up to less than two terawatts.
-pub fn Generator.usable_curve(self) -> List<Segment> {
-  var usable = List<Segment>(), start = 0
-  for segment in @curve {
-    if start >= @max_kw { break }
-    usable.push(segment)
-    start += segment.kw
-  }
-
-  usable
-}
-
 // A part of the demand that would rather switch off than pay more than its price.
 pub data Load { name: Text, kw: Kw, price: Price }
+
+// To the market, a load that switches off is one more source of power.
+pub fn Load.offer(self) -> Segment { Segment.flat(@kw, @price) }
 
 pub table Flaw  | words: Str {
   repeated_name | "is the name of two participants"
