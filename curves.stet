@@ -28,22 +28,29 @@ type Slopes {
   fraction: Row = [0; lanes],
 }
 
-// Where a block's segments are, and the range of their prices.
-pub type Block {
-  first_step: Size,
-  step_count: Size = 0,
-  first_slope: Size,
-  slope_count: Size = 0,
-  pub readonly cheapest: Mark = max_price + 1,
-  pub readonly dearest: Mark = -max_price - 1,
+// Where a block's segments are.
+type Block { first_step: Size, step_count: Size = 0, first_slope: Size, slope_count: Size = 0 }
+
+// The range of prices in each of 16 blocks. A block with no segments is below every price.
+pub data Ranges {
+  cheapest: [Mark; lanes] = [max_price + 1; lanes],
+  dearest: [Mark; lanes] = [-max_price - 1; lanes],
 }
 
 pub type Curves {
-  pub readonly blocks: List<Block> = [],
   count: Size = 0,
+  blocks: List<Block> = [],
   steps: List<Steps> = [],
   slopes: List<Slopes> = [],
+  pub readonly ranges: List<Ranges> = [],
+
+  // The ends of the ranges, in order.
+  pub readonly corners: List<Price> = [],
 }
+
+pub fn Curves.block_count(self) -> Size { @blocks.size }
+
+pub fn Curves.dearest(self, block: Size) -> Mark { @ranges[block / lanes].dearest[block % lanes] }
 
 pub fn Curves.new() -> Curves { Curves {} }
 
@@ -58,20 +65,22 @@ pub fn packing_key(curve: [Segment]) -> Int {
 
 // Gives the next lane to a curve that never falls.
 pub fn Curves.add(edit self, curve: [Segment]) {
-  lane = @count % lanes
-  @count += 1
+  (at, lane) = (@count / lanes, @count % lanes)
+  if @count % (lanes * lanes) == 0 { @ranges.push(Ranges {}) }
   if lane == 0 {
     @blocks.push(Block { first_step: @steps.size, first_slope: @slopes.size })
   }
 
-  edit block = @blocks[@blocks.size - 1]
+  @count += 1
+  edit block = @blocks[at]
+  edit ranges = @ranges[at / lanes]
   var step = block.first_step, slope = block.first_slope, flat_kw = 0, rising_kw = 0
   for segment in curve {
     // No generator gets this far along its curve. So the ends add up to less than two terawatts.
     if flat_kw + rising_kw >= terawatt { break }
 
-    block.cheapest = min(block.cheapest, i32(segment.from))
-    block.dearest = max(block.dearest, i32(segment.to))
+    ranges.cheapest[at % lanes] = min(ranges.cheapest[at % lanes], i32(segment.from))
+    ranges.dearest[at % lanes] = max(ranges.dearest[at % lanes], i32(segment.to))
     if segment.is_flat() {
       flat_kw += segment.kw
       if step == @steps.size { @steps.push(Steps {}) }
@@ -89,6 +98,19 @@ pub fn Curves.add(edit self, curve: [Segment]) {
   block.slope_count = @slopes.size - block.first_slope
 }
 
+// Call this after the last curve is added.
+pub fn Curves.finish(edit self) {
+  for ranges in @ranges {
+    for k in 0..lanes {
+      if ranges.cheapest[k] <= ranges.dearest[k] {
+        @corners.extend([ranges.cheapest[k], ranges.dearest[k]])
+      }
+    }
+  }
+
+  @corners.sort_by_int(price => price)
+}
+
 inline fn Steps.put(edit self, lane: Size, segment: Segment, end: Int) {
   @price[lane] = i32(segment.from)
   @end[lane] = u32(end)
@@ -104,22 +126,23 @@ inline fn Slopes.put(edit self, lane: Size, segment: Segment, end: Int) {
   @fraction[lane] = u32(rate & 0xffff_ffff)
 }
 
-// For each lane of a block, the kilowatts on its curve that cost no more than `price`. This only
-// becomes vector code when it's inlined in a `simd fn`.
-pub inline fn Curves.response(self, at: Size, price: Price) -> Row {
+// For each lane of a block, the kilowatts on its curve that cost less than `price`, and those that
+// cost no more than it. This only becomes vector code when it's inlined in a `simd fn`.
+pub inline fn Curves.responses(self, at: Size, price: Price) -> (Row, Row) {
   block = @blocks[at]
   trial = i32(price)
-  var total: Row = [0; lanes]
+  var below: Row = [0; lanes], up_to: Row = [0; lanes]
   for steps in @steps[block.first_step..][..block.step_count] {
     for k in 0..lanes {
-      total[k] = if steps.price[k] <= trial { steps.end[k] } else { total[k] }
+      below[k] = if steps.price[k] < trial { steps.end[k] } else { below[k] }
+      up_to[k] = if steps.price[k] <= trial { steps.end[k] } else { up_to[k] }
     }
   }
 
-  if block.slope_count == 0 { return total }
+  if block.slope_count == 0 { return (below, up_to) }
 
   // A curve never falls, so only the last slope that the price has reached can be partly used.
-  var last = Slopes { from: [trial; lanes] }, start: Row = [0; lanes]
+  var last = Slopes { from: [trial - 1; lanes] }, start: Row = [0; lanes]
   for slopes in @slopes[block.first_slope..][..block.slope_count] {
     for k in 0..lanes {
       is_reached = slopes.from[k] < trial
@@ -134,12 +157,14 @@ pub inline fn Curves.response(self, at: Size, price: Price) -> Row {
 
   // Nothing wraps here, since a lane's segments add up to less than two terawatts.
   for k in 0..lanes {
-    rise = min(u32.wrap(trial - last.from[k]), last.span[k])
-    used = part(last.end[k] -% start[k], rise, last.span[k], last.whole[k], last.fraction[k])
-    total[k] = total[k] +% start[k] +% used
+    (kw, span, whole, fraction) =
+      (last.end[k] -% start[k], last.span[k], last.whole[k], last.fraction[k])
+    rise = u32.wrap(trial - last.from[k])
+    below[k] = below[k] +% start[k] +% part(kw, min(rise -% 1, span), span, whole, fraction)
+    up_to[k] = up_to[k] +% start[k] +% part(kw, min(rise, span), span, whole, fraction)
   }
 
-  total
+  (below, up_to)
 }
 
 // Whether `whole + fraction / 2^32` is `kw / span`, rounded down.

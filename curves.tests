@@ -6,7 +6,13 @@ fn pack(all: [List<Segment>]) -> Curves {
   curves
 }
 
-fn response_of(curve: [Segment], price: Price) -> Int { pack([copy curve]).response(0, price)[0] }
+// This also checks that the next price finds the same kilowatts below it.
+fn response_of(curve: [Segment], price: Price) -> Int {
+  curves = pack([copy curve])
+  (_, up_to) = curves.responses(0, price)
+  if price < max_price { expect curves.responses(0, price + 1).0 == up_to }
+  up_to[0]
+}
 
 test "a flat segment gives all at its price, and nothing below it" {
   curve = [Segment.flat(70, -5)]
@@ -27,7 +33,7 @@ test "curves of different shapes keep to their own lanes, across blocks" {
   expect curves.blocks.size == 2
   for at in 0..2 * lanes {
     expected = if at < lanes + 3 { at % 4 * at + at % 3 * 50 + 20 } else { 0 }
-    expect curves.response(at / lanes, 6)[at % lanes] == expected
+    expect curves.responses(at / lanes, 6).1[at % lanes] == expected
   }
 }
 

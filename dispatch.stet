@@ -5,9 +5,9 @@
 
 pub module
 
-import ./market { Levels, Market }
+import ./market { Market }
 import ./participants
-import ./reserve { Windows }
+import ./windows { Windows }
 
 pub type Kw = participants.Kw
 pub type Price = participants.Price
@@ -29,9 +29,6 @@ pub data Hour {
 }
 
 // The output last hour of the generator at `at`, if that's known.
-fn Hour.previous_of(self, at: Size) -> Kw? { (try @previous_kw)[at] }
-
-// The same for claims, which wouldn't notice a slip in a function that they shared with the code.
 spec fn Hour.stated_previous(self, at: Int) -> Kw? {
   if @previous_kw is some(outputs) and 0 <= at < outputs.size { outputs[at] } else { none }
 }
@@ -100,7 +97,7 @@ pub fn Fleet.new(take generators: List<Generator>, take loads: List<Load>) -> Fl
 // Returns the cheapest schedule for one hour that keeps the reserve. If demand and reserve can't
 // both be met, the reserve gives way first.
 pub fn Fleet.dispatch(self, hour: Hour) -> Schedule fails BadHour {
-  claim succeeds == @accepts(hour)
+  tested claim succeeds == @accepts(hour)
   claim if succeeds {
     result.outputs_kw.size == @generators.size and result.switched_off_kw.size == @loads.size
   }
@@ -114,13 +111,13 @@ pub fn Fleet.dispatch(self, hour: Hour) -> Schedule fails BadHour {
   claim if succeeds { min(result.shortage_kw, result.surplus_kw) == 0 }
 
   // Nobody is scheduled outside their limits.
-  claim if succeeds {
+  tested claim if succeeds {
     every at, generator in @generators {
       generator.allows(result.outputs_kw[at], hour.stated_previous(at))
     }
   }
 
-  claim if succeeds {
+  tested claim if succeeds {
     every at, load in @loads { result.switched_off_kw[at] <= load.kw }
   }
 
@@ -131,13 +128,12 @@ pub fn Fleet.dispatch(self, hour: Hour) -> Schedule fails BadHour {
   }
 
   windows = @windows(hour)
-  supply = hour.demand_kw.clamp(windows.low.total(), windows.high.total())
-  balance =
-    reserve.balance(@market, windows, supply, hour.reserve_kw, (a, b) => @name_of(a) < @name_of(b))
-  room = windows.room(balance.levels)
+  supply = hour.demand_kw.clamp(windows.low_kw, windows.low_kw + windows.most().all)
+  balance = @market.balance(windows, supply, hour.reserve_kw, (a, b) => @name_of(a) < @name_of(b))
+  room = balance.reserve_kw
   schedule = Schedule {
-    outputs_kw: @checked_outputs(balance.levels, hour),
-    switched_off_kw: @checked_switch_offs(balance.levels),
+    outputs_kw: @market.outputs(balance, 0, @generators.size),
+    switched_off_kw: @market.outputs(balance, @generators.size, @generators.size + @loads.size),
     price: balance.price,
     shortage_kw: max(hour.demand_kw - supply, 0),
     surplus_kw: max(supply - hour.demand_kw, 0),
@@ -157,39 +153,19 @@ spec fn Fleet.accepts(self, hour: Hour) -> Bool {
     and every at, generator in @generators { generator.can_run(hour.stated_previous(at)) }
 }
 
-fn Fleet.checked_outputs(self, levels: Levels, hour: Hour) -> List<Kw> {
-  List.filled_by(@generators.size, at => {
-    output = levels.get(@market.lane_of(at))
-    (low, high) = @generators[at].window(hour.previous_of(at))
-    if not (low <= output <= high) { panic("each output is within its limits") }
-    output
-  })
-}
-
-fn Fleet.checked_switch_offs(self, levels: Levels) -> List<Kw> {
-  List.filled_by(@loads.size, at => {
-    kw = levels.get(@load_lane(at))
-    if kw > @loads[at].kw { panic("no load switches off more than it draws") }
-    kw
-  })
-}
-
 fn Fleet.name_of(self, participant: Size) -> Str {
   if participant < @generators.size { return @generators[participant].name }
   @loads[participant - @generators.size].name
 }
 
-fn Fleet.load_lane(self, at: Size) -> Size { @market.lane_of(@generators.size + at) }
-
 fn Fleet.windows(self, hour: Hour) -> Windows fails BadHour {
-  var windows = Windows { low: @market.zeros(), line: @market.zeros(), high: @market.zeros() }
+  previous = hour.previous_kw else return @market.limits.without_ramps()
+  if @market.limits.after(previous) is some(windows) { return windows }
+
   for at, generator in @generators {
-    (low, high) = generator.window(hour.previous_of(at))
+    (low, high) = generator.window(previous[at])
     if low > high { fail :out_of_reach(generator.name) }
-    windows.set(@market.lane_of(at), low, max(low, high - generator.max_reserve_kw), high)
   }
 
-  // A load that's still on doesn't count as reserve.
-  for at, load in @loads { windows.set(@load_lane(at), 0, load.kw, load.kw) }
-  windows
+  panic("a generator is out of reach")
 }

@@ -1,228 +1,213 @@
-// The search for the price at which the participants' responses add up to a target.
+// Gives each participant a lane, and balances the lanes while keeping room for emergencies.
 
-import ./curves { Curves, Row, lanes, packing_key }
-import ./participants { Generator, Load, Price }
+import ./curves { Curves, lanes, packing_key }
+import ./participants { Generator, Kw, Load, Price }
+import ./search { Band, Search, Trial, free_part }
 import ./sharing { Offer }
-
-// The participants' curves, one to a lane.
-pub type Market {
-  curves: Curves,
-  lane_by_participant: List<Size>,
-  participant_by_lane: List<Size>,
-
-  // The prices at which the blocks begin and end, in order. There are none if there are no
-  // segments.
-  corners: List<Price>,
-}
-  claim @corners.is_sorted()
-
-// A number of kilowatts for each lane.
-pub type Levels { rows: List<Row> }
-
-// The price is that of the dearest kilowatt above the lows, if any was needed.
-pub data Balance { levels: Levels, price: Price? }
+import ./windows { Levels, Limits, Sum, Window, Windows }
 
 // The generators are the first participants, and the loads follow them.
+pub type Market {
+  curves: Curves,
+  pub readonly limits: Limits,
+  lane_by_participant: List<Size>,
+  participant_by_lane: List<Size>,
+}
+
 pub fn Market.new(generators: [Generator], loads: [Load]) -> Market {
-  var order = List<(Int, Size)>()
+  (participant_by_lane, ramped) = packing_order(generators, loads)
+  count = participant_by_lane.size
+  var curves = Curves(), limits = Limits(count, ramped)
+  var lane_by_participant = List<Size>.filled(count, 0)
+  for lane, at in participant_by_lane {
+    lane_by_participant[at] = lane
+    if at < generators.size {
+      generator = generators[at]
+      curves.add(generator.curve)
+      limits.set(lane, generator.min_kw, generator.max_kw, generator.max_reserve_kw)
+      if lane < ramped {
+        limits.set_ramps(lane, at, generator.ramp_up_kw, generator.ramp_down_kw)
+      }
+    } else {
+      // A load that's still on doesn't count as reserve.
+      load = loads[at - generators.size]
+      curves.add([load.offer()])
+      limits.set(lane, 0, load.kw, 0)
+    }
+  }
+
+  curves.finish()
+  Market { curves, limits, lane_by_participant, participant_by_lane }
+}
+
+// Returns the participant for each lane, and the number that have ramps, who come first.
+fn packing_order(generators: [Generator], loads: [Load]) -> (List<Size>, Size) {
+  var order = List<(Int, Size)>(), ramped = 0
   order.reserve_exact(generators.size + loads.size)
-  for generator in generators { order.push((packing_key(generator.curve), order.size)) }
+  for generator in generators {
+    ramped += Int(generator.has_ramps())
+    order.push((packing_key(generator.curve) - (Int(generator.has_ramps()) << 60), order.size))
+  }
+
   for load in loads { order.push((packing_key([load.offer()]), order.size)) }
   order.sort_by_int(((key, _)) => key)
-  participant_by_lane: List<Size> = order.map(((_, participant)) => participant)
-
-  var curves = Curves(), lane_by_participant = List<Size>.filled(order.size, 0)
-  for lane, participant in participant_by_lane {
-    lane_by_participant[participant] = lane
-    if participant < generators.size {
-      curves.add(generators[participant].curve)
-    } else {
-      curves.add([loads[participant - generators.size].offer()])
-    }
-  }
-
-  var corners = List<Price>()
-  for block in curves.blocks {
-    if block.cheapest <= block.dearest { corners.extend([block.cheapest, block.dearest]) }
-  }
-
-  corners.sort_by_int(price => price)
-  Market { curves, lane_by_participant, participant_by_lane, corners }
+  (order.map(((_, participant)) => participant), ramped)
 }
 
-// The lane of the curve that was at this position when the market was made.
-pub fn Market.lane_of(self, participant: Size) -> Size { @lane_by_participant[participant] }
+// What each lane gives, and the reserve that this leaves. The price is that of the dearest kilowatt
+// above the lows, if any was needed.
+pub type Balance { levels: List<Levels>, pub readonly price: Price?, pub readonly reserve_kw: Int }
 
-pub fn Market.zeros(self) -> Levels {
-  Levels { rows: List.filled(@curves.blocks.size, [0; lanes]) }
+// What the participants from `first` up to `end` give.
+pub simd fn Market.outputs(self, balance: Balance, first: Size, end: Size) -> List<Kw> {
+  @lane_by_participant[first..end].map(lane => Int(balance.levels[lane / lanes][lane % lanes]))
 }
 
-pub fn Levels.get(self, lane: Size) -> Int { @rows[lane / lanes][lane % lanes] }
-
-pub fn Levels.set(edit self, lane: Size, kw: Int) { @rows[lane / lanes][lane % lanes] = u32(kw) }
-
-pub simd fn Levels.total(self) -> Int {
-  var total = 0
-  for row in @rows { total += sum_of(row) }
-  total
-}
-
-// The larger of the two, in each lane.
-pub simd fn Levels.at_least(take self, floor: Levels) -> Levels {
-  for at in 0..@rows.size {
-    (row, other) = (@rows[at], floor.rows[at])
-    var larger: Row = [0; lanes]
-    for k in 0..lanes { larger[k] = max(row[k], other[k]) }
-    @rows[at] = larger
-  }
-
-  self
-}
-
-// Adds to each lane the amount by which `levels` exceeds `line`.
-pub simd fn Levels.plus_excess(take self, levels: Levels, line: Levels) -> Levels {
-  for at in 0..@rows.size {
-    (row, top, bottom) = (@rows[at], levels.rows[at], line.rows[at])
-    var sum: Row = [0; lanes]
-    for k in 0..lanes { sum[k] = row[k] + (top[k] - bottom[k]) }
-    @rows[at] = sum
-  }
-
-  self
-}
-
-inline fn sum_of(row: Row) -> Int {
-  var total = 0
-  for k in 0..lanes { total += row[k] }
-  total
-}
-
-// Finds the cheapest levels from `low` to `high` that add up to `target`. No lane's high may be
-// below its low, or past the end of its curve. `is_before` settles ties, as sharing.share says.
+// Finds the cheapest levels that add up to `supply` and leave `wanted` kilowatts of reserve, or as
+// much of it as any levels could. `is_before` settles ties, as sharing.share says.
 pub fn Market.balance(
   self,
-  take low: Levels,
-  take high: Levels,
-  target: Int,
+  windows: Windows,
+  supply: Int,
+  wanted: Int,
   is_before: fn(Size, Size) -> Bool,
 ) -> Balance {
-  claim terminates
-
-  (low_total, high_total) = (low.total(), high.total())
-  if not (low_total <= target <= high_total) { panic("the target is in reach") }
-  if target == low_total { return Balance { levels: low, price: none } }
-
-  var bracket = Bracket {
-    below: Side { price: @corners[0] - 1, total: low_total, rows: take low.rows },
-    above: Side { price: @corners[@corners.size - 1], total: high_total, rows: take high.rows },
-    unsettled: List.filled_by(@curves.blocks.size, block => block),
+  (most, needed) = (windows.most(), supply - windows.low_kw)
+  room = most.all - most.free
+  if needed == 0 {
+    return Balance { levels: @levels_below(windows, none, none), price: none, reserve_kw: room }
   }
 
-  var responses = @zeros().rows
-  while bracket.above.price - bracket.below.price > 1 {
-    decreases bracket.above.price - bracket.below.price
-
-    price = @next_trial(bracket.below.price, bracket.above.price)
-    bracket.try_price(@curves, price, target, edit responses)
+  // This is how much of the room may be used up.
+  ration = max(room - wanted, max(needed - most.free, 0))
+  var search = Search(@curves, windows)
+  cheapest = search.find(:all, needed)
+  if Band.reserved.of(cheapest.below) <= ration {
+    var levels = @levels_below(windows, cheapest.price, cheapest.price)
+    @add_shares(edit levels, @shares(windows, search, cheapest, :all, needed, is_before))
+    reserve_kw = room - used_room(windows, search, cheapest, levels)
+    if reserve_kw >= room - ration { return Balance { levels, price: cheapest.price, reserve_kw } }
   }
 
-  price = bracket.above.price
-  Balance { levels: @share_the_rest(bracket, target, is_before), price }
+  // The kilowatts that use up room are rationed, so they get a price of their own. That price is
+  // never the higher of the two, so nobody skips a cheaper kilowatt to give a dearer one.
+  var rationed_price: Price? = none, rationed = Shares {}
+  if ration > 0 {
+    trial = search.find(:reserved, ration)
+    rationed_price = trial.price
+    rationed = @shares(windows, search, trial, :reserved, ration, is_before)
+  }
+
+  trial = search.find(:free, needed - ration)
+  var levels = @levels_below(windows, trial.price, rationed_price)
+  @add_shares(edit levels, rationed)
+  @add_shares(edit levels, @shares(windows, search, trial, :free, needed - ration, is_before))
+
+  // If the prices are the same, a lane's share of the ration may fit in what it has free.
+  used = if rationed_price == trial.price {
+    used_room(windows, search, trial, levels)
+  } else {
+    ration
+  }
+
+  Balance { levels, price: trial.price, reserve_kw: room - used }
 }
 
-// Most offers lie in a small part of the range of prices, far below the dearest load's. So a trial
-// halves the corners that are left, and only halves the range itself once there are none.
-fn Market.next_trial(self, below: Int, above: Int) -> Int {
-  claim if above - below > 1 { below < result < above }
-
-  first = @corners.partition_point(price => price <= below)
-  end = @corners.partition_point(price => price < above)
-  if first < end { @corners[(first + end) / 2] } else { below + (above - below) / 2 }
-}
-
-// Every lane's response to a price, and their total.
-type Side { price: Int, total: Int, rows: List<Row> }
-
-// The responses fall short of the target at one price, and reach it at the other. Responses never
-// fall as the price rises, so a block whose two sides agree is settled, and is never read again.
-type Bracket { below: Side, above: Side, unsettled: List<Size> }
-
-// Moves one side of the bracket to `price`. `responses` is scratch space, with a row for each
-// block.
-simd fn Bracket.try_price(
-  edit self,
-  curves: Curves,
-  price: Price,
-  target: Int,
-  edit responses: [Row],
-) {
-  claim (@below.price == price and @above.price == old @above.price)
-    or (@above.price == price and @below.price == old @below.price)
-
-  var total = @below.total
-  for at, block in @unsettled {
-    (low, high) = (@below.rows[block], @above.rows[block])
-    var response = curves.response(block, price), gain: Row = [0; lanes]
-    for k in 0..lanes {
-      response[k] = min(max(response[k], low[k]), high[k])
-      gain[k] = response[k] -% low[k]
+// The lows, plus the free and the reserved kilowatts of the blocks that lie wholly below each
+// price.
+simd fn Market.levels_below(
+  self,
+  windows: Windows,
+  free_price: Price?,
+  reserved_price: Price?,
+) -> List<Levels> {
+  (free_below, reserved_below) =
+    (free_price else Int.min_value(), reserved_price else Int.min_value())
+  var levels = List<Levels>()
+  levels.reserve_exact(@curves.block_count())
+  for block in 0..@curves.block_count() {
+    (window, dearest) = (windows.of(block), Int(@curves.dearest(block)))
+    var row = window.low
+    if dearest < reserved_below {
+      for k in 0..lanes { row[k] += window.width[k] }
+    } else if dearest < free_below {
+      for k in 0..lanes { row[k] += window.free[k] }
     }
 
-    responses[at] = response
-    total += sum_of(gain)
+    levels.push(row)
   }
 
-  if total < target {
-    @below.move_to(price, total, responses, @above, edit @unsettled)
-  } else {
-    @above.move_to(price, total, responses, @below, edit @unsettled)
-  }
+  levels
 }
 
-// Takes the responses of the unsettled blocks, and drops those that now agree with the other side.
-inline fn Side.move_to(
-  edit self,
-  price: Price,
-  total: Int,
-  responses: [Row],
-  other: Side,
-  edit unsettled: List<Size>,
-) {
-  var kept = 0
-  for at in 0..unsettled.size {
-    block = unsettled[at]
-    (response, opposite) = (responses[at], other.rows[block])
-    var difference: u32 = 0
-    for k in 0..lanes { difference |= response[k] ^ opposite[k] }
-    @rows[block] = response
-    unsettled[kept] = block
-    kept += Int(difference != 0)
-  }
+// What some blocks give in one band.
+type Shares { blocks: List<Size> = [], rows: List<Levels> = [] }
 
-  unsettled.truncate(kept)
-  (@price, @total) = (price, total)
-}
-
-// The bracket's prices are one apart, so all the kilowatts between its sides cost the same.
-fn Market.share_the_rest(
+// The blocks that replied to the search's last trial give all of the band that's below its price,
+// and share the rest of the target.
+simd fn Market.shares(
   self,
-  take bracket: Bracket,
+  windows: Windows,
+  search: Search,
+  trial: Trial,
+  band: Band,
   target: Int,
   is_before: fn(Size, Size) -> Bool,
-) -> Levels {
-  var offers = List<Offer>(), offering_lanes = List<Size>()
-  for block in bracket.unsettled {
+) -> Shares {
+  var rows = List<Levels>(), offers = List<Offer>(), places = List<Size>()
+  for at, block in search.blocks {
+    (window, reply) = (windows.of(block), search.replies[at])
+    (below, up_to) = (in_band(band, window, reply.below), in_band(band, window, reply.up_to))
+    rows.push(below)
     for k in 0..lanes {
-      kw = bracket.above.rows[block][k] - bracket.below.rows[block][k]
-      if kw == 0 { continue }
-      offers.push(Offer { kw, participant: @participant_by_lane[block * lanes + k] })
-      offering_lanes.push(block * lanes + k)
+      if up_to[k] == below[k] { continue }
+      offers.push(Offer {
+        kw: Int(up_to[k] - below[k]),
+        participant: @participant_by_lane[block * lanes + k],
+      })
+
+      places.push(at * lanes + k)
     }
   }
 
   // allow(slow-guard): Its check adds up the offers once, which is less work than sharing them.
-  shares = sharing.share(target - bracket.below.total, offers, is_before)
-  var levels = Levels { rows: take bracket.below.rows }
-  for at, lane in offering_lanes { levels.set(lane, levels.get(lane) + shares[at]) }
-  levels
+  for at, kw in sharing.share(target - band.of(trial.below), offers, is_before) {
+    rows[places[at] / lanes][places[at] % lanes] += u32(kw)
+  }
+
+  Shares { blocks: search.blocks, rows }
+}
+
+inline fn in_band(band: Band, window: Window, levels: Levels) -> Levels {
+  free = free_part(window, levels)
+  var reserved: Levels = [0; lanes]
+  for k in 0..lanes { reserved[k] = levels[k].saturating_sub(window.free[k]) }
+  match band {
+    :all => levels
+    :free => free
+    :reserved => reserved
+  }
+}
+
+simd fn Market.add_shares(self, edit levels: [Levels], shares: Shares) {
+  for at, block in shares.blocks {
+    (row, share) = (levels[block], shares.rows[at])
+    var sum: Levels = [0; lanes]
+    for k in 0..lanes { sum[k] = row[k] + share[k] }
+    levels[block] = sum
+  }
+}
+
+// The room that `levels` use up, if all their bands have the price of the search's last trial.
+simd fn used_room(windows: Windows, search: Search, trial: Trial, levels: [Levels]) -> Int {
+  var before = Sum(), after = Sum()
+  for at, block in search.blocks {
+    (window, row) = (windows.of(block), levels[block])
+    var given: Levels = [0; lanes]
+    for k in 0..lanes { given[k] = row[k].saturating_sub(window.low[k]) }
+    before.add(in_band(:reserved, window, search.replies[at].below))
+    after.add(in_band(:reserved, window, given))
+  }
+
+  Band.reserved.of(trial.below) - before.total() + after.total()
 }

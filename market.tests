@@ -2,15 +2,10 @@ import ./participants { Segment }
 
 // Balances curves that may each give from `low` to `high`, and returns their levels and the price.
 fn balanced(offered: [List<Segment>], low: Int, high: Int, target: Int) -> (List<Int>, Price?) {
-  market = Market(offered.map(curve => Generator { name: "", curve, max_kw: high }), [])
-  var lows = market.zeros(), highs = market.zeros()
-  for lane in 0..offered.size {
-    lows.set(lane, low)
-    highs.set(lane, high)
-  }
-
-  balance = market.balance(lows, highs, target, (a, b) => a < b)
-  (List.filled_by(offered.size, at => balance.levels.get(market.lane_of(at))), balance.price)
+  market =
+    Market(offered.map(curve => Generator { name: "", curve, min_kw: low, max_kw: high }), [])
+  balance = market.balance(market.limits.without_ramps(), target, 0, (a, b) => a < b)
+  (market.outputs(balance, 0, offered.size).map(kw => kw), balance.price)
 }
 
 fn flat_curves(prices: [Price]) -> List<List<Segment>> {

@@ -64,6 +64,8 @@ pub spec fn Generator.can_run(self, previous: Kw?) -> Bool {
   @window(previous).0 <= @window(previous).1
 }
 
+pub fn Generator.has_ramps(self) -> Bool { min(@ramp_up_kw, @ramp_down_kw) < terawatt }
+
 // A part of the demand that would rather switch off than pay more than its price.
 pub data Load { name: Text, kw: Kw, price: Price }
 

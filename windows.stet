@@ -1,0 +1,148 @@
+// What each lane may give in an hour, worked out a block at a time.
+
+import cpu/simd
+import ./curves { lanes }
+import ./participants { Kw, terawatt }
+
+// A Kw that fits in a lane.
+pub type Level = u32 where it <= terawatt
+pub type Levels = [Level; lanes]
+
+// Each lane gives its `low`, and may give up to `width` more. Of that, the first `free` kilowatts
+// take nothing from its reserve.
+pub data Window { low: Levels = [0; lanes], width: Levels = [0; lanes], free: Levels = [0; lanes] }
+
+// Kilowatts above the lows, and how many of them are free.
+pub data Supply { all: Int = 0, free: Int = 0 }
+
+// The total widths and free kilowatts of 16 blocks.
+pub data Totals { all: [Int; lanes] = [0; lanes], free: [Int; lanes] = [0; lanes] }
+
+// A lane that has no ramps keeps these defaults, which never bind whatever output it's given.
+type Ramps {
+  up: Levels = [terawatt; lanes],
+  down: Levels = [terawatt; lanes],
+  max_reserve: Levels = [0; lanes],
+  generator: [Size; lanes] = [0; lanes],
+}
+
+// The windows for an hour in which no ramp binds, and the ramps. Only the first blocks have those.
+pub type Limits { windows: List<Window>, totals: List<Totals>, low_kw: Int, ramps: List<Ramps> }
+
+// The first `ramped` of the `count` lanes are the only ones that may have ramps.
+pub fn Limits.new(count: Size, ramped: Size) -> Limits {
+  blocks = count.ceil_div(lanes)
+  Limits {
+    windows: List.filled(blocks, Window {}),
+    totals: List.filled(blocks.ceil_div(lanes), Totals {}),
+    low_kw: 0,
+    ramps: List.filled(ramped.ceil_div(lanes), Ramps {}),
+  }
+}
+
+pub inline fn Limits.set(edit self, lane: Size, min_kw: Kw, max_kw: Kw, max_reserve_kw: Kw) {
+  require min_kw <= max_kw
+
+  (block, k) = (lane / lanes, lane % lanes)
+  width = max_kw - min_kw
+  free = max(width - max_reserve_kw, 0)
+
+  edit window = @windows[block]
+  edit totals = @totals[block / lanes]
+  @low_kw += min_kw - Int(window.low[k])
+  totals.all[block % lanes] += width - Int(window.width[k])
+  totals.free[block % lanes] += free - Int(window.free[k])
+  (window.low[k], window.width[k], window.free[k]) = (u32(min_kw), u32(width), u32(free))
+  if block < @ramps.size { @ramps[block].max_reserve[k] = u32(max_reserve_kw) }
+}
+
+// The lane's previous output will be the one at `generator`.
+pub fn Limits.set_ramps(edit self, lane: Size, generator: Size, up_kw: Kw, down_kw: Kw) {
+  edit ramps = @ramps[lane / lanes]
+  k = lane % lanes
+  (ramps.up[k], ramps.down[k], ramps.generator[k]) = (u32(up_kw), u32(down_kw), generator)
+}
+
+// Every block's window for one hour. Only those that ramps may have narrowed are stored.
+pub type Windows {
+  ramped: List<Window>,
+  standing: [Window],
+  pub readonly totals: List<Totals>,
+  pub readonly low_kw: Int,
+}
+
+pub inline fn Windows.of(self, block: Size) -> read Window {
+  if block < @ramped.size { @ramped[block] } else { @standing[block] }
+}
+
+// All that the lanes can give above their lows.
+pub fn Windows.most(self) -> Supply { sum_of_totals(@totals) }
+
+simd fn sum_of_totals(totals: [Totals]) -> Supply {
+  var most = Supply {}
+  for shelf in totals {
+    for k in 0..lanes {
+      most.all += shelf.all[k]
+      most.free += shelf.free[k]
+    }
+  }
+
+  most
+}
+
+pub fn Limits.without_ramps(self) -> Windows {
+  Windows { ramped: [], standing: @windows, totals: @totals, low_kw: @low_kw }
+}
+
+// Returns none if a generator can't ramp from its previous output to within its limits.
+pub simd fn Limits.after(self, previous_kw: [Kw]) -> Windows? {
+  simd.enable_gathers()
+
+  var windows = @without_ramps(), raised = Sum {}, overshoot: [u32; lanes] = [0; lanes]
+  windows.ramped.reserve_exact(@ramps.size)
+  for block, ramps in @ramps {
+    standing = @windows[block]
+    var previous: Levels = [0; lanes], window = Window {}, raise: Levels = [0; lanes]
+    for k in 0..lanes { previous[k] = u32(previous_kw[ramps.generator[k]]) }
+    for k in 0..lanes {
+      low = max(standing.low[k], previous[k].saturating_sub(ramps.down[k]))
+      high = min(standing.low[k] + standing.width[k], previous[k] + ramps.up[k])
+      overshoot[k] |= low.saturating_sub(high)
+      raise[k] = low - standing.low[k]
+      window.low[k] = low
+      window.width[k] = min(high.saturating_sub(low), standing.width[k])
+      window.free[k] = window.width[k].saturating_sub(ramps.max_reserve[k])
+    }
+
+    raised.add(raise)
+    windows.ramped.push(window)
+    edit totals = windows.totals[block / lanes]
+    totals.all[block % lanes] = sum_of(window.width)
+    totals.free[block % lanes] = sum_of(window.free)
+  }
+
+  if overshoot.any(kw => kw > 0) { return none }
+  windows.low_kw += raised.total()
+  windows
+}
+
+// A running total of many rows.
+pub type Sum { parts: [u64; lanes / 2] = [0; lanes / 2] }
+
+pub fn Sum.new() -> Sum { Sum {} }
+
+pub inline fn Sum.add(edit self, row: Levels) {
+  for k in 0..lanes / 2 { @parts[k] = @parts[k] +% u64(row[k] + row[k + lanes / 2]) }
+}
+
+pub inline fn Sum.total(self) -> Int {
+  var total: u64 = 0
+  for k in 0..lanes / 2 { total = total +% @parts[k] }
+  Int(total)
+}
+
+pub inline fn sum_of(row: Levels) -> Int {
+  var sum = Sum {}
+  sum.add(row)
+  sum.total()
+}
