@@ -37,6 +37,9 @@ pub data Ranges {
   dearest: [Mark; lanes] = [-max_price - 1; lanes],
 }
 
+// The middle of a block's range.
+pub data Middle { price: Price, block: Size }
+
 pub type Curves {
   count: Size = 0,
   blocks: List<Block> = [],
@@ -44,13 +47,17 @@ pub type Curves {
   slopes: List<Slopes> = [],
   pub readonly ranges: List<Ranges> = [],
 
-  // The ends of the ranges, in order.
-  pub readonly corners: List<Price> = [],
+  // The blocks that have segments, in order of price.
+  pub readonly by_price: List<Middle> = [],
+  pub readonly cheapest: Price = max_price,
+  pub readonly dearest: Price = -max_price,
 }
 
 pub fn Curves.block_count(self) -> Size { @blocks.size }
 
-pub fn Curves.dearest(self, block: Size) -> Mark { @ranges[block / lanes].dearest[block % lanes] }
+pub fn Curves.dearest_in(self, block: Size) -> Mark {
+  @ranges[block / lanes].dearest[block % lanes]
+}
 
 pub fn Curves.new() -> Curves { Curves {} }
 
@@ -100,15 +107,16 @@ pub fn Curves.add(edit self, curve: [Segment]) {
 
 // Call this after the last curve is added.
 pub fn Curves.finish(edit self) {
-  for ranges in @ranges {
-    for k in 0..lanes {
-      if ranges.cheapest[k] <= ranges.dearest[k] {
-        @corners.extend([ranges.cheapest[k], ranges.dearest[k]])
-      }
-    }
+  @by_price.reserve_exact(@blocks.size)
+  for block in 0..@blocks.size {
+    ranges = @ranges[block / lanes]
+    (cheapest, dearest) = (Int(ranges.cheapest[block % lanes]), Int(ranges.dearest[block % lanes]))
+    if cheapest > dearest { continue }
+    @by_price.push(Middle { price: (cheapest + dearest) / 2, block })
+    (@cheapest, @dearest) = (min(@cheapest, cheapest), max(@dearest, dearest))
   }
 
-  @corners.sort_by_int(price => price)
+  @by_price.sort_by_int(middle => middle.price)
 }
 
 inline fn Steps.put(edit self, lane: Size, segment: Segment, end: Int) {

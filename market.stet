@@ -1,10 +1,11 @@
 // Gives each participant a lane, and balances the lanes while keeping room for emergencies.
 
 import ./curves { Curves, lanes, packing_key }
+import ./estimate { Trial }
 import ./participants { Generator, Kw, Load, Price }
-import ./search { Band, Search, Trial, free_part }
+import ./search { Search, free_part }
 import ./sharing { Offer }
-import ./windows { Levels, Limits, Sum, Window, Windows }
+import ./windows { Band, Levels, Limits, Sum, Window, Windows }
 
 // The generators are the first participants, and the loads follow them.
 pub type Market {
@@ -81,7 +82,7 @@ pub fn Market.balance(
   // This is how much of the room may be used up.
   ration = max(room - wanted, max(needed - most.free, 0))
   var search = Search(@curves, windows)
-  cheapest = search.find(:all, needed)
+  cheapest = search.find(:all, needed, ration)
   if Band.reserved.of(cheapest.below) <= ration {
     var levels = @levels_below(windows, cheapest.price, cheapest.price)
     @add_shares(edit levels, @shares(windows, search, cheapest, :all, needed, is_before))
@@ -126,7 +127,7 @@ simd fn Market.levels_below(
   var levels = List<Levels>()
   levels.reserve_exact(@curves.block_count())
   for block in 0..@curves.block_count() {
-    (window, dearest) = (windows.of(block), Int(@curves.dearest(block)))
+    (window, dearest) = (windows.of(block), Int(@curves.dearest_in(block)))
     var row = window.low
     if dearest < reserved_below {
       for k in 0..lanes { row[k] += window.width[k] }

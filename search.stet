@@ -2,24 +2,11 @@
 
 import masks
 import ./curves { Curves, lanes }
+import ./estimate { Estimator, Trial }
 import ./participants { Price }
-import ./windows { Levels, Sum, Supply, Window, Windows }
+import ./windows { Band, Levels, Sum, Supply, Window, Windows }
 
-// The kilowatts above a lane's low that a search counts. Those that aren't free use up its reserve.
-pub type Band = all | free | reserved
-
-pub fn Band.of(self, supply: Supply) -> Int {
-  match self {
-    :all => supply.all
-    :free => supply.free
-    :reserved => supply.all - supply.free
-  }
-}
-
-// The supply that costs less than a price, and the supply that costs no more than it.
-pub data Trial { price: Price, below: Supply, up_to: Supply }
-
-// The same for each lane of a block.
+// What each lane of a block gives above its low, for less than a price and for no more than it.
 pub data Reply { below: Levels, up_to: Levels }
 
 // One hour's trials. Each search starts from what the earlier ones found.
@@ -39,40 +26,42 @@ pub fn Search.new(curves: read Curves, windows: read Windows) -> Search {
 }
 
 // Finds the lowest price at which the band's supply reaches `target`, and makes that the last
-// trial. The target has to be above zero, and within reach.
-pub fn Search.find(edit self, band: Band, target: Int) -> Trial {
+// trial. The target has to be above zero, and within reach. It stops early, at a price that's too
+// low, if the supply below that price already has more than `ration` reserved kilowatts.
+pub fn Search.find(edit self, band: Band, target: Int, ration: Int = Int.max_value()) -> Trial {
   claim terminates
 
-  corners = @curves.corners
-  var lowest: Price = corners[0], highest: Price = corners[corners.size - 1]
+  var lowest: Int = @curves.cheapest, highest: Int = @curves.dearest
+  var estimator = Estimator(band, target)
   for trial in @trials {
-    if band.of(trial.up_to) < target { lowest = max(lowest, trial.price + 1) }
-    if band.of(trial.up_to) >= target { highest = min(highest, trial.price) }
+    miss = trial.miss(band, target)
+    if miss.gap_kw >= 0 { lowest = max(lowest, trial.price + miss.gap_kw.sign()) }
+    if miss.gap_kw <= 0 { highest = min(highest, trial.price + miss.gap_kw.sign()) }
+    estimator.add(miss)
   }
 
-  loop {
+  last_estimate = @trials.size + max_estimates
+  while lowest <= highest {
     decreases highest - lowest
 
-    if lowest > highest { panic("the target is in reach") }
-    price = next_trial(corners, lowest, highest)
-    trial = @try_price(price)
-    if band.of(trial.up_to) < target {
-      lowest = price + 1
-    } else if band.of(trial.below) >= target {
-      highest = price - 1
-    } else {
-      return trial
+    var price = estimator.price(@curves, @windows)
+    if @trials.size >= last_estimate or not (lowest <= price <= highest) {
+      price = estimate.halfway(@curves, lowest, highest)
     }
+
+    trial = @try_price(price)
+    miss = trial.miss(band, target)
+    if miss.gap_kw == 0 { return trial }
+    if miss.gap_kw > 0 and Band.reserved.of(trial.below) > ration { return trial }
+    if miss.gap_kw > 0 { lowest = price + 1 } else { highest = price - 1 }
+    estimator.add(miss)
   }
+
+  panic("the target is in reach")
 }
 
-// Most offers lie in a small part of the range of prices, far below the dearest load's. So a trial
-// halves the corners that are left, and only halves the range itself once there are none.
-fn next_trial(corners: [Price], lowest: Price, highest: Price) -> Price {
-  first = corners.partition_point(price => price < lowest)
-  end = corners.partition_point(price => price <= highest)
-  if first < end { corners[(first + end) / 2] } else { lowest + (highest - lowest) / 2 }
-}
+// After this many trials a search only halves the range, so no curves can make it take long.
+const max_estimates = 8
 
 // Finds every lane's response to `price`, and to the price below it.
 simd fn Search.try_price(edit self, price: Price) -> Trial {
@@ -81,11 +70,13 @@ simd fn Search.try_price(edit self, price: Price) -> Trial {
   @replies.reserve(@blocks.size)
 
   var all_below = Sum(), free_below = Sum(), all_up_to = Sum(), free_up_to = Sum()
+  var offers = 0
   for block in @blocks {
     window = @windows.of(block)
     (below, up_to) = @curves.responses(block, price)
     reply = Reply { below: within(window, below), up_to: within(window, up_to) }
     @replies.push(reply)
+    offers += masks.bitmask_x16(k => reply.below[k] != reply.up_to[k]).count_ones()
     all_below.add(reply.below)
     all_up_to.add(reply.up_to)
     free_below.add(free_part(window, reply.below))
@@ -96,6 +87,7 @@ simd fn Search.try_price(edit self, price: Price) -> Trial {
     price,
     below: Supply { all: cheaper.all + all_below.total(), free: cheaper.free + free_below.total() },
     up_to: Supply { all: cheaper.all + all_up_to.total(), free: cheaper.free + free_up_to.total() },
+    offers,
   }
 
   @trials.push(trial)

@@ -15,6 +15,17 @@ pub data Window { low: Levels = [0; lanes], width: Levels = [0; lanes], free: Le
 // Kilowatts above the lows, and how many of them are free.
 pub data Supply { all: Int = 0, free: Int = 0 }
 
+// The kilowatts above a lane's low that a search counts. Those that aren't free use up its reserve.
+pub type Band = all | free | reserved
+
+pub fn Band.of(self, supply: Supply) -> Int {
+  match self {
+    :all => supply.all
+    :free => supply.free
+    :reserved => supply.all - supply.free
+  }
+}
+
 // The total widths and free kilowatts of 16 blocks.
 pub data Totals { all: [Int; lanes] = [0; lanes], free: [Int; lanes] = [0; lanes] }
 
@@ -73,6 +84,11 @@ pub type Windows {
 
 pub inline fn Windows.of(self, block: Size) -> read Window {
   if block < @ramped.size { @ramped[block] } else { @standing[block] }
+}
+
+pub fn Windows.total_of(self, block: Size) -> Supply {
+  totals = @totals[block / lanes]
+  Supply { all: totals.all[block % lanes], free: totals.free[block % lanes] }
 }
 
 // All that the lanes can give above their lows.
