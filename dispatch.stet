@@ -81,6 +81,7 @@ pub type Fleet {
   market: Market,
 }
   claim @flexible_kw == @loads.sum(load => load.kw)
+  tested claim identical(@market, Market(@generators, @loads))
 
 pub fn Fleet.new(take generators: List<Generator>, take loads: List<Load>) -> Fleet
     fails BadParticipant {

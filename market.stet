@@ -4,7 +4,7 @@ import ./curves { Curves, lanes, packing_key }
 import ./estimate { Trial }
 import ./participants { Generator, Kw, Load, Price }
 import ./search { Search, free_part }
-import ./sharing { Offer }
+import ./sharing
 import ./windows { Band, Levels, Limits, Sum, Window, Windows }
 
 // The generators are the first participants, and the loads follow them.
@@ -141,12 +141,11 @@ simd fn Market.levels_below(
   levels
 }
 
-// What some blocks give in one band.
-type Shares { blocks: List<Size> = [], rows: List<Levels> = [] }
+// What some blocks give in one band: all that's below its price, and a share of what's at it.
+type Shares { blocks: List<Size> = [], below: List<Levels> = [], at_price: List<Levels> = [] }
 
-// The blocks that replied to the search's last trial give all of the band that's below its price,
-// and share the rest of the target.
-simd fn Market.shares(
+// Divides a target among the blocks that replied to the search's last trial.
+fn Market.shares(
   self,
   windows: Windows,
   search: Search,
@@ -155,28 +154,38 @@ simd fn Market.shares(
   target: Int,
   is_before: fn(Size, Size) -> Bool,
 ) -> Shares {
-  var rows = List<Levels>(), offers = List<Offer>(), places = List<Size>()
+  (below, offers) = split_replies(windows, search, band)
+  at_price = sharing.share(target - band.of(trial.below), offers, (a, b) => {
+    is_before(@participant_at(search, a), @participant_at(search, b))
+  })
+
+  Shares { blocks: search.blocks, below, at_price }
+}
+
+fn Market.participant_at(self, search: Search, place: Size) -> Size {
+  @participant_by_lane[search.blocks[place / lanes] * lanes + place % lanes]
+}
+
+// Returns what each reply has in the band below the trial's price, and what it offers at that
+// price.
+simd fn split_replies(
+  windows: Windows,
+  search: Search,
+  band: Band,
+) -> (List<Levels>, List<Levels>) {
+  var cheaper = List<Levels>(), offers = List<Levels>()
+  cheaper.reserve_exact(search.blocks.size)
+  offers.reserve_exact(search.blocks.size)
   for at, block in search.blocks {
     (window, reply) = (windows.of(block), search.replies[at])
     (below, up_to) = (in_band(band, window, reply.below), in_band(band, window, reply.up_to))
-    rows.push(below)
-    for k in 0..lanes {
-      if up_to[k] == below[k] { continue }
-      offers.push(Offer {
-        kw: Int(up_to[k] - below[k]),
-        participant: @participant_by_lane[block * lanes + k],
-      })
-
-      places.push(at * lanes + k)
-    }
+    var offer: Levels = [0; lanes]
+    for k in 0..lanes { offer[k] = up_to[k] - below[k] }
+    cheaper.push(below)
+    offers.push(offer)
   }
 
-  // allow(slow-guard): Its check adds up the offers once, which is less work than sharing them.
-  for at, kw in sharing.share(target - band.of(trial.below), offers, is_before) {
-    rows[places[at] / lanes][places[at] % lanes] += u32(kw)
-  }
-
-  Shares { blocks: search.blocks, rows }
+  (cheaper, offers)
 }
 
 inline fn in_band(band: Band, window: Window, levels: Levels) -> Levels {
@@ -192,9 +201,9 @@ inline fn in_band(band: Band, window: Window, levels: Levels) -> Levels {
 
 simd fn Market.add_shares(self, edit levels: [Levels], shares: Shares) {
   for at, block in shares.blocks {
-    (row, share) = (levels[block], shares.rows[at])
+    (row, below, share) = (levels[block], shares.below[at], shares.at_price[at])
     var sum: Levels = [0; lanes]
-    for k in 0..lanes { sum[k] = row[k] + share[k] }
+    for k in 0..lanes { sum[k] = row[k] + below[k] + share[k] }
     levels[block] = sum
   }
 }

@@ -1,9 +1,16 @@
+import ./participants { Kw }
+
+data Offer { kw: Kw, rank: Int }
+
 fn in_rank_order(sizes: [Kw]) -> List<Offer> {
-  List.filled_by(sizes.size, at => Offer { kw: sizes[at], participant: at })
+  List.filled_by(sizes.size, rank => Offer { kw: sizes[rank], rank })
 }
 
 fn share_by_rank(amount: Int, offers: [Offer]) -> List<Int> {
-  share(amount, offers, (a, b) => a < b)
+  var rows = List<Levels>.filled(offers.size.ceil_div(lanes), [0; lanes])
+  for at, offer in offers { rows[at / lanes][at % lanes] = u32(offer.kw) }
+  shares = share(amount, rows, (a, b) => offers[a].rank < offers[b].rank)
+  List.filled_by(offers.size, at => Int(shares[at / lanes][at % lanes]))
 }
 
 test "shares are in proportion to the offers" {
@@ -17,11 +24,7 @@ test "a leftover kilowatt goes to the largest lost fraction" {
 }
 
 test "equal fractions go by rank, and not by place in the list" {
-  offers = [
-    Offer { kw: 5, participant: 2 },
-    Offer { kw: 5, participant: 0 },
-    Offer { kw: 5, participant: 1 },
-  ]
+  offers = [Offer { kw: 5, rank: 2 }, Offer { kw: 5, rank: 0 }, Offer { kw: 5, rank: 1 }]
   expect share_by_rank(4, offers) == [1, 2, 1]
   expect share_by_rank(5, offers) == [1, 2, 2]
 }
@@ -43,4 +46,10 @@ test "each share is within a kilowatt of exact, in either order" (sizes: List<Kw
   for at, kw in sizes {
     expect (i128(shares[at]) * total - i128(kw) * amount).abs() < total
   }
+}
+
+test "remainders that differ only in their lowest bits are told apart" {
+  // The total takes 37 bits, and each remainder is just the size of its offer.
+  sizes = List<Kw>.filled_by(100, at => 1_000_000_000 - 99 + at)
+  expect share_by_rank(1, in_rank_order(sizes)) == List.filled(99, 0) + [1]
 }
