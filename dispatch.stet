@@ -133,8 +133,8 @@ pub fn Fleet.dispatch(self, hour: Hour) -> Schedule fails BadHour {
   balance = @market.balance(windows, supply, hour.reserve_kw, (a, b) => @name_of(a) < @name_of(b))
   room = balance.reserve_kw
   schedule = Schedule {
-    outputs_kw: @market.outputs(balance, 0, @generators.size),
-    switched_off_kw: @market.outputs(balance, @generators.size, @generators.size + @loads.size),
+    outputs_kw: take balance.outputs.generators,
+    switched_off_kw: take balance.outputs.loads,
     price: balance.price,
     shortage_kw: max(hour.demand_kw - supply, 0),
     surplus_kw: max(supply - hour.demand_kw, 0),

@@ -3,9 +3,10 @@
 import ./curves { Curves, lanes, packing_key }
 import ./estimate { Trial }
 import ./participants { Generator, Kw, Load, Price }
+import ./roster { Choices, Prices, Roster }
 import ./search { Search, free_part }
 import ./sharing
-import ./windows { Band, Levels, Limits, Sum, Window, Windows }
+import ./windows { Band, Levels, Limits, Sum, Window, Windows, plus }
 
 // The generators are the first participants, and the loads follow them.
 pub type Market {
@@ -13,6 +14,8 @@ pub type Market {
   pub readonly limits: Limits,
   lane_by_participant: List<Size>,
   participant_by_lane: List<Size>,
+  generators: Roster,
+  loads: Roster,
 }
 
 pub fn Market.new(generators: [Generator], loads: [Load]) -> Market {
@@ -38,7 +41,14 @@ pub fn Market.new(generators: [Generator], loads: [Load]) -> Market {
   }
 
   curves.finish()
-  Market { curves, limits, lane_by_participant, participant_by_lane }
+  Market {
+    generators: Roster(lane_by_participant[..generators.size], curves, limits),
+    loads: Roster(lane_by_participant[generators.size..], curves, limits),
+    curves,
+    limits,
+    lane_by_participant,
+    participant_by_lane,
+  }
 }
 
 // Returns the participant for each lane, and the number that have ramps, who come first.
@@ -55,14 +65,11 @@ fn packing_order(generators: [Generator], loads: [Load]) -> (List<Size>, Size) {
   (order.map(((_, participant)) => participant), ramped)
 }
 
-// What each lane gives, and the reserve that this leaves. The price is that of the dearest kilowatt
-// above the lows, if any was needed.
-pub type Balance { levels: List<Levels>, pub readonly price: Price?, pub readonly reserve_kw: Int }
+// What each generator and each load gives, and the reserve that this leaves. The price is that of
+// the dearest kilowatt above the lows, if any was needed.
+pub data Balance { outputs: Outputs, price: Price?, reserve_kw: Int }
 
-// What the participants from `first` up to `end` give.
-pub simd fn Market.outputs(self, balance: Balance, first: Size, end: Size) -> List<Kw> {
-  @lane_by_participant[first..end].map(lane => Int(balance.levels[lane / lanes][lane % lanes]))
-}
+pub data Outputs { generators: List<Kw>, loads: List<Kw> }
 
 // Finds the cheapest levels that add up to `supply` and leave `wanted` kilowatts of reserve, or as
 // much of it as any levels could. `is_before` settles ties, as sharing.share says.
@@ -76,7 +83,11 @@ pub fn Market.balance(
   (most, needed) = (windows.most(), supply - windows.low_kw)
   room = most.all - most.free
   if needed == 0 {
-    return Balance { levels: @levels_below(windows, none, none), price: none, reserve_kw: room }
+    return Balance {
+      outputs: @outputs(windows, Prices {}, Shares {}, Shares {}),
+      price: none,
+      reserve_kw: room,
+    }
   }
 
   // This is how much of the room may be used up.
@@ -84,67 +95,91 @@ pub fn Market.balance(
   var search = Search(@curves, windows)
   cheapest = search.find(:all, needed, ration)
   if Band.reserved.of(cheapest.below) <= ration {
-    var levels = @levels_below(windows, cheapest.price, cheapest.price)
-    @add_shares(edit levels, @shares(windows, search, cheapest, :all, needed, is_before))
-    reserve_kw = room - used_room(windows, search, cheapest, levels)
-    if reserve_kw >= room - ration { return Balance { levels, price: cheapest.price, reserve_kw } }
+    shares = @shares(windows, search, cheapest, :all, needed, is_before)
+    used = used_room(windows, search, cheapest, shares.rows)
+    if used <= ration {
+      prices = Prices { free: i32(cheapest.price), reserved: i32(cheapest.price) }
+      outputs = @outputs(windows, prices, shares, Shares {})
+      return Balance { outputs, price: cheapest.price, reserve_kw: room - used }
+    }
   }
 
   // The kilowatts that use up room are rationed, so they get a price of their own. That price is
   // never the higher of the two, so nobody skips a cheaper kilowatt to give a dearer one.
-  var rationed_price: Price? = none, rationed = Shares {}
+  var prices = Prices {}, rationed = Shares {}
   if ration > 0 {
     trial = search.find(:reserved, ration)
-    rationed_price = trial.price
+    prices.reserved = i32(trial.price)
     rationed = @shares(windows, search, trial, :reserved, ration, is_before)
   }
 
   trial = search.find(:free, needed - ration)
-  var levels = @levels_below(windows, trial.price, rationed_price)
-  @add_shares(edit levels, rationed)
-  @add_shares(edit levels, @shares(windows, search, trial, :free, needed - ration, is_before))
+  prices.free = i32(trial.price)
+  free = @shares(windows, search, trial, :free, needed - ration, is_before)
 
   // If the prices are the same, a lane's share of the ration may fit in what it has free.
-  used = if rationed_price == trial.price {
-    used_room(windows, search, trial, levels)
-  } else {
-    ration
+  var used = ration
+  if prices.free == prices.reserved {
+    used = used_room(windows, search, trial, added(free.rows, rationed.rows))
   }
 
-  Balance { levels, price: trial.price, reserve_kw: room - used }
+  Balance {
+    outputs: @outputs(windows, prices, free, rationed),
+    price: trial.price,
+    reserve_kw: room - used,
+  }
 }
 
-// The lows, plus the free and the reserved kilowatts of the blocks that lie wholly below each
-// price.
-simd fn Market.levels_below(
+// The rosters have most of the outputs. That leaves the blocks with ramps, and those with shares.
+simd fn Market.outputs(
   self,
   windows: Windows,
-  free_price: Price?,
-  reserved_price: Price?,
-) -> List<Levels> {
-  (free_below, reserved_below) =
-    (free_price else Int.min_value(), reserved_price else Int.min_value())
-  var levels = List<Levels>()
-  levels.reserve_exact(@curves.block_count())
-  for block in 0..@curves.block_count() {
-    (window, dearest) = (windows.of(block), Int(@curves.dearest_in(block)))
-    var row = window.low
-    if dearest < reserved_below {
-      for k in 0..lanes { row[k] += window.width[k] }
-    } else if dearest < free_below {
-      for k in 0..lanes { row[k] += window.free[k] }
-    }
-
-    levels.push(row)
+  prices: Prices,
+  first: Shares,
+  second: Shares,
+) -> Outputs {
+  var outputs = Outputs { generators: @generators.outputs(prices), loads: @loads.outputs(prices) }
+  var ramped = List<Levels>()
+  ramped.reserve_exact(windows.ramped.size)
+  for block, window in windows.ramped {
+    ramped.push(Choices(window, [@curves.dearest_in(block); lanes]).at(prices))
   }
 
-  levels
+  @add_shares(first, edit ramped, edit outputs)
+  @add_shares(second, edit ramped, edit outputs)
+  for block, levels in ramped {
+    for k, at in @participant_by_lane.chunk_up_to(block, lanes) { outputs.of(at) = Int(levels[k]) }
+  }
+
+  outputs
 }
 
-// What some blocks give in one band: all that's below its price, and a share of what's at it.
-type Shares { blocks: List<Size> = [], below: List<Levels> = [], at_price: List<Levels> = [] }
+inline fn Market.add_shares(self, shares: Shares, edit ramped: [Levels], edit outputs: Outputs) {
+  for row, block in shares.blocks {
+    levels = shares.rows[row]
+    if block < ramped.size {
+      ramped[block] = plus(ramped[block], levels)
+    } else {
+      for k, at in @participant_by_lane.chunk_up_to(block, lanes) {
+        outputs.of(at) += Int(levels[k])
+      }
+    }
+  }
+}
 
-// Divides a target among the blocks that replied to the search's last trial.
+inline fn Outputs.of(self, participant: Size) -> edit Kw {
+  if participant < @generators.size {
+    @generators[participant]
+  } else {
+    @loads[participant - @generators.size]
+  }
+}
+
+// What some blocks give in one band.
+type Shares { blocks: List<Size> = [], rows: List<Levels> = [] }
+
+// The blocks that replied to the search's last trial give all of the band that's below its price,
+// and share the rest of the target.
 fn Market.shares(
   self,
   windows: Windows,
@@ -159,7 +194,7 @@ fn Market.shares(
     is_before(@participant_at(search, a), @participant_at(search, b))
   })
 
-  Shares { blocks: search.blocks, below, at_price }
+  Shares { blocks: search.blocks, rows: added(below, at_price) }
 }
 
 fn Market.participant_at(self, search: Search, place: Size) -> Size {
@@ -199,24 +234,18 @@ inline fn in_band(band: Band, window: Window, levels: Levels) -> Levels {
   }
 }
 
-simd fn Market.add_shares(self, edit levels: [Levels], shares: Shares) {
-  for at, block in shares.blocks {
-    (row, below, share) = (levels[block], shares.below[at], shares.at_price[at])
-    var sum: Levels = [0; lanes]
-    for k in 0..lanes { sum[k] = row[k] + below[k] + share[k] }
-    levels[block] = sum
-  }
+simd fn added(take rows: List<Levels>, more: [Levels]) -> List<Levels> {
+  for at in 0..rows.size { rows[at] = plus(rows[at], more[at]) }
+  rows
 }
 
-// The room that `levels` use up, if all their bands have the price of the search's last trial.
-simd fn used_room(windows: Windows, search: Search, trial: Trial, levels: [Levels]) -> Int {
+// The room that's used up if the blocks that replied to the search's last trial give `rows` above
+// their lows, and the other blocks give all that's below its price.
+simd fn used_room(windows: Windows, search: Search, trial: Trial, rows: [Levels]) -> Int {
   var before = Sum(), after = Sum()
   for at, block in search.blocks {
-    (window, row) = (windows.of(block), levels[block])
-    var given: Levels = [0; lanes]
-    for k in 0..lanes { given[k] = row[k].saturating_sub(window.low[k]) }
-    before.add(in_band(:reserved, window, search.replies[at].below))
-    after.add(in_band(:reserved, window, given))
+    before.add(in_band(:reserved, windows.of(block), search.replies[at].below))
+    after.add(in_band(:reserved, windows.of(block), rows[at]))
   }
 
   Band.reserved.of(trial.below) - before.total() + after.total()

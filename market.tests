@@ -5,7 +5,7 @@ fn balanced(offered: [List<Segment>], low: Int, high: Int, target: Int) -> (List
   market =
     Market(offered.map(curve => Generator { name: "", curve, min_kw: low, max_kw: high }), [])
   balance = market.balance(market.limits.without_ramps(), target, 0, (a, b) => a < b)
-  (market.outputs(balance, 0, offered.size).map(kw => kw), balance.price)
+  (balance.outputs.generators.map(kw => kw), balance.price)
 }
 
 fn flat_curves(prices: [Price]) -> List<List<Segment>> {

@@ -8,6 +8,12 @@ import ./participants { Kw, terawatt }
 pub type Level = u32 where it <= terawatt
 pub type Levels = [Level; lanes]
 
+pub inline fn plus(a: Levels, b: Levels) -> Levels {
+  var sum: Levels = [0; lanes]
+  for k in 0..lanes { sum[k] = a[k] + b[k] }
+  sum
+}
+
 // Each lane gives its `low`, and may give up to `width` more. Of that, the first `free` kilowatts
 // take nothing from its reserve.
 pub data Window { low: Levels = [0; lanes], width: Levels = [0; lanes], free: Levels = [0; lanes] }
@@ -38,7 +44,12 @@ type Ramps {
 }
 
 // The windows for an hour in which no ramp binds, and the ramps. Only the first blocks have those.
-pub type Limits { windows: List<Window>, totals: List<Totals>, low_kw: Int, ramps: List<Ramps> }
+pub type Limits {
+  pub readonly windows: List<Window>,
+  totals: List<Totals>,
+  low_kw: Int,
+  ramps: List<Ramps>,
+}
 
 // The first `ramped` of the `count` lanes are the only ones that may have ramps.
 pub fn Limits.new(count: Size, ramped: Size) -> Limits {
@@ -76,7 +87,7 @@ pub fn Limits.set_ramps(edit self, lane: Size, generator: Size, up_kw: Kw, down_
 
 // Every block's window for one hour. Only those that ramps may have narrowed are stored.
 pub type Windows {
-  ramped: List<Window>,
+  pub readonly ramped: List<Window>,
   standing: [Window],
   pub readonly totals: List<Totals>,
   pub readonly low_kw: Int,
