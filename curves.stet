@@ -4,6 +4,7 @@
 // the sum of its segments' responses, so a block keeps its flat segments apart from its rising
 // ones, which take more work. A lane that runs out of segments is padded with empty ones.
 
+import hint
 import ./participants { Price, Segment, max_price, terawatt }
 
 pub const lanes = 16
@@ -63,50 +64,72 @@ pub fn Curves.new() -> Curves { Curves {} }
 
 // Curves that are sorted by this fill their blocks with little padding. Neighbors are also close in
 // price, so most blocks are wholly above or below a trial price. No answer depends on the order.
-pub fn packing_key(curve: [Segment]) -> Int {
+pub inline fn packing_key(curve: [Segment]) -> u64 {
+  claim result < 1 << key_bits
+
   first = curve.first() else return 0
-  shape =
-    4 * min(curve.size, 1 << 20) + 2 * Int(first.is_flat()) + Int(curve[curve.size - 1].is_flat())
-  (shape << 31) + (first.from + max_price)
+  length = if curve.size < 32 { curve.size } else { 32 + curve.size.bit_width() }
+  shape = 4 * length + 2 * Int(first.is_flat()) + Int(curve[curve.size - 1].is_flat())
+  u64((shape << 31) + (first.from + max_price))
 }
 
-// Gives the next lane to a curve that never falls.
-pub fn Curves.add(edit self, curve: [Segment]) {
-  (at, lane) = (@count / lanes, @count % lanes)
-  if @count % (lanes * lanes) == 0 { @ranges.push(Ranges {}) }
-  if lane == 0 {
-    @blocks.push(Block { first_step: @steps.size, first_slope: @slopes.size })
-  }
+pub const key_bits = 40
 
+// Gives the next lane to a curve that never falls.
+pub inline fn Curves.add(edit self, curve: [Segment]) {
+  (at, lane) = (@count / lanes, @count % lanes)
+  if lane == 0 { @add_block() }
   @count += 1
-  edit block = @blocks[at]
-  edit ranges = @ranges[at / lanes]
+
+  block = @blocks[at]
   var step = block.first_step, slope = block.first_slope, flat_kw = 0, rising_kw = 0
+  var dearest: Mark = -max_price - 1
   for segment in curve {
     // No generator gets this far along its curve. So the ends add up to less than two terawatts.
     if flat_kw + rising_kw >= terawatt { break }
 
-    ranges.cheapest[at % lanes] = min(ranges.cheapest[at % lanes], i32(segment.from))
-    ranges.dearest[at % lanes] = max(ranges.dearest[at % lanes], i32(segment.to))
+    dearest = i32(segment.to)
     if segment.is_flat() {
       flat_kw += segment.kw
-      if step == @steps.size { @steps.push(Steps {}) }
+      if step == @steps.size { @add_steps() }
       @steps[step].put(lane, segment, flat_kw)
       step += 1
     } else {
       rising_kw += segment.kw
-      if slope == @slopes.size { @slopes.push(Slopes {}) }
+      if slope == @slopes.size { @add_slopes() }
       @slopes[slope].put(lane, segment, rising_kw)
       slope += 1
     }
   }
 
-  block.step_count = @steps.size - block.first_step
-  block.slope_count = @slopes.size - block.first_slope
+  first = curve.first() else return
+  edit ranges = @ranges[at / lanes]
+  ranges.cheapest[at % lanes] = min(ranges.cheapest[at % lanes], i32(first.from))
+  ranges.dearest[at % lanes] = max(ranges.dearest[at % lanes], dearest)
+}
+
+fn Curves.add_block(edit self) {
+  hint.no_inline()
+  if @blocks.size % lanes == 0 { @ranges.push(Ranges {}) }
+  @blocks.push(Block { first_step: @steps.size, first_slope: @slopes.size })
+}
+
+fn Curves.add_steps(edit self) {
+  hint.no_inline()
+  @steps.push(Steps {})
+  @blocks[@blocks.size - 1].step_count += 1
+}
+
+fn Curves.add_slopes(edit self) {
+  hint.no_inline()
+  @slopes.push(Slopes {})
+  @blocks[@blocks.size - 1].slope_count += 1
 }
 
 // Call this after the last curve is added.
 pub fn Curves.finish(edit self) {
+  @steps.shrink_to_fit()
+  @slopes.shrink_to_fit()
   @by_price.reserve_exact(@blocks.size)
   for block in 0..@blocks.size {
     ranges = @ranges[block / lanes]

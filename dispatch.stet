@@ -155,8 +155,7 @@ spec fn Fleet.accepts(self, hour: Hour) -> Bool {
 }
 
 fn Fleet.name_of(self, participant: Size) -> Str {
-  if participant < @generators.size { return @generators[participant].name }
-  @loads[participant - @generators.size].name
+  participants.name_of(@generators, @loads, participant)
 }
 
 fn Fleet.windows(self, hour: Hour) -> Windows fails BadHour {

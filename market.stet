@@ -1,8 +1,9 @@
 // Gives each participant a lane, and balances the lanes while keeping room for emergencies.
 
-import ./curves { Curves, lanes, packing_key }
+import sorted/numbers
+import ./curves { Curves, key_bits, lanes, packing_key }
 import ./estimate { Trial }
-import ./participants { Generator, Kw, Load, Price }
+import ./participants { Generator, Kw, Load, Price, Segment }
 import ./roster { Choices, Prices, Roster }
 import ./search { Search, free_part }
 import ./sharing
@@ -24,6 +25,13 @@ pub fn Market.new(generators: [Generator], loads: [Load]) -> Market {
   var curves = Curves(), limits = Limits(count, ramped)
   var lane_by_participant = List<Size>.filled(count, 0)
   for lane, at in participant_by_lane {
+    // This order jumps about the caller's lists, so fetch each record and then its curve ahead.
+    if participant_by_lane.get(lane + 16) is some(later) { generators.prefetch(later) }
+    if participant_by_lane.get(lane + 8) is some(next) and generators.get(next) is some(soon) {
+      soon.curve.prefetch(0)
+      soon.curve.prefetch(soon.curve.size - 1)
+    }
+
     lane_by_participant[at] = lane
     if at < generators.size {
       generator = generators[at]
@@ -53,16 +61,27 @@ pub fn Market.new(generators: [Generator], loads: [Load]) -> Market {
 
 // Returns the participant for each lane, and the number that have ramps, who come first.
 fn packing_order(generators: [Generator], loads: [Load]) -> (List<Size>, Size) {
-  var order = List<(Int, Size)>(), ramped = 0
-  order.reserve_exact(generators.size + loads.size)
+  // A key has the participant in its low bits. In a huge fleet, they replace some of the price's.
+  participant_mask = (u64(1) << (generators.size + loads.size).bit_width()) - 1
+  var keys = List<u64>(), ramped = 0
+  keys.reserve_exact(generators.size + loads.size)
   for generator in generators {
     ramped += Int(generator.has_ramps())
-    order.push((packing_key(generator.curve) - (Int(generator.has_ramps()) << 60), order.size))
+    keys.push(
+      (sort_key(generator.has_ramps(), generator.curve) & ~participant_mask) | u64(keys.size)
+    )
   }
 
-  for load in loads { order.push((packing_key([load.offer()]), order.size)) }
-  order.sort_by_int(((key, _)) => key)
-  (order.map(((_, participant)) => participant), ramped)
+  for load in loads {
+    keys.push((sort_key(false, [load.offer()]) & ~participant_mask) | u64(keys.size))
+  }
+
+  numbers.sort_u64s(edit keys)
+  (keys.map(key => Int(key & participant_mask)), ramped)
+}
+
+inline fn sort_key(has_ramps: Bool, curve: [Segment]) -> u64 {
+  (u64(Int(not has_ramps)) << 63) | (packing_key(curve) << (63 - key_bits))
 }
 
 // What each generator and each load gives, and the reserve that this leaves. The price is that of

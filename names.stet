@@ -1,11 +1,11 @@
 // Finds a repeated name among many, without putting them all in a set.
 
 // Returns the first position whose name is also at an earlier one.
-pub fn first_repeat(names: [Str]) -> Size? {
+pub fn first_repeat(count: Size, name_at: fn(Size) -> Str) -> Size? {
   // Names that are equal get the same slot. Few others do, so only those need a closer look. If
   // the names are chosen to collide, they all go in the set, and this is no worse than that.
-  slot_bits = min(names.size.bit_width() + 4, 32)
-  slots = names.map(name => u32(hash(name) >> (64 - slot_bits)))
+  slot_bits = min(count.bit_width() + 4, 32)
+  slots = List.filled_by(count, at => u32(hash(name_at(at)) >> (64 - slot_bits)))
   var taken = Bits(1 << slot_bits), contested = Bits(1 << slot_bits)
   for slot in slots {
     if taken.has(slot) { contested.add(slot) }
@@ -14,7 +14,7 @@ pub fn first_repeat(names: [Str]) -> Size? {
 
   var seen = Set<Str>()
   for at, slot in slots {
-    if contested.has(slot) and not seen.add(names[at]) { return at }
+    if contested.has(slot) and not seen.add(name_at(at)) { return at }
   }
 
   none

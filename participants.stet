@@ -92,27 +92,29 @@ pub fn validate(generators: [Generator], loads: [Load]) fails BadParticipant {
   }
 
   // Names settle the last kilowatt of a tie, which would otherwise depend on the lists' order.
-  var all = List<Str>()
-  all.reserve_exact(generators.size + loads.size)
-  for generator in generators { all.push(generator.name) }
-  for load in loads { all.push(load.name) }
-  if names.first_repeat(all) is some(at) {
-    fail BadParticipant { name: all[at], flaw: :repeated_name }
+  count = generators.size + loads.size
+  if names.first_repeat(count, at => name_of(generators, loads, at)) is some(at) {
+    fail BadParticipant { name: name_of(generators, loads, at), flaw: :repeated_name }
+  }
+}
+
+// The generators are the first participants, and the loads follow them.
+pub fn name_of(generators: [Generator], loads: [Load], participant: Size) -> Str {
+  if participant < generators.size {
+    generators[participant].name
+  } else {
+    loads[participant - generators.size].name
   }
 }
 
 fn flaw_of(generator: Generator) -> Flaw? {
   if generator.min_kw > generator.max_kw { return :min_above_max }
-  if not never_falls(generator.curve) { return :curve_falls }
-  if generator.curve.sum(segment => segment.kw) < generator.max_kw { return :curve_short }
-  none
-}
 
-fn never_falls(curve: [Segment]) -> Bool {
-  for at, segment in curve {
-    if segment.to < segment.from { return false }
-    if at > 0 and segment.from < curve[at - 1].to { return false }
+  var length = 0, price: Price = -max_price, falls = false
+  for segment in generator.curve {
+    falls |= (segment.from < price) | (segment.to < segment.from)
+    (length, price) = (length + segment.kw, segment.to)
   }
 
-  true
+  if falls { :curve_falls } else if length < generator.max_kw { :curve_short } else { none }
 }
