@@ -5,7 +5,7 @@
 // ones, which take more work. A lane that runs out of segments is padded with empty ones.
 
 import hint
-import ./participants { Price, Segment, max_price, terawatt }
+import ./participants { Kw, Price, Segment, max_price, terawatt }
 
 pub const lanes = 16
 
@@ -75,8 +75,8 @@ pub inline fn packing_key(curve: [Segment]) -> u64 {
 
 pub const key_bits = 40
 
-// Gives the next lane to a curve that never falls.
-pub inline fn Curves.add(edit self, curve: [Segment]) {
+// Gives the next lane to a curve that never falls, and returns the highest maximum that it allows.
+pub inline fn Curves.add(edit self, curve: [Segment]) -> Kw {
   (at, lane) = (@count / lanes, @count % lanes)
   if lane == 0 { @add_block() }
   @count += 1
@@ -102,10 +102,11 @@ pub inline fn Curves.add(edit self, curve: [Segment]) {
     }
   }
 
-  first = curve.first() else return
+  first = curve.first() else return 0
   edit ranges = @ranges[at / lanes]
   ranges.cheapest[at % lanes] = min(ranges.cheapest[at % lanes], i32(first.from))
   ranges.dearest[at % lanes] = max(ranges.dearest[at % lanes], dearest)
+  min(flat_kw + rising_kw, terawatt)
 }
 
 fn Curves.add_block(edit self) {

@@ -1,8 +1,6 @@
-import ./participants { Kw }
-
 fn pack(all: [List<Segment>]) -> Curves {
   var curves = Curves()
-  for curve in all { curves.add(curve) }
+  for curve in all { _ = curves.add(curve) }
   curves
 }
 

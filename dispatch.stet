@@ -95,6 +95,23 @@ pub fn Fleet.new(take generators: List<Generator>, take loads: List<Load>) -> Fl
   Fleet { flexible_kw: loads.sum(load => load.kw), generators, loads, market }
 }
 
+// Changes the maximum of the generator at `at`, as the weather does. This is much faster than
+// making a new Fleet, and has the same effect. It changes nothing if it fails.
+pub fn Fleet.set_max_kw(edit self, at: Size, max_kw: Kw) fails BadParticipant {
+  require at < @generators.size
+  claim @loads == old @loads and @generators.size == (old @generators).size
+  claim every other, before in old @generators {
+    @generators[other]
+      == if succeeds and other == at { Generator { ..before, max_kw } } else { before }
+  }
+
+  if @market.set_max_kw(at, max_kw) is some(flaw) {
+    fail BadParticipant { name: @generators[at].name, flaw }
+  }
+
+  @generators[at].max_kw = max_kw
+}
+
 // Returns the cheapest schedule for one hour that keeps the reserve. If demand and reserve can't
 // both be met, the reserve gives way first.
 pub fn Fleet.dispatch(self, hour: Hour) -> Schedule fails BadHour {

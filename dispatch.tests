@@ -64,6 +64,30 @@ test "a curve may run far past the maximum" {
   expect fleet.dispatch(Hour { demand_kw: 50 }).outputs_kw == [25, 25]
 }
 
+test "a maximum may change, from the minimum to the end of the curve" {
+  var fleet = town()
+  fleet.set_max_kw(1, 20)
+  expect fleet.generators[1].max_kw == 20
+  expect fleet.dispatch(Hour { demand_kw: 40 }).outputs_kw == [10, 20]
+
+  fleet.set_max_kw(1, 100)
+  expect fleet.dispatch(Hour { demand_kw: 40 }).outputs_kw == [0, 40]
+}
+
+test "a farm that began with nothing to give can be raised" {
+  var fleet = Fleet([Generator { ..plant("sun", 30, 0), max_kw: 0 }, plant("gas", 50, 90)], [])
+  fleet.set_max_kw(0, 25)
+  expect fleet.dispatch(Hour { demand_kw: 40 }).outputs_kw == [25, 15]
+}
+
+test "a flawed maximum is refused, and changes nothing" {
+  var fleet = town()
+  expect fleet.set_max_kw(1, 19) fails BadParticipant { name: "coal", flaw: :min_above_max }
+  expect fleet.set_max_kw(1, 101) fails BadParticipant { name: "coal", flaw: :curve_short }
+  expect fleet.generators == town().generators
+  expect fleet.dispatch(Hour { demand_kw: 161 }) == town().dispatch(Hour { demand_kw: 161 })
+}
+
 // Coal is cheap and slow, and gas is dear and quick.
 fn slow_coal() -> Fleet {
   coal = Generator { ..plant("coal", 100, 40), min_kw: 20, ramp_up_kw: 10, ramp_down_kw: 30 }

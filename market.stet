@@ -3,39 +3,40 @@
 import sorted/numbers
 import ./curves { Curves, key_bits, lanes, packing_key }
 import ./estimate { Trial }
-import ./participants { Generator, Kw, Load, Price, Segment }
+import ./participants { Flaw, Generator, Kw, Load, Price, Segment }
 import ./roster { Choices, Prices, Roster }
 import ./search { Search, free_part }
 import ./sharing
-import ./windows { Band, Levels, Limits, Sum, Window, Windows, plus }
+import ./windows { Band, Level, Levels, Limits, Sum, Window, Windows, plus }
+
+// What it takes to change a generator's maximum, without reading its much larger record.
+type Seat { lane: Size = 0, curve_kw: Level = 0, max_reserve_kw: Level = 0 }
 
 // The generators are the first participants, and the loads follow them.
 pub type Market {
   curves: Curves,
   pub readonly limits: Limits,
-  lane_by_participant: List<Size>,
   participant_by_lane: List<Size>,
+  seats: List<Seat>,
   generators: Roster,
   loads: Roster,
 }
 
 pub fn Market.new(generators: [Generator], loads: [Load]) -> Market {
   (participant_by_lane, ramped) = packing_order(generators, loads)
-  count = participant_by_lane.size
-  var curves = Curves(), limits = Limits(count, ramped)
-  var lane_by_participant = List<Size>.filled(count, 0)
+  var curves = Curves(), limits = Limits(participant_by_lane.size, ramped)
+  var seats = List.filled(generators.size, Seat {}), load_lanes = List<Size>.filled(loads.size, 0)
   for lane, at in participant_by_lane {
-    // This order jumps about the caller's lists, so fetch each record and then its curve ahead.
-    if participant_by_lane.get(lane + 16) is some(later) { generators.prefetch(later) }
-    if participant_by_lane.get(lane + 8) is some(next) and generators.get(next) is some(soon) {
-      soon.curve.prefetch(0)
-      soon.curve.prefetch(soon.curve.size - 1)
-    }
-
-    lane_by_participant[at] = lane
+    prefetch(generators, participant_by_lane[lane..])
     if at < generators.size {
       generator = generators[at]
-      curves.add(generator.curve)
+      curve_kw = curves.add(generator.curve)
+      seats[at] = Seat {
+        lane,
+        curve_kw: u32(curve_kw),
+        max_reserve_kw: u32(generator.max_reserve_kw),
+      }
+
       limits.set(lane, generator.min_kw, generator.max_kw, generator.max_reserve_kw)
       if lane < ramped {
         limits.set_ramps(lane, at, generator.ramp_up_kw, generator.ramp_down_kw)
@@ -43,20 +44,30 @@ pub fn Market.new(generators: [Generator], loads: [Load]) -> Market {
     } else {
       // A load that's still on doesn't count as reserve.
       load = loads[at - generators.size]
-      curves.add([load.offer()])
+      _ = curves.add([load.offer()])
+      load_lanes[at - generators.size] = lane
       limits.set(lane, 0, load.kw, 0)
     }
   }
 
   curves.finish()
   Market {
-    generators: Roster(lane_by_participant[..generators.size], curves, limits),
-    loads: Roster(lane_by_participant[generators.size..], curves, limits),
+    generators: Roster(seats.size, at => seats[at].lane, curves, limits),
+    loads: Roster(load_lanes.size, at => load_lanes[at], curves, limits),
     curves,
     limits,
-    lane_by_participant,
     participant_by_lane,
+    seats,
   }
+}
+
+// The lanes' order jumps about the list, so this fetches each record early, and then its curve.
+inline fn prefetch(generators: [Generator], coming: [Size]) {
+  if coming.size <= 16 { return }
+  generators.prefetch(coming[16])
+  curve = generators.get(coming[8])?.curve else return
+  curve.prefetch(0)
+  curve.prefetch(curve.size - 1)
 }
 
 // Returns the participant for each lane, and the number that have ramps, who come first.
@@ -82,6 +93,18 @@ fn packing_order(generators: [Generator], loads: [Load]) -> (List<Size>, Size) {
 
 inline fn sort_key(has_ramps: Bool, curve: [Segment]) -> u64 {
   (u64(Int(not has_ramps)) << 63) | (packing_key(curve) << (63 - key_bits))
+}
+
+// Changes the maximum of the generator at `at`, or else returns what would be wrong with that.
+pub inline fn Market.set_max_kw(edit self, at: Size, max_kw: Kw) -> Flaw? {
+  (seat, min_kw) = (@seats[at], @generators.low_of(at))
+  if max_kw < min_kw { return :min_above_max }
+  if max_kw > Int(seat.curve_kw) { return :curve_short }
+
+  line = max(min_kw, max_kw - Int(seat.max_reserve_kw))
+  @limits.set_width(seat.lane, max_kw - min_kw, line - min_kw)
+  @generators.set_high(at, line, max_kw)
+  none
 }
 
 // What each generator and each load gives, and the reserve that this leaves. The price is that of

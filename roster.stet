@@ -41,23 +41,26 @@ pub inline fn Choices.at(self, prices: Prices) -> Levels {
 
 pub type Roster { size: Size, rows: List<Choices> }
 
-pub simd fn Roster.new(lane_by_place: [Size], curves: Curves, limits: Limits) -> Roster {
-  var rows = List<Choices>()
-  rows.reserve_exact(lane_by_place.size.ceil_div(lanes))
-  for neighbors in lane_by_place.chunks(lanes) {
-    var window = Window {}, dearest: [Mark; lanes] = [0; lanes]
-    for k in 0..min(neighbors.size, lanes) {
-      (block, lane) = (neighbors[k] / lanes, neighbors[k] % lanes)
-      dearest[k] = curves.dearest_in(block)
-      window.low[k] = limits.windows[block].low[lane]
-      window.width[k] = limits.windows[block].width[lane]
-      window.free[k] = limits.windows[block].free[lane]
-    }
-
-    rows.push(Choices(window, dearest))
+pub fn Roster.new(size: Size, lane_of: fn(Size) -> Size, curves: Curves, limits: Limits) -> Roster {
+  var rows = List.filled(size.ceil_div(lanes), Choices(Window {}, [0; lanes]))
+  for at in 0..size {
+    lane = lane_of(at)
+    (window, k) = (limits.windows[lane / lanes], lane % lanes)
+    edit choices = rows[at / lanes]
+    choices.dearest[at % lanes] = curves.dearest_in(lane / lanes)
+    choices.low[at % lanes] = window.low[k]
+    choices.line[at % lanes] = window.low[k] + window.free[k]
+    choices.high[at % lanes] = window.low[k] + window.width[k]
   }
 
-  Roster { size: lane_by_place.size, rows }
+  Roster { size, rows }
+}
+
+pub inline fn Roster.low_of(self, at: Size) -> Kw { Int(@rows[at / lanes].low[at % lanes]) }
+
+pub inline fn Roster.set_high(edit self, at: Size, line: Kw, high: Kw) {
+  edit choices = @rows[at / lanes]
+  (choices.line[at % lanes], choices.high[at % lanes]) = (u32(line), u32(high))
 }
 
 // Everyone's choice at these prices, as though no ramp were binding.

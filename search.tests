@@ -5,7 +5,7 @@ import ./windows { Limits }
 fn searched(offered: [Segment], target: Int) -> (Price, Size) {
   var curves = Curves(), limits = Limits(offered.size, 0)
   for lane, segment in offered {
-    curves.add([segment])
+    _ = curves.add([segment])
     limits.set(lane, 0, segment.kw, 0)
   }
 

@@ -39,7 +39,6 @@ pub data Totals { all: [Int; lanes] = [0; lanes], free: [Int; lanes] = [0; lanes
 type Ramps {
   up: Levels = [terawatt; lanes],
   down: Levels = [terawatt; lanes],
-  max_reserve: Levels = [0; lanes],
   generator: [Size; lanes] = [0; lanes],
 }
 
@@ -62,20 +61,20 @@ pub fn Limits.new(count: Size, ramped: Size) -> Limits {
   }
 }
 
+// Call this once for each lane.
 pub inline fn Limits.set(edit self, lane: Size, min_kw: Kw, max_kw: Kw, max_reserve_kw: Kw) {
-  require min_kw <= max_kw
+  @windows[lane / lanes].low[lane % lanes] = u32(min_kw)
+  @low_kw += min_kw
+  @set_width(lane, max_kw - min_kw, max(max_kw - min_kw - max_reserve_kw, 0))
+}
 
+pub inline fn Limits.set_width(edit self, lane: Size, width: Kw, free: Kw) {
   (block, k) = (lane / lanes, lane % lanes)
-  width = max_kw - min_kw
-  free = max(width - max_reserve_kw, 0)
-
   edit window = @windows[block]
   edit totals = @totals[block / lanes]
-  @low_kw += min_kw - Int(window.low[k])
   totals.all[block % lanes] += width - Int(window.width[k])
   totals.free[block % lanes] += free - Int(window.free[k])
-  (window.low[k], window.width[k], window.free[k]) = (u32(min_kw), u32(width), u32(free))
-  if block < @ramps.size { @ramps[block].max_reserve[k] = u32(max_reserve_kw) }
+  (window.width[k], window.free[k]) = (u32(width), u32(free))
 }
 
 // The lane's previous output will be the one at `generator`.
@@ -138,7 +137,10 @@ pub simd fn Limits.after(self, previous_kw: [Kw]) -> Windows? {
       raise[k] = low - standing.low[k]
       window.low[k] = low
       window.width[k] = min(high.saturating_sub(low), standing.width[k])
-      window.free[k] = window.width[k].saturating_sub(ramps.max_reserve[k])
+
+      // This is its max_reserve_kw, or else its whole width, which holds back just as much.
+      reserve = standing.width[k] - standing.free[k]
+      window.free[k] = window.width[k].saturating_sub(reserve)
     }
 
     raised.add(raise)

@@ -10,7 +10,9 @@ const hours_in_year = 8760
 type Plan =
   // The limits are the same all year.
   | steady
-  // The wind's and the sun's maximums change every hour, and each hour gets a new Fleet.
+  // The wind's and the sun's maximums change every hour.
+  | weather
+  // The same, but each hour gets a new Fleet.
   | rebuilt
 
 fn main() -> u8 {
@@ -22,7 +24,7 @@ fn main() -> u8 {
 }
 
 fn usage() -> u8 {
-  Log.line("usage: year steady|rebuilt YEARS")
+  Log.line("usage: year steady|weather|rebuilt YEARS")
   2
 }
 
@@ -37,6 +39,9 @@ fn plan_year(plan: Plan) -> Digest {
   for time in 0..hours_in_year {
     match plan {
       :steady => {}
+      :weather => {
+        for farm in weather.farms { fleet.set_max_kw(farm.at, weather.max_kw(farm, time)) }
+      }
       :rebuilt => {
         for farm in weather.farms { generators[farm.at].max_kw = weather.max_kw(farm, time) }
         fleet = Fleet(generators, loads)

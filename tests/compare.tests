@@ -1,6 +1,6 @@
 // Compares the package with the plain version, and with itself in another order.
 
-import dispatch { Fleet, Hour }
+import dispatch { BadParticipant, Fleet, Generator, Hour }
 import random
 import ./plain
 import ./random_grid { Scale }
@@ -20,6 +20,32 @@ test "the schedule is the plain version's" (seed: u64) {
     grid = random_grid.grid(edit rng, scale)
     expect Fleet(grid.generators, grid.loads).dispatch(grid.hour)
       == plain.schedule(grid.generators, grid.loads, grid.hour)
+  }
+}
+
+test "changing maximums is like making a new fleet, refusals included" (seed: u64) {
+  var rng = random.new(seed)
+  for scale in scales {
+    var grid = random_grid.grid(edit rng, scale)
+    var fleet = Fleet(grid.generators, grid.loads)
+    for at in 0..grid.generators.size {
+      changed = Generator {
+        ..grid.generators[at],
+        max_kw: rng.below(min(2 * scale.kw, 1_000_000_000) + 1),
+      }
+
+      _ = Fleet([changed], []) catch refusal {
+        expect fleet.set_max_kw(at, changed.max_kw) fails BadParticipant(e) and e == refusal
+        continue
+      }
+
+      fleet.set_max_kw(at, changed.max_kw)
+      grid.generators[at] = changed
+    }
+
+    grid.hour.previous_kw = random_grid.previous_outputs(edit rng, grid.generators)
+    expect fleet.generators == grid.generators
+    expect fleet.dispatch(grid.hour) == plain.schedule(grid.generators, grid.loads, grid.hour)
   }
 }
 

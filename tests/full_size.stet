@@ -1,7 +1,7 @@
 // Compares the package with the plain version on fleets of full size. The other tests run vector
 // code a lane at a time, so test/full_size.sh builds this one to run the real instructions.
 
-import dispatch { Fleet, Hour }
+import dispatch { Fleet, Hour, Kw }
 import random
 import ../tests/national_grid
 import ../tests/plain
@@ -14,8 +14,18 @@ fn compare(fleet: Fleet, hour: Hour, label: Str) {
 }
 
 fn main() {
-  fleet = national_grid.fleet(10_000)
-  for at, hour in national_grid.day(fleet) { compare(fleet, hour, "hour {at}") }
+  var fleet = national_grid.fleet(10_000)
+  day = national_grid.day(fleet)
+  for at, hour in day { compare(fleet, hour, "hour {at}") }
+
+  weather = national_grid.Weather(fleet.generators)
+  var previous_kw: List<Kw>? = none
+  for time in 0..4 * 24 {
+    for farm in weather.farms { fleet.set_max_kw(farm.at, weather.max_kw(farm, time)) }
+    hour = Hour { ..day[time % 24], previous_kw }
+    compare(fleet, hour, "hour {time} of changing weather")
+    previous_kw = fleet.dispatch(hour).outputs_kw
+  }
 
   for seed in 0..20 {
     var rng = random.new(seed)

@@ -21,12 +21,13 @@ pub fn grid(edit rng: Rng, scale: Scale) -> Grid {
 
   capacity = generators.sum(each => each.max_kw)
   demand_kw = loads.sum(load => load.kw) + rng.below(capacity + capacity / 8 + 2)
-  var hour = Hour { demand_kw, reserve_kw: up_to(edit rng, capacity / 3 + 1) }
-  if rng.chance(0.7) {
-    hour.previous_kw = generators.map(each => previous_output(edit rng, each))
-  }
-
+  reserve_kw = up_to(edit rng, capacity / 3 + 1)
+  hour = Hour { demand_kw, reserve_kw, previous_kw: previous_outputs(edit rng, generators) }
   Grid { generators, loads, hour }
+}
+
+pub fn previous_outputs(edit rng: Rng, generators: [Generator]) -> List<Kw>? {
+  if rng.chance(0.7) { generators.map(each => previous_output(edit rng, each)) } else { none }
 }
 
 // This may be outside the generator's limits, but is never more than a ramp away from them.
