@@ -5,6 +5,7 @@
 
 pub module
 
+import cpu/simd512
 import ./market { Market }
 import ./participants
 import ./windows { Windows }
@@ -50,7 +51,10 @@ pub data Schedule {
   missing_reserve_kw: Int,
 }
 
-pub fn Schedule.supply_kw(self) -> Int { @outputs_kw.sum() + @switched_off_kw.sum() }
+pub simd fn Schedule.supply_kw(self) -> Int {
+  simd512.enable()
+  @outputs_kw.sum() + @switched_off_kw.sum()
+}
 
 pub type BadHour =
   // The flexible loads are part of the demand, or they could switch off power that nobody draws.
@@ -146,7 +150,7 @@ pub fn Fleet.dispatch(self, hour: Hour) -> Schedule fails BadHour {
   }
 
   windows = @windows(hour)
-  supply = hour.demand_kw.clamp(windows.low_kw, windows.low_kw + windows.most().all)
+  supply = hour.demand_kw.clamp(windows.low_kw, windows.low_kw + windows.most.all)
   balance = @market.balance(windows, supply, hour.reserve_kw, (a, b) => @name_of(a) < @name_of(b))
   room = balance.reserve_kw
   schedule = Schedule {

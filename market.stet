@@ -4,10 +4,10 @@ import sorted/numbers
 import ./curves { Curves, key_bits, lanes, packing_key }
 import ./estimate { Trial }
 import ./participants { Flaw, Generator, Kw, Load, Price, Segment }
-import ./roster { Choices, Prices, Roster }
+import ./roster { Prices, Roster }
 import ./search { Search, free_part }
 import ./sharing
-import ./windows { Band, Level, Levels, Limits, Sum, Window, Windows, plus }
+import ./windows { Band, Level, Levels, Limits, Sum, Window, Windows }
 
 // What it takes to change a generator's maximum, without reading its much larger record.
 type Seat { lane: Size = 0, curve_kw: Level = 0, max_reserve_kw: Level = 0 }
@@ -122,7 +122,7 @@ pub fn Market.balance(
   wanted: Int,
   is_before: fn(Size, Size) -> Bool,
 ) -> Balance {
-  (most, needed) = (windows.most(), supply - windows.low_kw)
+  (most, needed) = (windows.most, supply - windows.low_kw)
   room = most.all - most.free
   if needed == 0 {
     return Balance {
@@ -184,7 +184,16 @@ simd fn Market.outputs(
   var ramped = List<Levels>()
   ramped.reserve_exact(windows.ramped.size)
   for block, window in windows.ramped {
-    ramped.push(Choices(window, [@curves.dearest_in(block); lanes]).at(prices))
+    dearest = @curves.dearest_in(block)
+    ramped.push(
+      if dearest < prices.reserved {
+        plus(window.low, window.width)
+      } else if dearest < prices.free {
+        plus(window.low, window.free)
+      } else {
+        window.low
+      }
+    )
   }
 
   @add_shares(first, edit ramped, edit outputs)
@@ -279,6 +288,12 @@ inline fn in_band(band: Band, window: Window, levels: Levels) -> Levels {
 simd fn added(take rows: List<Levels>, more: [Levels]) -> List<Levels> {
   for at in 0..rows.size { rows[at] = plus(rows[at], more[at]) }
   rows
+}
+
+inline fn plus(a: Levels, b: Levels) -> Levels {
+  var sum: Levels = [0; lanes]
+  for k in 0..lanes { sum[k] = a[k] + b[k] }
+  sum
 }
 
 // The room that's used up if the blocks that replied to the search's last trial give `rows` above

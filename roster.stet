@@ -5,27 +5,23 @@
 
 import ./curves { Curves, Mark, lanes }
 import ./participants { Kw, max_price }
-import ./windows { Levels, Limits, Window, plus }
+import ./windows { Levels, Limits }
 
 // The outputs of 16 participants with nothing above their lows, with all that they have free, and
 // with everything. `dearest` is the dearest price in each one's block.
-pub data Choices { dearest: [Mark; lanes], low: Levels, line: Levels, high: Levels }
+type Choices {
+  dearest: [Mark; lanes] = [0; lanes],
+  low: Levels = [0; lanes],
+  line: Levels = [0; lanes],
+  high: Levels = [0; lanes],
+}
 
 // The price of an hour's free kilowatts, and of those that use up reserve, which is never higher.
 // One that isn't needed is below every block.
 pub data Prices { free: Mark = -max_price - 1, reserved: Mark = -max_price - 1 }
 
-pub inline fn Choices.new(window: Window, dearest: [Mark; lanes]) -> Choices {
-  Choices {
-    dearest,
-    low: window.low,
-    line: plus(window.low, window.free),
-    high: plus(window.low, window.width),
-  }
-}
-
 // The lows, plus each band that's in a block wholly below its price.
-pub inline fn Choices.at(self, prices: Prices) -> Levels {
+inline fn Choices.at(self, prices: Prices) -> Levels {
   (dearest, line, high) = (copy @dearest, copy @line, copy @high)
   var levels = @low
   for k in 0..lanes {
@@ -42,7 +38,7 @@ pub inline fn Choices.at(self, prices: Prices) -> Levels {
 pub type Roster { size: Size, rows: List<Choices> }
 
 pub fn Roster.new(size: Size, lane_of: fn(Size) -> Size, curves: Curves, limits: Limits) -> Roster {
-  var rows = List.filled(size.ceil_div(lanes), Choices(Window {}, [0; lanes]))
+  var rows = List.filled(size.ceil_div(lanes), Choices {})
   for at in 0..size {
     lane = lane_of(at)
     (window, k) = (limits.windows[lane / lanes], lane % lanes)

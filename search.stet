@@ -98,23 +98,36 @@ simd fn Search.try_price(edit self, price: Price) -> Trial {
 inline fn Search.sort_out_blocks(edit self, price: Price) -> Supply {
   @blocks.clear()
   trial = i32(price)
-  var all = [0; lanes], free = [0; lanes]
+  var cheaper = Supply {}
   for shelf, ranges in @curves.ranges {
-    totals = @windows.totals[shelf]
-    for k in 0..lanes {
-      all[k] = all[k] +% if ranges.dearest[k] < trial { totals.all[k] } else { 0 }
-      free[k] = free[k] +% if ranges.dearest[k] < trial { totals.free[k] } else { 0 }
+    below = masks.bitmask_x16(k => ranges.dearest[k] < trial)
+    if below == 0xffff {
+      cheaper = cheaper.plus(@windows.shelves[shelf])
+      continue
     }
 
-    var spanning =
-      u64(masks.bitmask_x16(k => (ranges.cheapest[k] <= trial) & (trial <= ranges.dearest[k])))
+    if below != 0 {
+      totals = @windows.totals[shelf]
+      var part = Supply {}
+      for k in 0..lanes {
+        part.all += if ranges.dearest[k] < trial { totals.all[k] } else { 0 }
+      }
+
+      for k in 0..lanes {
+        part.free += if ranges.dearest[k] < trial { totals.free[k] } else { 0 }
+      }
+
+      cheaper = cheaper.plus(part)
+    }
+
+    var spanning = u64(masks.bitmask_x16(k => ranges.cheapest[k] <= trial) & ~below)
     while spanning != 0 {
       @blocks.push(shelf * lanes + masks.first_set_bit(spanning))
       spanning = masks.clear_first_set_bit(spanning)
     }
   }
 
-  Supply { all: all.sum(), free: free.sum() }
+  cheaper
 }
 
 // How far above its low each lane would go, if it wanted to give its response.

@@ -8,18 +8,16 @@ import ./participants { Kw, terawatt }
 pub type Level = u32 where it <= terawatt
 pub type Levels = [Level; lanes]
 
-pub inline fn plus(a: Levels, b: Levels) -> Levels {
-  var sum: Levels = [0; lanes]
-  for k in 0..lanes { sum[k] = a[k] + b[k] }
-  sum
-}
-
 // Each lane gives its `low`, and may give up to `width` more. Of that, the first `free` kilowatts
 // take nothing from its reserve.
 pub data Window { low: Levels = [0; lanes], width: Levels = [0; lanes], free: Levels = [0; lanes] }
 
 // Kilowatts above the lows, and how many of them are free.
 pub data Supply { all: Int = 0, free: Int = 0 }
+
+pub fn Supply.plus(self, other: Supply) -> Supply {
+  Supply { all: @all + other.all, free: @free + other.free }
+}
 
 // The kilowatts above a lane's low that a search counts. Those that aren't free use up its reserve.
 pub type Band = all | free | reserved
@@ -32,8 +30,10 @@ pub fn Band.of(self, supply: Supply) -> Int {
   }
 }
 
+pub type BlockKw = Int where 0 <= it <= lanes * terawatt
+
 // The total widths and free kilowatts of 16 blocks.
-pub data Totals { all: [Int; lanes] = [0; lanes], free: [Int; lanes] = [0; lanes] }
+pub data Totals { all: [BlockKw; lanes] = [0; lanes], free: [BlockKw; lanes] = [0; lanes] }
 
 // A lane that has no ramps keeps these defaults, which never bind whatever output it's given.
 type Ramps {
@@ -89,7 +89,30 @@ pub type Windows {
   pub readonly ramped: List<Window>,
   standing: [Window],
   pub readonly totals: List<Totals>,
+
+  // What each 16 blocks can give above their lows, and what all of them can.
+  pub readonly shelves: List<Supply>,
+  pub readonly most: Supply,
   pub readonly low_kw: Int,
+}
+
+simd fn Windows.new(
+  take ramped: List<Window>,
+  standing: [Window],
+  take totals: List<Totals>,
+  low_kw: Int,
+) -> Windows {
+  var shelves = List<Supply>(), most = Supply {}
+  shelves.reserve_exact(totals.size)
+  for shelf in totals {
+    var supply = Supply {}
+    for k in 0..lanes { supply.all += Int(shelf.all[k]) }
+    for k in 0..lanes { supply.free += Int(shelf.free[k]) }
+    shelves.push(supply)
+    most = most.plus(supply)
+  }
+
+  Windows { ramped, standing, totals, shelves, most, low_kw }
 }
 
 pub inline fn Windows.of(self, block: Size) -> read Window {
@@ -101,31 +124,15 @@ pub fn Windows.total_of(self, block: Size) -> Supply {
   Supply { all: totals.all[block % lanes], free: totals.free[block % lanes] }
 }
 
-// All that the lanes can give above their lows.
-pub fn Windows.most(self) -> Supply { sum_of_totals(@totals) }
-
-simd fn sum_of_totals(totals: [Totals]) -> Supply {
-  var most = Supply {}
-  for shelf in totals {
-    for k in 0..lanes {
-      most.all += shelf.all[k]
-      most.free += shelf.free[k]
-    }
-  }
-
-  most
-}
-
-pub fn Limits.without_ramps(self) -> Windows {
-  Windows { ramped: [], standing: @windows, totals: @totals, low_kw: @low_kw }
-}
+pub fn Limits.without_ramps(self) -> Windows { Windows([], @windows, @totals, @low_kw) }
 
 // Returns none if a generator can't ramp from its previous output to within its limits.
 pub simd fn Limits.after(self, previous_kw: [Kw]) -> Windows? {
   simd.enable_gathers()
 
-  var windows = @without_ramps(), raised = Sum {}, overshoot: [u32; lanes] = [0; lanes]
-  windows.ramped.reserve_exact(@ramps.size)
+  var ramped = List<Window>(), totals = @totals
+  var raised = Sum {}, overshoot: [u32; lanes] = [0; lanes]
+  ramped.reserve_exact(@ramps.size)
   for block, ramps in @ramps {
     standing = @windows[block]
     var previous: Levels = [0; lanes], window = Window {}, raise: Levels = [0; lanes]
@@ -144,15 +151,13 @@ pub simd fn Limits.after(self, previous_kw: [Kw]) -> Windows? {
     }
 
     raised.add(raise)
-    windows.ramped.push(window)
-    edit totals = windows.totals[block / lanes]
-    totals.all[block % lanes] = sum_of(window.width)
-    totals.free[block % lanes] = sum_of(window.free)
+    ramped.push(window)
+    totals[block / lanes].all[block % lanes] = sum_of(window.width)
+    totals[block / lanes].free[block % lanes] = sum_of(window.free)
   }
 
   if overshoot.any(kw => kw > 0) { return none }
-  windows.low_kw += raised.total()
-  windows
+  Windows(ramped, @windows, totals, @low_kw + raised.total())
 }
 
 // A running total of many rows.
@@ -170,8 +175,8 @@ pub inline fn Sum.total(self) -> Int {
   Int(total)
 }
 
-pub inline fn sum_of(row: Levels) -> Int {
-  var sum = Sum {}
-  sum.add(row)
-  sum.total()
+inline fn sum_of(row: Levels) -> Int {
+  var total = 0
+  for k in 0..lanes / 2 { total += Int(row[k] + row[k + lanes / 2]) }
+  total
 }
