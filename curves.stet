@@ -162,6 +162,11 @@ inline fn Slopes.put(edit self, lane: Size, segment: Segment, end: Int) {
 // cost no more than it. This only becomes vector code when it's inlined in a `simd fn`.
 pub inline fn Curves.responses(self, at: Size, price: Price) -> (Row, Row) {
   block = @blocks[at]
+  if block.step_count + block.slope_count > max_scanned {
+    hint.cold_path()
+    return (@search_curves(block, price - 1), @search_curves(block, price))
+  }
+
   trial = i32(price)
   var below: Row = [0; lanes], up_to: Row = [0; lanes]
   for steps in @steps[block.first_step..][..block.step_count] {
@@ -197,6 +202,30 @@ pub inline fn Curves.responses(self, at: Size, price: Price) -> (Row, Row) {
   }
 
   (below, up_to)
+}
+
+// A block with more rows than this is searched a lane at a time, which is then faster.
+const max_scanned = 256
+
+// For each lane, the kilowatts that cost no more than `price`.
+inline fn Curves.search_curves(self, block: Block, price: Int) -> Row {
+  steps = @steps[block.first_step..][..block.step_count]
+  slopes = @slopes[block.first_slope..][..block.slope_count]
+  var total: Row = [0; lanes]
+  for k in 0..lanes {
+    steps_reached = steps.partition_point(row => Int(row.price[k]) <= price)
+    if steps_reached > 0 { total[k] = steps[steps_reached - 1].end[k] }
+
+    reached = slopes.partition_point(row => Int(row.from[k]) < price)
+    if reached == 0 { continue }
+    last = slopes[reached - 1]
+    start = if reached > 1 { slopes[reached - 2].end[k] } else { 0 }
+    rise = min(u32(price - Int(last.from[k])), last.span[k])
+    total[k] += start
+      + part(last.end[k] - start, rise, last.span[k], last.whole[k], last.fraction[k])
+  }
+
+  total
 }
 
 // Whether `whole + fraction / 2^32` is `kw / span`, rounded down.

@@ -57,3 +57,15 @@ test "a rising segment is exact anywhere" (kw: Kw, a: Price, b: Price, price: Pr
   expect_exact(kw, min(a, b), max(a, b), price)
   expect_exact(kw, min(a, b), max(a, b), (a + b) / 2)
 }
+
+test "a very long curve, and those beside it, give what they would give alone" {
+  long = List.filled_by(max_scanned + 44, at => Segment.rising(7, 3 * at, 3 * at + at % 2 * 3))
+  short = [Segment.flat(5, 4), Segment.rising(90, 4, 13), Segment.flat(6, 700)]
+  curves = pack([long, copy short[..], []])
+  for price in [-1, 0, 1, 3, 4, 5, 6, 13, 14, 449, 450, 451, 700, 899, 900, 901] {
+    (below, up_to) = curves.responses(0, price)
+    expect up_to[0] == long.sum(segment => response_of([segment], price))
+    expect up_to[1] == response_of(short, price) and up_to[2] == 0
+    expect curves.responses(0, price - 1).1 == below
+  }
+}
