@@ -204,6 +204,34 @@ pub inline fn Curves.responses(self, at: Size, price: Price) -> (Row, Row) {
   (below, up_to)
 }
 
+// The price of a flat segment in one of these blocks, from `lowest` to `highest`, that's nearest to
+// `price`. If there's none, this is `price` itself.
+pub simd fn Curves.nearest_step(
+  self,
+  blocks: [Size],
+  price: Price,
+  lowest: Price,
+  highest: Price,
+) -> Price {
+  (guess, low, high) = (i32(price), i32(lowest), i32(highest))
+  var under = [low - 1; lanes], over = [high + 1; lanes]
+  for at in blocks {
+    block = @blocks[at]
+    for steps in @steps[block.first_step..][..min(block.step_count, max_scanned)] {
+      for k in 0..lanes {
+        under[k] = if steps.price[k] <= guess { max(under[k], steps.price[k]) } else { under[k] }
+        over[k] = if steps.price[k] > guess { min(over[k], steps.price[k]) } else { over[k] }
+      }
+    }
+  }
+
+  var below = low - 1, above = high + 1
+  for k in 0..lanes { below = max(below, under[k]) }
+  for k in 0..lanes { above = min(above, over[k]) }
+  if below >= low and (above > high or guess - below <= above - guess) { return Int(below) }
+  if above <= high { Int(above) } else { price }
+}
+
 // A block with more rows than this is searched a lane at a time, which is then faster.
 const max_scanned = 256
 

@@ -49,6 +49,11 @@ pub fn Search.find(edit self, band: Band, target: Int, ration: Int = Int.max_val
       price = estimate.halfway(@curves, lowest, highest)
     }
 
+    // Where nobody offered anything, the supply is a staircase, and the answer is one of its steps.
+    if @trials.size < last_estimate and @blocks.size <= few_blocks and @trials.last()?.offers == 0 {
+      price = @curves.nearest_step(@blocks, price, lowest, highest)
+    }
+
     trial = @try_price(price)
     miss = trial.miss(band, target)
     if miss.gap_kw == 0 { return trial }
@@ -62,6 +67,9 @@ pub fn Search.find(edit self, band: Band, target: Int, ration: Int = Int.max_val
 
 // After this many trials a search only halves the range, so no curves can make it take long.
 const max_estimates = 8
+
+// Among more blocks than this, the steps are too close together to be worth looking for.
+const few_blocks = 4
 
 // Finds every lane's response to `price`, and to the price below it.
 simd fn Search.try_price(edit self, price: Price) -> Trial {

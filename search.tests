@@ -26,6 +26,13 @@ test "a large tie is found at once" {
   expect searched(offered, 1000) == (0, 1)
 }
 
+test "a few steps that are far apart are tried directly" {
+  offered = [Segment.flat(10, -123_456), Segment.flat(10, 77), Segment.flat(10, 987_654_321)]
+  at = each(0..3)
+  (price, trials) = searched(offered, 10 * at + 5)
+  expect price == offered[at].from and trials <= 4
+}
+
 test "a supply that misleads every estimate is still found by halving" {
   offered = List.filled_by(29, at => Segment.flat(1 << at, 1_000_000_000 - (1 << (29 - at))))
   at = each(0..29)
