@@ -23,6 +23,42 @@ test "the schedule is the plain version's" (seed: u64) {
   }
 }
 
+test "it's the plain version's when few generators have ramps" (seed: u64) {
+  var rng = random.new(seed)
+  for scale in scales {
+    grid = random_grid.with_few_ramps(edit rng, random_grid.grid(edit rng, scale))
+    expect Fleet(grid.generators, grid.loads).dispatch(grid.hour)
+      == plain.schedule(grid.generators, grid.loads, grid.hour)
+  }
+}
+
+test "the first generator that's out of reach is named, in whichever lane" (seed: u64) {
+  var rng = random.new(seed)
+  for scale in scales {
+    var grid = random_grid.grid(edit rng, scale)
+    var previous = grid.hour.previous_kw else continue
+    for _ in 0..min(previous.size, 3) {
+      previous[rng.below(previous.size)] = if rng.chance(0.5) { 0 } else { 1_000_000_000 }
+    }
+
+    grid.hour.previous_kw = previous
+
+    stuck = List.filled_by(previous.size, at => at).first_where(at => {
+      plant = grid.generators[at]
+      previous[at] + plant.ramp_up_kw < plant.min_kw
+        or previous[at] - plant.ramp_down_kw > plant.max_kw
+    })
+
+    fleet = Fleet(grid.generators, grid.loads)
+    if stuck is some(at) {
+      expect fleet.dispatch(grid.hour) fails :out_of_reach(name)
+        and name == grid.generators[at].name
+    } else {
+      expect fleet.dispatch(grid.hour) == plain.schedule(grid.generators, grid.loads, grid.hour)
+    }
+  }
+}
+
 test "changing maximums is like making a new fleet, refusals included" (seed: u64) {
   var rng = random.new(seed)
   for scale in scales {

@@ -32,11 +32,11 @@ fn main() {
     for kw in [9, 300_000, 1_000_000_000] {
       for price in [1, 20_000, 1_000_000_000] {
         grid = random_grid.grid(edit rng, Scale { count: 3000, kw, price })
-        compare(
-          Fleet(grid.generators, grid.loads),
-          grid.hour,
-          "seed {seed}, {kw} kW and price {price}",
-        )
+        label = "seed {seed}, {kw} kW and price {price}"
+        compare(Fleet(grid.generators, grid.loads), grid.hour, label)
+
+        quick = random_grid.with_few_ramps(edit rng, grid)
+        compare(Fleet(quick.generators, quick.loads), quick.hour, "{label}, with few ramps")
       }
     }
   }

@@ -26,6 +26,17 @@ pub fn grid(edit rng: Rng, scale: Scale) -> Grid {
   Grid { generators, loads, hour }
 }
 
+// Most generators of a random grid have ramps, and those without take another path.
+pub fn with_few_ramps(edit rng: Rng, take original: Grid) -> Grid {
+  for edit plant in original.generators {
+    if rng.chance(0.9) {
+      (plant.ramp_up_kw, plant.ramp_down_kw) = (1_000_000_000, 1_000_000_000)
+    }
+  }
+
+  original
+}
+
 pub fn previous_outputs(edit rng: Rng, generators: [Generator]) -> List<Kw>? {
   if rng.chance(0.7) { generators.map(each => previous_output(edit rng, each)) } else { none }
 }
