@@ -2,7 +2,8 @@
 //
 // Each participant has a lane of its own, and `lanes` of them make a block. A curve's response is
 // the sum of its segments' responses, so a block keeps its flat segments apart from its rising
-// ones, which take more work. A lane that runs out of segments is padded with empty ones.
+// ones, which take more work. A lane that runs out of segments is padded with ones that no price
+// reaches.
 
 import hint
 import ./participants { Kw, Price, Segment, max_price, terawatt }
@@ -32,7 +33,8 @@ type Slopes {
 // Where a block's segments are.
 type Block { first_step: Size, step_count: Size = 0, first_slope: Size, slope_count: Size = 0 }
 
-// The range of prices in each of 16 blocks. A block with no segments is below every price.
+// The range of prices in each block of a shelf, which is 16 blocks. A block with no segments is
+// below every price.
 pub data Ranges {
   cheapest: [Mark; lanes] = [max_price + 1; lanes],
   dearest: [Mark; lanes] = [-max_price - 1; lanes],

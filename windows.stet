@@ -32,7 +32,7 @@ pub fn Band.of(self, supply: Supply) -> Int {
 
 pub type BlockKw = Int where 0 <= it <= lanes * terawatt
 
-// The total widths and free kilowatts of 16 blocks.
+// The total widths and free kilowatts of each block on a shelf.
 pub data Totals { all: [BlockKw; lanes] = [0; lanes], free: [BlockKw; lanes] = [0; lanes] }
 
 // A lane that has no ramps keeps these defaults, which never bind whatever output it's given.
@@ -90,7 +90,7 @@ pub type Windows {
   standing: [Window],
   pub readonly totals: List<Totals>,
 
-  // What each 16 blocks can give above their lows, and what all of them can.
+  // What each shelf can give above their lows, and what all of them can.
   pub readonly shelves: List<Supply>,
   pub readonly most: Supply,
   pub readonly low_kw: Int,
@@ -160,7 +160,8 @@ pub simd fn Limits.after(self, previous_kw: [Kw]) -> Windows? {
   Windows(ramped, @windows, totals, @low_kw + raised.total())
 }
 
-// A running total of many rows.
+// A running total of many rows. It can't wrap in a fleet whose capacity fits in an Int, and
+// Windows.new has checked that before any total is used.
 pub type Sum { parts: [u64; lanes / 2] = [0; lanes / 2] }
 
 pub fn Sum.new() -> Sum { Sum {} }
