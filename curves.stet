@@ -55,6 +55,7 @@ pub type Curves {
   pub readonly cheapest: Price = max_price,
   pub readonly dearest: Price = -max_price,
 }
+  claim @by_price.is_sorted_by(middle => middle.price)
 
 pub fn Curves.block_count(self) -> Size { @blocks.size }
 
@@ -215,6 +216,8 @@ pub simd fn Curves.nearest_step(
   lowest: Price,
   highest: Price,
 ) -> Price {
+  claim if lowest <= price <= highest { lowest <= result <= highest }
+
   (guess, low, high) = (i32(price), i32(lowest), i32(highest))
   var under = [low - 1; lanes], over = [high + 1; lanes]
   for at in blocks {

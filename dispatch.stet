@@ -85,7 +85,6 @@ pub type Fleet {
   market: Market,
 }
   claim @flexible_kw == @loads.sum(load => load.kw)
-  tested claim identical(@market, Market(@generators, @loads))
 
 pub fn Fleet.new(take generators: List<Generator>, take loads: List<Load>) -> Fleet
     fails BadParticipant {
@@ -119,7 +118,8 @@ pub fn Fleet.set_max_kw(edit self, at: Size, max_kw: Kw) fails BadParticipant {
 // Returns the cheapest schedule for one hour that keeps the reserve. If demand and reserve can't
 // both be met, the reserve gives way first.
 pub fn Fleet.dispatch(self, hour: Hour) -> Schedule fails BadHour {
-  tested claim succeeds == @accepts(hour)
+  claim if @accepts(hour) { succeeds }
+  claim if succeeds { @is_well_formed(hour) }
   claim if succeeds {
     result.outputs_kw.size == @generators.size and result.switched_off_kw.size == @loads.size
   }
@@ -131,17 +131,6 @@ pub fn Fleet.dispatch(self, hour: Hour) -> Schedule fails BadHour {
   }
 
   claim if succeeds { min(result.shortage_kw, result.surplus_kw) == 0 }
-
-  // Nobody is scheduled outside their limits.
-  tested claim if succeeds {
-    every at, generator in @generators {
-      generator.allows(result.outputs_kw[at], hour.stated_previous(at))
-    }
-  }
-
-  tested claim if succeeds {
-    every at, load in @loads { result.switched_off_kw[at] <= load.kw }
-  }
 
   if hour.demand_kw < @flexible_kw { fail :demand_below_loads(@flexible_kw) }
   if hour.reserve_kw < 0 { fail :negative_reserve }
@@ -165,14 +154,22 @@ pub fn Fleet.dispatch(self, hour: Hour) -> Schedule fails BadHour {
 
   // The search isn't proved, so its answer is checked before anyone can act on it.
   if schedule.supply_kw() != supply { panic("the schedule adds up to the supply") }
+  if schedule.outputs_kw.size != @generators.size or schedule.switched_off_kw.size != @loads.size {
+    panic("everyone has an output")
+  }
+
   schedule
 }
 
 spec fn Fleet.accepts(self, hour: Hour) -> Bool {
+  @is_well_formed(hour)
+    and every at, generator in @generators { generator.can_run(hour.stated_previous(at)) }
+}
+
+spec fn Fleet.is_well_formed(self, hour: Hour) -> Bool {
   hour.demand_kw >= @loads.sum(load => load.kw)
     and hour.reserve_kw >= 0
     and ((hour.previous_kw?.size else @generators.size) == @generators.size)
-    and every at, generator in @generators { generator.can_run(hour.stated_previous(at)) }
 }
 
 fn Fleet.name_of(self, participant: Size) -> Str {

@@ -64,11 +64,13 @@ fn moved(price: Int, gap_kw: Int, rate: F64) -> Int {
 
 // The price that would close a gap, if each block's supply all came in at the middle of its range.
 fn price_by_blocks(curves: Curves, windows: Windows, band: Band, price: Int, gap_kw: Int) -> Int {
-  (by_price, direction) = (curves.by_price, gap_kw.sign())
+  (by_price, direction) = (curves.by_price, if gap_kw > 0 { 1 } else { -1 })
   var at =
     by_price.partition_point(middle => middle.price < price + Int(gap_kw > 0)) - Int(gap_kw < 0)
   var passed = price, left_kw = gap_kw.abs()
   while 0 <= at < by_price.size {
+    decreases if gap_kw > 0 { by_price.size - at } else { at }
+
     middle = by_price[at]
     kw = band.of(windows.total_of(middle.block))
     if kw >= left_kw {
@@ -85,6 +87,8 @@ fn price_by_blocks(curves: Curves, windows: Windows, band: Band, price: Int, gap
 // Most offers lie in a small part of the range of prices, far below the dearest load's. So this
 // halves the blocks that are left, and only halves the range itself once there are none.
 pub fn halfway(curves: Curves, lowest: Int, highest: Int) -> Int {
+  claim if lowest <= highest { lowest <= result <= highest }
+
   by_price = curves.by_price
   first = by_price.partition_point(middle => middle.price < lowest)
   end = by_price.partition_point(middle => middle.price <= highest)
