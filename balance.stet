@@ -136,6 +136,8 @@ fn Market.shares(
   is_before: fn(Size, Size) -> Bool,
 ) -> Shares {
   (below, offers) = split_replies(windows, search, band)
+
+  // allow(slow-guard): Its check adds up the offers once, which is less work than sharing them.
   at_price = sharing.share(target - band.of(trial.below), offers, (a, b) => {
     is_before(@participant_at(search, a), @participant_at(search, b))
   })

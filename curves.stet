@@ -5,7 +5,6 @@
 // ones, which take more work. A lane that runs out of segments is padded with ones that no price
 // reaches.
 
-import hint
 import ./participants { Kw, Price, Segment, max_price, terawatt }
 
 pub const lanes = 16
@@ -113,19 +112,16 @@ pub inline fn Curves.add(edit self, curve: [Segment]) -> Kw {
 }
 
 fn Curves.add_block(edit self) {
-  hint.no_inline()
   if @blocks.size % lanes == 0 { @ranges.push(Ranges {}) }
   @blocks.push(Block { first_step: @steps.size, first_slope: @slopes.size })
 }
 
 fn Curves.add_steps(edit self) {
-  hint.no_inline()
   @steps.push(Steps {})
   @blocks[@blocks.size - 1].step_count += 1
 }
 
 fn Curves.add_slopes(edit self) {
-  hint.no_inline()
   @slopes.push(Slopes {})
   @blocks[@blocks.size - 1].slope_count += 1
 }
@@ -166,7 +162,6 @@ inline fn Slopes.put(edit self, lane: Size, segment: Segment, end: Int) {
 pub inline fn Curves.responses(self, at: Size, price: Price) -> (Row, Row) {
   block = @blocks[at]
   if block.step_count + block.slope_count > max_scanned {
-    hint.cold_path()
     return (@search_curves(block, price - 1), @search_curves(block, price))
   }
 
