@@ -24,3 +24,4 @@ SPEC.md leaves these open. Each has the answer that the package gives today.
 - A previous output may be outside a generator's present limits, as long as its ramp reaches them.
 - Names are compared byte by byte, so "Dam" and "dam" are different participants.
 - The part of a curve past `max_kw` is never used, but it still may not fall.
+- `set_max_kw` isn't a ramp. If the next hour's previous output is more than a ramp above the new maximum, that hour is refused.

@@ -35,7 +35,8 @@ demo/main.stet plans a whole day: `stet build demo/main.stet -o tmp/demo && tmp/
 | `Segment.flat(kw, price)`, `Segment.rising(kw, from, to)` | A stretch of a cost curve. The kth kilowatt of a rising one costs `from + (to - from) * k / kw`, rounded up. |
 | `Generator` | A `name`, a `curve` that starts at 0 kW and never falls, and a `max_kw`. It may also have a `min_kw` (it must then run), `ramp_up_kw`, `ramp_down_kw` and `max_reserve_kw`. |
 | `Load` | A `name`, the `kw` that it draws, and the `price` at which it switches off. |
-| `Fleet(generators, loads)` | Prepares them once for any number of hours. It fails with a `BadParticipant` for a repeated name, a falling or short curve, or a minimum above a maximum. When limits change, as the wind's do, make a new one. |
+| `Fleet(generators, loads)` | Prepares them once for any number of hours. It fails with a `BadParticipant` for a repeated name, a falling or short curve, or a minimum above a maximum. |
+| `fleet.set_max_kw(at, kw)` | Changes the maximum of `fleet.generators[at]`, as the wind does. It fails with a `BadParticipant`, and changes nothing, if that's below the minimum or past the end of the curve. So give a wind farm the curve for its full size. For any other change, make a new `Fleet`. |
 | `Hour` | The `demand_kw`, which includes the flexible loads. It may also have a `reserve_kw`, and `previous_kw`, without which ramps don't apply. |
 | `fleet.dispatch(hour)` | Returns a `Schedule`. It fails with a `BadHour` if demand is less than the flexible loads, the reserve is negative, there isn't one previous output for each generator, or a generator can't ramp to within its limits. |
 | `Schedule` | `outputs_kw` and `switched_off_kw` in the order of your lists, which add up to `supply_kw()`. Also `price`, `shortage_kw`, `surplus_kw`, `reserve_kw` and `missing_reserve_kw`. |
@@ -49,27 +50,39 @@ One participant's `Kw` go up to a billion, and a `Price` is a whole number withi
 - **Reserve.** A generator's reserve is its unused room below this hour's highest allowed output, up to its `max_reserve_kw`. If the cheapest schedule leaves too little, the kilowatts that would use up reserve are rationed. Those and the rest are then each divided by the rules above, so a plant may be held back though it's cheaper than the price. The reserve is given up before any demand is.
 
 ## Speed
-The search tries each price on 16 participants at a time, and drops each block of 16 once its answer is settled. These times are from one core of an AMD EPYC with AVX-512, and AVX2 takes up to a fifth longer. To repeat them, run `stet build bench/main.stet -o tmp/bench && tmp/bench`.
+Participants of like shape and price share blocks of 16. The search tries each price on a whole block at a time, counts a block that's wholly cheaper by its total, and aims each trial at the gap that's left. An hour takes about five trials, or nine when the wind is low.
+
+These times are from one core of a shared Intel Xeon with AVX-512, where they vary by a third from run to run. AVX2 takes up to half as long again.
 
 | Generators and loads | Making the fleet | An hour | An hour in the plain version |
 |-|-:|-:|-:|
-| 1,200 | 0.2 ms | 11 µs | 260 µs |
-| 12,000 | 2 ms | 110 µs | 3.8 ms |
-| 120,000 | 28 ms | 1.5 ms | 62 ms |
+| 1,200 | 0.1 ms | 4 µs | 490 µs |
+| 12,000 | 1.3 ms | 35 µs | 7 ms |
+| 120,000 | 20 ms | 0.7 ms | 130 ms |
+
+| A year of 8,760 hours, for 12,000 | Time | The program's memory |
+|-|-:|-:|
+| `steady`: the same limits all year | 0.3 s | 3.6 MB |
+| `weather`: 4,000 calls of `set_max_kw` each hour | 0.75 s | 3.6 MB |
+| `rebuilt`: the same weather, with a new `Fleet` each hour | 12 s | 9 MB |
+
+To repeat them, run `stet build bench/main.stet -o tmp/bench && tmp/bench`, and `stet build bench/year.stet -o tmp/year && time tmp/year weather 1`. bench/unusual.stet times tiny fleets, huge ties and very long curves.
 
 ## What's proved, and what isn't
 **Proved**
-- The range of outputs that's worked out for a generator is exactly what its limits and ramps allow.
-- No schedule is returned for an hour with one of the four faults above, and no other hour is refused with a `BadHour`.
+- No hour is refused with a `BadHour` unless it has one of the four faults above. No schedule is returned for an hour with one of the first three.
+- `set_max_kw` changes that one maximum in `fleet.generators` and nothing else in the two lists, and changes neither if it fails. That the schedules follow it is only tested.
 - The search for a price always ends.
 - The multiplication that the vector loop uses in place of division is exact, given a segment's correct rate. Working out the rates, and the loop around it, are only tested.
 
 **Checked on every call.** It's proved that no schedule is returned that breaks these. That the check never panics is only tested.
 - Supply plus shortage, less surplus, is exactly the demand.
-- No generator is outside its limits or its ramps, and no load switches off more than it draws.
+- There's one output for each generator and each load.
 
 **Only tested**
+- No generator is outside its limits or its ramps, and no load switches off more than it draws.
+- An hour is refused if a generator can't ramp to within its limits.
 - The schedule is the cheapest, a shortage, a surplus or missing reserve couldn't have been smaller, and the price and reserve are reported truly. Tiny grids are checked against every possible schedule.
 - Ties follow the rule, whatever the order of the lists.
 - The results are those of the plain version in tests/plain.stet, on random grids up to the largest numbers, and on 12,000 participants with real vector instructions.
-- Flawed participants are refused.
+- Flawed participants and maximums are refused.
