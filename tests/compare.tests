@@ -32,6 +32,23 @@ test "it's the plain version's when few generators have ramps" (seed: u64) {
   }
 }
 
+// A block with over 256 rows of segments is searched by halving. These scales have blocks on both
+// sides of that, and the last has curves that run past a terawatt.
+const long_scales: List<Scale> = [
+  Scale { count: 3, kw: 5, price: 40, segments: 300 },
+  Scale { count: 20, kw: 2000, price: 3000, segments: 400 },
+  Scale { count: 4, kw: 6_000_000, price: 1_000_000_000, segments: 600 },
+]
+
+test "it's the plain version's when the curves are long" (seed: u64) {
+  var rng = random.new(seed)
+  for scale in long_scales {
+    grid = random_grid.grid(edit rng, scale)
+    expect Fleet(grid.generators, grid.loads).dispatch(grid.hour)
+      == plain.schedule(grid.generators, grid.loads, grid.hour)
+  }
+}
+
 test "the first generator that's out of reach is named, in whichever lane" (seed: u64) {
   var rng = random.new(seed)
   for scale in scales {

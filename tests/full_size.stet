@@ -37,6 +37,10 @@ fn main() {
 
         quick = random_grid.with_few_ramps(edit rng, grid)
         compare(Fleet(quick.generators, quick.loads), quick.hour, "{label}, with few ramps")
+
+        long =
+          random_grid.grid(edit rng, Scale { count: 100, kw: kw / 200 + 5, price, segments: 600 })
+        compare(Fleet(long.generators, long.loads), long.hour, "{label}, with long curves")
       }
     }
   }

@@ -3,8 +3,9 @@
 import dispatch { Generator, Hour, Kw, Load, Segment }
 import random { Rng }
 
-// The most participants of each kind, the most kilowatts in a segment, and the highest price.
-pub data Scale { count: Int, kw: Int, price: Int }
+// The most participants of each kind, the most kilowatts in a segment, the highest price, and the
+// most segments in a curve.
+pub data Scale { count: Int, kw: Int, price: Int, segments: Int = 4 }
 
 pub data Grid { generators: List<Generator>, loads: List<Load>, hour: Hour }
 
@@ -49,7 +50,7 @@ fn previous_output(edit rng: Rng, plant: Generator) -> Kw {
 }
 
 fn generator(edit rng: Rng, scale: Scale, name: Str) -> Generator {
-  var prices = List.filled_by(2 * up_to(edit rng, 4), _ => price(edit rng, scale))
+  var prices = List.filled_by(2 * up_to(edit rng, scale.segments), _ => price(edit rng, scale))
   prices.sort()
 
   var curve = List<Segment>()
