@@ -88,6 +88,9 @@ pub type Fleet {
 
 pub fn Fleet.new(take generators: List<Generator>, take loads: List<Load>) -> Fleet
     fails BadParticipant {
+  // It refuses just the fleets that have a flaw, and names a participant that has it.
+  claim succeeds == participants.are_valid(generators, loads)
+  claim if fails BadParticipant(bad) { bad.is_among(generators, loads) }
   claim if succeeds {
     result.generators == old generators and result.loads == old loads
   }

@@ -85,8 +85,61 @@ BadParticipant is Shown {
   fn text(self) -> Text { "{@name} {@flaw.words}" }
 }
 
+// No kilowatt on the curve is cheaper than one before it.
+pub spec fn never_falls(curve: [Segment]) -> Bool {
+  (every segment in curve { segment.from <= segment.to })
+    and every at in 1..curve.size { curve[at - 1].to <= curve[at].from }
+}
+
+pub spec fn length_of(curve: [Segment]) -> Int { curve.sum(segment => segment.kw) }
+
+// Whether the generator has this flaw, all by itself.
+pub spec fn Generator.has_flaw(self, flaw: Flaw) -> Bool {
+  match flaw {
+    :repeated_name => false
+    :min_above_max => @min_kw > @max_kw
+    :curve_falls => not never_falls(@curve)
+    :curve_short => length_of(@curve) < @max_kw
+  }
+}
+
+pub spec fn Generator.is_valid(self) -> Bool {
+  @min_kw <= @max_kw <= length_of(@curve) and never_falls(@curve)
+}
+
+// The name of a participant, as name_of numbers them.
+spec fn stated_name(generators: [Generator], loads: [Load], at: Int) -> [u8] {
+  if 0 <= at < generators.size { return generators[at].name }
+  if 0 <= at - generators.size < loads.size { loads[at - generators.size].name } else { [] }
+}
+
+spec fn repeats_a_name(generators: [Generator], loads: [Load], at: Int) -> Bool {
+  any earlier in 0..at {
+    stated_name(generators, loads, earlier) == stated_name(generators, loads, at)
+  }
+}
+
+pub spec fn are_valid(generators: [Generator], loads: [Load]) -> Bool {
+  (every generator in generators { generator.is_valid() })
+    and every at in 0..generators.size + loads.size { not repeats_a_name(generators, loads, at) }
+}
+
+// Whether a participant with this name really has this flaw.
+pub spec fn BadParticipant.is_among(self, generators: [Generator], loads: [Load]) -> Bool {
+  if @flaw is :repeated_name {
+    any at in 0..generators.size + loads.size {
+      stated_name(generators, loads, at) == @name and repeats_a_name(generators, loads, at)
+    }
+  } else {
+    any generator in generators { generator.name == @name and generator.has_flaw(@flaw) }
+  }
+}
+
 // Fails with the first flaw that it finds.
 pub fn validate(generators: [Generator], loads: [Load]) fails BadParticipant {
+  claim succeeds == are_valid(generators, loads)
+  claim if fails BadParticipant(bad) { bad.is_among(generators, loads) }
+
   for generator in generators {
     if flaw_of(generator) is some(flaw) { fail BadParticipant { name: generator.name, flaw } }
   }
@@ -100,6 +153,8 @@ pub fn validate(generators: [Generator], loads: [Load]) fails BadParticipant {
 
 // The generators are the first participants, and the loads follow them.
 pub fn name_of(generators: [Generator], loads: [Load], participant: Size) -> Str {
+  claim result == stated_name(generators, loads, participant)
+
   if participant < generators.size {
     generators[participant].name
   } else {
@@ -108,10 +163,16 @@ pub fn name_of(generators: [Generator], loads: [Load], participant: Size) -> Str
 }
 
 fn flaw_of(generator: Generator) -> Flaw? {
+  claim if result is some(flaw) { generator.has_flaw(flaw) } else { generator.is_valid() }
+
   if generator.min_kw > generator.max_kw { return :min_above_max }
 
   var length = 0, price: Price = -max_price, falls = false
-  for segment in generator.curve {
+  for at, segment in generator.curve {
+    invariant length == length_of(generator.curve[..at])
+    invariant price == if at == 0 { -max_price } else { generator.curve[at - 1].to }
+    invariant falls == not never_falls(generator.curve[..at])
+
     falls |= (segment.from < price) | (segment.to < segment.from)
     (length, price) = (length + segment.kw, segment.to)
   }
