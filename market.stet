@@ -25,6 +25,8 @@ pub type Market {
 }
 
 pub fn Market.new(generators: [Generator], loads: [Load]) -> Market {
+  proved require every generator in generators { generator.is_valid() }
+
   (participant_by_lane, ramped) = packing_order(generators, loads)
   var curves = Curves(), limits = Limits(participant_by_lane.size, ramped)
   var seats = List.filled(generators.size, Seat {}), load_lanes = List<Size>.filled(loads.size, 0)

@@ -45,7 +45,7 @@ fn time(label: Str, grids: [Grid]) {
   fleets = grids.map(grid => Fleet(grid.generators, grid.loads))
   places = timing.inputs(List.filled_by(grids.size, at => at))
   report = timing.run(timing.Options { rounds: 10 }, (edit bench) => {
-    bench.time("make", places, at => Fleet(grids[at].generators, grids[at].loads))
+    bench.time("make", places, at => Fleet(grids[at].generators, grids[at].loads).loads.size)
     bench.time("dispatch", places, at => fleets[at].dispatch(grids[at].hour))
   })
 
