@@ -9,13 +9,13 @@ pub data Balance { outputs: Outputs, price: Price?, reserve_kw: Int }
 pub data Outputs { generators: List<Kw>, loads: List<Kw> }
 
 // Finds the cheapest levels that add up to `supply` and leave `wanted` kilowatts of reserve, or as
-// much of it as any levels could. `is_before` settles ties, as sharing.share says.
+// much of it as any levels could. Names settle ties, as sharing.share says.
 pub fn Market.balance(
   self,
   windows: Windows,
   supply: Int,
   wanted: Int,
-  is_before: fn(Size, Size) -> Bool,
+  name_of: fn(Size) -> Str,
 ) -> Balance {
   (most, needed) = (windows.most, supply - windows.low_kw)
   room = most.all - most.free
@@ -32,7 +32,7 @@ pub fn Market.balance(
   var search = Search(@curves, windows)
   cheapest = search.find(:all, needed, ration)
   if Band.reserved.of(cheapest.below) <= ration {
-    shares = @shares(windows, search, cheapest, :all, needed, is_before)
+    shares = @shares(windows, search, cheapest, :all, needed, name_of)
     used = used_room(windows, search, cheapest, shares.rows)
     if used <= ration {
       prices = Prices { free: i32(cheapest.price), reserved: i32(cheapest.price) }
@@ -47,12 +47,12 @@ pub fn Market.balance(
   if ration > 0 {
     trial = search.find(:reserved, ration)
     prices.reserved = i32(trial.price)
-    rationed = @shares(windows, search, trial, :reserved, ration, is_before)
+    rationed = @shares(windows, search, trial, :reserved, ration, name_of)
   }
 
   trial = search.find(:free, needed - ration)
   prices.free = i32(trial.price)
-  free = @shares(windows, search, trial, :free, needed - ration, is_before)
+  free = @shares(windows, search, trial, :free, needed - ration, name_of)
 
   // If the prices are the same, a lane's share of the ration may fit in what it has free.
   var used = ration
@@ -133,13 +133,13 @@ fn Market.shares(
   trial: Trial,
   band: Band,
   target: Int,
-  is_before: fn(Size, Size) -> Bool,
+  name_of: fn(Size) -> Str,
 ) -> Shares {
   (below, offers) = split_replies(windows, search, band)
 
   // allow(slow-guard): Its check adds up the offers once, which is less work than sharing them.
-  at_price = sharing.share(target - band.of(trial.below), offers, (a, b) => {
-    is_before(@participant_at(search, a), @participant_at(search, b))
+  at_price = sharing.share(target - band.of(trial.below), offers, place => {
+    name_of(@participant_at(search, place))
   })
 
   Shares { blocks: search.blocks, rows: added(below, at_price) }

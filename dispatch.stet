@@ -143,7 +143,7 @@ pub fn Fleet.dispatch(self, hour: Hour) -> Schedule fails BadHour {
 
   windows = @windows(hour)
   supply = hour.demand_kw.clamp(windows.low_kw, windows.low_kw + windows.most.all)
-  balance = @market.balance(windows, supply, hour.reserve_kw, (a, b) => @name_of(a) < @name_of(b))
+  balance = @market.balance(windows, supply, hour.reserve_kw, at => @name_of(at))
   room = balance.reserve_kw
   schedule = Schedule {
     outputs_kw: take balance.outputs.generators,

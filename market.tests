@@ -4,7 +4,8 @@ import ./participants { Segment }
 fn balanced(offered: [List<Segment>], low: Int, high: Int, target: Int) -> (List<Int>, Price?) {
   market =
     Market(offered.map(curve => Generator { name: "", curve, min_kw: low, max_kw: high }), [])
-  balance = market.balance(market.limits.without_ramps(), target, 0, (a, b) => a < b)
+  names = List.filled_by(offered.size, at => at.zero_pad(4))
+  balance = market.balance(market.limits.without_ramps(), target, 0, at => names[at])
   (balance.outputs.generators.map(kw => kw), balance.price)
 }
 

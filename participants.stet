@@ -8,6 +8,10 @@ pub const terawatt = 1_000_000_000
 // One participant's power.
 pub type Kw = Int where 0 <= it <= terawatt
 
+// With no more participants than this, any two totals of their kilowatts add up to an Int.
+pub const max_participants = 1 << 32
+pub const max_total_kw = max_participants * terawatt
+
 // The difference of any two prices has to fit in a 32-bit lane too.
 pub const max_price = 1_000_000_000
 

@@ -1,45 +1,101 @@
 // The rule by which equally priced participants share.
 
+part proofs/sharing
+
 import masks
-import sorted
-import ./curves { Row, lanes }
-import ./windows { Level, Levels, Sum }
+import ./curves { Row, lanes, max_blocks }
+import ./losses as ranking { Loss }
+import ./participants { max_total_kw, terawatt }
+import ./windows { Level, Levels, Sum, kw_in }
 
 // Divides `amount` in proportion to the offers, rounding down. The kilowatts that this leaves go
-// one each to those who lost the largest fractions. Among equal fractions they go by `is_before`,
-// which is given two places, counted in lanes from the start of `offers`.
-pub fn share(amount: Int, offers: [Levels], is_before: fn(Size, Size) -> Bool) -> List<Levels> {
-  require 0 < amount <= total_of(offers)
-  tested claim result.size == offers.size and result.sum(row => row.sum()) == amount
-  tested claim every at, row in offers {
+// one each to those who lost the largest fractions. Among equal fractions they go to the first
+// names. `name_at` is given the place of an offer, counted in lanes from the start of `offers`.
+pub fn share(amount: Int, offers: [Levels], name_at: fn(Size) -> Str) -> List<Levels> {
+  require offers.size <= max_blocks and 0 < amount <= total_of(offers)
+  claim result.size == offers.size and kw_in(result) == amount
+  claim every at, row in offers {
     every k in 0..lanes { result[at][k] <= row[k] }
+  }
+
+  // Each share is within a kilowatt of its exact proportion.
+  claim every at, row in offers {
+    every k in 0..lanes {
+      (result[at][k] * kw_in(offers) - row[k] * amount).abs() < kw_in(offers)
+    }
   }
 
   ratio = Ratio(amount, total_of(offers))
   var rounded = round_down(ratio, offers)
-  if rounded.left == 0 { return take rounded.shares }
+  if rounded.left > 0 {
+    // The lost fractions add up to `left`, so more than that many offers lost one.
+    var close = rounded.repay_clear_losses(ratio, offers)
+    spec unnamed = close
+    for at in 0..close.size {
+      invariant close.size == unnamed.size
+      invariant every i, loss in close { loss.place == unnamed[i].place }
 
-  // The lost fractions add up to `left`, so more than that many offers lost one.
-  var close = rounded.repay_clear_losses(ratio, offers)
-  sorted.select_nth(edit close, rounded.left, (a, b) => {
-    if a.remainder == b.remainder { is_before(a.place, b.place) } else { a.remainder > b.remainder }
-  })
+      close[at].name = name_at(close[at].place)
+    }
 
-  for loss in close[..rounded.left] { rounded.shares[loss.place / lanes][loss.place % lanes] += 1 }
+    spec in_place_order = close
+    prove every at, loss in close {
+      ratio.owes(offers, rounded.shares, unnamed[at].place)
+        and ratio.owes(offers, rounded.shares, loss.place)
+    }
+
+    ranking.put_first(edit close, rounded.left)
+    proof permutation_distinct(close, in_place_order, loss => loss.place)
+    proof permutation_has_same_items(close, in_place_order)
+    prove every loss in close { ratio.owes(offers, rounded.shares, loss.place) }
+    for at, loss in close[..rounded.left] {
+      invariant ratio.rounds(offers, rounded.shares)
+      invariant kw_in(rounded.shares) == amount - rounded.left + at
+      invariant every later in at..close.size {
+        ratio.owes(offers, rounded.shares, close[later].place)
+      }
+
+      spec row = rounded.shares[loss.place / lanes]
+      rounded.shares[loss.place / lanes][loss.place % lanes] += 1
+      prove rounded.shares[loss.place / lanes].sum() == row.sum() + 1
+    }
+  }
+
+  prove every at, row in offers {
+    every k in 0..lanes {
+      (rounded.shares[at][k] * ratio.total - row[k] * amount).abs() < ratio.total
+    }
+  } by {
+    is_within_one(ratio, row[k], rounded.shares[at][k])
+  }
+
   take rounded.shares
 }
 
 simd fn total_of(offers: [Levels]) -> Int {
+  require offers.size <= max_blocks
+  claim result == kw_in(offers)
+  claim never panics
+
   var sum = Sum()
-  for row in offers { sum.add(row) }
+  for at, row in offers {
+    invariant sum.value() == kw_in(offers[..at])
+
+    sum.add(row)
+  }
+
   sum.total()
 }
 
 // `amount / total`, which is nearly `fraction / 2^32`.
 type Ratio { amount: u64, total: u64, fraction: u32 }
+  claim 0 < @amount <= @total <= max_total_kw
+  claim 0 <= @amount * (1 << 32) - @fraction * @total <= @total
 
 fn Ratio.new(amount: Int, total: Int) -> Ratio {
-  require 0 < amount <= total
+  proved require 0 < amount <= total <= max_total_kw
+  claim result.amount == amount and result.total == total
+  claim never panics
 
   fraction = min(i128(amount) * (1 << 32) / total, 0xffff_ffff)
   Ratio { amount: u64(amount), total: u64(total), fraction: u32(fraction) }
@@ -48,52 +104,111 @@ fn Ratio.new(amount: Int, total: Int) -> Ratio {
 // Returns the quotient and remainder of `kw * amount / total`. What the estimate leaves over is
 // under two totals, so its low 64 bits are enough to tell whether the estimate is one too low.
 inline fn Ratio.scale(self, kw: Level) -> (u32, u64) {
+  claim result.0 == @quotient(kw) and result.1 == @remainder(kw)
+  claim never panics
+
   estimate = (u64(kw) * u64(@fraction)) >> 32
   left_over = u64(kw) *% @amount -% estimate *% @total
+  proof estimate_is_close(self, kw)
+  proof divides(self, kw)
+  prove left_over == kw * @amount - estimate * @total
+  prove @quotient(kw) == estimate + Int(left_over >= @total)
   is_low = left_over >= @total
   (u32(estimate + if is_low { 1 } else { 0 }), if is_low { left_over - @total } else { left_over })
 }
 
 // A remainder is cut to 31 bits by dropping this many, so that it fits in a lane.
-fn Ratio.shift(self) -> Int { max(@total.bit_width() - 31, 0) }
+fn Ratio.shift(self) -> Int {
+  claim 0 <= result <= 33 and @total >> result < 1 << 31
+
+  max(@total.bit_width() - 31, 0)
+}
 
 // The shares, the top bits of their remainders, and the kilowatts that are still to be given out.
 type Rounded { shares: List<Levels>, losses: List<Row>, left: Int }
 
+// Whether the first `count` rows have been rounded down.
+spec fn Ratio.rounds_down(
+  self,
+  offers: [Levels],
+  count: Int,
+  shares: [Levels],
+  losses: [Row],
+) -> Bool {
+  shares.size == count and losses.size == count and count <= offers.size and every at in 0..count {
+    every k in 0..lanes {
+      shares[at][k] == @quotient(offers[at][k]) and losses[at][k] == @loss(offers[at][k])
+    }
+  }
+}
+
 simd fn round_down(ratio: Ratio, offers: [Levels]) -> Rounded {
+  proved require offers.size <= max_blocks and ratio.total == kw_in(offers)
+  claim ratio.rounds_down(offers, offers.size, result.shares, result.losses)
+  claim kw_in(result.shares) + result.left == ratio.amount
+  claim result.left == 0 or 0 < result.left < ratio.count_reaching(offers, 0)
+  claim never panics
+
   var shares = List<Levels>(), losses = List<Row>(), given = Sum()
   shares.reserve_exact(offers.size)
   losses.reserve_exact(offers.size)
   shift = ratio.shift()
-  for row in offers {
+  for at, row in offers {
+    invariant ratio.rounds_down(offers, at, shares, losses)
+    invariant given.value() == kw_in(shares)
+    invariant kw_in(shares) == ratio.amount - ratio.left_by(offers[..at])
+
     var kw: Levels = [0; lanes], loss: Row = [0; lanes]
     for k in 0..lanes {
+      invariant every j in 0..k {
+        kw[j] == ratio.quotient(row[j]) and loss[j] == ratio.loss(row[j])
+      }
+
       (quotient, remainder) = ratio.scale(row[k])
+      proof loss_fits(ratio, row[k])
+      prove remainder >> shift == ratio.loss(row[k]) by { unfold ratio.loss(row[k]) }
       (kw[k], loss[k]) = (quotient, u32.wrap(remainder >> shift))
     }
 
+    prove kw.sum() == ratio.rounded_row(row)
     given.add(kw)
     shares.push(kw)
     losses.push(loss)
   }
 
+  proof enough_lost(ratio, offers)
   Rounded { shares, losses, left: Int(ratio.amount) - given.total() }
 }
-
-// The offer at `place` lost `remainder / total` of a kilowatt by rounding down.
-data Loss { remainder: u64, place: Size }
 
 // Gives a kilowatt to each loss that's clearly among the largest, and returns those that are too
 // close to call.
 simd fn Rounded.repay_clear_losses(edit self, ratio: Ratio, offers: [Levels]) -> List<Loss> {
+  proved require ratio.rounds_down(offers, offers.size, @shares, @losses)
+  proved require offers.size <= max_blocks and 0 < @left < ratio.count_reaching(offers, 0)
+  claim ratio.rounds(offers, @shares) and kw_in(@shares) + @left == kw_in(old @shares) + old @left
+  claim 0 <= @left < result.size and result.all_distinct(loss => loss.place)
+  claim every loss in result { ratio.owes(offers, @shares, loss.place) }
+  claim never panics
+
   // At most `left` losses reach `high`, and more than that reach `low`.
   var low: u32 = 0, high = u32((ratio.total >> ratio.shift()) + 1)
   var reach_low = offers.size * lanes, reach_high = 0
+  prove every row in offers { ratio.count_in_row(row, high) == 0 } by {
+    prove every kw in row { ratio.loss(kw) < high } by { loss_fits(ratio, kw) }
+  }
+
   while high - low > 1 and reach_low - reach_high > lanes / 2 {
+    invariant low < high and 0 <= reach_low <= offers.size * lanes
+    invariant reach_high == ratio.count_reaching(offers, high)
+    invariant 0 <= reach_high <= @left < ratio.count_reaching(offers, low)
+
     middle = low + (high - low) / 2
     var count = 0
-    for row in @losses {
-      count += masks.bitmask_x16(k => row[k] >= middle).count_ones()
+    for at, row in @losses {
+      invariant count == ratio.count_reaching(offers[..at], middle) and 0 <= count <= at * lanes
+
+      proof reaching_in_row(ratio, offers[at], row, middle)
+      count += count_at_least(row, middle)
     }
 
     if count > @left {
@@ -105,22 +220,82 @@ simd fn Rounded.repay_clear_losses(edit self, ratio: Ratio, offers: [Levels]) ->
 
   var close = List<Loss>()
   for at, row in @losses {
+    invariant @shares.size == offers.size
+    invariant every done, offered in offers {
+      every k in 0..lanes {
+        @shares[done][k]
+          == ratio.quotient(offered[k]) + Int(done < at and ratio.reaches(offered[k], high))
+      }
+    }
+
+    invariant kw_in(@shares) == kw_in(old @shares) + ratio.count_reaching(offers[..at], high)
+    invariant close.size
+      == ratio.count_reaching(offers[..at], low) - ratio.count_reaching(offers[..at], high)
+    invariant ratio.are_close(offers, close, at * lanes, high)
+
+    proof reaching_in_row(ratio, offers[at], row, high)
     var kw = @shares[at]
     for k in 0..lanes {
+      invariant every j in 0..lanes { kw[j] == @shares[at][j] + Int(j < k and row[j] >= high) }
+      invariant kw.sum() == @shares[at].sum() + row[..k].count(loss => loss >= high)
+
       kw[k] += if row[k] >= high { 1 } else { 0 }
     }
 
     @shares[at] = kw
-
-    var undecided = u64(masks.bitmask_x16(k => (low <= row[k]) & (row[k] < high)))
-    while undecided != 0 {
-      k = masks.first_set_bit(undecided)
-      (_, remainder) = ratio.scale(offers[at][k])
-      if remainder > 0 { close.push(Loss { remainder, place: at * lanes + k }) }
-      undecided = masks.clear_first_set_bit(undecided)
-    }
+    add_close(edit close, ratio, offers, at, row, low, high)
   }
 
   @left -= reach_high
   close
+}
+
+inline fn count_at_least(row: Row, mark: u32) -> Int {
+  claim result == row.count(loss => loss >= mark) and 0 <= result <= lanes
+  claim never panics
+
+  masks.bitmask_x16(k => row[k] >= mark).count_ones()
+}
+
+// Adds the losses in the row at `at` that reach `low` and not `high`.
+inline fn add_close(
+  edit close: List<Loss>,
+  ratio: Ratio,
+  offers: [Levels],
+  at: Size,
+  losses: Row,
+  low: u32,
+  high: u32,
+) {
+  proved require at < offers.size <= max_blocks and low < high
+  proved require every k in 0..lanes { losses[k] == ratio.loss(offers[at][k]) }
+  proved require ratio.are_close(offers, close, at * lanes, high)
+  claim ratio.are_close(offers, close, at * lanes + lanes, high)
+  claim close.size
+    == old close.size + ratio.count_in_row(offers[at], low) - ratio.count_in_row(offers[at], high)
+  claim never panics
+
+  var undecided = u64(masks.bitmask_x16(k => (low <= losses[k]) & (losses[k] < high)))
+  spec var from = 0
+  while undecided != 0 {
+    invariant 0 <= from <= lanes
+    invariant every k in 0..64 {
+      has_bit(undecided, k) == (from <= k < lanes and low <= losses[k] < high)
+    }
+
+    invariant ratio.are_close(offers, close, at * lanes + from, high)
+    invariant close.size
+      == old close.size
+        + ratio.count_in_row(offers[at][..from], low)
+        - ratio.count_in_row(offers[at][..from], high)
+
+    k = masks.first_set_bit(undecided)
+    proof none_are_close(ratio, offers[at], from, k, low, high)
+    (_, remainder) = ratio.scale(offers[at][k])
+    if remainder > 0 { close.push(Loss { remainder, place: at * lanes + k }) }
+    undecided = masks.clear_first_set_bit(undecided)
+    spec from = k + 1
+  }
+
+  proof none_are_close(ratio, offers[at], from, lanes, low, high)
 }

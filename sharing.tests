@@ -9,7 +9,8 @@ fn in_rank_order(sizes: [Kw]) -> List<Offer> {
 fn share_by_rank(amount: Int, offers: [Offer]) -> List<Int> {
   var rows = List<Levels>.filled(offers.size.ceil_div(lanes), [0; lanes])
   for at, offer in offers { rows[at / lanes][at % lanes] = u32(offer.kw) }
-  shares = share(amount, rows, (a, b) => offers[a].rank < offers[b].rank)
+  names = offers.map(offer => offer.rank.zero_pad(9))
+  shares = share(amount, rows, place => names[place])
   List.filled_by(offers.size, at => Int(shares[at / lanes][at % lanes]))
 }
 

@@ -2,7 +2,7 @@
 
 import cpu/simd
 import ./curves { lanes }
-import ./participants { Kw, terawatt }
+import ./participants { Kw, max_total_kw, terawatt }
 
 // A Kw that fits in a lane.
 pub type Level = u32 where it <= terawatt
@@ -160,23 +160,47 @@ pub simd fn Limits.after(self, previous_kw: [Kw]) -> Windows? {
   Windows(ramped, @windows, totals, @low_kw + raised.total())
 }
 
-// A running total of many rows. It can't wrap in a fleet whose capacity fits in an Int, and
-// Windows.new has checked that before any total is used.
+// A running total of many rows. It can't wrap, since no fleet has more than max_total_kw.
 pub type Sum { parts: [u64; lanes / 2] = [0; lanes / 2] }
 
-pub fn Sum.new() -> Sum { Sum {} }
+pub spec fn Sum.value(self) -> Int {
+  opaque
+
+  claim result >= 0
+
+  @parts.sum()
+}
+
+pub fn Sum.new() -> Sum {
+  claim result.value() == 0
+
+  Sum {}
+}
 
 pub inline fn Sum.add(edit self, row: Levels) {
+  claim if (old self).value() <= max_total_kw { @value() == (old self).value() + row.sum() }
+
   for k in 0..lanes / 2 { @parts[k] = @parts[k] +% u64(row[k] + row[k + lanes / 2]) }
 }
 
 pub inline fn Sum.total(self) -> Int {
+  claim if @value() <= max_total_kw { result == @value() }
+
   var total: u64 = 0
   for k in 0..lanes / 2 { total = total +% @parts[k] }
+  prove if @value() <= max_total_kw { total == @value() }
   Int(total)
 }
 
+pub spec fn kw_in(rows: [Levels]) -> Int {
+  claim 0 <= result <= rows.size * lanes * terawatt
+
+  rows.sum(row => row.sum())
+}
+
 inline fn sum_of(row: Levels) -> Int {
+  claim result == row.sum()
+
   var total = 0
   for k in 0..lanes / 2 { total += Int(row[k] + row[k + lanes / 2]) }
   total
