@@ -75,11 +75,24 @@ pub fn Curves.block_count(self) -> Size { @blocks.size }
 // A lane past the last curve has an empty one.
 pub spec fn Curves.curve(self, lane: Int) -> [Segment] { curve_in(@given, lane) }
 
+// Whether `cheapest` and `dearest` cover every curve.
+pub spec fn Curves.is_finished(self) -> Bool {
+  every curve in @given { lies_between(curve, @cheapest, @dearest) }
+}
+
 pub fn Curves.dearest_in(self, block: Size) -> Mark {
+  require block < @block_count()
+  claim result == dearest_of(@ranges, block)
+  claim never panics
+
   @ranges[block / lanes].dearest[block % lanes]
 }
 
-pub fn Curves.new() -> Curves { Curves {} }
+pub fn Curves.new() -> Curves {
+  claim result.given.size == 0 and result.block_count() == 0
+
+  Curves {}
+}
 
 // Curves that are sorted by this fill their blocks with little padding. Neighbors are also close in
 // price, so most blocks are wholly above or below a trial price. No answer depends on the order.
@@ -228,7 +241,7 @@ inline fn Block.add(
 // Call this after the last curve is added.
 pub fn Curves.finish(edit self) {
   claim @given == old @given and @block_count() == (old self).block_count()
-  claim every curve in @given { lies_between(curve, @cheapest, @dearest) }
+  claim @is_finished()
   claim never panics
 
   @steps.shrink_to_fit()

@@ -7,7 +7,7 @@ pub module
 
 import cpu/simd512
 import ./market { Market }
-import ./participants
+import ./participants { previous_of }
 import ./windows { Windows }
 
 pub type Kw = participants.Kw
@@ -27,11 +27,6 @@ pub data Hour {
 
   // Each generator's output last hour, as in Schedule.outputs_kw. Without it, ramps don't apply.
   previous_kw: List<Kw>? = none,
-}
-
-// The output last hour of the generator at `at`, if that's known.
-spec fn Hour.stated_previous(self, at: Int) -> Kw? {
-  if @previous_kw is some(outputs) and 0 <= at < outputs.size { outputs[at] } else { none }
 }
 
 pub data Schedule {
@@ -85,9 +80,13 @@ pub type Fleet {
   market: Market,
 }
   claim @flexible_kw == @loads.sum(load => load.kw)
+  // Every copy that the market keeps of a participant's curve and limits agrees with these lists.
+  claim @market.serves(@generators, @loads)
 
 pub fn Fleet.new(take generators: List<Generator>, take loads: List<Load>) -> Fleet
     fails BadParticipant {
+  require generators.size + loads.size <= participants.max_participants
+
   // It refuses just the fleets that have a flaw, and names a participant that has it.
   claim succeeds == participants.are_valid(generators, loads)
   claim if fails BadParticipant(bad) { bad.is_among(generators, loads) }
@@ -105,13 +104,20 @@ pub fn Fleet.new(take generators: List<Generator>, take loads: List<Load>) -> Fl
 // making a new Fleet, and has the same effect. It changes nothing if it fails.
 pub fn Fleet.set_max_kw(edit self, at: Size, max_kw: Kw) fails BadParticipant {
   require at < @generators.size
+  spec changed = Generator { ..(old @generators)[at], max_kw }
+  claim succeeds == changed.is_valid()
+  claim if fails BadParticipant(bad) {
+    bad.name == changed.name and changed.has_flaw(bad.flaw) and identical(self, old self)
+  }
+
+  claim never panics
   claim @loads == old @loads and @generators.size == (old @generators).size
   claim every other, before in old @generators {
     @generators[other]
       == if succeeds and other == at { Generator { ..before, max_kw } } else { before }
   }
 
-  if @market.set_max_kw(at, max_kw) is some(flaw) {
+  if @market.set_max_kw(at, max_kw, proof_only(@generators), proof_only(@loads)) is some(flaw) {
     fail BadParticipant { name: @generators[at].name, flaw }
   }
 
@@ -121,8 +127,9 @@ pub fn Fleet.set_max_kw(edit self, at: Size, max_kw: Kw) fails BadParticipant {
 // Returns the cheapest schedule for one hour that keeps the reserve. If demand and reserve can't
 // both be met, the reserve gives way first.
 pub fn Fleet.dispatch(self, hour: Hour) -> Schedule fails BadHour {
-  claim if @accepts(hour) { succeeds }
-  claim if succeeds { @is_well_formed(hour) }
+  // It refuses just the hours that are malformed or have a generator out of reach, and says why.
+  claim succeeds == @accepts(hour)
+  claim if fails BadHour(problem) { @has_problem(hour, problem) }
   claim if succeeds {
     result.outputs_kw.size == @generators.size and result.switched_off_kw.size == @loads.size
   }
@@ -166,7 +173,7 @@ pub fn Fleet.dispatch(self, hour: Hour) -> Schedule fails BadHour {
 
 spec fn Fleet.accepts(self, hour: Hour) -> Bool {
   @is_well_formed(hour)
-    and every at, generator in @generators { generator.can_run(hour.stated_previous(at)) }
+    and every at, generator in @generators { generator.can_run(previous_of(hour.previous_kw, at)) }
 }
 
 spec fn Fleet.is_well_formed(self, hour: Hour) -> Bool {
@@ -175,16 +182,44 @@ spec fn Fleet.is_well_formed(self, hour: Hour) -> Bool {
     and ((hour.previous_kw?.size else @generators.size) == @generators.size)
 }
 
+// Whether a refusal says what's really wrong with the hour.
+spec fn Fleet.has_problem(self, hour: Hour, problem: BadHour) -> Bool {
+  match problem {
+    :demand_below_loads(kw) => kw == @loads.sum(load => load.kw) and hour.demand_kw < kw
+    :negative_reserve => hour.reserve_kw < 0
+    :wrong_previous_count(count) =>
+      count == @generators.size and (hour.previous_kw?.size else count) != count
+    :out_of_reach(name) => any at, generator in @generators {
+      generator.name == name and not generator.can_run(previous_of(hour.previous_kw, at))
+    }
+  }
+}
+
 fn Fleet.name_of(self, participant: Size) -> Str {
   participants.name_of(@generators, @loads, participant)
 }
 
 fn Fleet.windows(self, hour: Hour) -> Windows fails BadHour {
-  previous = hour.previous_kw else return @market.limits.without_ramps()
-  if @market.limits.after(previous) is some(windows) { return windows }
+  proved require @is_well_formed(hour)
+  claim succeeds == @accepts(hour)
+  claim if succeeds {
+    @market.has_windows(result, @generators, @loads, hour.previous_kw)
+  }
+
+  claim if fails BadHour(problem) { @has_problem(hour, problem) }
+  claim never panics
+
+  if @market.windows(hour.previous_kw, proof_only(@generators), proof_only(@loads))
+      is some(windows) {
+    return windows
+  }
 
   for at, generator in @generators {
-    (low, high) = generator.window(previous[at])
+    invariant every done in 0..at {
+      @generators[done].can_run(previous_of(hour.previous_kw, done))
+    }
+
+    (low, high) = generator.window(hour.previous_kw.map(outputs => outputs[at]))
     if low > high { fail :out_of_reach(generator.name) }
   }
 

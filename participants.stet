@@ -63,6 +63,11 @@ pub fn Generator.window(self, previous: Kw?) -> (Kw, Kw) {
   (max(@min_kw, kw - @ramp_down_kw), min(@max_kw, kw + @ramp_up_kw))
 }
 
+// The output last hour of the generator at `at`, if that's known.
+pub spec fn previous_of(previous_kw: List<Kw>?, at: Int) -> Kw? {
+  if previous_kw is some(outputs) and 0 <= at < outputs.size { outputs[at] } else { none }
+}
+
 // Whether any output keeps all of its limits.
 pub spec fn Generator.can_run(self, previous: Kw?) -> Bool {
   @window(previous).0 <= @window(previous).1

@@ -1,0 +1,81 @@
+// Lemmas for adding up the same numbers by lane, by block and by participant.
+
+import ./curves { lanes }
+
+pub proof fn by_index<T: Exact>(items: [T], value: fn(T) -> Int, term: fn(Int) -> Int) {
+  require every at, item in items { value(item) == term(at) }
+  claim items.sum(value) == range_list(0, items.size).sum(term)
+
+  if items.size > 0 { by_index(items[..items.size - 1], value, term) }
+}
+
+pub proof fn by_rows(count: Int, cell: fn(Int) -> Int, row: fn(Int) -> Int) {
+  require count >= 0
+  require every at in 0..count {
+    row(at) == range_list(0, lanes).sum(k => cell(at * lanes + k))
+  }
+
+  claim range_list(0, count).sum(row) == range_list(0, count * lanes).sum(cell)
+
+  if count > 0 {
+    by_rows(count - 1, cell, row)
+    spec first = (count - 1) * lanes
+    prove every end in 0..=lanes {
+      range_list(0, first + end).sum(cell)
+        == range_list(0, first).sum(cell) + range_list(0, end).sum(k => cell(first + k))
+    }
+  }
+}
+
+pub proof fn without_padding(count: Int, padded: Int, term: fn(Int) -> Int) {
+  require 0 <= count <= padded, every at in count..padded { term(at) == 0 }
+  claim range_list(0, padded).sum(term) == range_list(0, count).sum(term)
+
+  if count < padded { without_padding(count, padded - 1, term) }
+}
+
+// Where `item` first is in the list, or else the list's size.
+pub spec fn position_in(items: [Size], item: Int) -> Int {
+  opaque
+
+  claim 0 <= result <= items.size and (result == items.size or items[result] == item)
+  claim every at in 0..result { items[at] != item }
+
+  items.find_where(each => each == item) else items.size
+}
+
+// Whether the list has only numbers below `count`, and has none of them twice.
+pub spec fn are_picked(picked: [Size], count: Int) -> Bool {
+  every at, item in picked { item < count and position_in(picked, item) == at }
+}
+
+// A sum needs only the picked terms, in any order, if the rest are zero.
+pub proof fn by_picked(picked: [Size], count: Int, term: fn(Int) -> Int) {
+  require are_picked(picked, count)
+  require every item in 0..count { position_in(picked, item) < picked.size or term(item) == 0 }
+  claim picked.sum(item => term(item)) == range_list(0, count).sum(term)
+
+  by_first_picked(picked, picked.size, count, term)
+  sum_same(
+    range_list(0, count),
+    item => if position_in(picked, item) < picked.size { term(item) } else { 0 },
+    term,
+  )
+}
+
+proof fn by_first_picked(picked: [Size], end: Int, count: Int, term: fn(Int) -> Int) {
+  require are_picked(picked, count), 0 <= end <= picked.size
+  claim picked[..end].sum(item => term(item))
+    == range_list(0, count)
+      .sum(item => if position_in(picked, item) < end { term(item) } else { 0 })
+
+  if end > 0 {
+    by_first_picked(picked, end - 1, count, term)
+    sum_differs_at(
+      range_list(0, count),
+      picked[end - 1],
+      item => if position_in(picked, item) < end { term(item) } else { 0 },
+      item => if position_in(picked, item) < end - 1 { term(item) } else { 0 },
+    )
+  }
+}
