@@ -135,18 +135,19 @@ fn Market.shares(
   target: Int,
   name_of: fn(Size) -> Str,
 ) -> Shares {
+  blocks = search.blocks
   (below, offers) = split_replies(windows, search, band)
 
   // allow(slow-guard): Its check adds up the offers once, which is less work than sharing them.
   at_price = sharing.share(target - band.of(trial.below), offers, place => {
-    name_of(@participant_at(search, place))
+    name_of(@participant_at(blocks, place))
   })
 
   Shares { blocks: search.blocks, rows: added(below, at_price) }
 }
 
-fn Market.participant_at(self, search: Search, place: Size) -> Size {
-  @participant_by_lane[search.blocks[place / lanes] * lanes + place % lanes]
+fn Market.participant_at(self, blocks: [Size], place: Size) -> Size {
+  @participant_by_lane[blocks[place / lanes] * lanes + place % lanes]
 }
 
 // Returns what each reply has in the band below the trial's price, and what it offers at that

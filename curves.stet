@@ -80,6 +80,15 @@ pub spec fn Curves.is_finished(self) -> Bool {
   every curve in @given { lies_between(curve, @cheapest, @dearest) }
 }
 
+pub proof fn Curves.range_has(self, lane: Int) {
+  require lane >= 0
+  claim lies_between(
+    @curve(lane),
+    cheapest_of(@ranges, lane / lanes),
+    dearest_of(@ranges, lane / lanes),
+  )
+}
+
 pub fn Curves.dearest_in(self, block: Size) -> Mark {
   require block < @block_count()
   claim result == dearest_of(@ranges, block)
@@ -535,12 +544,15 @@ pub simd fn Curves.nearest_step(
   lowest: Price,
   highest: Price,
 ) -> Price {
-  claim if lowest <= price <= highest { lowest <= result <= highest }
+  proved require lowest <= price <= highest and every at in blocks { at < @block_count() }
+  claim lowest <= result <= highest
+  claim never panics
 
   (guess, low, high) = (i32(price), i32(lowest), i32(highest))
   var under = [low - 1; lanes], over = [high + 1; lanes]
   for at in blocks {
     block = @blocks[at]
+    prove block.holds(@steps, @slopes, 0, @curve(at * lanes))
     for steps in @steps[block.first_step..][..min(block.step_count, max_scanned)] {
       for k in 0..lanes {
         under[k] = if steps.price[k] <= guess { max(under[k], steps.price[k]) } else { under[k] }

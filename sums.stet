@@ -19,11 +19,18 @@ pub proof fn by_rows(count: Int, cell: fn(Int) -> Int, row: fn(Int) -> Int) {
 
   if count > 0 {
     by_rows(count - 1, cell, row)
-    spec first = (count - 1) * lanes
-    prove every end in 0..=lanes {
-      range_list(0, first + end).sum(cell)
-        == range_list(0, first).sum(cell) + range_list(0, end).sum(k => cell(first + k))
-    }
+    next_row(count - 1, cell)
+  }
+}
+
+pub proof fn next_row(at: Int, cell: fn(Int) -> Int) {
+  require at >= 0
+  claim range_list(0, (at + 1) * lanes).sum(cell)
+    == range_list(0, at * lanes).sum(cell) + range_list(0, lanes).sum(k => cell(at * lanes + k))
+
+  prove every end in 0..=lanes {
+    range_list(0, at * lanes + end).sum(cell)
+      == range_list(0, at * lanes).sum(cell) + range_list(0, end).sum(k => cell(at * lanes + k))
   }
 }
 

@@ -32,6 +32,16 @@ pub spec fn span_between(low: Int, high: Int, reserve: Int) -> Span {
 // Kilowatts above the lows, and how many of them are free.
 pub data Supply { all: Int = 0, free: Int = 0 }
 
+pub spec fn Supply.is_bounded(self) -> Bool { 0 <= @free <= @all <= max_total_kw }
+
+pub spec fn Supply.in_band(self, band: Band) -> Int {
+  match band {
+    :all => @all
+    :free => @free
+    :reserved => @all - @free
+  }
+}
+
 pub fn Supply.plus(self, other: Supply) -> Supply {
   Supply { all: @all + other.all, free: @free + other.free }
 }
@@ -44,6 +54,15 @@ pub fn Band.of(self, supply: Supply) -> Int {
     :all => supply.all
     :free => supply.free
     :reserved => supply.all - supply.free
+  }
+}
+
+// The part of a lane's level that's in the band.
+pub spec fn Band.part(self, level: Int, free: Int) -> Int {
+  match self {
+    :all => level
+    :free => min(level, free)
+    :reserved => max(level - free, 0)
   }
 }
 
@@ -417,11 +436,12 @@ pub inline fn Sum.add(edit self, row: Levels) {
 }
 
 pub inline fn Sum.total(self) -> Int {
-  claim if @value() <= max_total_kw { result == @value() }
+  proved require @value() <= max_total_kw
+  claim result == @value()
+  claim never panics
 
   var total: u64 = 0
   for k in 0..lanes / 2 { total = total +% @parts[k] }
-  prove if @value() <= max_total_kw { total == @value() }
   Int(total)
 }
 

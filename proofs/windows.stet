@@ -87,3 +87,52 @@ proof fn shelf_rows(
   sums.without_padding(windows.size, totals.size * lanes, block => kw(window_in(windows, block)))
   sums.by_index(windows, kw, block => kw(window_in(windows, block)))
 }
+
+// A block's totals, as sums over its lanes.
+pub proof fn Windows.block_adds_up(self, block: Int) {
+  require 0 <= block < @totals.size * lanes
+
+  spec (totals, k) = (@totals[block / lanes], block % lanes)
+  claim totals.all[k] == range_list(0, lanes).sum(j => @span(block * lanes + j).width)
+  claim totals.free[k] == range_list(0, lanes).sum(j => @span(block * lanes + j).free)
+
+  spec window = window_in(@all(), block)
+  prove every j in 0..lanes { @span(block * lanes + j) == window.span(j) } by {
+    unfold @span(block * lanes + j)
+  }
+
+  sums.by_index(window.width, kw => kw, j => @span(block * lanes + j).width)
+  sums.by_index(window.free, kw => kw, j => @span(block * lanes + j).free)
+}
+
+pub proof fn Windows.adds_up_by_lane(self) {
+  spec all_lanes = range_list(0, @all().size * lanes)
+  claim @most.all == all_lanes.sum(lane => @span(lane).width)
+  claim @most.free == all_lanes.sum(lane => @span(lane).free)
+  claim @low_kw == all_lanes.sum(lane => @span(lane).low)
+
+  prove every block, window in @all() {
+    every k in 0..lanes { @span(block * lanes + k) == window.span(k) }
+  } by {
+    unfold @span(block * lanes + k)
+  }
+
+  by_lanes(@all(), window => window.width, lane => @span(lane).width)
+  by_lanes(@all(), window => window.free, lane => @span(lane).free)
+  by_lanes(@all(), window => window.low, lane => @span(lane).low)
+}
+
+proof fn by_lanes(windows: [Window], row: fn(Window) -> Levels, term: fn(Int) -> Int) {
+  require every block, window in windows {
+    every k in 0..lanes { row(window)[k] == term(block * lanes + k) }
+  }
+
+  claim windows.sum(window => row(window).sum()) == range_list(0, windows.size * lanes).sum(term)
+
+  if windows.size > 0 {
+    spec last = windows.size - 1
+    by_lanes(windows[..last], row, term)
+    sums.by_index(row(windows[last]), kw => kw, k => term(last * lanes + k))
+    sums.next_row(last, term)
+  }
+}
