@@ -1,6 +1,8 @@
 // The market as its proofs see it: one bid for each lane, with no blocks or shelves. None of this
 // is built.
 
+part clearing
+
 import ./costs { lies_between, reach_of, response }
 import ./curves { Curves, cheapest_of, dearest_of, lanes, max_blocks }
 import ./participants { Segment, max_participants, max_price, max_total_kw, terawatt }

@@ -1,6 +1,6 @@
 // What a cost curve means, for claims and proofs. None of this is built.
 
-import ./participants { Segment, length_of, never_falls, terawatt }
+import ./participants { Segment, length_of, max_price, never_falls, terawatt }
 
 // The kilowatts of a segment that cost no more than `price`.
 pub spec fn bought_of(segment: Segment, price: Int) -> Int {
@@ -85,4 +85,12 @@ pub proof fn buys_none_after(curve: [Segment], at: Int, price: Int) {
   claim bought(curve, price) == bought(curve[..at], price)
 
   prove bought(curve[at..], price) == 0
+}
+
+pub proof fn nothing_is_below(curve: [Segment], price: Int) {
+  require price < -max_price
+  claim response(curve, price) == 0
+
+  buys_none_after(curve, 0, price)
+  unfold response(curve, price)
 }

@@ -6,7 +6,7 @@
 pub module
 
 import cpu/simd512
-import ./market { Market }
+import ./market { Market, Names }
 import ./participants { previous_of }
 import ./windows { Windows }
 
@@ -150,7 +150,11 @@ pub fn Fleet.dispatch(self, hour: Hour) -> Schedule fails BadHour {
 
   windows = @windows(hour)
   supply = hour.demand_kw.clamp(windows.low_kw, windows.low_kw + windows.most.all)
-  balance = @market.balance(windows, supply, hour.reserve_kw, at => @name_of(at))
+  balance = @market.balance(windows, supply, hour.reserve_kw, Names {
+    generators: @generators,
+    loads: @loads,
+  })
+
   room = balance.reserve_kw
   schedule = Schedule {
     outputs_kw: take balance.outputs.generators,
@@ -193,10 +197,6 @@ spec fn Fleet.has_problem(self, hour: Hour, problem: BadHour) -> Bool {
       generator.name == name and not generator.can_run(previous_of(hour.previous_kw, at))
     }
   }
-}
-
-fn Fleet.name_of(self, participant: Size) -> Str {
-  participants.name_of(@generators, @loads, participant)
 }
 
 fn Fleet.windows(self, hour: Hour) -> Windows fails BadHour {

@@ -1,17 +1,22 @@
 // Gives each participant a lane, and keeps all that an hour needs to know about it.
 
-part balance, proofs/market
+part balance, proofs/balance, proofs/market
 
 import sorted/numbers
+import ./bids as model { Bids, are_matched, bids_of, level_at, settled, spanning, spans }
 import ./costs { reach_of }
-import ./curves { Curves, key_bits, lanes, packing_key }
+import ./curves { Curves, dearest_of, key_bits, lanes, packing_key }
 import ./estimate { Trial }
-import ./participants { Flaw, Generator, Kw, Load, Price, Segment, max_participants, previous_of }
+import ./participants {
+  Flaw, Generator, Kw, Load, Price, Segment, max_participants, max_price, previous_of, terawatt,
+}
 import ./roster { Prices, Roster, entry_for }
-import ./search { Search, free_part }
+import ./search { Search, free_part, is_true }
 import ./sharing
 import ./sums { position_in }
-import ./windows { Band, Level, Levels, Limits, Ramp, Span, Sum, Window, Windows, span_between }
+import ./windows {
+  Band, Level, Levels, Limits, Ramp, Span, Sum, Window, Windows, kw_in, span_between,
+}
 
 // What it takes to change a generator's maximum, without reading its much larger record.
 type Seat { lane: Size = 0, curve_kw: Level = 0, max_reserve_kw: Level = 0 }

@@ -2,10 +2,13 @@ import ./participants { Segment }
 
 // Balances curves that may each give from `low` to `high`, and returns their levels and the price.
 fn balanced(offered: [List<Segment>], low: Int, high: Int, target: Int) -> (List<Int>, Price?) {
-  market =
-    Market(offered.map(curve => Generator { name: "", curve, min_kw: low, max_kw: high }), [])
-  names = List.filled_by(offered.size, at => at.zero_pad(4))
-  balance = market.balance(market.limits.without_ramps(), target, 0, at => names[at])
+  generators = List.filled_by(offered.size, at => {
+    Generator { name: at.zero_pad(4), curve: offered[at], min_kw: low, max_kw: high }
+  })
+
+  market = Market(generators, [])
+  balance =
+    market.balance(market.limits.without_ramps(), target, 0, Names { generators, loads: [] })
   (balance.outputs.generators.map(kw => kw), balance.price)
 }
 

@@ -12,7 +12,7 @@ import ./windows { Level, Levels, Sum, kw_in }
 // one each to those who lost the largest fractions. Among equal fractions they go to the first
 // names. `name_at` is given the place of an offer, counted in lanes from the start of `offers`.
 pub fn share(amount: Int, offers: [Levels], name_at: fn(Size) -> Str) -> List<Levels> {
-  require offers.size <= max_blocks and 0 < amount <= total_of(offers)
+  proved require offers.size <= max_blocks and 0 < amount <= kw_in(offers)
   claim result.size == offers.size and kw_in(result) == amount
   claim every at, row in offers {
     every k in 0..lanes { result[at][k] <= row[k] }
@@ -73,7 +73,7 @@ pub fn share(amount: Int, offers: [Levels], name_at: fn(Size) -> Str) -> List<Le
 }
 
 simd fn total_of(offers: [Levels]) -> Int {
-  require offers.size <= max_blocks
+  proved require offers.size <= max_blocks
   claim result == kw_in(offers)
   claim never panics
 

@@ -1,6 +1,7 @@
 // Lemmas for adding up the same numbers by lane, by block and by participant.
 
 import ./curves { lanes }
+import ./windows { Levels, kw_in }
 
 pub proof fn by_index<T: Exact>(items: [T], value: fn(T) -> Int, term: fn(Int) -> Int) {
   require every at, item in items { value(item) == term(at) }
@@ -31,6 +32,22 @@ pub proof fn next_row(at: Int, cell: fn(Int) -> Int) {
   prove every end in 0..=lanes {
     range_list(0, at * lanes + end).sum(cell)
       == range_list(0, at * lanes).sum(cell) + range_list(0, end).sum(k => cell(at * lanes + k))
+  }
+}
+
+// The rows' total, if each has the terms of one of these blocks.
+pub proof fn by_blocks(rows: [Levels], blocks: [Int], term: fn(Int) -> Int) {
+  require rows.size == blocks.size
+  require every at, row in rows {
+    every k in 0..lanes { row[k] == term(blocks[at] * lanes + k) }
+  }
+
+  claim kw_in(rows) == blocks.sum(block => range_list(0, lanes).sum(k => term(block * lanes + k)))
+
+  if rows.size > 0 {
+    spec last = rows.size - 1
+    by_blocks(rows[..last], blocks[..last], term)
+    by_index(rows[last], kw => kw, k => term(blocks[last] * lanes + k))
   }
 }
 

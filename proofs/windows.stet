@@ -136,3 +136,10 @@ proof fn by_lanes(windows: [Window], row: fn(Window) -> Levels, term: fn(Int) ->
     sums.next_row(last, term)
   }
 }
+
+pub proof fn Windows.ramped_has_spans(self, block: Int) {
+  require 0 <= block < @ramped.size
+  claim every k in 0..lanes { @span(block * lanes + k) == @ramped[block].span(k) } by {
+    unfold @span(block * lanes + k)
+  }
+}

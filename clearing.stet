@@ -1,0 +1,182 @@
+// What it means for levels to clear the bids, and why one price or two can do that. A level is how
+// far a bid goes above its low. None of this is built.
+
+part of bids
+
+pub spec fn level_at(levels: [Int], at: Int) -> Int { levels.get(at) else 0 }
+
+pub spec fn Bids.total(self, levels: [Int]) -> Int {
+  range_list(0, @size()).sum(at => level_at(levels, at))
+}
+
+// How much of the reserve these levels use up.
+pub spec fn Bids.used(self, levels: [Int]) -> Int {
+  range_list(0, @size()).sum(at => max(level_at(levels, at) - @at(at).span.free, 0))
+}
+
+// How much of the reserve may be used up: all that isn't wanted, or else all that has to be.
+pub spec fn Bids.ration(self, needed: Int, wanted: Int) -> Int {
+  max(@most(:reserved) - wanted, max(needed - @most(:free), 0))
+}
+
+// Whether a level has each kilowatt that's cheaper than its band's price, and none that's dearer.
+pub spec fn Bid.clears(self, level: Int, free_price: Int, reserved_price: Int) -> Bool {
+  max(@gives(:free, free_price - 1), @level(reserved_price - 1)) <= level
+    and level <= min(@level(free_price), max(@span.free, @level(reserved_price)))
+}
+
+// All that dispatch claims of a schedule follows from this.
+pub spec fn Bids.are_cleared(
+  self,
+  levels: [Int],
+  needed: Int,
+  wanted: Int,
+  free_price: Int,
+  reserved_price: Int,
+) -> Bool {
+  opaque
+
+  (used, ration) = (@used(levels), @ration(needed, wanted))
+  (every at in 0..@size() {
+    @at(at).clears(level_at(levels, at), free_price, reserved_price)
+  })
+    and @total(levels) == needed
+    and used <= ration
+    and (reserved_price == free_price or (reserved_price < free_price and used == ration))
+    and (needed == 0
+      or any at in 0..@size() { level_at(levels, at) > @at(at).level(free_price - 1) })
+}
+
+// Whether the levels are all of a band that's below a price and some that's at it, `target` in all.
+pub spec fn Bids.are_allotted(self, levels: [Int], band: Band, price: Int, target: Int) -> Bool {
+  @total(levels) == target and every at in 0..@size() {
+    @at(at).gives(band, price - 1) <= level_at(levels, at) <= @at(at).gives(band, price)
+  }
+}
+
+// A price below every curve buys nothing.
+pub proof fn Bids.nothing_is_allotted(self, levels: [Int], band: Band) {
+  require @are_valid(), every at in 0..@size() { level_at(levels, at) == 0 }
+  claim @are_allotted(levels, band, -max_price - 1, 0)
+
+  prove every at in 0..@size() {
+    @at(at).level(-max_price - 1) == 0 and @at(at).level(-max_price - 2) == 0
+  } by {
+    costs.nothing_is_below(@at(at).curve, -max_price - 1)
+    costs.nothing_is_below(@at(at).curve, -max_price - 2)
+  }
+}
+
+pub proof fn Bids.used_is_bounded(self, levels: [Int], price: Int, needed: Int) {
+  require @are_valid(), @are_allotted(levels, :all, price, needed)
+  claim 0 <= @used(levels) <= @supply(:reserved, price)
+  claim @supply(:free, price - 1) + @used(levels) <= needed
+
+  sum_le(
+    range_list(0, @size()),
+    at => max(level_at(levels, at) - @at(at).span.free, 0),
+    at => @at(at).gives(:reserved, price),
+  )
+  sum_le(
+    range_list(0, @size()),
+    at => @at(at).gives(:free, price - 1) + max(level_at(levels, at) - @at(at).span.free, 0),
+    at => level_at(levels, at),
+  )
+}
+
+proof fn Bids.someone_is_at_price(self, levels: [Int], band: Band, price: Int, target: Int) {
+  require @are_allotted(levels, band, price, target), @supply(band, price - 1) < target
+  claim any at in 0..@size() { level_at(levels, at) > @at(at).gives(band, price - 1) }
+
+  if every at in 0..@size() { level_at(levels, at) <= @at(at).gives(band, price - 1) } {
+    sum_le(range_list(0, @size()), at => level_at(levels, at), at => @at(at).gives(band, price - 1))
+  }
+}
+
+pub proof fn Bids.one_price_clears(self, levels: [Int], needed: Int, wanted: Int, price: Int) {
+  require @are_valid(), @are_allotted(levels, :all, price, needed)
+  require needed == 0 or @supply(:all, price - 1) < needed
+  require @used(levels) <= @ration(needed, wanted)
+  claim @are_cleared(levels, needed, wanted, price, price)
+
+  if needed != 0 { @someone_is_at_price(levels, :all, price, needed) }
+  unfold @are_cleared(levels, needed, wanted, price, price)
+}
+
+pub proof fn Bids.two_prices_clear(
+  self,
+  levels: [Int],
+  free: [Int],
+  rationed: [Int],
+  needed: Int,
+  wanted: Int,
+  free_price: Int,
+  reserved_price: Int,
+) {
+  spec ration = @ration(needed, wanted)
+
+  require @are_valid(), reserved_price <= free_price
+  require @are_allotted(free, :free, free_price, needed - ration)
+  require @supply(:free, free_price - 1) < needed - ration
+  require @are_allotted(rationed, :reserved, reserved_price, ration)
+  require every at in 0..@size() {
+    level_at(levels, at) == level_at(free, at) + level_at(rationed, at)
+  }
+
+  claim @are_cleared(levels, needed, wanted, free_price, reserved_price)
+  claim reserved_price == free_price or @used(levels) == ration
+
+  prove every at in 0..@size() {
+    spec bid = @at(at)
+    spec used = max(level_at(levels, at) - bid.span.free, 0)
+    bid.clears(level_at(levels, at), free_price, reserved_price)
+      and used <= level_at(rationed, at)
+      and (reserved_price == free_price or used == level_at(rationed, at))
+  } by {
+    costs.response_rises(@at(at).curve, reserved_price, free_price)
+    costs.response_rises(@at(at).curve, reserved_price, free_price - 1)
+    costs.response_rises(@at(at).curve, reserved_price - 1, free_price - 1)
+  }
+
+  prove @total(levels) == needed
+  sum_le(
+    range_list(0, @size()),
+    at => max(level_at(levels, at) - @at(at).span.free, 0),
+    at => level_at(rationed, at),
+  )
+  if reserved_price < free_price {
+    sum_same(
+      range_list(0, @size()),
+      at => max(level_at(levels, at) - @at(at).span.free, 0),
+      at => level_at(rationed, at),
+    )
+  }
+
+  @someone_is_at_price(free, :free, free_price, needed - ration)
+  prove every at in 0..@size() {
+    level_at(free, at) <= @at(at).gives(:free, free_price - 1)
+      or level_at(levels, at) > @at(at).level(free_price - 1)
+  }
+
+  unfold @are_cleared(levels, needed, wanted, free_price, reserved_price)
+}
+
+pub proof fn Bids.cleared_are_in_spans(
+  self,
+  levels: [Int],
+  needed: Int,
+  wanted: Int,
+  free_price: Int,
+  reserved_price: Int,
+) {
+  require @are_valid(), @are_cleared(levels, needed, wanted, free_price, reserved_price)
+  claim every at in 0..@size() { 0 <= level_at(levels, at) <= @at(at).span.width }
+  claim 0 <= @used(levels) <= @most(:reserved)
+
+  unfold @are_cleared(levels, needed, wanted, free_price, reserved_price)
+  sum_le(
+    range_list(0, @size()),
+    at => max(level_at(levels, at) - @at(at).span.free, 0),
+    at => @at(at).most(:reserved),
+  )
+}
