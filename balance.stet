@@ -56,7 +56,7 @@ pub spec fn Market.is_balanced(
 pub fn Market.balance(self, windows: Windows, supply: Int, wanted: Int, names: Names) -> Balance {
   proved require @fits(windows) and @serves(names.generators, names.loads)
   proved require 0 <= supply - windows.low_kw <= windows.most.all and wanted >= 0
-  claim @is_balanced(windows, supply, wanted, result)
+  claim @is_balanced(windows, supply, wanted, result) and result.reserve_kw >= 0
   claim never panics
 
   spec bids = bids_of(@curves, windows)
@@ -128,7 +128,7 @@ fn Market.rationed(
   proved require ration == bids.ration(needed, wanted) and needed <= bids.most(:all)
   proved require ration < bids.supply(:reserved, single)
     and bids.supply(:free, single - 1) < needed - ration
-  claim @is_balanced(windows, windows.low_kw + needed, wanted, result)
+  claim @is_balanced(windows, windows.low_kw + needed, wanted, result) and result.reserve_kw >= 0
   claim never panics
 
   proof model.most_is_known(@curves, windows)

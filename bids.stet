@@ -5,9 +5,11 @@ part clearing
 
 import ./costs { lies_between, reach_of, response }
 import ./curves { Curves, cheapest_of, dearest_of, lanes, max_blocks }
-import ./participants { Segment, max_participants, max_price, max_total_kw, terawatt }
+import ./participants {
+  Generator, Kw, Load, Segment, max_participants, max_price, max_total_kw, previous_of, terawatt,
+}
 import ./sums
-import ./windows { Band, Span, Supply, Windows }
+import ./windows { Band, Span, Supply, Windows, span_between }
 
 // A curve, and the part of it that may be used this hour.
 pub spec data Bid { curve: List<Segment> = [], span: Span = Span {} }
@@ -43,6 +45,8 @@ pub spec fn Bids.supply(self, band: Band, price: Int) -> Int {
 pub spec fn Bids.most(self, band: Band) -> Int {
   range_list(0, @size()).sum(lane => @at(lane).most(band))
 }
+
+pub spec fn Bids.low_kw(self) -> Int { range_list(0, @size()).sum(lane => @at(lane).span.low) }
 
 pub spec fn Bids.supplies(self, supply: Supply, price: Int) -> Bool {
   supply.all == @supply(:all, price) and supply.free == @supply(:free, price)
@@ -89,6 +93,40 @@ pub spec fn bids_of(curves: Curves, windows: Windows) -> Bids {
     list: range_list(0, windows.all().size * lanes)
       .map(lane => Bid { curve: curves.curve(lane), span: windows.span(lane) }),
   }
+}
+
+pub spec fn span_of(generator: Generator, previous: Kw?) -> Span {
+  (low, high) = generator.window(previous)
+  span_between(low, high, generator.max_reserve_kw)
+}
+
+// The same bids in the order of the caller's lists, straight from their records.
+pub spec fn listed_bids(generators: [Generator], loads: [Load], previous_kw: List<Kw>?) -> Bids {
+  opaque
+
+  claim result.size() == generators.size + loads.size
+  claim every at in 0..result.size() {
+    result.at(at) == listed_bid(generators, loads, previous_kw, at)
+  }
+
+  Bids {
+    list: range_list(0, generators.size + loads.size)
+      .map(at => listed_bid(generators, loads, previous_kw, at)),
+  }
+}
+
+pub spec fn listed_bid(
+  generators: [Generator],
+  loads: [Load],
+  previous_kw: List<Kw>?,
+  at: Int,
+) -> Bid {
+  if generators.get(at) is some(generator) {
+    return Bid { curve: generator.curve, span: span_of(generator, previous_of(previous_kw, at)) }
+  }
+
+  load = loads.get(at - generators.size) else return Bid {}
+  Bid { curve: [load.offer()], span: span_between(0, load.kw, 0) }
 }
 
 // Whether every lane's window is on its curve.
@@ -153,6 +191,7 @@ pub proof fn supply_has_range(curves: Curves, windows: Windows, band: Band) {
 pub proof fn most_is_known(curves: Curves, windows: Windows) {
   spec bids = bids_of(curves, windows)
   claim windows.most.all == bids.most(:all) and windows.most.free == bids.most(:free)
+  claim windows.low_kw == bids.low_kw()
 
   windows.adds_up_by_lane()
   sum_same(

@@ -5,6 +5,20 @@ part of bids
 
 pub spec fn level_at(levels: [Int], at: Int) -> Int { levels.get(at) else 0 }
 
+pub spec fn Bids.levels_of(self, outputs: [Kw]) -> [Int] {
+  opaque
+
+  claim every at in 0..@size() {
+    level_at(result, at) == (outputs.get(at) else 0) - @at(at).span.low
+  }
+
+  range_list(0, @size()).map(at => (outputs.get(at) else 0) - @at(at).span.low)
+}
+
+pub spec fn Bids.are_in_spans(self, levels: [Int]) -> Bool {
+  every at in 0..@size() { 0 <= level_at(levels, at) <= @at(at).span.width }
+}
+
 pub spec fn Bids.total(self, levels: [Int]) -> Int {
   range_list(0, @size()).sum(at => level_at(levels, at))
 }
@@ -178,5 +192,89 @@ pub proof fn Bids.cleared_are_in_spans(
     range_list(0, @size()),
     at => max(level_at(levels, at) - @at(at).span.free, 0),
     at => @at(at).most(:reserved),
+  )
+}
+
+// The same bids in another order, and without the padding, are cleared by the same levels.
+pub proof fn Bids.reordered(
+  self,
+  levels: [Int],
+  other: Bids,
+  other_levels: [Int],
+  order: [Size],
+  needed: Int,
+  wanted: Int,
+  free_price: Int,
+  reserved_price: Int,
+) {
+  require @are_valid(), sums.is_order(order), order.size == other.size(), order.size <= @size()
+  require every lane, at in order {
+    @at(lane) == other.at(at) and level_at(levels, lane) == level_at(other_levels, at)
+  }
+
+  require every lane in order.size..@size() {
+    @at(lane).span == Span {} and level_at(levels, lane) == 0
+  }
+
+  require @are_cleared(levels, needed, wanted, free_price, reserved_price)
+  claim other.are_valid()
+    and other.are_cleared(other_levels, needed, wanted, free_price, reserved_price)
+  claim other.low_kw() == @low_kw() and other.used(other_levels) == @used(levels)
+  claim other.most(:all) == @most(:all) and other.most(:reserved) == @most(:reserved)
+
+  sums.reordered(order, @size(), at => @at(at).span.low, at => other.at(at).span.low)
+  sums.reordered(order, @size(), at => @at(at).most(:all), at => other.at(at).most(:all))
+  sums.reordered(order, @size(), at => @at(at).most(:free), at => other.at(at).most(:free))
+  sums.reordered(order, @size(), at => @at(at).most(:reserved), at => other.at(at).most(:reserved))
+  sums.reordered(order, @size(), at => level_at(levels, at), at => level_at(other_levels, at))
+  sums.reordered(
+    order,
+    @size(),
+    at => max(level_at(levels, at) - @at(at).span.free, 0),
+    at => max(level_at(other_levels, at) - other.at(at).span.free, 0),
+  )
+  unfold @are_cleared(levels, needed, wanted, free_price, reserved_price)
+  prove every at in 0..other.size() {
+    other.at(at).is_valid()
+      and other.at(at).clears(level_at(other_levels, at), free_price, reserved_price)
+  } by {
+    spec lane = sums.position_in(order, at)
+    prove order[lane] == at and @at(lane) == other.at(at)
+  }
+
+  prove every lane in 0..@size() {
+    if level_at(levels, lane) > @at(lane).level(free_price - 1) {
+      lane < order.size
+        and level_at(other_levels, order[lane]) > other.at(order[lane]).level(free_price - 1)
+    }
+  }
+
+  unfold other.are_cleared(other_levels, needed, wanted, free_price, reserved_price)
+}
+
+// The least and the most that the bids can give have only one set of levels each.
+pub proof fn Bids.extremes(self, levels: [Int]) {
+  require @are_in_spans(levels)
+  claim if @total(levels) == 0 {
+    every at in 0..@size() { level_at(levels, at) == 0 }
+  }
+
+  claim if @total(levels) == @most(:all) {
+    every at in 0..@size() { level_at(levels, at) == @at(at).span.width }
+  }
+
+  sums.all_at_bounds(@size(), _ => 0, at => level_at(levels, at))
+  sums.all_at_bounds(@size(), at => level_at(levels, at), at => @at(at).most(:all))
+}
+
+// What doesn't fit in the free kilowatts has to use up reserve.
+pub proof fn Bids.least_used(self, levels: [Int]) {
+  require @are_valid()
+  claim @used(levels) >= max(@total(levels) - @most(:free), 0)
+
+  sum_le(
+    range_list(0, @size()),
+    at => level_at(levels, at) - @at(at).span.free,
+    at => max(level_at(levels, at) - @at(at).span.free, 0),
   )
 }

@@ -5,9 +5,14 @@
 
 pub module
 
+part rules, proofs/dispatch
+
 import cpu/simd512
+import ./bids as model { Bids, level_at, listed_bids, span_of }
 import ./market { Market, Names }
-import ./participants { previous_of }
+import ./participants
+import ./roster { Prices }
+import ./sums
 import ./windows { Windows }
 
 pub type Kw = participants.Kw
@@ -90,6 +95,7 @@ pub fn Fleet.new(take generators: List<Generator>, take loads: List<Load>) -> Fl
   // It refuses just the fleets that have a flaw, and names a participant that has it.
   claim succeeds == participants.are_valid(generators, loads)
   claim if fails BadParticipant(bad) { bad.is_among(generators, loads) }
+  claim never panics
   claim if succeeds {
     result.generators == old generators and result.loads == old loads
   }
@@ -130,9 +136,8 @@ pub fn Fleet.dispatch(self, hour: Hour) -> Schedule fails BadHour {
   // It refuses just the hours that are malformed or have a generator out of reach, and says why.
   claim succeeds == @accepts(hour)
   claim if fails BadHour(problem) { @has_problem(hour, problem) }
-  claim if succeeds {
-    result.outputs_kw.size == @generators.size and result.switched_off_kw.size == @loads.size
-  }
+  claim never panics
+  claim terminates
 
   // Every kilowatt is accounted for.
   claim if succeeds {
@@ -141,6 +146,25 @@ pub fn Fleet.dispatch(self, hour: Hour) -> Schedule fails BadHour {
   }
 
   claim if succeeds { min(result.shortage_kw, result.surplus_kw) == 0 }
+
+  // Nobody is scheduled outside their limits.
+  claim if succeeds { @allows(hour, result) }
+
+  // There are no false alarms.
+  claim if succeeds and result.shortage_kw > 0 { @is_at_most(hour, result) }
+  claim if succeeds and result.surplus_kw > 0 { @is_at_least(hour, result) }
+
+  // The reserve is really there, and if any is missing, no schedule could have kept more.
+  claim if succeeds {
+    result.reserve_kw == @reserve_in(hour, result)
+      and result.missing_reserve_kw == max(hour.reserve_kw - result.reserve_kw, 0)
+  }
+
+  claim if succeeds and result.missing_reserve_kw > 0 {
+    every other: Schedule {
+      if @is_rival(hour, other, result) { @reserve_in(hour, other) <= result.reserve_kw }
+    }
+  }
 
   if hour.demand_kw < @flexible_kw { fail :demand_below_loads(@flexible_kw) }
   if hour.reserve_kw < 0 { fail :negative_reserve }
@@ -155,6 +179,10 @@ pub fn Fleet.dispatch(self, hour: Hour) -> Schedule fails BadHour {
     loads: @loads,
   })
 
+  proof @market.balance_by_list(
+    windows, supply, hour.reserve_kw, balance, @generators, @loads, hour.previous_kw,
+  )
+  spec (needed, prices) = (supply - windows.low_kw, balance.prices)
   room = balance.reserve_kw
   schedule = Schedule {
     outputs_kw: take balance.outputs.generators,
@@ -166,37 +194,14 @@ pub fn Fleet.dispatch(self, hour: Hour) -> Schedule fails BadHour {
     missing_reserve_kw: max(hour.reserve_kw - room, 0),
   }
 
-  // The search isn't proved, so its answer is checked before anyone can act on it.
-  if schedule.supply_kw() != supply { panic("the schedule adds up to the supply") }
-  if schedule.outputs_kw.size != @generators.size or schedule.switched_off_kw.size != @loads.size {
-    panic("everyone has an output")
+  proof @cleared_keeps_limits(hour, schedule, needed, prices)
+  prove every other: Schedule {
+    if @is_rival(hour, other, schedule) { min(@reserve_in(hour, other), hour.reserve_kw) <= room }
+  } by {
+    @cleared_keeps_reserve(hour, schedule, needed, prices, other)
   }
 
   schedule
-}
-
-spec fn Fleet.accepts(self, hour: Hour) -> Bool {
-  @is_well_formed(hour)
-    and every at, generator in @generators { generator.can_run(previous_of(hour.previous_kw, at)) }
-}
-
-spec fn Fleet.is_well_formed(self, hour: Hour) -> Bool {
-  hour.demand_kw >= @loads.sum(load => load.kw)
-    and hour.reserve_kw >= 0
-    and ((hour.previous_kw?.size else @generators.size) == @generators.size)
-}
-
-// Whether a refusal says what's really wrong with the hour.
-spec fn Fleet.has_problem(self, hour: Hour, problem: BadHour) -> Bool {
-  match problem {
-    :demand_below_loads(kw) => kw == @loads.sum(load => load.kw) and hour.demand_kw < kw
-    :negative_reserve => hour.reserve_kw < 0
-    :wrong_previous_count(count) =>
-      count == @generators.size and (hour.previous_kw?.size else count) != count
-    :out_of_reach(name) => any at, generator in @generators {
-      generator.name == name and not generator.can_run(previous_of(hour.previous_kw, at))
-    }
-  }
 }
 
 fn Fleet.windows(self, hour: Hour) -> Windows fails BadHour {
@@ -215,9 +220,7 @@ fn Fleet.windows(self, hour: Hour) -> Windows fails BadHour {
   }
 
   for at, generator in @generators {
-    invariant every done in 0..at {
-      @generators[done].can_run(previous_of(hour.previous_kw, done))
-    }
+    invariant every done in 0..at { @generators[done].can_run(hour.previous_of(done)) }
 
     (low, high) = generator.window(hour.previous_kw.map(outputs => outputs[at]))
     if low > high { fail :out_of_reach(generator.name) }

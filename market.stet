@@ -3,7 +3,9 @@
 part balance, proofs/balance, proofs/market
 
 import sorted/numbers
-import ./bids as model { Bids, are_matched, bids_of, level_at, settled, spanning, spans }
+import ./bids as model {
+  Bids, are_matched, bids_of, level_at, listed_bids, settled, span_of, spanning, spans,
+}
 import ./costs { reach_of }
 import ./curves { Curves, dearest_of, key_bits, lanes, packing_key }
 import ./estimate { Trial }
@@ -13,7 +15,7 @@ import ./participants {
 import ./roster { Prices, Roster, entry_for }
 import ./search { Search, free_part, is_true }
 import ./sharing
-import ./sums { position_in }
+import ./sums { is_order, position_in }
 import ./windows {
   Band, Level, Levels, Limits, Ramp, Span, Sum, Window, Windows, kw_in, span_between,
 }
@@ -92,11 +94,6 @@ pub spec fn Market.has_windows(
     and every at, load in loads {
       windows.span(@lane_of(generators.size + at)) == span_between(0, load.kw, 0)
     }
-}
-
-pub spec fn span_of(generator: Generator, previous: Kw?) -> Span {
-  (low, high) = generator.window(previous)
-  span_between(low, high, generator.max_reserve_kw)
 }
 
 // Returns each lane's window for an hour, or none if a generator is out of reach.

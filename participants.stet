@@ -146,8 +146,11 @@ pub spec fn BadParticipant.is_among(self, generators: [Generator], loads: [Load]
 
 // Fails with the first flaw that it finds.
 pub fn validate(generators: [Generator], loads: [Load]) fails BadParticipant {
+  proved require generators.size + loads.size <= max_participants
   claim succeeds == are_valid(generators, loads)
   claim if fails BadParticipant(bad) { bad.is_among(generators, loads) }
+  claim never panics
+  claim terminates
 
   for generator in generators {
     if flaw_of(generator) is some(flaw) { fail BadParticipant { name: generator.name, flaw } }
@@ -178,12 +181,12 @@ fn flaw_of(generator: Generator) -> Flaw? {
 
   var length = 0, price: Price = -max_price, falls = false
   for at, segment in generator.curve {
-    invariant length == length_of(generator.curve[..at])
+    invariant length == min(length_of(generator.curve[..at]), terawatt)
     invariant price == if at == 0 { -max_price } else { generator.curve[at - 1].to }
     invariant falls == not never_falls(generator.curve[..at])
 
     falls |= (segment.from < price) | (segment.to < segment.from)
-    (length, price) = (length + segment.kw, segment.to)
+    (length, price) = (min(length + segment.kw, terawatt), segment.to)
   }
 
   if falls { :curve_falls } else if length < generator.max_kw { :curve_short } else { none }

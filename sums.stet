@@ -47,7 +47,8 @@ pub proof fn by_blocks(rows: [Levels], blocks: [Int], term: fn(Int) -> Int) {
   if rows.size > 0 {
     spec last = rows.size - 1
     by_blocks(rows[..last], blocks[..last], term)
-    by_index(rows[last], kw => kw, k => term(blocks[last] * lanes + k))
+    spec first = blocks[last] * lanes
+    by_index(rows[last], kw => kw, k => term(first + k))
   }
 }
 
@@ -102,4 +103,38 @@ proof fn by_first_picked(picked: [Size], end: Int, count: Int, term: fn(Int) -> 
       item => if position_in(picked, item) < end - 1 { term(item) } else { 0 },
     )
   }
+}
+
+// Whether the list has each number below its size, once.
+pub spec fn is_order(order: [Size]) -> Bool {
+  are_picked(order, order.size)
+    and every at in 0..order.size { position_in(order, at) < order.size }
+}
+
+// The lanes have the participants in this order, and then padding.
+pub proof fn reordered(
+  order: [Size],
+  padded: Int,
+  by_lane: fn(Int) -> Int,
+  by_participant: fn(Int) -> Int,
+) {
+  require is_order(order), order.size <= padded
+  require every lane, at in order { by_lane(lane) == by_participant(at) }
+  require every lane in order.size..padded { by_lane(lane) == 0 }
+  claim range_list(0, padded).sum(by_lane) == range_list(0, order.size).sum(by_participant)
+
+  without_padding(order.size, padded, by_lane)
+  by_index(order, at => by_participant(at), by_lane)
+  by_picked(order, order.size, by_participant)
+}
+
+// If the terms reach their bounds in all, each one does.
+pub proof fn all_at_bounds(count: Int, term: fn(Int) -> Int, bound: fn(Int) -> Int) {
+  require every at in 0..count { term(at) <= bound(at) }
+  claim range_list(0, count).sum(term) <= range_list(0, count).sum(bound)
+  claim if range_list(0, count).sum(term) == range_list(0, count).sum(bound) {
+    every at in 0..count { term(at) == bound(at) }
+  }
+
+  if count > 0 { all_at_bounds(count - 1, term, bound) }
 }

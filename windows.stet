@@ -225,7 +225,7 @@ pub type Windows {
 
   claim @most.all == @all().sum(window => window.width.sum())
   claim @most.free == @all().sum(window => window.free.sum())
-  claim @low_kw == lows_in(@all())
+  claim @low_kw == lows_in(@all()) and 0 <= @most.all <= max_total_kw
 
 pub fn Windows.block_count(self) -> Size { @standing.size }
 

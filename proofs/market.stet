@@ -2,12 +2,6 @@
 
 part of market
 
-// Whether the list has each number below its size, once.
-spec fn is_order(order: [Size]) -> Bool {
-  sums.are_picked(order, order.size)
-    and every at in 0..order.size { position_in(order, at) < order.size }
-}
-
 // Whether the lane has this generator's curve, limits and ramps, and its seat says so.
 spec fn has_generator(
   curves: Curves,
@@ -86,4 +80,63 @@ spec fn are_keys(keys: [u64], mask: u64, generators: [Generator]) -> Bool {
   every at, key in keys {
     key & mask == at and (key < 1 << 63) == is_ramped(generators, at)
   }
+}
+
+// What the market found by lane also holds of the participants, in the order of their lists.
+pub proof fn Market.balance_by_list(
+  self,
+  windows: Windows,
+  supply: Int,
+  wanted: Int,
+  balance: Balance,
+  generators: [Generator],
+  loads: [Load],
+  previous_kw: List<Kw>?,
+) {
+  require @serves(generators, loads), @has_windows(windows, generators, loads, previous_kw)
+  require @is_balanced(windows, supply, wanted, balance)
+
+  spec listed = listed_bids(generators, loads, previous_kw)
+  spec levels = listed.levels_of(balance.outputs.generators + balance.outputs.loads)
+  claim listed.are_valid()
+    and listed.low_kw() == windows.low_kw
+    and listed.most(:all) == windows.most.all
+  claim listed.are_cleared(
+    levels,
+    supply - windows.low_kw,
+    wanted,
+    balance.prices.free,
+    balance.prices.reserved,
+  )
+  claim balance.reserve_kw == listed.most(:reserved) - listed.used(levels)
+
+  spec (bids, by_lane) = (bids_of(@curves, windows), @levels_of(windows, balance.outputs))
+  prove every lane, at in @participant_by_lane {
+    bids.at(lane) == listed.at(at) and level_at(by_lane, lane) == level_at(levels, at)
+  } by {
+    prove lane == @lane_of(at)
+    prove has_participant(@curves, @limits, @seats, lane, at, generators, loads)
+    if at >= generators.size {
+      prove windows.span(@lane_of(generators.size + (at - generators.size)))
+        == span_between(0, loads[at - generators.size].kw, 0)
+    }
+
+    prove bids.at(lane) == listed.at(at)
+  }
+
+  prove every lane in @participant_by_lane.size..bids.size() {
+    bids.at(lane).span == Span {} and level_at(by_lane, lane) == 0
+  }
+
+  bids.reordered(
+    by_lane,
+    listed,
+    levels,
+    @participant_by_lane,
+    supply - windows.low_kw,
+    wanted,
+    balance.prices.free,
+    balance.prices.reserved,
+  )
+  model.most_is_known(@curves, windows)
 }
