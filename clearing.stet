@@ -278,3 +278,150 @@ pub proof fn Bids.least_used(self, levels: [Int]) {
     at => max(level_at(levels, at) - @at(at).span.free, 0),
   )
 }
+
+pub spec fn Bid.cost(self, level: Int) -> Int { costs.cost_of(@curve, @span.low + level) }
+
+pub spec fn Bid.price(self, level: Int) -> Int { costs.price_of(@curve, @span.low + level) }
+
+pub spec fn Bids.cost(self, levels: [Int]) -> Int {
+  range_list(0, @size()).sum(at => @at(at).cost(level_at(levels, at)))
+}
+
+pub spec fn Bids.are_in_order(self) -> Bool {
+  every at in 0..@size() { costs.is_in_order(@at(at).curve) }
+}
+
+// What a level costs, less what its kilowatts are worth at their bands' prices.
+spec fn Bid.net_cost(self, level: Int, free_price: Int, reserved_price: Int) -> Int {
+  opaque
+
+  @cost(level) - free_price * level + (free_price - reserved_price) * max(level - @span.free, 0)
+}
+
+proof fn Bid.next_kilowatt(self, level: Int, free_price: Int, reserved_price: Int) {
+  require @is_valid(), level > 0
+  claim @net_cost(level, free_price, reserved_price)
+      - @net_cost(level - 1, free_price, reserved_price)
+    == @price(level) - (if level <= @span.free { free_price } else { reserved_price })
+
+  unfold @net_cost(level, free_price, reserved_price)
+  unfold @net_cost(level - 1, free_price, reserved_price)
+  unfold costs.cost_of(@curve, @span.low + level)
+  cases level <= @span.free
+}
+
+// At the two prices, no bid would rather be at another level.
+proof fn Bid.level_is_best(self, level: Int, other: Int, free_price: Int, reserved_price: Int) {
+  require @is_valid(), costs.is_in_order(@curve), 0 <= other <= @span.width
+  require @clears(level, free_price, reserved_price)
+  decreases (other - level).abs()
+  claim @net_cost(level, free_price, reserved_price) <= @net_cost(other, free_price, reserved_price)
+
+  if other > level {
+    @level_is_best(level, other - 1, free_price, reserved_price)
+    @next_kilowatt(other, free_price, reserved_price)
+    costs.response_buys(@curve, @span.low + other, free_price - 1)
+    costs.response_buys(@curve, @span.low + other, reserved_price - 1)
+  }
+
+  if other < level {
+    @level_is_best(level, other + 1, free_price, reserved_price)
+    @next_kilowatt(other + 1, free_price, reserved_price)
+    costs.response_buys(@curve, @span.low + other + 1, free_price)
+    costs.response_buys(@curve, @span.low + other + 1, reserved_price)
+  }
+}
+
+proof fn Bids.net_costs_add_up(
+  self,
+  levels: [Int],
+  count: Int,
+  free_price: Int,
+  reserved_price: Int,
+) {
+  require count >= 0
+
+  spec all = range_list(0, count)
+  claim all.sum(at => @at(at).net_cost(level_at(levels, at), free_price, reserved_price))
+    == all.sum(at => @at(at).cost(level_at(levels, at)))
+      - free_price * all.sum(at => level_at(levels, at))
+      + (free_price - reserved_price) * all.sum(
+        at => max(level_at(levels, at) - @at(at).span.free, 0)
+      )
+
+  if count > 0 {
+    @net_costs_add_up(levels, count - 1, free_price, reserved_price)
+    unfold @at(count - 1).net_cost(level_at(levels, count - 1), free_price, reserved_price)
+  }
+}
+
+// No other levels are cheaper, if they give as much and keep to the ration.
+pub proof fn Bids.cleared_are_cheapest(
+  self,
+  levels: [Int],
+  other: [Int],
+  needed: Int,
+  wanted: Int,
+  free_price: Int,
+  reserved_price: Int,
+) {
+  require @are_valid(),
+    @are_in_order(),
+    @are_cleared(levels, needed, wanted, free_price, reserved_price)
+  require @are_in_spans(other), @total(other) == needed, @used(other) <= @ration(needed, wanted)
+  claim @cost(levels) <= @cost(other)
+
+  unfold @are_cleared(levels, needed, wanted, free_price, reserved_price)
+  prove every at in 0..@size() {
+    @at(at).net_cost(level_at(levels, at), free_price, reserved_price)
+      <= @at(at).net_cost(level_at(other, at), free_price, reserved_price)
+  } by {
+    @at(at).level_is_best(level_at(levels, at), level_at(other, at), free_price, reserved_price)
+  }
+
+  sum_le(
+    range_list(0, @size()),
+    at => @at(at).net_cost(level_at(levels, at), free_price, reserved_price),
+    at => @at(at).net_cost(level_at(other, at), free_price, reserved_price),
+  )
+  @net_costs_add_up(levels, @size(), free_price, reserved_price)
+  @net_costs_add_up(other, @size(), free_price, reserved_price)
+  if reserved_price < free_price {
+    mul_monotonic(@used(other), @used(levels), free_price - reserved_price)
+  }
+}
+
+// The free price is that of the dearest kilowatt above the lows.
+pub proof fn Bids.cleared_have_price(
+  self,
+  levels: [Int],
+  needed: Int,
+  wanted: Int,
+  free_price: Int,
+  reserved_price: Int,
+) {
+  require @are_valid(),
+    @are_in_order(),
+    @are_cleared(levels, needed, wanted, free_price, reserved_price)
+  claim every at in 0..@size() {
+    level_at(levels, at) == 0 or (needed > 0 and @at(at).price(level_at(levels, at)) <= free_price)
+  }
+
+  claim needed == 0 or any at in 0..@size() {
+    level_at(levels, at) > 0 and @at(at).price(level_at(levels, at)) == free_price
+  }
+
+  unfold @are_cleared(levels, needed, wanted, free_price, reserved_price)
+  sums.all_at_bounds(@size(), _ => 0, at => level_at(levels, at))
+  prove every at in 0..@size() {
+    spec (bid, level) = (@at(at), level_at(levels, at))
+    level == 0
+      or (bid.price(level) <= free_price
+        and (level <= bid.level(free_price - 1) or bid.price(level) == free_price))
+  } by {
+    if level_at(levels, at) > 0 {
+      costs.response_buys(@at(at).curve, @at(at).span.low + level_at(levels, at), free_price)
+      costs.response_buys(@at(at).curve, @at(at).span.low + level_at(levels, at), free_price - 1)
+    }
+  }
+}

@@ -2,6 +2,24 @@
 
 import ./participants { Segment, length_of, max_price, never_falls, terawatt }
 
+// The price of a curve's `kw`th kilowatt, as README.md defines it.
+pub spec fn price_of(curve: [Segment], kw: Int) -> Int {
+  opaque
+
+  last = curve.last() else return max_price
+  before = curve[..curve.size - 1]
+  k = kw - length_of(before)
+  if k <= 0 or last.kw == 0 { return price_of(before, kw) }
+  last.from + ((last.to - last.from) * k).ceil_div(last.kw)
+}
+
+// What a curve's first `kw` kilowatts cost.
+pub spec fn cost_of(curve: [Segment], kw: Int) -> Int {
+  opaque
+
+  if kw <= 0 { 0 } else { cost_of(curve, kw - 1) + price_of(curve, kw) }
+}
+
 // The kilowatts of a segment that cost no more than `price`.
 pub spec fn bought_of(segment: Segment, price: Int) -> Int {
   opaque
@@ -93,4 +111,53 @@ pub proof fn nothing_is_below(curve: [Segment], price: Int) {
 
   buys_none_after(curve, 0, price)
   unfold response(curve, price)
+}
+
+proof fn segment_buys(segment: Segment, k: Int, price: Int) {
+  require segment.from <= segment.to, 0 < k <= segment.kw
+
+  spec rise = ((segment.to - segment.from) * k).ceil_div(segment.kw)
+  claim (segment.from + rise <= price) == (k <= bought_of(segment, price))
+
+  spec span = segment.to - segment.from
+  prove (rise <= price - segment.from) == (span * k <= segment.kw * (price - segment.from))
+  mul_monotonic(k, segment.kw, span)
+  unfold bought_of(segment, price)
+  cases price >= segment.to, price <= segment.from
+}
+
+proof fn curve_buys(curve: [Segment], kw: Int, price: Int) {
+  require is_in_order(curve), 0 < kw <= length_of(curve)
+  claim (price_of(curve, kw) <= price) == (kw <= bought(curve, price))
+
+  spec at = curve.size - 1
+  spec (before, last) = (curve[..at], curve[at])
+  unfold price_of(curve, kw)
+  unfold is_in_order(curve)
+  prove bought(before, price) <= length_of(before)
+  if last.from <= price { buys_all_before(curve, at, price) }
+  if kw <= length_of(before) {
+    curve_buys(before, kw, price)
+  } else {
+    segment_buys(last, kw - length_of(before), price)
+  }
+}
+
+// A price buys a kilowatt just if that kilowatt costs no more.
+pub proof fn response_buys(curve: [Segment], kw: Int, price: Int) {
+  require is_in_order(curve), 0 < kw <= reach_of(curve)
+  claim (price_of(curve, kw) <= price) == (kw <= response(curve, price))
+
+  curve_buys(curve, kw, price)
+  unfold response(curve, price)
+}
+
+pub proof fn flat_costs(segment: Segment, kw: Int) {
+  require segment.from == segment.to, 0 <= kw <= segment.kw
+  claim cost_of([segment], kw) == kw * segment.from
+  claim kw == 0 or price_of([segment], kw) == segment.from
+
+  unfold cost_of([segment], kw)
+  unfold price_of([segment], kw)
+  if kw > 0 { flat_costs(segment, kw - 1) }
 }

@@ -9,6 +9,7 @@ part rules, proofs/dispatch
 
 import cpu/simd512
 import ./bids as model { Bids, level_at, listed_bids, span_of }
+import ./costs
 import ./market { Market, Names }
 import ./participants
 import ./roster { Prices }
@@ -166,6 +167,18 @@ pub fn Fleet.dispatch(self, hour: Hour) -> Schedule fails BadHour {
     }
   }
 
+  // No schedule that keeps the same rules is cheaper, and the price is the dearest that was paid.
+  claim if succeeds {
+    every other: Schedule {
+      if @is_rival(hour, other, result)
+          and @reserve_in(hour, other) >= hour.reserve_kw - result.missing_reserve_kw {
+        @cost_of(result) <= @cost_of(other)
+      }
+    }
+  }
+
+  claim if succeeds { @has_true_price(hour, result) }
+
   if hour.demand_kw < @flexible_kw { fail :demand_below_loads(@flexible_kw) }
   if hour.reserve_kw < 0 { fail :negative_reserve }
   if hour.previous_kw is some(previous) and previous.size != @generators.size {
@@ -201,6 +214,15 @@ pub fn Fleet.dispatch(self, hour: Hour) -> Schedule fails BadHour {
     @cleared_keeps_reserve(hour, schedule, needed, prices, other)
   }
 
+  prove every other: Schedule {
+    if @is_rival(hour, other, schedule) and @reserve_in(hour, other) >= min(hour.reserve_kw, room) {
+      @cost_of(schedule) <= @cost_of(other)
+    }
+  } by {
+    @cleared_is_cheapest(hour, schedule, needed, prices, other)
+  }
+
+  proof @cleared_has_price(hour, schedule, needed, prices)
   schedule
 }
 

@@ -73,3 +73,36 @@ spec fn Fleet.reserve_in(self, hour: Hour, schedule: Schedule) -> Int {
 spec fn Fleet.is_rival(self, hour: Hour, other: Schedule, schedule: Schedule) -> Bool {
   @allows(hour, other) and other.total_kw() == schedule.total_kw()
 }
+
+// What the generators' outputs cost along their curves, and what the loads ask for switching off.
+spec fn Fleet.cost_of(self, schedule: Schedule) -> Int {
+  range_list(0, @generators.size)
+      .sum(at => costs.cost_of(@generators[at].curve, schedule.outputs_kw.get(at) else 0))
+    + range_list(0, @loads.size)
+      .sum(at => (schedule.switched_off_kw.get(at) else 0) * @loads[at].price)
+}
+
+// The price of a participant's last kilowatt, or none if it's at its lowest. The loads are numbered
+// after the generators.
+spec fn Fleet.price_called(self, hour: Hour, schedule: Schedule, at: Int) -> Int? {
+  if @generators.get(at) is some(generator) {
+    kw = schedule.outputs_kw.get(at) else 0
+    return if generator.allows(kw - 1, hour.previous_of(at)) {
+      costs.price_of(generator.curve, kw)
+    } else {
+      none
+    }
+  }
+
+  load = @loads.get(at - @generators.size) else return none
+  if (schedule.switched_off_kw.get(at - @generators.size) else 0) > 0 { load.price } else { none }
+}
+
+// Whether the price is that of the dearest kilowatt that was called on, and none if none was.
+spec fn Fleet.has_true_price(self, hour: Hour, schedule: Schedule) -> Bool {
+  count = @generators.size + @loads.size
+  price = schedule.price
+    else return every at in 0..count { @price_called(hour, schedule, at) is none }
+  (every at in 0..count { (@price_called(hour, schedule, at) else price) <= price })
+    and any at in 0..count { @price_called(hour, schedule, at) == price }
+}

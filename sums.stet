@@ -138,3 +138,11 @@ pub proof fn all_at_bounds(count: Int, term: fn(Int) -> Int, bound: fn(Int) -> I
 
   if count > 0 { all_at_bounds(count - 1, term, bound) }
 }
+
+pub proof fn in_two_parts(first: Int, second: Int, term: fn(Int) -> Int) {
+  require first >= 0, second >= 0
+  claim range_list(0, first + second).sum(term)
+    == range_list(0, first).sum(term) + range_list(0, second).sum(at => term(first + at))
+
+  if second > 0 { in_two_parts(first, second - 1, term) }
+}

@@ -150,3 +150,105 @@ proof fn Fleet.cleared_keeps_reserve(
     prices.reserved,
   )
 }
+
+proof fn Fleet.curves_are_in_order(self, hour: Hour) {
+  claim @bids(hour).are_in_order()
+
+  @market.generators_are_valid(@generators, @loads)
+  prove every at in 0..@bids(hour).size() { costs.is_in_order(@bids(hour).at(at).curve) } by {
+    costs.never_falling_is_in_order(@bids(hour).at(at).curve)
+  }
+}
+
+proof fn Fleet.read_cost(self, hour: Hour, schedule: Schedule) {
+  require @allows(hour, schedule)
+
+  spec (bids, levels) = (@bids(hour), @levels(hour, schedule))
+  claim @cost_of(schedule) == bids.cost(levels)
+
+  @read_levels(hour, schedule)
+  prove every at, load in @loads {
+    bids.at(@generators.size + at).cost(level_at(levels, @generators.size + at))
+      == schedule.switched_off_kw[at] * load.price
+  } by {
+    costs.flat_costs(load.offer(), schedule.switched_off_kw[at])
+  }
+
+  sums.in_two_parts(@generators.size, @loads.size, at => bids.at(at).cost(level_at(levels, at)))
+}
+
+proof fn Fleet.cleared_is_cheapest(
+  self,
+  hour: Hour,
+  schedule: Schedule,
+  needed: Int,
+  prices: Prices,
+  other: Schedule,
+) {
+  require @is_cleared(hour, schedule, needed, prices), @is_rival(hour, other, schedule)
+  require @reserve_in(hour, other) >= min(hour.reserve_kw, @reserve_in(hour, schedule))
+  claim @cost_of(schedule) <= @cost_of(other)
+
+  spec (bids, levels) = (@bids(hour), @levels(hour, schedule))
+  @cleared_keeps_limits(hour, schedule, needed, prices)
+  @limits_are_spans(hour, other)
+  @read_totals(hour, other)
+  @curves_are_in_order(hour)
+  unfold bids.are_cleared(levels, needed, hour.reserve_kw, prices.free, prices.reserved)
+  bids.cleared_are_cheapest(
+    levels,
+    @levels(hour, other),
+    needed,
+    hour.reserve_kw,
+    prices.free,
+    prices.reserved,
+  )
+  @read_cost(hour, schedule)
+  @read_cost(hour, other)
+}
+
+proof fn Fleet.cleared_has_price(
+  self,
+  hour: Hour,
+  schedule: Schedule,
+  needed: Int,
+  prices: Prices,
+) {
+  require @is_cleared(hour, schedule, needed, prices)
+  require if schedule.price is some(price) {
+    needed > 0 and price == prices.free
+  } else {
+    needed == 0
+  }
+
+  claim @has_true_price(hour, schedule)
+
+  spec (bids, levels) = (@bids(hour), @levels(hour, schedule))
+  @cleared_keeps_limits(hour, schedule, needed, prices)
+  @curves_are_in_order(hour)
+  bids.cleared_have_price(levels, needed, hour.reserve_kw, prices.free, prices.reserved)
+  prove every at in 0..bids.size() {
+    @price_called(hour, schedule, at)
+      == if level_at(levels, at) == 0 {
+        none
+      } else {
+        some(bids.at(at).price(level_at(levels, at)))
+      }
+  } by {
+    @read_price(hour, schedule, at)
+  }
+}
+
+proof fn Fleet.read_price(self, hour: Hour, schedule: Schedule, at: Int) {
+  require @allows(hour, schedule), 0 <= at < @generators.size + @loads.size
+
+  spec level = level_at(@levels(hour, schedule), at)
+  claim @price_called(hour, schedule, at)
+    == if level == 0 { none } else { some(@bids(hour).at(at).price(level)) }
+
+  @read_levels(hour, schedule)
+  spec load = at - @generators.size
+  if load >= 0 {
+    costs.flat_costs(@loads[load].offer(), schedule.switched_off_kw[load])
+  }
+}

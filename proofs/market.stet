@@ -140,3 +140,10 @@ pub proof fn Market.balance_by_list(
   )
   model.most_is_known(@curves, windows)
 }
+
+pub proof fn Market.generators_are_valid(self, generators: [Generator], loads: [Load]) {
+  require @serves(generators, loads)
+  claim every at, generator in generators { generator.is_valid() } by {
+    prove @participant_by_lane[@lane_of(at)] == at
+  }
+}
