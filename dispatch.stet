@@ -53,6 +53,8 @@ pub data Schedule {
 }
 
 pub simd fn Schedule.supply_kw(self) -> Int {
+  claim result == @outputs_kw.sum() + @switched_off_kw.sum()
+
   simd512.enable()
   @outputs_kw.sum() + @switched_off_kw.sum()
 }

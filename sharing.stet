@@ -8,6 +8,17 @@ import ./losses as ranking { Loss }
 import ./participants { max_total_kw, terawatt }
 import ./windows { Level, Levels, Sum, kw_in }
 
+// How far the share at `place` is above its exact proportion, times the total of the offers.
+spec fn excess(amount: Int, offers: [Levels], shares: [Levels], place: Int) -> Int {
+  opaque
+
+  kw_at(shares, place) * kw_in(offers) - kw_at(offers, place) * amount
+}
+
+spec fn kw_at(rows: [Levels], place: Int) -> Int {
+  if 0 <= place < rows.size * lanes { rows[place / lanes][place % lanes] } else { 0 }
+}
+
 // Divides `amount` in proportion to the offers, rounding down. The kilowatts that this leaves go
 // one each to those who lost the largest fractions. Among equal fractions they go to the first
 // names. `name_at` is given the place of an offer, counted in lanes from the start of `offers`.
@@ -25,6 +36,13 @@ pub fn share(amount: Int, offers: [Levels], name_at: fn(Size) -> Str) -> List<Le
     }
   }
 
+  // No share is rounded up while one with a larger fraction is rounded down.
+  claim every up in 0..offers.size * lanes {
+    every down in 0..offers.size * lanes {
+      excess(amount, offers, result, up) - excess(amount, offers, result, down) <= kw_in(offers)
+    }
+  }
+
   ratio = Ratio(amount, total_of(offers))
   var rounded = round_down(ratio, offers)
   if rounded.left > 0 {
@@ -33,32 +51,26 @@ pub fn share(amount: Int, offers: [Levels], name_at: fn(Size) -> Str) -> List<Le
     spec unnamed = close
     for at in 0..close.size {
       invariant close.size == unnamed.size
-      invariant every i, loss in close { loss.place == unnamed[i].place }
+      invariant every i, loss in close {
+        loss.place == unnamed[i].place and loss.remainder == unnamed[i].remainder
+      }
 
       close[at].name = name_at(close[at].place)
     }
 
-    spec in_place_order = close
-    prove every at, loss in close {
-      ratio.owes(offers, rounded.shares, unnamed[at].place)
-        and ratio.owes(offers, rounded.shares, loss.place)
-    }
+    proof naming_keeps_waiting(ratio, offers, rounded.shares, unnamed, close)
+    rounded.repay_close_losses(edit close, proof_only(ratio), proof_only(offers))
+  }
 
-    ranking.put_first(edit close, rounded.left)
-    proof permutation_distinct(close, in_place_order, loss => loss.place)
-    proof permutation_has_same_items(close, in_place_order)
-    prove every loss in close { ratio.owes(offers, rounded.shares, loss.place) }
-    for at, loss in close[..rounded.left] {
-      invariant ratio.rounds(offers, rounded.shares)
-      invariant kw_in(rounded.shares) == amount - rounded.left + at
-      invariant every later in at..close.size {
-        ratio.owes(offers, rounded.shares, close[later].place)
-      }
-
-      spec row = rounded.shares[loss.place / lanes]
-      rounded.shares[loss.place / lanes][loss.place % lanes] += 1
-      prove rounded.shares[loss.place / lanes].sum() == row.sum() + 1
+  prove ratio.ranks(offers, rounded.shares)
+  prove every up in 0..offers.size * lanes {
+    every down in 0..offers.size * lanes {
+      excess(amount, offers, rounded.shares, up) - excess(amount, offers, rounded.shares, down)
+        <= ratio.total
     }
+  } by {
+    read_excess(ratio, offers, rounded.shares, up)
+    read_excess(ratio, offers, rounded.shares, down)
   }
 
   prove every at, row in offers {
@@ -186,8 +198,7 @@ simd fn Rounded.repay_clear_losses(edit self, ratio: Ratio, offers: [Levels]) ->
   proved require ratio.rounds_down(offers, offers.size, @shares, @losses)
   proved require offers.size <= max_blocks and 0 < @left < ratio.count_reaching(offers, 0)
   claim ratio.rounds(offers, @shares) and kw_in(@shares) + @left == kw_in(old @shares) + old @left
-  claim 0 <= @left < result.size and result.all_distinct(loss => loss.place)
-  claim every loss in result { ratio.owes(offers, @shares, loss.place) }
+  claim 0 <= @left < result.size and ratio.are_waiting(offers, @shares, result)
   claim never panics
 
   // At most `left` losses reach `high`, and more than that reach `low`.
@@ -231,7 +242,7 @@ simd fn Rounded.repay_clear_losses(edit self, ratio: Ratio, offers: [Levels]) ->
     invariant kw_in(@shares) == kw_in(old @shares) + ratio.count_reaching(offers[..at], high)
     invariant close.size
       == ratio.count_reaching(offers[..at], low) - ratio.count_reaching(offers[..at], high)
-    invariant ratio.are_close(offers, close, at * lanes, high)
+    invariant ratio.are_close(offers, close, at * lanes, low, high)
 
     proof reaching_in_row(ratio, offers[at], row, high)
     var kw = @shares[at]
@@ -246,8 +257,40 @@ simd fn Rounded.repay_clear_losses(edit self, ratio: Ratio, offers: [Levels]) ->
     add_close(edit close, ratio, offers, at, row, low, high)
   }
 
+  proof close_are_waiting(ratio, offers, @shares, close, low, high)
   @left -= reach_high
   close
+}
+
+// Gives the kilowatts that are still left to the first of the close losses.
+fn Rounded.repay_close_losses(
+  edit self,
+  edit close: [Loss],
+  ratio: ProofOnly<Ratio>,
+  offers: ProofOnly<List<Levels>>,
+) {
+  proved require 0 <= @left <= close.size
+  proved require ratio.rounds(offers, @shares) and ratio.are_waiting(offers, @shares, close)
+  claim ratio.rounds(offers, @shares) and ratio.ranks(offers, @shares)
+  claim kw_in(@shares) == kw_in(old @shares) + old @left
+  claim never panics
+
+  ranking.put_first(edit close, @left)
+  proof ranking_keeps_waiting(ratio, offers, @shares, old close, close)
+  proof unfold ratio.are_waiting(offers, @shares, close)
+  for at, loss in close[..@left] {
+    invariant ratio.rounds(offers, @shares) and kw_in(@shares) == kw_in(old @shares) + at
+    invariant every i, each in close { ratio.is_up(offers, @shares, each.place) == (i < at) }
+    invariant every place in 0..offers.size * lanes {
+      is_listed(close, place) or kw_at(@shares, place) == kw_at(old @shares, place)
+    }
+
+    spec row = @shares[loss.place / lanes]
+    @shares[loss.place / lanes][loss.place % lanes] += 1
+    prove @shares[loss.place / lanes].sum() == row.sum() + 1
+  }
+
+  proof repaid_are_ranked(ratio, offers, old @shares, @shares, close, @left)
 }
 
 inline fn count_at_least(row: Row, mark: u32) -> Int {
@@ -269,8 +312,8 @@ inline fn add_close(
 ) {
   proved require at < offers.size <= max_blocks and low < high
   proved require every k in 0..lanes { losses[k] == ratio.loss(offers[at][k]) }
-  proved require ratio.are_close(offers, close, at * lanes, high)
-  claim ratio.are_close(offers, close, at * lanes + lanes, high)
+  proved require ratio.are_close(offers, close, at * lanes, low, high)
+  claim ratio.are_close(offers, close, at * lanes + lanes, low, high)
   claim close.size
     == old close.size + ratio.count_in_row(offers[at], low) - ratio.count_in_row(offers[at], high)
   claim never panics
@@ -283,7 +326,7 @@ inline fn add_close(
       has_bit(undecided, k) == (from <= k < lanes and low <= losses[k] < high)
     }
 
-    invariant ratio.are_close(offers, close, at * lanes + from, high)
+    invariant ratio.are_close(offers, close, at * lanes + from, low, high)
     invariant close.size
       == old close.size
         + ratio.count_in_row(offers[at][..from], low)

@@ -108,25 +108,186 @@ spec fn Ratio.rounds(self, offers: [Levels], shares: [Levels]) -> Bool {
   }
 }
 
-// Whether the offer at `place` lost something, and hasn't been repaid.
-spec fn Ratio.owes(self, offers: [Levels], shares: [Levels], place: Int) -> Bool {
-  (at, k) = (place / lanes, place % lanes)
-  0 <= place
-    and at < offers.size
-    and at < shares.size
-    and @remainder(offers[at][k]) > 0
-    and shares[at][k] == @quotient(offers[at][k])
+spec fn Ratio.lost_at(self, offers: [Levels], place: Int) -> Int {
+  @remainder(kw_at(offers, place))
 }
 
-// Whether these losses are in order of place, all before `end`, and too small to reach `high`.
-spec fn Ratio.are_close(self, offers: [Levels], close: [Loss], end: Int, high: Int) -> Bool {
-  (every loss in close {
-    (at, k) = (loss.place / lanes, loss.place % lanes)
-    loss.place < end
-      and at < offers.size
-      and @remainder(offers[at][k]) > 0
-      and @loss(offers[at][k]) < high
-  }) and close.all_distinct(loss => loss.place)
+spec fn Ratio.is_up(self, offers: [Levels], shares: [Levels], place: Int) -> Bool {
+  kw_at(shares, place) > @quotient(kw_at(offers, place))
+}
+
+spec fn is_listed(close: [Loss], place: Int) -> Bool {
+  any loss in close { loss.place == place }
+}
+
+// Whether each offer that's rounded up lost at least as much as each one that isn't.
+spec fn Ratio.ranks(self, offers: [Levels], shares: [Levels]) -> Bool {
+  every up in 0..offers.size * lanes {
+    every down in 0..offers.size * lanes {
+      not @is_up(offers, shares, up)
+        or @is_up(offers, shares, down)
+        or @lost_at(offers, up) >= @lost_at(offers, down)
+    }
+  }
+}
+
+// Whether these are all the losses before `end` that reach `low` and not `high`, once each.
+spec fn Ratio.are_close(
+  self,
+  offers: [Levels],
+  close: [Loss],
+  end: Int,
+  low: Int,
+  high: Int,
+) -> Bool {
+  close.all_distinct(loss => loss.place)
+    and (every loss in close {
+      loss.place < end
+        and loss.remainder == @lost_at(offers, loss.place)
+        and @is_close(kw_at(offers, loss.place), low, high)
+    })
+    and every place in 0..end {
+      not @is_close(kw_at(offers, place), low, high) or is_listed(close, place)
+    }
+}
+
+spec fn Ratio.is_close(self, kw: Int, low: Int, high: Int) -> Bool {
+  @reaches(kw, low) and @loss(kw) < high
+}
+
+// Whether these are the largest of the losses that haven't been repaid.
+spec fn Ratio.are_waiting(self, offers: [Levels], shares: [Levels], close: [Loss]) -> Bool {
+  opaque
+
+  @ranks(offers, shares) and close.all_distinct(loss => loss.place) and every loss in close {
+    @is_waiting(offers, shares, loss) and every place in 0..offers.size * lanes {
+      @is_up(offers, shares, place)
+        or is_listed(close, place)
+        or @lost_at(offers, place) <= loss.remainder
+    }
+  }
+}
+
+spec fn Ratio.is_waiting(self, offers: [Levels], shares: [Levels], loss: Loss) -> Bool {
+  loss.place < offers.size * lanes
+    and loss.remainder == @lost_at(offers, loss.place)
+    and loss.remainder > 0
+    and not @is_up(offers, shares, loss.place)
+}
+
+proof fn losses_are_in_order(ratio: Ratio, a: Int, b: Int) {
+  require a >= 0, b >= 0
+  claim ratio.loss(a) >= ratio.loss(b) or ratio.remainder(a) < ratio.remainder(b)
+
+  unfold ratio.loss(a)
+  unfold ratio.loss(b)
+}
+
+proof fn close_are_waiting(
+  ratio: Ratio,
+  offers: [Levels],
+  shares: [Levels],
+  close: [Loss],
+  low: Int,
+  high: Int,
+) {
+  require ratio.are_close(offers, close, offers.size * lanes, low, high), shares.size == offers.size
+  require every at, row in offers {
+    every k in 0..lanes {
+      shares[at][k] == ratio.quotient(row[k]) + Int(ratio.reaches(row[k], high))
+    }
+  }
+
+  claim ratio.are_waiting(offers, shares, close)
+
+  prove every place in 0..offers.size * lanes {
+    ratio.is_up(offers, shares, place) == ratio.reaches(kw_at(offers, place), high)
+  }
+
+  prove every a in 0..offers.size * lanes {
+    every b in 0..offers.size * lanes {
+      ratio.loss(kw_at(offers, a)) >= ratio.loss(kw_at(offers, b))
+        or ratio.lost_at(offers, a) < ratio.lost_at(offers, b)
+    }
+  } by {
+    losses_are_in_order(ratio, kw_at(offers, a), kw_at(offers, b))
+  }
+
+  unfold ratio.are_waiting(offers, shares, close)
+}
+
+proof fn naming_keeps_waiting(
+  ratio: Ratio,
+  offers: [Levels],
+  shares: [Levels],
+  close: [Loss],
+  named: [Loss],
+) {
+  require ratio.are_waiting(offers, shares, close), named.size == close.size
+  require every at, loss in named {
+    loss.place == close[at].place and loss.remainder == close[at].remainder
+  }
+
+  claim ratio.are_waiting(offers, shares, named)
+
+  prove every at, loss in close {
+    named[at].place == loss.place and is_listed(named, loss.place)
+  }
+
+  unfold ratio.are_waiting(offers, shares, close)
+  unfold ratio.are_waiting(offers, shares, named)
+}
+
+proof fn ranking_keeps_waiting(
+  ratio: Ratio,
+  offers: [Levels],
+  shares: [Levels],
+  close: [Loss],
+  ranked: [Loss],
+) {
+  require ratio.are_waiting(offers, shares, close), is_permutation(ranked, close)
+  claim ratio.are_waiting(offers, shares, ranked)
+
+  permutation_distinct(ranked, close, loss => loss.place)
+  permutation_has_same_items(ranked, close)
+  prove every loss in close { is_listed(ranked, loss.place) }
+  unfold ratio.are_waiting(offers, shares, close)
+  unfold ratio.are_waiting(offers, shares, ranked)
+}
+
+proof fn repaid_are_ranked(
+  ratio: Ratio,
+  offers: [Levels],
+  before: [Levels],
+  after: [Levels],
+  close: [Loss],
+  count: Int,
+) {
+  require ratio.are_waiting(offers, before, close), ranking.is_split(close, count)
+  require every at, loss in close { ratio.is_up(offers, after, loss.place) == (at < count) }
+  require every place in 0..offers.size * lanes {
+    is_listed(close, place) or kw_at(after, place) == kw_at(before, place)
+  }
+
+  claim ratio.ranks(offers, after)
+
+  unfold ratio.are_waiting(offers, before, close)
+}
+
+proof fn read_excess(ratio: Ratio, offers: [Levels], shares: [Levels], place: Int) {
+  require ratio.rounds(offers, shares),
+    ratio.total == kw_in(offers),
+    0 <= place < offers.size * lanes
+  claim excess(ratio.amount, offers, shares, place)
+    == (if ratio.is_up(offers, shares, place) { ratio.total } else { 0 })
+      - ratio.lost_at(offers, place)
+  claim 0 <= ratio.lost_at(offers, place) < ratio.total
+
+  divides(ratio, kw_at(offers, place))
+  unfold excess(ratio.amount, offers, shares, place)
+  prove kw_at(shares, place)
+    == ratio.quotient(kw_at(offers, place)) + Int(ratio.is_up(offers, shares, place))
+  cases ratio.is_up(offers, shares, place)
 }
 
 proof fn reaching_in_row(ratio: Ratio, row: Levels, losses: Row, mark: Int) {
