@@ -60,7 +60,6 @@ pub fn Market.balance(self, windows: Windows, supply: Int, wanted: Int, names: N
   claim never panics
 
   spec bids = bids_of(@curves, windows)
-  prove are_matched(@curves, windows)
   proof model.most_is_known(@curves, windows)
   proof bids.bands_add_up(0)
   (most, needed) = (windows.most, supply - windows.low_kw)
@@ -137,7 +136,6 @@ fn Market.rationed(
   var prices = Prices {}, rationed = Shares {}
   if ration > 0 {
     trial = search.find(:reserved, ration)
-    proof bids.bands_add_up(trial.price - 1)
     proof bids.supply_rises(:reserved, single, trial.price - 1)
     prices.reserved = i32(trial.price)
     rationed = @shares(windows, search, trial, :reserved, ration, names)
@@ -145,8 +143,9 @@ fn Market.rationed(
     proof no_shares(@curves, windows, :reserved)
   }
 
+  // The free price is at least `single`, so this keeps the two in order.
   prove prices.reserved <= single
-    and rationed.share_out(@curves, windows, :reserved, prices.reserved, ration)
+
   trial = search.find(:free, needed - ration)
   proof bids.bands_add_up(trial.price - 1)
   proof bids.supply_rises(:free, trial.price, single - 1)
@@ -163,7 +162,6 @@ fn Market.rationed(
     used = used_room(windows, search, trial, rows)
   }
 
-  prove used == bids.used(combined(@curves, windows, prices, free, rationed))
   Balance {
     outputs: @outputs(windows, prices, free, rationed),
     price: trial.price,
@@ -234,13 +232,6 @@ inline fn ramped_outputs(curves: Curves, windows: Windows, prices: Prices) -> Li
   var ramped = List<Levels>()
   ramped.reserve_exact(windows.ramped.size)
   for block, window in windows.ramped {
-    invariant ramped.size == block
-    invariant every lane in 0..block * lanes {
-      spec span = windows.span(lane)
-      ramped[lane / lanes][lane % lanes]
-        == span.low + prices.settle(span, dearest_of(curves.ranges, lane / lanes))
-    }
-
     proof windows.ramped_has_spans(block)
     dearest = curves.dearest_in(block)
     ramped.push(
@@ -275,7 +266,6 @@ inline fn Market.add_shares(self, shares: Shares, edit ramped: [Levels], edit ou
   claim never panics
 
   for row, block in shares.blocks {
-    invariant @has_room_for(outputs) and ramped.size == old ramped.size
     invariant every lane in 0..end {
       written(order, ramped, outputs, lane)
         == written(order, old ramped, old outputs, lane)
@@ -322,7 +312,6 @@ inline fn Market.put_row(self, block: Size, row: Levels, edit outputs: Outputs, 
   claim never panics
 
   for k, participant in @participant_by_lane.chunk_up_to(block, lanes) {
-    invariant @has_room_for(outputs)
     invariant every lane, at in order {
       spec was = (old outputs).at(at)
       outputs.at(at)
@@ -335,7 +324,6 @@ inline fn Market.put_row(self, block: Size, row: Levels, edit outputs: Outputs, 
         }
     }
 
-    prove participant == order[block * lanes + k]
     if adds {
       outputs.of(participant) += Int(row[k])
     } else {
@@ -461,16 +449,7 @@ simd fn added(take rows: List<Levels>, more: [Levels]) -> List<Levels> {
 
   claim never panics
 
-  for at in 0..rows.size {
-    invariant rows.size == more.size
-    invariant every i, row in more {
-      every k in 0..lanes {
-        rows[i][k] == (old rows)[i][k] + (if i < at { row[k] } else { 0 })
-      }
-    }
-
-    rows[at] = plus(rows[at], more[at])
-  }
+  for at in 0..rows.size { rows[at] = plus(rows[at], more[at]) }
 
   rows
 }

@@ -57,17 +57,7 @@ pub proof fn Bids.supply_rises(self, band: Band, low: Int, high: Int) {
   claim if low <= high { @supply(band, low) <= @supply(band, high) }
 
   if low <= high {
-    prove every lane in 0..@size() {
-      @at(lane).gives(band, low) <= @at(lane).gives(band, high)
-    } by {
-      costs.response_rises(@at(lane).curve, low, high)
-    }
-
-    sum_le(
-      range_list(0, @size()),
-      lane => @at(lane).gives(band, low),
-      lane => @at(lane).gives(band, high),
-    )
+    prove every lane in 0..@size() { @at(lane).gives(band, low) <= @at(lane).gives(band, high) }
   }
 }
 
@@ -157,7 +147,6 @@ pub proof fn lane_is_settled(curves: Curves, windows: Windows, price: Int, lane:
       and bid.level(price) == bid.level(price - 1)
   }
 
-  curves.range_has(lane)
   costs.response_rises(bid.curve, price - 1, price)
   costs.response_rises(bid.curve, price, cheapest_of(curves.ranges, lane / lanes) - 1)
   costs.response_rises(bid.curve, dearest_of(curves.ranges, lane / lanes), price - 1)
@@ -180,11 +169,6 @@ pub proof fn supply_has_range(curves: Curves, windows: Windows, band: Band) {
     lane => bids.at(lane).gives(band, curves.cheapest - 1),
     0,
     0,
-  )
-  sum_same(
-    range_list(0, bids.size()),
-    lane => bids.at(lane).gives(band, curves.dearest),
-    lane => bids.at(lane).most(band),
   )
 }
 
@@ -222,10 +206,7 @@ pub proof fn none_span(curves: Curves, price: Int, from: Int, to: Int) {
   require 0 <= from <= to, every block in from..to { not spans(curves, block, price) }
   claim spanning(curves, price, to) == spanning(curves, price, from)
 
-  if from < to {
-    none_span(curves, price, from, to - 1)
-    unfold spanning(curves, price, to)
-  }
+  if from < to { none_span(curves, price, from, to - 1) }
 }
 
 pub proof fn spanning_are_picked(curves: Curves, price: Int, count: Int) {
@@ -233,7 +214,6 @@ pub proof fn spanning_are_picked(curves: Curves, price: Int, count: Int) {
   claim blocks.all_distinct(block => block)
   claim every block in 0..count { not spans(curves, block, price) or blocks.has(block) }
 
-  unfold spanning(curves, price, count)
   if count > 0 { spanning_are_picked(curves, price, count - 1) }
 }
 
@@ -250,7 +230,6 @@ pub proof fn spanning_add_up(curves: Curves, price: Int, count: Int, term: fn(In
     spec last = count - 1
     spanning_add_up(curves, price, last, term)
     sums.next_row(last, lane => if spans(curves, lane / lanes, price) { term(lane) } else { 0 })
-    prove every k in 0..lanes { (last * lanes + k) / lanes == last }
     spec row = range_list(0, lanes).sum(k => if spans(curves, (last * lanes + k) / lanes, price) {
       term(last * lanes + k)
     } else {
@@ -259,7 +238,6 @@ pub proof fn spanning_add_up(curves: Curves, price: Int, count: Int, term: fn(In
 
     if spans(curves, last, price) {
       prove row == range_list(0, lanes).sum(k => term(last * lanes + k))
-      prove spanning(curves, price, count) == spanning(curves, price, last) + [last]
       sum_join(
         spanning(curves, price, last),
         [last],

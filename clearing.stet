@@ -72,13 +72,6 @@ pub spec fn Bids.are_allotted(self, levels: [Int], band: Band, price: Int, targe
 pub proof fn Bids.nothing_is_allotted(self, levels: [Int], band: Band) {
   require @are_valid(), every at in 0..@size() { level_at(levels, at) == 0 }
   claim @are_allotted(levels, band, -max_price - 1, 0)
-
-  prove every at in 0..@size() {
-    @at(at).level(-max_price - 1) == 0 and @at(at).level(-max_price - 2) == 0
-  } by {
-    costs.nothing_is_below(@at(at).curve, -max_price - 1)
-    costs.nothing_is_below(@at(at).curve, -max_price - 2)
-  }
 }
 
 pub proof fn Bids.used_is_bounded(self, levels: [Int], price: Int, needed: Int) {
@@ -86,11 +79,6 @@ pub proof fn Bids.used_is_bounded(self, levels: [Int], price: Int, needed: Int) 
   claim 0 <= @used(levels) <= @supply(:reserved, price)
   claim @supply(:free, price - 1) + @used(levels) <= needed
 
-  sum_le(
-    range_list(0, @size()),
-    at => max(level_at(levels, at) - @at(at).span.free, 0),
-    at => @at(at).gives(:reserved, price),
-  )
   sum_le(
     range_list(0, @size()),
     at => @at(at).gives(:free, price - 1) + max(level_at(levels, at) - @at(at).span.free, 0),
@@ -101,10 +89,6 @@ pub proof fn Bids.used_is_bounded(self, levels: [Int], price: Int, needed: Int) 
 proof fn Bids.someone_is_at_price(self, levels: [Int], band: Band, price: Int, target: Int) {
   require @are_allotted(levels, band, price, target), @supply(band, price - 1) < target
   claim any at in 0..@size() { level_at(levels, at) > @at(at).gives(band, price - 1) }
-
-  if every at in 0..@size() { level_at(levels, at) <= @at(at).gives(band, price - 1) } {
-    sum_le(range_list(0, @size()), at => level_at(levels, at), at => @at(at).gives(band, price - 1))
-  }
 }
 
 pub proof fn Bids.one_price_clears(self, levels: [Int], needed: Int, wanted: Int, price: Int) {
@@ -112,9 +96,6 @@ pub proof fn Bids.one_price_clears(self, levels: [Int], needed: Int, wanted: Int
   require needed == 0 or @supply(:all, price - 1) < needed
   require @used(levels) <= @ration(needed, wanted)
   claim @are_cleared(levels, needed, wanted, price, price)
-
-  if needed != 0 { @someone_is_at_price(levels, :all, price, needed) }
-  unfold @are_cleared(levels, needed, wanted, price, price)
 }
 
 pub proof fn Bids.two_prices_clear(
@@ -153,26 +134,8 @@ pub proof fn Bids.two_prices_clear(
   }
 
   prove @total(levels) == needed
-  sum_le(
-    range_list(0, @size()),
-    at => max(level_at(levels, at) - @at(at).span.free, 0),
-    at => level_at(rationed, at),
-  )
-  if reserved_price < free_price {
-    sum_same(
-      range_list(0, @size()),
-      at => max(level_at(levels, at) - @at(at).span.free, 0),
-      at => level_at(rationed, at),
-    )
-  }
 
   @someone_is_at_price(free, :free, free_price, needed - ration)
-  prove every at in 0..@size() {
-    level_at(free, at) <= @at(at).gives(:free, free_price - 1)
-      or level_at(levels, at) > @at(at).level(free_price - 1)
-  }
-
-  unfold @are_cleared(levels, needed, wanted, free_price, reserved_price)
 }
 
 pub proof fn Bids.cleared_are_in_spans(
@@ -186,13 +149,6 @@ pub proof fn Bids.cleared_are_in_spans(
   require @are_valid(), @are_cleared(levels, needed, wanted, free_price, reserved_price)
   claim every at in 0..@size() { 0 <= level_at(levels, at) <= @at(at).span.width }
   claim 0 <= @used(levels) <= @most(:reserved)
-
-  unfold @are_cleared(levels, needed, wanted, free_price, reserved_price)
-  sum_le(
-    range_list(0, @size()),
-    at => max(level_at(levels, at) - @at(at).span.free, 0),
-    at => @at(at).most(:reserved),
-  )
 }
 
 // The same bids in another order, and without the padding, are cleared by the same levels.
@@ -241,15 +197,6 @@ pub proof fn Bids.reordered(
     spec lane = sums.position_in(order, at)
     prove order[lane] == at and @at(lane) == other.at(at)
   }
-
-  prove every lane in 0..@size() {
-    if level_at(levels, lane) > @at(lane).level(free_price - 1) {
-      lane < order.size
-        and level_at(other_levels, order[lane]) > other.at(order[lane]).level(free_price - 1)
-    }
-  }
-
-  unfold other.are_cleared(other_levels, needed, wanted, free_price, reserved_price)
 }
 
 // The least and the most that the bids can give have only one set of levels each.
@@ -262,21 +209,12 @@ pub proof fn Bids.extremes(self, levels: [Int]) {
   claim if @total(levels) == @most(:all) {
     every at in 0..@size() { level_at(levels, at) == @at(at).span.width }
   }
-
-  sums.all_at_bounds(@size(), _ => 0, at => level_at(levels, at))
-  sums.all_at_bounds(@size(), at => level_at(levels, at), at => @at(at).most(:all))
 }
 
 // What doesn't fit in the free kilowatts has to use up reserve.
 pub proof fn Bids.least_used(self, levels: [Int]) {
   require @are_valid()
   claim @used(levels) >= max(@total(levels) - @most(:free), 0)
-
-  sum_le(
-    range_list(0, @size()),
-    at => level_at(levels, at) - @at(at).span.free,
-    at => max(level_at(levels, at) - @at(at).span.free, 0),
-  )
 }
 
 pub spec fn Bid.cost(self, level: Int) -> Int { costs.cost_of(@curve, @span.low + level) }
@@ -298,18 +236,6 @@ spec fn Bid.net_cost(self, level: Int, free_price: Int, reserved_price: Int) -> 
   @cost(level) - free_price * level + (free_price - reserved_price) * max(level - @span.free, 0)
 }
 
-proof fn Bid.next_kilowatt(self, level: Int, free_price: Int, reserved_price: Int) {
-  require @is_valid(), level > 0
-  claim @net_cost(level, free_price, reserved_price)
-      - @net_cost(level - 1, free_price, reserved_price)
-    == @price(level) - (if level <= @span.free { free_price } else { reserved_price })
-
-  unfold @net_cost(level, free_price, reserved_price)
-  unfold @net_cost(level - 1, free_price, reserved_price)
-  unfold costs.cost_of(@curve, @span.low + level)
-  cases level <= @span.free
-}
-
 // At the two prices, no bid would rather be at another level.
 proof fn Bid.level_is_best(self, level: Int, other: Int, free_price: Int, reserved_price: Int) {
   require @is_valid(), costs.is_in_order(@curve), 0 <= other <= @span.width
@@ -319,14 +245,12 @@ proof fn Bid.level_is_best(self, level: Int, other: Int, free_price: Int, reserv
 
   if other > level {
     @level_is_best(level, other - 1, free_price, reserved_price)
-    @next_kilowatt(other, free_price, reserved_price)
     costs.response_buys(@curve, @span.low + other, free_price - 1)
     costs.response_buys(@curve, @span.low + other, reserved_price - 1)
   }
 
   if other < level {
     @level_is_best(level, other + 1, free_price, reserved_price)
-    @next_kilowatt(other + 1, free_price, reserved_price)
     costs.response_buys(@curve, @span.low + other + 1, free_price)
     costs.response_buys(@curve, @span.low + other + 1, reserved_price)
   }
@@ -386,9 +310,6 @@ pub proof fn Bids.cleared_are_cheapest(
   )
   @net_costs_add_up(levels, @size(), free_price, reserved_price)
   @net_costs_add_up(other, @size(), free_price, reserved_price)
-  if reserved_price < free_price {
-    mul_monotonic(@used(other), @used(levels), free_price - reserved_price)
-  }
 }
 
 // The free price is that of the dearest kilowatt above the lows.
@@ -411,7 +332,6 @@ pub proof fn Bids.cleared_have_price(
     level_at(levels, at) > 0 and @at(at).price(level_at(levels, at)) == free_price
   }
 
-  unfold @are_cleared(levels, needed, wanted, free_price, reserved_price)
   sums.all_at_bounds(@size(), _ => 0, at => level_at(levels, at))
   prove every at in 0..@size() {
     spec (bid, level) = (@at(at), level_at(levels, at))

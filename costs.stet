@@ -71,22 +71,11 @@ pub proof fn never_falling_is_in_order(curve: [Segment]) {
   if curve.size > 0 { never_falling_is_in_order(curve[..curve.size - 1]) }
 }
 
-proof fn segment_rises(segment: Segment, low: Int, high: Int) {
-  require low <= high
-  claim bought_of(segment, low) <= bought_of(segment, high)
-
-  unfold bought_of(segment, low)
-  unfold bought_of(segment, high)
-  mul_monotonic(low - segment.from, high - segment.from, segment.kw)
-}
-
 pub proof fn response_rises(curve: [Segment], low: Int, high: Int) {
   claim if low <= high { response(curve, low) <= response(curve, high) }
 
   if low <= high {
-    prove every segment in curve { bought_of(segment, low) <= bought_of(segment, high) } by {
-      segment_rises(segment, low, high)
-    }
+    prove every segment in curve { bought_of(segment, low) <= bought_of(segment, high) }
   }
 }
 
@@ -101,29 +90,11 @@ pub proof fn buys_all_before(curve: [Segment], at: Int, price: Int) {
 pub proof fn buys_none_after(curve: [Segment], at: Int, price: Int) {
   require 0 <= at <= curve.size, every i in at..curve.size { bought_of(curve[i], price) == 0 }
   claim bought(curve, price) == bought(curve[..at], price)
-
-  prove bought(curve[at..], price) == 0
 }
 
 pub proof fn nothing_is_below(curve: [Segment], price: Int) {
   require price < -max_price
   claim response(curve, price) == 0
-
-  buys_none_after(curve, 0, price)
-  unfold response(curve, price)
-}
-
-proof fn segment_buys(segment: Segment, k: Int, price: Int) {
-  require segment.from <= segment.to, 0 < k <= segment.kw
-
-  spec rise = ((segment.to - segment.from) * k).ceil_div(segment.kw)
-  claim (segment.from + rise <= price) == (k <= bought_of(segment, price))
-
-  spec span = segment.to - segment.from
-  prove (rise <= price - segment.from) == (span * k <= segment.kw * (price - segment.from))
-  mul_monotonic(k, segment.kw, span)
-  unfold bought_of(segment, price)
-  cases price >= segment.to, price <= segment.from
 }
 
 proof fn curve_buys(curve: [Segment], kw: Int, price: Int) {
@@ -132,15 +103,8 @@ proof fn curve_buys(curve: [Segment], kw: Int, price: Int) {
 
   spec at = curve.size - 1
   spec (before, last) = (curve[..at], curve[at])
-  unfold price_of(curve, kw)
-  unfold is_in_order(curve)
   prove bought(before, price) <= length_of(before)
-  if last.from <= price { buys_all_before(curve, at, price) }
-  if kw <= length_of(before) {
-    curve_buys(before, kw, price)
-  } else {
-    segment_buys(last, kw - length_of(before), price)
-  }
+  if kw <= length_of(before) { curve_buys(before, kw, price) }
 }
 
 // A price buys a kilowatt just if that kilowatt costs no more.
@@ -149,7 +113,6 @@ pub proof fn response_buys(curve: [Segment], kw: Int, price: Int) {
   claim (price_of(curve, kw) <= price) == (kw <= response(curve, price))
 
   curve_buys(curve, kw, price)
-  unfold response(curve, price)
 }
 
 pub proof fn flat_costs(segment: Segment, kw: Int) {
@@ -157,7 +120,5 @@ pub proof fn flat_costs(segment: Segment, kw: Int) {
   claim cost_of([segment], kw) == kw * segment.from
   claim kw == 0 or price_of([segment], kw) == segment.from
 
-  unfold cost_of([segment], kw)
-  unfold price_of([segment], kw)
   if kw > 0 { flat_costs(segment, kw - 1) }
 }

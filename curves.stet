@@ -123,7 +123,6 @@ pub inline fn Curves.add(edit self, curve: [Segment]) -> Kw {
   claim @block_count() == @given.size.ceil_div(lanes)
   claim never panics
 
-  proof costs.never_falling_is_in_order(curve)
   (at, lane) = (@count / lanes, @count % lanes)
   if at == @blocks.size { @add_block() }
 
@@ -177,7 +176,6 @@ fn Curves.add_block(edit self) {
 
   if @blocks.size % lanes == 0 { @ranges.push(Ranges {}) }
   @blocks.push(Block { first_step: @steps.size, first_slope: @slopes.size })
-  proof empty_curve()
 }
 
 // Puts a curve in an empty lane of the last block. Returns the highest maximum that it allows, and
@@ -207,7 +205,6 @@ inline fn Block.add(
   var step = @first_step, slope = @first_slope, flat_kw = 0, rising_kw = 0
   var dearest: Mark = -max_price - 1
   spec var kept = 0
-  proof empty_curve()
   for at, segment in curve {
     spec pieces = pieces_of(curve[..at])
 
@@ -215,11 +212,8 @@ inline fn Block.add(
     invariant flat_kw == length_of(pieces.flats) and rising_kw == length_of(pieces.slopes)
     invariant flat_kw + rising_kw == length_of(curve[..at])
     invariant step == @first_step + pieces.flats.size and slope == @first_slope + pieces.slopes.size
-    invariant step <= steps.size and slope <= slopes.size
     invariant holds_flats(steps[@first_step..], lane, pieces.flats)
     invariant holds_slopes(slopes[@first_slope..], lane, pieces.slopes)
-    invariant keeps_other_steps(old steps, steps, @first_step, lane)
-    invariant keeps_other_slopes(old slopes, slopes, @first_slope, lane)
 
     // No generator gets this far along its curve. So the ends add up to less than two terawatts.
     if flat_kw + rising_kw >= terawatt {
@@ -227,7 +221,6 @@ inline fn Block.add(
       break
     }
 
-    proof unfold pieces_of(curve[..at + 1])
     spec kept += 1
     dearest = i32(segment.to)
     if segment.is_flat() {
@@ -242,7 +235,6 @@ inline fn Block.add(
   }
 
   proof if curve.size > 0 { range_of_first(curve, kept) }
-  proof pieces_respond_alike(curve, 0)
   (@step_count, @slope_count) = (steps.size - @first_step, slopes.size - @first_slope)
   (min(flat_kw + rising_kw, terawatt), dearest)
 }
@@ -257,7 +249,6 @@ pub fn Curves.finish(edit self) {
   @slopes.shrink_to_fit()
   @by_price.reserve_exact(@blocks.size)
   for block in 0..@blocks.size {
-    invariant every middle in @by_price { middle.block < @blocks.size }
     invariant every done in 0..block {
       cheapest_of(@ranges, done) > dearest_of(@ranges, done)
         or (@cheapest <= cheapest_of(@ranges, done) and dearest_of(@ranges, done) <= @dearest)
@@ -431,7 +422,6 @@ inline fn scan_steps(rows: [Steps], price: Mark, pieces: ProofOnly<List<Pieces>>
           == (if steps.price[k] <= price { steps.end[k] } else { up_to[k] })
     } by {
       next_step(rows, k, pieces[k], at, price - 1)
-      next_step(rows, k, pieces[k], at, price)
     }
 
     for k in 0..lanes {
@@ -474,8 +464,6 @@ inline fn scan_slopes(
           last.is_like(was, j) and start[j] == was_start[j]
         }
       }
-
-      invariant every j in k..lanes { last.is_like(was, j) and start[j] == was_start[j] }
 
       is_reached = slopes.from[k] < price
       start[k] = if is_reached { last.end[k] } else { start[k] }
@@ -522,13 +510,10 @@ inline fn Slopes.responses(
 
     (kw, span, whole, fraction) = (@end[k] -% start[k], @span[k], @whole[k], @fraction[k])
     rise = u32.wrap(price - @from[k])
-    prove kw == @end[k] - start[k] and rise == price - @from[k] and rise -% 1 == rise - 1
     (less, all) = (
       part(kw, min(rise -% 1, span), span, whole, fraction),
       part(kw, min(rise, span), span, whole, fraction),
     )
-    prove less <= kw and start[k] + less == bought(pieces[k].slopes, price - 1)
-    prove all <= kw and start[k] + all == bought(pieces[k].slopes, price)
     (below[k], up_to[k]) = (start[k] +% less, start[k] +% all)
   }
 

@@ -244,8 +244,6 @@ fn Fleet.windows(self, hour: Hour) -> Windows fails BadHour {
   }
 
   for at, generator in @generators {
-    invariant every done in 0..at { @generators[done].can_run(hour.previous_of(done)) }
-
     (low, high) = generator.window(hour.previous_kw.map(outputs => outputs[at]))
     if low > high { fail :out_of_reach(generator.name) }
   }

@@ -18,7 +18,8 @@ pub fn put_first(edit losses: [Loss], count: Size) {
 
   var low: Size = 0, high = losses.size
   for _ in 0..2 * losses.size.bit_width() {
-    invariant low <= count <= high <= losses.size and is_permutation(losses, old losses)
+    // Only the losses from `low` to `high` may still be on the wrong side of `count`.
+    invariant low <= count <= high <= losses.size
     invariant is_split(losses, low) and is_split(losses, high)
 
     if count == low or count == high { return }

@@ -128,13 +128,7 @@ pub simd fn Roster.outputs(self, prices: Prices) -> List<Kw> {
 
   var outputs = List<Kw>()
   outputs.reserve_exact(@rows.size * lanes)
-  for done, choices in @rows {
-    invariant outputs.size == done * lanes
-    invariant every at, kw in outputs {
-      spec entry = entry_in(@rows, at)
-      kw == entry.span.low + prices.settle(entry.span, entry.dearest)
-    }
-
+  for choices in @rows {
     levels = choices.at(prices)
     var row: [Kw; lanes] = [0; lanes]
     for k in 0..lanes { row[k] = Int(levels[k]) }

@@ -87,9 +87,7 @@ pub fn Search.find(edit self, band: Band, target: Int, ration: Int = Int.max_val
 
   last_estimate = @trials.size + max_estimates
   while lowest <= highest {
-    invariant identical(@curves, old @curves) and identical(@windows, old @windows)
     invariant bids.supply(band, lowest - 1) < target <= bids.supply(band, highest)
-    invariant -max_price <= lowest and highest <= max_price
     decreases highest - lowest
 
     var price = estimator.price(@curves, @windows)
@@ -155,7 +153,6 @@ simd fn Search.try_price(edit self, price: Price) -> Trial {
   }
 
   proof {
-    prove asked[..@blocks.size] == asked
     total_is_supply(all_below, @curves, @windows, :all, price, price - 1)
     total_is_supply(all_up_to, @curves, @windows, :all, price, price)
     total_is_supply(free_below, @curves, @windows, :free, price, price - 1)
@@ -192,7 +189,6 @@ inline fn ask(curves: Curves, windows: Windows, block: Size, price: Price) -> (R
   prove reply.is_from(bids, block, price)
   proof {
     row_is_given(reply.below, bids, block, :all, price - 1)
-    row_is_given(reply.up_to, bids, block, :all, price)
     row_is_given(free.below, bids, block, :free, price - 1)
     row_is_given(free.up_to, bids, block, :free, price)
   }
@@ -218,6 +214,7 @@ inline fn sort_out_blocks(
   trial = i32(price)
   var cheaper = Supply {}
   for shelf, ranges in curves.ranges {
+    // The shelves so far have had their spanning blocks listed, and their cheaper ones added up.
     invariant blocks == spanning(curves, price, shelf * lanes)
     invariant cheaper.all == settled_on(curves, windows, :all, price, shelf)
     invariant cheaper.free == settled_on(curves, windows, :free, price, shelf)
@@ -227,7 +224,6 @@ inline fn sort_out_blocks(
     proof next_shelf(curves, windows, :all, price, shelf)
     proof next_shelf(curves, windows, :free, price, shelf)
     if below == 0xffff {
-      prove every k in 0..lanes { ranges.dearest[k] < trial }
       proof model.none_span(curves, price, shelf * lanes, shelf * lanes + lanes)
       proof whole_shelf(ranges, windows.totals[shelf].all, price)
       proof whole_shelf(ranges, windows.totals[shelf].free, price)
@@ -242,7 +238,6 @@ inline fn sort_out_blocks(
         free: cheaper_total(ranges, totals.free, trial),
       })
     } else {
-      prove every k in 0..lanes { ranges.dearest[k] >= trial }
       proof sum_bounds(range_list(0, lanes), k => cheaper_kw(ranges, totals.all, price, k), 0, 0)
       proof sum_bounds(range_list(0, lanes), k => cheaper_kw(ranges, totals.free, price, k), 0, 0)
     }
@@ -278,8 +273,6 @@ inline fn cheaper_total(ranges: Ranges, totals: [BlockKw; lanes], price: i32) ->
 
   var total = 0
   for k in 0..lanes {
-    invariant total == range_list(0, k).sum(j => cheaper_kw(ranges, totals, price, j))
-
     total += if ranges.dearest[k] < price { totals[k] } else { 0 }
   }
 

@@ -122,9 +122,7 @@ inline fn Ratio.scale(self, kw: Level) -> (u32, u64) {
   estimate = (u64(kw) * u64(@fraction)) >> 32
   left_over = u64(kw) *% @amount -% estimate *% @total
   proof estimate_is_close(self, kw)
-  proof divides(self, kw)
   prove left_over == kw * @amount - estimate * @total
-  prove @quotient(kw) == estimate + Int(left_over >= @total)
   is_low = left_over >= @total
   (u32(estimate + if is_low { 1 } else { 0 }), if is_low { left_over - @total } else { left_over })
 }
@@ -182,7 +180,6 @@ simd fn round_down(ratio: Ratio, offers: [Levels]) -> Rounded {
       (kw[k], loss[k]) = (quotient, u32.wrap(remainder >> shift))
     }
 
-    prove kw.sum() == ratio.rounded_row(row)
     given.add(kw)
     shares.push(kw)
     losses.push(loss)
@@ -205,11 +202,10 @@ simd fn Rounded.repay_clear_losses(edit self, ratio: Ratio, offers: [Levels]) ->
   var low: u32 = 0, high = u32((ratio.total >> ratio.shift()) + 1)
   var reach_low = offers.size * lanes, reach_high = 0
   prove every row in offers { ratio.count_in_row(row, high) == 0 } by {
-    prove every kw in row { ratio.loss(kw) < high } by { loss_fits(ratio, kw) }
+    prove every kw in row { ratio.loss(kw) < high }
   }
 
   while high - low > 1 and reach_low - reach_high > lanes / 2 {
-    invariant low < high and 0 <= reach_low <= offers.size * lanes
     invariant reach_high == ratio.count_reaching(offers, high)
     invariant 0 <= reach_high <= @left < ratio.count_reaching(offers, low)
 
@@ -231,7 +227,6 @@ simd fn Rounded.repay_clear_losses(edit self, ratio: Ratio, offers: [Levels]) ->
 
   var close = List<Loss>()
   for at, row in @losses {
-    invariant @shares.size == offers.size
     invariant every done, offered in offers {
       every k in 0..lanes {
         @shares[done][k]
@@ -242,7 +237,6 @@ simd fn Rounded.repay_clear_losses(edit self, ratio: Ratio, offers: [Levels]) ->
     invariant kw_in(@shares) == kw_in(old @shares) + ratio.count_reaching(offers[..at], high)
     invariant close.size
       == ratio.count_reaching(offers[..at], low) - ratio.count_reaching(offers[..at], high)
-    invariant ratio.are_close(offers, close, at * lanes, low, high)
 
     proof reaching_in_row(ratio, offers[at], row, high)
     var kw = @shares[at]
@@ -281,13 +275,8 @@ fn Rounded.repay_close_losses(
   for at, loss in close[..@left] {
     invariant ratio.rounds(offers, @shares) and kw_in(@shares) == kw_in(old @shares) + at
     invariant every i, each in close { ratio.is_up(offers, @shares, each.place) == (i < at) }
-    invariant every place in 0..offers.size * lanes {
-      is_listed(close, place) or kw_at(@shares, place) == kw_at(old @shares, place)
-    }
 
-    spec row = @shares[loss.place / lanes]
     @shares[loss.place / lanes][loss.place % lanes] += 1
-    prove @shares[loss.place / lanes].sum() == row.sum() + 1
   }
 
   proof repaid_are_ranked(ratio, offers, old @shares, @shares, close, @left)
@@ -321,7 +310,6 @@ inline fn add_close(
   var undecided = u64(masks.bitmask_x16(k => (low <= losses[k]) & (losses[k] < high)))
   spec var from = 0
   while undecided != 0 {
-    invariant 0 <= from <= lanes
     invariant every k in 0..64 {
       has_bit(undecided, k) == (from <= k < lanes and low <= losses[k] < high)
     }

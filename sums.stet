@@ -81,11 +81,6 @@ pub proof fn by_picked(picked: [Size], count: Int, term: fn(Int) -> Int) {
   claim picked.sum(item => term(item)) == range_list(0, count).sum(term)
 
   by_first_picked(picked, picked.size, count, term)
-  sum_same(
-    range_list(0, count),
-    item => if position_in(picked, item) < picked.size { term(item) } else { 0 },
-    term,
-  )
 }
 
 proof fn by_first_picked(picked: [Size], end: Int, count: Int, term: fn(Int) -> Int) {

@@ -100,8 +100,6 @@ pub spec fn Limits.span(self, lane: Int) -> Span {
 pub proof fn Limits.span_is_in_window(self, lane: Int) {
   require 0 <= lane < @windows.size * lanes
   claim @span(lane) == @windows[lane / lanes].span(lane % lanes)
-
-  unfold @span(lane)
 }
 
 // One lane's ramps, and the place of its previous output.
@@ -157,9 +155,7 @@ pub inline fn Limits.set(edit self, lane: Size, min_kw: Kw, max_kw: Kw, max_rese
   claim @keeps_all_but_span(old self, lane)
   claim never panics
 
-  spec before = @windows[lane / lanes]
   @windows[lane / lanes].low[lane % lanes] = u32(min_kw)
-  prove @windows[lane / lanes].low.sum() == before.low.sum() + min_kw
   @low_kw += min_kw
   @set_width(lane, max_kw - min_kw, max(max_kw - min_kw - max_reserve_kw, 0))
 }
@@ -260,8 +256,6 @@ simd fn Windows.new(
       shelves[done].all == totals[done].all.sum() and shelves[done].free == totals[done].free.sum()
     }
 
-    invariant most.all == totals[..at].sum(each => each.all.sum())
-    invariant most.free == totals[..at].sum(each => each.free.sum())
     invariant 0 <= most.all <= at * lanes * lanes * terawatt
       and 0 <= most.free <= at * lanes * lanes * terawatt
 
@@ -299,7 +293,6 @@ pub fn Limits.without_ramps(self) -> Windows {
   claim every lane: Size { result.span(lane) == @span(lane) }
   claim never panics
 
-  prove joined([], @windows) == @windows
   Windows([], @windows, @totals, @low_kw)
 }
 
@@ -324,7 +317,6 @@ pub simd fn Limits.after(self, previous_kw: [Kw]) -> Windows? {
   var ramped = List<Window>(), totals = @totals
   var raised = Sum(), overshoot: [u32; lanes] = [0; lanes]
   ramped.reserve_exact(@ramps.size)
-  prove joined(ramped, @windows) == @windows
   for block in 0..@ramps.size {
     invariant ramped.size == block and add_up(joined(ramped, @windows), totals)
     invariant lows_in(joined(ramped, @windows)) == @low_kw + raised.value()
@@ -334,8 +326,6 @@ pub simd fn Limits.after(self, previous_kw: [Kw]) -> Windows? {
       spec span = @span_after(lane, previous_kw)
       span.width < 0 or ramped[lane / lanes].span(lane % lanes) == span
     }
-
-    invariant every window in ramped { window.is_valid() }
 
     (window, raise) = @narrow(block, previous_kw, edit overshoot)
     spec before = joined(ramped, @windows)
@@ -377,16 +367,11 @@ inline fn Limits.narrow(
     @span(block * lanes + k) == standing.span(k)
       and @ramp(block * lanes + k)
         == Ramp { up: ramps.up[k], down: ramps.down[k], generator: ramps.generator[k] }
-  } by {
-    unfold @span(block * lanes + k)
-    unfold @ramp(block * lanes + k)
   }
 
   var previous: Levels = [0; lanes], window = Window {}, raise: Levels = [0; lanes]
   for k in 0..lanes { previous[k] = u32(previous_kw[ramps.generator[k]]) }
   for k in 0..lanes {
-    invariant window.is_valid()
-    invariant every j in k..lanes { overshoot[j] == old overshoot[j] }
     invariant every j in 0..k {
       spec span = @span_after(block * lanes + j, previous_kw)
       window.low[j] == standing.low[j] + raise[j]

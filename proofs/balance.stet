@@ -123,7 +123,6 @@ proof fn nothing_clears(curves: Curves, windows: Windows, wanted: Int) {
     0,
     0,
   )
-  bids.one_price_clears(levels, 0, wanted, -max_price - 1)
 }
 
 proof fn one_price_combines(
@@ -149,13 +148,7 @@ proof fn one_price_combines(
     or bids.are_cleared(levels, needed, wanted, price, price)
 
   spanning_have_rows(curves, price, windows.all().size, shares.blocks)
-  prove every lane in 0..levels.size {
-    level_at(levels, lane) == level_at(allotted(curves, windows, shares, :all, price), lane)
-      and level_at(levels, lane)
-        == level_at(allotted_rows(curves, windows, price, shares.blocks, shares.rows), lane)
-  }
 
-  prove bids.are_allotted(levels, :all, price, needed)
   bids.used_is_bounded(levels, price, needed)
   if bids.used(levels) <= bids.ration(needed, wanted) {
     bids.one_price_clears(levels, needed, wanted, price)
@@ -215,8 +208,6 @@ proof fn both_shares_fit(
   } by {
     spec lane = free.blocks[at] * lanes + k
     prove free.of(lane) == free.rows[at][k] and rationed.of(lane) == row[k]
-    prove level_at(combined(curves, windows, prices, free, rationed), lane)
-      <= windows.span(lane).width
   }
 }
 
@@ -237,8 +228,6 @@ proof fn both_shares_add_up(
   spec levels = combined(curves, windows, prices, free, rationed)
   spec together = allotted_rows(curves, windows, prices.free, free.blocks, rows)
   claim levels == together
-
-  prove every lane in 0..levels.size { level_at(levels, lane) == level_at(together, lane) }
 }
 
 // The blocks that span a price have a row each, and no other block has one.
@@ -248,8 +237,6 @@ proof fn spanning_have_rows(curves: Curves, price: Int, count: Int, blocks: [Siz
   claim every block in 0..count {
     (position_in(blocks, block) < blocks.size) == spans(curves, block, price)
   }
-
-  model.spanning_are_picked(curves, price, count)
 }
 
 // Rows for the blocks that span a price add up to a sum over the lanes.
@@ -316,16 +303,6 @@ proof fn offers_add_up(
   } by {
     model.lane_is_settled(curves, windows, price, lane)
   }
-
-  sum_same(
-    range_list(0, count * lanes),
-    lane => if spans(curves, lane / lanes, price) {
-      bids.at(lane).gives(band, price) - bids.at(lane).gives(band, price - 1)
-    } else {
-      0
-    },
-    lane => bids.at(lane).gives(band, price) - bids.at(lane).gives(band, price - 1),
-  )
 }
 
 proof fn shares_are_allotted(

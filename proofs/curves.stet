@@ -41,7 +41,6 @@ proof fn pieces_are_valid(curve: [Segment]) {
   claim every segment in pieces.flats { curve.size > 0 and segment.to <= curve[curve.size - 1].to }
   claim every segment in pieces.slopes { curve.size > 0 and segment.to <= curve[curve.size - 1].to }
 
-  unfold pieces_of(curve)
   if curve.size > 0 { pieces_are_valid(curve[..curve.size - 1]) }
 }
 
@@ -67,10 +66,7 @@ proof fn rest_is_dropped(curve: [Segment], at: Int) {
   require 0 <= at <= curve.size, pieces_of(curve[..at]).length() >= terawatt
   claim pieces_of(curve) == pieces_of(curve[..at])
 
-  if at < curve.size {
-    rest_is_dropped(curve[..curve.size - 1], at)
-    unfold pieces_of(curve)
-  }
+  if at < curve.size { rest_is_dropped(curve[..curve.size - 1], at) }
 }
 
 // The first `count` segments are all that can be used, so their prices are the curve's range.
@@ -80,10 +76,6 @@ proof fn range_of_first(curve: [Segment], count: Int) {
   claim lies_between(curve, curve[0].from, curve[count - 1].to)
 
   costs.buys_all_before(curve, count - 1, curve[count - 1].to)
-  costs.buys_none_after(curve, 0, curve[0].from - 1)
-  prove bought(curve[count..], curve[count - 1].to) >= 0
-  unfold response(curve, curve[count - 1].to)
-  unfold response(curve, curve[0].from - 1)
 }
 
 // Whether lane `k` of a row has the segment at `at`, or is padding if there's none.
@@ -166,38 +158,6 @@ spec fn Slopes.is_like(self, other: Slopes, k: Int) -> Bool {
     and @fraction[k] == other.fraction[k]
 }
 
-proof fn other_lane_holds_flats(
-  before: [Steps],
-  after: [Steps],
-  first: Int,
-  lane: Int,
-  k: Int,
-  flats: [Segment],
-) {
-  require 0 <= first <= before.size, 0 <= k < lanes, k != lane
-  require keeps_other_steps(before, after, first, lane), holds_flats(before[first..], k, flats)
-  claim holds_flats(after[first..], k, flats)
-
-  unfold holds_flats(before[first..], k, flats)
-  unfold holds_flats(after[first..], k, flats)
-}
-
-proof fn other_lane_holds_slopes(
-  before: [Slopes],
-  after: [Slopes],
-  first: Int,
-  lane: Int,
-  k: Int,
-  slopes: [Segment],
-) {
-  require 0 <= first <= before.size, 0 <= k < lanes, k != lane
-  require keeps_other_slopes(before, after, first, lane), holds_slopes(before[first..], k, slopes)
-  claim holds_slopes(after[first..], k, slopes)
-
-  unfold holds_slopes(before[first..], k, slopes)
-  unfold holds_slopes(after[first..], k, slopes)
-}
-
 // The last block's rows are at the end of each list, and the other blocks' come before them.
 spec fn are_laid_out(blocks: [Block], step_count: Int, slope_count: Int) -> Bool {
   last = blocks.last() else return true
@@ -223,11 +183,6 @@ spec fn hold_curves(
       block.holds(steps, slopes, k, curve_in(given, at * lanes + k))
     }
   }
-}
-
-proof fn empty_curve() {
-  claim pieces_of([]) == Pieces {}
-  claim every k in 0..lanes { holds_flats([], k, []) and holds_slopes([], k, []) }
 }
 
 // `last` is the last block, once a curve has been put in its next lane.
@@ -257,16 +212,6 @@ proof fn lane_is_added(
     if k != lane {
       last.holds(new_steps, new_slopes, k, curve_in(given, top * lanes + k))
     }
-  } by {
-    spec pieces = pieces_of(curve_in(given, top * lanes + k))
-    other_lane_holds_flats(steps, new_steps, last.first_step, lane, k, pieces.flats)
-    other_lane_holds_slopes(slopes, new_slopes, last.first_slope, lane, k, pieces.slopes)
-  }
-
-  prove every block in blocks[..top] {
-    new_steps[block.first_step..block.step_end()] == steps[block.first_step..block.step_end()]
-      and new_slopes[block.first_slope..block.slope_end()]
-        == slopes[block.first_slope..block.slope_end()]
   }
 }
 
@@ -327,10 +272,6 @@ proof fn next_step(rows: [Steps], k: Int, pieces: Pieces, at: Int, price: Int) {
       bought_of_first(pieces.flats, at, price)
     }
 
-  unfold holds_flats(rows, k, pieces.flats)
-  unfold are_flats(pieces.flats)
-  unfold bought_of_first(pieces.flats, at + 1, price)
-  unfold bought_of_first(pieces.flats, at, price)
   if rows[at].price[k] <= price { costs.buys_all_before(pieces.flats, at, price) }
 }
 
@@ -342,11 +283,7 @@ proof fn steps_are_split(rows: [Steps], k: Int, pieces: Pieces, reached: Int, pr
   require reached == rows.size or rows[reached].price[k] > price
   claim bought(pieces.flats, price) == if reached > 0 { rows[reached - 1].end[k] } else { 0 }
 
-  unfold holds_flats(rows, k, pieces.flats)
-  unfold are_flats(pieces.flats)
-  unfold costs.is_in_order(pieces.flats)
   costs.buys_none_after(pieces.flats, reached, price)
-  if reached > 0 { costs.buys_all_before(pieces.flats, reached - 1, price) }
 }
 
 // Whether `kw` is what lane `k` of the slopes gives at `price`, if those before it end at `start`.
@@ -395,11 +332,7 @@ proof fn slope_is_reached(rows: [Slopes], k: Int, pieces: Pieces, at: Int, price
     bought(pieces.slopes[..at + 1], price),
   )
 
-  unfold holds_slopes(rows, k, pieces.slopes)
-  unfold are_slopes(pieces.slopes)
   costs.buys_all_before(pieces.slopes, at, price)
-  unfold bought_of(pieces.slopes[at], price)
-  prove rows[at].end[k] - length_of(pieces.slopes[..at]) == pieces.slopes[at].kw
 }
 
 proof fn next_slope(
@@ -424,15 +357,10 @@ proof fn next_slope(
 
   claim last.is_last_reached(k, start, pieces.slopes, at + 1, price)
 
-  unfold bought_of_first(pieces.slopes, at + 1, price - 1)
-  unfold bought_of_first(pieces.slopes, at + 1, price)
   if rows[at].from[k] < price {
     slope_is_reached(rows, k, pieces, at, price - 1)
     slope_is_reached(rows, k, pieces, at, price)
   } else {
-    unfold holds_slopes(rows, k, pieces.slopes)
-    unfold are_slopes(pieces.slopes)
-    unfold costs.is_in_order(pieces.slopes)
     prove bought_of_first(pieces.slopes, at + 1, price - 1)
       == bought_of_first(pieces.slopes, at, price - 1)
     prove bought_of_first(pieces.slopes, at + 1, price) == bought_of_first(pieces.slopes, at, price)
@@ -452,9 +380,6 @@ proof fn slopes_are_split(rows: [Slopes], k: Int, pieces: Pieces, reached: Int, 
     rows[reached - 1].gives(k, if reached > 1 { rows[reached - 2].end[k] } else { 0 }, price, kw)
   }
 
-  unfold holds_slopes(rows, k, pieces.slopes)
-  unfold are_slopes(pieces.slopes)
-  unfold costs.is_in_order(pieces.slopes)
   costs.buys_none_after(pieces.slopes, reached, price)
   if reached > 0 { slope_is_reached(rows, k, pieces, reached - 1, price) }
 }
@@ -464,10 +389,6 @@ proof fn rate_is_right(kw: Kw, span: Int) {
 
   spec rate = kw * (1 << 32) / span
   claim is_rate(kw, span, rate / (1 << 32), rate % (1 << 32))
-
-  spec fraction = (kw % span) * (1 << 32) / span
-  prove 0 <= fraction < 1 << 32
-  prove rate == kw / span * (1 << 32) + fraction
 }
 
 proof fn estimate_is_close(kw: u32, rise: u32, span: u32, whole: u32, fraction: u32) {

@@ -33,16 +33,6 @@ proof fn Fleet.read_levels(self, hour: Hour, schedule: Schedule) {
 proof fn Fleet.limits_are_spans(self, hour: Hour, schedule: Schedule) {
   require @has_outputs(schedule)
   claim @allows(hour, schedule) == @bids(hour).are_in_spans(@levels(hour, schedule))
-
-  spec (bids, levels) = (@bids(hour), @levels(hour, schedule))
-  @read_levels(hour, schedule)
-  if @allows(hour, schedule) {
-    prove every at in 0..bids.size() { 0 <= level_at(levels, at) <= bids.at(at).span.width } by {
-      if at >= @generators.size {
-        prove schedule.switched_off_kw[at - @generators.size] <= @loads[at - @generators.size].kw
-      }
-    }
-  }
 }
 
 proof fn Fleet.read_totals(self, hour: Hour, schedule: Schedule) {
@@ -79,7 +69,6 @@ proof fn Fleet.extremes_are_real(self, hour: Hour, schedule: Schedule) {
   claim bids.total(levels) != 0 or @is_at_least(hour, schedule)
 
   @read_levels(hour, schedule)
-  @limits_are_spans(hour, schedule)
   bids.extremes(levels)
 }
 
@@ -119,8 +108,6 @@ proof fn Fleet.cleared_keeps_limits(
   claim needed != bids.most(:all) or @is_at_most(hour, schedule)
   claim needed != 0 or @is_at_least(hour, schedule)
 
-  bids.cleared_are_in_spans(levels, needed, hour.reserve_kw, prices.free, prices.reserved)
-  unfold bids.are_cleared(levels, needed, hour.reserve_kw, prices.free, prices.reserved)
   @limits_are_spans(hour, schedule)
   @read_totals(hour, schedule)
   @extremes_are_real(hour, schedule)
@@ -139,7 +126,6 @@ proof fn Fleet.cleared_keeps_reserve(
 
   spec bids = @bids(hour)
   @cleared_keeps_limits(hour, schedule, needed, prices)
-  @limits_are_spans(hour, other)
   @read_totals(hour, other)
   bids.least_used(@levels(hour, other))
   unfold bids.are_cleared(
@@ -155,9 +141,6 @@ proof fn Fleet.curves_are_in_order(self, hour: Hour) {
   claim @bids(hour).are_in_order()
 
   @market.generators_are_valid(@generators, @loads)
-  prove every at in 0..@bids(hour).size() { costs.is_in_order(@bids(hour).at(at).curve) } by {
-    costs.never_falling_is_in_order(@bids(hour).at(at).curve)
-  }
 }
 
 proof fn Fleet.read_cost(self, hour: Hour, schedule: Schedule) {
@@ -204,7 +187,6 @@ proof fn Fleet.cleared_is_cheapest(
     prices.reserved,
   )
   @read_cost(hour, schedule)
-  @read_cost(hour, other)
 }
 
 proof fn Fleet.cleared_has_price(
@@ -224,7 +206,6 @@ proof fn Fleet.cleared_has_price(
   claim @has_true_price(hour, schedule)
 
   spec (bids, levels) = (@bids(hour), @levels(hour, schedule))
-  @cleared_keeps_limits(hour, schedule, needed, prices)
   @curves_are_in_order(hour)
   bids.cleared_have_price(levels, needed, hour.reserve_kw, prices.free, prices.reserved)
   prove every at in 0..bids.size() {
@@ -245,10 +226,4 @@ proof fn Fleet.read_price(self, hour: Hour, schedule: Schedule, at: Int) {
   spec level = level_at(@levels(hour, schedule), at)
   claim @price_called(hour, schedule, at)
     == if level == 0 { none } else { some(@bids(hour).at(at).price(level)) }
-
-  @read_levels(hour, schedule)
-  spec load = at - @generators.size
-  if load >= 0 {
-    costs.flat_costs(@loads[load].offer(), schedule.switched_off_kw[load])
-  }
 }

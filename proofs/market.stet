@@ -115,17 +115,6 @@ pub proof fn Market.balance_by_list(
     bids.at(lane) == listed.at(at) and level_at(by_lane, lane) == level_at(levels, at)
   } by {
     prove lane == @lane_of(at)
-    prove has_participant(@curves, @limits, @seats, lane, at, generators, loads)
-    if at >= generators.size {
-      prove windows.span(@lane_of(generators.size + (at - generators.size)))
-        == span_between(0, loads[at - generators.size].kw, 0)
-    }
-
-    prove bids.at(lane) == listed.at(at)
-  }
-
-  prove every lane in @participant_by_lane.size..bids.size() {
-    bids.at(lane).span == Span {} and level_at(by_lane, lane) == 0
   }
 
   bids.reordered(

@@ -60,8 +60,6 @@ proof fn whole_shelf(ranges: Ranges, totals: [BlockKw; lanes], price: Int) {
   require every k in 0..lanes { ranges.dearest[k] < price }
   claim totals.sum() == range_list(0, lanes).sum(k => cheaper_kw(ranges, totals, price, k))
   claim 0 <= totals.sum() <= max_shelf_kw
-
-  sums.by_index(totals, kw => kw, k => cheaper_kw(ranges, totals, price, k))
 }
 
 proof fn none_span_on(curves: Curves, price: Int, shelf: Int, from: Int, to: Int) {
@@ -71,8 +69,6 @@ proof fn none_span_on(curves: Curves, price: Int, shelf: Int, from: Int, to: Int
   }
 
   claim spanning(curves, price, shelf * lanes + to) == spanning(curves, price, shelf * lanes + from)
-
-  model.none_span(curves, price, shelf * lanes + from, shelf * lanes + to)
 }
 
 // What a block gives in a band.
@@ -89,8 +85,6 @@ spec fn is_given(sum: Sum, bids: Bids, blocks: [Int], band: Band, price: Int) ->
 proof fn row_is_given(row: Levels, bids: Bids, block: Int, band: Band, price: Int) {
   require every k in 0..lanes { row[k] == bids.at(block * lanes + k).gives(band, price) }
   claim row.sum() == given_by(bids, block, band, price)
-
-  sums.by_index(row, kw => kw, k => bids.at(block * lanes + k).gives(band, price))
 }
 
 // `at` is the trial's price, or the one below it.

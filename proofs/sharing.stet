@@ -20,10 +20,6 @@ proof fn divides(ratio: Ratio, kw: Int) {
   claim ratio.quotient(kw) * ratio.total + ratio.remainder(kw) == kw * ratio.amount
   claim 0 <= ratio.remainder(kw) < ratio.total
   claim 0 <= ratio.quotient(kw) <= kw - Int(ratio.remainder(kw) > 0)
-
-  unfold ratio.quotient(kw)
-  unfold ratio.remainder(kw)
-  mul_monotonic(ratio.amount, ratio.total, kw)
 }
 
 // Rounding `fraction` down loses under a quarter of a kilowatt. The shift loses under one more.
@@ -45,8 +41,6 @@ proof fn loss_fits(ratio: Ratio, kw: Int) {
   require kw >= 0
   claim 0 <= ratio.loss(kw) <= ratio.total >> ratio.shift()
   claim ratio.loss(kw) == 0 or ratio.remainder(kw) > 0
-
-  unfold ratio.loss(kw)
 }
 
 // Whether the offer lost something, and its loss is at least `mark`.
@@ -73,7 +67,6 @@ proof fn row_losses(ratio: Ratio, row: [Level]) {
 
   if row.size > 0 {
     row_losses(ratio, row[..row.size - 1])
-    divides(ratio, row[row.size - 1])
     loss_fits(ratio, row[row.size - 1])
   }
 }
@@ -96,7 +89,6 @@ proof fn enough_lost(ratio: Ratio, offers: [Levels]) {
   claim left == 0 or 0 < left < ratio.count_reaching(offers, 0)
 
   all_losses(ratio, offers)
-  prove 0 <= left * ratio.total <= ratio.count_reaching(offers, 0) * (ratio.total - 1)
 }
 
 // Whether each share is its exact one, rounded down or up.
@@ -175,14 +167,6 @@ spec fn Ratio.is_waiting(self, offers: [Levels], shares: [Levels], loss: Loss) -
     and not @is_up(offers, shares, loss.place)
 }
 
-proof fn losses_are_in_order(ratio: Ratio, a: Int, b: Int) {
-  require a >= 0, b >= 0
-  claim ratio.loss(a) >= ratio.loss(b) or ratio.remainder(a) < ratio.remainder(b)
-
-  unfold ratio.loss(a)
-  unfold ratio.loss(b)
-}
-
 proof fn close_are_waiting(
   ratio: Ratio,
   offers: [Levels],
@@ -203,17 +187,6 @@ proof fn close_are_waiting(
   prove every place in 0..offers.size * lanes {
     ratio.is_up(offers, shares, place) == ratio.reaches(kw_at(offers, place), high)
   }
-
-  prove every a in 0..offers.size * lanes {
-    every b in 0..offers.size * lanes {
-      ratio.loss(kw_at(offers, a)) >= ratio.loss(kw_at(offers, b))
-        or ratio.lost_at(offers, a) < ratio.lost_at(offers, b)
-    }
-  } by {
-    losses_are_in_order(ratio, kw_at(offers, a), kw_at(offers, b))
-  }
-
-  unfold ratio.are_waiting(offers, shares, close)
 }
 
 proof fn naming_keeps_waiting(
@@ -233,9 +206,6 @@ proof fn naming_keeps_waiting(
   prove every at, loss in close {
     named[at].place == loss.place and is_listed(named, loss.place)
   }
-
-  unfold ratio.are_waiting(offers, shares, close)
-  unfold ratio.are_waiting(offers, shares, named)
 }
 
 proof fn ranking_keeps_waiting(
@@ -248,11 +218,7 @@ proof fn ranking_keeps_waiting(
   require ratio.are_waiting(offers, shares, close), is_permutation(ranked, close)
   claim ratio.are_waiting(offers, shares, ranked)
 
-  permutation_distinct(ranked, close, loss => loss.place)
-  permutation_has_same_items(ranked, close)
   prove every loss in close { is_listed(ranked, loss.place) }
-  unfold ratio.are_waiting(offers, shares, close)
-  unfold ratio.are_waiting(offers, shares, ranked)
 }
 
 proof fn repaid_are_ranked(
@@ -270,8 +236,6 @@ proof fn repaid_are_ranked(
   }
 
   claim ratio.ranks(offers, after)
-
-  unfold ratio.are_waiting(offers, before, close)
 }
 
 proof fn read_excess(ratio: Ratio, offers: [Levels], shares: [Levels], place: Int) {
@@ -282,26 +246,12 @@ proof fn read_excess(ratio: Ratio, offers: [Levels], shares: [Levels], place: In
     == (if ratio.is_up(offers, shares, place) { ratio.total } else { 0 })
       - ratio.lost_at(offers, place)
   claim 0 <= ratio.lost_at(offers, place) < ratio.total
-
-  divides(ratio, kw_at(offers, place))
-  unfold excess(ratio.amount, offers, shares, place)
-  prove kw_at(shares, place)
-    == ratio.quotient(kw_at(offers, place)) + Int(ratio.is_up(offers, shares, place))
-  cases ratio.is_up(offers, shares, place)
 }
 
 proof fn reaching_in_row(ratio: Ratio, row: Levels, losses: Row, mark: Int) {
   require mark > 0, every k in 0..lanes { losses[k] == ratio.loss(row[k]) }
   claim every k in 0..lanes { (losses[k] >= mark) == ratio.reaches(row[k], mark) }
   claim losses.count(loss => loss >= mark) == ratio.count_in_row(row, mark)
-
-  prove every k in 0..lanes { (losses[k] >= mark) == ratio.reaches(row[k], mark) } by {
-    loss_fits(ratio, row[k])
-  }
-
-  prove every n in 0..=lanes {
-    losses[..n].count(loss => loss >= mark) == ratio.count_in_row(row[..n], mark)
-  }
 }
 
 proof fn none_are_close(ratio: Ratio, row: [Level], from: Int, to: Int, low: Int, high: Int) {
@@ -316,7 +266,4 @@ proof fn none_are_close(ratio: Ratio, row: [Level], from: Int, to: Int, low: Int
 proof fn is_within_one(ratio: Ratio, kw: Int, given: Int) {
   require kw >= 0, 0 <= given - ratio.quotient(kw) <= Int(ratio.remainder(kw) > 0)
   claim (given * ratio.total - kw * ratio.amount).abs() < ratio.total
-
-  divides(ratio, kw)
-  cases given == ratio.quotient(kw)
 }

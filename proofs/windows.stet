@@ -85,7 +85,6 @@ proof fn shelf_rows(
     at => range_list(0, lanes).sum(k => kw(window_in(windows, at * lanes + k))),
   )
   sums.without_padding(windows.size, totals.size * lanes, block => kw(window_in(windows, block)))
-  sums.by_index(windows, kw, block => kw(window_in(windows, block)))
 }
 
 // A block's totals, as sums over its lanes.
@@ -97,9 +96,6 @@ pub proof fn Windows.block_adds_up(self, block: Int) {
   claim totals.free[k] == range_list(0, lanes).sum(j => @span(block * lanes + j).free)
 
   spec window = window_in(@all(), block)
-  prove every j in 0..lanes { @span(block * lanes + j) == window.span(j) } by {
-    unfold @span(block * lanes + j)
-  }
 
   sums.by_index(window.width, kw => kw, j => @span(block * lanes + j).width)
   sums.by_index(window.free, kw => kw, j => @span(block * lanes + j).free)
@@ -110,12 +106,6 @@ pub proof fn Windows.adds_up_by_lane(self) {
   claim @most.all == all_lanes.sum(lane => @span(lane).width)
   claim @most.free == all_lanes.sum(lane => @span(lane).free)
   claim @low_kw == all_lanes.sum(lane => @span(lane).low)
-
-  prove every block, window in @all() {
-    every k in 0..lanes { @span(block * lanes + k) == window.span(k) }
-  } by {
-    unfold @span(block * lanes + k)
-  }
 
   by_lanes(@all(), window => window.width, lane => @span(lane).width)
   by_lanes(@all(), window => window.free, lane => @span(lane).free)
@@ -132,14 +122,11 @@ proof fn by_lanes(windows: [Window], row: fn(Window) -> Levels, term: fn(Int) ->
   if windows.size > 0 {
     spec last = windows.size - 1
     by_lanes(windows[..last], row, term)
-    sums.by_index(row(windows[last]), kw => kw, k => term(last * lanes + k))
     sums.next_row(last, term)
   }
 }
 
 pub proof fn Windows.ramped_has_spans(self, block: Int) {
   require 0 <= block < @ramped.size
-  claim every k in 0..lanes { @span(block * lanes + k) == @ramped[block].span(k) } by {
-    unfold @span(block * lanes + k)
-  }
+  claim every k in 0..lanes { @span(block * lanes + k) == @ramped[block].span(k) }
 }
