@@ -8,34 +8,10 @@ pub data Balance { outputs: Outputs, price: Price?, reserve_kw: Int, prices: Pro
 
 pub data Outputs { generators: List<Kw>, loads: List<Kw> }
 
-pub spec fn Outputs.at(self, participant: Int) -> Int {
-  if participant < @generators.size {
-    @generators.get(participant) else 0
-  } else {
-    @loads.get(participant - @generators.size) else 0
-  }
-}
-
 // The records that a market was made from, whose names settle ties.
 pub data Names { generators: [Generator], loads: [Load] }
 
-spec fn Market.has_room_for(self, outputs: Outputs) -> Bool {
-  outputs.generators.size == @generators.size and outputs.loads.size == @loads.size
-}
-
-// How far above its low each lane is.
-spec fn Market.levels_of(self, windows: Windows, outputs: Outputs) -> [Int] {
-  opaque
-
-  claim result.size == windows.all().size * lanes
-  claim every lane in 0..result.size {
-    result[lane] == written(@participant_by_lane, [], outputs, lane) - windows.span(lane).low
-  }
-
-  range_list(0, windows.all().size * lanes)
-    .map(lane => written(@participant_by_lane, [], outputs, lane) - windows.span(lane).low)
-}
-
+// Whether the outputs clear the lanes' bids, and the price and the reserve are theirs.
 pub spec fn Market.is_balanced(
   self,
   windows: Windows,

@@ -8,12 +8,12 @@ pub module
 part rules, proofs/dispatch
 
 import cpu/simd512
-import ./bids as model { Bids, level_at, listed_bids, span_of }
+import ./proofs/bids as model { Bids, level_at, listed_bids, span_of }
 import ./costs
 import ./market { Market, Names }
 import ./participants
 import ./roster { Prices }
-import ./sums
+import ./proofs/sums
 import ./windows { Windows }
 
 pub type Kw = participants.Kw

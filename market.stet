@@ -3,7 +3,7 @@
 part balance, proofs/balance, proofs/market
 
 import sorted/numbers
-import ./bids as model {
+import ./proofs/bids as model {
   Bids, are_matched, bids_of, level_at, listed_bids, settled, span_of, spanning, spans,
 }
 import ./costs { reach_of }
@@ -15,7 +15,7 @@ import ./participants {
 import ./roster { Prices, Roster, entry_for }
 import ./search { Search, free_part, is_true }
 import ./sharing
-import ./sums { is_order, position_in }
+import ./proofs/sums { is_order, position_in }
 import ./windows {
   Band, Level, Levels, Limits, Ramp, Span, Sum, Window, Windows, kw_in, span_between,
 }
@@ -96,7 +96,8 @@ pub spec fn Market.has_windows(
     }
 }
 
-// Returns each lane's window for an hour, or none if a generator is out of reach.
+// Returns each lane's window for an hour, or none if a generator is out of reach. `generators` and
+// `loads` are the records that the market was made from.
 pub fn Market.windows(
   self,
   previous_kw: List<Kw>?,

@@ -3,11 +3,11 @@
 part proofs/search
 
 import masks
-import ./bids as model { Bids, are_matched, bids_of, settled, spanning, spans }
+import ./proofs/bids as model { Bids, are_matched, bids_of, settled, spanning, spans }
 import ./curves { Curves, Ranges, dearest_of, lanes }
 import ./estimate { Estimator, Trial }
 import ./participants { Price, max_price, max_total_kw, terawatt }
-import ./sums
+import ./proofs/sums
 import ./windows { Band, BlockKw, Levels, Sum, Supply, Window, Windows }
 
 // What each lane of a block gives above its low, for less than a price and for no more than it.

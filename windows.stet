@@ -5,7 +5,7 @@ part proofs/windows
 import cpu/simd
 import ./curves { lanes, max_blocks }
 import ./participants { Kw, max_participants, max_total_kw, terawatt }
-import ./sums
+import ./proofs/sums
 
 // A Kw that fits in a lane.
 pub type Level = u32 where it <= terawatt

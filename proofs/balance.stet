@@ -3,6 +3,31 @@
 
 part of market
 
+spec fn Outputs.at(self, participant: Int) -> Int {
+  if participant < @generators.size {
+    @generators.get(participant) else 0
+  } else {
+    @loads.get(participant - @generators.size) else 0
+  }
+}
+
+spec fn Market.has_room_for(self, outputs: Outputs) -> Bool {
+  outputs.generators.size == @generators.size and outputs.loads.size == @loads.size
+}
+
+// How far above its low each lane is.
+spec fn Market.levels_of(self, windows: Windows, outputs: Outputs) -> [Int] {
+  opaque
+
+  claim result.size == windows.all().size * lanes
+  claim every lane in 0..result.size {
+    result[lane] == written(@participant_by_lane, [], outputs, lane) - windows.span(lane).low
+  }
+
+  range_list(0, windows.all().size * lanes)
+    .map(lane => written(@participant_by_lane, [], outputs, lane) - windows.span(lane).low)
+}
+
 // What a lane has in these rows, which are for these blocks.
 spec fn share_in(blocks: [Size], rows: [Levels], lane: Int) -> Int {
   claim 0 <= result <= terawatt

@@ -1,7 +1,7 @@
 // Lemmas for adding up the same numbers by lane, by block and by participant.
 
-import ./curves { lanes }
-import ./windows { Levels, kw_in }
+import ../curves { lanes }
+import ../windows { Levels, kw_in }
 
 pub proof fn by_index<T: Exact>(items: [T], value: fn(T) -> Int, term: fn(Int) -> Int) {
   require every at, item in items { value(item) == term(at) }
