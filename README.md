@@ -41,7 +41,7 @@ demo/main.stet plans a whole day: `stet build demo/main.stet -o tmp/demo && tmp/
 | `fleet.dispatch(hour)` | Returns a `Schedule`. It fails with a `BadHour` if demand is less than the flexible loads, the reserve is negative, there isn't one previous output for each generator, or a generator can't ramp to within its limits. |
 | `Schedule` | `outputs_kw` and `switched_off_kw` in the order of your lists, which add up to `supply_kw()`. Also `price`, `shortage_kw`, `surplus_kw`, `reserve_kw` and `missing_reserve_kw`. |
 
-One participant's `Kw` go up to a billion, and a `Price` is a whole number within a billion of zero, in any unit. Convert outside numbers with `Kw.of(n)` and `Price.of(n)`, which return none if they're out of range. Demand and reserve have no such limit.
+One participant's `Kw` go up to a billion, and a `Price` is a whole number within a billion of zero, in any unit. Convert outside numbers with `Kw.of(n)` and `Price.of(n)`, which return none if they're out of range. Demand and reserve have no such limit. A fleet may have up to 2^32 participants, so that its totals fit in an Int.
 
 ## How an hour is divided
 - **Cheapest first.** Everyone starts at the lowest output that their limits and ramp allow, and the cheapest kilowatts above that fill the demand. A load that switches off counts as supply.
@@ -69,20 +69,31 @@ These times are from one core of a shared Intel Xeon with AVX-512, where they va
 To repeat them, run `stet build bench/main.stet -o tmp/bench && tmp/bench`, and `stet build bench/year.stet -o tmp/year && time tmp/year weather 1`. bench/unusual.stet times tiny fleets, huge ties and very long curves.
 
 ## What's proved, and what isn't
-**Proved**
-- No hour is refused with a `BadHour` unless it has one of the four faults above. No schedule is returned for an hour with one of the first three.
-- `set_max_kw` changes that one maximum in `fleet.generators` and nothing else in the two lists, and changes neither if it fails. That the schedules follow it is only tested.
-- The search for a price always ends.
-- The multiplication that the vector loop uses in place of division is exact, given a segment's correct rate. Working out the rates, and the loop around it, are only tested.
+The claims are at the top of `Fleet.new`, `set_max_kw` and `dispatch` in dispatch.stet. Their terms are in rules.stet, participants.stet and costs.stet, and read only your own records. They're proved of the fast code itself, vector loops included, and none rests on a check at run time.
 
-**Checked on every call.** It's proved that no schedule is returned that breaks these. That the check never panics is only tested.
-- Supply plus shortage, less surplus, is exactly the demand.
-- There's one output for each generator and each load.
+**Proved of every schedule,** after any number of calls of `set_max_kw`
+- Supply plus shortage, less surplus, is exactly the demand. There's never both a shortage and a surplus.
+- Everyone has one output. No generator is outside its limits or its ramps, and no load switches off more than it draws.
+- There's a shortage only if no generator may give a kilowatt more and every load is wholly off. There's a surplus only if no generator may give a kilowatt less and every load is wholly on.
+- The reserve and the missing reserve are reported truly. If any is missing, no schedule within the limits gives the same supply and keeps more.
+- No schedule within the limits is cheaper, if it gives the same supply and misses no more of the reserve.
+- The price is that of the dearest kilowatt that was called on, and is `none` just when none was.
+
+**Proved of the calls**
+- `dispatch` refuses an hour just when it has one of the four faults above, and its `BadHour` names one that it has. It always ends, and never panics.
+- `Fleet.new` refuses a fleet just when it has one of the flaws above, and names a participant that has that flaw. It never panics on a fleet of up to 2^32.
+- `set_max_kw` refuses a maximum just when it's below the minimum or past the end of the curve, and then changes nothing. Otherwise it changes that one maximum, and every copy that the fleet keeps of it. It never panics if `at` is a generator's position.
+
+**Proved of one tie.** The shares add up, each is within a kilowatt of its exact proportion, and none is rounded up while a larger fraction is rounded down. That proof stops at `sharing.share`, so the claims on `dispatch` don't say which of several equally cheap schedules it returns.
+
+**Checked at run time.** `Fleet.new` panics on more than 2^32 participants, and `set_max_kw` on a position past the last generator. The proofs don't cover running out of memory.
 
 **Only tested**
-- No generator is outside its limits or its ramps, and no load switches off more than it draws.
-- An hour is refused if a generator can't ramp to within its limits.
-- The schedule is the cheapest, a shortage, a surplus or missing reserve couldn't have been smaller, and the price and reserve are reported truly. Tiny grids are checked against every possible schedule.
-- Ties follow the rule, whatever the order of the lists.
-- The results are those of the plain version in tests/plain.stet, on random grids up to the largest numbers, and on 12,000 participants with real vector instructions.
-- Flawed participants and maximums are refused.
+- A whole schedule's ties follow the rule: equal fractions go by name, rationed and free kilowatts are shared separately, and the order of the lists doesn't matter.
+- The results are those of the plain version in tests/plain.stet to the kilowatt. That's tried on random grids up to the largest numbers, with curves of up to 600 segments, and on 12,000 participants with real vector instructions.
+- If several generators are out of reach, the first is the one that's named.
+- A search takes few trials. The times above are only measured.
+
+Tiny grids are also judged against every possible schedule, by tests that share nothing with the claims' terms.
+
+**To change the code,** start from `Bids.are_cleared` in proofs/clearing.stet. The market is proved to meet it, and proofs/dispatch.stet gets the rules from it.
