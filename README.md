@@ -46,8 +46,9 @@ One participant's `Kw` go up to a billion, and a `Price` is a whole number withi
 ## How an hour is divided
 - **Cheapest first.** Everyone starts at the lowest output that their limits and ramp allow, and the cheapest kilowatts above that fill the demand. A load that switches off counts as supply.
 - **The price** is that of the dearest of those kilowatts, even in a shortage. It's `none` if none was needed.
-- **Ties.** Generators and loads share what's needed at that price in proportion to what each offers at exactly that price, rounded down. The kilowatts left over go one each to the largest lost fractions, and among equal fractions to the first names in byte order.
-- **Reserve.** A generator's reserve is its unused room below this hour's highest allowed output, up to its `max_reserve_kw`. If the cheapest schedule leaves too little, the kilowatts that would use up reserve are rationed. Those and the rest are then each divided by the rules above, so a plant may be held back though it's cheaper than the price. The reserve is given up before any demand is.
+- **Ties.** Generators and loads share what's needed at that price in proportion to what each offers at exactly that price, within this hour's limits, rounded down. The kilowatts left over go one each to the largest lost fractions, and among equal fractions to the first names in byte order.
+- **Reserve.** A generator's reserve is its unused room below this hour's highest allowed output, up to its `max_reserve_kw`. A schedule has to keep the reserve that you ask for, or else the most that any schedule with the same supply could. So the reserve is given up before any demand is.
+- **Rationing.** If the cheapest schedule, with its ties shared as above, keeps less than it has to, the kilowatts that would use up reserve are rationed. The ration is all the reserve that doesn't have to be kept. The ration and the rest of the demand are then each filled cheapest first, with ties shared as above. So a plant may be held back though it's cheaper than the price, and a tied plant may get well under its proportion.
 
 ## Speed
 Participants of like shape and price share blocks of 16. The search tries each price on a whole block at a time, counts a block that's wholly cheaper by its total, and aims each trial at the gap that's left. An hour takes about five trials, or nine when the wind is low.

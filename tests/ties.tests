@@ -3,6 +3,7 @@
 
 import dispatch { Fleet, Generator, Hour, Kw, Load, Segment }
 import random { Rng }
+import ./random_grid { Scale }
 
 fn plant(name: Str, max_kw: Kw, max_reserve_kw: Kw) -> Generator {
   Generator { name, curve: [Segment.flat(max_kw, 5)], max_kw, max_reserve_kw }
@@ -64,5 +65,39 @@ test "so do the odd kilowatts of a ration" (seed: u64) {
   for ration in 0..names.size {
     hour = Hour { demand_kw: names.size + ration + 1, reserve_kw: names.size - ration }
     expect rounded_up(fleet, hour) == names_in_byte_order[..ration]
+  }
+}
+
+// Two plants of 100 kW have the same price. Only the first keeps a reserve, which is its last 50
+// kW. This returns their outputs, and the reserve that's kept.
+fn pair_at(demand_kw: Int, reserve_kw: Int) -> (List<Kw>, Int) {
+  fleet = Fleet([plant("a", 100, 50), plant("b", 100, 0)], [])
+  schedule = fleet.dispatch(Hour { demand_kw, reserve_kw })
+  (schedule.outputs_kw, schedule.reserve_kw)
+}
+
+test pair_at {
+  // Reserve is missing, but rationing wouldn't keep any more.
+  60, 51  => ([30, 30], 50)
+  120, 40 => ([60, 60], 40)
+  // The first gets the ration of 9 kW. They share the other 111 in the ratio of 50 to 100.
+  120, 41 => ([46, 74], 50)
+  // No more than 30 kW can be kept, so the ration is 20.
+  170, 45 => ([70, 100], 30)
+}
+
+test "asking for reserve moves nobody, unless that keeps more of it" (seed: u64) {
+  var rng = random.new(seed)
+  for count in [2, 3, 4, 40] {
+    grid = random_grid.grid(edit rng, Scale { count, kw: 30, price: 1 })
+    fleet = Fleet(grid.generators, grid.loads)
+    cheapest = fleet.dispatch(Hour { ..grid.hour, reserve_kw: 0 })
+    for reserve_kw in [cheapest.reserve_kw, grid.hour.reserve_kw, Int.max_value()] {
+      schedule = fleet.dispatch(Hour { ..grid.hour, reserve_kw })
+      if min(schedule.reserve_kw, reserve_kw) <= cheapest.reserve_kw {
+        expect schedule.outputs_kw == cheapest.outputs_kw
+        expect schedule.switched_off_kw == cheapest.switched_off_kw
+      }
+    }
   }
 }
