@@ -112,6 +112,20 @@ test "ramps alone can cause a shortage or a surplus" {
   expect falling.outputs_kw == [70, 0] and falling.surplus_kw == 20
 }
 
+test "a slow plant isn't started early, even if that would avoid a shortage" {
+  fleet = Fleet([plant("wind", 50, 0), Generator { ..plant("coal", 100, 40), ramp_up_kw: 25 }], [])
+  before = fleet.dispatch(Hour { demand_kw: 50 }).outputs_kw
+  expect fleet.dispatch(Hour { demand_kw: 100, previous_kw: before }).shortage_kw == 25
+  expect fleet.dispatch(Hour { demand_kw: 100, previous_kw: [25, 25] }).shortage_kw == 0
+}
+
+test "kilowatts that a ramp forces on a plant don't set the price" {
+  fleet =
+    Fleet([plant("wind", 50, 0), Generator { ..plant("oil", 100, 900), ramp_down_kw: 10 }], [])
+  schedule = fleet.dispatch(Hour { demand_kw: 100, previous_kw: [0, 100] })
+  expect schedule.outputs_kw == [10, 90] and schedule.price == 0
+}
+
 test "a plant that can't ramp to within its limits is named" {
   fleet = slow_coal()
   expect fleet.dispatch(Hour { demand_kw: 50, previous_kw: [9, 0] }) fails :out_of_reach("coal")

@@ -94,7 +94,7 @@ BadParticipant is Shown {
   fn text(self) -> Text { "{@name} {@flaw.words}" }
 }
 
-// No kilowatt on the curve is cheaper than one before it.
+// No price on the curve is below one before it, even in a segment of 0 kW.
 pub spec fn never_falls(curve: [Segment]) -> Bool {
   (every segment in curve { segment.from <= segment.to })
     and every at in 1..curve.size { curve[at - 1].to <= curve[at].from }

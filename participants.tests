@@ -13,6 +13,11 @@ test "a curve may not fall, inside a segment or between two" {
   expect flaw_of(plant([Segment.rising(5, 1, 6), Segment.flat(5, 5)])) == :curve_falls
 }
 
+test "a segment of 0 kW may not fall either" {
+  expect flaw_of(plant([Segment.flat(10, 5), Segment.flat(0, 0)])) == :curve_falls
+  expect flaw_of(plant([Segment.flat(10, 5), Segment.flat(0, 5)])) is none
+}
+
 test "a curve has to reach the maximum" {
   expect flaw_of(plant([Segment.flat(10, 5)])) is none
   expect flaw_of(plant([Segment.flat(9, 5)])) == :curve_short
