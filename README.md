@@ -72,13 +72,13 @@ To repeat them, run `stet build bench/main.stet -o tmp/bench && tmp/bench`, and 
 ## What's proved, and what isn't
 The claims are at the top of `Fleet.new`, `set_max_kw` and `dispatch` in dispatch.stet. Their terms are in rules.stet, participants.stet and costs.stet, and read only your own records. They're proved of the fast code itself, vector loops included, and none rests on a check at run time.
 
-**Proved of every schedule,** after any number of calls of `set_max_kw`
+**Proved of every schedule,** after any number of calls of `set_max_kw`. Each rule is about one hour, given the previous outputs. None says that a whole day is as cheap as it could be, or that an earlier hour couldn't have avoided a shortage.
 - Supply plus shortage, less surplus, is exactly the demand. There's never both a shortage and a surplus.
 - Everyone has one output. No generator is outside its limits or its ramps, and no load switches off more than it draws.
 - There's a shortage only if no generator may give a kilowatt more and every load is wholly off. There's a surplus only if no generator may give a kilowatt less and every load is wholly on.
 - The reserve and the missing reserve are reported truly. If any is missing, no schedule within the limits gives the same supply and keeps more.
 - No schedule within the limits is cheaper, if it gives the same supply and misses no more of the reserve.
-- The price is that of the dearest kilowatt that was called on, and is `none` just when none was.
+- The price is that of the dearest kilowatt that anyone gives above their lowest allowed output, and is `none` just when everyone is at their lowest.
 
 **Proved of the calls**
 - `dispatch` refuses an hour just when it has one of the four faults above, and its `BadHour` names one that it has. It always ends, and never panics.
@@ -90,7 +90,7 @@ The claims are at the top of `Fleet.new`, `set_max_kw` and `dispatch` in dispatc
 **Checked at run time.** `Fleet.new` panics on more than 2^32 participants, and `set_max_kw` on a position past the last generator. The proofs don't cover running out of memory.
 
 **Only tested**
-- A whole schedule's ties follow the rule: equal fractions go by name, rationed and free kilowatts are shared separately, and the order of the lists doesn't matter.
+- A whole schedule's ties follow the rules: they're shared in proportion, equal fractions go by name, rationing starts only when it has to, the ration is shared separately, and the order of the lists doesn't matter.
 - The results are those of the plain version in tests/plain.stet to the kilowatt. That's tried on random grids up to the largest numbers, with curves of up to 600 segments, and on 12,000 participants with real vector instructions.
 - If several generators are out of reach, the first is the one that's named.
 - A search takes few trials. The times above are only measured.
