@@ -1,19 +1,13 @@
 # Notes
 
 ## Open questions
-SPEC.md leaves these open. Each has the answer that the package gives today.
+These are about plans. Each has the answer that the package gives today.
 
-1. **May a plant with a minimum output be switched off?** No. A minimum means that it must run, and a plant that may stop has a minimum of 0. Choosing between "off" and "at least 200 MW" has no balancing price in general, so the planner makes that choice by setting the limits.
-2. **Is the emergency room kept when customers would be cut off?** No, that is the emergency. Dearer plants run and flexible loads switch off to keep the room, but it's given up, and reported as missing, before any shortage is.
-3. **What if a plant can't get from last hour's output to within this hour's limits,** as after a breakdown? The hour is refused, naming the plant, since any schedule would break one of its limits. The planner says which one gives way, by changing it. The same goes for starting a plant whose minimum is more than a ramp above 0, and for a farm whose wind drops faster than its ramp.
-4. **Can a flexible load switch off in part?** Yes, but only when the price is exactly its own. Otherwise the kilowatts couldn't always balance.
-5. **Does demand include the flexible loads?** Yes, and what they switch off counts as supply. A demand that's less than those loads together is refused.
-6. **Should a slow plant be started early for a peak that's coming?** It isn't, since each hour is scheduled by itself. So a shortage may be reported that a dearer schedule in the hour before would have avoided. The planner can raise that plant's minimum. The alternative is to plan several hours together.
-7. **Should rationing keep tied plants as near their proportions as it can?** It doesn't. Take two tied plants of 100 kW, of which only the first keeps a reserve, of 50 kW. They meet a demand of 120 with 60 and 60 if the reserve is 40, but with 46 and 74 if it's 41, though 59 and 61 would do. The total cost is the same, but their earnings aren't. Identical plants may also differ by 2 kW, since the odd kilowatts of both shares go by name. The alternative is to share the tie once, and move only what the reserve needs.
-8. **Should a kilowatt that a minimum or a ramp forces set the price?** It doesn't, so a plant that can't turn down may run at a price far below its cost. The alternative is the price of the dearest kilowatt that runs at all.
-9. **May a curve fall where it can't be used,** past `max_kw` or in a segment of 0 kW? No, it's refused. So offers that are padded with "0 kW at a price of 0" need the padding removed. The alternative is to ignore segments of 0 kW.
+1. **Does an outage shorten the way down to a chosen stop?** No. Every earlier hour of the run, even the history's, allows just one ramp down more than the next. So a plant at 100 kW with a ramp of 10 and a minimum of 40 runs 6 more hours before it may choose to stop, even if an outage drops it to 40 in the first. The alternative is to count only the hours since the drop.
+2. **How long has a plant run, if a plan had no history and never stopped it?** The returned history says the plan's hours plus the plant's least run, or plus 1 if it isn't stoppable. So it may still stop at once in the next plan. The alternative is the plan's hours alone, which could bind it to a least run that it had finished.
 
 ## Rules that must always hold
+Of a single hour:
 1. **Every kilowatt is accounted for.** Supply plus shortage, less surplus, is exactly the demand.
 2. **Nobody is scheduled outside their limits,** including the limits on change since last hour.
 3. **No false alarms.** A shortage is reported only when everyone is giving all that they can, and a surplus only when everyone is at their lowest.
@@ -22,8 +16,38 @@ SPEC.md leaves these open. Each has the answer that the package gives today.
 6. **My place in the list doesn't matter.** Equally priced participants share by the rule in README.md.
 7. **The fast version gives the plain version's answer,** to the kilowatt.
 
+Of a plan:
+
+8. **Every planned hour keeps the rules above for the plants that run.** Nobody breaks a limit, a ramp or their least hours, except by an outage that the plan names.
+9. **My plan is never worse than running every plant whenever it can, and its cost is exact.** The better plan has less total shortage, then less surplus, then less missing reserve, then lower cost.
+10. **The order of my lists changes nothing.**
+
 ## Other rules
+### Settled for a single hour
+The owner has settled these nine for `dispatch`, which treats a stoppable plant as running.
+
+1. A plant with a minimum must run.
+2. The reserve is given up, and reported as missing, before any shortage is. Until then, dearer plants run and flexible loads switch off to keep it.
+3. An hour is refused, naming the plant, if a plant can't get from last hour's output to within its limits. That includes starting a plant whose minimum is more than a ramp above 0, and a farm whose wind drops faster than its ramp.
+4. A flexible load can switch off in part, but only when the price is exactly its own.
+5. Demand includes the flexible loads, and what they switch off counts as supply. A demand that's less than those loads together is refused.
+6. A slow plant isn't started early for a peak that's coming, so a shortage may be reported that a dearer schedule in the hour before would have avoided.
+7. Rationing doesn't keep tied plants as near their proportions as it could. Two tied plants of 100 kW, of which only the first keeps a reserve, of 50 kW, meet a demand of 120 with 60 and 60 if the reserve is 40, but with 46 and 74 if it's 41. Identical plants may differ by 2 kW.
+8. A kilowatt that a minimum or a ramp forces doesn't set the price.
+9. A curve that falls is refused, even past `max_kw` or in a segment of 0 kW.
+
+### Also of a single hour
 - Loads have no ramps, and one that's still on doesn't count as reserve.
 - A previous output may be outside a generator's present limits, as long as its ramp reaches them.
 - Names are compared byte by byte, so "Dam" and "dam" are different participants.
 - `set_max_kw` isn't a ramp. If the next hour's previous output is more than a ramp above the new maximum, that hour is refused.
+
+### Plans
+- An hour's maximum may be above the generator's own `max_kw`, as far as its curve goes.
+- In an hour that gives it no other, a generator's own `max_kw` outranks its ramp down too, and the hour names it.
+- A maximum below the minimum names a plant only in the hour that it stops it, and does so even if the plant was free to stop.
+- A plant with a minimum of 0 isn't stopped by a maximum of 0. It runs at 0 kW, and pays for the hour.
+- Without a history, the first hour is still limited by a chosen stop that follows it.
+- A history is checked even if there are no hours, or the plant has an outage in the first.
+- A history's count of hours stops at the largest Int, which no least run or rest can exceed.
+- Of several faults, a refusal gives the history's before the hours', the earliest hour's, and then that of the first name in byte order.
