@@ -133,6 +133,17 @@ pub fn Fleet.set_max_kw(edit self, at: Size, max_kw: Kw) fails BadParticipant {
   @generators[at].max_kw = max_kw
 }
 
+// A plan divides each hour on a copy of the fleet, which this gives that hour's limits.
+internal fn Fleet.set_limits(edit self, at: Size, min_kw: Kw, max_kw: Kw) {
+  spec changed = Generator { ..(old @generators)[at], min_kw, max_kw }
+  proved require at < @generators.size and changed.is_valid()
+  claim @loads == old @loads and @generators == (old @generators).with_item_at(at, changed)
+  claim never panics
+
+  @market.set_limits(at, min_kw, max_kw, proof_only(@generators), proof_only(@loads))
+  (@generators[at].min_kw, @generators[at].max_kw) = (min_kw, max_kw)
+}
+
 // Returns the cheapest schedule for one hour that keeps the reserve. If demand and reserve can't
 // both be met, the reserve gives way first.
 pub fn Fleet.dispatch(self, hour: Hour) -> Schedule fails BadHour {

@@ -185,3 +185,18 @@ test "a refusal says what to change" {
   expect "{BadHour.out_of_reach("coal")}"
     == "coal can't ramp from its previous output to within its limits"
 }
+
+test "new limits may be wholly above or below the old ones" {
+  var fleet = town()
+  fleet.set_limits(1, 0, 0)
+  fleet.set_limits(0, 30, 40)
+  expect fleet.dispatch(Hour { demand_kw: 10 }).outputs_kw == [30, 0]
+  expect fleet.dispatch(Hour { demand_kw: 60 }).outputs_kw == [40, 0]
+
+  fleet.set_limits(1, 90, 100)
+  rebuilt = Fleet(fleet.generators, fleet.loads)
+  for demand_kw in 110..160 {
+    hour = Hour { demand_kw, reserve_kw: 15 }
+    expect fleet.dispatch(hour) == rebuilt.dispatch(hour)
+  }
+}

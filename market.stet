@@ -311,3 +311,24 @@ pub inline fn Market.set_max_kw(
   @generators.set_high(at, line, max_kw)
   none
 }
+
+// Changes both limits of the generator at `at`.
+pub inline fn Market.set_limits(
+  edit self,
+  at: Size,
+  min_kw: Kw,
+  max_kw: Kw,
+  generators: ProofOnly<List<Generator>>,
+  loads: ProofOnly<List<Load>>,
+) {
+  spec changed = Generator { ..generators[at], min_kw, max_kw }
+  proved require at < generators.size and @serves(generators, loads) and changed.is_valid()
+  claim @serves(generators.with_item_at(at, changed), loads)
+  claim never panics
+
+  prove @participant_by_lane[@lane_of(at)] == at
+  prove has_generator(@curves, @limits, @lane_of(at), @seats[at], at, generators[at])
+  seat = @seats[at]
+  @limits.set(seat.lane, min_kw, max_kw, Int(seat.max_reserve_kw))
+  @generators.set(at, min_kw, max(min_kw, max_kw - Int(seat.max_reserve_kw)), max_kw)
+}

@@ -116,6 +116,18 @@ pub inline fn Roster.set_high(edit self, at: Size, line: Kw, high: Kw) {
   (choices.line[at % lanes], choices.high[at % lanes]) = (u32(line), u32(high))
 }
 
+pub inline fn Roster.set(edit self, at: Size, low: Kw, line: Kw, high: Kw) {
+  spec span = Span { low, width: high - low, free: line - low }
+  proved require at < @size
+  claim @size == old @size and @entry(at) == Entry { ..(old self).entry(at), span }
+  claim every other: Size { other == at or @entry(other) == (old self).entry(other) }
+  claim never panics
+
+  edit choices = @rows[at / lanes]
+  choices.low[at % lanes] = u32(low)
+  (choices.line[at % lanes], choices.high[at % lanes]) = (u32(line), u32(high))
+}
+
 // Everyone's choice at these prices, as though no ramp were binding.
 pub simd fn Roster.outputs(self, prices: Prices) -> List<Kw> {
   proved require @size <= participants.max_participants
