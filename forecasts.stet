@@ -1,0 +1,104 @@
+// What a planner says about the hours to plan and the hours before them, and what makes that valid.
+
+import ./participants { Generator, Kw, length_of }
+
+// The maximum of the generator at position `at`, for one hour.
+pub data Maximum { at: Int, max_kw: Kw }
+
+// One of the hours to plan. Its demand and reserve are those of an Hour.
+pub data Forecast { demand_kw: Int, reserve_kw: Int = 0, maximums: List<Maximum> = [] }
+
+// One generator's part of a history: its last output, whether it was running, and for how many
+// hours it had been so.
+pub data Status { output_kw: Kw, is_running: Bool, hours: Int }
+
+// Hours are counted from 0.
+pub type BadPlan =
+  // There has to be one entry in the history for each of this many generators.
+  | wrong_history_count(count: Int)
+  | hours_below_one(name: Text)
+  | output_while_stopped(name: Text)
+  | minimum_out_of_reach(name: Text)
+  | demand_below_loads(hour: Int, kw: Int)
+  | negative_reserve(hour: Int)
+  | no_such_generator(hour: Int, at: Int)
+  | repeated_maximum(hour: Int, name: Text)
+  | maximum_past_curve(hour: Int, name: Text)
+
+BadPlan is Shown {
+  fn text(self) -> Text {
+    match self {
+      :wrong_history_count(count) => "the history has to have {count} entries"
+      :hours_below_one(name) => "{name} has less than one hour in the history"
+      :output_while_stopped(name) => "{name} has an output in the history, but was stopped"
+      :minimum_out_of_reach(name) => "{name} can't ramp from its last output up to its minimum"
+      :demand_below_loads(hour, kw) =>
+        "the demand in hour {hour} has to include the {kw} kW of flexible loads"
+      :negative_reserve(hour) => "the reserve in hour {hour} can't be negative"
+      :no_such_generator(hour, at) => "hour {hour} has a maximum for {at}, which is no generator"
+      :repeated_maximum(hour, name) => "hour {hour} has more than one maximum for {name}"
+      :maximum_past_curve(hour, name) => "hour {hour} has a maximum past the end of {name}'s curve"
+    }
+  }
+}
+
+// Of several generators at fault, this names the first by name, whatever their order.
+pub fn check_history(generators: [Generator], history: [Status]) fails BadPlan {
+  if history.size != generators.size { fail :wrong_history_count(generators.size) }
+
+  var faults = List<(Str, BadPlan)>()
+  for at, plant in generators {
+    if history[at].fault(plant) is some(fault) { faults.push((plant.name, fault)) }
+  }
+
+  if faults.min_by(((name, _)) => name) is some((_, fault)) { fail fault }
+}
+
+fn Status.fault(self, plant: Generator) -> BadPlan? {
+  if @hours < 1 { return :hours_below_one(plant.name) }
+  if not @is_running and @output_kw > 0 { return :output_while_stopped(plant.name) }
+  if @is_running and @output_kw + plant.ramp_up_kw < plant.min_kw {
+    return :minimum_out_of_reach(plant.name)
+  }
+
+  none
+}
+
+// Checks the hours, and returns each generator's maximum in each of them.
+pub fn maximums_of(
+  generators: [Generator],
+  flexible_kw: Int,
+  forecasts: [Forecast],
+) -> List<List<Kw>> fails BadPlan {
+  var maximums = generators.map(plant => List.filled(forecasts.size, plant.max_kw))
+  for hour, forecast in forecasts {
+    forecast.check(hour, generators, flexible_kw)
+    for maximum in forecast.maximums { maximums[maximum.at][hour] = maximum.max_kw }
+  }
+
+  maximums
+}
+
+fn Forecast.check(self, hour: Int, generators: [Generator], flexible_kw: Int) fails BadPlan {
+  if @demand_kw < flexible_kw { fail :demand_below_loads(hour, flexible_kw) }
+  if @reserve_kw < 0 { fail :negative_reserve(hour) }
+  if @maximums.map(maximum => maximum.at).filter(at => not (0 <= at < generators.size)).min()
+      is some(at) {
+    fail :no_such_generator(hour, at)
+  }
+
+  var counts = List.filled(generators.size, 0)
+  for maximum in @maximums { counts[maximum.at] += 1 }
+
+  var faults = List<(Str, BadPlan)>()
+  for maximum in @maximums {
+    plant = generators[maximum.at]
+    if counts[maximum.at] > 1 {
+      faults.push((plant.name, :repeated_maximum(hour, plant.name)))
+    } else if maximum.max_kw > plant.curve.sum(segment => i128(segment.kw)) {
+      faults.push((plant.name, :maximum_past_curve(hour, plant.name)))
+    }
+  }
+
+  if faults.min_by(((name, _)) => name) is some((_, fault)) { fail fault }
+}
