@@ -10,8 +10,10 @@ part rules, proofs/dispatch
 import cpu/simd512
 import ./proofs/bids as model { Bids, level_at, listed_bids, span_of }
 import ./costs
+import ./forecasts
 import ./market { Market, Names }
 import ./participants
+import ./planner { Planner }
 import ./roster { Prices }
 import ./proofs/sums
 import ./windows { Windows }
@@ -23,6 +25,12 @@ pub type Generator = participants.Generator
 pub type Load = participants.Load
 pub type Flaw = participants.Flaw
 pub type BadParticipant = participants.BadParticipant
+pub type Forecast = forecasts.Forecast
+pub type Maximum = forecasts.Maximum
+pub type Status = forecasts.Status
+pub type BadPlan = forecasts.BadPlan
+pub type Plan = planner.Plan
+pub type PlannedHour = planner.PlannedHour
 
 pub data Hour {
   // All that customers would draw, including the flexible loads.
@@ -237,6 +245,13 @@ pub fn Fleet.dispatch(self, hour: Hour) -> Schedule fails BadHour {
 
   proof @cleared_has_price(hour, schedule, needed, prices)
   schedule
+}
+
+// Plans consecutive hours. The history has an entry for each generator, as in Plan.history. Without
+// one, all were running, and ramps don't apply to the first hour.
+pub fn Fleet.plan(self, hours: [Forecast], history: List<Status>? = none) -> Plan fails BadPlan {
+  var planning = Planner(self, hours, history)
+  planning.follow(planning.everything())
 }
 
 fn Fleet.windows(self, hour: Hour) -> Windows fails BadHour {
