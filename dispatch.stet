@@ -21,6 +21,9 @@ import ./windows { Windows }
 pub type Kw = participants.Kw
 pub type Price = participants.Price
 pub type Segment = participants.Segment
+pub type Charge = participants.Charge
+pub type Hours = participants.Hours
+pub type Stoppable = participants.Stoppable
 pub type Generator = participants.Generator
 pub type Load = participants.Load
 pub type Flaw = participants.Flaw

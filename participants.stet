@@ -28,13 +28,27 @@ pub fn Segment.rising(kw: Kw, from: Price, to: Price) -> Segment { Segment { kw,
 
 pub fn Segment.is_flat(self) -> Bool { @from == @to }
 
+// A cost, in price times kilowatts.
+pub type Charge = Int where 0 <= it <= 1_000_000_000_000_000_000
+pub type Hours = Int where it >= 1
+
+// The terms on which a plan may start and stop a generator.
+pub data Stoppable {
+  start_cost: Charge = 0,
+  hourly_cost: Charge = 0,
+
+  // The least that it runs once started, and rests once stopped.
+  least_run_hours: Hours = 1,
+  least_rest_hours: Hours = 1,
+}
+
 pub data Generator {
   name: Text,
 
   // The price of each kilowatt from 0 to at least max_kw. It may jump up, but never falls.
   curve: List<Segment>,
 
-  // It gives at least this much at any price. Leave it at 0 for a plant that may stop.
+  // While it runs, it gives at least this much at any price.
   min_kw: Kw = 0,
   max_kw: Kw,
 
@@ -44,7 +58,19 @@ pub data Generator {
 
   // The most that it can add in an emergency. By default, all of its unused room counts as reserve.
   max_reserve_kw: Kw = terawatt,
+
+  // Without this, a plan runs it whenever it can. A single hour treats it as running either way.
+  stoppable: Stoppable? = none,
 }
+
+// The least hours that it runs once started, or else rests once stopped.
+internal fn Generator.least_hours(self, is_running: Bool) -> Hours {
+  terms = @stoppable else return 1
+  if is_running { terms.least_run_hours } else { terms.least_rest_hours }
+}
+
+// The most that it may give in the hour before a chosen stop.
+internal fn Generator.stopping_kw(self) -> Kw { max(@min_kw, @ramp_down_kw) }
 
 // Whether an output keeps all of the generator's limits, given its output last hour.
 pub spec fn Generator.allows(self, output: Int, previous: Kw?) -> Bool {

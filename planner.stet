@@ -51,9 +51,15 @@ fn Planner.status(self, at: Size) -> Status? {
   if @history is some(statuses) { statuses[at] } else { none }
 }
 
+// The generator at `at` runs or rests in each hour as `wishes` says, as far as the rules let it.
+pub fn Planner.rota(self, at: Size, wishes: [Bool]) -> Rota {
+  Rota(@generators[at], @status(at), @maximums[at], wishes)
+}
+
 // The rotas in which every plant runs whenever it can.
 pub fn Planner.everything(self) -> List<Rota> {
-  List.filled_by(@generators.size, at => Rota(@generators[at], @status(at), @maximums[at]))
+  always = List.filled(@forecasts.size, true)
+  List.filled_by(@generators.size, at => @rota(at, always))
 }
 
 // The plan in which each generator keeps to its rota.
@@ -63,7 +69,7 @@ pub fn Planner.follow(edit self, rotas: [Rota]) -> Plan {
 
   last = hours.last() else return Plan { hours, cost: 0, history: @history }
   history = List.filled_by(rotas.size, at => {
-    rotas[at].status_after(@status(at), last.schedule.outputs_kw[at])
+    rotas[at].status_after(@generators[at], @status(at), last.schedule.outputs_kw[at])
   })
 
   Plan { cost: hours.sum(hour => hour.cost), hours, history }
@@ -77,13 +83,14 @@ fn Planner.previous_kw(self, earlier: [PlannedHour], at: Size) -> Kw? {
 // Divides the hour that comes after the `earlier` ones.
 fn Planner.divide(edit self, rotas: [Rota], earlier: [PlannedHour]) -> PlannedHour {
   hour = earlier.size
-  var forced = List<Text>()
+  var forced = List<Text>(), cost: i128 = 0
   for at, plant in @generators {
     (duty, ran) = (rotas[at].duties[hour], rotas[at].before(hour).runs)
     previous = @previous_kw(earlier, at)
     (low, high) = duty.window(plant, ran, previous)
     @narrowed.set_limits(at, low, high)
     if duty.is_forced(plant, ran, previous) { forced.push(plant.name) }
+    cost += duty.charges(plant, ran)
   }
 
   // The limits already have the ramps in them, so there are no previous outputs to give.
@@ -92,7 +99,6 @@ fn Planner.divide(edit self, rotas: [Rota], earlier: [PlannedHour]) -> PlannedHo
     panic("the demand and the reserve were checked")
   }
 
-  var cost: i128 = 0
   for at, load in @narrowed.loads { cost += schedule.switched_off_kw[at] * load.price }
   for at, plant in @generators {
     cost += billing.cost_of(plant.curve, schedule.outputs_kw[at])

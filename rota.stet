@@ -1,20 +1,73 @@
 // When one plant runs over a plan, and the limits that this puts on each of its hours.
 
 import ./forecasts { Status }
-import ./participants { Generator, Kw }
+import ./participants { Generator, Kw, terawatt }
 
 // What a plant does in one hour.
-pub data Duty { runs: Bool, max_kw: Kw }
+pub data Duty {
+  runs: Bool,
+  max_kw: Kw,
+
+  // How many more hours it has to go on running or resting, unless an outage stops it.
+  owed_hours: Int,
+
+  // The most that it may give on its way down to a chosen stop.
+  ceiling_kw: Kw = terawatt,
+}
 
 // A plant's duty in the hour before the plan, and in each hour of it.
 pub type Rota { pub readonly first: Duty, pub readonly duties: List<Duty> }
 
-// The plant runs whenever its maximum lets it.
-pub fn Rota.new(plant: Generator, status: Status?, maximums: [Kw]) -> Rota {
-  Rota {
-    first: Duty { runs: status?.is_running else true, max_kw: plant.max_kw },
-    duties: maximums.map(max_kw => Duty { runs: max_kw >= plant.min_kw, max_kw }),
+// The plant runs or rests in each hour as `wishes` says, as far as the rules let it.
+pub fn Rota.new(plant: Generator, status: Status?, maximums: [Kw], wishes: [Bool]) -> Rota {
+  first = first_duty(plant, status)
+  var duties = List<Duty>(), last = first
+  duties.reserve_exact(maximums.size)
+  for hour, max_kw in maximums {
+    last = last.next(plant, max_kw, wishes[hour])
+    duties.push(last)
   }
+
+  for hour in reverse 1..duties.size {
+    duties[hour - 1].ceiling_kw = duties[hour].ceiling_before(plant)
+  }
+
+  Rota { first, duties }
+}
+
+fn first_duty(plant: Generator, status: Status?) -> Duty {
+  max_kw = plant.max_kw
+  Status { output_kw, is_running, hours } = status
+    else return Duty { runs: true, max_kw, owed_hours: 0 }
+
+  var owed_hours = max(plant.least_hours(is_running) - hours, 0)
+  if is_running {
+    owed_hours = max(owed_hours, hours_to_wind_down(plant, output_kw))
+  }
+
+  Duty { runs: is_running, max_kw, owed_hours }
+}
+
+// How many more hours a plant with this output has to run before it may choose to stop.
+fn hours_to_wind_down(plant: Generator, output_kw: Kw) -> Int {
+  excess = output_kw - plant.stopping_kw()
+  if excess <= 0 { return 0 }
+  if plant.ramp_down_kw == 0 { Int.max_value() } else { excess.ceil_div(plant.ramp_down_kw) }
+}
+
+// The duty in the next hour, without its ceiling.
+fn Duty.next(self, plant: Generator, max_kw: Kw, wish: Bool) -> Duty {
+  runs = max_kw >= plant.min_kw
+    and if @owed_hours > 0 { @runs } else { wish or plant.stoppable is none }
+
+  owed_hours = if runs == @runs { max(@owed_hours - 1, 0) } else { plant.least_hours(runs) - 1 }
+  Duty { runs, max_kw, owed_hours }
+}
+
+// The ceiling of the hour before this one.
+fn Duty.ceiling_before(self, plant: Generator) -> Kw {
+  if @runs { return min(@ceiling_kw + plant.ramp_down_kw, terawatt) }
+  if @max_kw < plant.min_kw { terawatt } else { plant.stopping_kw() }
 }
 
 pub fn Rota.before(self, hour: Size) -> Duty {
@@ -24,13 +77,14 @@ pub fn Rota.before(self, hour: Size) -> Duty {
 // The lowest and highest outputs that a plant may give in an hour with this duty.
 pub fn Duty.window(self, plant: Generator, ran: Bool, previous: Kw?) -> (Kw, Kw) {
   if not @runs { return (0, 0) }
+
+  top = min(@max_kw, @ceiling_kw)
   if not ran {
-    return (plant.min_kw, min(@max_kw, max(plant.min_kw, plant.ramp_up_kw)))
+    return (plant.min_kw, min(top, max(plant.min_kw, plant.ramp_up_kw)))
   }
 
-  kw = previous else return (plant.min_kw, @max_kw)
-  high = min(@max_kw, kw + plant.ramp_up_kw)
-  (min(max(plant.min_kw, kw - plant.ramp_down_kw), @max_kw), high)
+  kw = previous else return (plant.min_kw, top)
+  (min(max(plant.min_kw, kw - plant.ramp_down_kw), top), min(top, kw + plant.ramp_up_kw))
 }
 
 // Whether the hour's maximum stops the plant, or takes it down faster than its ramp.
@@ -38,14 +92,20 @@ pub fn Duty.is_forced(self, plant: Generator, ran: Bool, previous: Kw?) -> Bool 
   ran and @max_kw < max(plant.min_kw, (previous else 0) - plant.ramp_down_kw)
 }
 
+// What the plant costs in an hour with this duty, besides its kilowatts.
+pub fn Duty.charges(self, plant: Generator, ran: Bool) -> Int {
+  terms = plant.stoppable else return 0
+  if not @runs { 0 } else if ran { terms.hourly_cost } else { terms.hourly_cost + terms.start_cost }
+}
+
 // The plant's part of the next plan's history, given its part of this one's and its last output.
-pub fn Rota.status_after(self, status: Status?, output_kw: Kw) -> Status {
-  is_running = @before(@duties.size).runs
-  var hours = status?.hours else 1
+pub fn Rota.status_after(self, plant: Generator, status: Status?, output_kw: Kw) -> Status {
+  // Without a history, it had run just long enough to stop at once.
+  var hours = status?.hours else plant.least_hours(true)
   for hour, duty in @duties {
     // No least run or rest is longer than the largest Int, so the count can stop there.
     hours = if duty.runs == @before(hour).runs { hours.saturating_add(1) } else { 1 }
   }
 
-  Status { output_kw, is_running, hours }
+  Status { output_kw, is_running: @before(@duties.size).runs, hours }
 }

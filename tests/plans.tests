@@ -1,6 +1,8 @@
 // Plans for a few plants, whose answers were worked out by hand.
 
-import dispatch { Fleet, Forecast, Generator, Kw, Load, Maximum, Plan, Price, Segment, Status }
+import dispatch {
+  Fleet, Forecast, Generator, Kw, Load, Maximum, Plan, Price, Segment, Status, Stoppable,
+}
 
 fn flat(name: Str, price: Price) -> Generator {
   Generator { name, curve: [Segment.flat(100, price)], max_kw: 100 }
@@ -89,4 +91,16 @@ test "no hours means no cost and the same history, which is still checked" {
 test "a history's hours stop at the largest Int" {
   forever = running(50, Int.max_value())
   expect Fleet([coal()], []).plan(demands([50, 50]), [forever]).history == some([forever])
+}
+
+test "a stoppable plant pays for each start and each running hour" {
+  most = 1_000_000_000_000_000_000
+  dear = Generator { ..gas(), stoppable: Stoppable { start_cost: most, hourly_cost: most } }
+  plan = Fleet([dear], []).plan(demands([1, 1]), [stopped(1)])
+  expect plan.hours.map(hour => hour.cost) == [2 * most + 90, most + 90]
+}
+
+test "a single hour treats a stoppable plant as running" {
+  fleet = Fleet([Generator { ..coal(), stoppable: Stoppable {} }], [])
+  expect fleet.dispatch(dispatch.Hour { demand_kw: 10 }).surplus_kw == 30
 }
