@@ -28,6 +28,30 @@ pub data Plan {
   history: List<Status>?,
 }
 
+// How good some hours are. The lower score is better, and its fields are compared in order.
+pub data Score { shortage_kw: i128, surplus_kw: i128, missing_reserve_kw: i128, cost: i128 }
+
+pub Score is Ordered
+
+pub fn Score.of(hours: [PlannedHour]) -> Score {
+  Score {
+    shortage_kw: hours.sum(hour => i128(hour.schedule.shortage_kw)),
+    surplus_kw: hours.sum(hour => i128(hour.schedule.surplus_kw)),
+    missing_reserve_kw: hours.sum(hour => i128(hour.schedule.missing_reserve_kw)),
+    cost: hours.sum(hour => hour.cost),
+  }
+}
+
+// The score once some hours have been replaced by others.
+pub fn Score.after(self, removed: Score, added: Score) -> Score {
+  Score {
+    shortage_kw: @shortage_kw - removed.shortage_kw + added.shortage_kw,
+    surplus_kw: @surplus_kw - removed.surplus_kw + added.surplus_kw,
+    missing_reserve_kw: @missing_reserve_kw - removed.missing_reserve_kw + added.missing_reserve_kw,
+    cost: @cost - removed.cost + added.cost,
+  }
+}
+
 pub type Planner {
   pub readonly generators: [Generator],
   pub readonly forecasts: [Forecast],
@@ -64,9 +88,7 @@ pub fn Planner.everything(self) -> List<Rota> {
 
 // The plan in which each generator keeps to its rota.
 pub fn Planner.follow(edit self, rotas: [Rota]) -> Plan {
-  var hours = List<PlannedHour>()
-  for _ in @forecasts { hours.push(@divide(rotas, hours)) }
-
+  hours = @divide_all(rotas)
   last = hours.last() else return Plan { hours, cost: 0, history: @history }
   history = List.filled_by(rotas.size, at => {
     rotas[at].status_after(@generators[at], @status(at), last.schedule.outputs_kw[at])
@@ -75,13 +97,19 @@ pub fn Planner.follow(edit self, rotas: [Rota]) -> Plan {
   Plan { cost: hours.sum(hour => hour.cost), hours, history }
 }
 
+pub fn Planner.divide_all(edit self, rotas: [Rota]) -> List<PlannedHour> {
+  var hours = List<PlannedHour>()
+  for _ in @forecasts { hours.push(@divide(rotas, hours)) }
+  hours
+}
+
 // A generator's output in the last of the `earlier` hours, or else in the history.
 fn Planner.previous_kw(self, earlier: [PlannedHour], at: Size) -> Kw? {
   if earlier.last() is some(last) { last.schedule.outputs_kw[at] } else { @status(at)?.output_kw }
 }
 
 // Divides the hour that comes after the `earlier` ones.
-fn Planner.divide(edit self, rotas: [Rota], earlier: [PlannedHour]) -> PlannedHour {
+pub fn Planner.divide(edit self, rotas: [Rota], earlier: [PlannedHour]) -> PlannedHour {
   hour = earlier.size
   var forced = List<Text>(), cost: i128 = 0
   for at, plant in @generators {

@@ -109,3 +109,40 @@ pub fn Rota.status_after(self, plant: Generator, status: Status?, output_kw: Kw)
 
   Status { output_kw, is_running: @before(@duties.size).runs, hours }
 }
+
+// The duties that a change replaced, from the hour `from` on.
+pub data Undo { from: Size, duties: List<Duty> }
+
+pub fn Undo.to(self) -> Size { @from + @duties.size }
+
+// Has the plant run, or else rest, in the hours `from..to`, and as it did in the others, as far as
+// the rules let it. This only visits the hours that it affects, so a long plan doesn't slow it.
+pub fn Rota.change(edit self, plant: Generator, from: Size, to: Size, runs: Bool) -> Undo {
+  var replaced = List<Duty>()
+  for hour in from..@duties.size {
+    was = @duties[hour]
+    duty = @before(hour).next(plant, was.max_kw, if hour < to { runs } else { was.runs })
+    if hour >= to and duty.runs == was.runs and duty.owed_hours == was.owed_hours { break }
+    replaced.push(was)
+    @duties[hour] = duty
+  }
+
+  // A ceiling past the end of the curve can't bind, so it needn't be brought up to date.
+  reach = plant.curve.sum(segment => segment.kw)
+  var earlier = List<Duty>()
+  for hour in reverse 1..min(from + replaced.size + 1, @duties.size) {
+    (was, ceiling_kw) = (@duties[hour - 1], @duties[hour].ceiling_before(plant))
+    if hour <= from {
+      if not was.runs or min(was.ceiling_kw, reach) == min(ceiling_kw, reach) { break }
+      earlier.push(was)
+    }
+
+    @duties[hour - 1].ceiling_kw = ceiling_kw
+  }
+
+  Undo { from: from - earlier.size, duties: earlier.reversed() + replaced }
+}
+
+pub fn Rota.undo(edit self, undo: Undo) {
+  for at, duty in undo.duties { @duties[undo.from + at] = duty }
+}

@@ -1,0 +1,51 @@
+// A plan that's still being chosen, on which a change can be tried without dividing every hour.
+
+import ./planner { PlannedHour, Planner, Score }
+import ./rota { Rota }
+
+// Asks the generator at `at` to run, or else to rest, in the hours `from..to`.
+pub data Change { at: Size, from: Size, to: Size, runs: Bool }
+
+pub type Draft {
+  pub readonly rotas: List<Rota>,
+  pub readonly hours: List<PlannedHour>,
+  pub readonly score: Score,
+
+  // How many hours the changes that were tried on it have had to look at.
+  pub readonly hours_tried: Int = 0,
+}
+
+pub fn Draft.new(edit planning: Planner, take rotas: List<Rota>) -> Draft {
+  hours = planning.divide_all(rotas)
+  Draft { rotas, score: Score.of(hours), hours }
+}
+
+// Keeps these changes, each to a different plant, if together they make the plan better.
+pub fn Draft.try_changes(edit self, edit planning: Planner, changes: [Change]) -> Bool {
+  undos = changes.map(change => {
+    @rotas[change.at].change(planning.generators[change.at], change.from, change.to, change.runs)
+  })
+
+  from = undos.map(undo => undo.from).min() else return false
+  to = undos.map(undo => undo.to()).max() else return false
+
+  // Once an hour after the changes has its old outputs, the rest are as they were.
+  var replaced = List<PlannedHour>()
+  for hour in from..@hours.size {
+    divided = planning.divide(@rotas, @hours[..hour])
+    is_settled = hour >= to and divided.schedule.outputs_kw == @hours[hour].schedule.outputs_kw
+    replaced.push(replace(edit @hours[hour], divided))
+    if is_settled { break }
+  }
+
+  @hours_tried += replaced.size
+  score = @score.after(Score.of(replaced), Score.of(@hours[from..][..replaced.size]))
+  if score < @score {
+    @score = score
+    return true
+  }
+
+  for at, hour in take replaced { @hours[from + at] = hour }
+  for at, change in changes { @rotas[change.at].undo(undos[at]) }
+  false
+}
