@@ -9,6 +9,7 @@ part rules, proofs/dispatch
 
 import cpu/simd512
 import ./proofs/bids as model { Bids, level_at, listed_bids, span_of }
+import ./choosing
 import ./costs
 import ./forecasts
 import ./market { Market, Names }
@@ -250,11 +251,13 @@ pub fn Fleet.dispatch(self, hour: Hour) -> Schedule fails BadHour {
   schedule
 }
 
-// Plans consecutive hours. The history has an entry for each generator, as in Plan.history. Without
-// one, all were running, and ramps don't apply to the first hour.
+// Plans consecutive hours, and chooses which stoppable plants run in each. The history has an entry
+// for each generator, as in Plan.history. Without one, all were running and may stop at once, and
+// ramps don't apply to the first hour.
 pub fn Fleet.plan(self, hours: [Forecast], history: List<Status>? = none) -> Plan fails BadPlan {
   var planning = Planner(self, hours, history)
-  planning.follow(planning.everything())
+  wishes = choosing.wishes(edit planning)
+  planning.follow(List.filled_by(wishes.size, at => planning.rota(at, wishes[at])))
 }
 
 fn Fleet.windows(self, hour: Hour) -> Windows fails BadHour {

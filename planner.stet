@@ -3,7 +3,7 @@
 import ./billing
 import ./dispatch { Fleet, Hour, Schedule }
 import ./forecasts { BadPlan, Forecast, Status }
-import ./participants { Generator, Kw }
+import ./participants { Generator, Kw, Load }
 import ./rota { Rota }
 
 pub data PlannedHour {
@@ -54,6 +54,7 @@ pub fn Score.after(self, removed: Score, added: Score) -> Score {
 
 pub type Planner {
   pub readonly generators: [Generator],
+  pub readonly loads: [Load],
   pub readonly forecasts: [Forecast],
   history: List<Status>?,
 
@@ -68,7 +69,14 @@ pub fn Planner.new(fleet: Fleet, hours: [Forecast], history: List<Status>?) -> P
     fails BadPlan {
   if history is some(statuses) { forecasts.check_history(fleet.generators, statuses) }
   maximums = forecasts.maximums_of(fleet.generators, fleet.loads.sum(load => load.kw), hours)
-  Planner { generators: fleet.generators, forecasts: hours, history, maximums, narrowed: fleet }
+  Planner {
+    generators: fleet.generators,
+    loads: fleet.loads,
+    forecasts: hours,
+    history,
+    maximums,
+    narrowed: fleet,
+  }
 }
 
 fn Planner.status(self, at: Size) -> Status? {
@@ -127,7 +135,7 @@ pub fn Planner.divide(edit self, rotas: [Rota], earlier: [PlannedHour]) -> Plann
     panic("the demand and the reserve were checked")
   }
 
-  for at, load in @narrowed.loads { cost += schedule.switched_off_kw[at] * load.price }
+  for at, load in @loads { cost += schedule.switched_off_kw[at] * load.price }
   for at, plant in @generators {
     cost += billing.cost_of(plant.curve, schedule.outputs_kw[at])
   }

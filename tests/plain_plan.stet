@@ -1,8 +1,9 @@
-// The plain version of a plan, once it's known who runs. It follows README.md's rules, and takes
-// nothing from the package but its types.
+// The plain version of a plan, once it's known who runs. It follows README.md's rules, and apart
+// from `planned`, takes nothing from the package but its types.
 
 import dispatch {
-  Forecast, Generator, Hour, Kw, Load, Plan, PlannedHour, Segment, Status, Stoppable,
+  Fleet, Forecast, Generator, Maximum, Hour, Kw, Load, Plan, PlannedHour, Segment, Status,
+  Stoppable,
 }
 import ../tests/plain
 
@@ -12,6 +13,36 @@ pub data Day {
   loads: List<Load> = [],
   hours: List<Forecast>,
   history: List<Status>? = none,
+}
+
+// The package's own answer, to compare with.
+pub fn Day.planned(self) -> Plan { Fleet(@generators, @loads).plan(@hours, @history) }
+
+// The same day, with every list but the hours in the opposite order.
+pub fn Day.reversed(self) -> Day {
+  last = @generators.size - 1
+  Day {
+    generators: @generators.reversed(),
+    loads: @loads.reversed(),
+    hours: @hours.map(hour => Forecast {
+      ..hour,
+      maximums: hour.maximums.reversed()
+        .map(maximum => Maximum { ..maximum, at: last - maximum.at }),
+    }),
+    history: @history.map(statuses => statuses.reversed()),
+  }
+}
+
+// The same plan, for that day.
+pub fn reversed(take plan: Plan) -> Plan {
+  for edit hour in plan.hours {
+    hour.running.reverse()
+    hour.schedule.outputs_kw.reverse()
+    hour.schedule.switched_off_kw.reverse()
+  }
+
+  if edit plan.history is some(statuses) { statuses.reverse() }
+  plan
 }
 
 // Lower is better.

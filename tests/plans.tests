@@ -10,6 +10,14 @@ fn flat(name: Str, price: Price) -> Generator {
 
 fn gas() -> Generator { flat("gas", 90) }
 
+fn wind() -> Generator { Generator { ..flat("wind", 0), max_reserve_kw: 0 } }
+
+const usual = Stoppable { start_cost: 500, hourly_cost: 100 }
+
+fn steam(terms: Stoppable = usual) -> Generator {
+  Generator { ..flat("steam", 30), min_kw: 40, stoppable: terms }
+}
+
 fn coal() -> Generator {
   Generator { ..flat("coal", 20), min_kw: 40, ramp_up_kw: 10, ramp_down_kw: 10 }
 }
@@ -23,6 +31,52 @@ fn demands(all: [Int]) -> List<Forecast> { all.map(demand_kw => Forecast { deman
 fn outputs(plan: Plan) -> List<List<Kw>> { plan.hours.map(hour => hour.schedule.outputs_kw) }
 
 fn forced(plan: Plan) -> List<List<Text>> { plan.hours.map(hour => hour.forced) }
+
+test "a plant stops for a lull" {
+  plan = Fleet([wind(), steam(), gas()], []).plan(demands([150, 60, 60, 150]))
+  expect outputs(plan) == [[100, 50, 0], [60, 0, 0], [60, 0, 0], [100, 50, 0]]
+  expect plan.hours.map(hour => hour.schedule.price) == [some(30), some(0), some(0), some(30)]
+  expect plan.hours.map(hour => hour.cost) == [1600, 0, 0, 2100] and plan.cost == 3700
+  expect plan.hours.map(hour => hour.running[1]) == [true, false, false, true]
+  expect forced(plan) == [[], [], [], []]
+}
+
+test "a plant runs through a lull if a start is too dear, or its rest too long" {
+  hours = demands([150, 60, 60, 150])
+  dear = Fleet([wind(), steam(Stoppable { ..usual, start_cost: 2700 }), gas()], []).plan(hours)
+  expect outputs(dear) == [[100, 50, 0], [20, 40, 0], [20, 40, 0], [100, 50, 0]]
+  expect dear.cost == 5800
+
+  slow = Fleet([wind(), steam(Stoppable { ..usual, least_rest_hours: 3 })], []).plan(hours)
+  expect outputs(slow) == [[100, 50], [20, 40], [20, 40], [100, 50]] and slow.cost == 5800
+}
+
+test "a plant runs for the reserve's sake, unless that would cause a surplus" {
+  hours = [60, 30].map(demand_kw => Forecast { demand_kw, reserve_kw: 10 })
+  plan = Fleet([wind(), steam()], []).plan(hours)
+  expect outputs(plan) == [[20, 40], [30, 0]] and plan.cost == 1300
+  expect plan.hours.map(hour => hour.schedule.reserve_kw) == [60, 0]
+  expect plan.hours.map(hour => hour.schedule.missing_reserve_kw) == [0, 10]
+}
+
+test "a slow plant starts early for a peak, and winds down before it stops" {
+  fleet = Fleet([wind(), Generator { ..steam(), ramp_up_kw: 30, ramp_down_kw: 30 }], [])
+  up = fleet.plan(demands([60, 60, 60, 170]), [running(60, 5), stopped(5)])
+  expect outputs(up) == [[60, 0], [60, 0], [20, 40], [100, 70]] and up.cost == 4000
+
+  down = fleet.plan(demands([100, 100, 100]), [running(0, 5), running(100, 5)])
+  expect outputs(down) == [[30, 70], [60, 40], [100, 0]] and down.cost == 3500
+}
+
+test "a least run carries over from one plan to the next" {
+  fleet = Fleet([wind(), steam(Stoppable { ..usual, least_run_hours: 3 })], [])
+  first = fleet.plan(demands([60, 150]), [running(60, 5), stopped(5)])
+  expect outputs(first) == [[60, 0], [100, 50]] and first.cost == 2100
+  expect first.history == some([running(100, 7), running(50, 1)])
+
+  second = fleet.plan(demands([60, 60, 60]), first.history)
+  expect outputs(second) == [[20, 40], [20, 40], [60, 0]] and second.cost == 2600
+}
 
 test "an outage outranks a ramp, and stops a plant that then restarts from its minimum" {
   fleet = Fleet([coal(), gas()], [])

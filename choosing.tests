@@ -1,0 +1,50 @@
+import random
+import ./dispatch { Fleet, Generator }
+import ./tests/island
+import ./tests/plain_plan { badness }
+import ./tests/random_day
+import ./tests/random_grid { Scale }
+
+test "the island's two known plans cost what they should" {
+  day = island.day(1)
+  fleet = Fleet(day.generators, day.loads)
+  var planning = Planner(fleet, day.hours, none)
+  expect badness(planning.follow(planning.everything())) == (0, 20_000, 0, 26_212_938_600)
+
+  var rotas = planning.everything()
+  rotas[1] = planning.rota(1, List.filled_by(24, hour => hour is 0 | 15..=23))
+  rotas[2] = planning.rota(2, List.filled_by(24, hour => hour is 6 | 7 | 16..=20))
+  rotas[3] = planning.rota(3, List.filled_by(24, hour => hour is 5 | 18))
+  expect badness(planning.follow(rotas)) == (0, 0, 0, 19_400_081_720)
+}
+
+test "the island's day has no faults, and is cheap enough" {
+  day = island.day(1)
+  plan = day.planned()
+  (shortage, surplus, missing, cost) = badness(plan)
+  expect (shortage, surplus, missing) == (0, 0, 0) and cost <= 19_800_000_000
+  expect day.follow(plan.hours.map(hour => hour.running)) == some(plan)
+}
+
+test "a plan keeps the rules, and is no worse than running everything" (seed: u64) {
+  var rng = random.new(seed)
+  for (kw, price) in [(9, 1_000_000_000), (40, 20), (1_000_000_000, 20)] {
+    day = random_day.odd(edit rng, Scale { count: 5, kw, price }, 6)
+    plan = day.planned()
+    expect day.follow(plan.hours.map(hour => hour.running)) == some(plan)
+    expect day.follow(day.everything()) is some(all) and badness(plan) <= badness(all)
+  }
+}
+
+test "the order of the lists changes nothing" (seed: u64) {
+  var rng = random.new(seed)
+  var day = random_day.odd(edit rng, Scale { count: 4, kw: 9, price: 2 }, 5)
+
+  // Twins can be told apart only by their names.
+  for plant in copy day.generators {
+    day.generators.push(Generator { ..plant, name: "{plant.name}'s twin" })
+  }
+
+  day.history = day.history.map(statuses => statuses + statuses)
+  expect day.reversed().planned() == plain_plan.reversed(day.planned())
+}

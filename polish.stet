@@ -1,0 +1,65 @@
+// Improves a draft by trying small changes, and keeping each one that makes it better.
+
+import ./drafts { Change, Draft }
+import ./planner { Planner }
+import ./rota { Rota }
+
+// The longest part of a run or a rest that's tried. A whole one may be of any length.
+const longest_part = 24
+
+// Tries changes to one plant until none helps, then to two, and so on by turns. `plants` has the
+// positions of the stoppable ones. It gives up once it has divided `most_hours`.
+pub fn polish(edit planning: Planner, edit draft: Draft, plants: [Size], most_hours: Int) {
+  while pass(edit planning, edit draft, plants, [], most_hours)
+    or pass(edit planning, edit draft, plants, plants, most_hours) {}
+}
+
+// Tries each change once, either alone or with each of the `partners` doing the opposite. Returns
+// whether any was kept.
+fn pass(
+  edit planning: Planner,
+  edit draft: Draft,
+  plants: [Size],
+  partners: [Size],
+  most_hours: Int,
+) -> Bool {
+  var is_improved = false
+  for length in 0..=longest_part {
+    for from in 0..draft.hours.size {
+      for at in plants {
+        if draft.hours_tried >= most_hours { return false }
+        change = flip(draft.rotas[at], at, from, length) else continue
+        if partners.is_empty() { is_improved |= draft.try_changes(edit planning, [change]) }
+
+        for partner in partners {
+          if draft.hours_tried >= most_hours { return false }
+          duties = draft.rotas[partner].duties[from..change.to]
+          if partner == at or duties.all(duty => duty.runs != change.runs) { continue }
+          opposite = Change { ..change, at: partner, runs: not change.runs }
+          if draft.try_changes(edit planning, [change, opposite]) {
+            is_improved = true
+            break
+          }
+        }
+      }
+    }
+  }
+
+  is_improved
+}
+
+// The change that turns `length` hours of a run into rest, or of a rest into a run. A length of 0
+// means the whole of one that begins at `from`.
+fn flip(rota: Rota, at: Size, from: Size, length: Size) -> Change? {
+  (duties, before) = (rota.duties[from..], rota.before(from))
+  runs = duties[0].runs
+  if before.runs == runs and before.owed_hours > 0 { return none }
+  if length == 0 {
+    if from > 0 and before.runs == runs { return none }
+    to = from + (duties.find_where(duty => duty.runs != runs) else duties.size)
+    return Change { at, from, to, runs: not runs }
+  }
+
+  if length > duties.size or duties[..length].any(duty => duty.runs != runs) { return none }
+  Change { at, from, to: from + length, runs: not runs }
+}
