@@ -1,20 +1,49 @@
 // Chooses which plants run, by the rule in README.md.
 
+import ./auction { Auction }
 import ./drafts { Draft }
+import ./mending
 import ./planner { Planner }
 import ./polish { polish }
 
+const auction_rounds = 32
+const most_mendings = 8
+
 // Returns whether each generator should run in each hour.
 pub fn wishes(edit planning: Planner) -> List<List<Bool>> {
+  // The stoppable plants, from the cheapest to start for its size.
   generators = planning.generators
-  stoppable = List<Size>
+  plants = List<Size>
     .filled_by(generators.size, at => at)
     .filter(at => generators[at].stoppable is not none)
-    .sorted_by(at => generators[at].name[..])
+    .sorted_by(
+      at => (
+        generators[at].starting_charges() / max(generators[at].max_kw, 1),
+        generators[at].name[..],
+      )
+    )
 
-  var draft = Draft(edit planning, planning.everything())
-  polish(edit planning, edit draft, stoppable, polishing_hours(planning))
-  draft.rotas.map(rota => rota.duties.map(duty => duty.runs))
+  var best = Draft(edit planning, planning.everything())
+  if not plants.is_empty() {
+    var bidding = Auction(planning)
+    for _ in 0..auction_rounds { bidding.hold_round() }
+    draft = mend(edit planning, Draft(edit planning, bidding.rotas(generators.size)), plants)
+    if draft.score < best.score { best = draft }
+  }
+
+  polish(edit planning, edit best, plants, polishing_hours(planning))
+  best.rotas.map(rota => rota.duties.map(duty => duty.runs))
+}
+
+// Mending one hour can upset the next, so this goes on from each result, and returns the best.
+fn mend(edit planning: Planner, take draft: Draft, plants: [Size]) -> Draft {
+  var best = draft
+  for _ in 0..most_mendings {
+    draft = Draft(edit planning, mending.mended(planning, draft, plants) else break)
+    if draft.score < best.score { best = draft }
+  }
+
+  best
 }
 
 // How many hours the polish may divide. It's a count, and not a time, so that a plan is the same on

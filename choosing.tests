@@ -1,7 +1,7 @@
 import random
 import ./dispatch { Fleet, Generator }
 import ./tests/island
-import ./tests/plain_plan { badness }
+import ./tests/plain_plan { Day, badness }
 import ./tests/random_day
 import ./tests/random_grid { Scale }
 
@@ -26,13 +26,16 @@ test "the island's day has no faults, and is cheap enough" {
   expect day.follow(plan.hours.map(hour => hour.running)) == some(plan)
 }
 
+fn expect_sound(day: Day) {
+  plan = day.planned()
+  expect day.follow(plan.hours.map(hour => hour.running)) == some(plan)
+  expect day.follow(day.everything()) is some(all) and badness(plan) <= badness(all)
+}
+
 test "a plan keeps the rules, and is no worse than running everything" (seed: u64) {
   var rng = random.new(seed)
   for (kw, price) in [(9, 1_000_000_000), (40, 20), (1_000_000_000, 20)] {
-    day = random_day.odd(edit rng, Scale { count: 5, kw, price }, 6)
-    plan = day.planned()
-    expect day.follow(plan.hours.map(hour => hour.running)) == some(plan)
-    expect day.follow(day.everything()) is some(all) and badness(plan) <= badness(all)
+    expect_sound(random_day.odd(edit rng, Scale { count: 5, kw, price }, 6))
   }
 }
 
@@ -47,4 +50,9 @@ test "the order of the lists changes nothing" (seed: u64) {
 
   day.history = day.history.map(statuses => statuses + statuses)
   expect day.reversed().planned() == plain_plan.reversed(day.planned())
+}
+
+test "a lifelike day keeps the rules, and is no worse than running everything" (seed: u64) {
+  var rng = random.new(seed)
+  expect_sound(random_day.lifelike(edit rng, 4, 8))
 }

@@ -69,6 +69,12 @@ internal fn Generator.least_hours(self, is_running: Bool) -> Hours {
   if is_running { terms.least_run_hours } else { terms.least_rest_hours }
 }
 
+// What a start and the hour that it's in cost, besides the kilowatts.
+internal fn Generator.starting_charges(self) -> Int {
+  terms = @stoppable else return 0
+  terms.start_cost + terms.hourly_cost
+}
+
 // The most that it may give in the hour before a chosen stop.
 internal fn Generator.stopping_kw(self) -> Kw { max(@min_kw, @ramp_down_kw) }
 

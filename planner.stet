@@ -79,7 +79,7 @@ pub fn Planner.new(fleet: Fleet, hours: [Forecast], history: List<Status>?) -> P
   }
 }
 
-fn Planner.status(self, at: Size) -> Status? {
+pub fn Planner.status(self, at: Size) -> Status? {
   if @history is some(statuses) { statuses[at] } else { none }
 }
 

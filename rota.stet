@@ -56,7 +56,7 @@ fn hours_to_wind_down(plant: Generator, output_kw: Kw) -> Int {
 }
 
 // The duty in the next hour, without its ceiling.
-fn Duty.next(self, plant: Generator, max_kw: Kw, wish: Bool) -> Duty {
+pub fn Duty.next(self, plant: Generator, max_kw: Kw, wish: Bool) -> Duty {
   runs = max_kw >= plant.min_kw
     and if @owed_hours > 0 { @runs } else { wish or plant.stoppable is none }
 

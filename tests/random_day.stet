@@ -1,6 +1,6 @@
 // Valid random inputs for a plan.
 
-import dispatch { Forecast, Generator, Maximum, Status, Stoppable }
+import dispatch { Forecast, Generator, Load, Maximum, Segment, Status, Stoppable }
 import random { Rng }
 import ../tests/plain_plan { Day }
 import ../tests/random_grid { Scale }
@@ -58,4 +58,59 @@ fn status(edit rng: Rng, plant: Generator) -> Status {
   highest = min(plant.max_kw + plant.max_kw / 4 + 1, 1_000_000_000)
   output_kw = rng.between(max(plant.min_kw - plant.ramp_up_kw, 0), highest)
   Status { output_kw, is_running: true, hours }
+}
+
+// A day with a wind farm, a mill and `count` stoppable plants, which are dearer to run the cheaper
+// they are to start. Half of these days have a history, and one plant-hour in 50 has an outage.
+pub fn lifelike(edit rng: Rng, count: Size, hour_count: Size) -> Day {
+  var generators = List.filled_by(count, at => thermal(edit rng, "plant {at}"))
+  capacity = generators.sum(plant => plant.max_kw)
+  curve: List<Segment> = [Segment.flat(capacity / 2, 0)]
+  generators.push(Generator { name: "wind", curve, max_kw: capacity / 2, max_reserve_kw: 0 })
+  loads: List<Load> = [Load { name: "mill", kw: capacity / 20, price: 300 }]
+
+  // The demand and the wind drift, in percent of the plants' capacity.
+  var hours = List<Forecast>(), demand = rng.between(30, 90), wind = rng.between(0, 50)
+  for _ in 0..hour_count {
+    demand = (demand + rng.between(-15, 15)).clamp(20, 95)
+    wind = (wind + rng.between(-10, 10)).clamp(0, 50)
+    var changes: List<Maximum> = [Maximum { at: count, max_kw: capacity * wind / 100 }]
+    for at, plant in generators[..count] {
+      if rng.chance(0.02) {
+        changes.push(Maximum { at, max_kw: rng.below(plant.max_kw) })
+      }
+    }
+
+    hours.push(Forecast {
+      demand_kw: capacity * demand / 100,
+      reserve_kw: capacity / 20,
+      maximums: changes,
+    })
+  }
+
+  statuses = generators.map(plant => {
+    is_running = plant.stoppable is none or rng.chance(0.6)
+    output_kw = if is_running { rng.between(plant.min_kw, plant.max_kw) } else { 0 }
+    Status { output_kw, is_running, hours: rng.between(1, 6) }
+  })
+
+  Day { generators, loads, hours, history: if rng.chance(0.5) { some(statuses) } else { none } }
+}
+
+fn thermal(edit rng: Rng, name: Str) -> Generator {
+  (max_kw, price) = (rng.between(40, 200), rng.between(20, 120))
+  Generator {
+    name,
+    curve: [Segment.rising(max_kw, price, price + rng.between(0, 20))],
+    min_kw: max_kw * rng.between(15, 50) / 100,
+    max_kw,
+    ramp_up_kw: max_kw * rng.between(20, 100) / 100,
+    ramp_down_kw: max_kw * rng.between(20, 100) / 100,
+    stoppable: Stoppable {
+      start_cost: max_kw * rng.between(0, 2000) / price,
+      hourly_cost: max_kw * rng.between(0, 6),
+      least_run_hours: rng.between(1, 4),
+      least_rest_hours: rng.between(1, 4),
+    },
+  }
 }

@@ -1,0 +1,135 @@
+// Suggests rotas for a whole fleet, by finding the prices at which its plants choose to run enough.
+//
+// Each hour has a price for power and one for reserve. The participants bid in turn, and every
+// kilowatt that's offered lowers its price for the next, so like plants don't all choose alike.
+// That fall is slight at first, and grows with each round until the bids settle. This is the
+// method of multipliers.
+
+import random { Rng }
+import ./bidder { Bidder, Offer, Smooth }
+import ./forecasts { Status }
+import ./participants { Generator, Kw }
+import ./planner { Planner }
+import ./rota { Rota }
+
+// An hour's price for power or for reserve, and how many kilowatts of it nobody has offered yet.
+data Need { price: F64 = 0.0, kw: Int }
+
+fn Need.asking(self, fall: F64) -> F64 { @price + fall * F64(@kw) }
+
+data Needs { power: Need, reserve: Need }
+
+data Seat { bidder: Bidder, curve: Smooth }
+
+pub type Auction {
+  // The generators in the order of their list, and then the loads.
+  seats: List<Seat>,
+
+  // The order of bidding. It starts in order of name, so the order of the lists doesn't matter.
+  turns: List<Size>,
+  rng: Rng,
+
+  hours: List<Needs>,
+
+  // How far a price falls for each kilowatt that's offered.
+  fall: F64,
+}
+
+// At least one generator has to be stoppable.
+pub fn Auction.new(planning: Planner) -> Auction {
+  count = planning.forecasts.size
+  var seats = List<Seat>()
+  for at, rota in take planning.everything() {
+    seats.push(seat_for(planning.generators[at], planning.status(at), rota))
+  }
+
+  // A load bids like a plant that can't stop, and keeps no reserve.
+  for load in planning.loads {
+    plant = Generator { name: load.name, curve: [load.offer()], max_kw: load.kw, max_reserve_kw: 0 }
+    rota = Rota(plant, none, List.filled(count, load.kw), List.filled(count, true))
+    seats.push(seat_for(plant, none, rota))
+  }
+
+  // No price could buy more than there is, and asking for it would drive the prices up for nothing.
+  hours = List.filled_by(count, hour => {
+    capacity = seats.sum(seat => seat.bidder.rota.duties[hour].max_kw)
+    demand = min(planning.forecasts[hour].demand_kw, capacity)
+    reserve = min(planning.forecasts[hour].reserve_kw, capacity - demand)
+    Needs { power: Need { kw: demand }, reserve: Need { kw: reserve } }
+  })
+
+  turns =
+    List<Size>.filled_by(seats.size, at => at).sorted_by(at => seats[at].bidder.plant.name[..])
+  Auction { fall: first_fall(seats), seats, turns, rng: random.new(0), hours }
+}
+
+fn seat_for(plant: Generator, status: Status?, take rota: Rota) -> Seat {
+  Seat { bidder: Bidder(plant, status, rota), curve: Smooth(plant.curve) }
+}
+
+// At first, it takes all the power that there is to bring a price down by what a kilowatt usually
+// costs. That's the median among the stoppable plants, for a day at full output.
+fn first_fall(seats: [Seat]) -> F64 {
+  var costs = List<F64>(), capacity = 0
+  for seat in seats {
+    kw = max(seat.bidder.rota.duties.map(duty => duty.max_kw).max() else 0, 1)
+    capacity += kw
+    terms = seat.bidder.plant.stoppable else continue
+    charges = F64(terms.hourly_cost) + F64(terms.start_cost) / 24.0
+    costs.push((seat.curve.cost_of(F64(kw)).abs() + charges) / F64(kw))
+  }
+
+  (1.0 + costs.sorted_by(cost => cost)[costs.size / 2]) / F64(capacity)
+}
+
+const growth = 1.2
+
+// Has everyone bid again, and then moves the prices toward a balance.
+pub fn Auction.hold_round(edit self) {
+  @rng.shuffle(edit @turns)
+  for at in @turns {
+    edit seat = @seats[at]
+    limit = seat.bidder.plant.max_reserve_kw
+    add_offers(edit @hours, seat.bidder, 1)
+    seat.bidder.bid((hour, low, high) => offer(seat.curve, limit, @hours[hour], @fall, low, high))
+    add_offers(edit @hours, seat.bidder, -1)
+  }
+
+  for edit needs in @hours {
+    needs.power.price = needs.power.asking(@fall)
+    needs.reserve.price = max(needs.reserve.asking(@fall), 0.0)
+  }
+
+  @fall *= growth
+}
+
+// The rotas that the first `count` participants have bid.
+pub fn Auction.rotas(self, count: Size) -> List<Rota> {
+  @seats[..count].map(seat => seat.bidder.rota)
+}
+
+fn add_offers(edit hours: [Needs], bidder: Bidder, times: Int) {
+  for hour, made in bidder.offers {
+    hours[hour].power.kw += times * made.output_kw
+    hours[hour].reserve.kw += times * min(made.high - made.output_kw, bidder.plant.max_reserve_kw)
+  }
+}
+
+// The output from `low` to `high` that gains a plant the most, for its power and its reserve.
+fn offer(curve: Smooth, max_reserve_kw: Kw, needs: Needs, fall: F64, low: Kw, high: Kw) -> Offer {
+  (price, reserve_price) = (needs.power.asking(fall), max(needs.reserve.asking(fall), 0.0))
+  var best = curve.response(price, fall)
+
+  // Above this line, each kilowatt that it gives is one less of reserve.
+  line = F64(high - max_reserve_kw)
+  if best > line and reserve_price > 0.0 {
+    net_price = price - reserve_price + fall * F64(high)
+    best = min(best, max(line, curve.response(net_price, 2.0 * fall)))
+  }
+
+  output_kw = best.to_int_clamped(low, high)
+  kw = F64(output_kw)
+  reserve = min(F64(min(high - output_kw, max_reserve_kw)), reserve_price / fall)
+  earned = kw * (price - fall * kw / 2.0) + reserve * (reserve_price - fall * reserve / 2.0)
+  Offer { low, high, output_kw, gain: earned - curve.cost_of(kw) }
+}

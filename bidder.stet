@@ -1,0 +1,200 @@
+// One participant's view of a plan: what it would give in each hour, and when it would rather run.
+//
+// These are estimates, in floating point. They only suggest rotas, which are then judged exactly.
+
+import ./forecasts { Status }
+import ./participants { Generator, Kw, Segment, terawatt }
+import ./rota { Duty, Rota }
+
+// What a plant gives in an hour, and what it gains by that, compared with being stopped.
+pub data Offer { low: Kw = 0, high: Kw = 0, output_kw: Kw = 0, gain: F64 = 0.0 }
+
+// A segment, with the kilowatts and the cost of those before it.
+data Stretch { start: F64, cost: F64, kw: F64, from: F64, slope: F64 }
+
+// A cost curve without its rounding.
+pub type Smooth { stretches: List<Stretch> }
+
+pub fn Smooth.new(curve: [Segment]) -> Smooth {
+  var stretches = List<Stretch>(), start = 0.0, cost = 0.0
+  for segment in curve {
+    if segment.kw == 0 { continue }
+    (kw, from, to) = (F64(segment.kw), F64(segment.from), F64(segment.to))
+    stretches.push(Stretch { start, cost, kw, from, slope: (to - from) / kw })
+    (start, cost) = (start + kw, cost + kw * (from + to) / 2.0)
+  }
+
+  Smooth { stretches }
+}
+
+pub fn Smooth.cost_of(self, kw: F64) -> F64 {
+  last = @stretches.get(@stretches.partition_point(each => each.start < kw) - 1) else return 0.0
+  last.cost + (kw - last.start) * (last.from + last.slope * (kw - last.start) / 2.0)
+}
+
+// The output at which the curve meets a price that falls by `fall` for each kilowatt.
+pub fn Smooth.response(self, price: F64, fall: F64) -> F64 {
+  reached = @stretches.partition_point(each => each.from + fall * each.start < price)
+  last = @stretches.get(reached - 1) else return 0.0
+  last.start + min((price - last.from - fall * last.start) / (last.slope + fall), last.kw)
+}
+
+// How far a start or a stop is followed, to estimate what its ramps cost.
+const ramp_hours = 24
+
+pub type Bidder {
+  pub readonly plant: Generator,
+  status: Status?,
+  pub readonly rota: Rota,
+  pub readonly offers: List<Offer>,
+}
+
+pub fn Bidder.new(take plant: Generator, status: Status?, take rota: Rota) -> Bidder {
+  Bidder { plant, status, offers: List.filled(rota.duties.size, Offer {}), rota }
+}
+
+// `offer` says what it gives in an hour, between a low and a high.
+pub fn Bidder.make_offers(edit self, offer: fn(Size, Kw, Kw) -> Offer) {
+  @offers = @offers_in(@rota, offer)
+}
+
+// The same, but it also takes a new rota if it finds one that gains more.
+pub fn Bidder.bid(edit self, offer: fn(Size, Kw, Kw) -> Offer) {
+  @make_offers(offer)
+  if @plant.stoppable is none { return }
+
+  wishes = @best_wishes(offer)
+  if wishes == @rota.duties.map(duty => duty.runs) { return }
+
+  rota = Rota(@plant, @status, @rota.duties.map(duty => duty.max_kw), wishes)
+  offers = @offers_in(rota, offer)
+  if @gain_in(rota, offers) > @gain_in(@rota, @offers) { (@rota, @offers) = (rota, offers) }
+}
+
+fn Bidder.offers_in(self, rota: Rota, offer: fn(Size, Kw, Kw) -> Offer) -> List<Offer> {
+  var offers = List.filled(rota.duties.size, Offer {}), previous = @status?.output_kw
+  for hour, duty in rota.duties {
+    (low, high) = duty.window(@plant, rota.before(hour).runs, previous)
+    if duty.runs { offers[hour] = offer(hour, low, high) }
+    previous = offers[hour].output_kw
+  }
+
+  offers
+}
+
+fn Bidder.gain_in(self, rota: Rota, offers: [Offer]) -> F64 {
+  var gain = 0.0
+  for hour, duty in rota.duties {
+    gain += offers[hour].gain - F64(duty.charges(@plant, rota.before(hour).runs))
+  }
+
+  gain
+}
+
+fn Bidder.is_out(self, hour: Size) -> Bool { @rota.duties[hour].max_kw < @plant.min_kw }
+
+// What it offers if it runs in this hour.
+inline fn Bidder.running(
+  self,
+  hour: Size,
+  ran: Bool,
+  previous: Kw?,
+  ceiling_kw: Kw,
+  offer: fn(Size, Kw, Kw) -> Offer,
+) -> Offer {
+  duty = Duty { ..@rota.duties[hour], runs: true, ceiling_kw }
+  (low, high) = duty.window(@plant, ran, previous)
+  offer(hour, low, high)
+}
+
+// The output before `hour` of a plant that has always run, if a ramp applies to it.
+fn Bidder.steady_before(self, steady: [Offer], hour: Size) -> Kw? {
+  if hour == 0 {
+    return if @rota.first.runs { @status?.output_kw } else { none }
+  }
+
+  if @is_out(hour - 1) { none } else { steady[hour - 1].output_kw }
+}
+
+// What a start in `hour` gains, compared with having always run.
+fn Bidder.start_gain(self, steady: [Offer], hour: Size, offer: fn(Size, Kw, Kw) -> Offer) -> F64 {
+  var gain = -F64(@plant.stoppable?.start_cost else 0), previous: Kw = 0
+  for later in hour..min(hour + ramp_hours, steady.size) {
+    if @is_out(later) { break }
+    made = @running(later, later > hour, previous, terawatt, offer)
+    gain += made.gain - steady[later].gain
+    previous = made.output_kw
+    if previous == steady[later].output_kw { break }
+  }
+
+  gain
+}
+
+// What winding down for a stop in `hour` gains, compared with running on.
+fn Bidder.stop_gain(self, steady: [Offer], hour: Size, offer: fn(Size, Kw, Kw) -> Offer) -> F64 {
+  var from = hour
+  while from > max(hour - ramp_hours, 0) and @ceiling(hour - from) < steady[from - 1].high {
+    from -= 1
+  }
+
+  var gain = 0.0, previous = @steady_before(steady, from)
+  for earlier in from..hour {
+    made = @running(earlier, true, previous, @ceiling(hour - 1 - earlier), offer)
+    gain += made.gain - steady[earlier].gain
+    previous = made.output_kw
+  }
+
+  gain
+}
+
+// The most that it may give with this many hours to run after the present one.
+fn Bidder.ceiling(self, hours_left: Int) -> Kw {
+  min(@plant.stopping_kw() + hours_left * @plant.ramp_down_kw, terawatt)
+}
+
+// The most that can be gained from some hour on, and whether that takes running in that hour.
+data Prospect { gain: F64 = 0.0, runs: Bool = false }
+
+// Works back from the last hour to find when running gains the most. A run is taken to gain what
+// its hours would if the plant had always run, corrected for its start and for its stop.
+fn Bidder.best_wishes(self, offer: fn(Size, Kw, Kw) -> Offer) -> List<Bool> {
+  count = @rota.duties.size
+  var steady = List.filled(count, Offer {}), totals = List.filled(count + 1, 0.0)
+  for hour in 0..count {
+    if not @is_out(hour) {
+      steady[hour] = @running(hour, true, @steady_before(steady, hour), terawatt, offer)
+    }
+
+    totals[hour + 1] = totals[hour] + steady[hour].gain - F64(@plant.stoppable?.hourly_cost else 0)
+  }
+
+  // These are for a plant that ran, or else rested, in the hour before, and is free to change.
+  var ran = List.filled(count + 1, Prospect {}), rested = copy ran, outage = count
+  for hour in reverse 0..count {
+    after_rest = rested[hour + min(@plant.least_hours(false), count - hour)].gain
+    if @is_out(hour) {
+      (ran[hour].gain, rested[hour].gain, outage) = (after_rest, rested[hour + 1].gain, hour)
+      continue
+    }
+
+    running_on = totals[hour + 1] - totals[hour] + ran[hour + 1].gain
+    ran[hour] = better(running_on, @stop_gain(steady, hour, offer) + after_rest)
+
+    free = hour + min(@plant.least_hours(true), outage - hour)
+    starting = @start_gain(steady, hour, offer) + totals[free] - totals[hour] + ran[free].gain
+    rested[hour] = better(starting, rested[hour + 1].gain)
+  }
+
+  var last = @rota.first, wishes = List.filled(count, false)
+  for hour, duty in @rota.duties {
+    last =
+      last.next(@plant, duty.max_kw, if last.runs { ran[hour].runs } else { rested[hour].runs })
+    wishes[hour] = last.runs
+  }
+
+  wishes
+}
+
+fn better(running: F64, resting: F64) -> Prospect {
+  Prospect { gain: max(running, resting), runs: running > resting }
+}

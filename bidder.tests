@@ -1,0 +1,44 @@
+import ./participants { Stoppable }
+
+test "a smooth curve's costs and responses are those of its segments" {
+  curve = Smooth([Segment.flat(10, 5), Segment.flat(0, 6), Segment.rising(20, 10, 30)])
+  expect [0.0, 4.0, 10.0, 30.0].map(kw => curve.cost_of(kw)) == [0.0, 20.0, 50.0, 450.0]
+  expect [5.0, 9.0, 18.0, 30.0, 99.0].map(price => curve.response(price, 1.0))
+    == [0.0, 4.0, 10.0, 15.0, 30.0]
+}
+
+// The hours in which a plant runs, if it gives all that it can, and gains this much for each kW.
+fn bid_for(terms: Stoppable, gains: [Int], ramp_kw: Kw = 100) -> Text {
+  plant = Generator {
+    name: "steam",
+    curve: [Segment.flat(100, 30)],
+    min_kw: 40,
+    max_kw: 100,
+    ramp_up_kw: ramp_kw,
+    ramp_down_kw: ramp_kw,
+    stoppable: terms,
+  }
+
+  var bidder = Bidder(plant, none, Rota(plant, none, gains.map(_ => 100), gains.map(_ => true)))
+  bidder.bid((hour, low, high) => Offer {
+    low,
+    high,
+    output_kw: high,
+    gain: F64(gains[hour] * high),
+  })
+
+  bidder.rota.duties.map(duty => if duty.runs { "#" } else { "." }).join("")
+}
+
+test "a plant stops for a lull only if that saves more than a start" {
+  expect bid_for(Stoppable { start_cost: 199 }, [5, -1, -1, 5]) == "#..#"
+  expect bid_for(Stoppable { start_cost: 201 }, [5, -1, -1, 5]) == "####"
+  expect bid_for(Stoppable { start_cost: 201, hourly_cost: 1 }, [5, -1, -1, 5]) == "#..#"
+}
+
+test "a bid allows for least hours and for ramps" {
+  expect bid_for(Stoppable { least_rest_hours: 3 }, [5, -1, -1, 5]) == "####"
+  expect bid_for(Stoppable { least_run_hours: 3 }, [-9, -2, 5, -1, -4]) == ".###."
+  expect bid_for(Stoppable {}, [-9, -1, 9, -9]) == "..#."
+  expect bid_for(Stoppable {}, [-9, -1, -1, 9], ramp_kw: 30) == ".###"
+}
