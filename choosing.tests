@@ -56,3 +56,11 @@ test "a lifelike day keeps the rules, and is no worse than running everything" (
   var rng = random.new(seed)
   expect_sound(random_day.lifelike(edit rng, 4, 8))
 }
+
+test "for two plants and two hours, the very best plan is found" {
+  var rng = random.new(1)
+  for _ in 0..40 {
+    day = random_day.lifelike(edit rng, 2, 2)
+    expect badness(day.planned()) == day.least_badness()
+  }
+}

@@ -150,6 +150,26 @@ pub fn Day.follow(self, running: [List<Bool>]) -> Plan? {
   Plan { cost: hours.sum(hour => hour.cost), hours, history }
 }
 
+// The badness of the very best plan, by trying every one that keeps the rules.
+pub fn Day.least_badness(self) -> (i128, i128, i128, i128) {
+  var all: List<List<List<Bool>>> = [@everything()]
+  for at in 0..@generators.size {
+    allowed = List
+      .filled_by(1 << @hours.size, bits => bits)
+      .filter(bits => @follow(with_hours(all[0], at, bits)) is not none)
+    all = all.flat_map(running => allowed.map(bits => with_hours(running, at, bits)))
+  }
+
+  all.filter_map(running => @follow(running).map(plan => badness(plan))).min()
+    else panic("running everything keeps the rules")
+}
+
+// The generator at `at` runs in the hours whose bits are set.
+fn with_hours(take running: List<List<Bool>>, at: Size, bits: Int) -> List<List<Bool>> {
+  for hour in 0..running.size { running[hour][at] = (bits >> hour) & 1 == 1 }
+  running
+}
+
 // Whether outages and least hours let a plant run, or else rest, in an hour.
 fn may(plant: Generator, status: Status, runs: Bool, max_kw: Kw) -> Bool {
   if max_kw < plant.min_kw { return not runs }
