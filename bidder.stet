@@ -64,7 +64,7 @@ pub fn Bidder.bid(edit self, offer: fn(Size, Kw, Kw) -> Offer) {
   if @plant.stoppable is none { return }
 
   wishes = @best_wishes(offer)
-  if wishes == @rota.duties.map(duty => duty.runs) { return }
+  if wishes == @rota.runs() { return }
 
   rota = Rota(@plant, @status, @rota.duties.map(duty => duty.max_kw), wishes)
   offers = @offers_in(rota, offer)

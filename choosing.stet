@@ -32,7 +32,7 @@ pub fn wishes(edit planning: Planner) -> List<List<Bool>> {
   }
 
   polish(edit planning, edit best, plants, polishing_hours(planning))
-  best.rotas.map(rota => rota.duties.map(duty => duty.runs))
+  best.rotas.map(rota => rota.runs())
 }
 
 // Mending one hour can upset the next, so this goes on from each result, and returns the best.
@@ -51,5 +51,5 @@ fn mend(edit planning: Planner, take draft: Draft, plants: [Size]) -> Draft {
 fn polishing_hours(planning: Planner) -> Int {
   segments = planning.generators.sum(plant => plant.curve.size)
   work = 50 + planning.generators.size + planning.loads.size + segments
-  (50_000_000 + 200_000 * planning.forecasts.size) / work
+  (30_000_000 + 100_000 * planning.forecasts.size) / work
 }

@@ -64,3 +64,10 @@ test "for two plants and two hours, the very best plan is found" {
     expect badness(day.planned()) == day.least_badness()
   }
 }
+
+// No change to one or two plants improves on the first plan that's found for these days.
+test "the best plan is found where it takes many changes at once" {
+  var rng = random.new(each(0, 93))
+  day = random_day.lifelike(edit rng, 3, 3)
+  expect badness(day.planned()) == day.least_badness()
+}

@@ -18,7 +18,7 @@ fn after_mending(middle: Forecast, runs: Bool) -> List<List<Bool>>? {
   var planning = Planner(fleet, hours, none)
   draft = Draft(edit planning, List.filled_by(4, at => planning.rota(at, [runs; 3])))
   rotas = try mended(planning, draft, [0, 1, 2])
-  rotas[..3].map(rota => rota.duties.map(duty => duty.runs))
+  rotas[..3].map(rota => rota.runs())
 }
 
 test "just enough plants change, and only in the hour at fault" {

@@ -7,9 +7,32 @@ import ./rota { Rota }
 // The longest part of a run or a rest that's tried. A whole one may be of any length.
 const longest_part = 24
 
-// Tries changes to one plant until none helps, then to two, and so on by turns. `plants` has the
-// positions of the stoppable ones. It gives up once it has divided `most_hours`.
-pub fn polish(edit planning: Planner, edit draft: Draft, plants: [Size], most_hours: Int) {
+// `plants` has the positions of the stoppable ones. This gives up once it has divided `most_hours`.
+pub fn polish(edit planning: Planner, edit best: Draft, plants: [Size], most_hours: Int) {
+  descend(edit planning, edit best, plants, most_hours)
+
+  // Some gains take many changes at once. So each plant is made to rest all that it can, and then
+  // to run all that it can, and the others get to adjust before it may go back.
+  var hours_left = most_hours - best.hours_tried
+  for at in plants {
+    for runs in [false, true] {
+      if hours_left <= 0 { return }
+      upset = planning.rota(at, List.filled(best.hours.size, runs))
+      if upset.runs() == best.rotas[at].runs() { continue }
+
+      var rotas = best.rotas
+      rotas[at] = upset
+      var draft = Draft(edit planning, rotas)
+      descend(edit planning, edit draft, plants.filter(other => other != at), hours_left)
+      descend(edit planning, edit draft, plants, hours_left)
+      hours_left -= draft.hours.size + draft.hours_tried
+      if draft.score < best.score { best = draft }
+    }
+  }
+}
+
+// Tries changes to one plant until none helps, then to two, and so on by turns.
+fn descend(edit planning: Planner, edit draft: Draft, plants: [Size], most_hours: Int) {
   while pass(edit planning, edit draft, plants, [], most_hours)
     or pass(edit planning, edit draft, plants, plants, most_hours) {}
 }

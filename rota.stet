@@ -70,6 +70,9 @@ fn Duty.ceiling_before(self, plant: Generator) -> Kw {
   if @max_kw < plant.min_kw { terawatt } else { plant.stopping_kw() }
 }
 
+// Whether the plant runs in each hour.
+pub fn Rota.runs(self) -> List<Bool> { @duties.map(duty => duty.runs) }
+
 pub fn Rota.before(self, hour: Size) -> Duty {
   if hour == 0 { @first } else { @duties[hour - 1] }
 }
