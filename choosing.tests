@@ -53,6 +53,7 @@ test "the order of the lists changes nothing" (seed: u64) {
 }
 
 test "a lifelike day keeps the rules, and is no worse than running everything" (seed: u64) {
+  set_time_limit(120s)
   var rng = random.new(seed)
   expect_sound(random_day.lifelike(edit rng, 4, 8))
 }

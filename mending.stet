@@ -58,7 +58,7 @@ pub fn mended(planning: Planner, draft: Draft, plants: [Size]) -> List<Rota>? {
 
   for at in 0..draft.rotas.size { add_offers(edit hours, as_drafted(planning, draft, at), 1) }
 
-  var rotas = draft.rotas, is_changed = false
+  var rotas = copy draft.rotas, is_changed = false
   for at in plants {
     var bidder = as_drafted(planning, draft, at), changed = copy hours
     add_offers(edit changed, bidder, -1)
