@@ -9,13 +9,13 @@ test "the island's two known plans cost what they should" {
   day = island.day(1)
   fleet = Fleet(day.generators, day.loads)
   var planning = Planner(fleet, day.hours, none)
-  expect badness(planning.follow(planning.everything())) == (0, 20_000, 0, 26_212_938_600)
+  var wishes = List.filled(5, List.filled(24, true))
+  expect badness(planning.follow(wishes)) == (0, 20_000, 0, 26_212_938_600)
 
-  var rotas = planning.everything()
-  rotas[1] = planning.rota(1, List.filled_by(24, hour => hour is 0 | 15..=23))
-  rotas[2] = planning.rota(2, List.filled_by(24, hour => hour is 6 | 7 | 16..=20))
-  rotas[3] = planning.rota(3, List.filled_by(24, hour => hour is 5 | 18))
-  expect badness(planning.follow(rotas)) == (0, 0, 0, 19_400_081_720)
+  wishes[1] = List.filled_by(24, hour => hour is 0 | 15..=23)
+  wishes[2] = List.filled_by(24, hour => hour is 6 | 7 | 16..=20)
+  wishes[3] = List.filled_by(24, hour => hour is 5 | 18)
+  expect badness(planning.follow(wishes)) == (0, 0, 0, 19_400_081_720)
 }
 
 test "the island's day has no faults, and is cheap enough" {

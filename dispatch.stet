@@ -14,6 +14,7 @@ import ./costs
 import ./forecasts
 import ./market { Market, Names }
 import ./participants
+import ./plan_rules { Brief }
 import ./planner { Planner }
 import ./roster { Prices }
 import ./proofs/sums
@@ -147,8 +148,8 @@ pub fn Fleet.set_max_kw(edit self, at: Size, max_kw: Kw) fails BadParticipant {
 
 // A plan divides each hour on a copy of the fleet, which this gives that hour's limits.
 internal fn Fleet.set_limits(edit self, at: Size, min_kw: Kw, max_kw: Kw) {
+  require at < @generators.size and min_kw <= max_kw <= @market.curve_kw(at)
   spec changed = Generator { ..(old @generators)[at], min_kw, max_kw }
-  proved require at < @generators.size and changed.is_valid()
   claim @loads == old @loads and @generators == (old @generators).with_item_at(at, changed)
   claim never panics
 
@@ -255,9 +256,15 @@ pub fn Fleet.dispatch(self, hour: Hour) -> Schedule fails BadHour {
 // for each generator, as in Plan.history. Without one, all were running and may stop at once, and
 // ramps don't apply to the first hour.
 pub fn Fleet.plan(self, hours: [Forecast], history: List<Status>? = none) -> Plan fails BadPlan {
+  // Every kilowatt is accounted for, nobody breaks a limit, a ramp or their least hours, except by
+  // an outage that the plan names, and the costs are exact.
+  spec brief = Brief { generators: @generators, loads: @loads, forecasts: hours, history }
+  claim if succeeds { brief.is_met_by(result.hours) }
+  claim if succeeds { result.cost == result.hours.sum(hour => hour.cost) }
+
   var planning = Planner(self, hours, history)
   wishes = choosing.wishes(edit planning)
-  planning.follow(List.filled_by(wishes.size, at => planning.rota(at, wishes[at])))
+  planning.follow(wishes)
 }
 
 fn Fleet.windows(self, hour: Hour) -> Windows fails BadHour {

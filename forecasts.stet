@@ -1,6 +1,7 @@
 // What a planner says about the hours to plan and the hours before them, and what makes that valid.
 
-import ./participants { Generator, Kw, length_of }
+import ./participants { Generator, Kw }
+import ./plan_rules { maximum_in }
 
 // The maximum of the generator at position `at`, for one hour.
 pub data Maximum { at: Int, max_kw: Kw }
@@ -11,6 +12,11 @@ pub data Forecast { demand_kw: Int, reserve_kw: Int = 0, maximums: List<Maximum>
 // One generator's part of a history: its last output, whether it was running, and for how many
 // hours it had been so.
 pub data Status { output_kw: Kw, is_running: Bool, hours: Int }
+
+internal spec fn Status.is_possible(self, plant: Generator) -> Bool {
+  @hours >= 1
+    and if @is_running { @output_kw + plant.ramp_up_kw >= plant.min_kw } else { @output_kw == 0 }
+}
 
 // Hours are counted from 0.
 pub type BadPlan =
@@ -44,10 +50,17 @@ BadPlan is Shown {
 
 // Of several generators at fault, this names the first by name, whatever their order.
 pub fn check_history(generators: [Generator], history: [Status]) fails BadPlan {
+  claim succeeds
+    == (history.size == generators.size
+      and every at, plant in generators { history[at].is_possible(plant) })
+
   if history.size != generators.size { fail :wrong_history_count(generators.size) }
 
   var faults = List<(Str, BadPlan)>()
   for at, plant in generators {
+    invariant faults.is_empty()
+      == every done in 0..at { history[done].is_possible(generators[done]) }
+
     if history[at].fault(plant) is some(fault) { faults.push((plant.name, fault)) }
   }
 
@@ -70,13 +83,33 @@ pub fn maximums_of(
   flexible_kw: Int,
   forecasts: [Forecast],
 ) -> List<List<Kw>> fails BadPlan {
-  var maximums = generators.map(plant => List.filled(forecasts.size, plant.max_kw))
-  for hour, forecast in forecasts {
-    forecast.check(hour, generators, flexible_kw)
-    for maximum in forecast.maximums { maximums[maximum.at][hour] = maximum.max_kw }
+  claim if succeeds {
+    result.size == generators.size and every at, plant in generators {
+      result[at] == forecasts.map(forecast => maximum_in(forecast.maximums, at, plant.max_kw))
+    }
   }
 
-  maximums
+  for hour, forecast in forecasts { forecast.check(hour, generators, flexible_kw) }
+
+  by_hour = forecasts.map(forecast => forecast.maximums_of(generators))
+  List.filled_by(generators.size, at => by_hour.map(row => row[at]))
+}
+
+fn Forecast.maximums_of(self, generators: [Generator]) -> List<Kw> {
+  claim result.size == generators.size
+  claim every at, plant in generators { result[at] == maximum_in(@maximums, at, plant.max_kw) }
+
+  var row = generators.map(plant => plant.max_kw)
+  for done, maximum in @maximums {
+    invariant row.size == generators.size
+    invariant every at, plant in generators {
+      row[at] == maximum_in(@maximums[..done], at, plant.max_kw)
+    }
+
+    row[maximum.at] = maximum.max_kw
+  }
+
+  row
 }
 
 fn Forecast.check(self, hour: Int, generators: [Generator], flexible_kw: Int) fails BadPlan {

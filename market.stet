@@ -312,6 +312,9 @@ pub inline fn Market.set_max_kw(
   none
 }
 
+// The highest maximum that the curve of the generator at `at` allows.
+pub inline fn Market.curve_kw(self, at: Size) -> Kw { Int(@seats[at].curve_kw) }
+
 // Changes both limits of the generator at `at`.
 pub inline fn Market.set_limits(
   edit self,
@@ -322,7 +325,8 @@ pub inline fn Market.set_limits(
   loads: ProofOnly<List<Load>>,
 ) {
   spec changed = Generator { ..generators[at], min_kw, max_kw }
-  proved require at < generators.size and @serves(generators, loads) and changed.is_valid()
+  proved require at < generators.size and @serves(generators, loads)
+  proved require min_kw <= max_kw <= @curve_kw(at)
   claim @serves(generators.with_item_at(at, changed), loads)
   claim never panics
 

@@ -8,14 +8,15 @@ fn expect_plain_answer(edit rng: Rng, day: Day) {
   fleet = Fleet(day.generators, day.loads)
   var planning = Planner(fleet, day.hours, day.history)
   wishes = day.hours.map(_ => day.generators.map(_ => rng.chance(0.6)))
-  rotas = List.filled_by(day.generators.size, at => planning.rota(at, wishes.map(row => row[at])))
-  plan = planning.follow(rotas)
+  plan = planning.follow(List.filled_by(day.generators.size, at => wishes.map(row => row[at])))
   running = plan.hours.map(hour => hour.running)
   expect day.follow(running) == some(plan)
 
   // A wish is turned down only if it breaks a rule.
   expect (running == wishes) == (day.follow(wishes) is not none)
-  expect day.follow(day.everything()) == some(planning.follow(planning.everything()))
+
+  always = planning.everything().map(rota => rota.runs())
+  expect day.follow(day.everything()) == some(planning.follow(always))
 }
 
 test "any wishes give a plan that keeps the rules, and is the plain version's" (seed: u64) {

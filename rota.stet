@@ -1,7 +1,10 @@
 // When one plant runs over a plan, and the limits that this puts on each of its hours.
 
+part proofs/rota
+
 import ./forecasts { Status }
 import ./participants { Generator, Kw, terawatt }
+import ./plan_rules { had_been, keeps_least_hours }
 
 // What a plant does in one hour.
 pub data Duty {
@@ -20,18 +23,49 @@ pub type Rota { pub readonly first: Duty, pub readonly duties: List<Duty> }
 
 // The plant runs or rests in each hour as `wishes` says, as far as the rules let it.
 pub fn Rota.new(plant: Generator, status: Status?, maximums: [Kw], wishes: [Bool]) -> Rota {
+  spec is_possible = if status is some(given) { given.is_possible(plant) } else { true }
+  claim if is_possible { result.is_sound(plant, status, maximums) }
+  claim if is_possible {
+    keeps_least_hours(plant, status, maximums, result.duties.map(duty => duty.runs))
+  }
+
   first = first_duty(plant, status)
   var duties = List<Duty>(), last = first
   duties.reserve_exact(maximums.size)
   for hour, max_kw in maximums {
+    invariant duties.size == hour and last == (duties.last() else first)
+    invariant follow_on(plant, first, duties) and last.owed_hours >= 0
+    invariant if is_possible {
+      last.runs or plant.stoppable is not none or last.owed_hours == 0
+    }
+
+    invariant every at, duty in duties {
+      duty.ceiling_kw == terawatt and if is_possible { duty.is_sound(plant, maximums[at]) }
+    }
+
     last = last.next(plant, max_kw, wishes[hour])
     duties.push(last)
   }
 
+  spec chosen = duties
   for hour in reverse 1..duties.size {
+    invariant duties.size == chosen.size
+    invariant every at, duty in duties {
+      duty == Duty { ..chosen[at], ceiling_kw: duty.ceiling_kw }
+        and duty.ceiling_kw >= plant.min_kw
+        and duty.ceiling_kw
+          == if hour <= at + 1 < duties.size {
+            ceiling_before(duties[at + 1], plant)
+          } else {
+            terawatt
+          }
+    }
+
     duties[hour - 1].ceiling_kw = duties[hour].ceiling_before(plant)
   }
 
+  proof if duties.size > 0 { ceilings_leave_time(plant, first, duties, 0) }
+  proof if is_possible { least_hours_are_kept(plant, status, maximums, first, duties) }
   Rota { first, duties }
 }
 

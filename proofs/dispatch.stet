@@ -227,3 +227,9 @@ proof fn Fleet.read_price(self, hour: Hour, schedule: Schedule, at: Int) {
   claim @price_called(hour, schedule, at)
     == if level == 0 { none } else { some(@bids(hour).at(at).price(level)) }
 }
+
+internal proof fn Fleet.generators_are_valid(self) {
+  claim every generator in @generators { generator.is_valid() }
+
+  @market.generators_are_valid(@generators, @loads)
+}
