@@ -224,7 +224,10 @@ pub fn Market.new(generators: [Generator], loads: [Load]) -> Market {
 // The lanes' order jumps about the list, so this fetches each record early, and then its curve.
 inline fn prefetch(generators: [Generator], coming: [Size]) {
   if coming.size <= 16 { return }
+
+  // A record is longer than a cache line, and the start of the next one fetches its end.
   generators.prefetch(coming[16])
+  generators.prefetch(coming[16] + 1)
   curve = generators.get(coming[8])?.curve else return
   curve.prefetch(0)
   curve.prefetch(curve.size - 1)
@@ -333,6 +336,7 @@ pub inline fn Market.set_limits(
   prove @participant_by_lane[@lane_of(at)] == at
   prove has_generator(@curves, @limits, @lane_of(at), @seats[at], at, generators[at])
   seat = @seats[at]
+  @limits.clear(seat.lane)
   @limits.set(seat.lane, min_kw, max_kw, Int(seat.max_reserve_kw))
   @generators.set(at, min_kw, max(min_kw, max_kw - Int(seat.max_reserve_kw)), max_kw)
 }

@@ -148,17 +148,26 @@ pub fn Limits.new(count: Size, ramped: Size) -> Limits {
   }
 }
 
+// The lane has to be new, or cleared.
 pub inline fn Limits.set(edit self, lane: Size, min_kw: Kw, max_kw: Kw, max_reserve_kw: Kw) {
-  proved require lane < @windows.size * lanes and min_kw <= max_kw
+  proved require lane < @windows.size * lanes and @span(lane) == Span {} and min_kw <= max_kw
   claim @span(lane) == span_between(min_kw, max_kw, max_reserve_kw)
   claim @keeps_all_but_span(old self, lane)
   claim never panics
 
-  @set_width(lane, 0, 0)
-  edit low = @windows[lane / lanes].low[lane % lanes]
-  @low_kw += min_kw - Int(low)
-  low = u32(min_kw)
+  @windows[lane / lanes].low[lane % lanes] = u32(min_kw)
+  @low_kw += min_kw
   @set_width(lane, max_kw - min_kw, max(max_kw - min_kw - max_reserve_kw, 0))
+}
+
+pub inline fn Limits.clear(edit self, lane: Size) {
+  proved require lane < @windows.size * lanes
+  claim @span(lane) == Span {} and @keeps_all_but_span(old self, lane)
+  claim never panics
+
+  @set_width(lane, 0, 0)
+  @low_kw -= Int(@windows[lane / lanes].low[lane % lanes])
+  @windows[lane / lanes].low[lane % lanes] = 0
 }
 
 pub inline fn Limits.set_width(edit self, lane: Size, width: Kw, free: Kw) {
