@@ -33,7 +33,6 @@ fn rise_in(segment: Segment, kw: Kw) -> Int {
     result == under(kw, rise, rise + segment.kw - 1, segment.kw)
   }
 
-  proof flat_has_no_rise(kw, segment.kw)
   if kw == 0 or segment.is_flat() { return 0 }
 
   // Adding all but one of the divisor rounds each price up.

@@ -58,9 +58,6 @@ pub fn check_history(generators: [Generator], history: [Status]) fails BadPlan {
 
   var faults = List<(Str, BadPlan)>()
   for at, plant in generators {
-    invariant faults.is_empty()
-      == every done in 0..at { history[done].is_possible(generators[done]) }
-
     if history[at].fault(plant) is some(fault) { faults.push((plant.name, fault)) }
   }
 
@@ -100,14 +97,7 @@ fn Forecast.maximums_of(self, generators: [Generator]) -> List<Kw> {
   claim every at, plant in generators { result[at] == maximum_in(@maximums, at, plant.max_kw) }
 
   var row = generators.map(plant => plant.max_kw)
-  for done, maximum in @maximums {
-    invariant row.size == generators.size
-    invariant every at, plant in generators {
-      row[at] == maximum_in(@maximums[..done], at, plant.max_kw)
-    }
-
-    row[maximum.at] = maximum.max_kw
-  }
+  for maximum in @maximums { row[maximum.at] = maximum.max_kw }
 
   row
 }

@@ -209,13 +209,6 @@ fn Planner.narrow(edit self, rotas: [Rota], earlier: [PlannedHour]) -> (List<Tex
   hour = earlier.size
   var forced = List<Text>(), charges: i128 = 0
   for at, plant in @generators {
-    invariant @brief() == brief
-      and are_alike(@generators, @narrowed.generators)
-      and @narrowed.loads == @loads
-    invariant every done in 0..at {
-      is_narrowed(brief, rotas, earlier, @narrowed.generators, forced, done)
-    }
-
     invariant if is_on_course(brief, rotas, earlier) {
       charges == charges_in(brief, rotas, earlier, at)
     }

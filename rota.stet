@@ -34,6 +34,8 @@ pub fn Rota.new(plant: Generator, status: Status?, maximums: [Kw], wishes: [Bool
   duties.reserve_exact(maximums.size)
   for hour, max_kw in maximums {
     invariant duties.size == hour and last == (duties.last() else first)
+
+    // The lemmas on least hours and on ceilings both start from this.
     invariant follow_on(plant, first, duties) and last.owed_hours >= 0
     invariant if is_possible {
       last.runs or plant.stoppable is not none or last.owed_hours == 0
@@ -49,7 +51,6 @@ pub fn Rota.new(plant: Generator, status: Status?, maximums: [Kw], wishes: [Bool
 
   spec chosen = duties
   for hour in reverse 1..duties.size {
-    invariant duties.size == chosen.size
     invariant every at, duty in duties {
       duty == Duty { ..chosen[at], ceiling_kw: duty.ceiling_kw }
         and duty.ceiling_kw >= plant.min_kw

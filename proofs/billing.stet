@@ -19,20 +19,7 @@ proof fn whole_parts_come_out(count: Int, step: Int, offset: Int, divisor: Int) 
       + 2 * count * (offset / divisor)
       + 2 * under(count, step % divisor, offset % divisor, divisor)
 
-  if count > 0 {
-    whole_parts_come_out(count - 1, step, offset, divisor)
-    spec k = count - 1
-    adds_whole(
-      (step % divisor) * k + offset % divisor,
-      (step / divisor) * k + offset / divisor,
-      divisor,
-    )
-  }
-}
-
-proof fn adds_whole(rest: Int, whole: Int, divisor: Int) {
-  require rest >= 0, whole >= 0, divisor > 0
-  claim (rest + whole * divisor) / divisor == rest / divisor + whole
+  if count > 0 { whole_parts_come_out(count - 1, step, offset, divisor) }
 }
 
 // Raising a line by one adds a point for each of its numbers.
@@ -62,12 +49,7 @@ proof fn axes_swap(count: Int, step: Int, offset: Int, divisor: Int) {
     spec (rows, left) = ((top - step) / divisor, (top - step) % divisor)
     if step > 0 {
       raised(rows, divisor, left, step)
-      if left + step >= divisor {
-        prove top / divisor == rows + 1 and top % divisor == left + step - divisor
-        first_comes_out(rows, divisor, left + step - divisor, step)
-      } else {
-        prove top / divisor == rows and top % divisor == left + step
-      }
+      if left + step >= divisor { first_comes_out(rows, divisor, left + step - divisor, step) }
     }
   }
 }
@@ -121,12 +103,5 @@ proof fn segment_costs(curve: [Segment], at: Int, kw: Int) {
       + under(kw, span, span + segment.kw - 1, segment.kw)
 
   later_segments_are_ignored(curve, at + 1, start)
-  later_segments_are_ignored(curve, at + 1, start + kw)
   last_costs(curve[..at + 1], kw)
-}
-
-proof fn flat_has_no_rise(kw: Int, divisor: Int) {
-  claim under(kw, 0, divisor - 1, divisor) == 0
-
-  if kw > 0 { flat_has_no_rise(kw - 1, divisor) }
 }

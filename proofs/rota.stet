@@ -37,7 +37,7 @@ spec fn follow_on(plant: Generator, first: Duty, duties: [Duty]) -> Bool {
   }
 }
 
-// The hours that a plant doesn't owe are ones that it has served.
+// This is why least hours are kept: those that a plant doesn't owe are ones that it has served.
 proof fn owed_hours_are_true(
   plant: Generator,
   status: Status?,
