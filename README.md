@@ -1,5 +1,5 @@
 # dispatch
-A Stet package that divides each hour's electricity demand among thousands of generators and flexible loads. It finds the price at which their responses balance, and returns everyone's output in whole kilowatts, the price, and any shortage or surplus. It keeps room for emergencies, and limits on change since the previous hour.
+A Stet package that divides each hour's electricity demand among thousands of generators and flexible loads. It finds the price at which their responses balance, and returns everyone's output in whole kilowatts, the price, and any shortage or surplus. It keeps room for emergencies, and limits on change since the previous hour. It can also [plan many hours together](#planning-many-hours), and choose which plants start and stop.
 
 Add it to a project with `stet add DIR grid/dispatch`, where DIR is this folder.
 
@@ -27,13 +27,13 @@ fn main() {
 }
 ```
 
-demo/main.stet plans a whole day: `stet build demo/main.stet -o tmp/demo && tmp/demo`.
+demo/main.stet divides each hour of a day: `stet build demo/main.stet -o tmp/demo && tmp/demo`.
 
 ## The interface
 | Name | What it is |
 |-|-|
 | `Segment.flat(kw, price)`, `Segment.rising(kw, from, to)` | A stretch of a cost curve. The kth kilowatt of a rising one costs `from + (to - from) * k / kw`, rounded up. |
-| `Generator` | A `name`, a `curve` that starts at 0 kW and never falls, and a `max_kw`. It may also have a `min_kw` (it must then run), `ramp_up_kw`, `ramp_down_kw` and `max_reserve_kw`. |
+| `Generator` | A `name`, a `curve` that starts at 0 kW and never falls, and a `max_kw`. It may also have a `min_kw`, `ramp_up_kw`, `ramp_down_kw` and `max_reserve_kw`. It may be `stoppable` in a plan, but in a single hour every generator runs. |
 | `Load` | A `name`, the `kw` that it draws, and the `price` at which it switches off. |
 | `Fleet(generators, loads)` | Prepares them once for any number of hours. It fails with a `BadParticipant` for a repeated name, a falling or short curve, or a minimum above a maximum. |
 | `fleet.set_max_kw(at, kw)` | Changes the maximum of `fleet.generators[at]`, as the wind does. It fails with a `BadParticipant`, and changes nothing, if that's below the minimum or past the end of the curve. So give a wind farm the curve for its full size. For any other change, make a new `Fleet`. |
@@ -50,6 +50,69 @@ One participant's `Kw` go up to a billion, and a `Price` is a whole number withi
 - **Reserve.** A generator's reserve is its unused room below this hour's highest allowed output, up to its `max_reserve_kw`. A schedule has to keep the reserve that you ask for, or else the most that any schedule with the same supply could. So the reserve is given up before any demand is.
 - **Rationing.** If the cheapest schedule, with its ties shared as above, keeps less than it has to, the kilowatts that would use up reserve are rationed. The ration is all the reserve that doesn't have to be kept. The ration and the rest of the demand are then each filled cheapest first, with ties shared as above. So a plant may be held back though it's cheaper than the price, and a tied plant may get well under its proportion.
 
+## Planning many hours
+```stet
+import grid/dispatch { Fleet, Forecast, Generator, Maximum, Segment, Stoppable }
+
+fn main() {
+  wind = Generator { name: "wind", curve: [Segment.flat(100, 0)], max_kw: 100, max_reserve_kw: 0 }
+  steam = Generator {
+    name: "steam",
+    curve: [Segment.flat(100, 30)],
+    min_kw: 40,
+    max_kw: 100,
+    stoppable: Stoppable { start_cost: 500, hourly_cost: 100, least_run_hours: 2 },
+  }
+
+  fleet = Fleet([wind, steam], [])
+  lull = Forecast { demand_kw: 60 }
+  calm = Forecast { demand_kw: 60, maximums: [Maximum { at: 0, max_kw: 10 }] }
+  today = fleet.plan([lull, lull, calm])
+  tomorrow = fleet.plan([lull, lull], today.history)
+
+  // Steam starts for the calm, and then owes an hour. Prints "2100 [[20, 40], [60, 0]]".
+  Console.print("{today.cost} {tomorrow.hours.map(hour => hour.schedule.outputs_kw)}")
+}
+```
+
+| Name | What it is |
+|-|-|
+| `Stoppable` | A `start_cost` and an `hourly_cost` while it runs, each from 0 (the default) to 10^18, in price times kilowatts. Also `least_run_hours` and `least_rest_hours`, each 1 (the default) or more. A plant without one runs whenever it can. |
+| `Forecast` | One hour's `demand_kw` and `reserve_kw`, and any `maximums` for that hour only. `Maximum { at, max_kw }` is for `fleet.generators[at]`. |
+| `Status` | One generator's entry in a history: its last `output_kw`, whether it `is_running`, and for how many `hours` it had been so. |
+| `fleet.plan(hours, history)` | Returns a `Plan`, and leaves the fleet as it was. The history is in the order of the generators. Without one, all were running and may stop at once, and ramps don't apply to the first hour. |
+| `Plan` | Its `hours`, their total `cost`, and the `history` for the next plan. Costs are i128s. |
+| `PlannedHour` | Its `schedule`, whether each generator is `running`, the names of those that an outage `forced` down or stopped, and its `cost`: every kilowatt at its price, loads switched off at theirs, running costs and starts. |
+| `BadPlan` | Names the hour, counted from 0, or the plant at fault. It's for a demand or a reserve that `dispatch` would refuse, or a maximum that's past its curve, repeated in an hour, or for no generator. It's also for a history without one entry for each generator, or with hours below 1, output from a stopped plant, or a running plant that can't ramp up to its minimum. |
+
+Each hour in turn is divided as above, within these limits, which also bound each plant's reserve.
+- **A stopped plant** gives nothing and keeps no reserve.
+- **In its starting hour,** a plant gives from its minimum up to the larger of its minimum and its ramp up.
+- **In the hour before a chosen stop,** it gives at most the larger of its minimum and its ramp down. Each earlier hour of that run allows one ramp down more. That goes for the history's hour too.
+- **Least hours** count the history, and may be unfinished when the plan ends.
+- **Outages.** An hour's maximum outranks a ramp down, so the plant drops to it. A maximum below the minimum stops any plant at once, even in its least run, and counts as a stop for resting and restarting.
+
+### How the plants are chosen
+The better plan has less total shortage, then less surplus, then less missing reserve, then lower cost. This rule looks for it, and always gives the same input the same plan.
+1. **Hold an auction** of 32 rounds, with a price for power and one for reserve in each hour. In a round, each participant in turn picks its outputs, and its starts and stops over all the hours, for the most that it expects to gain. Every kilowatt that's offered lowers its price for the next, a fifth more steeply in each round, and a round starts from the prices that the last one ended with. The turns are a fixed shuffle of the names.
+2. **Mend its plan,** if that has a shortage, a surplus or missing reserve. Each stoppable plant in turn changes its hours if that seems to lessen them. This is done up to 8 times, and the best plan is kept.
+3. **Run every plant whenever it can** instead, unless the mended plan is better.
+4. **Try changes,** and keep each that makes the plan better. A change turns a whole run or rest of one plant into its opposite, or up to 24 hours of one. When none helps, each is tried with a second plant doing the reverse in those hours.
+5. **Upset each plant once** by resting it all that it can, and once by running it all that it can. Repeat step 4 for the others and then for all, and keep the result if it's better.
+
+Steps 2, 4 and 5 take the plants from the cheapest start for their size, and then by name. Steps 4 and 5 end after a fixed amount of work, which is set in choosing.stet. For a day that's about 500,000 divided hours with a few plants, and 1,500 with 10,000, so a large fleet's plan comes almost wholly from the auction.
+
+**It isn't always the best.** bench/best.stet tries every plan for 500 drawn days of each kind below. The lifelike ones also have a wind farm and a flexible load, and the odd ones have negative prices, ramps of 0 and the like.
+
+| Stoppable plants | Hours | Got the best | Cost more | By at most | Had more shortage, surplus or missing reserve |
+|-|-|-:|-:|-:|-:|
+| 2 lifelike | 8 | 493 | 6 | 1.5% | 1 |
+| 3 lifelike | 5 | 496 | 3 | 2.4% | 1 |
+| 4 lifelike | 4 | 498 | 2 | 15.3% | 0 |
+| Up to 4 odd | Up to 4 | 499 | 0 | | 1 |
+
+So a plan can report a shortage that another choice of plants would have avoided, though never more in total than running everything would.
+
 ## Speed
 Participants of like shape and price share blocks of 16. The search tries each price on a whole block at a time, counts a block that's wholly cheaper by its total, and aims each trial at the gap that's left. An hour takes about five trials, or nine when the wind is low.
 
@@ -63,13 +126,19 @@ These times are from one core of a shared Intel Xeon with AVX-512, where they va
 
 | A year of 8,760 hours, for 12,000 | Time | The program's memory |
 |-|-:|-:|
-| `steady`: the same limits all year | 0.3 s | 3.6 MB |
-| `weather`: 4,000 calls of `set_max_kw` each hour | 0.75 s | 3.6 MB |
-| `rebuilt`: the same weather, with a new `Fleet` each hour | 12 s | 9 MB |
+| `steady`: the same limits all year | 0.3 s | 4.1 MB |
+| `weather`: 4,000 calls of `set_max_kw` each hour | 0.75 s | 4.1 MB |
+| `rebuilt`: the same weather, with a new `Fleet` each hour | 14 s | 10 MB |
 
-To repeat them, run `stet build bench/main.stet -o tmp/bench && tmp/bench`, and `stet build bench/year.stet -o tmp/year && time tmp/year weather 1`. bench/unusual.stet times tiny fleets, huge ties and very long curves.
+| A plan for copies of tests/island.stet | A day | A week | A year |
+|-|-:|-:|-:|
+| 6 generators and loads | 0.6 s | 0.6 s | 17 s |
+| 12,000 | 3 s, 50 MB | 14 s, 250 MB | |
+| 120,000 | 27 s, 520 MB | | |
 
-## What's proved, and what isn't
+test/nation.sh times the day for 12,000. To repeat the first two tables, run `stet build bench/main.stet -o tmp/bench && tmp/bench`, and `stet build bench/year.stet -o tmp/year && time tmp/year weather 1`. bench/unusual.stet times tiny fleets, huge ties and very long curves.
+
+## What's proved of a single hour, and what isn't
 The claims are at the top of `Fleet.new`, `set_max_kw` and `dispatch` in dispatch.stet. Their terms are in rules.stet, participants.stet and costs.stet, and read only your own records. They're proved of the fast code itself, vector loops included, and none rests on a check at run time.
 
 **Proved of every schedule,** after any number of calls of `set_max_kw`. Each rule is about one hour, given the previous outputs. None says that a whole day is as cheap as it could be, or that an earlier hour couldn't have avoided a shortage.
@@ -98,3 +167,23 @@ The claims are at the top of `Fleet.new`, `set_max_kw` and `dispatch` in dispatc
 Tiny grids are also judged against every possible schedule, by tests that share nothing with the claims' terms.
 
 **To change the code,** start from `Bids.are_cleared` in proofs/clearing.stet. The market is proved to meet it, and proofs/dispatch.stet gets the rules from it.
+
+## What's proved of a plan, and what isn't
+The claims are at the top of `Fleet.plan`, and their terms are in plan_rules.stet. They hold whichever plants are chosen, so the auction and the search need no proofs.
+
+**Proved of every plan that's returned**
+- It has one hour for each forecast. In each, supply plus shortage, less surplus, is exactly the demand, and no load switches off more than it draws.
+- A stopped plant gives nothing, and a running one is between its minimum and that hour's maximum. A plant that isn't stoppable runs just when its maximum lets it.
+- Nobody breaks a ramp, the limit on a starting hour, or the limit on the hour before a chosen stop. The only exceptions are a drop to the hour's maximum and a stop for a maximum below the minimum, and the hour names the plant.
+- Every start, and every stop that no outage forces, comes after the plant's least hours, counting the history.
+- Each hour's cost is exact to the kilowatt, and the total is their sum.
+
+**Proved of one step.** `Planner.divide` returns what `dispatch` does for a copy of the fleet that has that hour's limits, so all that's proved of a single hour holds within those limits. A history is refused just when it has one of the faults above.
+
+**Checked at run time.** Each time that a plant is given an hour's limits, they're checked to be in order and on its curve.
+
+**Only tested**
+- A plan is never worse than running every plant whenever it can, and the order of the lists changes nothing.
+- An hour's limits are exactly the ones above, including those of the earlier hours before a stop. An hour names nobody who wasn't forced, and the returned history is right. For these, whole plans are compared with tests/plain_plan.stet, on random days and on 12,000 participants.
+- Just the faulty hours are refused, and a refusal names what's at fault.
+- `plan` ends, and doesn't panic.
