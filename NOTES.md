@@ -1,10 +1,10 @@
 # Notes
 
 ## Open questions
-These are about plans. Each has the answer that the package gives today.
+These are about the plants that an hour lists to run. Each has the answer that the package gives today.
 
-1. **Does an outage shorten the way down to a chosen stop?** No. Every earlier hour of the run, even the history's, allows just one ramp down more than the next. So a plant at 100 kW with a ramp of 10 and a minimum of 40 runs 6 more hours before it may choose to stop, even if an outage drops it to 40 in the first. The alternative is to count only the hours since the drop.
-2. **How long has a plant run, if a plan had no history and never stopped it?** The returned history says the plan's hours plus the plant's least run, or plus 1 if it isn't stoppable. So it may still stop at once in the next plan. The alternative is the plan's hours alone, which could bind it to a least run that it had finished.
+1. **What if a listed plant can't run?** The plan is refused, naming the hour and the plant. That's when the hour's maximum is below the plant's minimum, or no choice of starts and stops lets it finish its least rest in time. Running it would break rule 8, and leaving it stopped would break rule 11. The alternative is to let a list cut a rest short.
+2. **May a list stop a plant ahead of an outage?** Yes, if that's the only way to have it rested by the listed hour. With a least rest of 3, an outage in hour 3 and a listing in hour 4, it stops by hour 1, even if that causes a shortage. Running it until the outage would miss the list, so rule 9 doesn't compare with that plan. The alternative is to refuse such a list.
 
 ## Rules that must always hold
 Of a single hour:
@@ -19,8 +19,9 @@ Of a single hour:
 Of a plan:
 
 8. **Every planned hour keeps the rules above for the plants that run.** Nobody breaks a limit, a ramp or their least hours, except by an outage that the plan names.
-9. **My plan is never worse than running every plant whenever it can, and its cost is exact.** The better plan has less total shortage, then less surplus, then less missing reserve, then lower cost.
-10. **The order of my lists changes nothing.**
+9. **My plan is never worse than running every plant whenever it can, and its cost is exact.** The better plan has less total shortage, then less surplus, then less missing reserve, then lower cost. Only plans that run the listed plants are compared, so a plant can't run in an hour if that would make it miss a listed one.
+10. **The order of my lists changes nothing,** including the order in which an hour lists plants.
+11. **Each plant runs in every hour that lists it,** in every plan that I get back.
 
 ## Other rules
 ### Settled for a single hour
@@ -42,7 +43,13 @@ The owner has settled these nine for `dispatch`, which treats a stoppable plant 
 - Names are compared byte by byte, so "Dam" and "dam" are different participants.
 - `set_max_kw` isn't a ramp. If the next hour's previous output is more than a ramp above the new maximum, that hour is refused.
 
-### Plans
+### Settled for plans
+The owner has settled these two.
+
+1. An outage doesn't shorten the way down to a chosen stop. Every earlier hour of the run, even the history's, allows just one ramp down more than the next. So a plant at 100 kW with a ramp of 10 and a minimum of 40 runs 6 more hours before it may choose to stop, even if an outage drops it to 40 in the first.
+2. If a plan had no history and never stopped a plant, the returned history says that it has run for the plan's hours plus its least run, or plus 1 if it isn't stoppable. So it may still stop at once in the next plan.
+
+### Also of plans
 - An hour's maximum may be above the generator's own `max_kw`, as far as its curve goes.
 - In an hour that gives it no other, a generator's own `max_kw` outranks its ramp down too, and the hour names it.
 - A maximum below the minimum names a plant only in the hour that it stops it, and does so even if the plant was free to stop.
@@ -50,4 +57,6 @@ The owner has settled these nine for `dispatch`, which treats a stoppable plant 
 - Without a history, the first hour is still limited by a chosen stop that follows it.
 - A history is checked even if there are no hours, or the plant has an outage in the first.
 - A history's count of hours stops at the largest Int, which no least run or rest can exceed.
-- Of several faults, a refusal gives the history's before the hours', the earliest hour's, and then that of the first name in byte order.
+- Of several faults, a refusal gives the history's before the hours', the earliest hour's, and then that of the first name in byte order. A listed plant that can't run is reported only if there's no other kind of fault.
+- If a plant could run in either of two listed hours but not in both, the refusal names the later.
+- A start for a listed hour begins a least run like any other, so the plant may owe hours to the next plan.
