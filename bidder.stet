@@ -66,7 +66,8 @@ pub fn Bidder.bid(edit self, offer: fn(Size, Kw, Kw) -> Offer) {
   wishes = @best_wishes(offer)
   if wishes == @rota.runs() { return }
 
-  rota = Rota(@plant, @status, @rota.duties.map(duty => duty.max_kw), wishes)
+  maximums = @rota.duties.map(duty => duty.max_kw)
+  rota = Rota(@plant, @status, maximums, @rota.duties.map(duty => duty.moves), wishes)
   offers = @offers_in(rota, offer)
   if @gain_in(rota, offers) > @gain_in(@rota, @offers) { (@rota, @offers) = (rota, offers) }
 }
@@ -187,8 +188,8 @@ fn Bidder.best_wishes(self, offer: fn(Size, Kw, Kw) -> Offer) -> List<Bool> {
 
   var last = @rota.first, wishes = List.filled(count, false)
   for hour, duty in @rota.duties {
-    last =
-      last.next(@plant, duty.max_kw, if last.runs { ran[hour].runs } else { rested[hour].runs })
+    wish = if last.runs { ran[hour].runs } else { rested[hour].runs }
+    last = last.next(@plant, duty.max_kw, duty.moves, wish)
     wishes[hour] = last.runs
   }
 

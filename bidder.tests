@@ -1,3 +1,4 @@
+import ./moves { Moves }
 import ./participants { Stoppable }
 
 test "a smooth curve's costs and responses are those of its segments" {
@@ -19,7 +20,8 @@ fn bid_for(terms: Stoppable, gains: [Int], ramp_kw: Kw = 100) -> Text {
     stoppable: terms,
   }
 
-  var bidder = Bidder(plant, none, Rota(plant, none, gains.map(_ => 100), gains.map(_ => true)))
+  rota = Rota(plant, none, gains.map(_ => 100), gains.map(_ => Moves {}), gains.map(_ => true))
+  var bidder = Bidder(plant, none, rota)
   bidder.bid((hour, low, high) => Offer {
     low,
     high,

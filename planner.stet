@@ -6,6 +6,7 @@ import ./billing
 import ./costs
 import ./dispatch { Fleet, Hour, Schedule }
 import ./forecasts { BadPlan, Forecast, Status }
+import ./moves { Moves }
 import ./participants { Generator, Kw, Load, length_of, never_falls }
 import ./plan_rules { Brief, charges_of, keeps_least_hours, maximum_in, output_in, runs_in }
 import ./rota { Duty, Rota, ceiling_before }
@@ -104,7 +105,7 @@ pub fn Planner.status(self, at: Size) -> Status? {
 pub fn Planner.rota(self, at: Size, wishes: [Bool]) -> Rota {
   claim @allows(at, result)
 
-  Rota(@generators[at], @status(at), @maximums[at], wishes)
+  Rota(@generators[at], @status(at), @maximums[at], List.filled(wishes.size, Moves {}), wishes)
 }
 
 // The rotas in which every plant runs whenever it can.

@@ -3,12 +3,14 @@
 part proofs/rota
 
 import ./forecasts { Status }
+import ./moves { Moves }
 import ./participants { Generator, Kw, terawatt }
 import ./plan_rules { had_been, keeps_least_hours }
 
 // What a plant does in one hour.
 pub data Duty {
   runs: Bool,
+  moves: Moves = Moves {},
   max_kw: Kw,
 
   // How many more hours it has to go on running or resting, unless an outage stops it.
@@ -21,8 +23,14 @@ pub data Duty {
 // A plant's duty in the hour before the plan, and in each hour of it.
 pub type Rota { pub readonly first: Duty, pub readonly duties: List<Duty> }
 
-// The plant runs or rests in each hour as `wishes` says, as far as the rules let it.
-pub fn Rota.new(plant: Generator, status: Status?, maximums: [Kw], wishes: [Bool]) -> Rota {
+// The plant runs or rests in each hour as `wishes` says, as far as the rules and `moves` let it.
+pub fn Rota.new(
+  plant: Generator,
+  status: Status?,
+  maximums: [Kw],
+  moves: [Moves],
+  wishes: [Bool],
+) -> Rota {
   spec is_possible = if status is some(given) { given.is_possible(plant) } else { true }
   claim if is_possible { result.is_sound(plant, status, maximums) }
   claim if is_possible {
@@ -45,7 +53,7 @@ pub fn Rota.new(plant: Generator, status: Status?, maximums: [Kw], wishes: [Bool
       duty.ceiling_kw == terawatt and if is_possible { duty.is_sound(plant, maximums[at]) }
     }
 
-    last = last.next(plant, max_kw, wishes[hour])
+    last = last.next(plant, max_kw, moves[hour], wishes[hour])
     duties.push(last)
   }
 
@@ -70,7 +78,7 @@ pub fn Rota.new(plant: Generator, status: Status?, maximums: [Kw], wishes: [Bool
   Rota { first, duties }
 }
 
-fn first_duty(plant: Generator, status: Status?) -> Duty {
+pub fn first_duty(plant: Generator, status: Status?) -> Duty {
   max_kw = plant.max_kw
   Status { output_kw, is_running, hours } = status
     else return Duty { runs: true, max_kw, owed_hours: 0 }
@@ -91,12 +99,12 @@ fn hours_to_wind_down(plant: Generator, output_kw: Kw) -> Int {
 }
 
 // The duty in the next hour, without its ceiling.
-pub fn Duty.next(self, plant: Generator, max_kw: Kw, wish: Bool) -> Duty {
+pub fn Duty.next(self, plant: Generator, max_kw: Kw, moves: Moves, wish: Bool) -> Duty {
   runs = max_kw >= plant.min_kw
-    and if @owed_hours > 0 { @runs } else { wish or plant.stoppable is none }
+    and if @owed_hours > 0 { @runs } else { moves.grant(@runs, wish) or plant.stoppable is none }
 
   owed_hours = if runs == @runs { max(@owed_hours - 1, 0) } else { plant.least_hours(runs) - 1 }
-  Duty { runs, max_kw, owed_hours }
+  Duty { runs, moves, max_kw, owed_hours }
 }
 
 // The ceiling of the hour before this one.
@@ -159,7 +167,7 @@ pub fn Rota.change(edit self, plant: Generator, from: Size, to: Size, runs: Bool
   var replaced = List<Duty>()
   for hour in from..@duties.size {
     was = @duties[hour]
-    duty = @before(hour).next(plant, was.max_kw, if hour < to { runs } else { was.runs })
+    duty = @before(hour).next(plant, was.max_kw, was.moves, if hour < to { runs } else { was.runs })
     if hour >= to and duty.runs == was.runs and duty.owed_hours == was.owed_hours { break }
     replaced.push(was)
     @duties[hour] = duty

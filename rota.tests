@@ -1,3 +1,4 @@
+import ./moves { moves_for }
 import ./participants { Segment, Stoppable }
 
 // It runs for at least 3 hours, and rests for at least 2.
@@ -16,10 +17,14 @@ fn running(output_kw: Kw, hours: Int) -> Status? { Status { output_kw, is_runnin
 
 fn stopped(hours: Int) -> Status? { Status { output_kw: 0, is_running: false, hours } }
 
-// Each letter is an hour: # to run, . to rest, and x for an outage.
+type Impossible {}
+
+// Each letter is an hour: # to run, . to rest, x for an outage, and L to rest but be listed.
 fn wished(plant: Generator, status: Status?, letters: Str) -> Rota {
   maximums: List<Kw> = letters.bytes.map(letter => if letter == 'x' { 39 } else { 100 })
-  Rota(plant, status, maximums, letters.bytes.map(letter => letter != '.'))
+  listed = letters.bytes.map(letter => letter == 'L')
+  moves = moves_for(plant, first_duty(plant, status), maximums, listed) else fail Impossible {}
+  Rota(plant, status, maximums, moves, letters.bytes.map(letter => letter is '#' | 'x'))
 }
 
 fn Rota.letters(self) -> Text {
@@ -38,6 +43,37 @@ test granted {
   running(41, 9), ".."      => "#."
   running(91, 9), "...."    => "###."
   running(100, 1), "x###.." => "..###."
+}
+
+test "a listed plant runs, and doesn't begin a rest that would cover the hour" {
+  expect granted(none, "..L....") == "..###.."
+  expect granted(none, ".L...") == "##..."
+  expect granted(none, "L.L..L") == "###..#"
+  expect granted(stopped(1), ".L") == ".#"
+}
+
+test "a plant keeps clear of an outage that would leave it resting in a listed hour" {
+  expect granted(none, "###xL") == "##..#"
+  expect granted(none, "###x.L") == "###..#"
+  expect granted(stopped(2), "###xL") == "....#"
+  expect granted(stopped(2), "####xL") == "###..#"
+
+  // It has to start early, to finish its least run in time to stop.
+  expect granted(stopped(2), "...L.xL") == ".###..#"
+}
+
+test "some lists can't be kept" {
+  expect granted(stopped(1), "L") fails Impossible {}
+  expect granted(none, "LxL") fails Impossible {}
+  expect granted(running(40, 1), "..xL") fails Impossible {}
+  expect granted(running(91, 9), "...xL") fails Impossible {}
+  expect granted(running(90, 9), "...xL") == "##..#"
+}
+
+test "a change to a rota leaves its listed hours running" {
+  var rota = wished(steam(), none, "###L####")
+  _ = rota.change(steam(), 0, 8, false)
+  expect rota.letters() == "...###.."
 }
 
 test "a plant that isn't stoppable runs whenever it can" {

@@ -1,0 +1,70 @@
+// Which starts and stops still let a plant run in every hour that lists it.
+//
+// A list reaches back to earlier hours. A plant can't stop if its least rest would cover a listed
+// hour. If an outage would begin that rest too late, it has to stop sooner, or not start at all.
+
+import ./participants { Generator, Kw }
+import ./rota { Duty }
+
+// What the lists let a plant do in one hour.
+pub data Moves {
+  may_run_on: Bool = true,
+  may_stop: Bool = true,
+  may_start: Bool = true,
+  may_rest_on: Bool = true,
+}
+
+// Whether a plant runs, if it's otherwise free to do as it wishes.
+pub fn Moves.grant(self, ran: Bool, wish: Bool) -> Bool {
+  (may_run, may_rest) = if ran { (@may_run_on, @may_stop) } else { (@may_start, @may_rest_on) }
+  if wish { may_run } else { not may_rest }
+}
+
+const unlimited = Int.max_value()
+
+// The most hours of running, or of resting, that a plant may owe as an hour begins, and still run
+// in every listed hour from then on. It's -1 if even owing none wouldn't do.
+data Leeway { running: Int = unlimited, resting: Int = unlimited }
+
+fn Leeway.allows(self, last: Duty) -> Bool {
+  last.owed_hours <= if last.runs { @running } else { @resting }
+}
+
+// The moves in an hour that has this leeway after it, and the leeway before that hour.
+fn Leeway.step_back(self, plant: Generator, max_kw: Kw, is_listed: Bool) -> (Moves, Leeway) {
+  is_out = max_kw < plant.min_kw
+  may_rest = not is_listed and (is_out or plant.stoppable is not none)
+  moves = Moves {
+    may_run_on: not is_out and @running >= 0,
+    may_stop: may_rest and @resting >= plant.least_hours(false) - 1,
+    may_start: not is_out and @running >= plant.least_hours(true) - 1,
+    may_rest_on: may_rest and @resting >= 0,
+  }
+
+  var before = Leeway { running: -1, resting: -1 }
+  if moves.may_run_on {
+    before.running = @running.saturating_add(1)
+  } else if moves.may_stop {
+    // An outage stops a plant whatever it owes.
+    before.running = if is_out { unlimited } else { 0 }
+  }
+
+  if moves.may_rest_on {
+    before.resting = @resting.saturating_add(1)
+  } else if moves.may_start {
+    before.resting = 0
+  }
+
+  (moves, before)
+}
+
+// A plant's moves in each hour, if `first` is its duty before them. Returns none if no choice of
+// starts and stops runs it in all of the hours that are `listed`.
+pub fn moves_for(plant: Generator, first: Duty, maximums: [Kw], listed: [Bool]) -> List<Moves>? {
+  var all = List.filled(maximums.size, Moves {}), leeway = Leeway {}
+  for hour in reverse 0..maximums.size {
+    (all[hour], leeway) = leeway.step_back(plant, maximums[hour], listed[hour])
+  }
+
+  if leeway.allows(first) { all } else { none }
+}
