@@ -7,7 +7,14 @@ import ./plan_rules { maximum_in }
 pub data Maximum { at: Int, max_kw: Kw }
 
 // One of the hours to plan. Its demand and reserve are those of an Hour.
-pub data Forecast { demand_kw: Int, reserve_kw: Int = 0, maximums: List<Maximum> = [] }
+pub data Forecast {
+  demand_kw: Int,
+  reserve_kw: Int = 0,
+  maximums: List<Maximum> = [],
+
+  // The positions of the generators that have to run in this hour, whatever that costs.
+  must_run: List<Int> = [],
+}
 
 // One generator's part of a history: its last output, whether it was running, and for how many
 // hours it had been so.
@@ -30,6 +37,10 @@ pub type BadPlan =
   | no_such_generator(hour: Int, at: Int)
   | repeated_maximum(hour: Int, name: Text)
   | maximum_past_curve(hour: Int, name: Text)
+  | no_such_listed_generator(hour: Int, at: Int)
+  | listed_twice(hour: Int, name: Text)
+  // An outage or a least rest keeps a listed plant stopped, whatever it does in the hours before.
+  | cannot_run(hour: Int, name: Text)
 
 BadPlan is Shown {
   fn text(self) -> Text {
@@ -44,6 +55,10 @@ BadPlan is Shown {
       :no_such_generator(hour, at) => "hour {hour} has a maximum for {at}, which is no generator"
       :repeated_maximum(hour, name) => "hour {hour} has more than one maximum for {name}"
       :maximum_past_curve(hour, name) => "hour {hour} has a maximum past the end of {name}'s curve"
+      :no_such_listed_generator(hour, at) => "hour {hour} lists {at} to run, which is no generator"
+      :listed_twice(hour, name) => "hour {hour} lists {name} more than once"
+      :cannot_run(hour, name) =>
+        "hour {hour} lists {name}, but an outage or its least rest keeps it from running"
     }
   }
 }
@@ -110,6 +125,10 @@ fn Forecast.check(self, hour: Int, generators: [Generator], flexible_kw: Int) fa
     fail :no_such_generator(hour, at)
   }
 
+  if @must_run.filter(at => not (0 <= at < generators.size)).min() is some(at) {
+    fail :no_such_listed_generator(hour, at)
+  }
+
   var counts = List.filled(generators.size, 0)
   for maximum in @maximums { counts[maximum.at] += 1 }
 
@@ -121,6 +140,13 @@ fn Forecast.check(self, hour: Int, generators: [Generator], flexible_kw: Int) fa
     } else if maximum.max_kw > plant.curve.sum(segment => i128(segment.kw)) {
       faults.push((plant.name, :maximum_past_curve(hour, plant.name)))
     }
+  }
+
+  var seen = Set<Int>()
+  for at in @must_run {
+    name = generators[at].name[..]
+    if seen.has(at) { faults.push((name, :listed_twice(hour, name))) }
+    seen.add(at)
   }
 
   if faults.min_by(((name, _)) => name) is some((_, fault)) { fail fault }

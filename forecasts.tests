@@ -57,3 +57,11 @@ test "of several plants at fault, the first by name is named" {
 
 expect "{BadPlan.maximum_past_curve(2, "coal")}"
   == "hour 2 has a maximum past the end of coal's curve"
+
+expect "{BadPlan.no_such_listed_generator(2, -1)}"
+  == "hour 2 lists -1 to run, which is no generator"
+
+expect "{BadPlan.listed_twice(2, "coal")}" == "hour 2 lists coal more than once"
+
+expect "{BadPlan.cannot_run(2, "coal")}"
+  == "hour 2 lists coal, but an outage or its least rest keeps it from running"

@@ -3,8 +3,9 @@
 // A list reaches back to earlier hours. A plant can't stop if its least rest would cover a listed
 // hour. If an outage would begin that rest too late, it has to stop sooner, or not start at all.
 
+import ./forecasts { BadPlan, Forecast, Status }
 import ./participants { Generator, Kw }
-import ./rota { Duty }
+import ./rota { Duty, first_duty }
 
 // What the lists let a plant do in one hour.
 pub data Moves {
@@ -67,4 +68,37 @@ pub fn moves_for(plant: Generator, first: Duty, maximums: [Kw], listed: [Bool]) 
   }
 
   if leeway.allows(first) { all } else { none }
+}
+
+// Each generator's moves in each of these hours, which have been checked. If any can't run where
+// it's listed, this names the earliest such hour, and the first of its plants by name.
+pub fn moves_of(
+  generators: [Generator],
+  history: List<Status>?,
+  maximums: [List<Kw>],
+  hours: [Forecast],
+) -> List<List<Moves>> fails BadPlan {
+  var listed = List.filled(generators.size, List.filled(hours.size, false))
+  for hour, forecast in hours {
+    for at in forecast.must_run { listed[at][hour] = true }
+  }
+
+  var all = List<List<Moves>>(), faults = List<(Size, Str)>()
+  for at, plant in generators {
+    first = first_duty(plant, history.map(statuses => statuses[at]))
+    match moves_for(plant, first, maximums[at], listed[at]) {
+      some(moves) => all.push(moves)
+      none => faults.push((first_missed(plant, first, maximums[at], listed[at]), plant.name))
+    }
+  }
+
+  if faults.min() is some((hour, name)) { fail :cannot_run(hour, name) }
+  all
+}
+
+// The first listed hour that a plant can't run in, if it's to run in the earlier ones.
+fn first_missed(plant: Generator, first: Duty, maximums: [Kw], listed: [Bool]) -> Size {
+  List<Size>
+    .filled_by(listed.size, hour => hour + 1)
+    .partition_point(end => moves_for(plant, first, maximums[..end], listed[..end]) is not none)
 }

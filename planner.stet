@@ -6,7 +6,7 @@ import ./billing
 import ./costs
 import ./dispatch { Fleet, Hour, Schedule }
 import ./forecasts { BadPlan, Forecast, Status }
-import ./moves { Moves }
+import ./moves { Moves, moves_of }
 import ./participants { Generator, Kw, Load, length_of, never_falls }
 import ./plan_rules { Brief, charges_of, keeps_least_hours, maximum_in, output_in, runs_in }
 import ./rota { Duty, Rota, ceiling_before }
@@ -63,8 +63,9 @@ pub type Planner {
   pub readonly forecasts: [Forecast],
   history: List<Status>?,
 
-  // Each generator's maximum in each hour.
+  // Each generator's maximum in each hour, and what the lists let it do then.
   maximums: List<List<Kw>>,
+  moves: List<List<Moves>>,
 
   // A copy of the fleet, whose limits are those of the last hour that was divided.
   narrowed: Fleet,
@@ -87,12 +88,14 @@ pub fn Planner.new(fleet: Fleet, hours: [Forecast], history: List<Status>?) -> P
 
   if history is some(statuses) { forecasts.check_history(fleet.generators, statuses) }
   maximums = forecasts.maximums_of(fleet.generators, fleet.loads.sum(load => load.kw), hours)
+  moves = moves_of(fleet.generators, history, maximums, hours)
   Planner {
     generators: fleet.generators,
     loads: fleet.loads,
     forecasts: hours,
     history,
     maximums,
+    moves,
     narrowed: fleet,
   }
 }
@@ -105,10 +108,10 @@ pub fn Planner.status(self, at: Size) -> Status? {
 pub fn Planner.rota(self, at: Size, wishes: [Bool]) -> Rota {
   claim @allows(at, result)
 
-  Rota(@generators[at], @status(at), @maximums[at], List.filled(wishes.size, Moves {}), wishes)
+  Rota(@generators[at], @status(at), @maximums[at], @moves[at], wishes)
 }
 
-// The rotas in which every plant runs whenever it can.
+// The rotas in which every plant runs whenever it can, without missing an hour that lists it.
 pub fn Planner.everything(self) -> List<Rota> {
   always = List.filled(@forecasts.size, true)
   List.filled_by(@generators.size, at => @rota(at, always))

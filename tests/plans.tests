@@ -158,3 +158,104 @@ test "a single hour treats a stoppable plant as running" {
   fleet = Fleet([Generator { ..coal(), stoppable: Stoppable {} }], [])
   expect fleet.dispatch(dispatch.Hour { demand_kw: 10 }).surplus_kw == 30
 }
+
+fn oil() -> Generator {
+  Generator { ..flat("oil", 50), min_kw: 40, stoppable: usual }
+}
+
+// These demands, of which one hour lists some plants.
+fn listing(all: [Int], hour: Size, must_run: [Int]) -> List<Forecast> {
+  var hours = demands(all)
+  hours[hour].must_run = must_run
+  hours
+}
+
+test "a listed plant is kept on" {
+  fleet = Fleet([wind(), steam(), gas()], [])
+  plan = fleet.plan(listing([150, 60, 60, 150], 1, [1]))
+  expect outputs(plan) == [[100, 50, 0], [20, 40, 0], [60, 0, 0], [100, 50, 0]]
+  expect plan.hours.map(hour => hour.schedule.price) == [some(30), some(0), some(0), some(30)]
+  expect plan.hours.map(hour => hour.cost) == [1600, 1300, 0, 2100] and plan.cost == 5000
+  expect forced(plan) == [[], [], [], []]
+}
+
+test "listing plants that aren't stoppable changes nothing" {
+  (fleet, hours) = (Fleet([wind(), steam(), gas()], []), demands([150, 60, 60, 150]))
+  plan = fleet.plan(hours.map(hour => Forecast { ..hour, must_run: [0, 2] }))
+  expect plan == fleet.plan(hours) and plan.cost == 3700
+}
+
+test "a listed plant is started, and the history doesn't carry the list" {
+  fleet = Fleet([wind(), steam()], [])
+  first = fleet.plan(listing([60, 60], 1, [1]), [running(60, 5), stopped(5)])
+  expect outputs(first) == [[60, 0], [20, 40]] and first.cost == 1800 and forced(first) == [[], []]
+  expect first.history == some([running(20, 7), running(40, 1)])
+
+  second = fleet.plan(demands([60]), first.history)
+  expect outputs(second) == [[60, 0]] and second.cost == 0
+}
+
+test "a listed plant runs even if that causes a surplus" {
+  plan = Fleet([wind(), steam()], []).plan(listing([30], 0, [1]))
+  expect outputs(plan) == [[0, 40]] and plan.cost == 1300 and forced(plan) == [[]]
+  expect plan.hours[0].schedule.surplus_kw == 10 and plan.hours[0].schedule.price is none
+}
+
+test "another plant gives way to a listed one" {
+  fleet = Fleet([wind(), steam(), oil()], [])
+  (free, one) = (fleet.plan(demands([150])), fleet.plan(listing([150], 0, [2])))
+  expect outputs(free) == [[100, 50, 0]] and free.cost == 1600
+  expect outputs(one) == [[100, 0, 50]] and one.cost == 2600
+
+  both = fleet.plan(listing([150], 0, [1, 2]))
+  expect outputs(both) == [[70, 40, 40]] and both.cost == 3400
+  expect fleet.plan(listing([150], 0, [2, 1])) == both
+}
+
+test "a listed plant may run at nothing" {
+  fleet = Fleet([wind(), Generator { ..gas(), stoppable: Stoppable { hourly_cost: 100 } }], [])
+  plan = fleet.plan(listing([60, 60], 0, [1]))
+  expect outputs(plan) == [[60, 0], [60, 0]] and plan.cost == 100
+  expect plan.hours.map(hour => hour.running[1]) == [true, false]
+}
+
+test "a listed plant gets no favor in a tie" {
+  fleet = Fleet([flat("a", 90), flat("b", 90)], [])
+  expect outputs(fleet.plan(listing([51], 0, [1]))) == [[26, 25]]
+}
+
+test "a list with no such generator, or the same plant twice, is refused" {
+  (fleet, all) = (Fleet([wind(), steam(), gas()], []), [150, 60, 60, 150])
+  expect fleet.plan(listing(all, 2, [3])) fails :no_such_listed_generator(2, 3)
+  expect fleet.plan(listing(all, 2, [-1])) fails :no_such_listed_generator(2, -1)
+  expect fleet.plan(listing(all, 2, [1, 1])) fails :listed_twice(2, "steam")
+
+  // The order of the list doesn't change which fault is named.
+  expect fleet.plan(listing(all, 2, each([4, 3], [3, 4]))) fails :no_such_listed_generator(2, 3)
+  expect fleet.plan(listing(all, 2, each([1, 2, 1, 2], [2, 2, 1, 1]))) fails :listed_twice(2, "gas")
+}
+
+test "a listed plant that has an outage, or is still resting, is refused" {
+  fleet = Fleet([steam(Stoppable { least_rest_hours: 3 }), coal()], [])
+  history: List<Status> = [stopped(1), running(40, 1)]
+  expect fleet.plan(listing([80, 80, 80], 1, [0]), history) fails :cannot_run(1, "steam")
+  expect fleet.plan(listing([80, 80, 80], 2, [0]), history).hours[2].running[0]
+
+  var hours = listing([80, 80, 80], 2, [0, 1])
+  hours[2].maximums = [Maximum { at: 0, max_kw: 39 }, Maximum { at: 1, max_kw: 39 }]
+  expect fleet.plan(hours, history) fails :cannot_run(2, "coal")
+
+  hours[1].must_run = [0]
+  expect fleet.plan(hours, history) fails :cannot_run(1, "steam")
+}
+
+test "a plant stops ahead of an outage to be rested for a listed hour, even into a shortage" {
+  fleet = Fleet([steam(Stoppable { ..usual, least_rest_hours: 3 })], [])
+  var hours = listing([50, 50, 50, 50, 50], 4, [0])
+  hours[3].maximums = [Maximum { at: 0, max_kw: 0 }]
+  plan = fleet.plan(hours)
+  expect outputs(plan) == [[50], [0], [0], [0], [50]] and forced(plan) == [[], [], [], [], []]
+
+  hours[1].must_run = [0]
+  expect fleet.plan(hours) fails :cannot_run(4, "steam")
+}
