@@ -26,10 +26,22 @@ test "the island's day has no faults, and is cheap enough" {
   expect day.follow(plan.hours.map(hour => hour.running)) == some(plan)
 }
 
+test "the island's day with oil listed has no faults, and is cheap enough" {
+  day = island.with_oil_listed(island.day(1))
+  plan = day.planned()
+  (shortage, surplus, missing, cost) = badness(plan)
+  expect (shortage, surplus, missing) == (0, 0, 0) and cost <= 20_000_000_000
+  expect plan.hours[11..=13].all(hour => hour.running[3])
+  expect day.follow(plan.hours.map(hour => hour.running)) == some(plan)
+}
+
 fn expect_sound(day: Day) {
   plan = day.planned()
   expect day.follow(plan.hours.map(hour => hour.running)) == some(plan)
-  expect day.follow(day.everything()) is some(all) and badness(plan) <= badness(all)
+  expect day.follow(day.everything_for_lists()) is some(all) and badness(plan) <= badness(all)
+
+  // Lists change what it's compared with only if running everything would miss one of them.
+  expect day.follow(day.everything()) is none or day.everything() == day.everything_for_lists()
 }
 
 test "a plan keeps the rules, and is no worse than running everything" (seed: u64) {
@@ -49,6 +61,14 @@ test "the order of the lists changes nothing" (seed: u64) {
   }
 
   day.history = day.history.map(statuses => statuses + statuses)
+  expect day.reversed().planned() == plain_plan.reversed(day.planned())
+}
+
+test "a plan with lists keeps them and the rules, whatever their order" (seed: u64) {
+  var rng = random.new(seed)
+  unlisted = random_day.odd(edit rng, Scale { count: 5, kw: 40, price: 20 }, 6)
+  day = random_day.with_lists(edit rng, unlisted)
+  expect_sound(day)
   expect day.reversed().planned() == plain_plan.reversed(day.planned())
 }
 

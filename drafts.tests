@@ -1,11 +1,22 @@
-import random
+import random { Rng }
 import ./dispatch { Fleet }
+import ./tests/plain_plan { Day }
 import ./tests/random_day
 import ./tests/random_grid { Scale }
 
 test "after any changes, a draft is what dividing every hour gives, and is no worse" (seed: u64) {
   var rng = random.new(seed)
   day = random_day.odd(edit rng, Scale { count: 8, kw: 40, price: 20 }, 12)
+  expect_sound_changes(edit rng, day)
+}
+
+test "no change to a draft stops a plant in an hour that lists it" (seed: u64) {
+  var rng = random.new(seed)
+  day = random_day.odd(edit rng, Scale { count: 5, kw: 40, price: 20 }, 7)
+  expect_sound_changes(edit rng, random_day.with_lists(edit rng, day))
+}
+
+fn expect_sound_changes(edit rng: Rng, day: Day) {
   if day.generators.size < 2 or day.hours.is_empty() { return }
 
   fleet = Fleet(day.generators, day.loads)

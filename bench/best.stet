@@ -8,22 +8,31 @@ import ../tests/random_grid { Scale }
 const draws = 500
 
 fn main() {
+  for has_lists in [false, true] {
+    Console.print(if has_lists { "With lists" } else { "Without lists" })
+    report_all(has_lists)
+  }
+}
+
+fn report_all(has_lists: Bool) {
   for (plants, hours) in [(2, 8), (3, 5), (4, 4)] {
     report(
       "{plants} lifelike plants, {hours} hours",
+      has_lists,
       (edit rng) => random_day.lifelike(edit rng, plants, hours),
     )
   }
 
-  report("up to 4 odd plants, up to 4 hours", (edit rng) => {
+  report("up to 4 odd plants, up to 4 hours", has_lists, (edit rng) => {
     random_day.odd(edit rng, Scale { count: 4, kw: 100, price: 100 }, 4)
   })
 }
 
-fn report(label: Str, draw: fn(edit Rng) -> Day) {
+fn report(label: Str, has_lists: Bool, draw: fn(edit Rng) -> Day) {
   var rng = random.new(1), more_faults = 0, excesses = List<F64>()
   for _ in 0..draws {
-    day = draw(edit rng)
+    var day = draw(edit rng)
+    if has_lists { day = random_day.with_lists(edit rng, day) }
     (ours, best) = (badness(day.planned()), day.least_badness())
     if ours < best { panic("no plan is better than the best") }
     if (ours.0, ours.1, ours.2) != (best.0, best.1, best.2) {

@@ -49,6 +49,13 @@ pub fn day(copies: Size, hour_count: Size = 24) -> Day {
   Day { generators, loads, hours }
 }
 
+// One of those days, with every oil plant listed to run in hours 11, 12 and 13.
+pub fn with_oil_listed(take day: Day) -> Day {
+  oil = List.filled_by(day.generators.size / 5, number => 5 * number + 3)
+  for hour in 11..=13 { day.hours[hour].must_run = oil }
+  day
+}
+
 fn plant(kind: Kind, number: Int) -> Generator {
   Generator {
     name: "{kind.name} {number}",

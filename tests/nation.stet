@@ -24,6 +24,11 @@ fn main() {
   if badness(plan) > (0, 0, 0, 48_300_000_000_000) { panic("the plan isn't good enough") }
   if day.reversed().planned() != plain_plan.reversed(plan) { panic("the lists' order matters") }
 
+  if badness(checked(island.with_oil_listed(day), "a day with oil listed"))
+      > (0, 0, 0, 47_500_000_000_000) {
+    panic("the plan around the lists isn't good enough")
+  }
+
   // Without mills nothing cushions a peak, and this one is more than all of the plants can give.
   var strained = Day { ..day, loads: [] }
   strained.hours[18].demand_kw = 2000 * 520_000

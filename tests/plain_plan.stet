@@ -28,6 +28,7 @@ pub fn Day.reversed(self) -> Day {
       ..hour,
       maximums: hour.maximums.reversed()
         .map(maximum => Maximum { ..maximum, at: last - maximum.at }),
+      must_run: hour.must_run.reversed().map(at => last - at),
     }),
     history: @history.map(statuses => statuses.reversed()),
   }
@@ -77,7 +78,7 @@ fn after(status: Status, is_running: Bool, output_kw: Kw) -> Status {
   Status { output_kw, is_running, hours }
 }
 
-// Who runs in each hour, if every plant runs whenever it can.
+// Who runs in each hour, if every plant runs whenever it can and pays no heed to the lists.
 pub fn Day.everything(self) -> List<List<Bool>> {
   var statuses = @first_statuses(), running = List<List<Bool>>()
   for maximums in @maximums() {
@@ -97,6 +98,8 @@ pub fn Day.follow(self, running: [List<Bool>]) -> Plan? {
   maximums = @maximums()
   var statuses = @first_statuses(), hours = List<PlannedHour>()
   for hour, forecast in @hours {
+    if forecast.must_run.any(at => not running[hour][at]) { return none }
+
     var narrowed = List<Generator>(), forced = List<Text>(), cost: i128 = 0
     for at, plant in @generators {
       (status, runs, max_kw) = (statuses[at], running[hour][at], maximums[hour][at])
@@ -150,23 +153,57 @@ pub fn Day.follow(self, running: [List<Bool>]) -> Plan? {
   Plan { cost: hours.sum(hour => hour.cost), hours, history }
 }
 
+// Every choice of hours in which the generator at `at` can run, within the rules and the lists. Of
+// two choices, the later one runs in the first hour where they differ.
+pub fn Day.choices(self, at: Size) -> List<List<Bool>> {
+  var alone = Day {
+    generators: [@generators[at]],
+    hours: [],
+    history: @history.map(statuses => [statuses[at]]),
+  }
+
+  var all: List<List<List<Bool>>> = [[]]
+  for hour, maximums in @maximums() {
+    alone.hours.push(Forecast {
+      demand_kw: 0,
+      maximums: [Maximum { at: 0, max_kw: maximums[at] }],
+      must_run: if @hours[hour].must_run.has(at) { [0] } else { [] },
+    })
+
+    all = all
+      .flat_map(running => [false, true].map(runs => running + [[runs]]))
+      .filter(running => alone.follow(running) is not none)
+  }
+
+  all.map(running => running.map(row => row[0]))
+}
+
+// Who runs in each hour, if every plant runs whenever it can without missing an hour that lists it.
+pub fn Day.everything_for_lists(self) -> List<List<Bool>> {
+  var running = @everything()
+  for at in 0..@generators.size {
+    if @hours.any(hour => hour.must_run.has(at)) {
+      running = with_hours(running, at, @choices(at).last() else panic("the lists can be kept"))
+    }
+  }
+
+  running
+}
+
 // The badness of the very best plan, by trying every one that keeps the rules.
 pub fn Day.least_badness(self) -> (i128, i128, i128, i128) {
   var all: List<List<List<Bool>>> = [@everything()]
   for at in 0..@generators.size {
-    allowed = List
-      .filled_by(1 << @hours.size, bits => bits)
-      .filter(bits => @follow(with_hours(all[0], at, bits)) is not none)
-    all = all.flat_map(running => allowed.map(bits => with_hours(running, at, bits)))
+    allowed = @choices(at)
+    all = all.flat_map(running => allowed.map(runs => with_hours(running, at, runs)))
   }
 
   all.filter_map(running => @follow(running).map(plan => badness(plan))).min()
-    else panic("running everything keeps the rules")
+    else panic("the lists can be kept")
 }
 
-// The generator at `at` runs in the hours whose bits are set.
-fn with_hours(take running: List<List<Bool>>, at: Size, bits: Int) -> List<List<Bool>> {
-  for hour in 0..running.size { running[hour][at] = (bits >> hour) & 1 == 1 }
+fn with_hours(take running: List<List<Bool>>, at: Size, runs: [Bool]) -> List<List<Bool>> {
+  for hour in 0..running.size { running[hour][at] = runs[hour] }
   running
 }
 

@@ -60,6 +60,20 @@ fn status(edit rng: Rng, plant: Generator) -> Status {
   Status { output_kw, is_running: true, hours }
 }
 
+// The same day, with lists that can be kept. Each plant takes a random one of its choices, and is
+// listed in about a third of the hours that it would then run.
+pub fn with_lists(edit rng: Rng, take day: Day) -> Day {
+  for at in 0..day.generators.size {
+    choices = day.choices(at)
+    for hour, runs in choices[rng.below(choices.size)] {
+      if runs and rng.chance(0.3) { day.hours[hour].must_run.push(at) }
+    }
+  }
+
+  for edit hour in day.hours { rng.shuffle(edit hour.must_run) }
+  day
+}
+
 // A day with a wind farm, a mill and `count` stoppable plants, which are dearer to run the cheaper
 // they are to start. Half of these days have a history, and one plant-hour in 50 has an outage.
 pub fn lifelike(edit rng: Rng, count: Size, hour_count: Size) -> Day {
