@@ -3,6 +3,7 @@
 // These are estimates, in floating point. They only suggest rotas, which are then judged exactly.
 
 import ./forecasts { Status }
+import ./moves { Moves }
 import ./participants { Generator, Kw, Segment, terawatt }
 import ./rota { Duty, Rota }
 
@@ -178,12 +179,13 @@ fn Bidder.best_wishes(self, offer: fn(Size, Kw, Kw) -> Offer) -> List<Bool> {
       continue
     }
 
+    moves = @rota.duties[hour].moves
     running_on = totals[hour + 1] - totals[hour] + ran[hour + 1].gain
-    ran[hour] = better(running_on, @stop_gain(steady, hour, offer) + after_rest)
+    ran[hour] = better(moves, true, running_on, @stop_gain(steady, hour, offer) + after_rest)
 
     free = hour + min(@plant.least_hours(true), outage - hour)
     starting = @start_gain(steady, hour, offer) + totals[free] - totals[hour] + ran[free].gain
-    rested[hour] = better(starting, rested[hour + 1].gain)
+    rested[hour] = better(moves, false, starting, rested[hour + 1].gain)
   }
 
   var last = @rota.first, wishes = List.filled(count, false)
@@ -196,6 +198,8 @@ fn Bidder.best_wishes(self, offer: fn(Size, Kw, Kw) -> Offer) -> List<Bool> {
   wishes
 }
 
-fn better(running: F64, resting: F64) -> Prospect {
-  Prospect { gain: max(running, resting), runs: running > resting }
+// Running or resting, whichever gains more, unless the lists leave the plant no choice.
+fn better(moves: Moves, ran: Bool, running: F64, resting: F64) -> Prospect {
+  runs = moves.grant(ran, running > resting)
+  Prospect { gain: if runs { running } else { resting }, runs }
 }

@@ -1,5 +1,6 @@
-import ./moves { Moves }
+import ./moves { moves_for }
 import ./participants { Stoppable }
+import ./rota { first_duty }
 
 test "a smooth curve's costs and responses are those of its segments" {
   curve = Smooth([Segment.flat(10, 5), Segment.flat(0, 6), Segment.rising(20, 10, 30)])
@@ -9,7 +10,7 @@ test "a smooth curve's costs and responses are those of its segments" {
 }
 
 // The hours in which a plant runs, if it gives all that it can, and gains this much for each kW.
-fn bid_for(terms: Stoppable, gains: [Int], ramp_kw: Kw = 100) -> Text {
+fn bid_for(terms: Stoppable, gains: [Int], ramp_kw: Kw = 100, listed_hour: Int? = none) -> Text {
   plant = Generator {
     name: "steam",
     curve: [Segment.flat(100, 30)],
@@ -20,7 +21,10 @@ fn bid_for(terms: Stoppable, gains: [Int], ramp_kw: Kw = 100) -> Text {
     stoppable: terms,
   }
 
-  rota = Rota(plant, none, gains.map(_ => 100), gains.map(_ => Moves {}), gains.map(_ => true))
+  maximums: List<Kw> = gains.map(_ => 100)
+  listed = List.filled_by(gains.size, hour => listed_hour == some(hour))
+  moves = moves_for(plant, first_duty(plant, none), maximums, listed) else panic("it can run")
+  rota = Rota(plant, none, maximums, moves, gains.map(_ => true))
   var bidder = Bidder(plant, none, rota)
   bidder.bid((hour, low, high) => Offer {
     low,
@@ -43,4 +47,14 @@ test "a bid allows for least hours and for ramps" {
   expect bid_for(Stoppable { least_run_hours: 3 }, [-9, -2, 5, -1, -4]) == ".###."
   expect bid_for(Stoppable {}, [-9, -1, 9, -9]) == "..#."
   expect bid_for(Stoppable {}, [-9, -1, -1, 9], ramp_kw: 30) == ".###"
+}
+
+test "a bid allows for a listed hour" {
+  // One stop would pay for its start, but the two on either side of the listed hour don't.
+  expect bid_for(Stoppable { start_cost: 250 }, [5, -2, -2, -2, 5]) == "#...#"
+  expect bid_for(Stoppable { start_cost: 250 }, [5, -2, -2, -2, 5], listed_hour: 2) == "#####"
+
+  // It starts early, so that its least run is over before the worst hours.
+  gains = [-9, -1, -1, -1, -9, -9]
+  expect bid_for(Stoppable { least_run_hours: 3 }, gains, listed_hour: 3) == ".###.."
 }
