@@ -8,7 +8,6 @@
 import random { Rng }
 import ./bidder { Bidder, Offer, Smooth }
 import ./forecasts { Status }
-import ./moves { Moves }
 import ./participants { Generator, Kw }
 import ./planner { Planner }
 import ./rota { Rota }
@@ -47,8 +46,7 @@ pub fn Auction.new(planning: Planner) -> Auction {
   // A load bids like a plant that can't stop, and keeps no reserve.
   for load in planning.loads {
     plant = Generator { name: load.name, curve: [load.offer()], max_kw: load.kw, max_reserve_kw: 0 }
-    (maximums, moves) = (List.filled(count, load.kw), List.filled(count, Moves {}))
-    rota = Rota(plant, none, maximums, moves, List.filled(count, true))
+    rota = Rota(plant, none, List.filled(count, load.kw), [], List.filled(count, true))
     seats.push(seat_for(plant, none, rota))
   }
 

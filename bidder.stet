@@ -3,7 +3,7 @@
 // These are estimates, in floating point. They only suggest rotas, which are then judged exactly.
 
 import ./forecasts { Status }
-import ./moves { Moves }
+import ./moves { Moves, moves_in }
 import ./participants { Generator, Kw, Segment, terawatt }
 import ./rota { Duty, Rota }
 
@@ -67,8 +67,7 @@ pub fn Bidder.bid(edit self, offer: fn(Size, Kw, Kw) -> Offer) {
   wishes = @best_wishes(offer)
   if wishes == @rota.runs() { return }
 
-  maximums = @rota.duties.map(duty => duty.max_kw)
-  rota = Rota(@plant, @status, maximums, @rota.duties.map(duty => duty.moves), wishes)
+  rota = Rota(@plant, @status, @rota.duties.map(duty => duty.max_kw), @rota.moves, wishes)
   offers = @offers_in(rota, offer)
   if @gain_in(rota, offers) > @gain_in(@rota, @offers) { (@rota, @offers) = (rota, offers) }
 }
@@ -179,7 +178,7 @@ fn Bidder.best_wishes(self, offer: fn(Size, Kw, Kw) -> Offer) -> List<Bool> {
       continue
     }
 
-    moves = @rota.duties[hour].moves
+    moves = moves_in(@rota.moves, hour)
     running_on = totals[hour + 1] - totals[hour] + ran[hour + 1].gain
     ran[hour] = better(moves, true, running_on, @stop_gain(steady, hour, offer) + after_rest)
 
@@ -191,7 +190,7 @@ fn Bidder.best_wishes(self, offer: fn(Size, Kw, Kw) -> Offer) -> List<Bool> {
   var last = @rota.first, wishes = List.filled(count, false)
   for hour, duty in @rota.duties {
     wish = if last.runs { ran[hour].runs } else { rested[hour].runs }
-    last = last.next(@plant, duty.max_kw, duty.moves, wish)
+    last = last.next(@plant, duty.max_kw, moves_in(@rota.moves, hour), wish)
     wishes[hour] = last.runs
   }
 

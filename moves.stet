@@ -21,6 +21,9 @@ pub fn Moves.grant(self, ran: Bool, wish: Bool) -> Bool {
   if wish { may_run } else { not may_rest }
 }
 
+// A plant's moves end with the last hour that lists it, since nothing binds it after that.
+pub fn moves_in(all: [Moves], hour: Size) -> Moves { all.get(hour) else Moves {} }
+
 const unlimited = Int.max_value()
 
 // The most hours of running, or of resting, that a plant may owe as an hour begins, and still run
@@ -59,28 +62,31 @@ fn Leeway.step_back(self, plant: Generator, max_kw: Kw, is_listed: Bool) -> (Mov
   (moves, before)
 }
 
-// A plant's moves in each hour, if `first` is its duty before them. Returns none if no choice of
-// starts and stops runs it in all of the hours that are `listed`.
+// A plant's moves for as many hours as `listed` has, if `first` is its duty before them. Returns
+// none if no choice of starts and stops runs it in all of those that are listed.
 pub fn moves_for(plant: Generator, first: Duty, maximums: [Kw], listed: [Bool]) -> List<Moves>? {
-  var all = List.filled(maximums.size, Moves {}), leeway = Leeway {}
-  for hour in reverse 0..maximums.size {
+  var all = List.filled(listed.size, Moves {}), leeway = Leeway {}
+  for hour in reverse 0..listed.size {
     (all[hour], leeway) = leeway.step_back(plant, maximums[hour], listed[hour])
   }
 
   if leeway.allows(first) { all } else { none }
 }
 
-// Each generator's moves in each of these hours, which have been checked. If any can't run where
-// it's listed, this names the earliest such hour, and the first of its plants by name.
+// Each generator's moves, up to the last hour that lists it. The hours have to have been checked.
+// If any can't run where it's listed, this names the earliest such hour, and its first by name.
 pub fn moves_of(
   generators: [Generator],
   history: List<Status>?,
   maximums: [List<Kw>],
   hours: [Forecast],
 ) -> List<List<Moves>> fails BadPlan {
-  var listed = List.filled(generators.size, List.filled(hours.size, false))
+  var listed = List.filled(generators.size, List<Bool>())
   for hour, forecast in hours {
-    for at in forecast.must_run { listed[at][hour] = true }
+    for at in forecast.must_run {
+      listed[at].grow_to(hour + 1, false)
+      listed[at][hour] = true
+    }
   }
 
   var all = List<List<Moves>>(), faults = List<(Size, Str)>()
@@ -100,5 +106,5 @@ pub fn moves_of(
 fn first_missed(plant: Generator, first: Duty, maximums: [Kw], listed: [Bool]) -> Size {
   List<Size>
     .filled_by(listed.size, hour => hour + 1)
-    .partition_point(end => moves_for(plant, first, maximums[..end], listed[..end]) is not none)
+    .partition_point(end => moves_for(plant, first, maximums, listed[..end]) is not none)
 }

@@ -63,7 +63,7 @@ pub type Planner {
   pub readonly forecasts: [Forecast],
   history: List<Status>?,
 
-  // Each generator's maximum in each hour, and what the lists let it do then.
+  // Each generator's maximum in each hour, and its moves up to the last hour that lists it.
   maximums: List<List<Kw>>,
   moves: List<List<Moves>>,
 

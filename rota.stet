@@ -3,14 +3,13 @@
 part proofs/rota
 
 import ./forecasts { Status }
-import ./moves { Moves }
+import ./moves { Moves, moves_in }
 import ./participants { Generator, Kw, terawatt }
 import ./plan_rules { had_been, keeps_least_hours }
 
 // What a plant does in one hour.
 pub data Duty {
   runs: Bool,
-  moves: Moves = Moves {},
   max_kw: Kw,
 
   // How many more hours it has to go on running or resting, unless an outage stops it.
@@ -20,8 +19,13 @@ pub data Duty {
   ceiling_kw: Kw = terawatt,
 }
 
-// A plant's duty in the hour before the plan, and in each hour of it.
-pub type Rota { pub readonly first: Duty, pub readonly duties: List<Duty> }
+// A plant's duty in the hour before the plan and in each hour of it, and the moves that it keeps
+// to.
+pub type Rota {
+  pub readonly first: Duty,
+  pub readonly duties: List<Duty>,
+  pub readonly moves: List<Moves>,
+}
 
 // The plant runs or rests in each hour as `wishes` says, as far as the rules and `moves` let it.
 pub fn Rota.new(
@@ -53,7 +57,7 @@ pub fn Rota.new(
       duty.ceiling_kw == terawatt and if is_possible { duty.is_sound(plant, maximums[at]) }
     }
 
-    last = last.next(plant, max_kw, moves[hour], wishes[hour])
+    last = last.next(plant, max_kw, moves_in(moves, hour), wishes[hour])
     duties.push(last)
   }
 
@@ -75,7 +79,7 @@ pub fn Rota.new(
 
   proof if duties.size > 0 { ceilings_leave_time(plant, first, duties, 0) }
   proof if is_possible { least_hours_are_kept(plant, status, maximums, first, duties) }
-  Rota { first, duties }
+  Rota { first, duties, moves }
 }
 
 pub fn first_duty(plant: Generator, status: Status?) -> Duty {
@@ -104,7 +108,7 @@ pub fn Duty.next(self, plant: Generator, max_kw: Kw, moves: Moves, wish: Bool) -
     and if @owed_hours > 0 { @runs } else { moves.grant(@runs, wish) or plant.stoppable is none }
 
   owed_hours = if runs == @runs { max(@owed_hours - 1, 0) } else { plant.least_hours(runs) - 1 }
-  Duty { runs, moves, max_kw, owed_hours }
+  Duty { runs, max_kw, owed_hours }
 }
 
 // The ceiling of the hour before this one.
@@ -167,7 +171,8 @@ pub fn Rota.change(edit self, plant: Generator, from: Size, to: Size, runs: Bool
   var replaced = List<Duty>()
   for hour in from..@duties.size {
     was = @duties[hour]
-    duty = @before(hour).next(plant, was.max_kw, was.moves, if hour < to { runs } else { was.runs })
+    wish = if hour < to { runs } else { was.runs }
+    duty = @before(hour).next(plant, was.max_kw, moves_in(@moves, hour), wish)
     if hour >= to and duty.runs == was.runs and duty.owed_hours == was.owed_hours { break }
     replaced.push(was)
     @duties[hour] = duty
