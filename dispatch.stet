@@ -257,7 +257,8 @@ pub fn Fleet.dispatch(self, hour: Hour) -> Schedule fails BadHour {
 // ramps don't apply to the first hour.
 pub fn Fleet.plan(self, hours: [Forecast], history: List<Status>? = none) -> Plan fails BadPlan {
   // Every kilowatt is accounted for, nobody breaks a limit, a ramp or their least hours, except by
-  // an outage that the plan names, and the costs are exact.
+  // an outage that the plan names, each plant runs in every hour that lists it, and the costs are
+  // exact.
   spec brief = Brief { generators: @generators, loads: @loads, forecasts: hours, history }
   claim if succeeds { brief.is_met_by(result.hours) }
   claim if succeeds { result.cost == result.hours.sum(hour => hour.cost) }

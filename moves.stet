@@ -3,6 +3,8 @@
 // A list reaches back to earlier hours. A plant can't stop if its least rest would cover a listed
 // hour. If an outage would begin that rest too late, it has to stop sooner, or not start at all.
 
+part proofs/moves
+
 import ./forecasts { BadPlan, Forecast, Status }
 import ./participants { Generator, Kw }
 import ./rota { Duty, first_duty }
@@ -65,8 +67,17 @@ fn Leeway.step_back(self, plant: Generator, max_kw: Kw, is_listed: Bool) -> (Mov
 // A plant's moves for as many hours as `listed` has, if `first` is its duty before them. Returns
 // none if no choice of starts and stops runs it in all of those that are listed.
 pub fn moves_for(plant: Generator, first: Duty, maximums: [Kw], listed: [Bool]) -> List<Moves>? {
+  claim if result is some(moves) { fit(plant, first, maximums, listed, moves) }
+
   var all = List.filled(listed.size, Moves {}), leeway = Leeway {}
   for hour in reverse 0..listed.size {
+    invariant all.size == listed.size and (hour == listed.size or listed.size <= maximums.size)
+    invariant leeway == leeway_before(plant, maximums, listed, hour)
+    invariant every done in hour..listed.size {
+      after = leeway_before(plant, maximums, listed, done + 1)
+      all[done] == after.step_back(plant, maximums[done], listed[done]).0
+    }
+
     (all[hour], leeway) = leeway.step_back(plant, maximums[hour], listed[hour])
   }
 
@@ -81,16 +92,16 @@ pub fn moves_of(
   maximums: [List<Kw>],
   hours: [Forecast],
 ) -> List<List<Moves>> fails BadPlan {
-  var listed = List.filled(generators.size, List<Bool>())
-  for hour, forecast in hours {
-    for at in forecast.must_run {
-      listed[at].grow_to(hour + 1, false)
-      listed[at][hour] = true
-    }
+  claim if succeeds { serve_all(generators, history, maximums, hours, result) }
+  claim every forecast in hours {
+    every at in forecast.must_run { 0 <= at < generators.size }
   }
 
+  listed = listed_hours(generators.size, hours)
   var all = List<List<Moves>>(), faults = List<(Size, Str)>()
   for at, plant in generators {
+    invariant if faults.is_empty() { serve_all(generators[..at], history, maximums, hours, all) }
+
     first = first_duty(plant, history.map(statuses => statuses[at]))
     match moves_for(plant, first, maximums[at], listed[at]) {
       some(moves) => all.push(moves)
@@ -100,6 +111,30 @@ pub fn moves_of(
 
   if faults.min() is some((hour, name)) { fail :cannot_run(hour, name) }
   all
+}
+
+// For each of `count` generators, whether each hour lists it, up to the last that does.
+fn listed_hours(count: Size, hours: [Forecast]) -> List<List<Bool>> {
+  claim result.size == count and every at, row in result { is_row_of(hours, at, row) }
+  claim every forecast in hours {
+    every at in forecast.must_run { 0 <= at < count }
+  }
+
+  var listed = List.filled(count, List<Bool>())
+  for hour, forecast in hours {
+    invariant listed.size == count and every at, row in listed { is_row_of(hours[..hour], at, row) }
+
+    for done, at in forecast.must_run {
+      invariant listed.size == count and every other, row in listed {
+        is_row_of(hours[..hour + Int(forecast.must_run[..done].has(other))], other, row)
+      }
+
+      listed[at].grow_to(hour + 1, false)
+      listed[at][hour] = true
+    }
+  }
+
+  listed
 }
 
 // The first listed hour that a plant can't run in, if it's to run in the earlier ones.

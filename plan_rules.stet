@@ -19,6 +19,12 @@ pub spec fn Brief.is_met_by(self, hours: [PlannedHour]) -> Bool {
   hours.size == @forecasts.size
     and (every count, hour in hours { @is_met_in(hours[..count], hour) })
     and @keeps_least_hours(hours)
+    and (every count, hour in hours { runs_listed(@forecasts[count], hour) })
+}
+
+// Whether every plant that an hour lists runs in it.
+pub spec fn runs_listed(forecast: Forecast, hour: PlannedHour) -> Bool {
+  every at in forecast.must_run { runs_in(hour, at) }
 }
 
 pub spec fn Brief.is_met_in(self, earlier: [PlannedHour], hour: PlannedHour) -> Bool {

@@ -6,10 +6,10 @@ import ./billing
 import ./costs
 import ./dispatch { Fleet, Hour, Schedule }
 import ./forecasts { BadPlan, Forecast, Status }
-import ./moves { Moves, moves_of }
+import ./moves { Moves, listed_hours_run, moves_of, serve_all }
 import ./participants { Generator, Kw, Load, length_of, never_falls }
 import ./plan_rules { Brief, charges_of, keeps_least_hours, maximum_in, output_in, runs_in }
-import ./rota { Duty, Rota, ceiling_before }
+import ./rota { Duty, Rota, ceiling_before, first_duty }
 
 pub data PlannedHour {
   schedule: Schedule,
@@ -78,6 +78,10 @@ pub type Planner {
   claim @maximums.size == @generators.size and every at, plant in @generators {
     @maximums[at] == @forecasts.map(forecast => maximum_in(forecast.maximums, at, plant.max_kw))
   }
+  claim every forecast in @forecasts {
+    every at in forecast.must_run { 0 <= at < @generators.size }
+  }
+  claim serve_all(@generators, @history, @maximums, @forecasts, @moves)
 
 pub fn Planner.new(fleet: Fleet, hours: [Forecast], history: List<Status>?) -> Planner
     fails BadPlan {
@@ -108,7 +112,18 @@ pub fn Planner.status(self, at: Size) -> Status? {
 pub fn Planner.rota(self, at: Size, wishes: [Bool]) -> Rota {
   claim @allows(at, result)
 
-  Rota(@generators[at], @status(at), @maximums[at], @moves[at], wishes)
+  rota = Rota(@generators[at], @status(at), @maximums[at], @moves[at], wishes)
+  spec first = first_duty(@generators[at], @status(at))
+  proof listed_hours_run(
+    @generators[at],
+    first,
+    @maximums[at],
+    @moves[at],
+    @forecasts,
+    at,
+    rota.duties,
+  )
+  rota
 }
 
 // The rotas in which every plant runs whenever it can, without missing an hour that lists it.

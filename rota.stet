@@ -3,7 +3,7 @@
 part proofs/rota
 
 import ./forecasts { Status }
-import ./moves { Moves, moves_in }
+import ./moves { Moves, keep_to, moves_in }
 import ./participants { Generator, Kw, terawatt }
 import ./plan_rules { had_been, keeps_least_hours }
 
@@ -41,6 +41,8 @@ pub fn Rota.new(
     keeps_least_hours(plant, status, maximums, result.duties.map(duty => duty.runs))
   }
 
+  claim keep_to(plant, first_duty(plant, status), maximums, moves, result.duties)
+
   first = first_duty(plant, status)
   var duties = List<Duty>(), last = first
   duties.reserve_exact(maximums.size)
@@ -53,6 +55,7 @@ pub fn Rota.new(
       last.runs or plant.stoppable is not none or last.owed_hours == 0
     }
 
+    invariant keep_to(plant, first, maximums, moves, duties)
     invariant every at, duty in duties {
       duty.ceiling_kw == terawatt and if is_possible { duty.is_sound(plant, maximums[at]) }
     }

@@ -19,6 +19,9 @@ pub spec fn Planner.allows(self, at: Int, rota: Rota) -> Bool {
   maximums = @forecasts.map(forecast => maximum_in(forecast.maximums, at, plant.max_kw))
   rota.is_sound(plant, @brief().status(at), maximums)
     and keeps_least_hours(plant, @brief().status(at), maximums, rota.duties.map(duty => duty.runs))
+    and every hour, forecast in @forecasts {
+      rota.duties[hour].runs or not forecast.must_run.has(at)
+    }
 }
 
 pub spec fn Planner.allows_all(self, rotas: [Rota]) -> Bool {
