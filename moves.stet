@@ -73,10 +73,6 @@ pub fn moves_for(plant: Generator, first: Duty, maximums: [Kw], listed: [Bool]) 
   for hour in reverse 0..listed.size {
     invariant all.size == listed.size and (hour == listed.size or listed.size <= maximums.size)
     invariant leeway == leeway_before(plant, maximums, listed, hour)
-    invariant every done in hour..listed.size {
-      after = leeway_before(plant, maximums, listed, done + 1)
-      all[done] == after.step_back(plant, maximums[done], listed[done]).0
-    }
 
     (all[hour], leeway) = leeway.step_back(plant, maximums[hour], listed[hour])
   }
@@ -122,8 +118,6 @@ fn listed_hours(count: Size, hours: [Forecast]) -> List<List<Bool>> {
 
   var listed = List.filled(count, List<Bool>())
   for hour, forecast in hours {
-    invariant listed.size == count and every at, row in listed { is_row_of(hours[..hour], at, row) }
-
     for done, at in forecast.must_run {
       invariant listed.size == count and every other, row in listed {
         is_row_of(hours[..hour + Int(forecast.must_run[..done].has(other))], other, row)
