@@ -78,12 +78,12 @@ fn main() {
 | Name | What it is |
 |-|-|
 | `Stoppable` | A `start_cost` and an `hourly_cost` while it runs, each from 0 (the default) to 10^18, in price times kilowatts. Also `least_run_hours` and `least_rest_hours`, each 1 (the default) or more. A plant without one runs whenever it can. |
-| `Forecast` | One hour's `demand_kw` and `reserve_kw`, and any `maximums` for that hour only. `Maximum { at, max_kw }` is for `fleet.generators[at]`. |
+| `Forecast` | One hour's `demand_kw` and `reserve_kw`, and any `maximums` for that hour only. `Maximum { at, max_kw }` is for `fleet.generators[at]`. `must_run` [lists the plants that must run](#plants-that-must-run) in that hour. |
 | `Status` | One generator's entry in a history: its last `output_kw`, whether it `is_running`, and for how many `hours` it had been so. |
 | `fleet.plan(hours, history)` | Returns a `Plan`, and leaves the fleet as it was. The history is in the order of the generators. Without one, all were running and may stop at once, and ramps don't apply to the first hour. |
 | `Plan` | Its `hours`, their total `cost`, and the `history` for the next plan. Costs are i128s. |
 | `PlannedHour` | Its `schedule`, whether each generator is `running`, the names of those that an outage `forced` down or stopped, and its `cost`: every kilowatt at its price, loads switched off at theirs, running costs and starts. |
-| `BadPlan` | Names the hour, counted from 0, or the plant at fault. It's for a demand or a reserve that `dispatch` would refuse, or a maximum that's past its curve, repeated in an hour, or for no generator. It's also for a history without one entry for each generator, or with hours below 1, output from a stopped plant, or a running plant that can't ramp up to its minimum. |
+| `BadPlan` | Names the hour, counted from 0, or the plant at fault. It's for a demand or a reserve that `dispatch` would refuse, or a maximum that's past its curve, repeated in an hour, or for no generator, or a `must_run` list that's refused as below. It's also for a history without one entry for each generator, or with hours below 1, output from a stopped plant, or a running plant that can't ramp up to its minimum. |
 
 Each hour in turn is divided as above, within these limits, which also bound each plant's reserve.
 - **A stopped plant** gives nothing and keeps no reserve.
@@ -92,17 +92,33 @@ Each hour in turn is divided as above, within these limits, which also bound eac
 - **Least hours** count the history, and may be unfinished when the plan ends.
 - **Outages.** An hour's maximum outranks a ramp down, so the plant drops to it. A maximum below the minimum stops any plant at once, even in its least run, and counts as a stop for resting and restarting.
 
+### Plants that must run
+To have a plant run in an hour whatever it costs, put its position in that hour's `must_run`. With the fleet above:
+
+```stet
+heating = Forecast { demand_kw: 60, must_run: [1] }  // Steam is fleet.generators[1].
+plan = fleet.plan([heating, lull])
+
+// Steam runs at its minimum though the wind would do, then stops. Prints "1300 [[20, 40], [60, 0]]".
+Console.print("{plan.cost} {plan.hours.map(hour => hour.schedule.outputs_kw)}")
+```
+
+- **A listed plant runs,** even if that causes a surplus. It pays its running cost, and for a start if it needs one. It gets no extra output and no favor in a tie, and isn't named as `forced`. A plant that isn't stoppable may be listed too.
+- **The list is for that hour only,** and its order doesn't matter. The history doesn't carry it.
+- **The other hours fit around it.** The plant keeps its limits, ramps and least hours, so it doesn't begin a rest that would cover a listed hour. If an outage would begin such a rest, it stops sooner, even if that causes a shortage.
+- **A list is refused** if it has a position that's no generator (`no_such_listed_generator`) or the same plant twice (`listed_twice`). It's also refused if no choice of starts and stops can keep it (`cannot_run`), because the plant's maximum is below its minimum in that hour, or it can't have finished its least rest.
+
 ### How the plants are chosen
-The better plan has less total shortage, then less surplus, then less missing reserve, then lower cost. This rule looks for it, and always gives the same input the same plan.
+Only plans that run the listed plants are considered, in every step below. The better plan has less total shortage, then less surplus, then less missing reserve, then lower cost. This rule looks for it, and always gives the same input the same plan.
 1. **Hold an auction** of 32 rounds, with a price for power and one for reserve in each hour. In a round, each participant in turn picks its outputs, and its starts and stops over all the hours, for the most that it expects to gain. Every kilowatt that's offered lowers its price for the next, a fifth more steeply in each round, and a round starts from the prices that the last one ended with. The turns are a fixed shuffle of the names.
 2. **Mend its plan,** if that has a shortage, a surplus or missing reserve. Each stoppable plant in turn changes its hours if that seems to lessen them. This is done up to 8 times, and the best plan is kept.
-3. **Run every plant whenever it can** instead, unless the mended plan is better.
+3. **Run every plant whenever it can** instead, unless the mended plan is better. A plant can't run in an hour if that would make it miss a listed one.
 4. **Try changes,** and keep each that makes the plan better. A change turns a whole run or rest of one plant into its opposite, or up to 24 hours of one. When none helps, each is tried with a second plant doing the reverse in those hours.
 5. **Upset each plant once** by resting it all that it can, and once by running it all that it can. Repeat step 4 for the others and then for all, and keep the result if it's better.
 
 Steps 2, 4 and 5 take the plants from the cheapest start for their size, and then by name. Steps 4 and 5 end after a fixed amount of work, which is set in choosing.stet. For a day that's about 500,000 divided hours with a few plants, and 1,500 with 10,000, so a large fleet's plan comes almost wholly from the auction.
 
-**It isn't always the best.** bench/best.stet tries every plan for 500 drawn days of each kind below. The lifelike ones also have a wind farm and a flexible load, and the odd ones have negative prices, ramps of 0 and the like.
+**It isn't always the best.** bench/best.stet tries every plan for 500 drawn days of each kind below. The lifelike ones also have a wind farm and a flexible load, and the odd ones have negative prices, ramps of 0 and the like. With lists, each plant is listed in about a third of the hours of a random way to run it.
 
 | Stoppable plants | Hours | Got the best | Cost more | By at most | Had more shortage, surplus or missing reserve |
 |-|-|-:|-:|-:|-:|
@@ -110,8 +126,12 @@ Steps 2, 4 and 5 take the plants from the cheapest start for their size, and the
 | 3 lifelike | 5 | 496 | 3 | 2.4% | 1 |
 | 4 lifelike | 4 | 498 | 2 | 15.3% | 0 |
 | Up to 4 odd | Up to 4 | 499 | 0 | | 1 |
+| 2 lifelike, with lists | 8 | 493 | 6 | 3.8% | 1 |
+| 3 lifelike, with lists | 5 | 499 | 1 | 9.3% | 0 |
+| 4 lifelike, with lists | 4 | 498 | 2 | 2.3% | 0 |
+| Up to 4 odd, with lists | Up to 4 | 500 | 0 | | 0 |
 
-So a plan can report a shortage that another choice of plants would have avoided, though never more in total than running everything would.
+So a plan can report a shortage that another choice of plants would have avoided, though never more in total than step 3's plan would.
 
 ## Speed
 Participants of like shape and price share blocks of 16. The search tries each price on a whole block at a time, counts a block that's wholly cheaper by its total, and aims each trial at the gap that's left. An hour takes about five trials, or nine when the wind is low.
@@ -136,7 +156,7 @@ These times are from one core of a shared Intel Xeon with AVX-512, where they va
 | 12,000 | 3 s, 50 MB | 14 s, 250 MB | |
 | 120,000 | 27 s, 520 MB | | |
 
-test/nation.sh times the day for 12,000. To repeat the first two tables, run `stet build bench/main.stet -o tmp/bench && tmp/bench`, and `stet build bench/year.stet -o tmp/year && time tmp/year weather 1`. bench/unusual.stet times tiny fleets, huge ties and very long curves.
+test/nation.sh times the day for 12,000, which takes about as long with its 2,000 oil plants listed for three hours. To repeat the first two tables, run `stet build bench/main.stet -o tmp/bench && tmp/bench`, and `stet build bench/year.stet -o tmp/year && time tmp/year weather 1`. bench/unusual.stet times tiny fleets, huge ties and very long curves.
 
 ## What's proved of a single hour, and what isn't
 The claims are at the top of `Fleet.new`, `set_max_kw` and `dispatch` in dispatch.stet. Their terms are in rules.stet, participants.stet and costs.stet, and read only your own records. They're proved of the fast code itself, vector loops included, and none rests on a check at run time.
@@ -176,6 +196,7 @@ The claims are at the top of `Fleet.plan`, and their terms are in plan_rules.ste
 - A stopped plant gives nothing, and a running one is between its minimum and that hour's maximum. A plant that isn't stoppable runs just when its maximum lets it.
 - Nobody breaks a ramp, the limit on a starting hour, or the limit on the hour before a chosen stop. The only exceptions are a drop to the hour's maximum and a stop for a maximum below the minimum, and the hour names the plant.
 - Every start, and every stop that no outage forces, comes after the plant's least hours, counting the history.
+- Each plant runs in every hour that lists it.
 - Each hour's cost is exact to the kilowatt, and the total is their sum.
 
 **Proved of one step.** `Planner.divide` returns what `dispatch` does for a copy of the fleet that has that hour's limits, so all that's proved of a single hour holds within those limits. A history is refused just when it has one of the faults above.
@@ -183,7 +204,7 @@ The claims are at the top of `Fleet.plan`, and their terms are in plan_rules.ste
 **Checked at run time.** Each time that a plant is given an hour's limits, they're checked to be in order and on its curve.
 
 **Only tested**
-- A plan is never worse than running every plant whenever it can, and the order of the lists changes nothing.
+- A plan is never worse than running every plant whenever it can without missing a listed hour. The order of the lists changes nothing, and that includes each `must_run`.
 - An hour's limits are exactly the ones above, including those of the earlier hours before a stop. An hour names nobody who wasn't forced, and the returned history is right. For these, whole plans are compared with tests/plain_plan.stet, on random days and on 12,000 participants.
-- Just the faulty hours are refused, and a refusal names what's at fault.
+- Just the faulty hours are refused, and a refusal names what's at fault. For `cannot_run`, that's compared with every way to run one plant over 8 hours, as is that a list rules out no way that keeps it.
 - `plan` ends, and doesn't panic.
