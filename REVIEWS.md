@@ -1,0 +1,62 @@
+# Reviews
+
+## 2027-01-09, of a1772b3
+Two bugs, both in which plants a large fleet's plan runs. I found no broken limit, wrong sum, wrong refusal or panic.
+
+### Bugs
+README.md says that a plan isn't always the best. I count these two all the same. Its worst measured miss is 15.3%, on one tiny day in 4,000, but these come from ordinary fleets, and from an addition that takes no choice away. Neither plan gives any warning.
+
+**1. Letting wind turbines stop makes the nation's day cost 45% more.**
+
+The input is the nation's day from tests/island.stet, with 8,001 turbines of 1 MW that may stop and start for free:
+
+```stet
+var day = island.day(2000)
+for n in 0..8001 {
+  day.generators.push(Generator {
+    name: "wind {n}",
+    curve: [Segment.flat(1000, 0)],
+    max_kw: 1000,
+    max_reserve_kw: 0,
+    stoppable: Stoppable {},
+  })
+}
+
+plan = day.planned()
+```
+
+The right answer costs about 45.24 trillion. With the same turbines not stoppable, the package returns a plan for 45,235,066,353,439. `Day.follow` in tests/plain_plan.stet confirms that this plan keeps every rule for the stoppable ones too, at the same cost.
+
+The package returned a plan for **65,717,149,509,040**. In hour 2 it has all 2,000 coal plants stopped and all 2,000 oil plants running. In hour 10 it switches off 3,999 MW of mills at a price of 30,000, where the good plan switches off none and has a price of 0.
+
+| Copies of the island | Turbines | Cost if they aren't stoppable | Cost if they are |
+|-:|-:|-:|-:|
+| 2,000 | 0 | 46,154,104,740,005 | |
+| 2,000 | 8,000 | 45,235,549,121,640 | 45,236,731,255,628 |
+| 2,000 | 8,001 | 45,235,066,353,439 | **65,717,149,509,040** |
+| 100 | 500 | 1,865,552,879,446 | **2,759,097,331,180** |
+
+None of these has a shortage, a surplus or missing reserve. With 5 turbines a copy and no mills, the plan is 26% to 36% dearer, also from a cold start or at 12% more demand. Listing every turbine in every hour doesn't help.
+
+**2. Plants that are out all day make the others' plan cost 13.5% more.**
+
+The input is `island.day(100)` with 500 more generators, named "spare 0" to "spare 499". Each has a curve of `Segment.flat(10_000, 5000)`, limits of 2,000 to 10,000 kW, and `Stoppable { start_cost: 100_000_000, hourly_cost: 10_000_000 }`. Every hour gives each of them a maximum of 0.
+
+They can't run and cost nothing, so the right answer is the plan without them, for 1,913,555,270,480, or one as good. The package returned a plan for **2,172,404,853,544**. With 2,000 copies and 10,000 spares, the loss is 0.5%.
+
+### For the owner to decide
+README.md or NOTES.md names each of these gaps, and each could hurt a planner. Wind, gas and steam are TICKET.md's.
+
+1. **A plan can report a shortage that other plants would have avoided,** even with two plants. Plant a gives 1 to 6 kW at 70, with ramps of 3 and a least rest of 3. Plant b gives 3 to 4 kW at 90. Both cost 500 to start and have a least run of 2. For demands of 10, 3, 8, 4 and 10, the plan stops b in hour 1, and is 1 kW short in hour 4. Stopping b just in hour 3 leaves no shortage. Nothing tells such a shortage from a real one.
+2. **A slow plant that's running isn't raised ahead of a peak.** Give steam ramps of 10. Wind and steam then meet demands of 140, 140, 140 and 170 with steam at 40, 40, 40 and 50, and are 20 kW short. Steam at 40, 50, 60 and 70 would do. The ticket that added plans asks for each hour to be divided in turn.
+3. **A list can cause a blackout hours earlier** (NOTES.md's question 2). Give steam a least rest of 3 and an outage in hour 3. Wind and steam meet demands of 150, 150, 150, 60 and 60 in full. List steam in hour 4, and hours 1 and 2 are each 50 kW short. The plan doesn't say that the list is why.
+4. **Today's plan can get tomorrow's refused** (question 1). With that least rest, demands of 150 and 60 stop steam in hour 1. From the returned history, a plan that lists steam in hour 0 is refused whole.
+5. **A listed plant with a minimum of 0 "runs" through a total outage.** List case 5's gas in an hour that gives it a maximum of 0. The plan says that it runs, charges 100 and names nobody. With a minimum of 1 it's refused as `cannot_run`. A planner who listed it for voltage or heat gets neither, and no warning.
+
+### What I tried
+- 20,000 drawn days against a separate kilowatt-by-kilowatt model of README.md's rules. They had up to 35 plants and 8 hours, many ties, odd names, outages, histories and lists. Every schedule, cost, forced name, returned history and `cannot_run` matched. No plan was worse than running everything, and shuffled lists changed nothing.
+- 3,000 days with the largest kilowatts, prices, charges, least hours and demands. None panicked.
+- 6,000 chained single hours, with ramps and `set_max_kw`, for up to 3,000 generators. All matched tests/plain.stet.
+- 400 lifelike days of 24 hours, half with lists, each planned alone and as 200 copies. No copies' plan with the same faults cost 3% more than 200 single plans. One had more shortage, and six others more missing reserve.
+- The island and the nation with one thing changed: a huge dear backstop, many tiny or dear plants, an impossible hour, everything listed, and their own plan listed. That found the two bugs.
+- A year, a curve of 100,000 segments, and 20,000 generators. Nothing was much slower than README.md says.
