@@ -174,7 +174,7 @@ The claims are at the top of `Fleet.new`, `set_max_kw` and `dispatch` in dispatc
 - `Fleet.new` refuses a fleet just when it has one of the flaws above, and names a participant that has that flaw. It never panics on a fleet of up to 2^32.
 - `set_max_kw` refuses a maximum just when it's below the minimum or past the end of the curve, and then changes nothing. Otherwise it changes that one maximum, and every copy that the fleet keeps of it. It never panics if `at` is a generator's position.
 
-**Proved of one tie.** The shares add up, each is within a kilowatt of its exact proportion, and none is rounded up while a larger fraction is rounded down. That proof stops at `sharing.share`, so the claims on `dispatch` don't say which of several equally cheap schedules it returns.
+**Proved only in part: ties.** The step that shares one tie, `sharing.share`, gives shares that add up and are each within a kilowatt of their exact proportion. It rounds none up while a larger fraction is rounded down. Which of several equally cheap schedules you get from `dispatch` is only tested.
 
 **Checked at run time.** `Fleet.new` panics on more than 2^32 participants, and `set_max_kw` on a position past the last generator. The proofs don't cover running out of memory.
 
@@ -189,22 +189,28 @@ Tiny grids are also judged against every possible schedule, by tests that share 
 **To change the code,** start from `Bids.are_cleared` in proofs/clearing.stet. The market is proved to meet it, and proofs/dispatch.stet gets the rules from it.
 
 ## What's proved of a plan, and what isn't
-The claims are at the top of `Fleet.plan`, and their terms are in plan_rules.stet. They hold whichever plants are chosen, so the auction and the search need no proofs.
+The claims are at the top of `Fleet.plan`, and their terms are in plan_rules.stet. They say that a plan keeps the rules, and not that it's a good one. Nothing is proved about which plants are chosen, so a plan may cost far more than it has to, or report a shortage that other plants would have avoided. REVIEWS.md has examples.
 
 **Proved of every plan that's returned**
 - It has one hour for each forecast. In each, supply plus shortage, less surplus, is exactly the demand, and no load switches off more than it draws.
 - A stopped plant gives nothing, and a running one is between its minimum and that hour's maximum. A plant that isn't stoppable runs just when its maximum lets it.
-- Nobody breaks a ramp, the limit on a starting hour, or the limit on the hour before a chosen stop. The only exceptions are a drop to the hour's maximum and a stop for a maximum below the minimum, and the hour names the plant.
-- Every start, and every stop that no outage forces, comes after the plant's least hours, counting the history.
-- Each plant runs in every hour that lists it.
+- Nobody breaks a ramp, the limit on a starting hour, or the limit on the hour before a chosen stop. The only exception is an outage that drops a plant to the hour's maximum or stops it, and the hour names that plant.
+- Every start, and every stop that no outage forces, comes after the plant's least hours, counting the history that you gave.
+- Each plant runs in every hour that lists it. If its minimum is 0, that may be at 0 kW, even in an hour whose maximum for it is 0.
 - Each hour's cost is exact to the kilowatt, and the total is their sum.
 
-**Proved of one step.** `Planner.divide` returns what `dispatch` does for a copy of the fleet that has that hour's limits, so all that's proved of a single hour holds within those limits. A history is refused just when it has one of the faults above.
+**Proved only in part**
+- Each hour has a true price and reserve, no false shortage or surplus, and the cheapest outputs for the plants that run. That's proved of the step that divides one hour, `Planner.divide`, within the limits that it works out for each plant. It's only tested that those limits are exactly the ones above, and that the plan returns that step's price and reserve.
+- A history is refused if it has one of the faults above. The check is proved to find just those faults. It's only tested that the refusal names the right plant.
 
-**Checked at run time.** Each time that a plant is given an hour's limits, they're checked to be in order and on its curve.
+**Checked at run time.** `plan` panics if the limits that it works out for a plant are out of order or past its curve. The proof that plants keep their limits relies on that check.
 
 **Only tested**
-- A plan is never worse than running every plant whenever it can without missing a listed hour. The order of the lists changes nothing, and that includes each `must_run`.
-- An hour's limits are exactly the ones above, including those of the earlier hours before a stop. An hour names nobody who wasn't forced, and the returned history is right. For these, whole plans are compared with tests/plain_plan.stet, on random days and on 12,000 participants.
-- Just the faulty hours are refused, and a refusal names what's at fault. For `cannot_run`, that's compared with every way to run one plant over 8 hours, as is that a list rules out no way that keeps it.
+- A plan is never worse than running every plant whenever it can without missing a listed hour.
+- The order of your lists changes nothing, and that includes each `must_run`.
+- The returned history is right. Ramps and least hours from one plan to the next depend on that.
+- A plant keeps the limits of the earlier hours before a stop, and an hour names nobody who wasn't forced.
+- Good input gets a plan, faulty hours are refused, and a refusal names what's at fault.
 - `plan` ends, and doesn't panic.
+
+The tests compare whole plans with tests/plain_plan.stet, on random days and on 12,000 participants. They also try every way to run one plant over 8 hours, to see that `cannot_run` is right and that a list rules out no way that keeps it.
