@@ -22,7 +22,7 @@ test "the island's day has no faults, and is cheap enough" {
   day = island.day(1)
   plan = day.planned()
   (shortage, surplus, missing, cost) = badness(plan)
-  expect (shortage, surplus, missing) == (0, 0, 0) and cost <= 19_800_000_000
+  expect (shortage, surplus, missing) == (0, 0, 0) and cost <= 19_400_081_720 * 101 / 100
   expect day.follow(plan.hours.map(hour => hour.running)) == some(plan)
 }
 

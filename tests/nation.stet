@@ -1,27 +1,13 @@
 // Plans days for 10,000 generators, which needs an optimized build. test/nation.sh runs it.
 
-import dispatch { Plan }
 import ../tests/island
+import ../tests/judging { checked, expect_near }
 import ../tests/plain_plan { Day, badness }
-
-// Plans the day in time, and checks the plan against the plain version.
-fn checked(day: Day, label: Str) -> Plan {
-  start = Clock.monotonic()
-  plan = day.planned()
-  time = Clock.monotonic() - start
-  Console.print("{label}: {badness(plan)} in {time}")
-  if time >= 10s { panic("{label} is too slow") }
-  if day.follow(plan.hours.map(hour => hour.running)) != some(plan) {
-    panic("{label} breaks a rule, or isn't the plain version's plan")
-  }
-
-  plan
-}
 
 fn main() {
   day = island.day(2000)
   plan = checked(day, "the nation's day")
-  if badness(plan) > (0, 0, 0, 48_300_000_000_000) { panic("the plan isn't good enough") }
+  expect_near(plan, (0, 0, 0, 46_154_104_740_005))
   if day.reversed().planned() != plain_plan.reversed(plan) { panic("the lists' order matters") }
 
   if badness(checked(island.with_oil_listed(day), "a day with oil listed"))

@@ -1,0 +1,31 @@
+// Plants to add to a day, and other changes to one that has no history.
+
+import dispatch { Generator, Maximum, Segment, Stoppable }
+import ../tests/plain_plan { Day }
+
+pub const mw = 1000
+
+// Adds `count` of a plant, whose names are its own and a number.
+pub fn with_copies(take day: Day, plant: Generator, count: Size) -> Day {
+  for number in 0..count {
+    day.generators.push(Generator { ..plant, name: "{plant.name} {number}" })
+  }
+
+  day
+}
+
+// Adds plants that have an outage in every hour.
+pub fn with_spares(take day: Day, count: Size) -> Day {
+  outages = List.filled_by(count, number => Maximum { at: day.generators.size + number, max_kw: 0 })
+  for edit hour in day.hours { hour.maximums.extend(outages) }
+
+  spare = Generator {
+    name: "spare",
+    curve: [Segment.flat(10 * mw, 5000)],
+    min_kw: 2 * mw,
+    max_kw: 10 * mw,
+    stoppable: Stoppable { start_cost: 100_000_000, hourly_cost: 10_000_000 },
+  }
+
+  with_copies(day, spare, count)
+}

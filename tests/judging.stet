@@ -1,0 +1,38 @@
+// Judges plans that are too large for `stet test`, in the programs that test/'s scripts build.
+
+import dispatch { Plan }
+import ../tests/plain_plan { Day, badness }
+
+// Plans the day in time, and checks the plan against the plain version.
+pub fn checked(day: Day, label: Str) -> Plan {
+  start = Clock.monotonic()
+  plan = day.planned()
+  time = Clock.monotonic() - start
+  Console.print("{label}: {badness(plan)} in {time}")
+  if time >= 10s { panic("{label} is too slow") }
+  if day.follow(plan.hours.map(hour => hour.running)) != some(plan) {
+    panic("{label} breaks a rule, or isn't the plain version's plan")
+  }
+
+  plan
+}
+
+// The plan has to rank no lower than one with this badness would, if that cost 1% more.
+pub fn expect_near(plan: Plan, known: (i128, i128, i128, i128)) {
+  if badness(plan) > (known.0, known.1, known.2, known.3 + known.3.abs() / 100) {
+    panic("a plan of {badness(plan)} is far worse than one of {known}")
+  }
+}
+
+// `plan` is for the same day as `alone`, with more generators that are out all day.
+pub fn expect_same_but_for_spares(take plan: Plan, alone: Plan) {
+  count = alone.hours[0].running.size
+  for at in 0..plan.hours.size {
+    edit hour = plan.hours[at]
+    if hour.running[count..].has(true) { panic("a spare runs") }
+    hour.running.truncate(count)
+    hour.schedule.outputs_kw.truncate(count)
+    hour.forced.retain(name => not name.starts_with("spare"))
+    if hour != alone.hours[at] { panic("the spares change hour {at}") }
+  }
+}
