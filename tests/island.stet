@@ -7,12 +7,12 @@ import ../tests/plain_plan { Day }
 const mw = 1000
 const million = 1_000_000
 
-const demand_mw = [
+pub const demand_mw = [
   190, 170, 160, 160, 170, 200, 250, 290, 300, 300, 290, 290,
   280, 280, 290, 310, 350, 400, 420, 400, 350, 300, 250, 210,
 ]
 
-const sun_mw = [
+pub const sun_mw = [
   0, 0, 0, 0, 0, 0, 20, 80, 160, 230, 280, 300, 300, 280, 230, 160, 80, 20, 0, 0, 0, 0, 0, 0,
 ]
 
