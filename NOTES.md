@@ -22,6 +22,7 @@ Of a plan:
 9. **My plan is never worse than running every plant whenever it can, and its cost is exact.** The better plan has less total shortage, then less surplus, then less missing reserve, then lower cost. Only plans that run the listed plants are compared, so a plant can't run in an hour if that would make it miss a listed one.
 10. **The order of my lists changes nothing,** including the order in which an hour lists plants.
 11. **Each plant runs in every hour that lists it,** in every plan that I get back.
+12. **A plant that an outage keeps stopped in every hour changes nothing for the others.**
 
 ## Other rules
 ### Settled for a single hour

@@ -25,7 +25,7 @@ pub type Auction {
   // The generators in the order of their list, and then the loads.
   seats: List<Seat>,
 
-  // The order of bidding. It starts in order of name, so the order of the lists doesn't matter.
+  // The order of bidding.
   turns: List<Size>,
   rng: Rng,
 
@@ -50,16 +50,12 @@ pub fn Auction.new(planning: Planner) -> Auction {
     seats.push(seat_for(plant, none, rota))
   }
 
-  // No price could buy more than there is, and asking for it would drive the prices up for nothing.
-  hours = List.filled_by(count, hour => {
-    capacity = seats.sum(seat => seat.bidder.rota.duties[hour].max_kw)
-    demand = min(planning.forecasts[hour].demand_kw, capacity)
-    reserve = min(planning.forecasts[hour].reserve_kw, capacity - demand)
-    Needs { power: Need { kw: demand }, reserve: Need { kw: reserve } }
+  hours = planning.forecasts.map(hour => Needs {
+    power: Need { kw: hour.demand_kw },
+    reserve: Need { kw: hour.reserve_kw },
   })
 
-  turns =
-    List<Size>.filled_by(seats.size, at => at).sorted_by(at => seats[at].bidder.plant.name[..])
+  turns = List<Size>.filled_by(seats.size, at => at)
   Auction { fall: first_fall(seats), seats, turns, rng: random.new(0), hours }
 }
 

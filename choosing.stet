@@ -2,6 +2,7 @@
 
 import ./auction { Auction }
 import ./drafts { Draft }
+import ./lineup { Lineup }
 import ./mending
 import ./planner { Planner }
 import ./polish { polish }
@@ -10,29 +11,34 @@ const auction_rounds = 32
 const most_mendings = 8
 
 // Returns whether each generator should run in each hour.
-pub fn wishes(edit planning: Planner) -> List<List<Bool>> {
+pub fn wishes(planning: Planner) -> List<List<Bool>> {
+  var all = List.filled(planning.generators.size, List.filled(planning.forecasts.size, true))
+  if planning.generators.all(plant => plant.stoppable is none) { return all }
+
+  able = Lineup(planning)
+  var choosing = able.planner()
+  for place, rota in best_draft(edit choosing).rotas { all[able.positions[place]] = rota.runs() }
+  all
+}
+
+fn best_draft(edit planning: Planner) -> Draft {
   // The stoppable plants, from the cheapest to start for its size.
   generators = planning.generators
   plants = List<Size>
     .filled_by(generators.size, at => at)
     .filter(at => generators[at].stoppable is not none)
-    .sorted_by(
-      at => (
-        generators[at].starting_charges() / max(generators[at].max_kw, 1),
-        generators[at].name[..],
-      )
-    )
+    .sorted_by(at => generators[at].starting_charges() / max(generators[at].max_kw, 1))
 
   var best = Draft(edit planning, planning.everything())
-  if not plants.is_empty() {
-    var bidding = Auction(planning)
-    for _ in 0..auction_rounds { bidding.hold_round() }
-    draft = mend(edit planning, Draft(edit planning, bidding.rotas(generators.size)), plants)
-    if draft.score < best.score { best = draft }
-  }
+  if plants.is_empty() { return best }
+
+  var bidding = Auction(planning)
+  for _ in 0..auction_rounds { bidding.hold_round() }
+  draft = mend(edit planning, Draft(edit planning, bidding.rotas(generators.size)), plants)
+  if draft.score < best.score { best = draft }
 
   polish(edit planning, edit best, plants, polishing_hours(planning))
-  best.rotas.map(rota => rota.runs())
+  best
 }
 
 // Mending one hour can upset the next, so this goes on from each result, and returns the best.

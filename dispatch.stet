@@ -264,7 +264,7 @@ pub fn Fleet.plan(self, hours: [Forecast], history: List<Status>? = none) -> Pla
   claim if succeeds { result.cost == result.hours.sum(hour => hour.cost) }
 
   var planning = Planner(self, hours, history)
-  wishes = choosing.wishes(edit planning)
+  wishes = choosing.wishes(planning)
   planning.follow(wishes)
 }
 

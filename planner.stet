@@ -61,7 +61,7 @@ pub type Planner {
   pub readonly generators: [Generator],
   pub readonly loads: [Load],
   pub readonly forecasts: [Forecast],
-  history: List<Status>?,
+  pub readonly history: List<Status>?,
 
   // Each generator's maximum in each hour, and its moves up to the last hour that lists it.
   maximums: List<List<Kw>>,
