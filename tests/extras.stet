@@ -1,6 +1,6 @@
 // Plants to add to a day, and other changes to one that has no history.
 
-import dispatch { Generator, Maximum, Segment, Stoppable }
+import dispatch { Generator, Kw, Maximum, Price, Segment, Stoppable }
 import ../tests/plain_plan { Day }
 
 pub const mw = 1000
@@ -29,3 +29,9 @@ pub fn with_spares(take day: Day, count: Size) -> Day {
 
   with_copies(day, spare, count)
 }
+
+fn flat(name: Str, min_kw: Kw, max_kw: Kw, price: Price) -> Generator {
+  Generator { name, curve: [Segment.flat(max_kw, price)], min_kw, max_kw, stoppable: Stoppable {} }
+}
+
+pub fn turbine() -> Generator { Generator { ..flat("wind", 0, mw, 0), max_reserve_kw: 0 } }

@@ -1,11 +1,15 @@
 // Plans islands with other plants and ramps, for which a good plan is known. test/known_plans.sh
 // runs it.
 
+import dispatch { Generator, Stoppable }
 import ../tests/extras
 import ../tests/island
 import ../tests/judging { checked, expect_near }
 
-fn main() { spares_change_nothing() }
+fn main() {
+  spares_change_nothing()
+  turbines_may_stop()
+}
 
 fn spares_change_nothing() {
   alone = checked(island.day(100), "100 islands")
@@ -17,4 +21,22 @@ fn spares_change_nothing() {
   }
 
   judging.expect_same_but_for_spares(plan, alone)
+}
+
+fn turbines_may_stop() {
+  free = extras.turbine()
+  charged = Generator {
+    ..free,
+    min_kw: 100,
+    stoppable: Stoppable { start_cost: 10_000, hourly_cost: 1000 },
+  }
+
+  for (copies, turbine, count, cost) in [
+    (100, free, 500, 1_865_552_879_446),
+    (100, charged, 500, 1_865_564_879_446),
+    (2000, free, 8001, 45_235_066_353_439),
+  ] {
+    day = extras.with_copies(island.day(copies), turbine, count)
+    expect_near(checked(day, "{copies} islands with {count} turbines"), (0, 0, 0, cost))
+  }
 }
