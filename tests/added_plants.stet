@@ -1,10 +1,11 @@
 // Adds plants to drawn fleets in ways that take no choice away, so that the plan should be about as
 // good as before, or better. test/added_plants.sh runs it.
 
+import dispatch { Generator }
 import random { Rng }
 import ../tests/extras
-import ../tests/judging { checked }
-import ../tests/plain_plan { Day }
+import ../tests/judging { checked, expect_near }
+import ../tests/plain_plan { Day, badness }
 import ../tests/random_fleet
 
 fn main() {
@@ -19,4 +20,12 @@ fn add_plants(edit rng: Rng, day: Day, count: Size) {
   alone = checked(day, "{count} plants")
   spares = extras.with_spares(day, rng.between(1, 3 * count))
   judging.expect_same_but_for_spares(checked(spares, "  with spares"), alone)
+
+  // Turbines that may stop could all run instead.
+  (turbine, turbines) = (extras.turbine(), rng.between(count, 3 * count))
+  fixed = extras.with_copies(day, Generator { ..turbine, stoppable: none }, turbines)
+  expect_near(
+    checked(extras.with_copies(day, turbine, turbines), "  with turbines that may stop"),
+    badness(checked(fixed, "  with turbines that may not")),
+  )
 }

@@ -20,7 +20,7 @@ pub fn checked(day: Day, label: Str) -> Plan {
 // The plan has to rank no lower than one with this badness would, if that cost 1% more.
 pub fn expect_near(plan: Plan, known: (i128, i128, i128, i128)) {
   if badness(plan) > (known.0, known.1, known.2, known.3 + known.3.abs() / 100) {
-    panic("a plan of {badness(plan)} is far worse than one of {known}")
+    panic("the plan is far worse than one that is known")
   }
 }
 
@@ -33,6 +33,6 @@ pub fn expect_same_but_for_spares(take plan: Plan, alone: Plan) {
     hour.running.truncate(count)
     hour.schedule.outputs_kw.truncate(count)
     hour.forced.retain(name => not name.starts_with("spare"))
-    if hour != alone.hours[at] { panic("the spares change hour {at}") }
+    if hour != alone.hours[at] { panic("the spares change an hour") }
   }
 }
