@@ -11,6 +11,9 @@ import ./forecasts { Status }
 import ./participants { Generator, Kw }
 import ./planner { Planner }
 import ./rota { Rota }
+import ./gauge { Gauge }
+
+pub const rounds = 28
 
 // An hour's price for power or for reserve, and how many kilowatts of it nobody has offered yet.
 data Need { price: F64 = 0.0, kw: Int }
@@ -25,18 +28,11 @@ pub type Auction {
   // The generators in the order of their list, and then the loads.
   seats: List<Seat>,
 
-  // The order of bidding.
-  turns: List<Size>,
-  rng: Rng,
-
   hours: List<Needs>,
-
-  // How far a price falls for each kilowatt that's offered.
-  fall: F64,
+  gauge: Gauge,
 }
 
-// At least one generator has to be stoppable.
-pub fn Auction.new(planning: Planner) -> Auction {
+pub fn Auction.new(planning: Planner, take gauge: Gauge) -> Auction {
   count = planning.forecasts.size
   var seats = List<Seat>()
   for at, rota in take planning.everything() {
@@ -55,48 +51,41 @@ pub fn Auction.new(planning: Planner) -> Auction {
     reserve: Need { kw: hour.reserve_kw },
   })
 
-  turns = List<Size>.filled_by(seats.size, at => at)
-  Auction { fall: first_fall(seats), seats, turns, rng: random.new(0), hours }
+  Auction { seats, hours, gauge }
 }
 
 fn seat_for(plant: Generator, status: Status?, take rota: Rota) -> Seat {
   Seat { bidder: Bidder(plant, status, rota), curve: Smooth(plant.curve) }
 }
 
-// At first, it takes all the power that there is to bring a price down by what a kilowatt usually
-// costs. That's the median among the stoppable plants, for a day at full output.
-fn first_fall(seats: [Seat]) -> F64 {
-  var costs = List<F64>(), capacity = 0
-  for seat in seats {
-    kw = max(seat.bidder.rota.duties.map(duty => duty.max_kw).max() else 0, 1)
-    capacity += kw
-    terms = seat.bidder.plant.stoppable else continue
-    charges = F64(terms.hourly_cost) + F64(terms.start_cost) / 24.0
-    costs.push((seat.curve.cost_of(F64(kw)).abs() + charges) / F64(kw))
+// Holds every round, with the turns in an order that `rng` shuffles.
+pub fn Auction.hold(edit self, edit rng: Rng) {
+  // These say by how many usual prices the peak's kilowatts bring a price down. Once a single
+  // plant's do so by a few, nobody changes their bid, so a small fleet needs a gentler fall.
+  (first, last) = (4.0, (3.0 * F64(@gauge.costly.size)).clamp(10.0, 340.0))
+  for round in 0..rounds {
+    steepness = first * (last / first).pow(F64(round) / F64(rounds - 1))
+    fall = steepness * @gauge.usual_price / @gauge.peak_kw
+    @hold_round(edit rng, fall)
   }
-
-  (1.0 + costs.sorted_by(cost => cost)[costs.size / 2]) / F64(capacity)
 }
 
-const growth = 1.2
-
 // Has everyone bid again, and then moves the prices toward a balance.
-pub fn Auction.hold_round(edit self) {
-  @rng.shuffle(edit @turns)
-  for at in @turns {
+fn Auction.hold_round(edit self, edit rng: Rng, fall: F64) {
+  var turns = List<Size>.filled_by(@seats.size, at => at)
+  rng.shuffle(edit turns)
+  for at in turns {
     edit seat = @seats[at]
     limit = seat.bidder.plant.max_reserve_kw
     add_offers(edit @hours, seat.bidder, 1)
-    seat.bidder.bid((hour, low, high) => offer(seat.curve, limit, @hours[hour], @fall, low, high))
+    seat.bidder.bid((hour, low, high) => offer(seat.curve, limit, @hours[hour], fall, low, high))
     add_offers(edit @hours, seat.bidder, -1)
   }
 
   for edit needs in @hours {
-    needs.power.price = needs.power.asking(@fall)
-    needs.reserve.price = max(needs.reserve.asking(@fall), 0.0)
+    needs.power.price = needs.power.asking(fall)
+    needs.reserve.price = max(needs.reserve.asking(fall), 0.0)
   }
-
-  @fall *= growth
 }
 
 // The rotas that the first `count` participants have bid.

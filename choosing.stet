@@ -1,13 +1,14 @@
 // Chooses which plants run, by the rule in README.md.
 
+import random { Rng }
 import ./auction { Auction }
 import ./drafts { Draft }
 import ./lineup { Lineup }
 import ./mending
 import ./planner { Planner }
 import ./polish { polish }
+import ./gauge { Gauge }
 
-const auction_rounds = 32
 const most_mendings = 8
 
 // Returns whether each generator should run in each hour.
@@ -32,12 +33,13 @@ fn best_draft(edit planning: Planner) -> Draft {
   var best = Draft(edit planning, planning.everything())
   if plants.is_empty() { return best }
 
-  var bidding = Auction(planning)
-  for _ in 0..auction_rounds { bidding.hold_round() }
+  gauge = Gauge(planning, plants)
+  var rng = random.new(0), bidding = Auction(planning, gauge)
+  bidding.hold(edit rng)
   draft = mend(edit planning, Draft(edit planning, bidding.rotas(generators.size)), plants)
   if draft.score < best.score { best = draft }
 
-  polish(edit planning, edit best, plants, polishing_hours(planning))
+  polish(edit planning, edit best, gauge.costly, polishing_hours(planning))
   best
 }
 
