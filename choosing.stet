@@ -33,14 +33,28 @@ fn best_draft(edit planning: Planner) -> Draft {
   var best = Draft(edit planning, planning.everything())
   if plants.is_empty() { return best }
 
-  gauge = Gauge(planning, plants)
-  var rng = random.new(0), bidding = Auction(planning, gauge)
-  bidding.hold(edit rng)
-  draft = mend(edit planning, Draft(edit planning, bidding.rotas(generators.size)), plants)
-  if draft.score < best.score { best = draft }
+  // A quarter of the work is kept for the polish. A few plants have few orders to bid in, so they
+  // get few attempts.
+  (gauge, budget) = (Gauge(planning, plants), most_hours(planning))
+  var rng = random.new(0), hours_left = budget
+  for _ in 0..plants.size.ceil_div(2).pow(2) {
+    (draft, hours) = attempt(edit planning, plants, gauge, edit rng)
+    if draft.score < best.score { best = draft }
+    hours_left -= hours
+    if hours_left < budget / 4 { break }
+  }
 
-  polish(edit planning, edit best, gauge.costly, polishing_hours(planning))
+  polish(edit planning, edit best, gauge.costly, hours_left)
   best
+}
+
+// Returns a draft, and about how many hours could have been divided in the time that it took.
+fn attempt(edit planning: Planner, plants: [Size], gauge: Gauge, edit rng: Rng) -> (Draft, Int) {
+  var bidding = Auction(planning, gauge)
+  bidding.hold(edit rng)
+  draft = mend(edit planning, Draft(edit planning, bidding.rotas(planning.generators.size)), plants)
+  hours = 4 * auction.rounds * draft.hours.size
+  (draft, hours)
 }
 
 // Mending one hour can upset the next, so this goes on from each result, and returns the best.
@@ -54,9 +68,9 @@ fn mend(edit planning: Planner, take draft: Draft, plants: [Size]) -> Draft {
   best
 }
 
-// How many hours the polish may divide. It's a count, and not a time, so that a plan is the same on
-// any machine. An hour's work grows with the participants and their segments.
-fn polishing_hours(planning: Planner) -> Int {
+// How much work the choice may take, in divided hours. It's a count, and not a time, so that a plan
+// is the same on any machine. An hour's work grows with the participants and their segments.
+fn most_hours(planning: Planner) -> Int {
   segments = planning.generators.sum(plant => plant.curve.size)
   work = 50 + planning.generators.size + planning.loads.size + segments
   (30_000_000 + 100_000 * planning.forecasts.size) / work
