@@ -35,3 +35,9 @@ fn flat(name: Str, min_kw: Kw, max_kw: Kw, price: Price) -> Generator {
 }
 
 pub fn turbine() -> Generator { Generator { ..flat("wind", 0, mw, 0), max_reserve_kw: 0 } }
+
+pub fn emergency(price: Price = 1_000_000) -> Generator {
+  flat("emergency", 100 * mw, 200 * mw, price)
+}
+
+pub fn without_loads(take day: Day) -> Day { Day { ..day, loads: [] } }

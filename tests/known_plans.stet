@@ -1,7 +1,7 @@
 // Plans islands with other plants and ramps, for which a good plan is known. test/known_plans.sh
 // runs it.
 
-import dispatch { Generator, Stoppable }
+import dispatch { Generator, Plan, Stoppable }
 import ../tests/extras
 import ../tests/island
 import ../tests/judging { checked, expect_near }
@@ -9,6 +9,7 @@ import ../tests/judging { checked, expect_near }
 fn main() {
   spares_change_nothing()
   turbines_may_stop()
+  an_emergency_plant_waits_for_an_emergency()
 }
 
 fn spares_change_nothing() {
@@ -39,4 +40,35 @@ fn turbines_may_stop() {
     day = extras.with_copies(island.day(copies), turbine, count)
     expect_near(checked(day, "{copies} islands with {count} turbines"), (0, 0, 0, cost))
   }
+}
+
+// The hours in which the last generator runs.
+fn hours_of_last(plan: Plan) -> List<Int> {
+  List
+    .filled_by(plan.hours.size, hour => hour)
+    .filter(hour => plan.hours[hour].running.last() == some(true))
+}
+
+fn an_emergency_plant_waits_for_an_emergency() {
+  for (copies, hours, price, cost) in [
+    (4, 24, 1_000_000, 76_060_630_720),
+    (4, 24, 100_000, 76_060_630_720),
+    (20, 24, 1_000_000, 379_330_645_340),
+    (100, 24, 1_000_000, 1_912_413_178_220),
+    (2000, 24, 1_000_000, 46_151_769_203_753),
+    (4, 168, 1_000_000, 532_395_420_280),
+  ] {
+    var day = extras.without_loads(island.day(copies, hours))
+    day.generators.push(extras.emergency(price))
+    plan = checked(day, "{copies} islands for {hours} hours, with a plant at {price}")
+    expect_near(plan, (0, 0, 0, cost))
+    if not hours_of_last(plan).is_empty() { panic("the emergency plant runs") }
+  }
+
+  var day = extras.without_loads(island.day(4))
+  day.generators.push(extras.emergency())
+  day.hours[18].demand_kw = 2000 * extras.mw
+  plan = checked(day, "a real emergency")
+  expect_near(plan, (0, 0, 0, 178_637_914_140))
+  if hours_of_last(plan) != [18] { panic("the emergency plant doesn't run in hour 18 alone") }
 }
