@@ -28,4 +28,9 @@ fn add_plants(edit rng: Rng, day: Day, count: Size) {
     checked(extras.with_copies(day, turbine, turbines), "  with turbines that may stop"),
     badness(checked(fixed, "  with turbines that may not")),
   )
+
+  // A plant that may stop at once for free could stay stopped.
+  dear =
+    extras.with_copies(day, extras.emergency(rng.between(100_000, 10_000_000)), rng.between(1, 3))
+  expect_near(checked(dear, "  with emergency plants"), badness(alone))
 }
