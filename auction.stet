@@ -6,7 +6,7 @@
 // method of multipliers.
 
 import random { Rng }
-import ./bidder { Bidder, Offer, Smooth }
+import ./bidder { Bidder, Offer, Prices, Smooth }
 import ./forecasts { Status }
 import ./participants { Generator, Kw }
 import ./planner { Planner }
@@ -91,6 +91,10 @@ fn Auction.hold_round(edit self, edit rng: Rng, fall: F64) {
 // The rotas that the first `count` participants have bid.
 pub fn Auction.rotas(self, count: Size) -> List<Rota> {
   @seats[..count].map(seat => seat.bidder.rota)
+}
+
+pub fn Auction.prices(self) -> List<Prices> {
+  @hours.map(needs => Prices { power: needs.power.price, reserve: needs.reserve.price })
 }
 
 fn add_offers(edit hours: [Needs], bidder: Bidder, times: Int) {

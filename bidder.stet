@@ -10,6 +10,9 @@ import ./rota { Duty, Rota }
 // What a plant gives in an hour, and what it gains by that, compared with being stopped.
 pub data Offer { low: Kw = 0, high: Kw = 0, output_kw: Kw = 0, gain: F64 = 0.0 }
 
+// What an hour pays for a kilowatt of power, and for one of reserve.
+pub data Prices { power: F64, reserve: F64 = 0.0 }
+
 // A segment, with the kilowatts and the cost of those before it.
 data Stretch { start: F64, cost: F64, kw: F64, from: F64, slope: F64 }
 
@@ -38,6 +41,15 @@ pub fn Smooth.response(self, price: F64, fall: F64) -> F64 {
   reached = @stretches.partition_point(each => each.from + fall * each.start < price)
   last = @stretches.get(reached - 1) else return 0.0
   last.start + min((price - last.from - fall * last.start) / (last.slope + fall), last.kw)
+}
+
+// The output from `low` to `high` that's nearest to where the curve meets a steady price.
+pub fn Smooth.output_at(self, price: F64, low: Kw, high: Kw) -> Kw {
+  reached = @stretches.partition_point(each => each.from < price)
+  last = @stretches.get(reached - 1) else return low
+  is_past = last.from + last.slope * last.kw <= price
+  kw = if is_past { last.kw } else { (price - last.from) / last.slope }
+  (last.start + kw).to_int_clamped(low, high)
 }
 
 // How far a start or a stop is followed, to estimate what its ramps cost.

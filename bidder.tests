@@ -7,6 +7,7 @@ test "a smooth curve's costs and responses are those of its segments" {
   expect [0.0, 4.0, 10.0, 30.0].map(kw => curve.cost_of(kw)) == [0.0, 20.0, 50.0, 450.0]
   expect [5.0, 9.0, 18.0, 30.0, 99.0].map(price => curve.response(price, 1.0))
     == [0.0, 4.0, 10.0, 15.0, 30.0]
+  expect [5.0, 6.0, 18.0, 99.0].map(price => curve.output_at(price, 2, 25)) == [2, 10, 18, 25]
 }
 
 // The hours in which a plant runs, if it gives all that it can, and gains this much for each kW.

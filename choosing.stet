@@ -4,12 +4,10 @@ import random { Rng }
 import ./auction { Auction }
 import ./drafts { Draft }
 import ./lineup { Lineup }
-import ./mending
+import ./mending { mend }
 import ./planner { Planner }
 import ./polish { polish }
 import ./gauge { Gauge }
-
-const most_mendings = 8
 
 // Returns whether each generator should run in each hour.
 pub fn wishes(planning: Planner) -> List<List<Bool>> {
@@ -50,22 +48,16 @@ fn best_draft(edit planning: Planner) -> Draft {
 
 // Returns a draft, and about how many hours could have been divided in the time that it took.
 fn attempt(edit planning: Planner, plants: [Size], gauge: Gauge, edit rng: Rng) -> (Draft, Int) {
-  var bidding = Auction(planning, gauge)
-  bidding.hold(edit rng)
-  draft = mend(edit planning, Draft(edit planning, bidding.rotas(planning.generators.size)), plants)
-  hours = 4 * auction.rounds * draft.hours.size
-  (draft, hours)
-}
-
-// Mending one hour can upset the next, so this goes on from each result, and returns the best.
-fn mend(edit planning: Planner, take draft: Draft, plants: [Size]) -> Draft {
-  var best = draft
-  for _ in 0..most_mendings {
-    draft = Draft(edit planning, mending.mended(planning, draft, plants) else break)
-    if draft.score < best.score { best = draft }
+  (rotas, prices) = {
+    var bidding = Auction(planning, gauge)
+    bidding.hold(edit rng)
+    (bidding.rotas(planning.generators.size), bidding.prices())
   }
 
-  best
+  var draft = Draft(edit planning, rotas)
+  mendings = mend(edit planning, edit draft, plants, prices, gauge, edit rng)
+  hours = (4 * auction.rounds + 8 * mendings) * draft.hours.size
+  (draft, hours)
 }
 
 // How much work the choice may take, in divided hours. It's a count, and not a time, so that a plan

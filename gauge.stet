@@ -13,6 +13,9 @@ pub data Gauge {
   // hardly affect it, however many they are.
   usual_price: F64,
 
+  // What a kilowatt costs from the dearest plant.
+  dearest_price: F64,
+
   // The stoppable plants that aren't nearly free. It matters little when the others run.
   costly: List<Size>,
 }
@@ -26,6 +29,7 @@ pub fn Gauge.new(planning: Planner, plants: [Size]) -> Gauge {
   Gauge {
     peak_kw: F64(max(peak_kw, 1)),
     usual_price,
+    dearest_price: prices.max_by(price => price) else 0.0,
     costly: plants.filter(at => prices[at].abs() >= usual_price / 10.0),
   }
 }

@@ -1,99 +1,88 @@
-// Mends the shortages, surpluses and missing reserve that are left in a draft, a plant at a time.
+// Mends the shortages, surpluses and missing reserve that are left in a draft, by fining them.
+//
+// The fines start low and rise with each round, so the cheapest way to mend a fault is found first.
 
-import ./bidder { Bidder, Offer }
+import random { Rng }
+import ./bidder { Prices }
 import ./drafts { Draft }
-import ./participants { Kw }
+import ./outlook { Fines, Outlook }
 import ./planner { Planner }
-import ./rota { Rota }
+import ./gauge { Gauge }
 
-// An hour's faults depend on nothing but these totals of its windows. The lows and the highs are
-// less the demand, and `room` is the most reserve that the plants could keep.
-data Margins { low: Int, high: Int, room: Int = 0, reserve_kw: Int }
+const rounds = 20
 
-fn Margins.plus(self, made: Offer, max_reserve_kw: Kw, times: Int) -> Margins {
-  Margins {
-    ..self,
-    low: @low + times * made.low,
-    high: @high + times * made.high,
-    room: @room + times * min(made.high - made.low, max_reserve_kw),
-  }
-}
+// The fines are at their highest from this round on, and are only for faults, not for being near
+// one.
+const last_rounds_from = 16
 
-fn Margins.shortage_kw(self) -> Int { max(-@high, 0) }
+// Mending one hour can upset the next, so each round goes on from the last, and `best` keeps the
+// best. The `plants` bid at `prices`. Returns how many rounds it took.
+pub fn mend(
+  edit planning: Planner,
+  edit best: Draft,
+  plants: [Size],
+  prices: [Prices],
+  gauge: Gauge,
+  edit rng: Rng,
+) -> Int {
+  var draft = copy best, turns = copy plants, shortage_weight = 4.0, surplus_weight = 2.0
+  for round in 0..rounds {
+    worst_kw = worst_fault_kw(draft)
+    if worst_kw == 0 { return round }
 
-fn Margins.surplus_kw(self) -> Int { max(@low, 0) }
+    // A fault that lasts comes to far outweigh those that rank below it.
+    if draft.score.shortage_kw + draft.score.surplus_kw > 0 { shortage_weight *= 1.3 }
+    if draft.score.shortage_kw == 0 and draft.score.surplus_kw > 0 { surplus_weight *= 1.3 }
 
-fn Margins.missing_kw(self) -> Int { max(@reserve_kw - min(@room, max(@high, 0)), 0) }
-
-fn faults_in(hours: [Margins]) -> (i128, i128, i128) {
-  (
-    hours.sum(hour => i128(hour.shortage_kw())),
-    hours.sum(hour => i128(hour.surplus_kw())),
-    hours.sum(hour => i128(hour.missing_kw())),
-  )
-}
-
-// How much of an hour's faults has gone. Each kind of fault far outweighs the next.
-fn Margins.mended_by(self, after: Margins) -> F64 {
-  1.0e6 * F64(@shortage_kw() - after.shortage_kw())
-    + 1.0e4 * F64(@surplus_kw() - after.surplus_kw())
-    + 1.0e2 * F64(@missing_kw() - after.missing_kw())
-}
-
-// Lets each of the `plants` in turn take a rota that lessens the faults, if everyone's outputs stay
-// as near the draft's as they can. Returns none if no plant finds one.
-pub fn mended(planning: Planner, draft: Draft, plants: [Size]) -> List<Rota>? {
-  if draft.score.shortage_kw + draft.score.surplus_kw + draft.score.missing_reserve_kw == 0 {
-    return none
-  }
-
-  flexible_kw = planning.loads.sum(load => load.kw)
-  var hours = planning.forecasts.map(hour => {
-    Margins {
-      low: -hour.demand_kw,
-      high: flexible_kw - hour.demand_kw,
-      reserve_kw: hour.reserve_kw,
-    }
-  })
-
-  for at in 0..draft.rotas.size { add_offers(edit hours, as_drafted(planning, draft, at), 1) }
-
-  var rotas = copy draft.rotas, is_changed = false
-  for at in plants {
-    var bidder = as_drafted(planning, draft, at), changed = copy hours
-    add_offers(edit changed, bidder, -1)
-
-    // Keeping an hour as it is outweighs any charge, so the plant changes only what it has to.
-    plant = planning.generators[at]
-    weight = 1.0 + F64(plant.starting_charges())
-    bidder.bid((hour, low, high) => {
-      made = nearest(draft, at, hour, low, high)
-      mends = changed[hour].mended_by(changed[hour].plus(made, plant.max_reserve_kw, 1))
-      keeps = if draft.hours[hour].running[at] { 1.0 } else { -1.0 }
-      Offer { ..made, gain: weight * (mends + keeps) }
+    (fine, step_kw) = (fine_in(round, gauge), min(F64(worst_kw), largest_step_kw(round, gauge)))
+    var view = Outlook(planning, draft, prices, Fines {
+      shortage: fine * shortage_weight,
+      surplus: fine * surplus_weight,
+      missing: fine,
+      near_kw: if round < last_rounds_from { step_kw } else { 0.0 },
     })
 
-    add_offers(edit changed, bidder, 1)
-    if faults_in(changed) < faults_in(hours) {
-      (hours, rotas[at], is_changed) = (changed, bidder.rota, true)
+    rng.shuffle(edit turns)
+    if not take_bids(edit view, turns) { continue }
+    draft = Draft(edit planning, view.rotas())
+    if draft.score < best.score { best = copy draft }
+  }
+
+  rounds
+}
+
+fn worst_fault_kw(draft: Draft) -> Int {
+  faults = draft.hours.map(hour => {
+    max(max(hour.schedule.shortage_kw, hour.schedule.surplus_kw), hour.schedule.missing_reserve_kw)
+  })
+
+  faults.max() else 0
+}
+
+// The fine for a kilowatt of missing reserve. It soon tempts an ordinary plant, and then waits for
+// those to do what they can before it rises to tempt the dearest.
+fn fine_in(round: Int, gauge: Gauge) -> F64 {
+  ordinary = 20.0 * gauge.usual_price
+  progress = (F64(round - 6) / F64(last_rounds_from - 6)).clamp(0.0, 1.0)
+  min(gauge.usual_price * (2.0).pow(F64(round)), ordinary)
+    * max(4.0 * gauge.dearest_price / ordinary, 1.0).pow(progress)
+}
+
+// About how much a round should change an hour by. It shrinks from 3% of the peak to a tenth of
+// that.
+fn largest_step_kw(round: Int, gauge: Gauge) -> F64 {
+  0.03 * gauge.peak_kw * (0.1).pow(F64(round) / F64(rounds))
+}
+
+// Accepts each bid in turn that lessens the fines. Returns whether there was one.
+fn take_bids(edit view: Outlook, turns: [Size]) -> Bool {
+  var is_changed = false
+  for at in turns {
+    if view.bid(at) is some(bid) and bid.relief > 0.0 {
+      view.accept(bid)
+      is_changed = true
     }
   }
 
-  if is_changed { rotas } else { none }
-}
-
-fn as_drafted(planning: Planner, draft: Draft, at: Size) -> Bidder {
-  var bidder = Bidder(planning.generators[at], planning.status(at), draft.rotas[at])
-  bidder.make_offers((hour, low, high) => nearest(draft, at, hour, low, high))
-  bidder
-}
-
-fn nearest(draft: Draft, at: Size, hour: Size, low: Kw, high: Kw) -> Offer {
-  Offer { low, high, output_kw: draft.hours[hour].schedule.outputs_kw[at].clamp(low, high) }
-}
-
-fn add_offers(edit hours: [Margins], bidder: Bidder, times: Int) {
-  for hour, made in bidder.offers {
-    hours[hour] = hours[hour].plus(made, bidder.plant.max_reserve_kw, times)
-  }
+  is_changed
 }

@@ -1,36 +1,49 @@
-import ./dispatch { Fleet, Forecast, Generator, Segment, Stoppable }
+import ./dispatch { Fleet, Forecast, Generator, Price, Segment, Stoppable }
 
-// Who runs in each of three hours, once a draft in which they all run or all rest has been mended.
-fn after_mending(middle: Forecast, runs: Bool) -> List<List<Bool>>? {
-  wind = Generator { name: "wind", curve: [Segment.flat(100, 0)], max_kw: 100, max_reserve_kw: 0 }
-  steam = ["a", "b", "c"].map(name => {
-    Generator {
-      name,
-      curve: [Segment.flat(100, 30)],
-      min_kw: 30,
-      max_kw: 100,
-      stoppable: Stoppable { start_cost: 500 },
-    }
-  })
+fn plant(name: Str, price: Price, start_cost: dispatch.Charge) -> Generator {
+  Generator {
+    name,
+    curve: [Segment.flat(100, price)],
+    min_kw: 30,
+    max_kw: 100,
+    stoppable: Stoppable { start_cost },
+  }
+}
 
-  fleet = Fleet(steam + [wind], [])
-  hours = [Forecast { demand_kw: 100 }, middle, Forecast { demand_kw: 100 }]
-  var planning = Planner(fleet, hours, none)
-  draft = Draft(edit planning, List.filled_by(4, at => planning.rota(at, [runs; 3])))
-  rotas = try mended(planning, draft, [0, 1, 2])
-  rotas[..3].map(rota => rota.runs())
+fn steam() -> List<Generator> { ["a", "b", "c"].map(name => plant(name, 30, 500)) }
+
+// The hours of three in which each plant runs, once a draft in which they all run or all rest has
+// been mended. The plants bid at `price`.
+fn after_mending(stoppable: [Generator], middle: Forecast, runs: Bool, price: F64) -> List<Text> {
+  wind = Generator { name: "wind", curve: [Segment.flat(200, 0)], max_kw: 200, max_reserve_kw: 0 }
+  fleet = Fleet(stoppable + [wind], [])
+  hours = [Forecast { demand_kw: 150 }, middle, Forecast { demand_kw: 150 }]
+  plants = List<Size>.filled_by(stoppable.size, at => at)
+  var planning = Planner(fleet, hours, none), rng = random.new(0)
+  var draft =
+    Draft(edit planning, List.filled_by(plants.size + 1, at => planning.rota(at, [runs; 3])))
+  prices = hours.map(_ => Prices { power: price })
+  _ = mend(edit planning, edit draft, plants, prices, Gauge(planning, plants), edit rng)
+  plants.map(at => draft.rotas[at].runs().map(is_on => if is_on { "#" } else { "." }).join(""))
 }
 
 test "just enough plants change, and only in the hour at fault" {
-  (rests, helps) = (List.filled(3, false), [false, true, false].map(runs => runs))
-  expect after_mending(Forecast { demand_kw: 201 }, false) == some([helps, helps, rests])
-  expect after_mending(Forecast { demand_kw: 100, reserve_kw: 70 }, false)
-    == some([helps, rests, rests])
-  expect after_mending(Forecast { demand_kw: 60 }, true)
-    == some([[true, false, true], [true, true, true], [true, true, true]])
+  expect after_mending(steam(), Forecast { demand_kw: 301 }, false, 0.0).sorted()
+    == [".#.", ".#.", "..."]
+  expect after_mending(steam(), Forecast { demand_kw: 200, reserve_kw: 70 }, false, 0.0).sorted()
+    == [".#.", "...", "..."]
+  expect after_mending(steam(), Forecast { demand_kw: 60 }, true, 50.0).sorted()
+    == ["###", "###", "#.#"]
 }
 
 test "a draft without faults is left alone, and so is a fault that only a worse one would mend" {
-  expect after_mending(Forecast { demand_kw: 100 }, true) is none
-  expect after_mending(Forecast { demand_kw: 29, reserve_kw: 50 }, false) is none
+  expect after_mending(steam(), Forecast { demand_kw: 100 }, true, 0.0) == ["###", "###", "###"]
+  expect after_mending(steam(), Forecast { demand_kw: 29, reserve_kw: 50 }, false, 0.0)
+    == ["...", "...", "..."]
+}
+
+test "a plant that's free to start but dear to run is called on only if the others won't do" {
+  plants = [plant("dear", 1_000_000, 0), plant("steam", 30, 500)]
+  expect after_mending(plants, Forecast { demand_kw: 250 }, false, 0.0) == ["...", ".#."]
+  expect after_mending(plants, Forecast { demand_kw: 350 }, false, 0.0) == [".#.", ".#."]
 }

@@ -1,0 +1,135 @@
+// A draft as each of its plants sees it, if everyone else's outputs stay as they are.
+
+import ./bidder { Bidder, Offer, Prices, Smooth }
+import ./drafts { Draft }
+import ./forecasts { Forecast }
+import ./participants { Kw, max_price, terawatt }
+import ./planner { Planner }
+import ./rota { Rota }
+
+// An hour's faults depend on nothing but these totals of its windows. The lows and the highs are
+// less the demand, and `room` is the most reserve that the plants could keep.
+data Margins { low: Int, high: Int, room: Int = 0, reserve_kw: Int }
+
+inline fn Margins.plus(self, made: Offer, max_reserve_kw: Kw, times: Int) -> Margins {
+  Margins {
+    ..self,
+    low: @low + times * made.low,
+    high: @high + times * made.high,
+    room: @room + times * min(made.high - made.low, max_reserve_kw),
+  }
+}
+
+// The fine for a kilowatt of each kind of fault. It begins gently, `near_kw` ahead of the fault, so
+// that mending one hour doesn't just move the fault to the next.
+pub data Fines { shortage: F64, surplus: F64, missing: F64, near_kw: F64 = 0.0 }
+
+inline fn Fines.of(self, margins: Margins) -> F64 {
+  fine = @shortage * @eased(-margins.high) + @surplus * @eased(margins.low)
+  if margins.reserve_kw == 0 { return fine }
+  fine + @missing * @eased(margins.reserve_kw - min(margins.room, margins.high))
+}
+
+inline fn Fines.eased(self, fault_kw: Int) -> F64 {
+  kw = F64(fault_kw) + @near_kw
+  if kw <= 0.0 { return 0.0 }
+  if kw < @near_kw { kw * kw / (2.0 * @near_kw) } else { kw - @near_kw / 2.0 }
+}
+
+data Stakes { margins: Margins, prices: Prices }
+
+inline fn Stakes.plus(self, made: Offer, max_reserve_kw: Kw, times: Int) -> Stakes {
+  Stakes { ..self, margins: @margins.plus(made, max_reserve_kw, times) }
+}
+
+// How much an offer takes off the fines.
+inline fn Stakes.relief(self, fines: Fines, made: Offer, max_reserve_kw: Kw) -> F64 {
+  fines.of(@margins) - fines.of(@margins.plus(made, max_reserve_kw, 1))
+}
+
+// `aims` has the output that a plant would give in each hour, if its window allowed it.
+data Seat { bidder: Bidder, curve: Smooth, aims: List<Kw> }
+
+fn Seat.new(planning: Planner, draft: Draft, at: Size) -> Seat {
+  var bidder = Bidder(planning.generators[at], planning.status(at), draft.rotas[at])
+  bidder.make_offers((hour, low, high) => {
+    Offer { low, high, output_kw: draft.hours[hour].schedule.outputs_kw[at] }
+  })
+
+  // It keeps its output, unless an end of its window held it back from the hour's price.
+  curve = Smooth(bidder.plant.curve)
+  aims = List<Kw>.filled_by(draft.hours.size, hour => {
+    Offer { low, high, output_kw, .. } = bidder.offers[hour]
+    curve.output_at(
+      F64(draft.hours[hour].schedule.price else -max_price) + 0.5,
+      if output_kw > low { output_kw } else { 0 },
+      if output_kw < high { output_kw } else { terawatt },
+    )
+  })
+
+  Seat { bidder, curve, aims }
+}
+
+inline fn Seat.offer(self, hour: Size, low: Kw, high: Kw) -> Offer {
+  Offer { low, high, output_kw: @aims[hour].clamp(low, high) }
+}
+
+inline fn Seat.profit(self, prices: Prices, made: Offer) -> F64 {
+  kw = F64(made.output_kw)
+  reserve_kw = min(made.high - made.output_kw, @bidder.plant.max_reserve_kw)
+  prices.power * kw + prices.reserve * F64(reserve_kw) - @curve.cost_of(kw)
+}
+
+pub type Outlook { seats: List<Seat>, hours: List<Stakes>, fines: Fines }
+
+pub fn Outlook.new(planning: Planner, draft: Draft, prices: [Prices], fines: Fines) -> Outlook {
+  flexible_kw = planning.loads.sum(load => load.kw)
+  var hours = List.filled_by(prices.size, hour => {
+    Forecast { demand_kw, reserve_kw, .. } = planning.forecasts[hour]
+    margins = Margins { low: -demand_kw, high: flexible_kw - demand_kw, reserve_kw }
+    Stakes { margins, prices: prices[hour] }
+  })
+
+  seats = List.filled_by(draft.rotas.size, at => Seat(planning, draft, at))
+  for seat in seats { add_offers(edit hours, seat.bidder, 1) }
+  Outlook { seats, hours, fines }
+}
+
+fn add_offers(edit hours: [Stakes], bidder: Bidder, times: Int) {
+  for hour, made in bidder.offers {
+    hours[hour] = hours[hour].plus(made, bidder.plant.max_reserve_kw, times)
+  }
+}
+
+// A generator with a new rota, and what it expects that to take off the fines.
+pub data Bid { at: Size, bidder: Bidder, relief: F64 }
+
+// The bid of the generator at `at`, unless it does best by the rota that it has.
+pub fn Outlook.bid(self, at: Size) -> Bid? {
+  (seat, limit) = (@seats[at], @seats[at].bidder.plant.max_reserve_kw)
+  var others = copy @hours, bidder = copy seat.bidder
+  add_offers(edit others, bidder, -1)
+  bidder.bid((hour, low, high) => {
+    (made, stakes) = (seat.offer(hour, low, high), others[hour])
+    Offer { ..made, gain: stakes.relief(@fines, made, limit) + seat.profit(stakes.prices, made) }
+  })
+
+  if bidder.rota.duties == seat.bidder.rota.duties { return none }
+
+  var relief = 0.0
+  for hour, stakes in others {
+    (was, made) = (seat.bidder.offers[hour], bidder.offers[hour])
+    relief += stakes.relief(@fines, made, limit) - stakes.relief(@fines, was, limit)
+  }
+
+  Bid { at, bidder, relief }
+}
+
+// Later bids will count on this one.
+pub fn Outlook.accept(edit self, take bid: Bid) {
+  add_offers(edit @hours, @seats[bid.at].bidder, -1)
+  add_offers(edit @hours, bid.bidder, 1)
+  @seats[bid.at].bidder = bid.bidder
+}
+
+pub fn Outlook.rotas(self) -> List<Rota> { @seats.map(seat => seat.bidder.rota) }
