@@ -84,6 +84,9 @@ pub fn Bidder.bid(edit self, offer: fn(Size, Kw, Kw) -> Offer) {
   if @gain_in(rota, offers) > @gain_in(@rota, @offers) { (@rota, @offers) = (rota, offers) }
 }
 
+// What its starts and its running hours cost.
+pub fn Bidder.charges(self) -> F64 { -@gain_in(@rota, List.filled(@offers.size, Offer {})) }
+
 fn Bidder.offers_in(self, rota: Rota, offer: fn(Size, Kw, Kw) -> Offer) -> List<Offer> {
   var offers = List.filled(rota.duties.size, Offer {}), previous = @status?.output_kw
   for hour, duty in rota.duties {

@@ -8,6 +8,7 @@ import ./mending { mend }
 import ./planner { Planner }
 import ./polish { polish }
 import ./gauge { Gauge }
+import ./trimming { trim }
 
 // Returns whether each generator should run in each hour.
 pub fn wishes(planning: Planner) -> List<List<Bool>> {
@@ -34,15 +35,19 @@ fn best_draft(edit planning: Planner) -> Draft {
   // A quarter of the work is kept for the polish. A few plants have few orders to bid in, so they
   // get few attempts.
   (gauge, budget) = (Gauge(planning, plants), most_hours(planning))
-  var rng = random.new(0), hours_left = budget
+  var rng = random.new(0), hours_left = budget, is_beaten = false
   for _ in 0..plants.size.ceil_div(2).pow(2) {
     (draft, hours) = attempt(edit planning, plants, gauge, edit rng)
-    if draft.score < best.score { best = draft }
+    if draft.score < best.score { (best, is_beaten) = (draft, true) }
     hours_left -= hours
     if hours_left < budget / 4 { break }
   }
 
-  polish(edit planning, edit best, gauge.costly, hours_left)
+  if not is_beaten {
+    _ = trim(edit planning, edit best, plants, gauge, budget / 4)
+  }
+
+  polish(edit planning, edit best, gauge.costly, best.hours_tried + hours_left)
   best
 }
 
@@ -56,7 +61,9 @@ fn attempt(edit planning: Planner, plants: [Size], gauge: Gauge, edit rng: Rng) 
 
   var draft = Draft(edit planning, rotas)
   mendings = mend(edit planning, edit draft, plants, prices, gauge, edit rng)
-  hours = (4 * auction.rounds + 8 * mendings) * draft.hours.size
+  trimmings = trim(edit planning, edit draft, plants, gauge, most_hours(planning) / 4)
+  passes = 4 * auction.rounds + 8 * mendings + 5 * trimmings
+  hours = passes * draft.hours.size + draft.hours_tried
   (draft, hours)
 }
 

@@ -16,6 +16,9 @@ pub data Gauge {
   // What a kilowatt costs from the dearest plant.
   dearest_price: F64,
 
+  // More than any one plant could cost over the whole plan.
+  most_cost: F64,
+
   // The stoppable plants that aren't nearly free. It matters little when the others run.
   costly: List<Size>,
 }
@@ -26,10 +29,12 @@ pub fn Gauge.new(planning: Planner, plants: [Size]) -> Gauge {
   prices = List.filled_by(sizes.size, at => full_price(generators[at], sizes[at]))
   usual_price = 1.0 + price_of_first_quarter(planning, rotas, prices)
   peak_kw = planning.forecasts.map(hour => hour.demand_kw + hour.reserve_kw).max() else 0
+  most_hourly = plants.map(at => most_hourly_cost(generators[at], sizes[at])).max() else 0
   Gauge {
     peak_kw: F64(max(peak_kw, 1)),
     usual_price,
     dearest_price: prices.max_by(price => price) else 0.0,
+    most_cost: 1.0 + F64(most_hourly) * F64(planning.forecasts.size),
     costly: plants.filter(at => prices[at].abs() >= usual_price / 10.0),
   }
 }
@@ -39,6 +44,11 @@ fn full_price(plant: Generator, kw: Kw) -> F64 {
   terms = plant.stoppable else Stoppable {}
   charges = F64(terms.hourly_cost) + F64(terms.start_cost) / 24.0
   (Smooth(plant.curve).cost_of(F64(kw)) + charges) / F64(kw)
+}
+
+fn most_hourly_cost(plant: Generator, kw: Kw) -> Int {
+  furthest_price = plant.curve.map(segment => max(-segment.from, segment.to)).max() else 0
+  plant.starting_charges() + furthest_price * kw
 }
 
 // Fills every hour from the cheapest plants, and returns the price at which a quarter of the money

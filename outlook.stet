@@ -101,8 +101,8 @@ fn add_offers(edit hours: [Stakes], bidder: Bidder, times: Int) {
   }
 }
 
-// A generator with a new rota, and what it expects that to take off the fines.
-pub data Bid { at: Size, bidder: Bidder, relief: F64 }
+// A generator with a new rota, and what it expects that to take off the fines and off the cost.
+pub data Bid { at: Size, bidder: Bidder, relief: F64, saving: F64 }
 
 // The bid of the generator at `at`, unless it does best by the rota that it has.
 pub fn Outlook.bid(self, at: Size) -> Bid? {
@@ -116,13 +116,14 @@ pub fn Outlook.bid(self, at: Size) -> Bid? {
 
   if bidder.rota.duties == seat.bidder.rota.duties { return none }
 
-  var relief = 0.0
+  var relief = 0.0, saving = seat.bidder.charges() - bidder.charges()
   for hour, stakes in others {
     (was, made) = (seat.bidder.offers[hour], bidder.offers[hour])
     relief += stakes.relief(@fines, made, limit) - stakes.relief(@fines, was, limit)
+    saving += seat.profit(stakes.prices, made) - seat.profit(stakes.prices, was)
   }
 
-  Bid { at, bidder, relief }
+  Bid { at, bidder, relief, saving }
 }
 
 // Later bids will count on this one.
