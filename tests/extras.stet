@@ -41,3 +41,12 @@ pub fn emergency(price: Price = 1_000_000) -> Generator {
 }
 
 pub fn without_loads(take day: Day) -> Day { Day { ..day, loads: [] } }
+
+pub fn nuclear(max_kw: Kw = 1000 * mw) -> Generator {
+  Generator {
+    ..flat("nuclear", max_kw * 7 / 10, max_kw, 800),
+    ramp_up_kw: max_kw / 10,
+    ramp_down_kw: max_kw / 10,
+    stoppable: Stoppable { least_run_hours: 24, least_rest_hours: 24 },
+  }
+}

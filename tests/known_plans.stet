@@ -5,11 +5,13 @@ import dispatch { Generator, Plan, Stoppable }
 import ../tests/extras
 import ../tests/island
 import ../tests/judging { checked, expect_near }
+import ../tests/plain_plan { badness }
 
 fn main() {
   spares_change_nothing()
   turbines_may_stop()
   an_emergency_plant_waits_for_an_emergency()
+  a_big_plant_stops_for_the_night()
 }
 
 fn spares_change_nothing() {
@@ -71,4 +73,19 @@ fn an_emergency_plant_waits_for_an_emergency() {
   plan = checked(day, "a real emergency")
   expect_near(plan, (0, 0, 0, 178_637_914_140))
   if hours_of_last(plan) != [18] { panic("the emergency plant doesn't run in hour 18 alone") }
+}
+
+fn a_big_plant_stops_for_the_night() {
+  var day = island.day(3)
+  day.generators.push(extras.nuclear())
+  plan = checked(day, "3 islands with a nuclear plant")
+  expect_near(plan, (0, 0, 0, 57_060_735_700))
+  if not hours_of_last(plan).is_empty() { panic("the nuclear plant runs") }
+
+  for (copies, count) in [(4, 1), (8, 2), (20, 6)] {
+    day = extras.with_copies(island.day(copies), extras.nuclear(), count)
+    if badness(checked(day, "{copies} islands with {count} nuclear plants")) is not (0, 0, 0, _) {
+      panic("the plan has a fault")
+    }
+  }
 }
