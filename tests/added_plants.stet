@@ -33,4 +33,6 @@ fn add_plants(edit rng: Rng, day: Day, count: Size) {
   dear =
     extras.with_copies(day, extras.emergency(rng.between(100_000, 10_000_000)), rng.between(1, 3))
   expect_near(checked(dear, "  with emergency plants"), badness(alone))
+  big = random_fleet.with_big_plants(edit rng, day)
+  expect_near(checked(big, "  with big plants"), badness(alone))
 }

@@ -71,3 +71,12 @@ fn thermal(edit rng: Rng, kind: Kind, name: Str) -> Generator {
     },
   }
 }
+
+// Adds up to five nuclear plants, which together can give more than the night's demand at their
+// minimums.
+pub fn with_big_plants(edit rng: Rng, take day: Day) -> Day {
+  count = rng.between(1, 5)
+  night_kw = day.hours.map(hour => hour.demand_kw).min() else 0
+  total_kw = night_kw * rng.between(145, 180) / 100
+  extras.with_copies(day, extras.nuclear(total_kw / count), count)
+}
