@@ -20,7 +20,14 @@ data Need { price: F64 = 0.0, kw: Int }
 
 fn Need.asking(self, fall: F64) -> F64 { @price + fall * F64(@kw) }
 
-data Needs { power: Need, reserve: Need }
+data Needs {
+  power: Need,
+  reserve: Need,
+
+  // How far the demand is above everyone's lows, and the fine for each kilowatt of surplus.
+  slack_kw: Int,
+  surplus_fine: F64 = 0.0,
+}
 
 data Seat { bidder: Bidder, curve: Smooth }
 
@@ -49,6 +56,7 @@ pub fn Auction.new(planning: Planner, take gauge: Gauge) -> Auction {
   hours = planning.forecasts.map(hour => Needs {
     power: Need { kw: hour.demand_kw },
     reserve: Need { kw: hour.reserve_kw },
+    slack_kw: hour.demand_kw,
   })
 
   Auction { seats, hours, gauge }
@@ -64,9 +72,20 @@ pub fn Auction.hold(edit self, edit rng: Rng) {
   // plant's do so by a few, nobody changes their bid, so a small fleet needs a gentler fall.
   (first, last) = (4.0, (3.0 * F64(@gauge.costly.size)).clamp(10.0, 340.0))
   for round in 0..rounds {
+    if round >= rounds / 5 { @raise_fines() }
     steepness = first * (last / first).pow(F64(round) / F64(rounds - 1))
     fall = steepness * @gauge.usual_price / @gauge.peak_kw
     @hold_round(edit rng, fall)
+  }
+}
+
+// A price moves by the size of a surplus, so it may never stop a large plant that causes a small
+// one. A fine grows for as long as the surplus lasts, and then stays to keep the plant stopped.
+fn Auction.raise_fines(edit self) {
+  for edit needs in @hours {
+    if needs.slack_kw < 0 {
+      needs.surplus_fine = max(6.0 * needs.surplus_fine, @gauge.usual_price)
+    }
   }
 }
 
@@ -78,7 +97,12 @@ fn Auction.hold_round(edit self, edit rng: Rng, fall: F64) {
     edit seat = @seats[at]
     limit = seat.bidder.plant.max_reserve_kw
     add_offers(edit @hours, seat.bidder, 1)
-    seat.bidder.bid((hour, low, high) => offer(seat.curve, limit, @hours[hour], fall, low, high))
+    seat.bidder.bid((hour, low, high) => {
+      made = offer(seat.curve, limit, @hours[hour], fall, low, high)
+      surplus_kw = (low - @hours[hour].slack_kw).clamp(0, low)
+      Offer { ..made, gain: made.gain - @hours[hour].surplus_fine * F64(surplus_kw) }
+    })
+
     add_offers(edit @hours, seat.bidder, -1)
   }
 
@@ -101,6 +125,7 @@ fn add_offers(edit hours: [Needs], bidder: Bidder, times: Int) {
   for hour, made in bidder.offers {
     hours[hour].power.kw += times * made.output_kw
     hours[hour].reserve.kw += times * min(made.high - made.output_kw, bidder.plant.max_reserve_kw)
+    hours[hour].slack_kw += times * made.low
   }
 }
 
