@@ -50,3 +50,13 @@ pub fn nuclear(max_kw: Kw = 1000 * mw) -> Generator {
     stoppable: Stoppable { least_run_hours: 24, least_rest_hours: 24 },
   }
 }
+
+// Divides both ramps of every stoppable plant.
+pub fn slowed(take day: Day, times: Int) -> Day {
+  for edit plant in day.generators {
+    if plant.stoppable is none { continue }
+    (plant.ramp_up_kw, plant.ramp_down_kw) = (plant.ramp_up_kw / times, plant.ramp_down_kw / times)
+  }
+
+  day
+}

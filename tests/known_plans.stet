@@ -12,6 +12,7 @@ fn main() {
   turbines_may_stop()
   an_emergency_plant_waits_for_an_emergency()
   a_big_plant_stops_for_the_night()
+  slow_ramps_cause_no_blackout()
 }
 
 fn spares_change_nothing() {
@@ -86,6 +87,15 @@ fn a_big_plant_stops_for_the_night() {
     day = extras.with_copies(island.day(copies), extras.nuclear(), count)
     if badness(checked(day, "{copies} islands with {count} nuclear plants")) is not (0, 0, 0, _) {
       panic("the plan has a fault")
+    }
+  }
+}
+
+fn slow_ramps_cause_no_blackout() {
+  for copies in [100, 500, 2000] {
+    day = extras.slowed(extras.without_loads(island.day(copies)), 2)
+    if badness(checked(day, "{copies} slow islands")) is not (0, 0, _, _) {
+      panic("the plan has a shortage or a surplus")
     }
   }
 }

@@ -68,6 +68,25 @@ test "a slow plant starts early for a peak, and winds down before it stops" {
   expect outputs(down) == [[30, 70], [60, 40], [100, 0]] and down.cost == 3500
 }
 
+test "a plant stops for an hour, so that a slow one is high enough for the peak after it" {
+  terms = Stoppable { start_cost: 500, least_run_hours: 2 }
+  (slow_name, other_name) = each(("a", "b"), ("b", "a"))
+  slow = Generator {
+    ..flat(slow_name, 70),
+    min_kw: 1,
+    max_kw: 6,
+    ramp_up_kw: 3,
+    ramp_down_kw: 3,
+    stoppable: Stoppable { ..terms, least_rest_hours: 3 },
+  }
+
+  other = Generator { ..flat(other_name, 90), min_kw: 3, max_kw: 4, stoppable: terms }
+  plan = Fleet([slow, other], []).plan(demands([10, 3, 8, 4, 10]))
+  expect outputs(plan) == [[6, 4], [3, 3], [5, 3], [4, 0], [6, 4]] and plan.cost == 3440
+  expect plan.hours.map(hour => hour.schedule.surplus_kw) == [0, 3, 0, 0, 0]
+  expect plan.hours.all(hour => hour.schedule.shortage_kw == 0)
+}
+
 test "a least run carries over from one plan to the next" {
   fleet = Fleet([wind(), steam(Stoppable { ..usual, least_run_hours: 3 })], [])
   first = fleet.plan(demands([60, 150]), [running(60, 5), stopped(5)])
