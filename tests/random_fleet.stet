@@ -1,6 +1,6 @@
 // Days for lifelike fleets of any size.
 
-import dispatch { Forecast, Generator, Load, Maximum, Segment, Stoppable }
+import dispatch { Forecast, Generator, Load, Maximum, Plan, Segment, Stoppable }
 import random { Rng }
 import ../tests/extras { mw }
 import ../tests/island { demand_mw, sun_mw }
@@ -79,4 +79,35 @@ pub fn with_big_plants(edit rng: Rng, take day: Day) -> Day {
   night_kw = day.hours.map(hour => hour.demand_kw).min() else 0
   total_kw = night_kw * rng.between(145, 180) / 100
   extras.with_copies(day, extras.nuclear(total_kw / count), count)
+}
+
+// Copies of an island whose four kinds of plant have slower ramps, and other minimums, start costs
+// and least runs. The same seed changes any number of copies alike.
+pub fn slow_islands(seed: Int, copies: Size) -> Day {
+  var rng = random.new(seed), islands = island.day(copies)
+  if rng.chance(0.7) { islands.loads = [] }
+  for kind in 0..4 {
+    (ramp, low, start) = (rng.between(35, 80), rng.between(70, 130), rng.between(50, 200))
+    more_hours = rng.between(-1, 2)
+    for number in 0..copies {
+      edit plant = islands.generators[5 * number + kind]
+      plant.ramp_up_kw = plant.ramp_up_kw * ramp / 100
+      plant.ramp_down_kw = plant.ramp_up_kw
+      plant.min_kw = plant.min_kw * low / 100
+      edit terms = plant.stoppable else panic("these four kinds are stoppable")
+      terms.start_cost = terms.start_cost * start / 100
+      terms.least_run_hours = max(terms.least_run_hours + more_hours, 1)
+    }
+  }
+
+  islands
+}
+
+// The plan in which each of those copies runs the hours that are planned for one island alone.
+pub fn as_one_island(seed: Int, copies: Size) -> Plan {
+  running = slow_islands(seed, 1)
+    .planned().hours
+    .map(hour => { List.filled_by(5 * copies, at => hour.running[at % 5]) })
+
+  slow_islands(seed, copies).follow(running) else panic("each copy has the island's limits")
 }

@@ -1,0 +1,16 @@
+// Plans drawn islands with slow ramps. Many of them together should have no shortage, if they have
+// none when each runs the hours that are planned for one alone. test/slow_ramps.sh runs it.
+
+import ../tests/judging { checked }
+import ../tests/plain_plan { badness }
+import ../tests/random_fleet
+
+fn main() {
+  for seed in 0..24 {
+    copies = [30, 100, 300][seed % 3]
+    if badness(random_fleet.as_one_island(seed, copies)).0 > 0 { continue }
+
+    plan = checked(random_fleet.slow_islands(seed, copies), "{copies} copies of island {seed}")
+    if badness(plan).0 > 0 { panic("the shortage could have been avoided") }
+  }
+}
