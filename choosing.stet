@@ -47,7 +47,7 @@ fn best_draft(edit planning: Planner) -> Draft {
     _ = trim(edit planning, edit best, plants, gauge, budget / 4)
   }
 
-  polish(edit planning, edit best, gauge.costly, best.hours_tried + hours_left)
+  _ = polish(edit planning, edit best, gauge.costly, hours_left)
   best
 }
 

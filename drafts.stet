@@ -6,6 +6,9 @@ import ./rota { Rota }
 // Asks the generator at `at` to run, or else to rest, in the hours `from..to`.
 pub data Change { at: Size, from: Size, to: Size, runs: Bool }
 
+// What a change has to give, to be kept.
+pub type Goal = better | less_shortage
+
 pub type Draft {
   pub readonly rotas: List<Rota>,
   pub readonly hours: List<PlannedHour>,
@@ -20,8 +23,13 @@ pub fn Draft.new(edit planning: Planner, take rotas: List<Rota>) -> Draft {
   Draft { rotas, score: Score.of(hours), hours }
 }
 
-// Keeps these changes, each to a different plant, if together they make the plan better.
-pub fn Draft.try_changes(edit self, edit planning: Planner, changes: [Change]) -> Bool {
+// Keeps these changes, each to a different plant, if together they meet the goal.
+pub fn Draft.try_changes(
+  edit self,
+  edit planning: Planner,
+  changes: [Change],
+  goal: Goal = :better,
+) -> Bool {
   undos = changes.map(change => {
     @rotas[change.at].change(planning.generators[change.at], change.from, change.to, change.runs)
   })
@@ -40,7 +48,12 @@ pub fn Draft.try_changes(edit self, edit planning: Planner, changes: [Change]) -
 
   @hours_tried += replaced.size
   score = @score.after(Score.of(replaced), Score.of(@hours[from..][..replaced.size]))
-  if score < @score {
+  is_met = match goal {
+    :better => score < @score
+    :less_shortage => score.shortage_kw < @score.shortage_kw
+  }
+
+  if is_met {
     @score = score
     return true
   }
