@@ -47,7 +47,9 @@ fn best_draft(edit planning: Planner) -> Draft {
     _ = trim(edit planning, edit best, plants, gauge, budget / 4)
   }
 
-  _ = polish(edit planning, edit best, gauge.costly, hours_left)
+  // A host of free plants would use up the work, so they get only what the others leave.
+  hours_left = polish(edit planning, edit best, gauge.costly, hours_left)
+  if gauge.costly != plants { _ = polish(edit planning, edit best, plants, hours_left) }
   best
 }
 

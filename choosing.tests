@@ -126,3 +126,12 @@ test "the best plan is found where it takes many changes at once" {
   day = random_day.lifelike(edit rng, 3, 3)
   expect badness(day.planned()) == day.least_badness()
 }
+
+test "the best plan is found where a plant that's nearly free has to change too" {
+  var rng = random.new(34)
+  var day = random_day.lifelike(edit rng, 3, 3)
+  edit free = day.generators[0]
+  free.curve = [Segment.flat(free.max_kw, 0)]
+  free.stoppable = Stoppable { least_run_hours: 2, least_rest_hours: 2 }
+  expect badness(day.planned()) == day.least_badness()
+}
