@@ -27,7 +27,18 @@ data Needs {
   // How far the demand is above everyone's lows, and the fine for each kilowatt of surplus.
   slack_kw: Int,
   surplus_fine: F64 = 0.0,
+
+  // What a kilowatt of power gains in later hours. It's usually a loss, since the plants that give
+  // way to it have further to ramp. It counts toward who runs, but an hour is divided without it.
+  knock_on: F64 = 0.0,
 }
+
+// How far a price falls for each kilowatt that's offered, and the most that's paid for reserve.
+// Without that limit, a reserve that can't be had would outbid the demand.
+data Terms { fall: F64, top_price: F64 }
+
+// The kilowatts that would give way to more power in an hour, and what they gain in later ones.
+data Swing { kw: F64 = 0.0, later_gain: F64 = 0.0 }
 
 data Seat { bidder: Bidder, curve: Smooth }
 
@@ -75,7 +86,7 @@ pub fn Auction.hold(edit self, edit rng: Rng) {
     if round >= rounds / 5 { @raise_fines() }
     steepness = first * (last / first).pow(F64(round) / F64(rounds - 1))
     fall = steepness * @gauge.usual_price / @gauge.peak_kw
-    @hold_round(edit rng, fall)
+    @hold_round(edit rng, Terms { fall, top_price: 30.0 * @gauge.usual_price })
   }
 }
 
@@ -90,7 +101,8 @@ fn Auction.raise_fines(edit self) {
 }
 
 // Has everyone bid again, and then moves the prices toward a balance.
-fn Auction.hold_round(edit self, edit rng: Rng, fall: F64) {
+fn Auction.hold_round(edit self, edit rng: Rng, terms: Terms) {
+  var swings = List.filled(@hours.size, Swing {})
   var turns = List<Size>.filled_by(@seats.size, at => at)
   rng.shuffle(edit turns)
   for at in turns {
@@ -98,17 +110,45 @@ fn Auction.hold_round(edit self, edit rng: Rng, fall: F64) {
     limit = seat.bidder.plant.max_reserve_kw
     add_offers(edit @hours, seat.bidder, 1)
     seat.bidder.bid((hour, low, high) => {
-      made = offer(seat.curve, limit, @hours[hour], fall, low, high)
+      made = offer(seat.curve, limit, @hours[hour], terms, low, high)
       surplus_kw = (low - @hours[hour].slack_kw).clamp(0, low)
       Offer { ..made, gain: made.gain - @hours[hour].surplus_fine * F64(surplus_kw) }
     })
 
+    add_swings(edit swings, seat, @hours, terms, 0.4 * @gauge.usual_price)
     add_offers(edit @hours, seat.bidder, -1)
   }
 
-  for edit needs in @hours {
-    needs.power.price = needs.power.asking(fall)
-    needs.reserve.price = max(needs.reserve.asking(fall), 0.0)
+  for hour, swing in swings {
+    edit needs = @hours[hour]
+    needs.power.price = max(needs.power.asking(terms.fall), -terms.top_price)
+    needs.reserve.price = needs.reserve_price(terms)
+
+    // Who would give way changes from round to round, so the knock-on follows that slowly.
+    found = -swing.later_gain / (swing.kw + @gauge.peak_kw / 1000.0)
+    needs.knock_on += (found - needs.knock_on) / 5.0
+  }
+}
+
+fn Needs.reserve_price(self, terms: Terms) -> F64 {
+  @reserve.asking(terms.fall).clamp(0.0, terms.top_price)
+}
+
+// Adds a plant's kilowatts that cost within `band` of each hour's price, with or without the price
+// of the reserve that they use up.
+fn add_swings(edit swings: [Swing], seat: Seat, hours: [Needs], terms: Terms, band: F64) {
+  limit = seat.bidder.plant.max_reserve_kw
+  gains = seat.bidder.later_gains((hour, low, high) => {
+    offer(seat.curve, limit, hours[hour], terms, low, high)
+  })
+
+  for hour, made in seat.bidder.offers {
+    if made.low == made.high { continue }
+    (price, reserve_price) = (hours[hour].power.price, hours[hour].reserve.price)
+    most_kw = seat.curve.output_at(price + band, made.low, made.high)
+    least_kw = seat.curve.output_at(price - reserve_price - band, made.low, made.high)
+    swings[hour].kw += F64(most_kw - least_kw)
+    swings[hour].later_gain += F64(most_kw - least_kw) * gains[hour]
   }
 }
 
@@ -118,7 +158,9 @@ pub fn Auction.rotas(self, count: Size) -> List<Rota> {
 }
 
 pub fn Auction.prices(self) -> List<Prices> {
-  @hours.map(needs => Prices { power: needs.power.price, reserve: needs.reserve.price })
+  @hours.map(needs => {
+    Prices { power: needs.power.price + needs.knock_on, reserve: needs.reserve.price }
+  })
 }
 
 fn add_offers(edit hours: [Needs], bidder: Bidder, times: Int) {
@@ -130,8 +172,16 @@ fn add_offers(edit hours: [Needs], bidder: Bidder, times: Int) {
 }
 
 // The output from `low` to `high` that gains a plant the most, for its power and its reserve.
-fn offer(curve: Smooth, max_reserve_kw: Kw, needs: Needs, fall: F64, low: Kw, high: Kw) -> Offer {
-  (price, reserve_price) = (needs.power.asking(fall), max(needs.reserve.asking(fall), 0.0))
+fn offer(
+  curve: Smooth,
+  max_reserve_kw: Kw,
+  needs: Needs,
+  terms: Terms,
+  low: Kw,
+  high: Kw,
+) -> Offer {
+  fall = terms.fall
+  (price, reserve_price) = (needs.power.asking(fall), needs.reserve_price(terms))
   var best = curve.response(price, fall)
 
   // Above this line, each kilowatt that it gives is one less of reserve.
@@ -145,5 +195,5 @@ fn offer(curve: Smooth, max_reserve_kw: Kw, needs: Needs, fall: F64, low: Kw, hi
   kw = F64(output_kw)
   reserve = min(F64(min(high - output_kw, max_reserve_kw)), reserve_price / fall)
   earned = kw * (price - fall * kw / 2.0) + reserve * (reserve_price - fall * reserve / 2.0)
-  Offer { low, high, output_kw, gain: earned - curve.cost_of(kw) }
+  Offer { low, high, output_kw, gain: earned + kw * needs.knock_on - curve.cost_of(kw) }
 }

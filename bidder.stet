@@ -84,6 +84,23 @@ pub fn Bidder.bid(edit self, offer: fn(Size, Kw, Kw) -> Offer) {
   if @gain_in(rota, offers) > @gain_in(@rota, @offers) { (@rota, @offers) = (rota, offers) }
 }
 
+// What a kilowatt more in each hour would gain it in later ones, by moving the ends of its ramps.
+pub fn Bidder.later_gains(self, offer: fn(Size, Kw, Kw) -> Offer) -> List<F64> {
+  var gains = List.filled(@offers.size, 0.0)
+  for hour in reverse 1..@offers.size {
+    (duty, made, previous) = (@rota.duties[hour], @offers[hour], @offers[hour - 1].output_kw)
+    if not (duty.runs and @rota.duties[hour - 1].runs) or previous == terawatt { continue }
+
+    (low, high) = duty.window(@plant, true, previous + 1)
+    if (low, high) == (made.low, made.high) { continue }
+
+    (was, moved) = (offer(hour, made.low, made.high), offer(hour, low, high))
+    gains[hour - 1] = moved.gain - was.gain + gains[hour] * F64(moved.output_kw - was.output_kw)
+  }
+
+  gains
+}
+
 // What its starts and its running hours cost.
 pub fn Bidder.charges(self) -> F64 { -@gain_in(@rota, List.filled(@offers.size, Offer {})) }
 

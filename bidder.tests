@@ -59,3 +59,19 @@ test "a bid allows for a listed hour" {
   gains = [-9, -1, -1, -1, -9, -9]
   expect bid_for(Stoppable { least_run_hours: 3 }, gains, listed_hour: 3) == ".###.."
 }
+
+test "a kilowatt more gains in each later hour that a ramp holds the plant back" {
+  plant = Generator { name: "coal", curve: [Segment.flat(100, 30)], max_kw: 100, ramp_up_kw: 30 }
+  status = Status { output_kw: 0, is_running: true, hours: 1 }
+  rota = Rota(plant, status, List<Kw>.filled(5, 100), [], [true; 5])
+  var bidder = Bidder(plant, status, rota)
+  bidder.make_offers((hour, low, high) => rising_offer(hour, low, high))
+  expect bidder.offers.map(made => made.output_kw) == [30, 60, 90, 100, 100]
+  expect bidder.later_gains((hour, low, high) => rising_offer(hour, low, high))
+    == [110.0, 100.0, 0.0, 0.0, 0.0]
+}
+
+// Each hour pays ten times as much as the last, for all that the plant can give.
+fn rising_offer(hour: Size, low: Kw, high: Kw) -> Offer {
+  Offer { low, high, output_kw: high, gain: F64(10.pow(hour) * high) }
+}
