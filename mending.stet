@@ -5,7 +5,8 @@
 import random { Rng }
 import ./bidder { Prices }
 import ./drafts { Draft }
-import ./outlook { Fines, Outlook }
+import ./outlook { Fines, KnockOn, Outlook }
+import ./participants { max_total_kw }
 import ./planner { Planner }
 import ./gauge { Gauge }
 
@@ -26,6 +27,7 @@ pub fn mend(
   edit rng: Rng,
 ) -> Int {
   var draft = copy best, turns = copy plants, shortage_weight = 4.0, surplus_weight = 2.0
+  var knock_ons = List.filled(draft.hours.size, 0.0)
   for round in 0..rounds {
     worst_kw = worst_fault_kw(draft)
     if worst_kw == 0 { return round }
@@ -41,6 +43,21 @@ pub fn mend(
       missing: fine,
       near_kw: if round < last_rounds_from { step_kw } else { 0.0 },
     })
+
+    // A narrow swing finds the plants that give way first, and a wide one looks past them. Each
+    // round's findings are averaged with the last's. They're kept in units of the fine.
+    for hour, relief in knock_ons { view.set_knock_on(hour, KnockOn { relief: relief * fine }) }
+    swing_kw = step_kw * if round % 2 == 0 { 0.5 } else { 4.0 }
+    for hour, found in find_knock_ons(edit planning, draft, view, swing_kw) {
+      knock_ons[hour] = if round == 0 {
+        found / fine
+      } else {
+        (knock_ons[hour] + found / fine) / 2.0
+      }
+
+      relief = knock_ons[hour] * fine
+      view.set_knock_on(hour, KnockOn { relief, fall: relief.abs() / (4.0 * step_kw) })
+    }
 
     rng.shuffle(edit turns)
     if not take_bids(edit view, turns) { continue }
@@ -72,6 +89,21 @@ fn fine_in(round: Int, gauge: Gauge) -> F64 {
 // that.
 fn largest_step_kw(round: Int, gauge: Gauge) -> F64 {
   0.03 * gauge.peak_kw * (0.1).pow(F64(round) / F64(rounds))
+}
+
+// What a kilowatt more in each hour takes off later fines, through the plants that give way to it.
+// Those are the ones whose outputs would move if the demand moved by `swing_kw` either way.
+fn find_knock_ons(edit planning: Planner, draft: Draft, view: Outlook, swing_kw: F64) -> List<F64> {
+  (reliefs, kw) = (view.later_reliefs(), swing_kw.to_int_clamped(1, max_total_kw))
+  var all = List.filled(draft.hours.size, 0.0)
+  for hour in 0..all.size {
+    if reliefs.all(row => row[hour] == 0.0) { continue }
+    for at, moved_kw in planning.swings(draft.rotas, draft.hours[..hour], kw) {
+      all[hour] -= reliefs[at][hour] * F64(moved_kw) / F64(2 * kw)
+    }
+  }
+
+  all
 }
 
 // Accepts each bid in turn that lessens the fines. Returns whether there was one.

@@ -47,3 +47,18 @@ test "a plant that's free to start but dear to run is called on only if the othe
   expect after_mending(plants, Forecast { demand_kw: 250 }, false, 0.0) == ["...", ".#."]
   expect after_mending(plants, Forecast { demand_kw: 350 }, false, 0.0) == [".#.", ".#."]
 }
+
+test "a plant stops ahead of a peak, so that a slow one can climb" {
+  coal = Generator { name: "coal", curve: [Segment.flat(100, 10)], max_kw: 100, ramp_up_kw: 30 }
+
+  // With all of the gas running in the first hour, coal can give only 50 in the second.
+  fleet = Fleet([coal, plant("gas", 30, 0), plant("more gas", 30, 0)], [])
+  hours = [80, 270].map(demand_kw => Forecast { demand_kw })
+  var planning = Planner(fleet, hours, none), rng = random.new(0)
+  var draft = Draft(edit planning, planning.everything())
+  expect draft.score.shortage_kw == 20
+
+  prices = hours.map(_ => Prices { power: 50.0 })
+  _ = mend(edit planning, edit draft, [1, 2], prices, Gauge(planning, [1, 2]), edit rng)
+  expect draft.score.shortage_kw == 0
+}

@@ -36,15 +36,23 @@ inline fn Fines.eased(self, fault_kw: Int) -> F64 {
   if kw < @near_kw { kw * kw / (2.0 * @near_kw) } else { kw - @near_kw / 2.0 }
 }
 
-data Stakes { margins: Margins, prices: Prices }
+// What a kilowatt more in an hour takes off the fines of later ones. That's only known for a small
+// change, so it falls with each kilowatt that the bids add, and rises with each that they remove.
+pub data KnockOn { relief: F64 = 0.0, fall: F64 = 0.0 }
+
+// `added_kw` is how much more is offered than in the draft.
+data Stakes { margins: Margins, prices: Prices, knock_on: KnockOn = KnockOn {}, added_kw: Int }
 
 inline fn Stakes.plus(self, made: Offer, max_reserve_kw: Kw, times: Int) -> Stakes {
-  Stakes { ..self, margins: @margins.plus(made, max_reserve_kw, times) }
+  margins = @margins.plus(made, max_reserve_kw, times)
+  Stakes { ..self, margins, added_kw: @added_kw + times * made.output_kw }
 }
 
-// How much an offer takes off the fines.
+// How much an offer takes off the fines, in its hour and later.
 inline fn Stakes.relief(self, fines: Fines, made: Offer, max_reserve_kw: Kw) -> F64 {
-  fines.of(@margins) - fines.of(@margins.plus(made, max_reserve_kw, 1))
+  kw = F64(made.output_kw)
+  later = kw * (@knock_on.relief - @knock_on.fall * (F64(@added_kw) + kw / 2.0))
+  fines.of(@margins) - fines.of(@margins.plus(made, max_reserve_kw, 1)) + later
 }
 
 // `aims` has the output that a plant would give in each hour, if its window allowed it.
@@ -87,7 +95,7 @@ pub fn Outlook.new(planning: Planner, draft: Draft, prices: [Prices], fines: Fin
   var hours = List.filled_by(prices.size, hour => {
     Forecast { demand_kw, reserve_kw, .. } = planning.forecasts[hour]
     margins = Margins { low: -demand_kw, high: flexible_kw - demand_kw, reserve_kw }
-    Stakes { margins, prices: prices[hour] }
+    Stakes { margins, prices: prices[hour], added_kw: -draft.hours[hour].schedule.outputs_kw.sum() }
   })
 
   seats = List.filled_by(draft.rotas.size, at => Seat(planning, draft, at))
@@ -99,6 +107,22 @@ fn add_offers(edit hours: [Stakes], bidder: Bidder, times: Int) {
   for hour, made in bidder.offers {
     hours[hour] = hours[hour].plus(made, bidder.plant.max_reserve_kw, times)
   }
+}
+
+pub fn Outlook.set_knock_on(edit self, hour: Size, knock_on: KnockOn) {
+  @hours[hour].knock_on = knock_on
+}
+
+// What each generator would take off later hours' fines, by giving a kilowatt more in each hour.
+pub fn Outlook.later_reliefs(self) -> List<List<F64>> {
+  @seats.map(seat => {
+    limit = seat.bidder.plant.max_reserve_kw
+    seat.bidder.later_gains((hour, low, high) => {
+      made = seat.offer(hour, low, high)
+      others = @hours[hour].plus(seat.bidder.offers[hour], limit, -1)
+      Offer { ..made, gain: others.relief(@fines, made, limit) }
+    })
+  })
 }
 
 // A generator with a new rota, and what it expects that to take off the fines and off the cost.

@@ -213,6 +213,21 @@ pub fn Planner.divide(edit self, rotas: [Rota], earlier: [PlannedHour]) -> Plann
   PlannedHour { schedule, running, forced, cost }
 }
 
+// How much more each generator would give in the hour after the `earlier` ones, if its demand were
+// `kw` higher, than if it were `kw` lower.
+pub fn Planner.swings(edit self, rotas: [Rota], earlier: [PlannedHour], kw: Int) -> List<Int> {
+  _ = @narrow(rotas, earlier)
+  Forecast { demand_kw, reserve_kw, .. } = @forecasts[earlier.size]
+  lower_kw = max(demand_kw - kw, @loads.sum(load => load.kw))
+  schedules = [lower_kw, demand_kw + kw].map(moved_kw => {
+    @narrowed.dispatch(Hour { demand_kw: moved_kw, reserve_kw }) catch _ {
+      panic("the demand and the reserve were checked")
+    }
+  })
+
+  List.filled_by(@generators.size, at => schedules[1].outputs_kw[at] - schedules[0].outputs_kw[at])
+}
+
 // Gives the copy of the fleet the limits of the hour after the `earlier` ones. Returns the plants
 // that its maximums force, and the cost of its starts and its running plants.
 fn Planner.narrow(edit self, rotas: [Rota], earlier: [PlannedHour]) -> (List<Text>, i128) {
