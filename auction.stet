@@ -8,10 +8,10 @@
 import random { Rng }
 import ./bidder { Bidder, Offer, Prices, Smooth }
 import ./forecasts { Status }
+import ./gauge { Gauge }
 import ./participants { Generator, Kw }
 import ./planner { Planner }
 import ./rota { Rota }
-import ./gauge { Gauge }
 
 pub const rounds = 28
 

@@ -3,11 +3,11 @@
 import random { Rng }
 import ./auction { Auction }
 import ./drafts { Draft }
+import ./gauge { Gauge }
 import ./lineup { Lineup }
 import ./mending { mend }
 import ./planner { Planner }
 import ./polish { polish }
-import ./gauge { Gauge }
 import ./trimming { trim }
 
 // Returns whether each generator should run in each hour.
@@ -15,9 +15,9 @@ pub fn wishes(planning: Planner) -> List<List<Bool>> {
   var all = List.filled(planning.generators.size, List.filled(planning.forecasts.size, true))
   if planning.generators.all(plant => plant.stoppable is none) { return all }
 
-  able = Lineup(planning)
-  var choosing = able.planner()
-  for place, rota in best_draft(edit choosing).rotas { all[able.positions[place]] = rota.runs() }
+  lineup = Lineup(planning)
+  var trial = lineup.planner()
+  for place, rota in best_draft(edit trial).rotas { all[lineup.positions[place]] = rota.runs() }
   all
 }
 
@@ -43,6 +43,7 @@ fn best_draft(edit planning: Planner) -> Draft {
     if hours_left < budget / 4 { break }
   }
 
+  // Running everything can have the fewest faults, but it's never been trimmed.
   if not is_beaten {
     _ = trim(edit planning, edit best, plants, gauge, budget / 4)
   }

@@ -5,15 +5,14 @@
 import random { Rng }
 import ./bidder { Prices }
 import ./drafts { Draft }
+import ./gauge { Gauge }
 import ./outlook { Fines, KnockOn, Outlook }
 import ./participants { max_total_kw }
 import ./planner { Planner }
-import ./gauge { Gauge }
 
 const rounds = 20
 
-// The fines are at their highest from this round on, and are only for faults, not for being near
-// one.
+// From this round on, the fines are at their highest, and being near a fault is no longer fined.
 const last_rounds_from = 16
 
 // Mending one hour can upset the next, so each round goes on from the last, and `best` keeps the
@@ -49,12 +48,8 @@ pub fn mend(
     for hour, relief in knock_ons { view.set_knock_on(hour, KnockOn { relief: relief * fine }) }
     swing_kw = step_kw * if round % 2 == 0 { 0.5 } else { 4.0 }
     for hour, found in find_knock_ons(edit planning, draft, view, swing_kw) {
-      knock_ons[hour] = if round == 0 {
-        found / fine
-      } else {
-        (knock_ons[hour] + found / fine) / 2.0
-      }
-
+      share = found / fine
+      knock_ons[hour] = if round == 0 { share } else { (knock_ons[hour] + share) / 2.0 }
       relief = knock_ons[hour] * fine
       view.set_knock_on(hour, KnockOn { relief, fall: relief.abs() / (4.0 * step_kw) })
     }
@@ -85,8 +80,7 @@ fn fine_in(round: Int, gauge: Gauge) -> F64 {
     * max(4.0 * gauge.dearest_price / ordinary, 1.0).pow(progress)
 }
 
-// About how much a round should change an hour by. It shrinks from 3% of the peak to a tenth of
-// that.
+// About how much a round should change an hour by. It shrinks from 3% of the peak to 0.3%.
 fn largest_step_kw(round: Int, gauge: Gauge) -> F64 {
   0.03 * gauge.peak_kw * (0.1).pow(F64(round) / F64(rounds))
 }

@@ -4,9 +4,9 @@
 
 import ./bidder { Prices }
 import ./drafts { Change, Draft }
+import ./gauge { Gauge }
 import ./outlook { Fines, Outlook }
 import ./planner { Planner }
-import ./gauge { Gauge }
 
 const rounds = 4
 
