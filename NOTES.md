@@ -1,10 +1,7 @@
 # Notes
 
 ## Open questions
-These are about the plants that an hour lists to run. Each has the answer that the package gives today.
-
-1. **What if a listed plant can't run?** The plan is refused, naming the hour and the plant. That's when the hour's maximum is below the plant's minimum, or no choice of starts and stops lets it finish its least rest in time. Running it would break rule 8, and leaving it stopped would break rule 11. The alternative is to let a list cut a rest short.
-2. **May a list stop a plant ahead of an outage?** Yes, if that's the only way to have it rested by the listed hour. With a least rest of 3, an outage in hour 3 and a listing in hour 4, it stops by hour 1, even if that causes a shortage. Running it until the outage would miss the list, so rule 9 doesn't compare with that plan. The alternative is to refuse such a list.
+1. **Should a plan that still has a shortage take longer to look for a way out?** Today it doesn't, since plans should take about as long as before. With very slow ramps, a few in a hundred of the fleets that can only just avoid a shortage still get one, and nothing tells it from a real one. Mending such a plan twice removed about a quarter of those, but would make the nation's day take several seconds longer.
 
 ## Rules that must always hold
 Of a single hour:
@@ -45,15 +42,22 @@ The owner has settled these nine for `dispatch`, which treats a stoppable plant 
 - `set_max_kw` isn't a ramp. If the next hour's previous output is more than a ramp above the new maximum, that hour is refused.
 
 ### Settled for plans
-The owner has settled these two.
+The owner has settled these eight.
 
 1. An outage doesn't shorten the way down to a chosen stop. Every earlier hour of the run, even the history's, allows just one ramp down more than the next. So a plant at 100 kW with a ramp of 10 and a minimum of 40 runs 6 more hours before it may choose to stop, even if an outage drops it to 40 in the first.
 2. If a plan had no history and never stopped a plant, the returned history says that it has run for the plan's hours plus its least run, or plus 1 if it isn't stoppable. So it may still stop at once in the next plan.
+3. A plan is refused if a listed plant can't run, naming the hour and the plant. That's when the hour's maximum is below the plant's minimum, or no choice of starts and stops lets it finish its least rest in time.
+4. A list may stop a plant ahead of an outage, even into a shortage, if that's the only way to have it rested by the listed hour. Rule 9 doesn't compare with running it until the outage.
+5. A listed plant whose minimum is 0 runs through a maximum of 0.
+6. Each hour is divided in turn, so a running plant isn't raised ahead of a peak.
+7. A plan can't see the next plan's lists, so it may begin a rest that gets the next one refused.
+8. A year for the whole nation needn't fit in one plan.
 
 ### Also of plans
 - An hour's maximum may be above the generator's own `max_kw`, as far as its curve goes.
 - In an hour that gives it no other, a generator's own `max_kw` outranks its ramp down too, and the hour names it.
 - A maximum below the minimum names a plant only in the hour that it stops it, and does so even if the plant was free to stop.
+- Rule 12 also holds of a plant that can't run in any hour because it's resting, whether from the history or after an outage.
 - A plant with a minimum of 0 isn't stopped by a maximum of 0. It runs at 0 kW, and pays for the hour.
 - Without a history, the first hour is still limited by a chosen stop that follows it.
 - A history is checked even if there are no hours, or the plant has an outage in the first.
