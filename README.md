@@ -92,6 +92,10 @@ Each hour in turn is divided as above, within these limits, which also bound eac
 - **Least hours** count the history, and may be unfinished when the plan ends.
 - **Outages.** An hour's maximum outranks a ramp down, so the plant drops to it. A maximum below the minimum stops any plant at once, even in its least run, and counts as a stop for resting and restarting.
 
+Two things are beyond a plan.
+- **A running plant isn't raised ahead of a peak,** since each hour is divided in turn, at its own least cost. So a slow plant may be too low for the peak, and cause a shortage that dearer hours before it would have avoided. A plan can only help by which plants it runs.
+- **It can't see the next plan's lists.** So it may begin a rest that covers an hour which the next plan lists, and that plan is then refused. Planning those hours together avoids it.
+
 ### Plants that must run
 To have a plant run in an hour whatever it costs, put its position in that hour's `must_run`. With the fleet above:
 
@@ -110,28 +114,52 @@ Console.print("{plan.cost} {plan.hours.map(hour => hour.schedule.outputs_kw)}")
 
 ### How the plants are chosen
 Only plans that run the listed plants are considered, in every step below. The better plan has less total shortage, then less surplus, then less missing reserve, then lower cost. This rule looks for it, and always gives the same input the same plan.
-1. **Hold an auction** of 32 rounds, with a price for power and one for reserve in each hour. In a round, each participant in turn picks its outputs, and its starts and stops over all the hours, for the most that it expects to gain. Every kilowatt that's offered lowers its price for the next, a fifth more steeply in each round, and a round starts from the prices that the last one ended with. The turns are a fixed shuffle of the names.
-2. **Mend its plan,** if that has a shortage, a surplus or missing reserve. Each stoppable plant in turn changes its hours if that seems to lessen them. This is done up to 8 times, and the best plan is kept.
-3. **Run every plant whenever it can** instead, unless the mended plan is better. A plant can't run in an hour if that would make it miss a listed one.
-4. **Try changes,** and keep each that makes the plan better. A change turns a whole run or rest of one plant into its opposite, or up to 24 hours of one. When none helps, each is tried with a second plant doing the reverse in those hours.
-5. **Upset each plant once** by resting it all that it can, and once by running it all that it can. Repeat step 4 for the others and then for all, and keep the result if it's better.
+1. **Leave out the plants that can't run in any hour,** so that they change nothing for the others, and put the rest in order of name. Find the *usual price*: fill every hour from the cheapest plants, and take the price at which a quarter of the money is spent.
+2. **Hold an auction** of 28 rounds, with a price for power and one for reserve in each hour. In a round, each participant in turn picks its outputs, and its starts and stops over all the hours, for the most that it expects to gain. The turns are a fixed shuffle.
+   - Every kilowatt that's offered lowers its price for the next, more steeply in each round, in proportion to the usual price. A round starts from the prices that the last one ended with.
+   - A surplus is fined, six times as much for each round that it lasts.
+   - Power is charged for what it costs later hours, by pushing down slow plants that then have further to ramp.
+3. **Mend its plan,** if that has a shortage, a surplus or missing reserve, in up to 20 rounds. Those faults are fined, along with what a change does to later hours' faults, and each stoppable plant in turn changes its hours if it gains by lessening the fines. The fines rise from the usual price to past the dearest plant's, so cheap plants mend first. The best plan is kept.
+4. **Trim it,** up to 4 times. Each plant says when it would rather run at the plan's own prices, without adding a fault. Each of those changes is kept if it makes the plan better. The ones that mend a fault are tried first, from the cheapest, and then the greatest savings.
+5. **Repeat steps 2 to 4** with other shuffles, and keep the best plan. If that's no better than **running every plant whenever it can,** do that instead, and trim it. A plant can't run in an hour if that would make it miss a listed one.
+6. **Try changes,** and keep each that makes the plan better. A change turns a whole run or rest of one plant into its opposite, or up to 24 hours of one. When none helps, each is tried with a second plant doing the reverse in those hours.
+7. **Upset each plant once** by resting it all that it can, and once by running it all that it can. Repeat step 6 for the others and then for all, and keep the result if it's better.
+8. **If a shortage is left,** start again from running every plant. Repeat step 6 with only the changes that lessen the shortage and then with all, and keep the result if it's better.
 
-Steps 2, 4 and 5 take the plants from the cheapest start for their size, and then by name. Steps 4 and 5 end after a fixed amount of work, which is set in choosing.stet. For a day that's about 500,000 divided hours with a few plants, and 1,500 with 10,000, so a large fleet's plan comes almost wholly from the auction.
+Steps 6 to 8 take the plants from the cheapest start for their size, and then by name. They leave out the plants that cost under a tenth of the usual price, and are then done again with those. Steps 4 to 8 end after a fixed amount of work, which is set in choosing.stet. For a day that's about 500,000 divided hours with a few plants, and 1,500 with 10,000. Step 5 ends once three quarters of that is used, or after (n / 2)² tries for n plants. So the nation's plan comes from one pass through steps 2 to 4.
 
+### How far a plan is from the best
 **It isn't always the best.** bench/best.stet tries every plan for 500 drawn days of each kind below. The lifelike ones also have a wind farm and a flexible load, and the odd ones have negative prices, ramps of 0 and the like. With lists, each plant is listed in about a third of the hours of a random way to run it.
 
 | Stoppable plants | Hours | Got the best | Cost more | By at most | Had more shortage, surplus or missing reserve |
 |-|-|-:|-:|-:|-:|
-| 2 lifelike | 8 | 493 | 6 | 1.5% | 1 |
-| 3 lifelike | 5 | 496 | 3 | 2.4% | 1 |
+| 2 lifelike | 8 | 493 | 6 | 2.2% | 1 |
+| 3 lifelike | 5 | 499 | 1 | 2.4% | 0 |
 | 4 lifelike | 4 | 498 | 2 | 15.3% | 0 |
 | Up to 4 odd | Up to 4 | 499 | 0 | | 1 |
-| 2 lifelike, with lists | 8 | 493 | 6 | 3.8% | 1 |
-| 3 lifelike, with lists | 5 | 499 | 1 | 9.3% | 0 |
-| 4 lifelike, with lists | 4 | 498 | 2 | 2.3% | 0 |
+| 2 lifelike, with lists | 8 | 495 | 4 | 1.7% | 1 |
+| 3 lifelike, with lists | 5 | 500 | 0 | | 0 |
+| 4 lifelike, with lists | 4 | 497 | 3 | 2.3% | 0 |
 | Up to 4 odd, with lists | Up to 4 | 500 | 0 | | 0 |
 
-So a plan can report a shortage that another choice of plants would have avoided, though never more in total than step 3's plan would.
+For larger fleets the best isn't known. bench/fleets.stet plans a day for 40 drawn fleets of each kind below, ten each of 15, 50, 200 and 1,000 stoppable plants, from nuclear to oil. The best known is the best of that plan, five more for the same fleet under other names, and the one in the second column. All come from this package, so the very best may be further off.
+
+| Fleets | Also compared with | Within 1% | Cost more | Dearest by | More surplus or missing reserve | More shortage |
+|-|-|-:|-:|-:|-:|-:|
+| As drawn | | 39 | 1 | 1.6% | 0 | 0 |
+| With an emergency plant | Leaving it stopped | 40 | 0 | 0.5% | 0 | 0 |
+| With two turbines for each plant | Running them all | 40 | 0 | 0.7% | 0 | 0 |
+| With plants too big for the night | Leaving them stopped | 39 | 1 | 1.2% | 0 | 0 |
+| With half their ramps | | 37 | 1 | 1.2% | 2 | 0 |
+| With a quarter of their ramps | | 12 | 0 | 0.2% | 18 | 10 |
+| Copies of an island with slow ramps | Each running one island's hours | 33 | 0 | 0.6% | 6 | 1 |
+
+The costs are of the plans with the same shortage, surplus and missing reserve as the best known. Of the 11 with more shortage, one was 555 kWh short where the best known has none. In the other ten the best known is short too, by 2 to 220 MWh less.
+
+So a plan can still report a shortage that another choice of plants would have avoided, though never more in total than running every plant would. Other trials found these weak spots.
+- **Ramps so slow that a shortage can only just be avoided.** A few in a hundred such fleets still get one. For 120 islands, one was 2,640 MWh.
+- **A real emergency.** A plan may call on one more emergency plant than the best known does, which has cost up to 31% more.
+- **A dozen or two plants beside wind that meets most of the demand.** Such a day has cost up to 13% more than the best known.
 
 ## Speed
 Participants of like shape and price share blocks of 16. The search tries each price on a whole block at a time, counts a block that's wholly cheaper by its total, and aims each trial at the gap that's left. An hour takes about five trials, or nine when the wind is low.
@@ -152,9 +180,11 @@ These times are from one core of a shared Intel Xeon with AVX-512, where they va
 
 | A plan for copies of tests/island.stet | A day | A week | A year |
 |-|-:|-:|-:|
-| 6 generators and loads | 0.6 s | 0.6 s | 17 s |
-| 12,000 | 3 s, 50 MB | 14 s, 250 MB | |
-| 120,000 | 27 s, 520 MB | | |
+| 6 generators and loads | 0.6 s | 0.7 s | 12 s |
+| 12,000 | 2.5 s, 75 MB | 11 s, 380 MB | |
+| 120,000 | 24 s, 790 MB | | |
+
+A day with a fault that's hard to mend takes up to twice as long: for 12,000 with half their ramps and no mills, it's 4.5 s. Plan a large fleet's year in parts, each from the last one's history.
 
 test/nation.sh times the day for 12,000, which takes about as long with its 2,000 oil plants listed for three hours. To repeat the first two tables, run `stet build bench/main.stet -o tmp/bench && tmp/bench`, and `stet build bench/year.stet -o tmp/year && time tmp/year weather 1`. bench/unusual.stet times tiny fleets, huge ties and very long curves.
 
@@ -189,7 +219,7 @@ Tiny grids are also judged against every possible schedule, by tests that share 
 **To change the code,** start from `Bids.are_cleared` in proofs/clearing.stet. The market is proved to meet it, and proofs/dispatch.stet gets the rules from it.
 
 ## What's proved of a plan, and what isn't
-The claims are at the top of `Fleet.plan`, and their terms are in plan_rules.stet. They say that a plan keeps the rules, and not that it's a good one. Nothing is proved about which plants are chosen, so a plan may cost far more than it has to, or report a shortage that other plants would have avoided. REVIEWS.md has examples.
+The claims are at the top of `Fleet.plan`, and their terms are in plan_rules.stet. They say that a plan keeps the rules, and not that it's a good one. Nothing is proved about which plants are chosen, so a plan may cost far more than it has to, or report a shortage that other plants would have avoided. That's [only measured](#how-far-a-plan-is-from-the-best).
 
 **Proved of every plan that's returned**
 - It has one hour for each forecast. In each, supply plus shortage, less surplus, is exactly the demand, and no load switches off more than it draws.
@@ -208,6 +238,8 @@ The claims are at the top of `Fleet.plan`, and their terms are in plan_rules.ste
 **Only tested**
 - A plan is never worse than running every plant whenever it can without missing a listed hour.
 - The order of your lists changes nothing, and that includes each `must_run`.
+- A plant that an outage keeps stopped in every hour changes nothing for the others.
+- On some drawn fleets, adding emergency plants or very big ones, or letting turbines stop, makes the plan at most 1% dearer and adds no fault. Many slow islands have no shortage if one island's hours give them none.
 - The returned history is right. Ramps and least hours from one plan to the next depend on that.
 - A plant keeps the limits of the earlier hours before a stop, and an hour names nobody who wasn't forced.
 - Good input gets a plan, faulty hours are refused, and a refusal names what's at fault.
