@@ -4,12 +4,12 @@ import dispatch { Plan }
 import ../tests/plain_plan { Day, badness }
 
 // Plans the day in time, and checks the plan against the plain version.
-pub fn checked(day: Day, label: Str) -> Plan {
+pub fn checked(day: Day, label: Str, limit: Duration = 10s) -> Plan {
   start = Clock.monotonic()
   plan = day.planned()
   time = Clock.monotonic() - start
   Console.print("{label}: {badness(plan)} in {time}")
-  if time >= 10s { panic("{label} is too slow") }
+  if time >= limit { panic("{label} is too slow") }
   if day.follow(plan.hours.map(hour => hour.running)) != some(plan) {
     panic("{label} breaks a rule, or isn't the plain version's plan")
   }

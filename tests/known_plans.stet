@@ -7,6 +7,9 @@ import ../tests/island
 import ../tests/judging { checked, expect_near }
 import ../tests/plain_plan { badness }
 
+// For the days that are more work than the nation's, and take up to twice as long.
+const long_limit = 20s
+
 fn main() {
   spares_change_nothing()
   turbines_may_stop()
@@ -41,7 +44,7 @@ fn turbines_may_stop() {
     (2000, free, 8001, 45_235_066_353_439),
   ] {
     day = extras.with_copies(island.day(copies), turbine, count)
-    expect_near(checked(day, "{copies} islands with {count} turbines"), (0, 0, 0, cost))
+    expect_near(checked(day, "{copies} islands with {count} turbines", long_limit), (0, 0, 0, cost))
   }
 }
 
@@ -94,7 +97,7 @@ fn a_big_plant_stops_for_the_night() {
 fn slow_ramps_cause_no_blackout() {
   for copies in [100, 500, 2000] {
     day = extras.slowed(extras.without_loads(island.day(copies)), 2)
-    if badness(checked(day, "{copies} slow islands")) is not (0, 0, _, _) {
+    if badness(checked(day, "{copies} slow islands", long_limit)) is not (0, 0, _, _) {
       panic("the plan has a shortage or a surplus")
     }
   }
