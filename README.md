@@ -44,11 +44,11 @@ demo/main.stet divides each hour of a day: `stet build demo/main.stet -o tmp/dem
 One participant's `Kw` go up to a billion, and a `Price` is a whole number within a billion of zero, in any unit. Convert outside numbers with `Kw.of(n)` and `Price.of(n)`, which return none if they're out of range. Demand and reserve have no such limit. A fleet may have up to 2^32 participants, so that its totals fit in an Int.
 
 ## How an hour is divided
-- **Cheapest first.** Everyone starts at the lowest output that their limits and ramp allow, and the cheapest kilowatts above that fill the demand. A load that switches off counts as supply.
+- **Cheapest first.** Everyone starts at the lowest output that their limits and ramp allow, and the cheapest kilowatts above that fill the demand. A load that switches off counts as supply, and it switches off in part only when the price is exactly its own.
 - **The price** is that of the dearest of those kilowatts, even in a shortage. It's `none` if none was needed.
 - **Ties.** Generators and loads share what's needed at that price in proportion to what each offers at exactly that price, within this hour's limits, rounded down. The kilowatts left over go one each to the largest lost fractions, and among equal fractions to the first names in byte order.
-- **Reserve.** A generator's reserve is its unused room below this hour's highest allowed output, up to its `max_reserve_kw`. A schedule has to keep the reserve that you ask for, or else the most that any schedule with the same supply could. So the reserve is given up before any demand is.
-- **Rationing.** If the cheapest schedule, with its ties shared as above, keeps less than it has to, the kilowatts that would use up reserve are rationed. The ration is all the reserve that doesn't have to be kept. The ration and the rest of the demand are then each filled cheapest first, with ties shared as above. So a plant may be held back though it's cheaper than the price, and a tied plant may get well under its proportion.
+- **Reserve.** A generator's reserve is its unused room below this hour's highest allowed output, up to its `max_reserve_kw`. A schedule has to keep the reserve that you ask for, or else the most that any schedule with the same supply could. So dearer plants run and loads switch off to keep the reserve, but it's given up before any demand is.
+- **Rationing.** If the cheapest schedule, with its ties shared as above, keeps less than it has to, the kilowatts that would use up reserve are rationed. The ration is all the reserve that doesn't have to be kept. The ration and the rest of the demand are then each filled cheapest first, with ties shared as above. So a plant may be held back though it's cheaper than the price, and a tied plant may get well under its proportion. Two tied plants of 100 kW, of which only the first keeps a reserve, of 50 kW, meet a demand of 120 with 60 and 60 if the reserve is 40, but with 46 and 74 if it's 41.
 
 ## Planning many hours
 ```stet
@@ -156,7 +156,7 @@ For larger fleets the best isn't known. bench/fleets.stet plans a day for 40 dra
 
 The costs are of the plans with the same shortage, surplus and missing reserve as the best known. Of the 11 with more shortage, one was 555 kWh short where the best known has none. In the other ten the best known is short too, by 2 to 220 MWh less.
 
-So a plan can still report a shortage that another choice of plants would have avoided, though never more in total than running every plant would. Other trials found these weak spots.
+So a plan can still report a shortage that another choice of plants would have avoided, though never more in total than running every plant would. A plan that still has a shortage doesn't search for longer. Other trials found these weak spots.
 - **Ramps so slow that a shortage can only just be avoided.** A few in a hundred such fleets still get one. For 120 islands, one was 2,640 MWh.
 - **A real emergency.** A plan may call on one more emergency plant than the best known does, which has cost up to 31% more.
 - **A dozen or two plants beside wind that meets most of the demand.** Such a day has cost up to 13% more than the best known.
