@@ -278,3 +278,82 @@ test "a plant stops ahead of an outage to be rested for a listed hour, even into
   hours[1].must_run = [0]
   expect fleet.plan(hours) fails :cannot_run(4, "steam")
 }
+
+test "an hour's maximum outranks one that was set on the fleet, and leaves it set" {
+  var fleet = Fleet([wind(), gas()], []), hours = demands([80, 80, 80])
+  fleet.set_max_kw(0, 50)
+  hours[1].maximums = [Maximum { at: 0, max_kw: 70 }]
+  plan = fleet.plan(hours)
+  expect outputs(plan) == [[50, 30], [70, 10], [50, 30]] and plan.cost == 6300
+  expect forced(plan) == [[], [], []] and fleet.generators[0].max_kw == 50
+}
+
+test "a fleet with only a load can be planned" {
+  fleet = Fleet([], [Load { name: "mill", kw: 10, price: 70 }])
+  plan = fleet.plan([Forecast { demand_kw: 10 }, Forecast { demand_kw: 25, reserve_kw: 5 }])
+  expect plan.hours.map(hour => hour.schedule.switched_off_kw) == [[10], [10]]
+  expect plan.hours.map(hour => hour.schedule.price) == [some(70), some(70)]
+  expect plan.hours.map(hour => hour.schedule.shortage_kw) == [0, 15]
+  expect plan.hours.map(hour => hour.schedule.missing_reserve_kw) == [0, 5]
+  expect plan.cost == 1400 and plan.history == some([])
+}
+
+test "the only stoppable plant may be out all day" {
+  var hours = demands([50, 120, 50])
+  for edit hour in hours { hour.maximums = [Maximum { at: 0, max_kw: 0 }] }
+  plan = Fleet([steam(), gas()], []).plan(hours, [running(60, 2), running(0, 5)])
+  expect outputs(plan) == [[0, 50], [0, 100], [0, 50]] and plan.cost == 18_000
+  expect plan.hours.map(hour => hour.schedule.shortage_kw) == [0, 20, 0]
+  expect forced(plan) == [["steam"], [], []]
+  expect plan.history == some([stopped(3), running(50, 8)])
+}
+
+test "a plan may cost less than nothing" {
+  waste = Generator {
+    name: "waste",
+    curve: [Segment.rising(3, -10, 0)],
+    min_kw: 2,
+    max_kw: 3,
+    stoppable: Stoppable { hourly_cost: 4 },
+  }
+
+  plan = Fleet([wind(), waste], []).plan(demands([1, 2, 50]))
+  expect outputs(plan) == [[1, 0], [0, 2], [48, 2]]
+  expect plan.hours.map(hour => hour.schedule.price) == [some(0), none, some(0)]
+  expect plan.hours.map(hour => hour.cost) == [0, -5, -5] and plan.cost == -10
+}
+
+test "an hour that asks for far too much doesn't upset the others" {
+  huge = 1_000_000_000_000_000_000
+  var hours = demands([60, huge, 60])
+  hours[1].reserve_kw = huge
+  plan = Fleet([steam(), wind()], []).plan(hours)
+  expect outputs(plan) == [[0, 60], [100, 100], [0, 60]] and plan.cost == 3600
+  expect plan.hours.map(hour => hour.running[0]) == [false, true, false]
+  expect plan.hours.map(hour => hour.schedule.shortage_kw) == [0, huge - 200, 0]
+  expect plan.hours.map(hour => hour.schedule.missing_reserve_kw) == [0, huge, 0]
+}
+
+test "a history's fault is named before an hour's, and that before a plant that can't run" {
+  fleet = Fleet([steam(Stoppable { ..usual, least_rest_hours: 3 }), gas()], [])
+  var hours = listing([50, 50, 50], 0, [0])
+  expect fleet.plan(hours, [stopped(1), running(0, 5)]) fails :cannot_run(0, "steam")
+
+  hours[2].reserve_kw = -1
+  expect fleet.plan(hours, [stopped(1), running(0, 5)]) fails :negative_reserve(2)
+  expect fleet.plan(hours, [stopped(1), running(0, 0)]) fails :hours_below_one("gas")
+}
+
+test "a planned hour rations a tie as a single hour does" {
+  a = Generator { ..flat("a", 5), max_reserve_kw: 50 }
+  b = Generator { ..flat("b", 5), max_reserve_kw: 0, stoppable: Stoppable { hourly_cost: 1 } }
+  hours = [(120, 40), (120, 41), (50, 41)].map(((demand_kw, reserve_kw)) => Forecast {
+    demand_kw,
+    reserve_kw,
+  })
+
+  plan = Fleet([a, b], []).plan(hours)
+  expect outputs(plan) == [[60, 60], [46, 74], [50, 0]] and plan.cost == 1452
+  expect plan.hours.map(hour => hour.running[1]) == [true, true, false]
+  expect plan.hours.map(hour => hour.schedule.reserve_kw) == [40, 50, 50]
+}
