@@ -189,7 +189,7 @@ A day with a fault that's hard to mend takes up to twice as long: for 12,000 wit
 test/nation.sh times the day for 12,000, which takes about as long with its 2,000 oil plants listed for three hours. To repeat the first two tables, run `stet build bench/main.stet -o tmp/bench && tmp/bench`, and `stet build bench/year.stet -o tmp/year && time tmp/year weather 1`. bench/unusual.stet times tiny fleets, huge ties and very long curves.
 
 ## What's proved of a single hour, and what isn't
-The claims are at the top of `Fleet.new`, `set_max_kw` and `dispatch` in dispatch.stet. Their terms are in rules.stet, participants.stet and costs.stet, and read only your own records. They're proved of the fast code itself, vector loops included, and none rests on a check at run time.
+The claims are at the top of `Fleet.new`, `set_max_kw` and `dispatch` in dispatch.stet. Their terms are in hour/rules.stet, participants.stet and costs.stet, and read only your own records. They're proved of the fast code itself, vector loops included, and none rests on a check at run time.
 
 **Proved of every schedule,** after any number of calls of `set_max_kw`. Each rule is about one hour, given the previous outputs. None says that a whole day is as cheap as it could be, or that an earlier hour couldn't have avoided a shortage.
 - Supply plus shortage, less surplus, is exactly the demand. There's never both a shortage and a surplus.
@@ -216,7 +216,7 @@ The claims are at the top of `Fleet.new`, `set_max_kw` and `dispatch` in dispatc
 
 Tiny grids are also judged against every possible schedule, by tests that share nothing with the claims' terms.
 
-**To change the code,** start from `Bids.are_cleared` in proofs/clearing.stet. The market is proved to meet it, and proofs/dispatch.stet gets the rules from it.
+**To change the code,** start from `Bids.are_cleared` in hour/proofs/clearing.stet. The market is proved to meet it, and hour/proofs/dispatch.stet gets the rules from it.
 
 ## What's proved of a plan, and what isn't
 The claims are at the top of `Fleet.plan`, and their terms are in plan_rules.stet. They say that a plan keeps the rules, and not that it's a good one. Nothing is proved about which plants are chosen, so a plan may cost far more than it has to, or report a shortage that other plants would have avoided. That's [only measured](#how-far-a-plan-is-from-the-best).

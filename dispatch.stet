@@ -5,20 +5,20 @@
 
 pub module
 
-part rules, proofs/dispatch
+part hour/rules, hour/proofs/dispatch
 
 import cpu/simd512
-import ./proofs/bids as model { Bids, level_at, listed_bids, span_of }
 import ./choosing
 import ./costs
 import ./forecasts
-import ./market { Market, Names }
+import ./hour/market { Market, Names }
+import ./hour/proofs/bids as model { Bids, level_at, listed_bids, span_of }
+import ./hour/proofs/sums
+import ./hour/roster { Prices }
+import ./hour/windows { Windows }
 import ./participants
 import ./plan_rules { Brief }
 import ./planner { Planner }
-import ./roster { Prices }
-import ./proofs/sums
-import ./windows { Windows }
 
 pub type Kw = participants.Kw
 pub type Price = participants.Price

@@ -1,4 +1,4 @@
-// Why a schedule that clears the market's bids keeps the rules in rules.stet.
+// Why a schedule that clears the market's bids keeps the rules in hour/rules.stet.
 
 part of dispatch
 

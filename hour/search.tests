@@ -1,4 +1,4 @@
-import ./participants { Segment }
+import ../participants { Segment }
 import ./windows { Limits }
 
 // Gives each segment a lane, and returns the price for `target` and the number of trials it took.

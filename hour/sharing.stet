@@ -3,9 +3,9 @@
 part proofs/sharing
 
 import masks
+import ../participants { max_total_kw, terawatt }
 import ./curves { Row, lanes, max_blocks }
 import ./losses as ranking { Loss }
-import ./participants { max_total_kw, terawatt }
 import ./windows { Level, Levels, Sum, kw_in }
 
 // How far the share at `place` is above its exact proportion, times the total of the offers.

@@ -1,4 +1,4 @@
-import ./participants { Segment }
+import ../participants { Segment }
 
 // Balances curves that may each give from `low` to `high`, and returns their levels and the price.
 fn balanced(offered: [List<Segment>], low: Int, high: Int, target: Int) -> (List<Int>, Price?) {

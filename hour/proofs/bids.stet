@@ -3,13 +3,13 @@
 
 part clearing
 
-import ../costs { lies_between, reach_of, response }
-import ../curves { Curves, cheapest_of, dearest_of, lanes, max_blocks }
-import ../participants {
+import ../../costs { lies_between, reach_of, response }
+import ../../participants {
   Generator, Kw, Load, Segment, max_participants, max_price, max_total_kw, previous_of, terawatt,
 }
-import ./sums
+import ../curves { Curves, cheapest_of, dearest_of, lanes, max_blocks }
 import ../windows { Band, Span, Supply, Windows, span_between }
+import ./sums
 
 // A curve, and the part of it that may be used this hour.
 pub spec data Bid { curve: List<Segment> = [], span: Span = Span {} }

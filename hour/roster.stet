@@ -3,8 +3,8 @@
 // Most participants are in a block that's wholly above or below an hour's price. One pass over a
 // roster writes their outputs, which is much faster than fetching each from its lane.
 
+import ../participants { Kw, max_price }
 import ./curves { Curves, Mark, dearest_of, lanes }
-import ./participants { Kw, max_price }
 import ./windows { Levels, Limits, Span }
 
 // The outputs of 16 participants with nothing above their lows, with all that they have free, and

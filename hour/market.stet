@@ -3,19 +3,19 @@
 part balance, proofs/balance, proofs/market
 
 import sorted/numbers
+import ../costs { reach_of }
+import ../participants {
+  Flaw, Generator, Kw, Load, Price, Segment, max_participants, max_price, previous_of, terawatt,
+}
+import ./curves { Curves, dearest_of, key_bits, lanes, packing_key }
+import ./estimate { Trial }
 import ./proofs/bids as model {
   Bids, are_matched, bids_of, level_at, listed_bids, settled, span_of, spanning, spans,
 }
-import ./costs { reach_of }
-import ./curves { Curves, dearest_of, key_bits, lanes, packing_key }
-import ./estimate { Trial }
-import ./participants {
-  Flaw, Generator, Kw, Load, Price, Segment, max_participants, max_price, previous_of, terawatt,
-}
+import ./proofs/sums { is_order, position_in }
 import ./roster { Prices, Roster, entry_for }
 import ./search { Search, free_part, is_true }
 import ./sharing
-import ./proofs/sums { is_order, position_in }
 import ./windows {
   Band, Level, Levels, Limits, Ramp, Span, Sum, Window, Windows, kw_in, span_between,
 }

@@ -7,8 +7,8 @@
 
 part proofs/curves
 
-import ./costs { bought, bought_of, lies_between, reach_of, response }
-import ./participants { Kw, Price, Segment, length_of, max_price, never_falls, terawatt }
+import ../costs { bought, bought_of, lies_between, reach_of, response }
+import ../participants { Kw, Price, Segment, length_of, max_price, never_falls, terawatt }
 
 pub const lanes = 16
 pub const max_blocks = participants.max_participants / lanes

@@ -1,7 +1,7 @@
 // Chooses each trial price of a search. A poor choice costs time, but never changes an answer.
 
+import ../participants { Price, max_price, max_total_kw }
 import ./curves { Curves }
-import ./participants { Price, max_price, max_total_kw }
 import ./windows { Band, Supply, Windows }
 
 // The supply that costs less than a price, and the supply that costs no more than it. `offers`

@@ -3,10 +3,10 @@
 part proofs/search
 
 import masks
-import ./proofs/bids as model { Bids, are_matched, bids_of, settled, spanning, spans }
+import ../participants { Price, max_price, max_total_kw, terawatt }
 import ./curves { Curves, Ranges, dearest_of, lanes }
 import ./estimate { Estimator, Trial }
-import ./participants { Price, max_price, max_total_kw, terawatt }
+import ./proofs/bids as model { Bids, are_matched, bids_of, settled, spanning, spans }
 import ./proofs/sums
 import ./windows { Band, BlockKw, Levels, Sum, Supply, Window, Windows }
 

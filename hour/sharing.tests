@@ -1,4 +1,4 @@
-import ./participants { Kw }
+import ../participants { Kw }
 
 data Offer { kw: Kw, rank: Int }
 

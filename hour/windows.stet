@@ -3,8 +3,8 @@
 part proofs/windows
 
 import cpu/simd
+import ../participants { Kw, max_participants, max_total_kw, terawatt }
 import ./curves { lanes, max_blocks }
-import ./participants { Kw, max_participants, max_total_kw, terawatt }
 import ./proofs/sums
 
 // A Kw that fits in a lane.
