@@ -219,7 +219,7 @@ Tiny grids are also judged against every possible schedule, by tests that share 
 **To change the code,** start from `Bids.are_cleared` in hour/proofs/clearing.stet. The market is proved to meet it, and hour/proofs/dispatch.stet gets the rules from it.
 
 ## What's proved of a plan, and what isn't
-The claims are at the top of `Fleet.plan`, and their terms are in plan_rules.stet. They say that a plan keeps the rules, and not that it's a good one. Nothing is proved about which plants are chosen, so a plan may cost far more than it has to, or report a shortage that other plants would have avoided. That's [only measured](#how-far-a-plan-is-from-the-best).
+The claims are at the top of `Fleet.plan`, and their terms are in plan/rules.stet. They say that a plan keeps the rules, and not that it's a good one. Nothing is proved about which plants are chosen, so a plan may cost far more than it has to, or report a shortage that other plants would have avoided. That's [only measured](#how-far-a-plan-is-from-the-best).
 
 **Proved of every plan that's returned**
 - It has one hour for each forecast. In each, supply plus shortage, less surplus, is exactly the demand, and no load switches off more than it draws.

@@ -7,11 +7,11 @@
 
 import random { Rng }
 import ./bidder { Bidder, Offer, Prices, Smooth }
-import ./forecasts { Status }
 import ./gauge { Gauge }
 import ./participants { Generator, Kw }
-import ./planner { Planner }
-import ./rota { Rota }
+import ./plan/forecasts { Status }
+import ./plan/planner { Planner }
+import ./plan/rota { Rota }
 
 pub const rounds = 28
 

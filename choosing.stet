@@ -6,7 +6,7 @@ import ./drafts { Draft }
 import ./gauge { Gauge }
 import ./lineup { Lineup }
 import ./mending { mend }
-import ./planner { Planner }
+import ./plan/planner { Planner }
 import ./polish { polish }
 import ./trimming { trim }
 

@@ -10,15 +10,15 @@ part hour/rules, hour/proofs/dispatch
 import cpu/simd512
 import ./choosing
 import ./costs
-import ./forecasts
 import ./hour/market { Market, Names }
 import ./hour/proofs/bids as model { Bids, level_at, listed_bids, span_of }
 import ./hour/proofs/sums
 import ./hour/roster { Prices }
 import ./hour/windows { Windows }
 import ./participants
-import ./plan_rules { Brief }
-import ./planner { Planner }
+import ./plan/forecasts
+import ./plan/planner { Planner }
+import ./plan/rules { Brief }
 
 pub type Kw = participants.Kw
 pub type Price = participants.Price

@@ -2,8 +2,8 @@
 
 import ./bidder { Smooth }
 import ./participants { Generator, Kw, Stoppable }
-import ./planner { Planner }
-import ./rota { Rota }
+import ./plan/planner { Planner }
+import ./plan/rota { Rota }
 
 pub data Gauge {
   // The most that any hour asks for, with its reserve.

@@ -4,8 +4,8 @@
 // can't run in any hour, can change the choice or the work that goes into it.
 
 import ./dispatch { Fleet }
-import ./forecasts { Forecast, Maximum, Status }
-import ./planner { Planner }
+import ./plan/forecasts { Forecast, Maximum, Status }
+import ./plan/planner { Planner }
 
 pub type Lineup {
   // Where the caller listed each generator that can run, in order of name.

@@ -8,7 +8,7 @@ import ./drafts { Draft }
 import ./gauge { Gauge }
 import ./outlook { Fines, KnockOn, Outlook }
 import ./participants { max_total_kw }
-import ./planner { Planner }
+import ./plan/planner { Planner }
 
 const rounds = 20
 

@@ -2,10 +2,10 @@
 
 import ./bidder { Bidder, Offer, Prices, Smooth }
 import ./drafts { Draft }
-import ./forecasts { Forecast }
 import ./participants { Kw, max_price, terawatt }
-import ./planner { Planner }
-import ./rota { Rota }
+import ./plan/forecasts { Forecast }
+import ./plan/planner { Planner }
+import ./plan/rota { Rota }
 
 // An hour's faults depend on nothing but these totals of its windows. The lows and the highs are
 // less the demand, and `room` is the most reserve that the plants could keep.

@@ -6,7 +6,7 @@ import ./bidder { Prices }
 import ./drafts { Change, Draft }
 import ./gauge { Gauge }
 import ./outlook { Fines, Outlook }
-import ./planner { Planner }
+import ./plan/planner { Planner }
 
 const rounds = 4
 

@@ -2,14 +2,14 @@
 
 part proofs/planner
 
+import ../costs
+import ../dispatch { Fleet, Hour, Schedule }
+import ../participants { Generator, Kw, Load, length_of, never_falls }
 import ./billing
-import ./costs
-import ./dispatch { Fleet, Hour, Schedule }
 import ./forecasts { BadPlan, Forecast, Status }
 import ./moves { Moves, listed_hours_run, moves_of, serve_all }
-import ./participants { Generator, Kw, Load, length_of, never_falls }
-import ./plan_rules { Brief, charges_of, keeps_least_hours, maximum_in, output_in, runs_in }
 import ./rota { Duty, Rota, ceiling_before, first_duty }
+import ./rules { Brief, charges_of, keeps_least_hours, maximum_in, output_in, runs_in }
 
 pub data PlannedHour {
   schedule: Schedule,

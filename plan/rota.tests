@@ -1,5 +1,5 @@
+import ../participants { Segment, Stoppable }
 import ./moves { moves_for }
-import ./participants { Segment, Stoppable }
 
 // It runs for at least 3 hours, and rests for at least 2.
 fn steam() -> Generator {

@@ -1,7 +1,7 @@
 // What a planner says about the hours to plan and the hours before them, and what makes that valid.
 
-import ./participants { Generator, Kw }
-import ./plan_rules { maximum_in }
+import ../participants { Generator, Kw }
+import ./rules { maximum_in }
 
 // The maximum of the generator at position `at`, for one hour.
 pub data Maximum { at: Int, max_kw: Kw }

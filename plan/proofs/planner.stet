@@ -1,4 +1,4 @@
-// Why dividing each hour within its rotas' windows keeps the rules in plan_rules.stet.
+// Why dividing each hour within its rotas' windows keeps the rules in plan/rules.stet.
 
 part of planner
 

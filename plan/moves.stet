@@ -5,8 +5,8 @@
 
 part proofs/moves
 
+import ../participants { Generator, Kw }
 import ./forecasts { BadPlan, Forecast, Status }
-import ./participants { Generator, Kw }
 import ./rota { Duty, first_duty }
 
 // What the lists let a plant do in one hour.

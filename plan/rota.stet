@@ -2,10 +2,10 @@
 
 part proofs/rota
 
+import ../participants { Generator, Kw, terawatt }
 import ./forecasts { Status }
 import ./moves { Moves, keep_to, moves_in }
-import ./participants { Generator, Kw, terawatt }
-import ./plan_rules { had_been, keeps_least_hours }
+import ./rules { had_been, keeps_least_hours }
 
 // What a plant does in one hour.
 pub data Duty {

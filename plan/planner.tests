@@ -1,8 +1,8 @@
 import random { Rng }
-import ./dispatch { Maximum, Segment, Stoppable }
-import ./tests/plain_plan { Day }
-import ./tests/random_day
-import ./tests/random_grid { Scale }
+import ../dispatch { Maximum, Segment, Stoppable }
+import ../tests/plain_plan { Day }
+import ../tests/random_day
+import ../tests/random_grid { Scale }
 
 // Follows random wishes, whose plan has to be the plain version's for the same plants running.
 fn expect_plain_answer(edit rng: Rng, day: Day) {

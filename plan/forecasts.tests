@@ -1,4 +1,4 @@
-import ./participants { Segment }
+import ../participants { Segment }
 
 // Each has a curve of 100 kW, and can ramp up to its minimum from 30.
 fn plants() -> List<Generator> {

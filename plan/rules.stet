@@ -1,9 +1,9 @@
 // The terms that plan's claims use. They read only the caller's own records and the plan, and share
 // no code with the planner.
 
-import ./costs
+import ../costs
+import ../participants { Generator, Kw, Load, Stoppable }
 import ./forecasts { Forecast, Status }
-import ./participants { Generator, Kw, Load, Stoppable }
 import ./planner { PlannedHour }
 
 // Everything that a plan is made from.

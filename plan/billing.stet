@@ -2,8 +2,8 @@
 
 part proofs/billing
 
-import ./costs
-import ./participants { Kw, Segment, length_of, never_falls }
+import ../costs
+import ../participants { Kw, Segment, length_of, never_falls }
 
 // What the first `kw` kilowatts of a curve cost, each at its own price. The curve has to be that
 // long, and never fall.
