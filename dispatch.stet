@@ -8,7 +8,7 @@ pub module
 part hour/rules, hour/proofs/dispatch
 
 import cpu/simd512
-import ./choosing
+import ./choice/choosing
 import ./costs
 import ./hour/market { Market, Names }
 import ./hour/proofs/bids as model { Bids, level_at, listed_bids, span_of }

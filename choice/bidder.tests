@@ -1,6 +1,6 @@
-import ./participants { Stoppable }
-import ./plan/moves { moves_for }
-import ./plan/rota { first_duty }
+import ../participants { Stoppable }
+import ../plan/moves { moves_for }
+import ../plan/rota { first_duty }
 
 test "a smooth curve's costs and responses are those of its segments" {
   curve = Smooth([Segment.flat(10, 5), Segment.flat(0, 6), Segment.rising(20, 10, 30)])

@@ -1,7 +1,7 @@
 // A plan that's still being chosen, on which a change can be tried without dividing every hour.
 
-import ./plan/planner { PlannedHour, Planner, Score }
-import ./plan/rota { Rota }
+import ../plan/planner { PlannedHour, Planner, Score }
+import ../plan/rota { Rota }
 
 // Asks the generator at `at` to run, or else to rest, in the hours `from..to`.
 pub data Change { at: Size, from: Size, to: Size, runs: Bool }

@@ -1,4 +1,4 @@
-import ./dispatch { Fleet, Forecast, Generator, Price, Segment, Stoppable }
+import ../dispatch { Fleet, Forecast, Generator, Price, Segment, Stoppable }
 
 fn plant(name: Str, price: Price, start_cost: dispatch.Charge) -> Generator {
   Generator {

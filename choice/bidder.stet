@@ -2,10 +2,10 @@
 //
 // These are estimates, in floating point. They only suggest rotas, which are then judged exactly.
 
-import ./participants { Generator, Kw, Segment, terawatt }
-import ./plan/forecasts { Status }
-import ./plan/moves { Moves, moves_in }
-import ./plan/rota { Duty, Rota }
+import ../participants { Generator, Kw, Segment, terawatt }
+import ../plan/forecasts { Status }
+import ../plan/moves { Moves, moves_in }
+import ../plan/rota { Duty, Rota }
 
 // What a plant gives in an hour, and what it gains by that, compared with being stopped.
 pub data Offer { low: Kw = 0, high: Kw = 0, output_kw: Kw = 0, gain: F64 = 0.0 }

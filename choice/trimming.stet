@@ -2,11 +2,11 @@
 // promising changes are tried first, so a dear plant that isn't needed is found in any size of
 // fleet.
 
+import ../plan/planner { Planner }
 import ./bidder { Prices }
 import ./drafts { Change, Draft }
 import ./gauge { Gauge }
 import ./outlook { Fines, Outlook }
-import ./plan/planner { Planner }
 
 const rounds = 4
 

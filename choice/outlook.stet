@@ -1,11 +1,11 @@
 // A draft as each of its plants sees it, if everyone else's outputs stay as they are.
 
+import ../participants { Kw, max_price, terawatt }
+import ../plan/forecasts { Forecast }
+import ../plan/planner { Planner }
+import ../plan/rota { Rota }
 import ./bidder { Bidder, Offer, Prices, Smooth }
 import ./drafts { Draft }
-import ./participants { Kw, max_price, terawatt }
-import ./plan/forecasts { Forecast }
-import ./plan/planner { Planner }
-import ./plan/rota { Rota }
 
 // An hour's faults depend on nothing but these totals of its windows. The lows and the highs are
 // less the demand, and `room` is the most reserve that the plants could keep.

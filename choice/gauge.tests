@@ -1,7 +1,7 @@
-import ./dispatch { Fleet }
-import ./tests/extras
-import ./tests/island
-import ./tests/plain_plan { Day }
+import ../dispatch { Fleet }
+import ../tests/extras
+import ../tests/island
+import ../tests/plain_plan { Day }
 
 fn gauge_of(day: Day) -> Gauge {
   fleet = Fleet(day.generators, day.loads)

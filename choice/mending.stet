@@ -3,12 +3,12 @@
 // The fines start low and rise with each round, so the cheapest way to mend a fault is found first.
 
 import random { Rng }
+import ../participants { max_total_kw }
+import ../plan/planner { Planner }
 import ./bidder { Prices }
 import ./drafts { Draft }
 import ./gauge { Gauge }
 import ./outlook { Fines, KnockOn, Outlook }
-import ./participants { max_total_kw }
-import ./plan/planner { Planner }
 
 const rounds = 20
 

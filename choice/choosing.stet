@@ -1,12 +1,12 @@
 // Chooses which plants run, by the rule in README.md.
 
 import random { Rng }
+import ../plan/planner { Planner }
 import ./auction { Auction }
 import ./drafts { Draft }
 import ./gauge { Gauge }
 import ./lineup { Lineup }
 import ./mending { mend }
-import ./plan/planner { Planner }
 import ./polish { polish }
 import ./trimming { trim }
 

@@ -1,9 +1,9 @@
 // How large a fleet's kilowatts and prices are, which sets the size of each step in the choice.
 
+import ../participants { Generator, Kw, Stoppable }
+import ../plan/planner { Planner }
+import ../plan/rota { Rota }
 import ./bidder { Smooth }
-import ./participants { Generator, Kw, Stoppable }
-import ./plan/planner { Planner }
-import ./plan/rota { Rota }
 
 pub data Gauge {
   // The most that any hour asks for, with its reserve.

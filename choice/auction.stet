@@ -6,12 +6,12 @@
 // method of multipliers.
 
 import random { Rng }
+import ../participants { Generator, Kw }
+import ../plan/forecasts { Status }
+import ../plan/planner { Planner }
+import ../plan/rota { Rota }
 import ./bidder { Bidder, Offer, Prices, Smooth }
 import ./gauge { Gauge }
-import ./participants { Generator, Kw }
-import ./plan/forecasts { Status }
-import ./plan/planner { Planner }
-import ./plan/rota { Rota }
 
 pub const rounds = 28
 

@@ -1,6 +1,6 @@
-import ./dispatch { Fleet }
-import ./tests/extras
-import ./tests/island
+import ../dispatch { Fleet }
+import ../tests/extras
+import ../tests/island
 
 test "a plant's wishes are split into the stretches that change" {
   (runs, wishes) = ([true, true, false, false, true], [false, false, true, false, false])

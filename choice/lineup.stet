@@ -3,9 +3,9 @@
 // Plants are chosen from this alone. So neither the order of the caller's lists, nor a plant that
 // can't run in any hour, can change the choice or the work that goes into it.
 
-import ./dispatch { Fleet }
-import ./plan/forecasts { Forecast, Maximum, Status }
-import ./plan/planner { Planner }
+import ../dispatch { Fleet }
+import ../plan/forecasts { Forecast, Maximum, Status }
+import ../plan/planner { Planner }
 
 pub type Lineup {
   // Where the caller listed each generator that can run, in order of name.

@@ -1,8 +1,8 @@
 import random { Rng }
-import ./dispatch { Fleet }
-import ./tests/plain_plan { Day }
-import ./tests/random_day
-import ./tests/random_grid { Scale }
+import ../dispatch { Fleet }
+import ../tests/plain_plan { Day }
+import ../tests/random_day
+import ../tests/random_grid { Scale }
 
 test "after any changes, a draft is what dividing every hour gives, and is no worse" (seed: u64) {
   var rng = random.new(seed)

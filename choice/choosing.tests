@@ -1,9 +1,9 @@
 import random
-import ./dispatch { Fleet, Generator, Maximum, Segment, Status, Stoppable }
-import ./tests/island
-import ./tests/plain_plan { Day, badness }
-import ./tests/random_day
-import ./tests/random_grid { Scale }
+import ../dispatch { Fleet, Generator, Maximum, Segment, Status, Stoppable }
+import ../tests/island
+import ../tests/plain_plan { Day, badness }
+import ../tests/random_day
+import ../tests/random_grid { Scale }
 
 test "the island's two known plans cost what they should" {
   day = island.day(1)

@@ -1,8 +1,8 @@
 // Improves a draft by trying small changes, and keeping each one that makes it better.
 
+import ../plan/planner { Planner }
+import ../plan/rota { Rota }
 import ./drafts { Change, Draft, Goal }
-import ./plan/planner { Planner }
-import ./plan/rota { Rota }
 
 // The longest part of a run or a rest that's tried. A whole one may be of any length.
 const longest_part = 24
