@@ -1,7 +1,31 @@
 // A plan that's still being chosen, on which a change can be tried without dividing every hour.
 
-import ../plan/planner { PlannedHour, Planner, Score }
+import ../plan/planner { PlannedHour, Planner }
 import ../plan/rota { Rota }
+
+// How good some hours are. The lower score is better, and its fields are compared in order.
+pub data Score { shortage_kw: i128, surplus_kw: i128, missing_reserve_kw: i128, cost: i128 }
+
+pub Score is Ordered
+
+fn Score.of(hours: [PlannedHour]) -> Score {
+  Score {
+    shortage_kw: hours.sum(hour => i128(hour.schedule.shortage_kw)),
+    surplus_kw: hours.sum(hour => i128(hour.schedule.surplus_kw)),
+    missing_reserve_kw: hours.sum(hour => i128(hour.schedule.missing_reserve_kw)),
+    cost: hours.sum(hour => hour.cost),
+  }
+}
+
+// The score once some hours have been replaced by others.
+fn Score.after(self, removed: Score, added: Score) -> Score {
+  Score {
+    shortage_kw: @shortage_kw - removed.shortage_kw + added.shortage_kw,
+    surplus_kw: @surplus_kw - removed.surplus_kw + added.surplus_kw,
+    missing_reserve_kw: @missing_reserve_kw - removed.missing_reserve_kw + added.missing_reserve_kw,
+    cost: @cost - removed.cost + added.cost,
+  }
+}
 
 // Asks the generator at `at` to run, or else to rest, in the hours `from..to`.
 pub data Change { at: Size, from: Size, to: Size, runs: Bool }

@@ -3,7 +3,9 @@
 // The fines start low and rise with each round, so the cheapest way to mend a fault is found first.
 
 import random { Rng }
+import ../dispatch { Hour }
 import ../participants { max_total_kw }
+import ../plan/forecasts { Forecast }
 import ../plan/planner { Planner }
 import ./bidder { Prices }
 import ./drafts { Draft }
@@ -43,11 +45,11 @@ pub fn mend(
       near_kw: if round < last_rounds_from { step_kw } else { 0.0 },
     })
 
-    // A narrow swing finds the plants that give way first, and a wide one looks past them. Each
+    // A small nudge finds the plants that give way first, and a large one looks past them. Each
     // round's findings are averaged with the last's. They're kept in units of the fine.
     for hour, relief in knock_ons { view.set_knock_on(hour, KnockOn { relief: relief * fine }) }
-    swing_kw = step_kw * if round % 2 == 0 { 0.5 } else { 4.0 }
-    for hour, found in find_knock_ons(edit planning, draft, view, swing_kw) {
+    nudge_kw = step_kw * if round % 2 == 0 { 0.5 } else { 4.0 }
+    for hour, found in find_knock_ons(edit planning, draft, view, nudge_kw) {
       share = found / fine
       knock_ons[hour] = if round == 0 { share } else { (knock_ons[hour] + share) / 2.0 }
       relief = knock_ons[hour] * fine
@@ -86,18 +88,33 @@ fn largest_step_kw(round: Int, gauge: Gauge) -> F64 {
 }
 
 // What a kilowatt more in each hour takes off later fines, through the plants that give way to it.
-// Those are the ones whose outputs would move if the demand moved by `swing_kw` either way.
-fn find_knock_ons(edit planning: Planner, draft: Draft, view: Outlook, swing_kw: F64) -> List<F64> {
-  (reliefs, kw) = (view.later_reliefs(), swing_kw.to_int_clamped(1, max_total_kw))
+// Those are the ones whose outputs would move if the demand moved by `nudge_kw` either way.
+fn find_knock_ons(edit planning: Planner, draft: Draft, view: Outlook, nudge_kw: F64) -> List<F64> {
+  (reliefs, kw) = (view.later_reliefs(), nudge_kw.to_int_clamped(1, max_total_kw))
   var all = List.filled(draft.hours.size, 0.0)
   for hour in 0..all.size {
     if reliefs.all(row => row[hour] == 0.0) { continue }
-    for at, moved_kw in planning.swings(draft.rotas, draft.hours[..hour], kw) {
+    for at, moved_kw in moved_outputs(edit planning, draft, hour, kw) {
       all[hour] -= reliefs[at][hour] * F64(moved_kw) / F64(2 * kw)
     }
   }
 
   all
+}
+
+// How much more each generator would give in an hour if its demand were `kw` higher, than if it
+// were `kw` lower.
+fn moved_outputs(edit planning: Planner, draft: Draft, hour: Size, kw: Int) -> List<Int> {
+  _ = planning.narrow(draft.rotas, draft.hours[..hour])
+  Forecast { demand_kw, reserve_kw, .. } = planning.forecasts[hour]
+  lower_kw = max(demand_kw - kw, planning.loads.sum(load => load.kw))
+  schedules = [lower_kw, demand_kw + kw].map(moved_kw => {
+    planning.narrowed.dispatch(Hour { demand_kw: moved_kw, reserve_kw }) catch _ {
+      panic("the demand and the reserve were checked")
+    }
+  })
+
+  List.filled_by(draft.rotas.size, at => schedules[1].outputs_kw[at] - schedules[0].outputs_kw[at])
 }
 
 // Accepts each bid in turn that lessens the fines. Returns whether there was one.

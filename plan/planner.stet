@@ -33,30 +33,6 @@ pub data Plan {
   history: List<Status>?,
 }
 
-// How good some hours are. The lower score is better, and its fields are compared in order.
-pub data Score { shortage_kw: i128, surplus_kw: i128, missing_reserve_kw: i128, cost: i128 }
-
-pub Score is Ordered
-
-pub fn Score.of(hours: [PlannedHour]) -> Score {
-  Score {
-    shortage_kw: hours.sum(hour => i128(hour.schedule.shortage_kw)),
-    surplus_kw: hours.sum(hour => i128(hour.schedule.surplus_kw)),
-    missing_reserve_kw: hours.sum(hour => i128(hour.schedule.missing_reserve_kw)),
-    cost: hours.sum(hour => hour.cost),
-  }
-}
-
-// The score once some hours have been replaced by others.
-pub fn Score.after(self, removed: Score, added: Score) -> Score {
-  Score {
-    shortage_kw: @shortage_kw - removed.shortage_kw + added.shortage_kw,
-    surplus_kw: @surplus_kw - removed.surplus_kw + added.surplus_kw,
-    missing_reserve_kw: @missing_reserve_kw - removed.missing_reserve_kw + added.missing_reserve_kw,
-    cost: @cost - removed.cost + added.cost,
-  }
-}
-
 pub type Planner {
   pub readonly generators: [Generator],
   pub readonly loads: [Load],
@@ -67,8 +43,8 @@ pub type Planner {
   maximums: List<List<Kw>>,
   moves: List<List<Moves>>,
 
-  // A copy of the fleet, whose limits are those of the last hour that was divided.
-  narrowed: Fleet,
+  // A copy of the fleet, whose limits are those of the last hour that `narrow` was called for.
+  pub readonly narrowed: Fleet,
 }
   claim are_alike(@generators, @narrowed.generators) and @narrowed.loads == @loads
   claim if @history is some(statuses) {
@@ -213,24 +189,9 @@ pub fn Planner.divide(edit self, rotas: [Rota], earlier: [PlannedHour]) -> Plann
   PlannedHour { schedule, running, forced, cost }
 }
 
-// How much more each generator would give in the hour after the `earlier` ones, if its demand were
-// `kw` higher, than if it were `kw` lower.
-pub fn Planner.swings(edit self, rotas: [Rota], earlier: [PlannedHour], kw: Int) -> List<Int> {
-  _ = @narrow(rotas, earlier)
-  Forecast { demand_kw, reserve_kw, .. } = @forecasts[earlier.size]
-  lower_kw = max(demand_kw - kw, @loads.sum(load => load.kw))
-  schedules = [lower_kw, demand_kw + kw].map(moved_kw => {
-    @narrowed.dispatch(Hour { demand_kw: moved_kw, reserve_kw }) catch _ {
-      panic("the demand and the reserve were checked")
-    }
-  })
-
-  List.filled_by(@generators.size, at => schedules[1].outputs_kw[at] - schedules[0].outputs_kw[at])
-}
-
 // Gives the copy of the fleet the limits of the hour after the `earlier` ones. Returns the plants
 // that its maximums force, and the cost of its starts and its running plants.
-fn Planner.narrow(edit self, rotas: [Rota], earlier: [PlannedHour]) -> (List<Text>, i128) {
+pub fn Planner.narrow(edit self, rotas: [Rota], earlier: [PlannedHour]) -> (List<Text>, i128) {
   spec brief = (old self).brief()
   claim every at in 0..@generators.size {
     is_narrowed(brief, rotas, earlier, @narrowed.generators, result.0, at)
