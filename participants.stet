@@ -63,6 +63,9 @@ pub data Generator {
   stoppable: Stoppable? = none,
 }
 
+// Whether an hour with this maximum has an outage that stops it.
+internal fn Generator.is_out(self, max_kw: Kw) -> Bool { max_kw < @min_kw }
+
 // The least hours that it runs once started, or else rests once stopped.
 internal fn Generator.least_hours(self, is_running: Bool) -> Hours {
   terms = @stoppable else return 1

@@ -124,7 +124,7 @@ fn Bidder.gain_in(self, rota: Rota, offers: [Offer]) -> F64 {
   gain
 }
 
-fn Bidder.is_out(self, hour: Size) -> Bool { @rota.duties[hour].max_kw < @plant.min_kw }
+fn Bidder.is_out(self, hour: Size) -> Bool { @plant.is_out(@rota.duties[hour].max_kw) }
 
 // What it offers if it runs in this hour.
 inline fn Bidder.running(

@@ -28,7 +28,7 @@ pub fn Lineup.new(planning: Planner) -> Lineup {
   for place, at in positions {
     places[at] = place
     for hour, duty in rotas[at].duties {
-      if duty.max_kw >= generators[at].min_kw { capacities[hour] += duty.max_kw }
+      if not generators[at].is_out(duty.max_kw) { capacities[hour] += duty.max_kw }
     }
   }
 

@@ -38,7 +38,7 @@ fn Leeway.allows(self, last: Duty) -> Bool {
 
 // The moves in an hour that has this leeway after it, and the leeway before that hour.
 fn Leeway.step_back(self, plant: Generator, max_kw: Kw, is_listed: Bool) -> (Moves, Leeway) {
-  is_out = max_kw < plant.min_kw
+  is_out = plant.is_out(max_kw)
   may_rest = not is_listed and (is_out or plant.stoppable is not none)
   moves = Moves {
     may_run_on: not is_out and @running >= 0,

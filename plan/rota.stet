@@ -107,7 +107,7 @@ fn hours_to_wind_down(plant: Generator, output_kw: Kw) -> Int {
 
 // The duty in the next hour, without its ceiling.
 pub fn Duty.next(self, plant: Generator, max_kw: Kw, moves: Moves, wish: Bool) -> Duty {
-  runs = max_kw >= plant.min_kw
+  runs = not plant.is_out(max_kw)
     and if @owed_hours > 0 { @runs } else { moves.grant(@runs, wish) or plant.stoppable is none }
 
   owed_hours = if runs == @runs { max(@owed_hours - 1, 0) } else { plant.least_hours(runs) - 1 }
@@ -117,7 +117,7 @@ pub fn Duty.next(self, plant: Generator, max_kw: Kw, moves: Moves, wish: Bool) -
 // The ceiling of the hour before this one.
 fn Duty.ceiling_before(self, plant: Generator) -> Kw {
   if @runs { return min(@ceiling_kw + plant.ramp_down_kw, terawatt) }
-  if @max_kw < plant.min_kw { terawatt } else { plant.stopping_kw() }
+  if plant.is_out(@max_kw) { terawatt } else { plant.stopping_kw() }
 }
 
 // Whether the plant runs in each hour.
@@ -142,7 +142,7 @@ pub fn Duty.window(self, plant: Generator, ran: Bool, previous: Kw?) -> (Kw, Kw)
 
 // Whether the hour's maximum stops the plant, or takes it down faster than its ramp.
 pub fn Duty.is_forced(self, plant: Generator, ran: Bool, previous: Kw?) -> Bool {
-  ran and @max_kw < max(plant.min_kw, (previous else 0) - plant.ramp_down_kw)
+  ran and (plant.is_out(@max_kw) or @max_kw < (previous else 0) - plant.ramp_down_kw)
 }
 
 // What the plant costs in an hour with this duty, besides its kilowatts.
