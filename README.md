@@ -126,7 +126,7 @@ Only plans that run the listed plants are considered, in every step below. The b
 7. **Upset each plant once** by resting it all that it can, and once by running it all that it can. Repeat step 6 for the others and then for all, and keep the result if it's better.
 8. **If a shortage is left,** start again from running every plant. Repeat step 6 with only the changes that lessen the shortage and then with all, and keep the result if it's better.
 
-Steps 6 to 8 take the plants from the cheapest start for their size, and then by name. They leave out the plants that cost under a tenth of the usual price, and are then done again with those. Steps 4 to 8 end after a fixed amount of work, which is set in choice/choosing.stet. For a day that's about 500,000 divided hours with a few plants, and 1,500 with 10,000. Step 5 ends once three quarters of that is used, or after (n / 2)² tries for n plants. So the nation's plan comes from one pass through steps 2 to 4.
+Steps 6 to 8 take the plants from the cheapest start for their size, and then by name. They leave out the plants that cost under a tenth of the usual price, and are then done again with those. Steps 4 to 8 end after a fixed amount of work, which is set in choice/budget.stet. For a day that's about 500,000 divided hours with a few plants, and 1,500 with 10,000. Step 5 ends once three quarters of that is used, or after (n / 2)² tries for n plants. So the nation's plan comes from one pass through steps 2 to 4.
 
 ### How far a plan is from the best
 **It isn't always the best.** bench/best.stet tries every plan for 500 drawn days of each kind below. The lifelike ones also have a wind farm and a flexible load, and the odd ones have negative prices, ramps of 0 and the like. With lists, each plant is listed in about a third of the hours of a random way to run it.

@@ -11,9 +11,10 @@ import ../plan/forecasts { Status }
 import ../plan/planner { Planner }
 import ../plan/rota { Rota }
 import ./bidder { Bidder, Offer, Prices, Smooth }
+import ./budget { Budget }
 import ./gauge { Gauge }
 
-pub const rounds = 28
+const rounds = 28
 
 // An hour's price for power or for reserve, and how many kilowatts of it nobody has offered yet.
 data Need { price: F64 = 0.0, kw: Int }
@@ -78,7 +79,7 @@ fn seat_for(plant: Generator, status: Status?, take rota: Rota) -> Seat {
 }
 
 // Holds every round, with the turns in an order that `rng` shuffles.
-pub fn Auction.hold(edit self, edit rng: Rng) {
+pub fn Auction.hold(edit self, edit rng: Rng, edit budget: Budget) {
   // These say by how many usual prices the peak's kilowatts bring a price down. Once a single
   // plant's do so by a few, nobody changes their bid, so a small fleet needs a gentler fall.
   (first, last) = (4.0, (3.0 * F64(@gauge.costly.size)).clamp(10.0, 340.0))
@@ -87,6 +88,7 @@ pub fn Auction.hold(edit self, edit rng: Rng) {
     steepness = first * (last / first).pow(F64(round) / F64(rounds - 1))
     fall = steepness * @gauge.usual_price / @gauge.peak_kw
     @hold_round(edit rng, Terms { fall, top_price: 30.0 * @gauge.usual_price })
+    budget.spend_round(:auction, @hours.size)
   }
 }
 

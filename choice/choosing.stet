@@ -3,6 +3,7 @@
 import random { Rng }
 import ../plan/planner { Planner }
 import ./auction { Auction }
+import ./budget { Budget }
 import ./drafts { Draft }
 import ./gauge { Gauge }
 import ./lineup { Lineup }
@@ -34,46 +35,43 @@ fn best_draft(edit planning: Planner) -> Draft {
 
   // A quarter of the work is kept for the polish. A few plants have few orders to bid in, so they
   // get few attempts.
-  (gauge, budget) = (Gauge(planning, plants), most_hours(planning))
-  var rng = random.new(0), hours_left = budget, is_beaten = false
+  gauge = Gauge(planning, plants)
+  var rng = random.new(0), budget = Budget.for_plan(planning), is_beaten = false
   for _ in 0..plants.size.ceil_div(2).pow(2) {
-    (draft, hours) = attempt(edit planning, plants, gauge, edit rng)
+    draft = attempt(edit planning, plants, gauge, edit rng, edit budget)
     if draft.score < best.score { (best, is_beaten) = (draft, true) }
-    hours_left -= hours
-    if hours_left < budget / 4 { break }
+    if not budget.has_quarter_left() { break }
   }
 
-  // Running everything can have the fewest faults, but it's never been trimmed.
+  // Running everything can have the fewest faults, but it's never been trimmed. This trim has a
+  // budget of its own, so it takes nothing from the polish.
   if not is_beaten {
-    _ = trim(edit planning, edit best, plants, gauge, budget / 4)
+    var extra = Budget.for_plan(planning)
+    trim(edit planning, edit best, plants, gauge, edit extra)
   }
 
   // A host of free plants would use up the work, so they get only what the others leave.
-  hours_left = polish(edit planning, edit best, gauge.costly, hours_left)
-  if gauge.costly != plants { _ = polish(edit planning, edit best, plants, hours_left) }
+  polish(edit planning, edit best, gauge.costly, edit budget)
+  if gauge.costly != plants { polish(edit planning, edit best, plants, edit budget) }
   best
 }
 
-// Returns a draft, and about how many hours could have been divided in the time that it took.
-fn attempt(edit planning: Planner, plants: [Size], gauge: Gauge, edit rng: Rng) -> (Draft, Int) {
+// Holds an auction, and then mends and trims its draft.
+fn attempt(
+  edit planning: Planner,
+  plants: [Size],
+  gauge: Gauge,
+  edit rng: Rng,
+  edit budget: Budget,
+) -> Draft {
   (rotas, prices) = {
     var bidding = Auction(planning, gauge)
-    bidding.hold(edit rng)
+    bidding.hold(edit rng, edit budget)
     (bidding.rotas(planning.generators.size), bidding.prices())
   }
 
   var draft = Draft(edit planning, rotas)
-  mendings = mend(edit planning, edit draft, plants, prices, gauge, edit rng)
-  trimmings = trim(edit planning, edit draft, plants, gauge, most_hours(planning) / 4)
-  passes = 4 * auction.rounds + 8 * mendings + 5 * trimmings
-  hours = passes * draft.hours.size + draft.hours_tried
-  (draft, hours)
-}
-
-// How much work the choice may take, in divided hours. It's a count, and not a time, so that a plan
-// is the same on any machine. An hour's work grows with the participants and their segments.
-fn most_hours(planning: Planner) -> Int {
-  segments = planning.generators.sum(plant => plant.curve.size)
-  work = 50 + planning.generators.size + planning.loads.size + segments
-  (30_000_000 + 100_000 * planning.forecasts.size) / work
+  mend(edit planning, edit draft, plants, prices, gauge, edit rng, edit budget)
+  trim(edit planning, edit draft, plants, gauge, edit budget)
+  draft
 }

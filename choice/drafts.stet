@@ -2,6 +2,7 @@
 
 import ../plan/planner { PlannedHour, Planner }
 import ../plan/rota { Rota }
+import ./budget { Budget }
 
 // How good some hours are. The lower score is better, and its fields are compared in order.
 pub data Score { shortage_kw: i128, surplus_kw: i128, missing_reserve_kw: i128, cost: i128 }
@@ -37,9 +38,6 @@ pub type Draft {
   pub readonly rotas: List<Rota>,
   pub readonly hours: List<PlannedHour>,
   pub readonly score: Score,
-
-  // How many hours the changes that were tried on it have had to look at.
-  pub readonly hours_tried: Int = 0,
 }
 
 pub fn Draft.new(edit planning: Planner, take rotas: List<Rota>) -> Draft {
@@ -47,11 +45,13 @@ pub fn Draft.new(edit planning: Planner, take rotas: List<Rota>) -> Draft {
   Draft { rotas, score: Score.of(hours), hours }
 }
 
-// Keeps these changes, each to a different plant, if together they meet the goal.
+// Keeps these changes, each to a different plant, if together they meet the goal. Either way, it
+// spends the hours that it had to divide again.
 pub fn Draft.try_changes(
   edit self,
   edit planning: Planner,
   changes: [Change],
+  edit budget: Budget,
   goal: Goal = :better,
 ) -> Bool {
   undos = changes.map(change => {
@@ -70,7 +70,7 @@ pub fn Draft.try_changes(
     if is_settled { break }
   }
 
-  @hours_tried += replaced.size
+  budget.spend(replaced.size)
   score = @score.after(Score.of(replaced), Score.of(@hours[from..][..replaced.size]))
   is_met = match goal {
     :better => score < @score

@@ -21,7 +21,7 @@ fn expect_sound_changes(edit rng: Rng, day: Day) {
 
   fleet = Fleet(day.generators, day.loads)
   var planning = Planner(fleet, day.hours, day.history)
-  var draft = Draft(edit planning, planning.everything())
+  var draft = Draft(edit planning, planning.everything()), budget = Budget.for_plan(planning)
   for _ in 0..30 {
     plants = rng.sample(List.filled_by(day.generators.size, at => at), rng.between(1, 2))
     changes = plants.map(at => {
@@ -30,7 +30,7 @@ fn expect_sound_changes(edit rng: Rng, day: Day) {
     })
 
     before = draft
-    is_kept = draft.try_changes(edit planning, changes)
+    is_kept = draft.try_changes(edit planning, changes, edit budget)
     expect if is_kept { draft.score < before.score } else { draft.rotas == before.rotas }
     expect day.follow(draft.hours.map(hour => hour.running))?.hours == some(draft.hours)
     expect draft.score == Score.of(draft.hours)

@@ -8,6 +8,7 @@ import ../participants { max_total_kw }
 import ../plan/forecasts { Forecast }
 import ../plan/planner { Planner }
 import ./bidder { Prices }
+import ./budget { Budget }
 import ./drafts { Draft }
 import ./gauge { Gauge }
 import ./outlook { Fines, KnockOn, Outlook }
@@ -18,7 +19,7 @@ const rounds = 20
 const last_rounds_from = 16
 
 // Mending one hour can upset the next, so each round goes on from the last, and `best` keeps the
-// best. The `plants` bid at `prices`. Returns how many rounds it took.
+// best. The `plants` bid at `prices`.
 pub fn mend(
   edit planning: Planner,
   edit best: Draft,
@@ -26,12 +27,14 @@ pub fn mend(
   prices: [Prices],
   gauge: Gauge,
   edit rng: Rng,
-) -> Int {
+  edit budget: Budget,
+) {
   var draft = copy best, turns = copy plants, shortage_weight = 4.0, surplus_weight = 2.0
   var knock_ons = List.filled(draft.hours.size, 0.0)
   for round in 0..rounds {
     worst_kw = worst_fault_kw(draft)
-    if worst_kw == 0 { return round }
+    if worst_kw == 0 { return }
+    budget.spend_round(:mending, draft.hours.size)
 
     // A fault that lasts comes to far outweigh those that rank below it.
     if draft.score.shortage_kw + draft.score.surplus_kw > 0 { shortage_weight *= 1.3 }
@@ -61,8 +64,6 @@ pub fn mend(
     draft = Draft(edit planning, view.rotas())
     if draft.score < best.score { best = copy draft }
   }
-
-  rounds
 }
 
 fn worst_fault_kw(draft: Draft) -> Int {

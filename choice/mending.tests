@@ -19,11 +19,11 @@ fn after_mending(stoppable: [Generator], middle: Forecast, runs: Bool, price: F6
   fleet = Fleet(stoppable + [wind], [])
   hours = [Forecast { demand_kw: 150 }, middle, Forecast { demand_kw: 150 }]
   plants = List<Size>.filled_by(stoppable.size, at => at)
-  var planning = Planner(fleet, hours, none), rng = random.new(0)
+  var planning = Planner(fleet, hours, none), rng = random.new(0), budget = Budget(0)
   var draft =
     Draft(edit planning, List.filled_by(plants.size + 1, at => planning.rota(at, [runs; 3])))
   prices = hours.map(_ => Prices { power: price })
-  _ = mend(edit planning, edit draft, plants, prices, Gauge(planning, plants), edit rng)
+  mend(edit planning, edit draft, plants, prices, Gauge(planning, plants), edit rng, edit budget)
   plants.map(at => draft.rotas[at].runs().map(is_on => if is_on { "#" } else { "." }).join(""))
 }
 
@@ -54,11 +54,11 @@ test "a plant stops ahead of a peak, so that a slow one can climb" {
   // With all of the gas running in the first hour, coal can give only 50 in the second.
   fleet = Fleet([coal, plant("gas", 30, 0), plant("more gas", 30, 0)], [])
   hours = [80, 270].map(demand_kw => Forecast { demand_kw })
-  var planning = Planner(fleet, hours, none), rng = random.new(0)
+  var planning = Planner(fleet, hours, none), rng = random.new(0), budget = Budget(0)
   var draft = Draft(edit planning, planning.everything())
   expect draft.score.shortage_kw == 20
 
   prices = hours.map(_ => Prices { power: 50.0 })
-  _ = mend(edit planning, edit draft, [1, 2], prices, Gauge(planning, [1, 2]), edit rng)
+  mend(edit planning, edit draft, [1, 2], prices, Gauge(planning, [1, 2]), edit rng, edit budget)
   expect draft.score.shortage_kw == 0
 }

@@ -4,41 +4,52 @@
 
 import ../plan/planner { Planner }
 import ./bidder { Prices }
+import ./budget { Budget }
 import ./drafts { Change, Draft }
 import ./gauge { Gauge }
-import ./outlook { Fines, Outlook }
+import ./outlook { Bid, Fines, Outlook }
 
 const rounds = 4
 
-// Gives up once it has divided `most_hours`. Returns how many rounds it took.
+// The changes that it tries may cost a quarter of the whole budget, however much of that is left.
 pub fn trim(
   edit planning: Planner,
   edit draft: Draft,
   plants: [Size],
   gauge: Gauge,
-  most_hours: Int,
-) -> Int {
+  edit budget: Budget,
+) {
+  var share = budget.quarter()
+  for _ in 0..rounds {
+    budget.spend_round(:trimming, draft.hours.size)
+    bids = promising_bids(planning, draft, plants, gauge)
+    if not try_bids(edit planning, edit draft, bids, edit share) { break }
+  }
+
+  budget.spend(share.spent)
+}
+
+// The bids that mend a fault come first, from the cheapest, and then the greatest savings.
+fn promising_bids(planning: Planner, draft: Draft, plants: [Size], gauge: Gauge) -> List<Bid> {
   // No saving is worth a fault, and each kind of fault far outweighs the next.
   missing = gauge.most_cost
   fines = Fines { shortage: 1.0e4 * missing, surplus: 1.0e2 * missing, missing }
-  for round in 1..=rounds {
-    prices = draft.hours.map(hour => Prices { power: F64(hour.schedule.price else 0) })
-    view = Outlook(planning, draft, prices, fines)
+  prices = draft.hours.map(hour => Prices { power: F64(hour.schedule.price else 0) })
+  view = Outlook(planning, draft, prices, fines)
+  plants.filter_map(at => view.bid(at)).sorted_by(bid => (bid.relief <= 0.0, -bid.saving))
+}
 
-    // The bids that mend a fault come first, from the cheapest, and then the greatest savings.
-    bids = plants.filter_map(at => view.bid(at)).sorted_by(bid => (bid.relief <= 0.0, -bid.saving))
-    var is_improved = false
-    for bid in bids {
-      for change in changes(bid.at, draft.rotas[bid.at].runs(), bid.bidder.rota.runs()) {
-        if draft.hours_tried >= most_hours { return round }
-        is_improved |= draft.try_changes(edit planning, [change])
-      }
+// Returns whether it kept a change, and tried them all within the budget.
+fn try_bids(edit planning: Planner, edit draft: Draft, bids: [Bid], edit budget: Budget) -> Bool {
+  var is_improved = false
+  for bid in bids {
+    for change in changes(bid.at, draft.rotas[bid.at].runs(), bid.bidder.rota.runs()) {
+      if budget.is_spent() { return false }
+      is_improved |= draft.try_changes(edit planning, [change], edit budget)
     }
-
-    if not is_improved { return round }
   }
 
-  rounds
+  is_improved
 }
 
 // Each stretch of hours in which the generator at `at` wishes to do other than it does.

@@ -19,7 +19,7 @@ test "with work for only a few changes, an emergency plant is stopped but for th
   fleet = Fleet(day.generators, [])
   plants = List<Size>.filled_by(21, at => at).filter(at => day.generators[at].stoppable is not none)
   var planning = Planner(fleet, day.hours, none)
-  var draft = Draft(edit planning, planning.everything())
-  _ = trim(edit planning, edit draft, plants, Gauge(planning, plants), 24)
+  var draft = Draft(edit planning, planning.everything()), budget = Budget(4 * 24)
+  trim(edit planning, edit draft, plants, Gauge(planning, plants), edit budget)
   expect draft.rotas[20].runs() == List.filled_by(24, hour => hour == 18)
 }
