@@ -7,10 +7,9 @@
 
 import random { Rng }
 import ../participants { Generator, Kw }
-import ../plan/forecasts { Status }
 import ../plan/planner { Planner }
 import ../plan/rota { Rota }
-import ./bidder { Bidder, Offer, Prices, Smooth }
+import ./bidder { Bidder, Offer, Prices }
 import ./budget { Budget }
 import ./gauge { Gauge }
 
@@ -41,11 +40,9 @@ data Terms { fall: F64, top_price: F64 }
 // The kilowatts that would give way to more power in an hour, and what they gain in later ones.
 data Swing { kw: F64 = 0.0, later_gain: F64 = 0.0 }
 
-data Seat { bidder: Bidder, curve: Smooth }
-
 pub type Auction {
   // The generators in the order of their list, and then the loads.
-  seats: List<Seat>,
+  bidders: List<Bidder>,
 
   hours: List<Needs>,
   gauge: Gauge,
@@ -53,16 +50,16 @@ pub type Auction {
 
 pub fn Auction.new(planning: Planner, take gauge: Gauge) -> Auction {
   count = planning.forecasts.size
-  var seats = List<Seat>()
+  var bidders = List<Bidder>()
   for at, rota in take planning.everything() {
-    seats.push(seat_for(planning.generators[at], planning.status(at), rota))
+    bidders.push(Bidder(planning.generators[at], planning.status(at), rota))
   }
 
   // A load bids like a plant that can't stop, and keeps no reserve.
   for load in planning.loads {
     plant = Generator { name: load.name, curve: [load.offer()], max_kw: load.kw, max_reserve_kw: 0 }
     rota = Rota(plant, none, List.filled(count, load.kw), [], List.filled(count, true))
-    seats.push(seat_for(plant, none, rota))
+    bidders.push(Bidder(plant, none, rota))
   }
 
   hours = planning.forecasts.map(hour => Needs {
@@ -71,11 +68,7 @@ pub fn Auction.new(planning: Planner, take gauge: Gauge) -> Auction {
     slack_kw: hour.demand_kw,
   })
 
-  Auction { seats, hours, gauge }
-}
-
-fn seat_for(plant: Generator, status: Status?, take rota: Rota) -> Seat {
-  Seat { bidder: Bidder(plant, status, rota), curve: Smooth(plant.curve) }
+  Auction { bidders, hours, gauge }
 }
 
 // Holds every round, with the turns in an order that `rng` shuffles.
@@ -105,20 +98,20 @@ fn Auction.raise_fines(edit self) {
 // Has everyone bid again, and then moves the prices toward a balance.
 fn Auction.hold_round(edit self, edit rng: Rng, terms: Terms) {
   var swings = List.filled(@hours.size, Swing {})
-  var turns = List<Size>.filled_by(@seats.size, at => at)
+  var turns = List<Size>.filled_by(@bidders.size, at => at)
   rng.shuffle(edit turns)
   for at in turns {
-    edit seat = @seats[at]
-    limit = seat.bidder.plant.max_reserve_kw
-    add_offers(edit @hours, seat.bidder, 1)
-    seat.bidder.bid((hour, low, high) => {
-      made = offer(seat.curve, limit, @hours[hour], terms, low, high)
+    edit bidder = @bidders[at]
+    add_offers(edit @hours, bidder, 1)
+    bid = bidder.bid((hour, low, high) => {
+      made = offer(bidder, @hours[hour], terms, low, high)
       surplus_kw = (low - @hours[hour].slack_kw).clamp(0, low)
       Offer { ..made, gain: made.gain - @hours[hour].surplus_fine * F64(surplus_kw) }
     })
 
-    add_swings(edit swings, seat, @hours, terms, 0.4 * @gauge.usual_price)
-    add_offers(edit @hours, seat.bidder, -1)
+    bidder.commit(bid)
+    add_swings(edit swings, bidder, @hours, terms, 0.4 * @gauge.usual_price)
+    add_offers(edit @hours, bidder, -1)
   }
 
   for hour, swing in swings {
@@ -138,17 +131,14 @@ fn Needs.reserve_price(self, terms: Terms) -> F64 {
 
 // Adds a plant's kilowatts that cost within `band` of each hour's price, with or without the price
 // of the reserve that they use up.
-fn add_swings(edit swings: [Swing], seat: Seat, hours: [Needs], terms: Terms, band: F64) {
-  limit = seat.bidder.plant.max_reserve_kw
-  gains = seat.bidder.later_gains((hour, low, high) => {
-    offer(seat.curve, limit, hours[hour], terms, low, high)
-  })
+fn add_swings(edit swings: [Swing], bidder: Bidder, hours: [Needs], terms: Terms, band: F64) {
+  gains = bidder.later_gains((hour, low, high) => { offer(bidder, hours[hour], terms, low, high) })
 
-  for hour, made in seat.bidder.offers {
+  for hour, made in bidder.offers {
     if made.low == made.high { continue }
     (price, reserve_price) = (hours[hour].power.price, hours[hour].reserve.price)
-    most_kw = seat.curve.output_at(price + band, made.low, made.high)
-    least_kw = seat.curve.output_at(price - reserve_price - band, made.low, made.high)
+    most_kw = bidder.curve.output_at(price + band, made.low, made.high)
+    least_kw = bidder.curve.output_at(price - reserve_price - band, made.low, made.high)
     swings[hour].kw += F64(most_kw - least_kw)
     swings[hour].later_gain += F64(most_kw - least_kw) * gains[hour]
   }
@@ -156,7 +146,7 @@ fn add_swings(edit swings: [Swing], seat: Seat, hours: [Needs], terms: Terms, ba
 
 // The rotas that the first `count` participants have bid.
 pub fn Auction.rotas(self, count: Size) -> List<Rota> {
-  @seats[..count].map(seat => seat.bidder.rota)
+  @bidders[..count].map(bidder => bidder.rota)
 }
 
 pub fn Auction.prices(self) -> List<Prices> {
@@ -174,15 +164,8 @@ fn add_offers(edit hours: [Needs], bidder: Bidder, times: Int) {
 }
 
 // The output from `low` to `high` that gains a plant the most, for its power and its reserve.
-fn offer(
-  curve: Smooth,
-  max_reserve_kw: Kw,
-  needs: Needs,
-  terms: Terms,
-  low: Kw,
-  high: Kw,
-) -> Offer {
-  fall = terms.fall
+fn offer(bidder: Bidder, needs: Needs, terms: Terms, low: Kw, high: Kw) -> Offer {
+  (curve, max_reserve_kw, fall) = (bidder.curve, bidder.plant.max_reserve_kw, terms.fall)
   (price, reserve_price) = (needs.power.asking(fall), needs.reserve_price(terms))
   var best = curve.response(price, fall)
 

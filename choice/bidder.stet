@@ -57,13 +57,15 @@ const ramp_hours = 24
 
 pub type Bidder {
   pub readonly plant: Generator,
+  pub readonly curve: Smooth,
   status: Status?,
   pub readonly rota: Rota,
   pub readonly offers: List<Offer>,
 }
 
 pub fn Bidder.new(take plant: Generator, status: Status?, take rota: Rota) -> Bidder {
-  Bidder { plant, status, offers: List.filled(rota.duties.size, Offer {}), rota }
+  offers = List.filled(rota.duties.size, Offer {})
+  Bidder { curve: Smooth(plant.curve), plant, status, rota, offers }
 }
 
 // `offer` says what it gives in an hour, between a low and a high.
@@ -71,17 +73,26 @@ pub fn Bidder.make_offers(edit self, offer: fn(Size, Kw, Kw) -> Offer) {
   @offers = @offers_in(@rota, offer)
 }
 
-// The same, but it also takes a new rota if it finds one that gains more.
-pub fn Bidder.bid(edit self, offer: fn(Size, Kw, Kw) -> Offer) {
-  @make_offers(offer)
-  if @plant.stoppable is none { return }
+// New offers, and the rota that they're for if that's new too.
+pub data Bid { offers: List<Offer>, rota: Rota? = none }
+
+// What it would offer in a rota that gains more, if it finds one, or else in its own.
+pub fn Bidder.bid(self, offer: fn(Size, Kw, Kw) -> Offer) -> Bid {
+  staying = Bid { offers: @offers_in(@rota, offer) }
+  if @plant.stoppable is none { return staying }
 
   wishes = @best_wishes(offer)
-  if wishes == @rota.runs() { return }
+  if wishes == @rota.runs() { return staying }
 
   rota = Rota(@plant, @status, @rota.duties.map(duty => duty.max_kw), @rota.moves, wishes)
   offers = @offers_in(rota, offer)
-  if @gain_in(rota, offers) > @gain_in(@rota, @offers) { (@rota, @offers) = (rota, offers) }
+  is_better = @gain_in(rota, offers) > @gain_in(@rota, staying.offers)
+  if is_better { Bid { offers, rota } } else { staying }
+}
+
+pub fn Bidder.commit(edit self, take bid: Bid) {
+  @offers = take bid.offers
+  if take bid.rota is some(rota) { @rota = rota }
 }
 
 // What a kilowatt more in each hour would gain it in later ones, by moving the ends of its ramps.
@@ -101,8 +112,10 @@ pub fn Bidder.later_gains(self, offer: fn(Size, Kw, Kw) -> Offer) -> List<F64> {
   gains
 }
 
-// What its starts and its running hours cost.
-pub fn Bidder.charges(self) -> F64 { -@gain_in(@rota, List.filled(@offers.size, Offer {})) }
+// What its starts and its running hours cost in a rota.
+pub fn Bidder.charges(self, rota: Rota) -> F64 {
+  -@gain_in(rota, List.filled(@offers.size, Offer {}))
+}
 
 fn Bidder.offers_in(self, rota: Rota, offer: fn(Size, Kw, Kw) -> Offer) -> List<Offer> {
   var offers = List.filled(rota.duties.size, Offer {}), previous = @status?.output_kw

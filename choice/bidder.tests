@@ -27,13 +27,14 @@ fn bid_for(terms: Stoppable, gains: [Int], ramp_kw: Kw = 100, listed_hour: Int? 
   moves = moves_for(plant, first_duty(plant, none), maximums, listed) else panic("it can run")
   rota = Rota(plant, none, maximums, moves, gains.map(_ => true))
   var bidder = Bidder(plant, none, rota)
-  bidder.bid((hour, low, high) => Offer {
+  bid = bidder.bid((hour, low, high) => Offer {
     low,
     high,
     output_kw: high,
     gain: F64(gains[hour] * high),
   })
 
+  bidder.commit(bid)
   bidder.rota.duties.map(duty => if duty.runs { "#" } else { "." }).join("")
 }
 

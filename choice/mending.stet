@@ -60,7 +60,7 @@ pub fn mend(
     }
 
     rng.shuffle(edit turns)
-    if not take_bids(edit view, turns) { continue }
+    if not accept_proposals(edit view, turns) { continue }
     draft = Draft(edit planning, view.rotas())
     if draft.score < best.score { best = copy draft }
   }
@@ -118,12 +118,12 @@ fn moved_outputs(edit planning: Planner, draft: Draft, hour: Size, kw: Int) -> L
   List.filled_by(draft.rotas.size, at => schedules[1].outputs_kw[at] - schedules[0].outputs_kw[at])
 }
 
-// Accepts each bid in turn that lessens the fines. Returns whether there was one.
-fn take_bids(edit view: Outlook, turns: [Size]) -> Bool {
+// Accepts each proposal in turn that lessens the fines. Returns whether there was one.
+fn accept_proposals(edit view: Outlook, turns: [Size]) -> Bool {
   var is_changed = false
   for at in turns {
-    if view.bid(at) is some(bid) and bid.relief > 0.0 {
-      view.accept(bid)
+    if view.proposal(at) is some(proposal) and proposal.relief > 0.0 {
+      view.accept(proposal)
       is_changed = true
     }
   }

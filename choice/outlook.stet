@@ -4,7 +4,7 @@ import ../participants { Kw, max_price, terawatt }
 import ../plan/forecasts { Forecast }
 import ../plan/planner { Planner }
 import ../plan/rota { Rota }
-import ./bidder { Bidder, Offer, Prices, Smooth }
+import ./bidder { Bid, Bidder, Offer, Prices }
 import ./drafts { Draft }
 
 // An hour's faults depend on nothing but these totals of its windows. The lows and the highs are
@@ -55,40 +55,22 @@ inline fn Stakes.relief(self, fines: Fines, made: Offer, max_reserve_kw: Kw) -> 
   fines.of(@margins) - fines.of(@margins.plus(made, max_reserve_kw, 1)) + later
 }
 
-// `aims` has the output that a plant would give in each hour, if its window allowed it.
-data Seat { bidder: Bidder, curve: Smooth, aims: List<Kw> }
-
-fn Seat.new(planning: Planner, draft: Draft, at: Size) -> Seat {
-  var bidder = Bidder(planning.generators[at], planning.status(at), draft.rotas[at])
-  bidder.make_offers((hour, low, high) => {
-    Offer { low, high, output_kw: draft.hours[hour].schedule.outputs_kw[at] }
-  })
-
-  // It keeps its output, unless an end of its window held it back from the hour's price.
-  curve = Smooth(bidder.plant.curve)
-  aims = List<Kw>.filled_by(draft.hours.size, hour => {
-    Offer { low, high, output_kw, .. } = bidder.offers[hour]
-    curve.output_at(
-      F64(draft.hours[hour].schedule.price else -max_price) + 0.5,
-      if output_kw > low { output_kw } else { 0 },
-      if output_kw < high { output_kw } else { terawatt },
-    )
-  })
-
-  Seat { bidder, curve, aims }
-}
-
-inline fn Seat.offer(self, hour: Size, low: Kw, high: Kw) -> Offer {
-  Offer { low, high, output_kw: @aims[hour].clamp(low, high) }
-}
-
-inline fn Seat.profit(self, prices: Prices, made: Offer) -> F64 {
+// How much an offer earns at an hour's prices, less what its kilowatts cost.
+inline fn profit(bidder: Bidder, prices: Prices, made: Offer) -> F64 {
   kw = F64(made.output_kw)
-  reserve_kw = min(made.high - made.output_kw, @bidder.plant.max_reserve_kw)
-  prices.power * kw + prices.reserve * F64(reserve_kw) - @curve.cost_of(kw)
+  reserve_kw = min(made.high - made.output_kw, bidder.plant.max_reserve_kw)
+  prices.power * kw + prices.reserve * F64(reserve_kw) - bidder.curve.cost_of(kw)
 }
 
-pub type Outlook { seats: List<Seat>, hours: List<Stakes>, fines: Fines }
+pub type Outlook {
+  bidders: List<Bidder>,
+
+  // The output that each generator would give in each hour, if its window allowed it.
+  targets: List<List<Kw>>,
+
+  hours: List<Stakes>,
+  fines: Fines,
+}
 
 pub fn Outlook.new(planning: Planner, draft: Draft, prices: [Prices], fines: Fines) -> Outlook {
   flexible_kw = planning.loads.sum(load => load.kw)
@@ -98,9 +80,35 @@ pub fn Outlook.new(planning: Planner, draft: Draft, prices: [Prices], fines: Fin
     Stakes { margins, prices: prices[hour], added_kw: -draft.hours[hour].schedule.outputs_kw.sum() }
   })
 
-  seats = List.filled_by(draft.rotas.size, at => Seat(planning, draft, at))
-  for seat in seats { add_offers(edit hours, seat.bidder, 1) }
-  Outlook { seats, hours, fines }
+  bidders = List.filled_by(draft.rotas.size, at => bidder_in(planning, draft, at))
+  for bidder in bidders { add_offers(edit hours, bidder, 1) }
+  Outlook { targets: bidders.map(bidder => targets_of(bidder, draft)), bidders, hours, fines }
+}
+
+// The generator at `at`, which offers just what it gives in the draft.
+fn bidder_in(planning: Planner, draft: Draft, at: Size) -> Bidder {
+  var bidder = Bidder(planning.generators[at], planning.status(at), draft.rotas[at])
+  bidder.make_offers((hour, low, high) => {
+    Offer { low, high, output_kw: draft.hours[hour].schedule.outputs_kw[at] }
+  })
+
+  bidder
+}
+
+// A plant keeps its output, unless an end of its window held it back from the hour's price.
+fn targets_of(bidder: Bidder, draft: Draft) -> List<Kw> {
+  List<Kw>.filled_by(draft.hours.size, hour => {
+    Offer { low, high, output_kw, .. } = bidder.offers[hour]
+    bidder.curve.output_at(
+      F64(draft.hours[hour].schedule.price else -max_price) + 0.5,
+      if output_kw > low { output_kw } else { 0 },
+      if output_kw < high { output_kw } else { terawatt },
+    )
+  })
+}
+
+inline fn offer_near(target_kw: Kw, low: Kw, high: Kw) -> Offer {
+  Offer { low, high, output_kw: target_kw.clamp(low, high) }
 }
 
 fn add_offers(edit hours: [Stakes], bidder: Bidder, times: Int) {
@@ -115,46 +123,50 @@ pub fn Outlook.set_knock_on(edit self, hour: Size, knock_on: KnockOn) {
 
 // What each generator would take off later hours' fines, by giving a kilowatt more in each hour.
 pub fn Outlook.later_reliefs(self) -> List<List<F64>> {
-  @seats.map(seat => {
-    limit = seat.bidder.plant.max_reserve_kw
-    seat.bidder.later_gains((hour, low, high) => {
-      made = seat.offer(hour, low, high)
-      others = @hours[hour].plus(seat.bidder.offers[hour], limit, -1)
+  List.filled_by(@bidders.size, at => {
+    (bidder, targets) = (@bidders[at], @targets[at])
+    limit = bidder.plant.max_reserve_kw
+    bidder.later_gains((hour, low, high) => {
+      made = offer_near(targets[hour], low, high)
+      others = @hours[hour].plus(bidder.offers[hour], limit, -1)
       Offer { ..made, gain: others.relief(@fines, made, limit) }
     })
   })
 }
 
-// A generator with a new rota, and what it expects that to take off the fines and off the cost.
-pub data Bid { at: Size, bidder: Bidder, relief: F64, saving: F64 }
+// A new rota for the generator at `at`, with its offers, and what it expects that to take off the
+// fines and off the cost.
+pub data Proposal { at: Size, rota: Rota, offers: List<Offer>, relief: F64, saving: F64 }
 
-// The bid of the generator at `at`, unless it does best by the rota that it has.
-pub fn Outlook.bid(self, at: Size) -> Bid? {
-  (seat, limit) = (@seats[at], @seats[at].bidder.plant.max_reserve_kw)
-  var others = copy @hours, bidder = copy seat.bidder
+// What the generator at `at` would rather do, unless it does best by the rota that it has.
+pub fn Outlook.proposal(self, at: Size) -> Proposal? {
+  (bidder, targets) = (@bidders[at], @targets[at])
+  limit = bidder.plant.max_reserve_kw
+  var others = copy @hours
   add_offers(edit others, bidder, -1)
-  bidder.bid((hour, low, high) => {
-    (made, stakes) = (seat.offer(hour, low, high), others[hour])
-    Offer { ..made, gain: stakes.relief(@fines, made, limit) + seat.profit(stakes.prices, made) }
+  bid = bidder.bid((hour, low, high) => {
+    (made, stakes) = (offer_near(targets[hour], low, high), others[hour])
+    Offer { ..made, gain: stakes.relief(@fines, made, limit) + profit(bidder, stakes.prices, made) }
   })
 
-  if bidder.rota.duties == seat.bidder.rota.duties { return none }
-
-  var relief = 0.0, saving = seat.bidder.charges() - bidder.charges()
+  Bid { offers, rota: some(rota) } = take bid else return none
+  var relief = 0.0, saving = bidder.charges(bidder.rota) - bidder.charges(rota)
   for hour, stakes in others {
-    (was, made) = (seat.bidder.offers[hour], bidder.offers[hour])
+    (was, made) = (bidder.offers[hour], offers[hour])
     relief += stakes.relief(@fines, made, limit) - stakes.relief(@fines, was, limit)
-    saving += seat.profit(stakes.prices, made) - seat.profit(stakes.prices, was)
+    saving += profit(bidder, stakes.prices, made) - profit(bidder, stakes.prices, was)
   }
 
-  Bid { at, bidder, relief, saving }
+  Proposal { at, rota, offers, relief, saving }
 }
 
-// Later bids will count on this one.
-pub fn Outlook.accept(edit self, take bid: Bid) {
-  add_offers(edit @hours, @seats[bid.at].bidder, -1)
-  add_offers(edit @hours, bid.bidder, 1)
-  @seats[bid.at].bidder = bid.bidder
+// Later proposals will count on this one.
+pub fn Outlook.accept(edit self, take proposal: Proposal) {
+  Proposal { at, rota, offers, .. } = take proposal
+  edit bidder = @bidders[at]
+  add_offers(edit @hours, bidder, -1)
+  bidder.commit(Bid { offers, rota })
+  add_offers(edit @hours, bidder, 1)
 }
 
-pub fn Outlook.rotas(self) -> List<Rota> { @seats.map(seat => seat.bidder.rota) }
+pub fn Outlook.rotas(self) -> List<Rota> { @bidders.map(bidder => bidder.rota) }

@@ -7,7 +7,7 @@ import ./bidder { Prices }
 import ./budget { Budget }
 import ./drafts { Change, Draft }
 import ./gauge { Gauge }
-import ./outlook { Bid, Fines, Outlook }
+import ./outlook { Fines, Outlook, Proposal }
 
 const rounds = 4
 
@@ -22,28 +22,38 @@ pub fn trim(
   var share = budget.quarter()
   for _ in 0..rounds {
     budget.spend_round(:trimming, draft.hours.size)
-    bids = promising_bids(planning, draft, plants, gauge)
-    if not try_bids(edit planning, edit draft, bids, edit share) { break }
+    proposals = ranked_proposals(planning, draft, plants, gauge)
+    if not try_each(edit planning, edit draft, proposals, edit share) { break }
   }
 
   budget.spend(share.spent)
 }
 
-// The bids that mend a fault come first, from the cheapest, and then the greatest savings.
-fn promising_bids(planning: Planner, draft: Draft, plants: [Size], gauge: Gauge) -> List<Bid> {
+// The proposals that mend a fault come first, from the cheapest, and then the greatest savings.
+fn ranked_proposals(
+  planning: Planner,
+  draft: Draft,
+  plants: [Size],
+  gauge: Gauge,
+) -> List<Proposal> {
   // No saving is worth a fault, and each kind of fault far outweighs the next.
   missing = gauge.most_cost
   fines = Fines { shortage: 1.0e4 * missing, surplus: 1.0e2 * missing, missing }
   prices = draft.hours.map(hour => Prices { power: F64(hour.schedule.price else 0) })
   view = Outlook(planning, draft, prices, fines)
-  plants.filter_map(at => view.bid(at)).sorted_by(bid => (bid.relief <= 0.0, -bid.saving))
+  plants.filter_map(at => view.proposal(at)).sorted_by(each => (each.relief <= 0.0, -each.saving))
 }
 
 // Returns whether it kept a change, and tried them all within the budget.
-fn try_bids(edit planning: Planner, edit draft: Draft, bids: [Bid], edit budget: Budget) -> Bool {
+fn try_each(
+  edit planning: Planner,
+  edit draft: Draft,
+  proposals: [Proposal],
+  edit budget: Budget,
+) -> Bool {
   var is_improved = false
-  for bid in bids {
-    for change in changes(bid.at, draft.rotas[bid.at].runs(), bid.bidder.rota.runs()) {
+  for proposal in proposals {
+    for change in changes(proposal.at, draft.rotas[proposal.at].runs(), proposal.rota.runs()) {
       if budget.is_spent() { return false }
       is_improved |= draft.try_changes(edit planning, [change], edit budget)
     }
