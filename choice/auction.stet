@@ -9,23 +9,18 @@ import random { Rng }
 import ../participants { Generator, Kw }
 import ../plan/planner { Planner }
 import ../plan/rota { Rota }
-import ./bidder { Bidder, Offer, Prices }
+import ./bidder { Bidder }
 import ./budget { Budget }
 import ./gauge { Gauge }
+import ./offers { Offer, Rates, Tally }
 
 const rounds = 28
 
-// An hour's price for power or for reserve, and how many kilowatts of it nobody has offered yet.
-data Need { price: F64 = 0.0, kw: Int }
+// What an hour pays and fines, as the last round left it.
+data Stakes {
+  rates: Rates = Rates {},
 
-fn Need.asking(self, fall: F64) -> F64 { @price + fall * F64(@kw) }
-
-data Needs {
-  power: Need,
-  reserve: Need,
-
-  // How far the demand is above everyone's lows, and the fine for each kilowatt of surplus.
-  slack_kw: Int,
+  // The fine for each kilowatt of surplus.
   surplus_fine: F64 = 0.0,
 
   // What a kilowatt of power gains in later hours. It's usually a loss, since the plants that give
@@ -37,6 +32,14 @@ data Needs {
 // Without that limit, a reserve that can't be had would outbid the demand.
 data Terms { fall: F64, top_price: F64 }
 
+// What the next kilowatt is paid, given what an hour's offers leave unmet.
+inline fn Terms.asking(self, rates: Rates, tally: Tally) -> Rates {
+  Rates {
+    power: rates.power + @fall * F64(tally.unmet_kw),
+    reserve: (rates.reserve + @fall * F64(tally.unmet_reserve_kw)).clamp(0.0, @top_price),
+  }
+}
+
 // The kilowatts that would give way to more power in an hour, and what they gain in later ones.
 data Swing { kw: F64 = 0.0, later_gain: F64 = 0.0 }
 
@@ -44,7 +47,8 @@ pub type Auction {
   // The generators in the order of their list, and then the loads.
   bidders: List<Bidder>,
 
-  hours: List<Needs>,
+  hours: List<Stakes>,
+  tallies: List<Tally>,
   gauge: Gauge,
 }
 
@@ -62,13 +66,8 @@ pub fn Auction.new(planning: Planner, take gauge: Gauge) -> Auction {
     bidders.push(Bidder(plant, none, rota))
   }
 
-  hours = planning.forecasts.map(hour => Needs {
-    power: Need { kw: hour.demand_kw },
-    reserve: Need { kw: hour.reserve_kw },
-    slack_kw: hour.demand_kw,
-  })
-
-  Auction { bidders, hours, gauge }
+  tallies = planning.forecasts.map(forecast => Tally(forecast))
+  Auction { bidders, hours: List.filled(count, Stakes {}), tallies, gauge }
 }
 
 // Holds every round, with the turns in an order that `rng` shuffles.
@@ -88,10 +87,9 @@ pub fn Auction.hold(edit self, edit rng: Rng, edit budget: Budget) {
 // A price moves by the size of a surplus, so it may never stop a large plant that causes a small
 // one. A fine grows for as long as the surplus lasts, and then stays to keep the plant stopped.
 fn Auction.raise_fines(edit self) {
-  for edit needs in @hours {
-    if needs.slack_kw < 0 {
-      needs.surplus_fine = max(6.0 * needs.surplus_fine, @gauge.usual_price)
-    }
+  for hour, tally in @tallies {
+    edit fine = @hours[hour].surplus_fine
+    if tally.surplus_kw > 0 { fine = max(6.0 * fine, @gauge.usual_price) }
   }
 }
 
@@ -102,43 +100,48 @@ fn Auction.hold_round(edit self, edit rng: Rng, terms: Terms) {
   rng.shuffle(edit turns)
   for at in turns {
     edit bidder = @bidders[at]
-    add_offers(edit @hours, bidder, 1)
+    bidder.remove_from(edit @tallies)
     bid = bidder.bid((hour, low, high) => {
-      made = offer(bidder, @hours[hour], terms, low, high)
-      surplus_kw = (low - @hours[hour].slack_kw).clamp(0, low)
+      made = offer(bidder, @hours[hour], @tallies[hour], terms, low, high)
+      surplus_kw = (low + @tallies[hour].surplus_kw).clamp(0, low)
       Offer { ..made, gain: made.gain - @hours[hour].surplus_fine * F64(surplus_kw) }
     })
 
     bidder.commit(bid)
-    add_swings(edit swings, bidder, @hours, terms, 0.4 * @gauge.usual_price)
-    add_offers(edit @hours, bidder, -1)
+    add_swings(edit swings, bidder, @hours, @tallies, terms, 0.4 * @gauge.usual_price)
+    bidder.add_to(edit @tallies)
   }
 
   for hour, swing in swings {
-    edit needs = @hours[hour]
-    needs.power.price = max(needs.power.asking(terms.fall), -terms.top_price)
-    needs.reserve.price = needs.reserve_price(terms)
+    edit stakes = @hours[hour]
+    asking = terms.asking(stakes.rates, @tallies[hour])
+    stakes.rates = Rates { ..asking, power: max(asking.power, -terms.top_price) }
 
     // Who would give way changes from round to round, so the knock-on follows that slowly.
     found = -swing.later_gain / (swing.kw + @gauge.peak_kw / 1000.0)
-    needs.knock_on += (found - needs.knock_on) / 5.0
+    stakes.knock_on += (found - stakes.knock_on) / 5.0
   }
-}
-
-fn Needs.reserve_price(self, terms: Terms) -> F64 {
-  @reserve.asking(terms.fall).clamp(0.0, terms.top_price)
 }
 
 // Adds a plant's kilowatts that cost within `band` of each hour's price, with or without the price
 // of the reserve that they use up.
-fn add_swings(edit swings: [Swing], bidder: Bidder, hours: [Needs], terms: Terms, band: F64) {
-  gains = bidder.later_gains((hour, low, high) => { offer(bidder, hours[hour], terms, low, high) })
+fn add_swings(
+  edit swings: [Swing],
+  bidder: Bidder,
+  hours: [Stakes],
+  tallies: [Tally],
+  terms: Terms,
+  band: F64,
+) {
+  gains = bidder.later_gains((hour, low, high) => {
+    offer(bidder, hours[hour], tallies[hour], terms, low, high)
+  })
 
   for hour, made in bidder.offers {
     if made.low == made.high { continue }
-    (price, reserve_price) = (hours[hour].power.price, hours[hour].reserve.price)
-    most_kw = bidder.curve.output_at(price + band, made.low, made.high)
-    least_kw = bidder.curve.output_at(price - reserve_price - band, made.low, made.high)
+    rates = hours[hour].rates
+    most_kw = bidder.curve.output_at(rates.power + band, made.low, made.high)
+    least_kw = bidder.curve.output_at(rates.power - rates.reserve - band, made.low, made.high)
     swings[hour].kw += F64(most_kw - least_kw)
     swings[hour].later_gain += F64(most_kw - least_kw) * gains[hour]
   }
@@ -149,24 +152,15 @@ pub fn Auction.rotas(self, count: Size) -> List<Rota> {
   @bidders[..count].map(bidder => bidder.rota)
 }
 
-pub fn Auction.prices(self) -> List<Prices> {
-  @hours.map(needs => {
-    Prices { power: needs.power.price + needs.knock_on, reserve: needs.reserve.price }
-  })
-}
-
-fn add_offers(edit hours: [Needs], bidder: Bidder, times: Int) {
-  for hour, made in bidder.offers {
-    hours[hour].power.kw += times * made.output_kw
-    hours[hour].reserve.kw += times * min(made.high - made.output_kw, bidder.plant.max_reserve_kw)
-    hours[hour].slack_kw += times * made.low
-  }
+pub fn Auction.rates(self) -> List<Rates> {
+  @hours.map(stakes => Rates { ..stakes.rates, power: stakes.rates.power + stakes.knock_on })
 }
 
 // The output from `low` to `high` that gains a plant the most, for its power and its reserve.
-fn offer(bidder: Bidder, needs: Needs, terms: Terms, low: Kw, high: Kw) -> Offer {
+// `others` is the tally of everyone else's offers.
+fn offer(bidder: Bidder, stakes: Stakes, others: Tally, terms: Terms, low: Kw, high: Kw) -> Offer {
   (curve, max_reserve_kw, fall) = (bidder.curve, bidder.plant.max_reserve_kw, terms.fall)
-  (price, reserve_price) = (needs.power.asking(fall), needs.reserve_price(terms))
+  Rates { power: price, reserve: reserve_price } = terms.asking(stakes.rates, others)
   var best = curve.response(price, fall)
 
   // Above this line, each kilowatt that it gives is one less of reserve.
@@ -176,9 +170,9 @@ fn offer(bidder: Bidder, needs: Needs, terms: Terms, low: Kw, high: Kw) -> Offer
     best = min(best, max(line, curve.response(net_price, 2.0 * fall)))
   }
 
-  output_kw = best.to_int_clamped(low, high)
-  kw = F64(output_kw)
-  reserve = min(F64(min(high - output_kw, max_reserve_kw)), reserve_price / fall)
+  made = Offer { low, high, output_kw: best.to_int_clamped(low, high) }
+  kw = F64(made.output_kw)
+  reserve = min(F64(made.reserve_kw(max_reserve_kw)), reserve_price / fall)
   earned = kw * (price - fall * kw / 2.0) + reserve * (reserve_price - fall * reserve / 2.0)
-  Offer { low, high, output_kw, gain: earned + kw * needs.knock_on - curve.cost_of(kw) }
+  Offer { ..made, gain: earned + kw * stakes.knock_on - curve.cost_of(kw) }
 }

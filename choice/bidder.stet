@@ -6,12 +6,7 @@ import ../participants { Generator, Kw, Segment, terawatt }
 import ../plan/forecasts { Status }
 import ../plan/moves { Moves, moves_in }
 import ../plan/rota { Duty, Rota }
-
-// What a plant gives in an hour, and what it gains by that, compared with being stopped.
-pub data Offer { low: Kw = 0, high: Kw = 0, output_kw: Kw = 0, gain: F64 = 0.0 }
-
-// What an hour pays for a kilowatt of power, and for one of reserve.
-pub data Prices { power: F64, reserve: F64 = 0.0 }
+import ./offers { Offer, Tally }
 
 // A segment, with the kilowatts and the cost of those before it.
 data Stretch { start: F64, cost: F64, kw: F64, from: F64, slope: F64 }
@@ -93,6 +88,19 @@ pub fn Bidder.bid(self, offer: fn(Size, Kw, Kw) -> Offer) -> Bid {
 pub fn Bidder.commit(edit self, take bid: Bid) {
   @offers = take bid.offers
   if take bid.rota is some(rota) { @rota = rota }
+}
+
+// Adds its offers to each hour's tally.
+pub fn Bidder.add_to(self, edit tallies: [Tally]) {
+  for hour, made in @offers {
+    tallies[hour] = tallies[hour].plus(made, @plant.max_reserve_kw)
+  }
+}
+
+pub fn Bidder.remove_from(self, edit tallies: [Tally]) {
+  for hour, made in @offers {
+    tallies[hour] = tallies[hour].minus(made, @plant.max_reserve_kw)
+  }
 }
 
 // What a kilowatt more in each hour would gain it in later ones, by moving the ends of its ramps.

@@ -64,14 +64,14 @@ fn attempt(
   edit rng: Rng,
   edit budget: Budget,
 ) -> Draft {
-  (rotas, prices) = {
+  (rotas, rates) = {
     var bidding = Auction(planning, gauge)
     bidding.hold(edit rng, edit budget)
-    (bidding.rotas(planning.generators.size), bidding.prices())
+    (bidding.rotas(planning.generators.size), bidding.rates())
   }
 
   var draft = Draft(edit planning, rotas)
-  mend(edit planning, edit draft, plants, prices, gauge, edit rng, edit budget)
+  mend(edit planning, edit draft, plants, rates, gauge, edit rng, edit budget)
   trim(edit planning, edit draft, plants, gauge, edit budget)
   draft
 }

@@ -7,10 +7,10 @@ import ../dispatch { Hour }
 import ../participants { max_total_kw }
 import ../plan/forecasts { Forecast }
 import ../plan/planner { Planner }
-import ./bidder { Prices }
 import ./budget { Budget }
 import ./drafts { Draft }
 import ./gauge { Gauge }
+import ./offers { Rates }
 import ./outlook { Fines, KnockOn, Outlook }
 
 const rounds = 20
@@ -19,12 +19,12 @@ const rounds = 20
 const last_rounds_from = 16
 
 // Mending one hour can upset the next, so each round goes on from the last, and `best` keeps the
-// best. The `plants` bid at `prices`.
+// best. The `plants` bid at `rates`.
 pub fn mend(
   edit planning: Planner,
   edit best: Draft,
   plants: [Size],
-  prices: [Prices],
+  rates: [Rates],
   gauge: Gauge,
   edit rng: Rng,
   edit budget: Budget,
@@ -41,7 +41,7 @@ pub fn mend(
     if draft.score.shortage_kw == 0 and draft.score.surplus_kw > 0 { surplus_weight *= 1.3 }
 
     (fine, step_kw) = (fine_in(round, gauge), min(F64(worst_kw), largest_step_kw(round, gauge)))
-    var view = Outlook(planning, draft, prices, Fines {
+    var view = Outlook(planning, draft, rates, Fines {
       shortage: fine * shortage_weight,
       surplus: fine * surplus_weight,
       missing: fine,

@@ -22,8 +22,8 @@ fn after_mending(stoppable: [Generator], middle: Forecast, runs: Bool, price: F6
   var planning = Planner(fleet, hours, none), rng = random.new(0), budget = Budget(0)
   var draft =
     Draft(edit planning, List.filled_by(plants.size + 1, at => planning.rota(at, [runs; 3])))
-  prices = hours.map(_ => Prices { power: price })
-  mend(edit planning, edit draft, plants, prices, Gauge(planning, plants), edit rng, edit budget)
+  rates = hours.map(_ => Rates { power: price })
+  mend(edit planning, edit draft, plants, rates, Gauge(planning, plants), edit rng, edit budget)
   plants.map(at => draft.rotas[at].runs().map(is_on => if is_on { "#" } else { "." }).join(""))
 }
 
@@ -58,7 +58,7 @@ test "a plant stops ahead of a peak, so that a slow one can climb" {
   var draft = Draft(edit planning, planning.everything())
   expect draft.score.shortage_kw == 20
 
-  prices = hours.map(_ => Prices { power: 50.0 })
-  mend(edit planning, edit draft, [1, 2], prices, Gauge(planning, [1, 2]), edit rng, edit budget)
+  rates = hours.map(_ => Rates { power: 50.0 })
+  mend(edit planning, edit draft, [1, 2], rates, Gauge(planning, [1, 2]), edit rng, edit budget)
   expect draft.score.shortage_kw == 0
 }

@@ -1,33 +1,20 @@
 // A draft as each of its plants sees it, if everyone else's outputs stay as they are.
 
 import ../participants { Kw, max_price, terawatt }
-import ../plan/forecasts { Forecast }
 import ../plan/planner { Planner }
 import ../plan/rota { Rota }
-import ./bidder { Bid, Bidder, Offer, Prices }
+import ./bidder { Bid, Bidder }
 import ./drafts { Draft }
-
-// An hour's faults depend on nothing but these totals of its windows. The lows and the highs are
-// less the demand, and `room` is the most reserve that the plants could keep.
-data Margins { low: Int, high: Int, room: Int = 0, reserve_kw: Int }
-
-inline fn Margins.plus(self, made: Offer, max_reserve_kw: Kw, times: Int) -> Margins {
-  Margins {
-    ..self,
-    low: @low + times * made.low,
-    high: @high + times * made.high,
-    room: @room + times * min(made.high - made.low, max_reserve_kw),
-  }
-}
+import ./offers { Offer, Rates, Tally }
 
 // The fine for a kilowatt of each kind of fault. It begins gently, `near_kw` ahead of the fault, so
 // that mending one hour doesn't just move the fault to the next.
 pub data Fines { shortage: F64, surplus: F64, missing: F64, near_kw: F64 = 0.0 }
 
-inline fn Fines.of(self, margins: Margins) -> F64 {
-  fine = @shortage * @eased(-margins.high) + @surplus * @eased(margins.low)
-  if margins.reserve_kw == 0 { return fine }
-  fine + @missing * @eased(margins.reserve_kw - min(margins.room, margins.high))
+inline fn Fines.of(self, tally: Tally) -> F64 {
+  fine = @shortage * @eased(tally.shortage_kw) + @surplus * @eased(tally.surplus_kw)
+  if tally.reserve_kw == 0 { return fine }
+  fine + @missing * @eased(tally.missing_reserve_kw())
 }
 
 inline fn Fines.eased(self, fault_kw: Int) -> F64 {
@@ -40,26 +27,21 @@ inline fn Fines.eased(self, fault_kw: Int) -> F64 {
 // change, so it falls with each kilowatt that the bids add, and rises with each that they remove.
 pub data KnockOn { relief: F64 = 0.0, fall: F64 = 0.0 }
 
-// `added_kw` is how much more is offered than in the draft.
-data Stakes { margins: Margins, prices: Prices, knock_on: KnockOn = KnockOn {}, added_kw: Int }
+// `drafted_unmet_kw` is what the draft's own offers leave unmet.
+data Stakes { rates: Rates, knock_on: KnockOn = KnockOn {}, drafted_unmet_kw: Int }
 
-inline fn Stakes.plus(self, made: Offer, max_reserve_kw: Kw, times: Int) -> Stakes {
-  margins = @margins.plus(made, max_reserve_kw, times)
-  Stakes { ..self, margins, added_kw: @added_kw + times * made.output_kw }
+// How much an offer takes off the fines, in its hour and later. `others` is the tally of everyone
+// else's offers.
+inline fn Stakes.relief(self, fines: Fines, others: Tally, made: Offer, max_reserve_kw: Kw) -> F64 {
+  (kw, added_kw) = (F64(made.output_kw), F64(@drafted_unmet_kw - others.unmet_kw))
+  later = kw * (@knock_on.relief - @knock_on.fall * (added_kw + kw / 2.0))
+  fines.of(others) - fines.of(others.plus(made, max_reserve_kw)) + later
 }
 
-// How much an offer takes off the fines, in its hour and later.
-inline fn Stakes.relief(self, fines: Fines, made: Offer, max_reserve_kw: Kw) -> F64 {
-  kw = F64(made.output_kw)
-  later = kw * (@knock_on.relief - @knock_on.fall * (F64(@added_kw) + kw / 2.0))
-  fines.of(@margins) - fines.of(@margins.plus(made, max_reserve_kw, 1)) + later
-}
-
-// How much an offer earns at an hour's prices, less what its kilowatts cost.
-inline fn profit(bidder: Bidder, prices: Prices, made: Offer) -> F64 {
-  kw = F64(made.output_kw)
-  reserve_kw = min(made.high - made.output_kw, bidder.plant.max_reserve_kw)
-  prices.power * kw + prices.reserve * F64(reserve_kw) - bidder.curve.cost_of(kw)
+// How much an offer earns at an hour's rates, less what its kilowatts cost.
+inline fn Stakes.profit(self, bidder: Bidder, made: Offer) -> F64 {
+  (kw, reserve_kw) = (F64(made.output_kw), F64(made.reserve_kw(bidder.plant.max_reserve_kw)))
+  @rates.power * kw + @rates.reserve * reserve_kw - bidder.curve.cost_of(kw)
 }
 
 pub type Outlook {
@@ -69,20 +51,22 @@ pub type Outlook {
   targets: List<List<Kw>>,
 
   hours: List<Stakes>,
+  tallies: List<Tally>,
   fines: Fines,
 }
 
-pub fn Outlook.new(planning: Planner, draft: Draft, prices: [Prices], fines: Fines) -> Outlook {
+pub fn Outlook.new(planning: Planner, draft: Draft, rates: [Rates], fines: Fines) -> Outlook {
   flexible_kw = planning.loads.sum(load => load.kw)
-  var hours = List.filled_by(prices.size, hour => {
-    Forecast { demand_kw, reserve_kw, .. } = planning.forecasts[hour]
-    margins = Margins { low: -demand_kw, high: flexible_kw - demand_kw, reserve_kw }
-    Stakes { margins, prices: prices[hour], added_kw: -draft.hours[hour].schedule.outputs_kw.sum() }
+  var tallies = planning.forecasts.map(forecast => Tally(forecast, flexible_kw))
+  bidders = List.filled_by(draft.rotas.size, at => bidder_in(planning, draft, at))
+  for bidder in bidders { bidder.add_to(edit tallies) }
+
+  targets = bidders.map(bidder => targets_of(bidder, draft))
+  hours = List.filled_by(rates.size, hour => {
+    Stakes { rates: rates[hour], drafted_unmet_kw: tallies[hour].unmet_kw }
   })
 
-  bidders = List.filled_by(draft.rotas.size, at => bidder_in(planning, draft, at))
-  for bidder in bidders { add_offers(edit hours, bidder, 1) }
-  Outlook { targets: bidders.map(bidder => targets_of(bidder, draft)), bidders, hours, fines }
+  Outlook { bidders, targets, hours, tallies, fines }
 }
 
 // The generator at `at`, which offers just what it gives in the draft.
@@ -111,12 +95,6 @@ inline fn offer_near(target_kw: Kw, low: Kw, high: Kw) -> Offer {
   Offer { low, high, output_kw: target_kw.clamp(low, high) }
 }
 
-fn add_offers(edit hours: [Stakes], bidder: Bidder, times: Int) {
-  for hour, made in bidder.offers {
-    hours[hour] = hours[hour].plus(made, bidder.plant.max_reserve_kw, times)
-  }
-}
-
 pub fn Outlook.set_knock_on(edit self, hour: Size, knock_on: KnockOn) {
   @hours[hour].knock_on = knock_on
 }
@@ -128,8 +106,8 @@ pub fn Outlook.later_reliefs(self) -> List<List<F64>> {
     limit = bidder.plant.max_reserve_kw
     bidder.later_gains((hour, low, high) => {
       made = offer_near(targets[hour], low, high)
-      others = @hours[hour].plus(bidder.offers[hour], limit, -1)
-      Offer { ..made, gain: others.relief(@fines, made, limit) }
+      others = @tallies[hour].minus(bidder.offers[hour], limit)
+      Offer { ..made, gain: @hours[hour].relief(@fines, others, made, limit) }
     })
   })
 }
@@ -142,19 +120,20 @@ pub data Proposal { at: Size, rota: Rota, offers: List<Offer>, relief: F64, savi
 pub fn Outlook.proposal(self, at: Size) -> Proposal? {
   (bidder, targets) = (@bidders[at], @targets[at])
   limit = bidder.plant.max_reserve_kw
-  var others = copy @hours
-  add_offers(edit others, bidder, -1)
+  var others = copy @tallies
+  bidder.remove_from(edit others)
   bid = bidder.bid((hour, low, high) => {
-    (made, stakes) = (offer_near(targets[hour], low, high), others[hour])
-    Offer { ..made, gain: stakes.relief(@fines, made, limit) + profit(bidder, stakes.prices, made) }
+    (made, stakes) = (offer_near(targets[hour], low, high), @hours[hour])
+    relief = stakes.relief(@fines, others[hour], made, limit)
+    Offer { ..made, gain: relief + stakes.profit(bidder, made) }
   })
 
   Bid { offers, rota: some(rota) } = take bid else return none
   var relief = 0.0, saving = bidder.charges(bidder.rota) - bidder.charges(rota)
-  for hour, stakes in others {
-    (was, made) = (bidder.offers[hour], offers[hour])
-    relief += stakes.relief(@fines, made, limit) - stakes.relief(@fines, was, limit)
-    saving += profit(bidder, stakes.prices, made) - profit(bidder, stakes.prices, was)
+  for hour, stakes in @hours {
+    (was, made, rest) = (bidder.offers[hour], offers[hour], others[hour])
+    relief += stakes.relief(@fines, rest, made, limit) - stakes.relief(@fines, rest, was, limit)
+    saving += stakes.profit(bidder, made) - stakes.profit(bidder, was)
   }
 
   Proposal { at, rota, offers, relief, saving }
@@ -164,9 +143,9 @@ pub fn Outlook.proposal(self, at: Size) -> Proposal? {
 pub fn Outlook.accept(edit self, take proposal: Proposal) {
   Proposal { at, rota, offers, .. } = take proposal
   edit bidder = @bidders[at]
-  add_offers(edit @hours, bidder, -1)
+  bidder.remove_from(edit @tallies)
   bidder.commit(Bid { offers, rota })
-  add_offers(edit @hours, bidder, 1)
+  bidder.add_to(edit @tallies)
 }
 
 pub fn Outlook.rotas(self) -> List<Rota> { @bidders.map(bidder => bidder.rota) }

@@ -3,10 +3,10 @@
 // fleet.
 
 import ../plan/planner { Planner }
-import ./bidder { Prices }
 import ./budget { Budget }
 import ./drafts { Change, Draft }
 import ./gauge { Gauge }
+import ./offers { Rates }
 import ./outlook { Fines, Outlook, Proposal }
 
 const rounds = 4
@@ -39,8 +39,8 @@ fn ranked_proposals(
   // No saving is worth a fault, and each kind of fault far outweighs the next.
   missing = gauge.most_cost
   fines = Fines { shortage: 1.0e4 * missing, surplus: 1.0e2 * missing, missing }
-  prices = draft.hours.map(hour => Prices { power: F64(hour.schedule.price else 0) })
-  view = Outlook(planning, draft, prices, fines)
+  rates = draft.hours.map(hour => Rates { power: F64(hour.schedule.price else 0) })
+  view = Outlook(planning, draft, rates, fines)
   plants.filter_map(at => view.proposal(at)).sorted_by(each => (each.relief <= 0.0, -each.saving))
 }
 
