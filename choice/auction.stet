@@ -9,24 +9,15 @@ import random { Rng }
 import ../participants { Generator, Kw }
 import ../plan/planner { Planner }
 import ../plan/rota { Rota }
-import ./bidder { Bidder }
+import ./bidder { Bid, Bidder }
 import ./budget { Budget }
 import ./gauge { Gauge }
 import ./offers { Offer, Rates, Tally }
 
 const rounds = 28
 
-// What an hour pays and fines, as the last round left it.
-data Stakes {
-  rates: Rates = Rates {},
-
-  // The fine for each kilowatt of surplus.
-  surplus_fine: F64 = 0.0,
-
-  // What a kilowatt of power gains in later hours. It's usually a loss, since the plants that give
-  // way to it have further to ramp. It counts toward who runs, but an hour is divided without it.
-  knock_on: F64 = 0.0,
-}
+// An hour's rates as the last round left them, and its fine for each kilowatt of surplus.
+data Lot { rates: Rates = Rates {}, surplus_fine: F64 = 0.0 }
 
 // How far a price falls for each kilowatt that's offered, and the most that's paid for reserve.
 // Without that limit, a reserve that can't be had would outbid the demand.
@@ -35,19 +26,20 @@ data Terms { fall: F64, top_price: F64 }
 // What the next kilowatt is paid, given what an hour's offers leave unmet.
 inline fn Terms.asking(self, rates: Rates, tally: Tally) -> Rates {
   Rates {
+    ..rates,
     power: rates.power + @fall * F64(tally.unmet_kw),
     reserve: (rates.reserve + @fall * F64(tally.unmet_reserve_kw)).clamp(0.0, @top_price),
   }
 }
 
 // The kilowatts that would give way to more power in an hour, and what they gain in later ones.
-data Swing { kw: F64 = 0.0, later_gain: F64 = 0.0 }
+data Marginal { kw: F64 = 0.0, later_gain: F64 = 0.0 }
 
 pub type Auction {
   // The generators in the order of their list, and then the loads.
   bidders: List<Bidder>,
 
-  hours: List<Stakes>,
+  hours: List<Lot>,
   tallies: List<Tally>,
   gauge: Gauge,
 }
@@ -67,7 +59,7 @@ pub fn Auction.new(planning: Planner, take gauge: Gauge) -> Auction {
   }
 
   tallies = planning.forecasts.map(forecast => Tally(forecast))
-  Auction { bidders, hours: List.filled(count, Stakes {}), tallies, gauge }
+  Auction { bidders, hours: List.filled(count, Lot {}), tallies, gauge }
 }
 
 // Holds every round, with the turns in an order that `rng` shuffles.
@@ -95,55 +87,53 @@ fn Auction.raise_fines(edit self) {
 
 // Has everyone bid again, and then moves the prices toward a balance.
 fn Auction.hold_round(edit self, edit rng: Rng, terms: Terms) {
-  var swings = List.filled(@hours.size, Swing {})
+  var marginals = List.filled(@hours.size, Marginal {})
   var turns = List<Size>.filled_by(@bidders.size, at => at)
   rng.shuffle(edit turns)
   for at in turns {
-    edit bidder = @bidders[at]
-    bidder.remove_from(edit @tallies)
-    bid = bidder.bid((hour, low, high) => {
-      made = offer(bidder, @hours[hour], @tallies[hour], terms, low, high)
-      surplus_kw = (low + @tallies[hour].surplus_kw).clamp(0, low)
-      Offer { ..made, gain: made.gain - @hours[hour].surplus_fine * F64(surplus_kw) }
-    })
-
-    bidder.commit(bid)
-    add_swings(edit swings, bidder, @hours, @tallies, terms, 0.4 * @gauge.usual_price)
-    bidder.add_to(edit @tallies)
+    @bidders[at].remove_from(edit @tallies)
+    bid = @bid_of(@bidders[at], terms)
+    @bidders[at].commit(bid)
+    @add_marginal(edit marginals, at, terms)
+    @bidders[at].add_to(edit @tallies)
   }
 
-  for hour, swing in swings {
-    edit stakes = @hours[hour]
-    asking = terms.asking(stakes.rates, @tallies[hour])
-    stakes.rates = Rates { ..asking, power: max(asking.power, -terms.top_price) }
+  for hour, marginal in marginals {
+    edit rates = @hours[hour].rates
+    rates = terms.asking(rates, @tallies[hour])
+    rates.power = max(rates.power, -terms.top_price)
 
     // Who would give way changes from round to round, so the knock-on follows that slowly.
-    found = -swing.later_gain / (swing.kw + @gauge.peak_kw / 1000.0)
-    stakes.knock_on += (found - stakes.knock_on) / 5.0
+    found = -marginal.later_gain / (marginal.kw + @gauge.peak_kw / 1000.0)
+    rates.knock_on += (found - rates.knock_on) / 5.0
   }
 }
 
-// Adds a plant's kilowatts that cost within `band` of each hour's price, with or without the price
-// of the reserve that they use up.
-fn add_swings(
-  edit swings: [Swing],
-  bidder: Bidder,
-  hours: [Stakes],
-  tallies: [Tally],
-  terms: Terms,
-  band: F64,
-) {
+// The tallies have to be without this bidder's own offers.
+fn Auction.bid_of(self, bidder: Bidder, terms: Terms) -> Bid {
+  bidder.bid((hour, low, high) => {
+    (lot, others) = (@hours[hour], @tallies[hour])
+    made = offer(bidder, lot.rates, others, terms, low, high)
+    surplus_kw = (low + others.surplus_kw).clamp(0, low)
+    Offer { ..made, gain: made.gain - lot.surplus_fine * F64(surplus_kw) }
+  })
+}
+
+// Adds the kilowatts of the bidder at `at` that cost about each hour's price, with or without the
+// price of the reserve that they use up.
+fn Auction.add_marginal(self, edit marginals: [Marginal], at: Size, terms: Terms) {
+  (bidder, band) = (@bidders[at], 0.4 * @gauge.usual_price)
   gains = bidder.later_gains((hour, low, high) => {
-    offer(bidder, hours[hour], tallies[hour], terms, low, high)
+    offer(bidder, @hours[hour].rates, @tallies[hour], terms, low, high)
   })
 
   for hour, made in bidder.offers {
     if made.low == made.high { continue }
-    rates = hours[hour].rates
+    rates = @hours[hour].rates
     most_kw = bidder.curve.output_at(rates.power + band, made.low, made.high)
     least_kw = bidder.curve.output_at(rates.power - rates.reserve - band, made.low, made.high)
-    swings[hour].kw += F64(most_kw - least_kw)
-    swings[hour].later_gain += F64(most_kw - least_kw) * gains[hour]
+    marginals[hour].kw += F64(most_kw - least_kw)
+    marginals[hour].later_gain += F64(most_kw - least_kw) * gains[hour]
   }
 }
 
@@ -152,15 +142,19 @@ pub fn Auction.rotas(self, count: Size) -> List<Rota> {
   @bidders[..count].map(bidder => bidder.rota)
 }
 
+// The rates that it ended with. Mending finds knock-ons of its own, for its fines, so the auction's
+// become part of the price of power.
 pub fn Auction.rates(self) -> List<Rates> {
-  @hours.map(stakes => Rates { ..stakes.rates, power: stakes.rates.power + stakes.knock_on })
+  @hours.map(lot => {
+    Rates { power: lot.rates.power + lot.rates.knock_on, reserve: lot.rates.reserve }
+  })
 }
 
 // The output from `low` to `high` that gains a plant the most, for its power and its reserve.
 // `others` is the tally of everyone else's offers.
-fn offer(bidder: Bidder, stakes: Stakes, others: Tally, terms: Terms, low: Kw, high: Kw) -> Offer {
+fn offer(bidder: Bidder, rates: Rates, others: Tally, terms: Terms, low: Kw, high: Kw) -> Offer {
   (curve, max_reserve_kw, fall) = (bidder.curve, bidder.plant.max_reserve_kw, terms.fall)
-  Rates { power: price, reserve: reserve_price } = terms.asking(stakes.rates, others)
+  Rates { power: price, reserve: reserve_price, .. } = terms.asking(rates, others)
   var best = curve.response(price, fall)
 
   // Above this line, each kilowatt that it gives is one less of reserve.
@@ -174,5 +168,5 @@ fn offer(bidder: Bidder, stakes: Stakes, others: Tally, terms: Terms, low: Kw, h
   kw = F64(made.output_kw)
   reserve = min(F64(made.reserve_kw(max_reserve_kw)), reserve_price / fall)
   earned = kw * (price - fall * kw / 2.0) + reserve * (reserve_price - fall * reserve / 2.0)
-  Offer { ..made, gain: earned + kw * stakes.knock_on - curve.cost_of(kw) }
+  Offer { ..made, gain: earned + kw * rates.knock_on - curve.cost_of(kw) }
 }

@@ -11,7 +11,7 @@ import ./budget { Budget }
 import ./drafts { Draft }
 import ./gauge { Gauge }
 import ./offers { Rates }
-import ./outlook { Fines, KnockOn, Outlook }
+import ./outlook { Fines, Outlook }
 
 const rounds = 20
 
@@ -30,6 +30,8 @@ pub fn mend(
   edit budget: Budget,
 ) {
   var draft = copy best, turns = copy plants, shortage_weight = 4.0, surplus_weight = 2.0
+
+  // These carry over from round to round while the fine rises, so they're in units of the fine.
   var knock_ons = List.filled(draft.hours.size, 0.0)
   for round in 0..rounds {
     worst_kw = worst_fault_kw(draft)
@@ -48,17 +50,19 @@ pub fn mend(
       near_kw: if round < last_rounds_from { step_kw } else { 0.0 },
     })
 
-    // A small nudge finds the plants that give way first, and a large one looks past them. Each
-    // round's findings are averaged with the last's. They're kept in units of the fine.
-    for hour, relief in knock_ons { view.set_knock_on(hour, KnockOn { relief: relief * fine }) }
+    // A small nudge finds the plants that give way first, and a large one looks past them. So the
+    // rounds take turns with each, and average what they find with what was found before.
     nudge_kw = step_kw * if round % 2 == 0 { 0.5 } else { 4.0 }
-    for hour, found in find_knock_ons(edit planning, draft, view, nudge_kw) {
-      share = found / fine
-      knock_ons[hour] = if round == 0 { share } else { (knock_ons[hour] + share) / 2.0 }
-      relief = knock_ons[hour] * fine
-      view.set_knock_on(hour, KnockOn { relief, fall: relief.abs() / (4.0 * step_kw) })
+    reliefs = view.later_reliefs(knock_ons.map(each => each * fine))
+    for hour, found in find_knock_ons(edit planning, draft, reliefs, nudge_kw) {
+      knock_ons[hour] = if round == 0 {
+        found / fine
+      } else {
+        (knock_ons[hour] + found / fine) / 2.0
+      }
     }
 
+    view.set_knock_ons(knock_ons.map(each => each * fine), 4.0 * step_kw)
     rng.shuffle(edit turns)
     if not accept_proposals(edit view, turns) { continue }
     draft = Draft(edit planning, view.rotas())
@@ -90,8 +94,13 @@ fn largest_step_kw(round: Int, gauge: Gauge) -> F64 {
 
 // What a kilowatt more in each hour takes off later fines, through the plants that give way to it.
 // Those are the ones whose outputs would move if the demand moved by `nudge_kw` either way.
-fn find_knock_ons(edit planning: Planner, draft: Draft, view: Outlook, nudge_kw: F64) -> List<F64> {
-  (reliefs, kw) = (view.later_reliefs(), nudge_kw.to_int_clamped(1, max_total_kw))
+fn find_knock_ons(
+  edit planning: Planner,
+  draft: Draft,
+  reliefs: [List<F64>],
+  nudge_kw: F64,
+) -> List<F64> {
+  kw = nudge_kw.to_int_clamped(1, max_total_kw)
   var all = List.filled(draft.hours.size, 0.0)
   for hour in 0..all.size {
     if reliefs.all(row => row[hour] == 0.0) { continue }

@@ -12,7 +12,14 @@ pub inline fn Offer.reserve_kw(self, max_reserve_kw: Kw) -> Int {
 }
 
 // What an hour pays for a kilowatt of power, and for one of reserve.
-pub data Rates { power: F64 = 0.0, reserve: F64 = 0.0 }
+pub data Rates {
+  power: F64 = 0.0,
+  reserve: F64 = 0.0,
+
+  // What a kilowatt of power gains in later hours. It's usually a loss, since the plants that give
+  // way to it have further to ramp. It counts toward who runs, but an hour is divided without it.
+  knock_on: F64 = 0.0,
+}
 
 // How far an hour's offers are from what it asks for. A figure below zero is room to spare.
 pub data Tally {

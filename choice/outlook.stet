@@ -23,19 +23,21 @@ inline fn Fines.eased(self, fault_kw: Int) -> F64 {
   if kw < @near_kw { kw * kw / (2.0 * @near_kw) } else { kw - @near_kw / 2.0 }
 }
 
-// What a kilowatt more in an hour takes off the fines of later ones. That's only known for a small
-// change, so it falls with each kilowatt that the bids add, and rises with each that they remove.
-pub data KnockOn { relief: F64 = 0.0, fall: F64 = 0.0 }
+// How much an offer takes off the fines of its own hour. `others` is the tally of everyone else's.
+inline fn Fines.relief(self, others: Tally, made: Offer, max_reserve_kw: Kw) -> F64 {
+  @of(others) - @of(others.plus(made, max_reserve_kw))
+}
 
-// `drafted_unmet_kw` is what the draft's own offers leave unmet.
-data Stakes { rates: Rates, knock_on: KnockOn = KnockOn {}, drafted_unmet_kw: Int }
+// An hour's rates, whose knock-on is what a kilowatt takes off later hours' fines. That's only
+// known near the draft, which leaves `drafted_unmet_kw` of the demand unmet. So it falls by `fall`
+// with each kilowatt that the proposals add, and rises with each that they remove.
+data Stakes { rates: Rates, drafted_unmet_kw: Int, fall: F64 = 0.0 }
 
-// How much an offer takes off the fines, in its hour and later. `others` is the tally of everyone
-// else's offers.
+// How much an offer takes off the fines, in its hour and later.
 inline fn Stakes.relief(self, fines: Fines, others: Tally, made: Offer, max_reserve_kw: Kw) -> F64 {
   (kw, added_kw) = (F64(made.output_kw), F64(@drafted_unmet_kw - others.unmet_kw))
-  later = kw * (@knock_on.relief - @knock_on.fall * (added_kw + kw / 2.0))
-  fines.of(others) - fines.of(others.plus(made, max_reserve_kw)) + later
+  later = kw * (@rates.knock_on - @fall * (added_kw + kw / 2.0))
+  fines.relief(others, made, max_reserve_kw) + later
 }
 
 // How much an offer earns at an hour's rates, less what its kilowatts cost.
@@ -95,19 +97,24 @@ inline fn offer_near(target_kw: Kw, low: Kw, high: Kw) -> Offer {
   Offer { low, high, output_kw: target_kw.clamp(low, high) }
 }
 
-pub fn Outlook.set_knock_on(edit self, hour: Size, knock_on: KnockOn) {
-  @hours[hour].knock_on = knock_on
+// Gives each hour its knock-on, which falls by its own size over `span_kw`.
+pub fn Outlook.set_knock_ons(edit self, knock_ons: [F64], span_kw: F64) {
+  for hour, knock_on in knock_ons {
+    (@hours[hour].rates.knock_on, @hours[hour].fall) = (knock_on, knock_on.abs() / span_kw)
+  }
 }
 
-// What each generator would take off later hours' fines, by giving a kilowatt more in each hour.
-pub fn Outlook.later_reliefs(self) -> List<List<F64>> {
+// What each generator would take off later hours' fines by giving a kilowatt more in each hour, if
+// those hours have these knock-ons in their turn.
+pub fn Outlook.later_reliefs(self, knock_ons: [F64]) -> List<List<F64>> {
   List.filled_by(@bidders.size, at => {
     (bidder, targets) = (@bidders[at], @targets[at])
     limit = bidder.plant.max_reserve_kw
     bidder.later_gains((hour, low, high) => {
       made = offer_near(targets[hour], low, high)
       others = @tallies[hour].minus(bidder.offers[hour], limit)
-      Offer { ..made, gain: @hours[hour].relief(@fines, others, made, limit) }
+      later = F64(made.output_kw) * knock_ons[hour]
+      Offer { ..made, gain: @fines.relief(others, made, limit) + later }
     })
   })
 }
