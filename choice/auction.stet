@@ -81,20 +81,22 @@ pub fn Auction.hold(edit self, edit rng: Rng, edit budget: Budget) {
 fn Auction.raise_fines(edit self) {
   for hour, tally in @tallies {
     edit fine = @hours[hour].surplus_fine
-    if tally.surplus_kw > 0 { fine = max(6.0 * fine, @gauge.usual_price) }
+    if tally.faults.surplus_kw > 0 { fine = max(6.0 * fine, @gauge.usual_price) }
   }
 }
 
 // Has everyone bid again, and then moves the prices toward a balance.
 fn Auction.hold_round(edit self, edit rng: Rng, terms: Terms) {
-  var marginals = List.filled(@hours.size, Marginal {})
+  var marginals = List.filled(@hours.size, Marginal {}), asking = List.filled(@hours.size, Rates {})
   var turns = List<Size>.filled_by(@bidders.size, at => at)
   rng.shuffle(edit turns)
   for at in turns {
     @bidders[at].remove_from(edit @tallies)
-    bid = @bid_of(@bidders[at], terms)
+    for hour, lot in @hours { asking[hour] = terms.asking(lot.rates, @tallies[hour]) }
+
+    bid = @bid_of(@bidders[at], asking, terms.fall)
     @bidders[at].commit(bid)
-    @add_marginal(edit marginals, at, terms)
+    @add_marginal(edit marginals, @bidders[at], asking, terms.fall)
     @bidders[at].add_to(edit @tallies)
   }
 
@@ -110,23 +112,25 @@ fn Auction.hold_round(edit self, edit rng: Rng, terms: Terms) {
 }
 
 // The tallies have to be without this bidder's own offers.
-fn Auction.bid_of(self, bidder: Bidder, terms: Terms) -> Bid {
+fn Auction.bid_of(self, bidder: Bidder, asking: [Rates], fall: F64) -> Bid {
   bidder.bid((hour, low, high) => {
-    (lot, others) = (@hours[hour], @tallies[hour])
-    made = offer(bidder, lot.rates, others, terms, low, high)
-    surplus_kw = (low + others.surplus_kw).clamp(0, low)
-    Offer { ..made, gain: made.gain - lot.surplus_fine * F64(surplus_kw) }
+    made = offer(bidder, asking[hour], fall, low, high)
+    surplus_kw = (low + @tallies[hour].faults.surplus_kw).clamp(0, low)
+    Offer { ..made, gain: made.gain - @hours[hour].surplus_fine * F64(surplus_kw) }
   })
 }
 
-// Adds the kilowatts of the bidder at `at` that cost about each hour's price, with or without the
-// price of the reserve that they use up.
-fn Auction.add_marginal(self, edit marginals: [Marginal], at: Size, terms: Terms) {
-  (bidder, band) = (@bidders[at], 0.4 * @gauge.usual_price)
-  gains = bidder.later_gains((hour, low, high) => {
-    offer(bidder, @hours[hour].rates, @tallies[hour], terms, low, high)
-  })
-
+// Adds a bidder's kilowatts that cost about each hour's price, with or without the price of the
+// reserve that they use up.
+fn Auction.add_marginal(
+  self,
+  edit marginals: [Marginal],
+  bidder: Bidder,
+  asking: [Rates],
+  fall: F64,
+) {
+  band = 0.4 * @gauge.usual_price
+  gains = bidder.later_gains((hour, low, high) => offer(bidder, asking[hour], fall, low, high))
   for hour, made in bidder.offers {
     if made.low == made.high { continue }
     rates = @hours[hour].rates
@@ -151,10 +155,10 @@ pub fn Auction.rates(self) -> List<Rates> {
 }
 
 // The output from `low` to `high` that gains a plant the most, for its power and its reserve.
-// `others` is the tally of everyone else's offers.
-fn offer(bidder: Bidder, rates: Rates, others: Tally, terms: Terms, low: Kw, high: Kw) -> Offer {
-  (curve, max_reserve_kw, fall) = (bidder.curve, bidder.plant.max_reserve_kw, terms.fall)
-  Rates { power: price, reserve: reserve_price, .. } = terms.asking(rates, others)
+// Its first kilowatt is paid the `asking` rates, and each further one `fall` less.
+fn offer(bidder: Bidder, asking: Rates, fall: F64, low: Kw, high: Kw) -> Offer {
+  (curve, max_reserve_kw) = (bidder.curve, bidder.plant.max_reserve_kw)
+  (price, reserve_price) = (asking.power, asking.reserve)
   var best = curve.response(price, fall)
 
   // Above this line, each kilowatt that it gives is one less of reserve.
@@ -168,5 +172,5 @@ fn offer(bidder: Bidder, rates: Rates, others: Tally, terms: Terms, low: Kw, hig
   kw = F64(made.output_kw)
   reserve = min(F64(made.reserve_kw(max_reserve_kw)), reserve_price / fall)
   earned = kw * (price - fall * kw / 2.0) + reserve * (reserve_price - fall * reserve / 2.0)
-  Offer { ..made, gain: earned + kw * rates.knock_on - curve.cost_of(kw) }
+  Offer { ..made, gain: earned + kw * asking.knock_on - curve.cost_of(kw) }
 }

@@ -21,12 +21,9 @@ pub data Rates {
   knock_on: F64 = 0.0,
 }
 
-// How far an hour's offers are from what it asks for. A figure below zero is room to spare.
-pub data Tally {
-  // The demand and the reserve that the offered outputs leave unmet.
-  unmet_kw: Int,
-  unmet_reserve_kw: Int,
-
+// The faults that an hour's windows leave, whatever the plants give within them. A figure below
+// zero is room to spare.
+pub data Faults {
   // How far the demand is above everyone's highs, and below everyone's lows.
   shortage_kw: Int,
   surplus_kw: Int,
@@ -36,20 +33,27 @@ pub data Tally {
   room_kw: Int = 0,
 }
 
-// The tally before any offers. `flexible_kw` is for loads that can switch off, but make no offers.
-pub fn Tally.new(forecast: Forecast, flexible_kw: Int = 0) -> Tally {
-  Forecast { demand_kw, reserve_kw, .. } = forecast
-  Tally {
-    unmet_kw: demand_kw,
-    unmet_reserve_kw: reserve_kw,
-    shortage_kw: demand_kw - flexible_kw,
-    surplus_kw: -demand_kw,
-    reserve_kw,
+pub inline fn Faults.missing_reserve_kw(self) -> Int { @reserve_kw - min(@room_kw, -@shortage_kw) }
+
+// The faults with one more plant's window, or with `times` of -1, one less.
+pub inline fn Faults.plus(self, made: Offer, max_reserve_kw: Kw, times: Int = 1) -> Faults {
+  Faults {
+    ..self,
+    shortage_kw: @shortage_kw - times * made.high,
+    surplus_kw: @surplus_kw + times * made.low,
+    room_kw: @room_kw + times * min(made.high - made.low, max_reserve_kw),
   }
 }
 
-// The reserve that would be missing, whatever outputs the plants gave within their windows.
-pub inline fn Tally.missing_reserve_kw(self) -> Int { @reserve_kw - min(@room_kw, -@shortage_kw) }
+// The demand and the reserve that an hour's offered outputs leave unmet, and its faults.
+pub data Tally { unmet_kw: Int, unmet_reserve_kw: Int, faults: Faults }
+
+// The tally before any offers. `flexible_kw` is for loads that can switch off, but make no offers.
+pub fn Tally.new(forecast: Forecast, flexible_kw: Int = 0) -> Tally {
+  Forecast { demand_kw, reserve_kw, .. } = forecast
+  faults = Faults { shortage_kw: demand_kw - flexible_kw, surplus_kw: -demand_kw, reserve_kw }
+  Tally { unmet_kw: demand_kw, unmet_reserve_kw: reserve_kw, faults }
+}
 
 pub inline fn Tally.plus(self, made: Offer, max_reserve_kw: Kw) -> Tally {
   @moved(made, max_reserve_kw, 1)
@@ -59,13 +63,10 @@ pub inline fn Tally.minus(self, made: Offer, max_reserve_kw: Kw) -> Tally {
   @moved(made, max_reserve_kw, -1)
 }
 
-inline fn Tally.moved(self, made: Offer, max_reserve_kw: Kw, sign: Int) -> Tally {
+inline fn Tally.moved(self, made: Offer, max_reserve_kw: Kw, times: Int) -> Tally {
   Tally {
-    ..self,
-    unmet_kw: @unmet_kw - sign * made.output_kw,
-    unmet_reserve_kw: @unmet_reserve_kw - sign * made.reserve_kw(max_reserve_kw),
-    shortage_kw: @shortage_kw - sign * made.high,
-    surplus_kw: @surplus_kw + sign * made.low,
-    room_kw: @room_kw + sign * min(made.high - made.low, max_reserve_kw),
+    unmet_kw: @unmet_kw - times * made.output_kw,
+    unmet_reserve_kw: @unmet_reserve_kw - times * made.reserve_kw(max_reserve_kw),
+    faults: @faults.plus(made, max_reserve_kw, times),
   }
 }

@@ -5,16 +5,16 @@ import ../plan/planner { Planner }
 import ../plan/rota { Rota }
 import ./bidder { Bid, Bidder }
 import ./drafts { Draft }
-import ./offers { Offer, Rates, Tally }
+import ./offers { Faults, Offer, Rates, Tally }
 
 // The fine for a kilowatt of each kind of fault. It begins gently, `near_kw` ahead of the fault, so
 // that mending one hour doesn't just move the fault to the next.
 pub data Fines { shortage: F64, surplus: F64, missing: F64, near_kw: F64 = 0.0 }
 
-inline fn Fines.of(self, tally: Tally) -> F64 {
-  fine = @shortage * @eased(tally.shortage_kw) + @surplus * @eased(tally.surplus_kw)
-  if tally.reserve_kw == 0 { return fine }
-  fine + @missing * @eased(tally.missing_reserve_kw())
+inline fn Fines.of(self, faults: Faults) -> F64 {
+  fine = @shortage * @eased(faults.shortage_kw) + @surplus * @eased(faults.surplus_kw)
+  if faults.reserve_kw == 0 { return fine }
+  fine + @missing * @eased(faults.missing_reserve_kw())
 }
 
 inline fn Fines.eased(self, fault_kw: Int) -> F64 {
@@ -23,8 +23,8 @@ inline fn Fines.eased(self, fault_kw: Int) -> F64 {
   if kw < @near_kw { kw * kw / (2.0 * @near_kw) } else { kw - @near_kw / 2.0 }
 }
 
-// How much an offer takes off the fines of its own hour. `others` is the tally of everyone else's.
-inline fn Fines.relief(self, others: Tally, made: Offer, max_reserve_kw: Kw) -> F64 {
+// How much an offer takes off the fines of its own hour. `others` has the faults without it.
+inline fn Fines.relief(self, others: Faults, made: Offer, max_reserve_kw: Kw) -> F64 {
   @of(others) - @of(others.plus(made, max_reserve_kw))
 }
 
@@ -37,7 +37,7 @@ data Stakes { rates: Rates, drafted_unmet_kw: Int, fall: F64 = 0.0 }
 inline fn Stakes.relief(self, fines: Fines, others: Tally, made: Offer, max_reserve_kw: Kw) -> F64 {
   (kw, added_kw) = (F64(made.output_kw), F64(@drafted_unmet_kw - others.unmet_kw))
   later = kw * (@rates.knock_on - @fall * (added_kw + kw / 2.0))
-  fines.relief(others, made, max_reserve_kw) + later
+  fines.relief(others.faults, made, max_reserve_kw) + later
 }
 
 // How much an offer earns at an hour's rates, less what its kilowatts cost.
@@ -112,7 +112,7 @@ pub fn Outlook.later_reliefs(self, knock_ons: [F64]) -> List<List<F64>> {
     limit = bidder.plant.max_reserve_kw
     bidder.later_gains((hour, low, high) => {
       made = offer_near(targets[hour], low, high)
-      others = @tallies[hour].minus(bidder.offers[hour], limit)
+      others = @tallies[hour].faults.plus(bidder.offers[hour], limit, -1)
       later = F64(made.output_kw) * knock_ons[hour]
       Offer { ..made, gain: @fines.relief(others, made, limit) + later }
     })

@@ -142,7 +142,8 @@ pub fn Duty.window(self, plant: Generator, ran: Bool, previous: Kw?) -> (Kw, Kw)
 
 // Whether the hour's maximum stops the plant, or takes it down faster than its ramp.
 pub fn Duty.is_forced(self, plant: Generator, ran: Bool, previous: Kw?) -> Bool {
-  ran and (plant.is_out(@max_kw) or @max_kw < (previous else 0) - plant.ramp_down_kw)
+  // Every plant is asked this in every hour, and `|` spares a branch.
+  ran and (plant.is_out(@max_kw) | (@max_kw < (previous else 0) - plant.ramp_down_kw))
 }
 
 // What the plant costs in an hour with this duty, besides its kilowatts.
