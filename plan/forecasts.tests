@@ -1,4 +1,5 @@
 import ../participants { Segment }
+import ../tests/statuses { running, stopped }
 
 // Each has a curve of 100 kW, and can ramp up to its minimum from 30.
 fn plants() -> List<Generator> {
@@ -13,13 +14,8 @@ fn second_has(pairs: [(Int, Kw)]) -> List<List<Kw>> {
   maximums_of(plants(), 5, [Forecast { demand_kw: 5 }, Forecast { demand_kw: 5, maximums }])
 }
 
-fn running(output_kw: Kw, hours: Int = 1) -> Status {
-  Status { output_kw, is_running: true, hours }
-}
-
-fn stopped(output_kw: Kw, hours: Int = 1) -> Status {
-  Status { output_kw, is_running: false, hours }
-}
+// It says that it was stopped, and yet that it gave power.
+const leaking = Status { ..stopped(1), output_kw: 1 }
 
 test "a maximum is for one hour, and may be anywhere on the curve" {
   expect second_has([(1, 100), (0, 0)]) == [[90, 0], [90, 100]]
@@ -39,18 +35,18 @@ test "a demand or a reserve that's refused in a single hour is refused, with its
 }
 
 test "a history has to have one possible entry for each generator" {
-  expect check_history(plants(), [running(30), stopped(0)]) succeeds
-  expect check_history(plants(), [running(500), running(40, Int.max_value())]) succeeds
-  expect check_history(plants(), [running(30)]) fails :wrong_history_count(2)
-  expect check_history([], [running(30)]) fails :wrong_history_count(0)
-  expect check_history(plants(), [running(30, 0), stopped(0)]) fails :hours_below_one("steam")
-  expect check_history(plants(), [running(30), stopped(0, -1)]) fails :hours_below_one("coal")
-  expect check_history(plants(), [running(30), stopped(1)]) fails :output_while_stopped("coal")
-  expect check_history(plants(), [running(29), stopped(0)]) fails :minimum_out_of_reach("steam")
+  expect check_history(plants(), [running(30, 1), stopped(1)]) succeeds
+  expect check_history(plants(), [running(500, 1), running(40, Int.max_value())]) succeeds
+  expect check_history(plants(), [running(30, 1)]) fails :wrong_history_count(2)
+  expect check_history([], [running(30, 1)]) fails :wrong_history_count(0)
+  expect check_history(plants(), [running(30, 0), stopped(1)]) fails :hours_below_one("steam")
+  expect check_history(plants(), [running(30, 1), stopped(-1)]) fails :hours_below_one("coal")
+  expect check_history(plants(), [running(30, 1), leaking]) fails :output_while_stopped("coal")
+  expect check_history(plants(), [running(29, 1), stopped(1)]) fails :minimum_out_of_reach("steam")
 }
 
 test "of several plants at fault, the first by name is named" {
-  expect check_history(plants(), [running(0), stopped(1)]) fails :output_while_stopped("coal")
+  expect check_history(plants(), [running(0, 1), leaking]) fails :output_while_stopped("coal")
   expect second_has([(0, 101), (1, 101)]) fails :maximum_past_curve(1, "coal")
   expect second_has([(1, 101), (0, 101), (1, 5)]) fails :repeated_maximum(1, "coal")
 }

@@ -1,4 +1,5 @@
 import ../participants { Segment, Stoppable }
+import ../tests/statuses { running, stopped }
 import ./moves { moves_for }
 
 // It runs for at least 3 hours, and rests for at least 2.
@@ -12,10 +13,6 @@ fn steam() -> Generator {
     stoppable: Stoppable { least_run_hours: 3, least_rest_hours: 2 },
   }
 }
-
-fn running(output_kw: Kw, hours: Int) -> Status? { Status { output_kw, is_running: true, hours } }
-
-fn stopped(hours: Int) -> Status? { Status { output_kw: 0, is_running: false, hours } }
 
 type Impossible {}
 

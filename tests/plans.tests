@@ -3,6 +3,7 @@
 import dispatch {
   Fleet, Forecast, Generator, Kw, Load, Maximum, Plan, Price, Segment, Status, Stoppable,
 }
+import ./statuses { running, stopped }
 
 fn flat(name: Str, price: Price) -> Generator {
   Generator { name, curve: [Segment.flat(100, price)], max_kw: 100 }
@@ -21,10 +22,6 @@ fn steam(terms: Stoppable = usual) -> Generator {
 fn coal() -> Generator {
   Generator { ..flat("coal", 20), min_kw: 40, ramp_up_kw: 10, ramp_down_kw: 10 }
 }
-
-fn running(output_kw: Kw, hours: Int) -> Status { Status { output_kw, is_running: true, hours } }
-
-fn stopped(hours: Int) -> Status { Status { output_kw: 0, is_running: false, hours } }
 
 fn demands(all: [Int]) -> List<Forecast> { all.map(demand_kw => Forecast { demand_kw }) }
 
