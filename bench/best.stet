@@ -35,10 +35,10 @@ fn report(label: Str, has_lists: Bool, draw: fn(edit Rng) -> Day) {
     if has_lists { day = random_day.with_lists(edit rng, day) }
     (ours, best) = (badness(day.planned()), day.least_badness())
     if ours < best { panic("no plan is better than the best") }
-    if (ours.0, ours.1, ours.2) != (best.0, best.1, best.2) {
+    if ours.faults() != best.faults() {
       more_faults += 1
     } else if ours != best {
-      excesses.push(100.0 * F64(ours.3 - best.3) / F64(best.3.abs()))
+      excesses.push(100.0 * F64(ours.cost - best.cost) / F64(best.cost.abs()))
     }
   }
 

@@ -7,7 +7,7 @@
 import dispatch { Generator }
 import random { Rng }
 import ../tests/extras
-import ../tests/plain_plan { Day, badness }
+import ../tests/plain_plan { Badness, Day, badness }
 import ../tests/random_fleet
 
 const counts = [15, 50, 200, 1000]
@@ -15,7 +15,6 @@ const draws = 10
 const other_namings = 5
 
 type Kind = plain | emergency | turbines | big_plants | half_ramps | quarter_ramps | slow_islands
-type Badness = (i128, i128, i128, i128)
 
 fn main() {
   names = Env.args().map(arg => arg.utf8_lossy())
@@ -59,12 +58,12 @@ fn report(kind: Kind) {
       var best = min(ours, allowed else ours)
       for _ in 0..other_namings { best = min(best, badness(renamed(edit rng, day).planned())) }
 
-      if ours.0 > best.0 {
-        shortages.push("{ours.0} kWh for {best.0} with {count} plants")
-      } else if (ours.1, ours.2) != (best.1, best.2) {
+      if ours.shortage_kw > best.shortage_kw {
+        shortages.push("{ours.shortage_kw} kWh for {best.shortage_kw} with {count} plants")
+      } else if ours.faults() != best.faults() {
         other_faults += 1
       } else {
-        excesses.push(100.0 * F64(ours.3 - best.3) / F64(best.3))
+        excesses.push(100.0 * F64(ours.cost - best.cost) / F64(best.cost))
       }
     }
   }

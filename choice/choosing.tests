@@ -1,7 +1,7 @@
 import random
 import ../dispatch { Fleet, Generator, Maximum, Segment, Status, Stoppable }
 import ../tests/island
-import ../tests/plain_plan { Day, badness }
+import ../tests/plain_plan { Badness, Day, badness, has_faults }
 import ../tests/random_day
 import ../tests/random_grid { Scale }
 
@@ -10,27 +10,25 @@ test "the island's two known plans cost what they should" {
   fleet = Fleet(day.generators, day.loads)
   var planning = Planner(fleet, day.hours, none)
   var wishes = List.filled(5, List.filled(24, true))
-  expect badness(planning.follow(wishes)) == (0, 20_000, 0, 26_212_938_600)
+  expect badness(planning.follow(wishes)) == Badness { surplus_kw: 20_000, cost: 26_212_938_600 }
 
   wishes[1] = List.filled_by(24, hour => hour is 0 | 15..=23)
   wishes[2] = List.filled_by(24, hour => hour is 6 | 7 | 16..=20)
   wishes[3] = List.filled_by(24, hour => hour is 5 | 18)
-  expect badness(planning.follow(wishes)) == (0, 0, 0, 19_400_081_720)
+  expect badness(planning.follow(wishes)) == Badness { cost: 19_400_081_720 }
 }
 
 test "the island's day has no faults, and is cheap enough" {
   day = island.day(1)
   plan = day.planned()
-  (shortage, surplus, missing, cost) = badness(plan)
-  expect (shortage, surplus, missing) == (0, 0, 0) and cost <= 19_400_081_720 * 101 / 100
+  expect not has_faults(plan) and plan.cost <= 19_400_081_720 * 101 / 100
   expect day.follow(plan.hours.map(hour => hour.running)) == some(plan)
 }
 
 test "the island's day with oil listed has no faults, and is cheap enough" {
   day = island.with_oil_listed(island.day(1))
   plan = day.planned()
-  (shortage, surplus, missing, cost) = badness(plan)
-  expect (shortage, surplus, missing) == (0, 0, 0) and cost <= 20_000_000_000
+  expect not has_faults(plan) and plan.cost <= 20_000_000_000
   expect plan.hours[11..=13].all(hour => hour.running[3])
   expect day.follow(plan.hours.map(hour => hour.running)) == some(plan)
 }

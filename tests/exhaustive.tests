@@ -56,12 +56,16 @@ fn choices_of_each(grid: Grid) -> List<List<Outcome>> {
 }
 
 // Meeting demand matters most, then the reserve, and then the cost. Lower is better.
-fn badness(outcome: Outcome, grid: Grid) -> (Int, Int, Int) {
-  (
-    (outcome.supply - grid.hour.demand_kw).abs(),
-    max(grid.hour.reserve_kw - outcome.reserve, 0),
-    outcome.cost,
-  )
+data Miss { imbalance_kw: Int, missing_reserve_kw: Int, cost: Int }
+
+Miss is Ordered
+
+fn miss(outcome: Outcome, grid: Grid) -> Miss {
+  Miss {
+    imbalance_kw: (outcome.supply - grid.hour.demand_kw).abs(),
+    missing_reserve_kw: max(grid.hour.reserve_kw - outcome.reserve, 0),
+    cost: outcome.cost,
+  }
 }
 
 fn expect_best(grid: Grid) {
@@ -75,11 +79,11 @@ fn expect_best(grid: Grid) {
     every_outcome = every_outcome.flat_map(so_far => allowed.map(choice => so_far.plus(choice)))
   }
 
-  expect every_outcome.all(other => badness(ours, grid) <= badness(other, grid))
+  expect every_outcome.all(other => miss(ours, grid) <= miss(other, grid))
   expect schedule.shortage_kw == max(grid.hour.demand_kw - ours.supply, 0)
   expect schedule.surplus_kw == max(ours.supply - grid.hour.demand_kw, 0)
   expect schedule.reserve_kw == ours.reserve
-  expect schedule.missing_reserve_kw == badness(ours, grid).1
+  expect schedule.missing_reserve_kw == miss(ours, grid).missing_reserve_kw
   expect schedule.price == ours.dearest
 }
 

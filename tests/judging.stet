@@ -1,7 +1,7 @@
 // Judges plans that are too large for `stet test`, in the programs that test/'s scripts build.
 
 import dispatch { Plan }
-import ../tests/plain_plan { Day, badness }
+import ../tests/plain_plan { Badness, Day, badness }
 
 // Plans the day in time, and checks the plan against the plain version.
 pub fn checked(day: Day, label: Str, limit: Duration = 10s) -> Plan {
@@ -18,8 +18,8 @@ pub fn checked(day: Day, label: Str, limit: Duration = 10s) -> Plan {
 }
 
 // The plan has to rank no lower than one with this badness would, if that cost 1% more.
-pub fn expect_near(plan: Plan, known: (i128, i128, i128, i128)) {
-  if badness(plan) > (known.0, known.1, known.2, known.3 + known.3.abs() / 100) {
+pub fn expect_near(plan: Plan, known: Badness) {
+  if badness(plan) > (Badness { ..known, cost: known.cost + known.cost.abs() / 100 }) {
     panic("the plan is far worse than one that is known")
   }
 }

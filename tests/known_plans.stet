@@ -5,7 +5,7 @@ import dispatch { Generator, Plan, Stoppable }
 import ../tests/extras
 import ../tests/island
 import ../tests/judging { checked, expect_near }
-import ../tests/plain_plan { badness }
+import ../tests/plain_plan { Badness, badness, has_faults }
 
 // For the days that are more work than the nation's, and take up to twice as long.
 const long_limit = 20s
@@ -20,7 +20,7 @@ fn main() {
 
 fn spares_change_nothing() {
   alone = checked(island.day(100), "100 islands")
-  expect_near(alone, (0, 0, 0, 1_913_555_270_480))
+  expect_near(alone, Badness { cost: 1_913_555_270_480 })
 
   plan = checked(extras.with_spares(island.day(100), 500), "100 islands with 500 spares")
   if plan.hours[0].forced != List.filled_by(500, number => "spare {number}").sorted() {
@@ -44,7 +44,9 @@ fn turbines_may_stop() {
     (2000, free, 8001, 45_235_066_353_439),
   ] {
     day = extras.with_copies(island.day(copies), turbine, count)
-    expect_near(checked(day, "{copies} islands with {count} turbines", long_limit), (0, 0, 0, cost))
+    expect_near(checked(day, "{copies} islands with {count} turbines", long_limit), Badness {
+      cost,
+    })
   }
 }
 
@@ -67,7 +69,7 @@ fn an_emergency_plant_waits_for_an_emergency() {
     var day = extras.without_loads(island.day(copies, hours))
     day.generators.push(extras.emergency(price))
     plan = checked(day, "{copies} islands for {hours} hours, with a plant at {price}")
-    expect_near(plan, (0, 0, 0, cost))
+    expect_near(plan, Badness { cost })
     if not hours_of_last(plan).is_empty() { panic("the emergency plant runs") }
   }
 
@@ -75,7 +77,7 @@ fn an_emergency_plant_waits_for_an_emergency() {
   day.generators.push(extras.emergency())
   day.hours[18].demand_kw = 2000 * extras.mw
   plan = checked(day, "a real emergency")
-  expect_near(plan, (0, 0, 0, 178_637_914_140))
+  expect_near(plan, Badness { cost: 178_637_914_140 })
   if hours_of_last(plan) != [18] { panic("the emergency plant doesn't run in hour 18 alone") }
 }
 
@@ -83,12 +85,12 @@ fn a_big_plant_stops_for_the_night() {
   var day = island.day(3)
   day.generators.push(extras.nuclear())
   plan = checked(day, "3 islands with a nuclear plant")
-  expect_near(plan, (0, 0, 0, 57_060_735_700))
+  expect_near(plan, Badness { cost: 57_060_735_700 })
   if not hours_of_last(plan).is_empty() { panic("the nuclear plant runs") }
 
   for (copies, count) in [(4, 1), (8, 2), (20, 6)] {
     day = extras.with_copies(island.day(copies), extras.nuclear(), count)
-    if badness(checked(day, "{copies} islands with {count} nuclear plants")) is not (0, 0, 0, _) {
+    if has_faults(checked(day, "{copies} islands with {count} nuclear plants")) {
       panic("the plan has a fault")
     }
   }
@@ -97,7 +99,8 @@ fn a_big_plant_stops_for_the_night() {
 fn slow_ramps_cause_no_blackout() {
   for copies in [100, 500, 2000] {
     day = extras.slowed(extras.without_loads(island.day(copies)), 2)
-    if badness(checked(day, "{copies} slow islands", long_limit)) is not (0, 0, _, _) {
+    ours = badness(checked(day, "{copies} slow islands", long_limit))
+    if ours.shortage_kw != 0 or ours.surplus_kw != 0 {
       panic("the plan has a shortage or a surplus")
     }
   }

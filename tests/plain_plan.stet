@@ -46,15 +46,30 @@ pub fn reversed(take plan: Plan) -> Plan {
   plan
 }
 
-// Lower is better.
-pub fn badness(plan: Plan) -> (i128, i128, i128, i128) {
-  (
-    plan.hours.sum(hour => i128(hour.schedule.shortage_kw)),
-    plan.hours.sum(hour => i128(hour.schedule.surplus_kw)),
-    plan.hours.sum(hour => i128(hour.schedule.missing_reserve_kw)),
-    plan.cost,
-  )
+// How bad a plan is. Lower is better, and the fields are compared in order. It's kept apart from
+// the package's own Score, which it checks.
+pub data Badness {
+  shortage_kw: i128 = 0,
+  surplus_kw: i128 = 0,
+  missing_reserve_kw: i128 = 0,
+  cost: i128 = 0,
 }
+
+pub Badness is Ordered
+
+// The same, leaving out the cost.
+pub fn Badness.faults(self) -> Badness { Badness { ..self, cost: 0 } }
+
+pub fn badness(plan: Plan) -> Badness {
+  Badness {
+    shortage_kw: plan.hours.sum(hour => i128(hour.schedule.shortage_kw)),
+    surplus_kw: plan.hours.sum(hour => i128(hour.schedule.surplus_kw)),
+    missing_reserve_kw: plan.hours.sum(hour => i128(hour.schedule.missing_reserve_kw)),
+    cost: plan.cost,
+  }
+}
+
+pub fn has_faults(plan: Plan) -> Bool { badness(plan).faults() != Badness {} }
 
 fn terms(plant: Generator) -> Stoppable { plant.stoppable else Stoppable {} }
 
@@ -191,7 +206,7 @@ pub fn Day.everything_for_lists(self) -> List<List<Bool>> {
 }
 
 // The badness of the very best plan, by trying every one that keeps the rules.
-pub fn Day.least_badness(self) -> (i128, i128, i128, i128) {
+pub fn Day.least_badness(self) -> Badness {
   var all: List<List<List<Bool>>> = [@everything()]
   for at in 0..@generators.size {
     allowed = @choices(at)
