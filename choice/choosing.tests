@@ -1,9 +1,10 @@
 import random
-import ../dispatch { Fleet, Generator, Maximum, Segment, Status, Stoppable }
+import ../dispatch { Fleet, Generator, Segment, Stoppable }
 import ../tests/island
 import ../tests/plain_plan { Badness, Day, badness, has_faults }
 import ../tests/random_day
 import ../tests/random_grid { Scale }
+import ../tests/spares { Spares }
 
 test "the island's two known plans cost what they should" {
   day = island.day(1)
@@ -70,24 +71,12 @@ test "a plan with lists keeps them and the rules, whatever their order" (seed: u
   expect day.reversed().planned() == plain_plan.reversed(day.planned())
 }
 
-// The same day with one more plant, first in the list. Outages keep it stopped, or else just the
-// first hour's does, and the rest that follows it.
-fn with_idle_plant(take day: Day, name: Str, is_always_out: Bool) -> Day {
+// One plant, first in the list. Outages keep it stopped, or else just the first hour's does, and
+// the rest that follows it.
+fn idle_plant(day: Day, name: Str, is_always_out: Bool) -> Spares {
   terms = Stoppable { least_rest_hours: if is_always_out { 1 } else { 99 } }
   idle = Generator { name, curve: [Segment.flat(9, 1)], min_kw: 1, max_kw: 9, stoppable: terms }
-  day.generators.insert(0, idle)
-  if edit day.history is some(statuses) {
-    statuses.insert(0, Status { output_kw: 5, is_running: true, hours: 1 })
-  }
-
-  for at in 0..day.hours.size {
-    edit hour = day.hours[at]
-    hour.must_run = hour.must_run.map(listed => listed + 1)
-    for edit maximum in hour.maximums { maximum.at += 1 }
-    if is_always_out or at == 0 { hour.maximums.push(Maximum { at: 0, max_kw: 0 }) }
-  }
-
-  day
+  Spares { plants: [idle], at: 0, outage_hours: if is_always_out { day.hours.size } else { 1 } }
 }
 
 test "a plant that an outage keeps stopped changes nothing for the others" (seed: u64) {
@@ -95,13 +84,8 @@ test "a plant that an outage keeps stopped changes nothing for the others" (seed
   unlisted = random_day.odd(edit rng, Scale { count: 5, kw: 40, price: 20 }, 6)
   day = random_day.with_lists(edit rng, unlisted)
   name = if rng.chance(0.5) { " first by name" } else { "~ last by name" }
-  (alone, plan) = (day.planned(), with_idle_plant(day, name, rng.chance(0.5)).planned())
-  for at, hour in alone.hours {
-    var others = copy plan.hours[at]
-    expect not others.running.remove(0) and others.schedule.outputs_kw.remove(0) == 0
-    others.forced.retain(forced => forced != name)
-    expect others == hour
-  }
+  idle = idle_plant(day, name, rng.chance(0.5))
+  expect idle.change_nothing(idle.added_to(day).planned(), day.planned())
 }
 
 test "a lifelike day keeps the rules, and is no worse than running everything" (seed: u64) {

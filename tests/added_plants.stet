@@ -7,6 +7,7 @@ import ../tests/extras
 import ../tests/judging { checked, expect_near }
 import ../tests/plain_plan { Day, badness }
 import ../tests/random_fleet
+import ../tests/spares { Spares }
 
 fn main() {
   var rng = random.new(1)
@@ -18,8 +19,10 @@ fn main() {
 
 fn add_plants(edit rng: Rng, day: Day, count: Size) {
   alone = checked(day, "{count} plants")
-  spares = extras.with_spares(day, rng.between(1, 3 * count))
-  judging.expect_same_but_for_spares(checked(spares, "  with spares"), alone)
+  idle = Spares.after(day, rng.between(1, 3 * count))
+  if not idle.change_nothing(checked(idle.added_to(day), "  with spares"), alone) {
+    panic("the spares change the plan")
+  }
 
   // Turbines that may stop could all run instead.
   (turbine, turbines) = (extras.turbine(), rng.between(count, 3 * count))

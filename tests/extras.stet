@@ -1,6 +1,6 @@
 // Plants to add to a day, and other changes to one that has no history.
 
-import dispatch { Generator, Kw, Maximum, Price, Segment, Stoppable }
+import dispatch { Generator, Kw, Price, Segment, Stoppable }
 import ../tests/plain_plan { Day }
 
 pub const mw = 1000
@@ -12,22 +12,6 @@ pub fn with_copies(take day: Day, plant: Generator, count: Size) -> Day {
   }
 
   day
-}
-
-// Adds plants that have an outage in every hour.
-pub fn with_spares(take day: Day, count: Size) -> Day {
-  outages = List.filled_by(count, number => Maximum { at: day.generators.size + number, max_kw: 0 })
-  for edit hour in day.hours { hour.maximums.extend(outages) }
-
-  spare = Generator {
-    name: "spare",
-    curve: [Segment.flat(10 * mw, 5000)],
-    min_kw: 2 * mw,
-    max_kw: 10 * mw,
-    stoppable: Stoppable { start_cost: 100_000_000, hourly_cost: 10_000_000 },
-  }
-
-  with_copies(day, spare, count)
 }
 
 fn flat(name: Str, min_kw: Kw, max_kw: Kw, price: Price) -> Generator {

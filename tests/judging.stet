@@ -23,16 +23,3 @@ pub fn expect_near(plan: Plan, known: Badness) {
     panic("the plan is far worse than one that is known")
   }
 }
-
-// `plan` is for the same day as `alone`, with more generators that are out all day.
-pub fn expect_same_but_for_spares(take plan: Plan, alone: Plan) {
-  count = alone.hours[0].running.size
-  for at in 0..plan.hours.size {
-    edit hour = plan.hours[at]
-    if hour.running[count..].has(true) { panic("a spare runs") }
-    hour.running.truncate(count)
-    hour.schedule.outputs_kw.truncate(count)
-    hour.forced.retain(name => not name.starts_with("spare"))
-    if hour != alone.hours[at] { panic("the spares change an hour") }
-  }
-}

@@ -6,6 +6,7 @@ import ../tests/extras
 import ../tests/island
 import ../tests/judging { checked, expect_near }
 import ../tests/plain_plan { Badness, badness, has_faults }
+import ../tests/spares { Spares }
 
 // For the days that are more work than the nation's, and take up to twice as long.
 const long_limit = 20s
@@ -22,12 +23,13 @@ fn spares_change_nothing() {
   alone = checked(island.day(100), "100 islands")
   expect_near(alone, Badness { cost: 1_913_555_270_480 })
 
-  plan = checked(extras.with_spares(island.day(100), 500), "100 islands with 500 spares")
+  idle = Spares.after(island.day(100), 500)
+  plan = checked(idle.added_to(island.day(100)), "100 islands with 500 spares")
   if plan.hours[0].forced != List.filled_by(500, number => "spare {number}").sorted() {
     panic("hour 0 doesn't name the spares")
   }
 
-  judging.expect_same_but_for_spares(plan, alone)
+  if not idle.change_nothing(plan, alone) { panic("the spares change the plan") }
 }
 
 fn turbines_may_stop() {
