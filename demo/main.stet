@@ -1,4 +1,5 @@
-// Plans a day for a small island. Prices are in cents per MWh.
+// Divides each hour of a day in turn, for a small island whose plants all run. Prices are in cents
+// per MWh.
 
 import dispatch { Fleet, Generator, Hour, Load, Price, Segment }
 
