@@ -8,7 +8,7 @@ import dispatch { Generator }
 import random { Rng }
 import ../tests/extras
 import ../tests/plain_plan { Badness, Day, badness }
-import ../tests/random_fleet
+import ../tests/random_day
 
 const counts = [15, 50, 200, 1000]
 const draws = 10
@@ -26,7 +26,7 @@ fn main() {
 // A day, and the badness of a plan that's allowed for it, if one is known.
 fn draw(kind: Kind, seed: Int, count: Size) -> (Day, Badness?) {
   var rng = random.new(seed)
-  day = random_fleet.day(edit rng, count)
+  day = random_day.large(edit rng, count)
   match kind {
     :plain => (day, none)
     :emergency => (extras.with_copies(day, extras.emergency(), 1), badness(day.planned()))
@@ -34,12 +34,12 @@ fn draw(kind: Kind, seed: Int, count: Size) -> (Day, Badness?) {
       fixed = extras.with_copies(day, Generator { ..extras.turbine(), stoppable: none }, 2 * count)
       (extras.with_copies(day, extras.turbine(), 2 * count), badness(fixed.planned()))
     }
-    :big_plants => (random_fleet.with_big_plants(edit rng, day), badness(day.planned()))
+    :big_plants => (random_day.with_big_plants(edit rng, day), badness(day.planned()))
     :half_ramps => (extras.slowed(day, 2), none)
     :quarter_ramps => (extras.slowed(day, 4), none)
     :slow_islands => {
       copies = count.ceil_div(4)
-      (random_fleet.slow_islands(seed, copies), badness(random_fleet.as_one_island(seed, copies)))
+      (random_day.slow_islands(seed, copies), badness(random_day.as_one_island(seed, copies)))
     }
   }
 }

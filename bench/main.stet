@@ -2,13 +2,13 @@
 
 import dispatch { Fleet }
 import extra/timing
-import ../tests/national_grid
+import ../tests/lifelike_grid
 import ../tests/plain
 
 fn main() {
   for count in [1000, 10_000, 100_000] {
-    fleet = national_grid.fleet(count)
-    hours = timing.inputs(national_grid.day(fleet))
+    fleet = lifelike_grid.fleet(count)
+    hours = timing.inputs(lifelike_grid.day(fleet))
     report = timing.run(timing.Options { rounds: 10 }, (edit bench) => {
       bench.time("plain", hours, hour => plain.schedule(fleet.generators, fleet.loads, hour))
       bench.time("dispatch", hours, hour => fleet.dispatch(hour))

@@ -3,7 +3,7 @@
 //   tmp/year PLAN YEARS
 
 import dispatch { Fleet, Generator, Hour, Load, Schedule }
-import ../tests/national_grid { Weather }
+import ../tests/lifelike_grid { Weather }
 
 const hours_in_year = 8760
 
@@ -29,7 +29,7 @@ fn usage() -> u8 {
 }
 
 fn plan_year(plan: Plan) -> Digest {
-  var fleet = national_grid.fleet(10_000)
+  var fleet = lifelike_grid.fleet(10_000)
   weather = Weather(fleet.generators)
   capacity = fleet.generators.sum(plant => plant.max_kw)
   var generators = List<Generator>(), loads = List<Load>()
@@ -48,7 +48,7 @@ fn plan_year(plan: Plan) -> Digest {
       }
     }
 
-    hour.demand_kw = national_grid.demand_kw(capacity, time)
+    hour.demand_kw = lifelike_grid.demand_kw(capacity, time)
     schedule = fleet.dispatch(hour)
     digest.add(schedule, time)
     hour.previous_kw = schedule.outputs_kw

@@ -6,14 +6,14 @@ import random { Rng }
 import ../tests/extras
 import ../tests/judging { checked, expect_near }
 import ../tests/plain_plan { Day, badness }
-import ../tests/random_fleet
+import ../tests/random_day
 import ../tests/spares { Spares }
 
 fn main() {
   var rng = random.new(1)
   for number, count in [15, 50, 200, 1000, 20, 80, 400] {
     var extra = random.stream(1, number)
-    add_plants(edit extra, random_fleet.day(edit rng, count), count)
+    add_plants(edit extra, random_day.large(edit rng, count), count)
   }
 }
 
@@ -36,6 +36,6 @@ fn add_plants(edit rng: Rng, day: Day, count: Size) {
   dear =
     extras.with_copies(day, extras.emergency(rng.between(100_000, 10_000_000)), rng.between(1, 3))
   expect_near(checked(dear, "  with emergency plants"), badness(alone))
-  big = random_fleet.with_big_plants(edit rng, day)
+  big = random_day.with_big_plants(edit rng, day)
   expect_near(checked(big, "  with big plants"), badness(alone))
 }

@@ -3,9 +3,9 @@
 
 import dispatch { Fleet, Hour, Kw }
 import random
-import ../tests/national_grid
 import ../tests/plain
 import ../tests/random_grid { Scale }
+import ./lifelike_grid
 
 fn compare(fleet: Fleet, hour: Hour, label: Str) {
   if fleet.dispatch(hour) != plain.schedule(fleet.generators, fleet.loads, hour) {
@@ -14,11 +14,11 @@ fn compare(fleet: Fleet, hour: Hour, label: Str) {
 }
 
 fn main() {
-  var fleet = national_grid.fleet(10_000)
-  day = national_grid.day(fleet)
+  var fleet = lifelike_grid.fleet(10_000)
+  day = lifelike_grid.day(fleet)
   for at, hour in day { compare(fleet, hour, "hour {at}") }
 
-  weather = national_grid.Weather(fleet.generators)
+  weather = lifelike_grid.Weather(fleet.generators)
   var previous_kw: List<Kw>? = none
   for time in 0..4 * 24 {
     for farm in weather.farms { fleet.set_max_kw(farm.at, weather.max_kw(farm, time)) }

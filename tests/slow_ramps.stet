@@ -3,14 +3,14 @@
 
 import ../tests/judging { checked }
 import ../tests/plain_plan { badness }
-import ../tests/random_fleet
+import ../tests/random_day
 
 fn main() {
   for seed in 0..24 {
     copies = [30, 100, 300][seed % 3]
-    if badness(random_fleet.as_one_island(seed, copies)).shortage_kw > 0 { continue }
+    if badness(random_day.as_one_island(seed, copies)).shortage_kw > 0 { continue }
 
-    plan = checked(random_fleet.slow_islands(seed, copies), "{copies} copies of island {seed}")
+    plan = checked(random_day.slow_islands(seed, copies), "{copies} copies of island {seed}")
     if badness(plan).shortage_kw > 0 { panic("the shortage could have been avoided") }
   }
 }

@@ -1,4 +1,5 @@
-// A made-up but lifelike grid, with prices in cents per MWh.
+// A made-up but lifelike grid and its weather, for dividing single hours. Prices are in cents per
+// MWh.
 
 import dispatch { Fleet, Generator, Hour, Kw, Load, Segment }
 import random { Rng }
