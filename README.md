@@ -186,7 +186,7 @@ These times are from one core of a shared Intel Xeon with AVX-512, where they va
 
 A day with a fault that's hard to mend takes up to twice as long: for 12,000 with half their ramps and no mills, it's 4.5 s. Plan a large fleet's year in parts, each from the last one's history.
 
-test/nation.sh times the day for 12,000, which takes about as long with its 2,000 oil plants listed for three hours. To repeat the first two tables, run `stet build bench/main.stet -o tmp/bench && tmp/bench`, and `stet build bench/year.stet -o tmp/year && time tmp/year weather 1`. bench/unusual.stet times tiny fleets, huge ties and very long curves.
+`test/large.sh nation` times the day for 12,000, which takes about as long with its 2,000 oil plants listed for three hours. To repeat the first two tables, run `stet build bench/main.stet -o tmp/bench && tmp/bench`, and `stet build bench/year.stet -o tmp/year && time tmp/year weather 1`. bench/unusual.stet times tiny fleets, huge ties and very long curves.
 
 ## What's proved of a single hour, and what isn't
 The claims are at the top of `Fleet.new`, `set_max_kw` and `dispatch` in dispatch.stet. Their terms are in hour/rules.stet, participants.stet and costs.stet, and read only your own records. They're proved of the fast code itself, vector loops included, and none rests on a check at run time.

@@ -1,4 +1,5 @@
-// Judges plans that are too large for `stet test`, in the programs that test/'s scripts build.
+// Judges plans that are too large for `stet test`, for the programs in tests/large/. test/large.sh
+// builds and runs those.
 
 import dispatch { Plan }
 import ../tests/plain_plan { Badness, Day, badness }

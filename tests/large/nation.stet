@@ -1,8 +1,8 @@
-// Plans days for 10,000 generators, which needs an optimized build. test/nation.sh runs it.
+// Plans days for 10,000 generators, which are 2,000 copies of the island.
 
-import ../tests/island
-import ../tests/judging { checked, expect_near }
-import ../tests/plain_plan { Badness, Day, badness }
+import ../island
+import ../judging { checked, expect_near }
+import ../plain_plan { Badness, Day, badness }
 
 fn main() {
   day = island.day(2000)

@@ -1,13 +1,13 @@
 // Adds plants to drawn fleets in ways that take no choice away, so that the plan should be about as
-// good as before, or better. test/added_plants.sh runs it.
+// good as before, or better.
 
 import dispatch { Generator }
 import random { Rng }
-import ../tests/extras
-import ../tests/judging { checked, expect_near }
-import ../tests/plain_plan { Day, badness }
-import ../tests/random_day
-import ../tests/spares { Spares }
+import ../extras
+import ../judging { checked, expect_near }
+import ../plain_plan { Day, badness }
+import ../random_day
+import ../spares { Spares }
 
 fn main() {
   var rng = random.new(1)

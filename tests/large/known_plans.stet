@@ -1,12 +1,11 @@
-// Plans islands with other plants and ramps, for which a good plan is known. test/known_plans.sh
-// runs it.
+// Plans islands with other plants and ramps, for which a good plan is known.
 
 import dispatch { Generator, Plan, Stoppable }
-import ../tests/extras
-import ../tests/island
-import ../tests/judging { checked, expect_near }
-import ../tests/plain_plan { Badness, badness, has_faults }
-import ../tests/spares { Spares }
+import ../extras
+import ../island
+import ../judging { checked, expect_near }
+import ../plain_plan { Badness, badness, has_faults }
+import ../spares { Spares }
 
 // For the days that are more work than the nation's, and take up to twice as long.
 const long_limit = 20s

@@ -1,9 +1,9 @@
 // Plans drawn islands with slow ramps. Many of them together should have no shortage, if they have
-// none when each runs the hours that are planned for one alone. test/slow_ramps.sh runs it.
+// none when each runs the hours that are planned for one alone.
 
-import ../tests/judging { checked }
-import ../tests/plain_plan { badness }
-import ../tests/random_day
+import ../judging { checked }
+import ../plain_plan { badness }
+import ../random_day
 
 fn main() {
   for seed in 0..24 {
