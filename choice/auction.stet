@@ -14,13 +14,48 @@ import ./budget { Budget }
 import ./gauge { Gauge }
 import ./offers { Offer, Rates, Tally }
 
+// Fewer rounds would leave the bids less settled, and more would take longer. By trial.
 const rounds = 28
+
+// A round's steepness says by how many usual prices the peak's kilowatts bring a price down. It
+// starts low, so that prices find their level before the bids settle. By trial.
+const first_steepness = 4.0
+
+// Once a single plant's kilowatts bring a price down by a few usual prices, nobody changes their
+// bid. So it's reasoned that the last round's steepness grows with the plants. The 3 is by trial.
+const steepness_per_plant = 3.0
+
+// The bounds on that. The least keeps it rising for a few plants. The most keeps a large fleet's
+// from rising so fast that bids settle before prices do. By trial, and the most is checked.
+const least_last_steepness = 10.0
+const most_last_steepness = 340.0
+
+// The most that's paid for reserve, and charged for power in a surplus, in usual prices. It has to
+// be above what ordinary plants ask, but without it a reserve that can't be had would outbid the
+// demand. By trial, and checked.
+const top_price = 30.0
+
+// A surplus isn't fined in the first rounds, while prices may yet end it. After those, its fine is
+// multiplied in each round that it lasts, so that it soon outweighs any stop. Both by trial.
+const unfined_rounds = rounds / 5
+const fine_growth = 6.0
+
+// A kilowatt counts as giving way to more power if it costs within this many usual prices of the
+// hour's price, since that price is still moving. By trial, and checked.
+const marginal_band = 0.4
+
+// One part in this many of the peak counts as giving way at no loss. It's reasoned that some must,
+// or an hour with few such kilowatts would divide by nearly 0. The size is by trial, and checked.
+const peak_parts = 1000.0
+
+// Who would give way changes from round to round, so a knock-on follows that over about this many
+// rounds. By trial.
+const knock_on_rounds = 5.0
 
 // An hour's rates as the last round left them, and its fine for each kilowatt of surplus.
 data Lot { rates: Rates = Rates {}, surplus_fine: F64 = 0.0 }
 
 // How far a price falls for each kilowatt that's offered, and the most that's paid for reserve.
-// Without that limit, a reserve that can't be had would outbid the demand.
 data Terms { fall: F64, top_price: F64 }
 
 // What the next kilowatt is paid, given what an hour's offers leave unmet.
@@ -64,14 +99,13 @@ pub fn Auction.new(planning: Planner, take gauge: Gauge) -> Auction {
 
 // Holds every round, with the turns in an order that `rng` shuffles.
 pub fn Auction.hold(edit self, edit rng: Rng, edit budget: Budget) {
-  // These say by how many usual prices the peak's kilowatts bring a price down. Once a single
-  // plant's do so by a few, nobody changes their bid, so a small fleet needs a gentler fall.
-  (first, last) = (4.0, (3.0 * F64(@gauge.costly.size)).clamp(10.0, 340.0))
+  last =
+    (steepness_per_plant * F64(@gauge.costly.size)).clamp(least_last_steepness, most_last_steepness)
   for round in 0..rounds {
-    if round >= rounds / 5 { @raise_fines() }
-    steepness = first * (last / first).pow(F64(round) / F64(rounds - 1))
+    if round >= unfined_rounds { @raise_fines() }
+    steepness = first_steepness * (last / first_steepness).pow(F64(round) / F64(rounds - 1))
     fall = steepness * @gauge.usual_price / @gauge.peak_kw
-    @hold_round(edit rng, Terms { fall, top_price: 30.0 * @gauge.usual_price })
+    @hold_round(edit rng, Terms { fall, top_price: top_price * @gauge.usual_price })
     budget.spend_round(:auction, @hours.size)
   }
 }
@@ -81,7 +115,7 @@ pub fn Auction.hold(edit self, edit rng: Rng, edit budget: Budget) {
 fn Auction.raise_fines(edit self) {
   for hour, tally in @tallies {
     edit fine = @hours[hour].surplus_fine
-    if tally.faults.surplus_kw > 0 { fine = max(6.0 * fine, @gauge.usual_price) }
+    if tally.faults.surplus_kw > 0 { fine = max(fine_growth * fine, @gauge.usual_price) }
   }
 }
 
@@ -105,9 +139,8 @@ fn Auction.hold_round(edit self, edit rng: Rng, terms: Terms) {
     rates = terms.asking(rates, @tallies[hour])
     rates.power = max(rates.power, -terms.top_price)
 
-    // Who would give way changes from round to round, so the knock-on follows that slowly.
-    found = -marginal.later_gain / (marginal.kw + @gauge.peak_kw / 1000.0)
-    rates.knock_on += (found - rates.knock_on) / 5.0
+    found = -marginal.later_gain / (marginal.kw + @gauge.peak_kw / peak_parts)
+    rates.knock_on += (found - rates.knock_on) / knock_on_rounds
   }
 }
 
@@ -129,7 +162,7 @@ fn Auction.add_marginal(
   asking: [Rates],
   fall: F64,
 ) {
-  band = 0.4 * @gauge.usual_price
+  band = marginal_band * @gauge.usual_price
   gains = bidder.later_gains((hour, low, high) => offer(bidder, asking[hour], fall, low, high))
   for hour, made in bidder.offers {
     if made.low == made.high { continue }

@@ -47,7 +47,8 @@ pub fn Smooth.output_at(self, price: F64, low: Kw, high: Kw) -> Kw {
   (last.start + kw).to_int_clamped(low, high)
 }
 
-// How far a start or a stop is followed, to estimate what its ramps cost.
+// How far a start or a stop is followed, to estimate what its ramps cost. A day covers any
+// lifelike ramp, and keeps a long plan's bids quick.
 const ramp_hours = 24
 
 pub type Bidder {

@@ -1,4 +1,10 @@
-// Chooses which plants run, by the rule in README.md.
+// Chooses which plants run, by the rule in README.md. Nothing in this folder is proved. It only
+// returns wishes, which plan/ grants as far as its rules allow.
+//
+// A number in this folder that's marked "by trial" has no known derivation, so only trials support
+// its size. Those marked "checked" were halved and doubled, one at a time, on 70 drawn fleets of 8
+// to 1,000 plants. Each time, at most 7 plans got worse by a fault or by 1%, and at most 8 got
+// better, which is about what another shuffle does. bench/fleets.stet measures such a change.
 
 import random { Rng }
 import ../plan/planner { Planner }

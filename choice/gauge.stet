@@ -19,7 +19,8 @@ pub data Gauge {
   // More than any one plant could cost over the whole plan.
   most_cost: F64,
 
-  // The stoppable plants that aren't nearly free. It matters little when the others run.
+  // The stoppable plants that aren't nearly free. It matters little when the others run. The
+  // line is at a tenth of the usual price, by trial.
   costly: List<Size>,
 }
 

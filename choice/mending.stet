@@ -13,10 +13,36 @@ import ./gauge { Gauge }
 import ./offers { Rates }
 import ./outlook { Fines, Outlook }
 
+// It gives up after this many rounds. From `last_rounds_from` on, the fines are at their highest,
+// and being near a fault is no longer fined. Both by trial.
 const rounds = 20
-
-// From this round on, the fines are at their highest, and being near a fault is no longer fined.
 const last_rounds_from = 16
+
+// How many times as much a shortage and a surplus are fined at first as missing reserve is. Their
+// order is reasoned, since it's that of a Score. The sizes are by trial.
+const first_shortage_weight = 4.0
+const first_surplus_weight = 2.0
+
+// A weight is multiplied by this in each round that its fault lasts, so that the fault comes to far
+// outweigh those that rank below it. By trial, and checked at 1.15 and 1.6.
+const weight_growth = 1.3
+
+// The fine that should tempt any ordinary plant, in usual prices. It's well above what their power
+// costs, since a few kilowatts may have to pay for a start. By trial, and checked.
+const ordinary_fine = 20.0
+
+// The fine begins to rise past that after this round. It's reasoned that this is after round 5,
+// where doubling first reaches the ordinary fine. How long after is by trial, and checked.
+const last_ordinary_round = 6
+
+// The highest fine, in prices of the dearest plant, so that it tempts that one too. By trial.
+const highest_fine = 4.0
+
+// A small nudge finds the plants that give way first, and a large one looks past them, so the
+// rounds take turns with each. A knock-on is trusted over `knock_on_span`. These are multiples of a
+// round's step, by trial.
+const nudges = [0.5, 4.0]
+const knock_on_span = 4.0
 
 // Mending one hour can upset the next, so each round goes on from the last, and `best` keeps the
 // best. The `plants` bid at `rates`.
@@ -29,7 +55,8 @@ pub fn mend(
   edit rng: Rng,
   edit budget: Budget,
 ) {
-  var draft = copy best, turns = copy plants, shortage_weight = 4.0, surplus_weight = 2.0
+  var draft = copy best, turns = copy plants
+  var shortage_weight = first_shortage_weight, surplus_weight = first_surplus_weight
 
   // These carry over from round to round while the fine rises, so they're in units of the fine.
   var knock_ons = List.filled(draft.hours.size, 0.0)
@@ -38,9 +65,10 @@ pub fn mend(
     if worst_kw == 0 { return }
     budget.spend_round(:mending, draft.hours.size)
 
-    // A fault that lasts comes to far outweigh those that rank below it.
-    if draft.score.shortage_kw + draft.score.surplus_kw > 0 { shortage_weight *= 1.3 }
-    if draft.score.shortage_kw == 0 and draft.score.surplus_kw > 0 { surplus_weight *= 1.3 }
+    if draft.score.shortage_kw + draft.score.surplus_kw > 0 { shortage_weight *= weight_growth }
+    if draft.score.shortage_kw == 0 and draft.score.surplus_kw > 0 {
+      surplus_weight *= weight_growth
+    }
 
     (fine, step_kw) = (fine_in(round, gauge), min(F64(worst_kw), largest_step_kw(round, gauge)))
     var view = Outlook(planning, draft, rates, Fines {
@@ -50,9 +78,8 @@ pub fn mend(
       near_kw: if round < last_rounds_from { step_kw } else { 0.0 },
     })
 
-    // A small nudge finds the plants that give way first, and a large one looks past them. So the
-    // rounds take turns with each, and average what they find with what was found before.
-    nudge_kw = step_kw * if round % 2 == 0 { 0.5 } else { 4.0 }
+    // Each round's findings are averaged with what was found before.
+    nudge_kw = step_kw * nudges[round % 2]
     reliefs = view.later_reliefs(knock_ons.map(each => each * fine))
     for hour, found in find_knock_ons(edit planning, draft, reliefs, nudge_kw) {
       knock_ons[hour] = if round == 0 {
@@ -62,7 +89,7 @@ pub fn mend(
       }
     }
 
-    view.set_knock_ons(knock_ons.map(each => each * fine), 4.0 * step_kw)
+    view.set_knock_ons(knock_ons.map(each => each * fine), knock_on_span * step_kw)
     rng.shuffle(edit turns)
     if not accept_proposals(edit view, turns) { continue }
     draft = Draft(edit planning, view.rotas())
@@ -81,13 +108,15 @@ fn worst_fault_kw(draft: Draft) -> Int {
 // The fine for a kilowatt of missing reserve. It soon tempts an ordinary plant, and then waits for
 // those to do what they can before it rises to tempt the dearest.
 fn fine_in(round: Int, gauge: Gauge) -> F64 {
-  ordinary = 20.0 * gauge.usual_price
-  progress = (F64(round - 6) / F64(last_rounds_from - 6)).clamp(0.0, 1.0)
+  ordinary = ordinary_fine * gauge.usual_price
+  progress =
+    (F64(round - last_ordinary_round) / F64(last_rounds_from - last_ordinary_round)).clamp(0.0, 1.0)
   min(gauge.usual_price * (2.0).pow(F64(round)), ordinary)
-    * max(4.0 * gauge.dearest_price / ordinary, 1.0).pow(progress)
+    * max(highest_fine * gauge.dearest_price / ordinary, 1.0).pow(progress)
 }
 
-// About how much a round should change an hour by. It shrinks from 3% of the peak to 0.3%.
+// About how much a round should change an hour by. It shrinks from 3% of the peak to 0.3%, by
+// trial.
 fn largest_step_kw(round: Int, gauge: Gauge) -> F64 {
   0.03 * gauge.peak_kw * (0.1).pow(F64(round) / F64(rounds))
 }

@@ -5,7 +5,8 @@ import ../plan/rota { Rota }
 import ./budget { Budget }
 import ./drafts { Change, Draft, Goal }
 
-// The longest part of a run or a rest that's tried. A whole one may be of any length.
+// The longest part of a run or a rest that's tried, which is a day since demand repeats daily. A
+// whole one may be of any length.
 const longest_part = 24
 
 // The positions of the plants that may change, and what a change has to give to be kept.

@@ -9,6 +9,7 @@ import ./gauge { Gauge }
 import ./offers { Rates }
 import ./outlook { Fines, Outlook, Proposal }
 
+// A round's changes move the prices, so the next may find more. The limit is by trial.
 const rounds = 4
 
 // The changes that it tries may cost a quarter of the whole budget, however much of that is left.
@@ -36,7 +37,8 @@ fn ranked_proposals(
   plants: [Size],
   gauge: Gauge,
 ) -> List<Proposal> {
-  // No saving is worth a fault, and each kind of fault far outweighs the next.
+  // No saving is worth a fault, and each kind of fault far outweighs the next. That much is
+  // reasoned, and the hundredfold steps are just large.
   missing = gauge.most_cost
   fines = Fines { shortage: 1.0e4 * missing, surplus: 1.0e2 * missing, missing }
   rates = draft.hours.map(hour => Rates { power: F64(hour.schedule.price else 0) })
