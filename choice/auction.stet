@@ -189,7 +189,7 @@ pub fn Auction.rates(self) -> List<Rates> {
 
 // The output from `low` to `high` that gains a plant the most, for its power and its reserve.
 // Its first kilowatt is paid the `asking` rates, and each further one `fall` less.
-fn offer(bidder: Bidder, asking: Rates, fall: F64, low: Kw, high: Kw) -> Offer {
+inline fn offer(bidder: Bidder, asking: Rates, fall: F64, low: Kw, high: Kw) -> Offer {
   (curve, max_reserve_kw) = (bidder.curve, bidder.plant.max_reserve_kw)
   (price, reserve_price) = (asking.power, asking.reserve)
   var best = curve.response(price, fall)
